@@ -1,0 +1,29 @@
+// A slow and obvious version of SPEC.md, for the tests to compare with. It calls none of the
+// program's code. A word is a number, and 0 stands between sentences.
+
+// With so few words, generated sentences often repeat and overlap.
+pub type Token = u32 where it <= 3
+
+pub fn between_boundaries(tokens: [Token]) -> List<u32> {
+  var words: List<u32> = [0]
+  for token in tokens { words.push(token) }
+  words + [0]
+}
+
+// Spells a text with a letter for each word, and a period between sentences.
+pub fn spell(letters: Str) -> List<u32> {
+  ".{letters}.".bytes.map(letter => if letter == '.' { 0 } else { u32(letter - 'a') + 1 })
+}
+
+// Returns every run of words within a sentence, with the positions where it's used.
+pub fn all_phrases(words: [u32]) -> Map<List<u32>, List<Int>> {
+  var phrases = Map<List<u32>, List<Int>>()
+  for start in 0..words.size {
+    for last in start..words.size {
+      if words[last] == 0 { break }
+      phrases.get_or_insert(words[start..last + 1], []).push(start)
+    }
+  }
+
+  phrases
+}

@@ -27,3 +27,23 @@ pub fn all_phrases(words: [u32]) -> Map<List<u32>, List<Int>> {
 
   phrases
 }
+
+// Returns the phrases to report, with the positions where each is used.
+pub fn reported(words: [u32], min_count: Int, min_words: Int) -> Map<List<u32>, List<Int>> {
+  recurring = all_phrases(words).entry_list().filter(entry => {
+    entry.value.size >= min_count and entry.key.size >= min_words
+  })
+
+  var result = Map<List<u32>, List<Int>>()
+  for short in recurring.sorted_by(entry => -entry.key.size) {
+    is_hidden = result.any((long, long_starts) => {
+      long.size > short.key.size and short.value.all(start => {
+        long_starts.any(at => at <= start and start + short.key.size <= at + long.size)
+      })
+    })
+
+    if not is_hidden { result[short.key] = short.value }
+  }
+
+  result
+}

@@ -1,0 +1,54 @@
+// Returns the words' keys, with a bar wherever a phrase has to stop.
+fn runs(text: Str) -> Text {
+  var finished = List<Text>(), run = List<Text>()
+  each_token(text, token => match token {
+    :word(span) => run.push(words.key(text[span.start..span.end]))
+    :stop => if not run.is_empty() { finished.push(replace(edit run, []).join(" ")) }
+  })
+
+  finished.join(" | ")
+}
+
+test "a sentence ends at a period, a question, an exclamation or an ellipsis" {
+  expect runs("One two. three? Four! five… six... seven。八")
+    == "one two | three | four | five | six | seven | 八"
+  expect runs("I was done.Then (it ended.) So") == "i was done | then it ended | so"
+  expect runs("") == "" and runs("?!.") == ""
+}
+
+test "other punctuation and line breaks only separate words" {
+  expect runs("Well, *that* said;\r\nit's—more--or: less") == "well that said it's more or less"
+}
+
+test "punctuation inside a word is part of it" {
+  expect runs("well-known 1,000 3.5 example.com me@home snake_case a,b")
+    == "well-known 1,000 3.5 example.com me@home snake_case a b"
+}
+
+test "case, the kind of apostrophe and how an accent was typed don't matter" {
+  expect runs("DON’T Don't CAFÉ cafe\u{301} cafe") == "don't don't café café cafe"
+}
+
+test "an abbreviation doesn't end a sentence" {
+  expect runs("Ask Dr. Lee, e.g. Monday") == "ask dr lee e.g monday"
+  expect runs("the U.S. economy, pens etc., and so on") == "the u.s economy pens etc and so on"
+}
+
+test "a period that may end a sentence does" {
+  expect runs("in the U.S. Then pens etc. So am I. Next")
+    == "in the u.s | then pens etc | so am i | next"
+  expect runs("it took 5 ms. then 2.5. then etc.") == "it took 5 ms | then 2.5 | then etc"
+}
+
+test "any text gives words that are in order, and ends with a stop" (text: Text) {
+  var reached = 0, is_stopped = true
+  each_token(text, token => {
+    is_stopped = token is :stop
+    if token is :word(span) {
+      expect reached <= span.start < span.end <= text.size
+      reached = span.end
+    }
+  })
+
+  expect is_stopped
+}

@@ -1,0 +1,68 @@
+// What a word is, when two words are the same, and which periods belong to one.
+import unicode
+
+const ascii_letters_and_digits = ascii_set_where(c => c is 'a'..='z' | 'A'..='Z' | '0'..='9')
+const blanks = ascii_set(" \t\r\n")
+
+// These lead into more of their sentence. Case matters, since "ms." can end one.
+const leading_abbreviations: List<Text> = [
+  "Mr", "Mrs", "Ms", "Dr", "Prof", "e.g", "E.g", "i.e", "I.e", "vs", "cf",
+]
+
+// These may also be the last word of a sentence.
+const other_abbreviations: List<Text> = ["etc", "approx", "Inc", "Ltd", "Jr", "Sr", "St"]
+
+// Returns the end of the word that begins at `start`, or `start` if none does.
+pub fn end_of_word(text: Str, start: Int) -> Int {
+  var end = end_of_letters(text, start), piece_size = end - start
+  while piece_size > 0 and text.decode_char(end) is some((joiner, size)) {
+    if joiner is not ('\'' | '’' | '-' | '_' | '@' | '.' | ',') { break }
+    next = text[end + size..end_of_letters(text, end + size)]
+    if next.is_empty() or not joins(text[end - piece_size..end], joiner, next) { break }
+    end += size + next.size
+    piece_size = next.size
+  }
+
+  end
+}
+
+// Two words are the same if their keys are.
+pub fn key(word: Str) -> Text { unicode.name_key(word).replace("’", "'") }
+
+// Says whether the period between `word` and `rest` only shortens the word, and ends no sentence.
+// Where that's unclear it says no, since a phrase must never cross into the next sentence.
+pub fn is_abbreviation(word: Str, rest: Str) -> Bool {
+  if leading_abbreviations.has(word) { return true }
+  if not other_abbreviations.has(word) and not is_initials(word) { return false }
+  (next, _) = rest.decode_char(rest.skip(0, blanks)) else return false
+  unicode.is_lower(next) or next is ',' | ';' | ':'
+}
+
+pub fn is_letter_or_digit(c: Char) -> Bool { unicode.is_letter(c) or unicode.is_digit(c) }
+
+// An accent that's typed as a character of its own belongs to the letter before it.
+inline fn end_of_letters(text: Str, start: Int) -> Int {
+  var end = start
+  loop {
+    end = text.skip(end, ascii_letters_and_digits)
+    if end == text.size or text[end] < 0x80 { return end }
+    (c, size) = text.decode_char(end) else panic("a word begins at a character")
+    if not (is_letter_or_digit(c) or (end > start and is_accent(c))) { return end }
+    end += size
+  }
+}
+
+fn is_accent(c: Char) -> Bool { unicode.category(c) is :nonspacing_mark | :spacing_mark }
+
+// "1,000", "3.5", "example.com" and "U.S" are each one word, but "done.Then" is two.
+fn joins(before: Str, joiner: Char, after: Str) -> Bool {
+  match joiner {
+    ',' => before[before.size - 1].is_digit() and after[0].is_digit()
+    '.' => after[0] is 'a'..='z' | '0'..='9' or (before.size == 1 and after.size == 1)
+    else => true
+  }
+}
+
+fn is_initials(word: Str) -> Bool {
+  word.has('.') and word.split('.').all(piece => piece.size == 1 and piece[0].is_letter())
+}

@@ -1,0 +1,66 @@
+// The writer's issues as one list of numbered words. Their text isn't kept.
+import ./growth { Phrase, boundary }
+import ./prose
+import ./words
+
+// Positions are 32 bits wide, which halves the memory that the search needs.
+const max_positions = 0xffff_ffff
+
+pub type TooManyWords {}
+
+// `start` is the position of the issue's first word.
+data Issue { name: Text, start: Size }
+
+pub type Corpus {
+  pub readonly words: List<u32>,
+  issues: List<Issue>,
+  vocabulary: Map<Text, u32>,  // From each key to its number, which is its position here plus 1.
+  spellings: Map<Text, u32>,   // From each word as it was typed, to work out its key just once.
+}
+
+pub fn Corpus.new() -> Corpus {
+  Corpus { words: [boundary], issues: [], vocabulary: Map(), spellings: Map() }
+}
+
+// Issues have to be added from the oldest to the newest.
+pub fn Corpus.add_issue(edit self, name: Str, text: Str) {
+  @issues.push(Issue { name, start: @words.size })
+  prose.each_token(text, token => match token {
+    :word(span) => {
+      number = @intern(text[span.start..span.end])
+      @words.push(number)
+    }
+    :stop => if @words.last() != boundary { @words.push(boundary) }
+  })
+
+  if @words.size > max_positions { fail TooManyWords {} }
+}
+
+// Returns none if no issue has the word.
+pub fn Corpus.find_word(self, spelling: Str) -> u32? { @vocabulary.get(words.key(spelling)) }
+
+pub fn Corpus.words_of(self, phrase: Phrase) -> [u32] {
+  @words[phrase.first..phrase.first + phrase.length]
+}
+
+pub fn Corpus.text_of(self, phrase: Phrase) -> Text {
+  var text = ""
+  for word in @words_of(phrase) {
+    if not text.is_empty() { text.push(' ') }
+    text.add(@vocabulary.key_at(word - 1))
+  }
+
+  text
+}
+
+// Returns the name of the last issue that used the phrase.
+pub fn Corpus.last_issue(self, phrase: Phrase) -> Str {
+  @issues[@issues.partition_point(issue => issue.start <= phrase.last) - 1].name
+}
+
+inline fn Corpus.intern(edit self, spelling: Str) -> u32 {
+  if @spellings.get(spelling) is some(known) { return known }
+  number = @vocabulary.get_or_insert(words.key(spelling), u32(@vocabulary.size + 1))
+  @spellings[spelling] = number
+  number
+}

@@ -1,0 +1,35 @@
+fn table_of(texts: [Str]) -> Text {
+  var issues = Corpus.new(), output = List<u8>()
+  for index, text in texts { issues.add_issue("#{index + 1}", text) }
+  phrases = pet_phrases(issues, Thresholds { min_count: 2, min_words: 2 })
+  write_table(issues, phrases, piece => output.extend(piece))
+  output.utf8_lossy()
+}
+
+test "phrases are ranked by uses, then by length, then by first use" {
+  expect table_of([
+    "Oh well. Ah yes. To be fair. Go on.",
+    "Go on. Ah yes. Oh well, to be fair. Go on.",
+  ]) == """
+    uses  last used in  phrase
+       3  #2            go on
+       2  #2            to be fair
+       2  #2            oh well
+       2  #2            ah yes
+
+    """
+}
+
+test "the last issue is the one with the last use, even among empty issues" {
+  expect table_of(["", "Go on", "", "GO ON", "", "Go. On", ""])
+    .ends_with("2  #4            go on\n")
+}
+
+test "a phrase doesn't run from one issue into the next" {
+  expect table_of(["go", "on go", "on go", "on"]).lines()[1..] == ["   2  #3            on go"]
+}
+
+test "it says so if nothing recurs" {
+  expect table_of([]) == "No recurring phrases.\n"
+  expect table_of(["Only once."]) == "No recurring phrases.\n"
+}

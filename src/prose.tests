@@ -52,3 +52,19 @@ test "any text gives words that are in order, and ends with a stop" (text: Text)
 
   expect is_stopped
 }
+
+test "a paragraph, a heading, an item or a cell ends a sentence, with or without a period" {
+  expect runs("one\ntwo\n \r\nthree") == "one two | three"
+  expect runs("a\n## A title\nb\nOther\n===\nc\n* * *\n#tag\nd")
+    == "a | a title | b other | c | tag d"
+  expect runs("a\n- b\n  c\n  * d\n12. e\n3) f\n• g\n*h* in\n1984. So")
+    == "a | b c | d | e | f | g h in 1984 | so"
+  expect runs("| a | b\n|-|-|\n| c\nd") == "a | b | c | d"
+}
+
+test "front matter, fenced code and link definitions aren't prose" {
+  expect runs("\u{feff}---\r\ntitle: Hello there\r\n---\r\nHi") == "hi"
+  expect runs("---\nA rule came first\n---\nHi") == "a rule came first | hi"
+  expect runs("a\n````md\n```\ncode\n\nmore\n````\nb\n~~~\nnever closed") == "a | b"
+  expect runs("a\n[home]: https://example.com/a\nb") == "a | b"
+}

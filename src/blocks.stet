@@ -1,0 +1,106 @@
+// Divides a Markdown or plain-text document into blocks, such as paragraphs and headings. No
+// sentence runs from one block into the next.
+
+const indentation = ascii_set(" \t")
+const digits = ascii_set("0123456789")
+const rule_marks = ascii_set("-*_=+ \t")
+
+pub data Block { end: Int, is_prose: Bool }
+
+type Line =
+  | text
+  | blank  // It may have a rule, or a heading's underline.
+  | alone  // A heading or a table's row, which the next line doesn't continue.
+  | item(marker_size: Int)
+  | fence(marks: Str)
+  | link_definition
+
+// Returns where the document's text begins, after any byte-order mark and front matter.
+pub fn start_of_body(text: Str) -> Int {
+  start = if text.starts_with("\u{feff}") { 3 } else { 0 }
+  second = next_line(text, start)
+  if line_at(text, start) != "---" or not is_setting(line_at(text, second)) { return start }
+  after_line_where(text, second, line => line == "---") else start
+}
+
+// Returns the block that begins at `start`. It's never empty.
+pub fn block_at(text: Str, start: Int) -> Block {
+  require 0 <= start < text.size
+
+  next = next_line(text, start)
+  match classify(line_at(text, start)) {
+    :text => Block { end: end_of_paragraph(text, next), is_prose: true }
+    :alone => Block { end: next, is_prose: true }
+    :blank | :link_definition => Block { end: next, is_prose: false }
+    // What follows a list's marker is a block of its own.
+    :item(size) => Block { end: text.skip(start, indentation) + size, is_prose: false }
+    :fence(marks) => {
+      end = after_line_where(
+        text,
+        next,
+        line => line.starts_with(marks) and line == run_of_first(line),
+      )
+      Block { end: end else text.size, is_prose: false }
+    }
+  }
+}
+
+fn classify(line: Str) -> Line {
+  if line.skip(0, rule_marks) == line.size { return :blank }
+  marks = run_of_first(line)
+  rest = line[marks.size..]
+  match line[0] {
+    '#' if rest.starts_with(" ") => :alone
+    '|' => :alone
+    '-' | '*' | '+' if marks.size == 1 and indentation.has(rest[0]) => :item(1)
+    '0'..='9' => {
+      // A longer number is more likely a year that ends a sentence.
+      size = line.skip(0, digits)
+      if size <= 3 and line.slice(size, size + 2) is some(". " | ") ") {
+        :item(size + 1)
+      } else {
+        :text
+      }
+    }
+    '`' | '~' if marks.size >= 3 and not rest.has('`') => :fence(marks)
+    '[' if is_link_definition(line) => :link_definition
+    else => if line.starts_with("•") { :item("•".size) } else { :text }
+  }
+}
+
+// As in "[home]: https://example.com". A footnote's label begins with a caret.
+fn is_link_definition(line: Str) -> Bool {
+  (label, some(rest)) = line.cut(']') else return false
+  rest.starts_with(": ") and not label.starts_with("[^") and rest.has('/')
+}
+
+// As in "title: Issue 9".
+fn is_setting(line: Str) -> Bool { line.cut(':') is (name, some(_)) and not name.has(' ') }
+
+fn end_of_paragraph(text: Str, from: Int) -> Int {
+  var at = from
+  while at < text.size and classify(line_at(text, at)) is :text { at = next_line(text, at) }
+  at
+}
+
+fn after_line_where(text: Str, from: Int, is_wanted: fn(Str) -> Bool) -> Int? {
+  var at = from
+  while at < text.size {
+    line = line_at(text, at)
+    at = next_line(text, at)
+    if is_wanted(line) { return at }
+  }
+
+  none
+}
+
+// Returns the repeats of the line's first character, or nothing if that isn't ASCII.
+fn run_of_first(line: Str) -> Str {
+  line[..line.bytes.find_where(byte => byte != line[0] or byte >= 0x80) else line.size]
+}
+
+fn line_at(text: Str, start: Int) -> Str { text[start..next_line(text, start)].trim() }
+
+fn next_line(text: Str, start: Int) -> Int {
+  if text[start..].find('\n') is some(size) { start + size + 1 } else { text.size }
+}

@@ -68,3 +68,19 @@ test "front matter, fenced code and link definitions aren't prose" {
   expect runs("a\n````md\n```\ncode\n\nmore\n````\nb\n~~~\nnever closed") == "a | b"
   expect runs("a\n[home]: https://example.com/a\nb") == "a | b"
 }
+
+test "a link's text is part of its sentence, and its address isn't" {
+  expect runs("see [the page](https://a.org/B_(c) \"Title\") and [this][ref] one[^1] too")
+    == "see the page and this one too"
+  expect runs("a <a href=\"x.html\">fine</a> <EM>day</EM>&nbsp;&#38; night") == "a fine day night"
+}
+
+test "a phrase stops at code, a bare address, a picture, a comment or a layout tag" {
+  expect runs("a `b c` d ``e ` f`` g") == "a | d | g"
+  expect runs("a https://b.org/c?d=e f <https://g.org> h ![a cat](cat.png) i") == "a | f | h | i"
+  expect runs("a <!-- b\n\nc --> d<br>e <pre>f\n\ng</pre> h <!-- i") == "a | d | e | h"
+}
+
+test "markup that's never finished is only punctuation" {
+  expect runs("1 < 2 <b and [c](d & e `f\n\ng` > h)") == "1 2 b and c d e | f | g | h"
+}

@@ -1,0 +1,115 @@
+// Recognizes the Markdown and HTML inside a block that isn't the writer's prose.
+
+const name_bytes = ascii_set_where(c => c is 'a'..='z' | 'A'..='Z' | '0'..='9')
+const url_bytes = ascii_set_where(c => c is '!'..='~' and c is not ('"' | '<' | '>' | '`' | '|'))
+const angle_brackets = ascii_set("<>")
+
+// A sentence carries on through these tags, and stops at any other.
+const styling_tags: List<Text> = ["a", "b", "em", "i", "mark", "span", "strong", "u"]
+
+// All that's inside these elements is left out.
+const skipped_elements: List<Text> = ["code", "pre", "script", "style"]
+
+// If `stops` is false, a phrase may have words on both sides of the markup.
+pub data Markup { end: Int, stops: Bool }
+
+// Returns the markup that begins at `at`, if any does. A comment or an element may run past the end
+// of the block, and one that's never closed runs to the end of the document.
+pub fn markup_at(document: Str, at: Int, block_end: Int) -> Markup? {
+  rest = document[at..block_end]
+  match rest[0] {
+    '<' if rest.starts_with("<!--") => Markup { end: end_of_comment(document, at), stops: true }
+    '<' => {
+      tag = try tag_at(rest)
+      end = at + tag.size
+      if not tag.is_closing and skipped_elements.has(tag.name) {
+        return Markup { end: end_of_element(document, end, tag.name), stops: true }
+      }
+
+      Markup { end, stops: not styling_tags.has(tag.name) }
+    }
+    '`' => {
+      ticks = rest.skip(0, "`")
+      Markup { end: at + (size_of_code(rest, ticks) else ticks), stops: true }
+    }
+    // This leaves a picture's closing bracket, so that its address is skipped as a link's is.
+    '!' => Markup { end: at + try size_of_brackets(rest[1..], '[', ']'), stops: true }
+    '[' if rest.starts_with("[^") => {
+      Markup { end: at + try size_of_brackets(rest, '[', ']'), stops: false }
+    }
+    // This is where a link leads. Its text has already been read as prose.
+    ']' => {
+      target = size_of_brackets(rest[1..], '(', ')') else size_of_brackets(rest[1..], '[', ']')
+      Markup { end: at + 1 + try target, stops: false }
+    }
+    '&' => {
+      end = rest.skip(if rest.starts_with("&#") { 2 } else { 1 }, name_bytes)
+      if rest.get(end) == ';' { Markup { end: at + end + 1, stops: false } } else { none }
+    }
+    else => none
+  }
+}
+
+// If the word that ends at `word_end` is the scheme of a bare URL, returns where the URL ends.
+pub inline fn end_of_url(block: Str, word_end: Int) -> Int? {
+  if not block.bytes[word_end..].starts_with("://") { return none }
+  block[..block.skip(word_end, url_bytes)].trim_end_chars("'").size
+}
+
+data Tag { name: Text, is_closing: Bool, size: Int }
+
+fn tag_at(rest: Str) -> Tag? {
+  is_closing = rest.starts_with("</")
+  name = rest[1 + Int(is_closing)..rest.skip(1 + Int(is_closing), name_bytes)]
+  if name.is_empty() or not name[0].is_letter() { return none }
+  last = 1 + try rest[1..].find_in(angle_brackets)
+  if rest[last] == '>' {
+    Tag { name: name.lower_ascii(), is_closing, size: last + 1 }
+  } else {
+    none
+  }
+}
+
+fn end_of_comment(document: Str, start: Int) -> Int {
+  if document[start..].find_bytes("-->") is some(size) { start + size + 3 } else { document.size }
+}
+
+// `from` is just after the opening tag. The element may have others of its kind inside it.
+fn end_of_element(document: Str, from: Int, name: Str) -> Int {
+  var at = from, depth = 1
+  while depth > 0 {
+    at += document[at..].find('<') else return document.size
+    if tag_at(document[at..]) is some(tag) and tag.name == name {
+      depth += if tag.is_closing { -1 } else { 1 }
+      at += tag.size
+    } else {
+      at += 1
+    }
+  }
+
+  at
+}
+
+// Code ends at the next run of just as many backticks.
+fn size_of_code(rest: Str, ticks: Int) -> Int? {
+  var at = ticks
+  loop {
+    start = at + try rest[at..].find('`')
+    at = rest.skip(start, "`")
+    if at - start == ticks { return at }
+  }
+}
+
+// Brackets may nest once, as in a link to "Stet_(disambiguation)". Giving up at a third level keeps
+// a run of unclosed ones from taking quadratic time.
+fn size_of_brackets(rest: Str, opener: u8, closer: u8) -> Int? {
+  if rest.get(0) != opener { return none }
+  var depth = 0
+  for at, byte in rest.bytes {
+    depth += Int(byte == opener) - Int(byte == closer)
+    if depth == 0 { return at + 1 }
+    if depth == 3 { break }
+  }
+
+  none
+}

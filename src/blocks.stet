@@ -3,6 +3,7 @@
 
 const indentation = ascii_set(" \t")
 const digits = ascii_set("0123456789")
+const quote_marks = ascii_set("> \t")
 const rule_marks = ascii_set("-*_=+ \t")
 
 pub data Block { end: Int, is_prose: Bool }
@@ -11,6 +12,7 @@ type Line =
   | text
   | blank  // It may have a rule, or a heading's underline.
   | alone  // A heading or a table's row, which the next line doesn't continue.
+  | quoted(has_text: Bool)
   | item(marker_size: Int)
   | fence(marks: Str)
   | link_definition
@@ -31,7 +33,9 @@ pub fn block_at(text: Str, start: Int) -> Block {
   match classify(line_at(text, start)) {
     :text => Block { end: end_of_paragraph(text, next), is_prose: true }
     :alone => Block { end: next, is_prose: true }
-    :blank | :link_definition => Block { end: next, is_prose: false }
+    // As in Markdown, a quoted paragraph carries on through lines that lack the mark.
+    :quoted(true) => Block { end: end_of_paragraph(text, next), is_prose: false }
+    :blank | :link_definition | :quoted(false) => Block { end: next, is_prose: false }
     // What follows a list's marker is a block of its own.
     :item(size) => Block { end: text.skip(start, indentation) + size, is_prose: false }
     :fence(marks) => {
@@ -52,6 +56,7 @@ fn classify(line: Str) -> Line {
   match line[0] {
     '#' if rest.starts_with(" ") => :alone
     '|' => :alone
+    '>' => :quoted(not rest.trim_chars(quote_marks).is_empty())
     '-' | '*' | '+' if marks.size == 1 and indentation.has(rest[0]) => :item(1)
     '0'..='9' => {
       // A longer number is more likely a year that ends a sentence.

@@ -8,7 +8,7 @@ const angle_brackets = ascii_set("<>")
 const styling_tags: List<Text> = ["a", "b", "em", "i", "mark", "span", "strong", "u"]
 
 // All that's inside these elements is left out.
-const skipped_elements: List<Text> = ["code", "pre", "script", "style"]
+const skipped_elements: List<Text> = ["blockquote", "code", "pre", "q", "script", "style"]
 
 // If `stops` is false, a phrase may have words on both sides of the markup.
 pub data Markup { end: Int, stops: Bool }

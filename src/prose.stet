@@ -1,6 +1,7 @@
 // Picks out the writer's own words from a document, and says where a phrase has to stop.
 import ./blocks
 import ./markup
+import ./quotes { Quotes }
 import ./words
 
 // A range of a document's bytes.
@@ -20,21 +21,22 @@ pub fn each_token(text: Str, visit: fn(Token)) {
 // Returns where it got to, which is past the block's end if some markup is.
 fn scan_block(document: Str, start: Int, block_end: Int, visit: fn(Token)) -> Int {
   text = document[..block_end]
-  var at = start
+  var at = start, quotation = Quotes.new()
   while text.decode_char(at) is some((c, size)) {
     end = words.end_of_word(text, at)
     if end > at and markup.end_of_url(text, end) is some(url_end) {
       visit(:stop)
       at = url_end
     } else if end > at {
-      visit(:word(Span { start: at, end }))
+      if not quotation.is_inside() { visit(:word(Span { start: at, end })) }
       owns_period = text.get(end) == '.' and words.is_abbreviation(text[at..end], text[end + 1..])
       at = end + Int(owns_period)
     } else if markup.markup_at(document, at, block_end) is some(skipped) {
       if skipped.stops { visit(:stop) }
       at = skipped.end
     } else {
-      if ends_sentence(c) or c == '|' { visit(:stop) }
+      quotation.see(c, text, at)
+      if quotation.is_inside() or ends_sentence(c) or c == '|' { visit(:stop) }
       at += size
     }
   }

@@ -84,3 +84,45 @@ test "a phrase stops at code, a bare address, a picture, a comment or a layout t
 test "markup that's never finished is only punctuation" {
   expect runs("1 < 2 <b and [c](d & e `f\n\ng` > h)") == "1 2 b and c d e | f | g | h"
 }
+
+test "a quotation is left out, and the words around it don't join up" {
+  quotation = each(
+    "\"b. C\"",
+    "“b, c,”",
+    "“b c\"",
+    "„b c“",
+    "« b c »",
+    "»b c«",
+    "「b c」",
+    "*\"b c\"*",
+    "(\"...b c\")",
+    "\"b c—\"",
+    "“b “c” b”",
+    "\"b 'c\nb\"",
+    "\"b `\"` c\"",
+    "\"https://b.org/c\"",
+    "‘b isn’t c’",
+    "'b isn't \"c'",
+    "'get 'em, b'",
+    "'1984 b'",
+    "'https://b.org/c'",
+    "<q>b c</q>",
+  )
+  expect runs("a {quotation} d") == "a | d"
+  expect runs("{quotation} d") == "d"
+  expect runs("a—{quotation}—d") == "a | d"
+}
+
+test "a quotation that isn't closed ends with its paragraph" {
+  expect runs("a “b. C\n\n“d” e\n\nf \"g\n\nh") == "a | e | f | h"
+}
+
+test "apostrophes and inches don't open a quotation" {
+  expect runs("'Tis the writers' rock 'n' roll of the '90s, ’round *Dune*'s 12\"x5\" sleeve\" here")
+    == "tis the writers rock n roll of the 90s round dune s 12 x5 sleeve here"
+}
+
+test "a block quotation is left out" {
+  expect runs("a\n> b\nc\n\nd\n  >> e\n>\nf\n- > g\n- h") == "a | d | f | h"
+  expect runs("a <blockquote class=x>b\n\n<BlockQuote>c</blockquote> d</blockquote> e") == "a | e"
+}

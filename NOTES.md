@@ -4,7 +4,7 @@
 SPEC.md leaves these open. Each has the answer that the program gives today.
 
 - **How is a quotation marked?** By quotation marks, a Markdown `>`, or `<blockquote>` or `<q>`.
-- **How is a standing footer marked?** By `<footer>`, by `<!-- footer -->`, or by a line of just `--`. A footer with no mark counts as her prose, however often it's repeated.
+- **How is a standing footer marked?** By `<footer>`, by `<!-- footer -->`, or by e-mail's signature line, `-- ` with its space. A footer with no mark counts as her prose, however often it's repeated.
 - **How often is "recurring", and how long is a phrase?** Three uses and three words, unless she asks for others. Uses in one issue count separately.
 - **What is "inside one reported longer phrase"?** A single longer phrase has to hold every use of the shorter one, at any place in it. So "on and on" is hidden by "on and on and on", though their counts differ. A phrase whose uses are split between two longer phrases is listed.
 - **Which issue is the last?** The last by its path in the archive, with numbers compared by value. File times and dates in the text are ignored.

@@ -5,6 +5,7 @@ const indentation = ascii_set(" \t")
 const digits = ascii_set("0123456789")
 const quote_marks = ascii_set("> \t")
 const rule_marks = ascii_set("-*_=+ \t")
+const html_openers: List<Text> = ["<!--", "<blockquote", "<footer"]
 
 pub data Block { end: Int, is_prose: Bool }
 
@@ -16,6 +17,7 @@ type Line =
   | item(marker_size: Int)
   | fence(marks: Str)
   | link_definition
+  | signature
 
 // Returns where the document's text begins, after any byte-order mark and front matter.
 pub fn start_of_body(text: Str) -> Int {
@@ -30,11 +32,11 @@ pub fn block_at(text: Str, start: Int) -> Block {
   require 0 <= start < text.size
 
   next = next_line(text, start)
-  match classify(line_at(text, start)) {
+  match classify(text[start..next]) {
+    :signature => Block { end: text.size, is_prose: false }
     :text => Block { end: end_of_paragraph(text, next), is_prose: true }
     :alone => Block { end: next, is_prose: true }
-    // As in Markdown, a quoted paragraph carries on through lines that lack the mark.
-    :quoted(true) => Block { end: end_of_paragraph(text, next), is_prose: false }
+    :quoted(true) => Block { end: end_of_quoted_paragraph(text, next), is_prose: false }
     :blank | :link_definition | :quoted(false) => Block { end: next, is_prose: false }
     // What follows a list's marker is a block of its own.
     :item(size) => Block { end: text.skip(start, indentation) + size, is_prose: false }
@@ -49,7 +51,11 @@ pub fn block_at(text: Str, start: Int) -> Block {
   }
 }
 
-fn classify(line: Str) -> Line {
+fn classify(whole_line: Str) -> Line {
+  // This is e-mail's mark for a signature. Without its space, it may only be a divider.
+  if whole_line is "-- \n" | "-- \r\n" { return :signature }
+
+  line = whole_line.trim()
   if line.skip(0, rule_marks) == line.size { return :blank }
   marks = run_of_first(line)
   rest = line[marks.size..]
@@ -83,8 +89,26 @@ fn is_link_definition(line: Str) -> Bool {
 fn is_setting(line: Str) -> Bool { line.cut(':') is (name, some(_)) and not name.has(' ') }
 
 fn end_of_paragraph(text: Str, from: Int) -> Int {
+  end_of_lines_where(text, from, line => classify(line) is :text)
+}
+
+// As in Markdown, it carries on through lines that lack the mark. But it mustn't swallow the start
+// of a footer or another quotation, since the rest of that would then be counted.
+fn end_of_quoted_paragraph(text: Str, from: Int) -> Int {
+  end_of_lines_where(text, from, line => {
+    classify(line) is :text
+      and not html_openers.any(opener => line.trim().starts_with_no_case_ascii(opener))
+  })
+}
+
+fn end_of_lines_where(text: Str, from: Int, belongs: fn(Str) -> Bool) -> Int {
   var at = from
-  while at < text.size and classify(line_at(text, at)) is :text { at = next_line(text, at) }
+  while at < text.size {
+    next = next_line(text, at)
+    if not belongs(text[at..next]) { break }
+    at = next
+  }
+
   at
 }
 

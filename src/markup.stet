@@ -8,7 +8,7 @@ const angle_brackets = ascii_set("<>")
 const styling_tags: List<Text> = ["a", "b", "em", "i", "mark", "span", "strong", "u"]
 
 // All that's inside these elements is left out.
-const skipped_elements: List<Text> = ["blockquote", "code", "pre", "q", "script", "style"]
+const skipped_elements: List<Text> = ["blockquote", "code", "footer", "pre", "q", "script", "style"]
 
 // If `stops` is false, a phrase may have words on both sides of the markup.
 pub data Markup { end: Int, stops: Bool }
@@ -70,8 +70,17 @@ fn tag_at(rest: Str) -> Tag? {
   }
 }
 
+// A footer runs from `<!-- footer -->` to `<!-- /footer -->`, and is skipped with them.
 fn end_of_comment(document: Str, start: Int) -> Int {
-  if document[start..].find_bytes("-->") is some(size) { start + size + 3 } else { document.size }
+  var at = start, is_in_footer = false
+  loop {
+    (comment, some(rest)) = document[at + "<!--".size..].cut_text("-->") else return document.size
+    if comment.trim().equals_no_case_ascii("footer") { is_in_footer = true }
+    if comment.trim().equals_no_case_ascii("/footer") { is_in_footer = false }
+    at = document.size - rest.size
+    if not is_in_footer { return at }
+    at += rest.find_bytes("<!--") else return document.size
+  }
 }
 
 // `from` is just after the opening tag. The element may have others of its kind inside it.

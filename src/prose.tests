@@ -126,3 +126,23 @@ test "a block quotation is left out" {
   expect runs("a\n> b\nc\n\nd\n  >> e\n>\nf\n- > g\n- h") == "a | d | f | h"
   expect runs("a <blockquote class=x>b\n\n<BlockQuote>c</blockquote> d</blockquote> e") == "a | e"
 }
+
+test "a footer is left out, up to its closing mark or the end of the issue" {
+  expect runs("a <footer>b\n\nc</footer> d\n\n<FOOTER id=x>\ne") == "a | d"
+  expect runs("a\n<!-- footer -->\nb <!-- c -->\n\nc\n<!--/Footer-->\nd\n<!--footer-->e") == "a | d"
+  expect runs("a\n-- \nb\n\nc") == "a" and runs("a\r\n-- \r\nb") == "a"
+}
+
+test "a footer's mark is seen right after a quotation" {
+  quotation = each("> b", "\"b")
+  mark = each("<footer>", "<!-- footer -->", "-- ")
+  expect runs("a\n\n{quotation}\n{mark}\n\nc") == "a"
+}
+
+test "a divider, or a footer's mark in code, doesn't begin a footer" {
+  expect runs("a\n--\nb\n\n---\nc `<footer>` d\n```\n-- \n```\ne") == "a | b | c | d | e"
+}
+
+test "a comment in the middle of a quotation doesn't end it" {
+  expect runs("a \"b\n<!-- c -->\nd\" e") == "a | e"
+}

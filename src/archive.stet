@@ -9,10 +9,12 @@ const digits = ascii_set("0123456789")
 pub type NoIssues {}
 
 // An issue that can't be read fails the whole call, since the counts would be wrong without it.
-pub fn read_issues(folder: Path) -> Corpus {
+// A draft that's kept in the folder isn't a past issue, so it's left out.
+pub fn read_issues(folder: Path, draft: io.Stat? = none) -> Corpus {
   var files = List<io.WalkEntry>()
   for entry in take io.walk(folder, enter: name => not is_hidden(name)) {
     if is_hidden(entry.name) or entry.stat.kind == :folder { continue }
+    if draft is some(stat) and stat.is_same_file(entry.stat) { continue }
 
     // A link such as latest.md would count an issue twice.
     if entry.stat.kind == :link {

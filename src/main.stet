@@ -1,4 +1,5 @@
 // pet-phrases list ARCHIVE
+// pet-phrases mark ARCHIVE DRAFT
 //
 // Exits with 1 if a file can't be used, and with 2 for a wrong command line.
 import cli
@@ -7,6 +8,7 @@ import ./archive
 import ./corpus
 import ./growth { MinCount, MinWords, Thresholds }
 import ./listing
+import ./marking
 
 // Finds a writer's habitual phrases in ARCHIVE, a folder of past issues (.md, .markdown or .txt).
 data Options {
@@ -17,7 +19,8 @@ data Options {
 }
 
 type Command =
-  | list(archive: cli.File)  // list the recurring phrases
+  | list(archive: cli.File)                         // list the recurring phrases
+  | mark(archive: cli.File, draft: cli.FileOrDash)  // print a draft with those phrases marked
 
 type Top = Int where it >= 1, "must be at least 1"
 
@@ -27,6 +30,8 @@ Options is cli.Cli {
   top as "-n --top N",
   command as "COMMAND"
 }
+
+type DraftIsNotText {}
 
 fn chosen_phrases(issues: corpus.Corpus, options: Options) -> List<growth.Phrase> {
   thresholds = Thresholds { min_count: options.min_count, min_words: options.min_words }
@@ -41,9 +46,20 @@ fn list(folder: Path, options: Options) {
   io.with_stdout(add => listing.write_table(issues, phrases, add))
 }
 
+// The draft is read from standard input if it has no path.
+fn mark(folder: Path, draft_path: Path?, options: Options) {
+  bytes = io.reader_or_stdin(draft_path).read_all()
+  draft = bytes.utf8() else fail DraftIsNotText {}
+  draft_stat = if draft_path is some(path) { io.stat(path) } else { none }
+  issues = archive.read_issues(folder, draft_stat)
+  output = marking.mark_draft(issues, chosen_phrases(issues, options), draft)
+  io.with_stdout(add => add(output))
+}
+
 fn run(options: Options) {
   match options.command {
     :list(folder) => list(folder.path(), options)
+    :mark(folder, draft) => mark(folder.path(), draft.path(), options)
   }
 }
 
@@ -52,8 +68,9 @@ fn main() -> u8 {
   run(options) catch e {
     return match e {
       io.Error(error) => io.report(1, "pet-phrases: {error}")
+      DraftIsNotText(_) => io.report(1, "pet-phrases: the draft isn't UTF-8 text")
       archive.NoIssues(_) =>
-        io.report(1, "pet-phrases: the archive has no .md, .markdown or .txt files")
+        io.report(1, "pet-phrases: the archive has no past issues (.md, .markdown or .txt)")
       corpus.TooManyWords(_) =>
         io.report(1, "pet-phrases: the archive has over 4 billion words and sentences")
     }

@@ -1,5 +1,5 @@
 // These tests run the real main on a simulated machine.
-import server/scenarios { CommandResult, run_command, start_command, write_file }
+import server/scenarios { CommandResult, read_file, run_command, start_command, write_file }
 
 fn with_archive(scene: fn()) {
   scenarios.run(
@@ -55,9 +55,29 @@ test "an archive that can't be read in full gives no counts" with scenarios {
   with_archive(() => {
     expect run_command("list x") == refusal("\"x\": no such file or folder")
     expect run_command("list pictures")
-      == refusal("the archive has no .md, .markdown or .txt files")
+      == refusal("the archive has no past issues (.md, .markdown or .txt)")
     write_file("issues/11.md", [u8(0xff)])
     expect run_command("list issues") == refusal("\"issues/11.md\": it isn't UTF-8 text")
+  })
+}
+
+test "mark reads a file or standard input, and doesn't take the draft for an issue" with scenarios {
+  draft = "Well, to be fair, it's June.\n"
+  expected = "Well, ==to be fair==[1], it's June.\n\n[1] to be fair: 3 uses, last in 9.txt\n"
+  with_archive(() => {
+    expect run_command("mark issues -", input: draft) == CommandResult { stdout: expected }
+    path = each("draft.md", "issues/11.md")
+    write_file(path, draft)
+    expect run_command("mark issues ./{path}") == CommandResult { stdout: expected }
+    expect run_command("mark issues {path} --top 1") == CommandResult { stdout: draft }
+    expect read_file(path) == draft
+  })
+}
+
+test "a draft that can't be read is refused" with scenarios {
+  with_archive(() => {
+    expect run_command("mark issues x") == refusal("\"x\": no such file or folder")
+    expect run_command("mark issues -", input: [0xff]) == refusal("the draft isn't UTF-8 text")
   })
 }
 

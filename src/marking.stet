@@ -1,0 +1,88 @@
+// Finds the listed phrases in a draft, and marks each with the number of a note.
+import ./corpus { Corpus }
+import ./growth { Phrase }
+import ./pairs { Pair, PairTable }
+import ./prose { Span }
+
+// Returns the draft with its marks. The notes follow it, in the order that their phrases come up.
+pub fn mark_draft(issues: Corpus, phrases: [Phrase], draft: Str) -> Text {
+  var output = "", copied = 0, notes = Map<u32, Int>()
+  for mark in find_marks(issues, phrases, draft) {
+    numbers = mark.phrases.map(phrase => "{notes.get_or_insert(phrase, notes.size + 1)}")
+    output.add(draft[copied..mark.span.start])
+    output.add("=={draft[mark.span.start..mark.span.end]}==[{numbers.join(",")}]")
+    copied = mark.span.end
+  }
+
+  output.add(draft[copied..])
+  if notes.is_empty() { return output }
+
+  output.add(if draft.ends_with("\n") { "\n" } else { "\n\n" })
+  for index, number in notes {
+    phrase = phrases[index]
+    output.add("[{number}] {issues.text_of(phrase)}: ")
+    output.add("{phrase.count} uses, last in {issues.last_issue(phrase)}\n")
+  }
+
+  output
+}
+
+// Phrases that share a word are in one mark, which has their indexes in the list.
+data Mark { span: Span, phrases: Set<u32> }
+
+// `number` is none if no issue has the word.
+data DraftWord { span: Span, number: u32? }
+
+fn find_marks(issues: Corpus, phrases: [Phrase], draft: Str) -> List<Mark> {
+  var tree = PhraseTree {}
+  for index, phrase in phrases { tree.add(issues.words_of(phrase), u32(index)) }
+
+  var marks = List<Mark>(), sentence = List<DraftWord>()
+  prose.each_token(draft, token => match token {
+    :word(span) =>
+      sentence.push(DraftWord { span, number: issues.find_word(draft[span.start..span.end]) })
+    :stop => {
+      for first in 0..sentence.size { tree.mark_from(sentence[first..], edit marks) }
+      sentence.clear()
+    }
+  })
+
+  marks
+}
+
+// Pair n of the table makes phrase n + 1, and phrase 0 has no words.
+type PhraseTree {
+  table: PairTable = PairTable.new(),
+  listed: List<u32?> = [],  // For each pair, the index of the listed phrase that it completes.
+}
+
+fn PhraseTree.add(edit self, words: [u32], index: u32) {
+  var phrase = u32(0)
+  for word in words { phrase = @table.intern(Pair { phrase, word }) + 1 }
+  @listed.grow_to(@table.pairs.size, none)
+  @listed[phrase - 1] = index
+}
+
+// Marks each listed phrase that `words` begins with.
+fn PhraseTree.mark_from(self, words: [DraftWord], edit marks: List<Mark>) {
+  var phrase = u32(0)
+  for next in words {
+    word = next.number else return
+    pair = @table.find(Pair { phrase, word }) else return
+    if @listed[pair] is some(index) {
+      add_mark(edit marks, Span { start: words[0].span.start, end: next.span.end }, index)
+    }
+
+    phrase = pair + 1
+  }
+}
+
+// Spans have to come in order of their starts.
+fn add_mark(edit marks: List<Mark>, span: Span, index: u32) {
+  if edit marks.last() is some(last) and span.start < last.span.end {
+    last.span.end = max(last.span.end, span.end)
+    last.phrases.add(index)
+  } else {
+    marks.push(Mark { span, phrases: Set.of([index]) })
+  }
+}

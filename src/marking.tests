@@ -1,0 +1,47 @@
+import ./growth { Thresholds }
+import ./listing
+
+fn marked(draft: Str) -> Text {
+  var issues = Corpus.new()
+  issues.add_issue("one", "To be fair. To be fair. Fair enough. At the end of it. The end.")
+  issues.add_issue("two", "Fair enough. At the end of it.")
+  issues.add_issue("three", "The end. \"To be fair.\"\n\n> To be fair\n\n<footer>To be fair")
+  mark_draft(issues, listing.pet_phrases(issues, Thresholds { min_count: 2, min_words: 2 }), draft)
+}
+
+test "a phrase is marked as it was typed, and has one note however often it's used" {
+  expect marked("Fair enough! So, TO be\r\n*fair*: fair enough.") == """
+    ==Fair enough==[1]! So, ==TO be\r
+    *fair==[2]*: ==fair enough==[1].
+
+    [1] fair enough: 2 uses, last in two
+    [2] to be fair: 2 uses, last in one
+
+    """
+}
+
+test "phrases that overlap or nest share a mark, and each has its note" {
+  expect marked("To be fair enough, at the end of it\n") == """
+    ==To be fair enough==[1,2], ==at the end of it==[3,4]
+
+    [1] to be fair: 2 uses, last in one
+    [2] fair enough: 2 uses, last in two
+    [3] at the end of it: 2 uses, last in two
+    [4] the end: 4 uses, last in three
+
+    """
+}
+
+test "a draft is unchanged if it has no listed phrase in her own sentences" {
+  draft = each(
+    "",
+    "To be. Fair",
+    "To be quite fair",
+    "to be \"so\" fair",
+    "end of it",
+    "“To be fair”",
+    "> To be fair",
+    "<!-- footer -->\nTo be fair\n",
+  )
+  expect marked(draft) == draft
+}

@@ -1,0 +1,115 @@
+// Generates an archive and a draft, and compares all that each command prints with the model.
+import random
+import server/scenarios { CommandResult, run_command }
+import ./main
+import ./model
+
+const keys: List<Text> = ["", "so", "it's", "café"]
+const spellings: List<List<Text>> = [[], ["so", "So"], ["it's", "IT’S"], ["café", "Cafe\u{301}"]]
+const joins: List<Text> = [" ", ", ", "\n", " — ", "; *", "](https://so.so) "]
+
+const breaks: List<Text> = [
+  ". ",
+  "? ",
+  "\n\n",
+  "\n- ",
+  " \"so so so\" ",
+  " ‘so it’s so’ ",
+  "\n> so so so\n\n",
+  "\n<footer>so so so</footer> ",
+  "\n<!-- footer -->so so so<!-- /footer -->",
+  " `so so so` ",
+]
+
+// `words` is what the model sees, and `places` says where each of them is in the text.
+data Document { text: Text = "", words: List<u32> = [], places: List<(Int, Int)> = [] }
+
+fn pick(edit rng: random.Rng, choices: [Text]) -> Text { choices[rng.below(choices.size)] }
+
+fn generate(edit rng: random.Rng) -> Document {
+  var document = Document {}
+  for _ in 0..rng.below(8) {
+    for position in 0..1 + rng.below(7) {
+      if position > 0 { document.text.add(pick(edit rng, joins)) }
+      word = 1 + rng.below(3)
+      start = document.text.size
+      document.text.add(pick(edit rng, spellings[word]))
+      document.words.push(u32(word))
+      document.places.push((start, document.text.size))
+    }
+
+    document.text.add(pick(edit rng, breaks))
+    document.words.push(0)
+    document.places.push((0, 0))
+  }
+
+  document.text.add("\n")
+  document
+}
+
+data Row { words: List<u32>, text: Text, uses: Int, issue: Text }
+
+fn issue_name(index: Int) -> Text { "{index + 8}.md" }
+
+fn expected_rows(issues: [Document]) -> List<Row> {
+  words = issues.flat_map(issue => issue.words)
+  issue_at = List.filled_by(issues.size, i => List.filled(issues[i].words.size, i)).flatten()
+  model.reported(words, 2, 2)
+    .entry_list()
+    .sorted_by(entry => (-entry.value.size, -entry.key.size, entry.value[0]))
+    .map(entry => Row {
+      words: entry.key,
+      text: entry.key.map(word => keys[word]).join(" "),
+      uses: entry.value.size,
+      issue: issue_name(issue_at[entry.value[entry.value.size - 1]]),
+    })
+}
+
+fn expected_list(rows: [Row]) -> Text {
+  if rows.is_empty() { return "No recurring phrases.\n" }
+  lines = rows.map(row => "{"{row.uses}".pad_start(4)}  {row.issue.pad_end(12)}  {row.text}\n")
+  "uses  last used in  phrase\n" + lines.join("")
+}
+
+fn expected_marks(rows: [Row], draft: Document) -> Text {
+  var output = "", copied = 0, noted = List<Row>(), numbers = List<Text>(), reach = 0
+  for at, (start, end) in draft.places {
+    if draft.words[at] == 0 { continue }
+    found = rows.filter(row => draft.words[at..].starts_with(row.words))
+    output.add(draft.text[copied..start])
+    if numbers.is_empty() and not found.is_empty() { output.add("==") }
+    for row in found.sorted_by(row => row.words.size) {
+      noted.push_unique(row)
+      numbers.push_unique("{1 + (noted.find(row) else panic("it was just added"))}")
+      reach = max(reach, at + row.words.size)
+    }
+
+    output.add(draft.text[start..end])
+    copied = end
+    if reach == at + 1 { output.add("==[{replace(edit numbers, []).join(",")}]") }
+  }
+
+  output.add(draft.text[copied..])
+  if not noted.is_empty() { output.add("\n") }
+  for index, row in noted {
+    output.add("[{index + 1}] {row.text}: {row.uses} uses, last in {row.issue}\n")
+  }
+
+  output
+}
+
+test "both commands print what the model says" (seed: Int) with scenarios {
+  var rng = random.new(seed)
+  issues = List.filled_by(1 + rng.below(4), _ => generate(edit rng))
+  draft = generate(edit rng)
+  rows = expected_rows(issues)
+  scenarios.run(main.main, autostart: false, () => {
+    for index, issue in issues {
+      scenarios.write_file("issues/{issue_name(index)}", issue.text)
+    }
+
+    expect run_command("list issues -c 2 -w 2") == CommandResult { stdout: expected_list(rows) }
+    expect run_command("mark issues - -c 2 -w 2", input: draft.text)
+      == CommandResult { stdout: expected_marks(rows, draft) }
+  })
+}

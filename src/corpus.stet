@@ -11,11 +11,17 @@ pub type TooManyWords {}
 // `start` is the position of the issue's first word.
 data Issue { name: Text, start: Size }
 
+// A short word as it was typed, padded with zeros, which no word has in it. Comparing two of these
+// follows no pointer.
+data Spelling { low: u64, high: u64 }
+
+const max_spelling_bytes = 16
+
 pub type Corpus {
   pub readonly words: List<u32>,
   issues: List<Issue>,
-  vocabulary: Map<Text, u32>,  // From each key to its number, which is its position here plus 1.
-  spellings: Map<Text, u32>,   // From each word as it was typed, to work out its key just once.
+  vocabulary: Map<Text, u32>,     // From each key to its number, which is its position here plus 1.
+  spellings: Map<Spelling, u32>,  // Spares working out the key each time that a word is used.
 }
 
 pub fn Corpus.new() -> Corpus {
@@ -58,9 +64,19 @@ pub fn Corpus.last_issue(self, phrase: Phrase) -> Str {
   @issues[@issues.partition_point(issue => issue.start <= phrase.last) - 1].name
 }
 
-inline fn Corpus.intern(edit self, spelling: Str) -> u32 {
+inline fn Corpus.intern(edit self, word: Str) -> u32 {
+  if word.size > max_spelling_bytes { return @intern_by_key(word) }
+  spelling = Spelling {
+    low: word.bytes.load_le64_padded(),
+    high: word.bytes[min(8, word.size)..].load_le64_padded(),
+  }
+
   if @spellings.get(spelling) is some(known) { return known }
-  number = @vocabulary.get_or_insert(words.key(spelling), u32(@vocabulary.size + 1))
+  number = @intern_by_key(word)
   @spellings[spelling] = number
   number
+}
+
+fn Corpus.intern_by_key(edit self, word: Str) -> u32 {
+  @vocabulary.get_or_insert(words.key(word), u32(@vocabulary.size + 1))
 }

@@ -9,6 +9,10 @@ import ./pairs { Pair, PairTable }
 // Stands between sentences, in place of a word. It also begins and ends every list of words.
 pub const boundary: u32 = 0
 
+// A phrase's pairs aren't needed once it's been extended. Clearing them out whenever there are this
+// many keeps the table in the processor's cache.
+const max_finished_pairs = 256
+
 // A phrase has to be used twice to recur.
 pub type MinCount = Int where it >= 2, "must be at least 2"
 pub type MinWords = Int where it >= 1, "must be at least 1"
@@ -46,7 +50,7 @@ pub fn find_repeats(words: [u32], thresholds: Thresholds) -> Repeats {
 }
 
 // A use of the phrase that's being extended, and the number of the pair that it makes.
-data Use { start: u32, pair: u32 }
+data Use { start: u32, next_word: u32, pair: u32 }
 
 type Growth {
   min_count: MinCount,
@@ -76,6 +80,7 @@ fn Growth.seed(edit self, words: [u32]) {
 
 // Passes the phrase's extensions on to the next round. Returns true if one of them has every use.
 fn Growth.extend(edit self, words: [u32], number: u32, phrase: Phrase) -> Bool {
+  if @tallies.size > max_finished_pairs { @clear_table() }
   first_pair = @tallies.size
   @count_pairs(words, number, phrase)
 
@@ -101,12 +106,16 @@ fn Growth.extend(edit self, words: [u32], number: u32, phrase: Phrase) -> Bool {
 }
 
 fn Growth.count_pairs(edit self, words: [u32], number: u32, phrase: Phrase) {
+  // These reads mostly miss the cache. In a loop of their own, they can all wait at once.
   @scratch.clear()
   for start in @starts[phrase.offset..phrase.offset + phrase.count] {
-    pair = @table.intern(Pair { phrase: number, word: words[start + phrase.length] })
-    if pair == @tallies.size { @tallies.push(0) }
-    @tallies[pair] += 1
-    @scratch.push(Use { start, pair })
+    @scratch.push(Use { start, next_word: words[start + phrase.length], pair: 0 })
+  }
+
+  for edit use in @scratch {
+    use.pair = @table.intern(Pair { phrase: number, word: use.next_word })
+    if use.pair == @tallies.size { @tallies.push(0) }
+    @tallies[use.pair] += 1
   }
 }
 

@@ -60,3 +60,14 @@ test "a long repeated passage takes little time and memory" {
   )
   expect phrases.map(phrase => (phrase.length, phrase.count)) == [(20_000, 3)]
 }
+
+test "counts stay exact when the table is cleared partway through a round" {
+  var words: List<u32> = [boundary]
+  for word in 1..=4 * max_finished_pairs {
+    for _ in 0..2 + word % 3 { words.extend([u32(word), u32(word + 1), boundary]) }
+  }
+
+  phrases = find_repeats(words, Thresholds { min_count: 2, min_words: 2 }).phrases
+  expect phrases.size == 4 * max_finished_pairs
+  expect phrases.all(phrase => phrase.count == 2 + words[phrase.first] % 3)
+}

@@ -2,6 +2,7 @@
 
 const name_bytes = ascii_set_where(c => c is 'a'..='z' | 'A'..='Z' | '0'..='9')
 const url_bytes = ascii_set_where(c => c is '!'..='~' and c is not ('"' | '<' | '>' | '`' | '|'))
+const after_url = ascii_set("'.,;:!?)")
 const angle_brackets = ascii_set("<>")
 
 // A sentence carries on through these tags, and stops at any other.
@@ -53,7 +54,7 @@ pub fn markup_at(document: Str, at: Int, block_end: Int) -> Markup? {
 // If the word that ends at `word_end` is the scheme of a bare URL, returns where the URL ends.
 pub inline fn end_of_url(block: Str, word_end: Int) -> Int? {
   if not block.bytes[word_end..].starts_with("://") { return none }
-  block[..block.skip(word_end, url_bytes)].trim_end_chars("'").size
+  block[..block.skip(word_end, url_bytes)].trim_end_chars(after_url).size
 }
 
 data Tag { name: Text, is_closing: Bool, size: Int }

@@ -109,7 +109,7 @@ test "a quotation is left out, and the words around it don't join up" {
     "<q>b c</q>",
   )
   expect runs("a {quotation} d") == "a | d"
-  expect runs("{quotation} d") == "d"
+  expect runs("{quotation} d") == "d" and runs("\u{feff}{quotation} d") == "d"
   expect runs("a—{quotation}—d") == "a | d"
 }
 
@@ -145,4 +145,9 @@ test "a divider, or a footer's mark in code, doesn't begin a footer" {
 
 test "a comment in the middle of a quotation doesn't end it" {
   expect runs("a \"b\n<!-- c -->\nd\" e") == "a | e"
+}
+
+test "markup beside a single quotation mark doesn't change what it means" {
+  expect runs("<em>Dune</em>'s end") == "dune s end"
+  expect runs("a 'see https://b.org/c'. Then\u{a0}'b' d") == "a | then | d"
 }

@@ -3,7 +3,7 @@
 import ./words
 
 // An apostrophe that begins one of these stands for missing letters, and doesn't open a quotation.
-const elisions: List<Text> = ["bout", "cause", "em", "n", "til", "till", "tis", "twas"]
+const elisions: List<Text> = ["bout", "cause", "em", "n", "s", "til", "till", "tis", "twas"]
 
 const leading_punctuation = ascii_set("*_([")
 
@@ -62,8 +62,11 @@ fn is_elision(word: Str) -> Bool {
   elisions.has(word.lower_ascii()) or (year.size == 2 and year.bytes.all(byte => byte.is_digit()))
 }
 
-// Each end of a block acts as a space.
-fn first_char(text: Str) -> Char { text.decode_char(0)?.0 else ' ' }
+// Each end of the text acts as a space, and so does a byte-order mark.
+fn first_char(text: Str) -> Char {
+  (c, _) = text.decode_char(0) else return ' '
+  if c == '\u{feff}' { ' ' } else { c }
+}
 
 fn last_char(text: Str) -> Char {
   start = text.bytes.find_last_where(byte => byte is not 0x80..=0xbf) else return ' '

@@ -52,8 +52,13 @@ fn is_inside(start: Int, length: Int, long_start: Int, long_length: Int) -> Bool
   long_start <= start and start + length <= long_start + long_length
 }
 
-// `long_starts` is sorted. Of the uses that begin early enough, the latest reaches furthest.
+// Of the uses that begin early enough, the latest reaches furthest.
 fn is_inside_any(start: u32, length: u32, long_starts: [u32], long_length: u32) -> Bool {
+  proved require long_starts.is_sorted()
+  claim result == any long_start in long_starts {
+    long_start <= start and start + length <= long_start + long_length
+  }
+
   begun = long_starts.partition_point(long_start => long_start <= start)
   begun > 0 and is_inside(start, length, long_starts[begun - 1], long_length)
 }

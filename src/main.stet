@@ -64,6 +64,8 @@ fn run(options: Options) {
 }
 
 fn main() -> u8 {
+  claim never uses files except [files.read]
+
   options = cli.read<Options>("pet-phrases") catch e { return cli.report(e) }
   run(options) catch e {
     return match e {

@@ -16,12 +16,18 @@ pub fn PairTable.new() -> PairTable {
 }
 
 pub fn PairTable.find(self, pair: Pair) -> u32? {
+  claim if result is some(number) { @pairs.get(number) == pair }
+
   number = @slots[@slot_for(pair)]
   if number == vacant { none } else { number }
 }
 
 // Returns the pair's number, which is the next free one if the pair is new.
 pub inline fn PairTable.intern(edit self, pair: Pair) -> u32 {
+  // No two pairs ever share a number, and no number changes its meaning.
+  claim @pairs.get(result) == pair
+  claim @pairs == old @pairs or @pairs == old @pairs + [pair]
+
   slot = @slot_for(pair)
   if @slots[slot] != vacant { return @slots[slot] }
 

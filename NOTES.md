@@ -18,3 +18,19 @@ SPEC.md leaves these open. Each has the answer that the program gives today.
 5. Every listed phrase in my draft is marked, and its note names the last issue that really used it.
 6. My files are never changed, and the marked draft is my draft with nothing but marks added.
 7. Memory doesn't balloon when a long passage is repeated.
+
+## Other rules
+- Words match whatever their case, their kind of apostrophe, or how an accent was typed. Phrases are shown in lower case, without the punctuation between their words.
+- "Don't", "well-known", "1,000", "3.5" and "example.com" are each one word. So is an unbroken run of a script that has no spaces.
+- A sentence ends at a period, a question or exclamation mark or an ellipsis, and with its paragraph, heading, list item or table cell. Commas, colons, semicolons, dashes and single line breaks don't end one.
+- The period of a title such as "Dr.", or of "e.g.", "i.e.", "vs." or "cf.", doesn't end a sentence. That of "etc.", "U.S." and a few others does, unless a lower-case letter, a comma, a colon or a semicolon comes next. Any other period after a word does, even an initial's.
+- A phrase carries on through emphasis and a link's text. It stops at a quotation, code, a bare address, a picture, a comment or an HTML tag that isn't just styling.
+- An HTML entity counts as a space, even `&quot;`.
+- A quotation mark that isn't closed runs to the end of its paragraph, and so does a `>`. A code fence, a comment or a skipped HTML element that isn't closed runs to the end of the issue.
+- An inch mark, or the apostrophe of 'tis, 'em or '90s, doesn't open a quotation. Inside single quotation marks, a plural's apostrophe (the dogs' dinner) is taken for the closing mark.
+- Uses may overlap, so "ha ha ha" has two of "ha ha".
+- The list is in order of uses, then of length, and then of first use. `--top` cuts it after the hiding is done.
+- Phrases that share a word in a draft share one mark, with a note for each. A draft with no listed phrase is printed unchanged.
+- A draft that's named by its path isn't counted as an issue, even if it's in the archive.
+- In the archive, names that begin with a period are skipped, and so are symbolic links, each with a warning.
+- An issue that can't be read, or isn't UTF-8, stops the run, since the counts would be wrong without it. So does an archive with no issues, or with over 4 billion words and sentences.

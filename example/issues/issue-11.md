@@ -1,6 +1,6 @@
 # Rain
 
-It rained on and on and on, and my neighbor talked on and on and on.
+It rained on and on and on. My neighbor talked on and on and on.
 "Water them in the morning," he said. At the end of the day, he's right.
 
 <!-- footer -->

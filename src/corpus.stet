@@ -1,6 +1,7 @@
 // The writer's issues as one list of numbered words. Their text isn't kept.
-import ./growth { Phrase, boundary }
+import ./growth { Phrase }
 import ./prose
+import ./word_list { WordList, boundary }
 import ./words
 
 // Positions are 32 bits wide, which halves the memory that the search needs.
@@ -18,35 +19,37 @@ data Spelling { low: u64, high: u64 }
 const max_spelling_bytes = 16
 
 pub type Corpus {
-  pub readonly words: List<u32>,
+  pub readonly words: WordList,
   issues: List<Issue>,
   vocabulary: Map<Text, u32>,     // From each key to its number, which is its position here plus 1.
   spellings: Map<Spelling, u32>,  // Spares working out the key each time that a word is used.
 }
 
 pub fn Corpus.new() -> Corpus {
-  Corpus { words: [boundary], issues: [], vocabulary: Map(), spellings: Map() }
+  Corpus { words: WordList.new(), issues: [], vocabulary: Map(), spellings: Map() }
 }
 
 // Issues have to be added from the oldest to the newest.
 pub fn Corpus.add_issue(edit self, name: Str, text: Str) {
-  @issues.push(Issue { name, start: @words.size })
+  @issues.push(Issue { name, start: @words.size() })
+  var numbers = List<u32>()
   prose.each_token(text, token => match token {
     :word(span) => {
       number = @intern(text[span.start..span.end])
-      @words.push(number)
+      numbers.push(number)
     }
-    :stop => if @words.last() != boundary { @words.push(boundary) }
+    :stop => if (numbers.last() else boundary) != boundary { numbers.push(boundary) }
   })
 
-  if @words.size > max_positions { fail TooManyWords {} }
+  @words.add(numbers)
+  if @words.size() > max_positions { fail TooManyWords {} }
 }
 
 // Returns none if no issue has the word.
 pub fn Corpus.find_word(self, spelling: Str) -> u32? { @vocabulary.get(words.key(spelling)) }
 
-pub fn Corpus.words_of(self, phrase: Phrase) -> [u32] {
-  @words[phrase.first..phrase.first + phrase.length]
+pub fn Corpus.words_of(self, phrase: Phrase) -> List<u32> {
+  List.filled_by(phrase.length, index => @words.at(phrase.first + index))
 }
 
 pub fn Corpus.text_of(self, phrase: Phrase) -> Text {

@@ -2,6 +2,7 @@ test "words of any size are told apart by their last letter, and not by their ca
   stem = "x".repeat(each(1..20))
   var issues = Corpus.new()
   issues.add_issue("one", "{stem}a {stem}b {stem} {stem}A {stem}b")
-  expect issues.words == [boundary, 1, 2, 3, 1, 2, boundary]
+  expect List.filled_by(issues.words.size(), at => issues.words.at(at))
+    == [boundary, 1, 2, 3, 1, 2, boundary]
   expect issues.find_word("{stem}B") == 2 and issues.find_word("{stem}c") is none
 }

@@ -4,10 +4,9 @@
 // side. A round counts the pairs of a surviving phrase and its next word, and then regroups that
 // phrase's stretch of `starts` by pair. The longer phrases divide the stretch among them, so every
 // phrase ever found keeps all of its uses, and a round needs no more room than the one before.
+import ./hiding
 import ./pairs { Pair, PairTable }
-
-// Stands between sentences, in place of a word. It also begins and ends every list of words.
-pub const boundary: u32 = 0
+import ./word_list { WordList, boundary }
 
 // A phrase's pairs aren't needed once it's been extended. Clearing them out whenever there are this
 // many keeps the table in the processor's cache.
@@ -22,18 +21,9 @@ pub data Thresholds { min_count: MinCount, min_words: MinWords }
 // `starts`, from index `offset` on, in no particular order.
 pub data Phrase { length: u32, count: u32, first: u32, last: u32, offset: u32 }
 
-pub data Repeats { phrases: List<Phrase>, starts: List<u32> }
-
-pub fn Repeats.uses(self, phrase: Phrase) -> [u32] {
-  @starts[phrase.offset..phrase.offset + phrase.count]
-}
-
-// Returns the phrases that meet the thresholds, apart from those that always have the same word
-// before them, or the same word after. Those are only ever inside a longer one.
-pub fn find_repeats(words: [u32], thresholds: Thresholds) -> Repeats {
-  require words.first() == boundary, words.last() == boundary
-
-  var growth = Growth { min_count: thresholds.min_count }
+// Returns the phrases that meet the thresholds and aren't hidden, in no particular order.
+pub fn find_phrases(words: WordList, thresholds: Thresholds) -> List<Phrase> {
+  var growth = Growth { min_count: thresholds.min_count }, matches = hiding.Matches.new()
   var phrases = List<Phrase>(), survivors = List<Phrase>()
   growth.seed(words)
   while not growth.next_round.is_empty() {
@@ -41,12 +31,20 @@ pub fn find_repeats(words: [u32], thresholds: Thresholds) -> Repeats {
     growth.next_round.clear()
     growth.clear_table()
     for number, phrase in survivors {
+      is_hidden = phrase.length < thresholds.min_words
+        or hiding.is_hidden(
+          words,
+          growth.starts[phrase.offset..phrase.offset + phrase.count],
+          phrase.length,
+          thresholds.min_count,
+          edit matches,
+        )
       always_continues = growth.extend(words, u32(number), phrase)
-      if not always_continues and phrase.length >= thresholds.min_words { phrases.push(phrase) }
+      if not always_continues and not is_hidden { phrases.push(phrase) }
     }
   }
 
-  Repeats { phrases, starts: take growth.starts }
+  phrases
 }
 
 // A use of the phrase that's being extended, and the number of the pair that it makes.
@@ -62,13 +60,18 @@ type Growth {
 }
 
 // Groups the positions by their word, which makes the phrases of one word.
-fn Growth.seed(edit self, words: [u32]) {
-  var tallies = List.filled(Int(words.max() else boundary) + 1, u32(0))
-  for word in words { tallies[word] += 1 }
+fn Growth.seed(edit self, words: WordList) {
+  var tallies = List<u32>()
+  for position in 0..words.size() {
+    tallies.grow_to(Int(words.at(position)) + 1, 0)
+    tallies[words.at(position)] += 1
+  }
+
   counts_to_offsets(edit tallies, 0)
 
-  @starts = List.filled(words.size, u32(0))
-  for position, word in words {
+  @starts = List.filled(words.size(), u32(0))
+  for position in 0..words.size() {
+    word = words.at(position)
     @starts[tallies[word]] = u32(position)
     tallies[word] += 1
   }
@@ -79,7 +82,7 @@ fn Growth.seed(edit self, words: [u32]) {
 }
 
 // Passes the phrase's extensions on to the next round. Returns true if one of them has every use.
-fn Growth.extend(edit self, words: [u32], number: u32, phrase: Phrase) -> Bool {
+fn Growth.extend(edit self, words: WordList, number: u32, phrase: Phrase) -> Bool {
   if @tallies.size > max_finished_pairs { @clear_table() }
   first_pair = @tallies.size
   @count_pairs(words, number, phrase)
@@ -105,11 +108,11 @@ fn Growth.extend(edit self, words: [u32], number: u32, phrase: Phrase) -> Bool {
   always_continues
 }
 
-fn Growth.count_pairs(edit self, words: [u32], number: u32, phrase: Phrase) {
+fn Growth.count_pairs(edit self, words: WordList, number: u32, phrase: Phrase) {
   // These reads mostly miss the cache. In a loop of their own, they can all wait at once.
   @scratch.clear()
   for start in @starts[phrase.offset..phrase.offset + phrase.count] {
-    @scratch.push(Use { start, next_word: words[start + phrase.length], pair: 0 })
+    @scratch.push(Use { start, next_word: words.at(start + phrase.length), pair: 0 })
   }
 
   for edit use in @scratch {
@@ -122,7 +125,7 @@ fn Growth.count_pairs(edit self, words: [u32], number: u32, phrase: Phrase) {
 // A rare phrase can only grow into rare ones. And if a phrase always follows the same word, so does
 // all that grows from it. Dropping those means that a repeated passage grows once, from its first
 // word, and not once from each of its words.
-inline fn Growth.keep_if_promising(edit self, words: [u32], length: u32, offset: u32, end: u32) {
+inline fn Growth.keep_if_promising(edit self, words: WordList, length: u32, offset: u32, end: u32) {
   count = end - offset
   if count < @min_count or always_follows_one_word(words, @starts[offset..end]) { return }
   @next_round.push(Phrase { length, count, first: @starts[offset], last: @starts[end - 1], offset })
@@ -133,9 +136,9 @@ fn Growth.clear_table(edit self) {
   @tallies.clear()
 }
 
-fn always_follows_one_word(words: [u32], starts: [u32]) -> Bool {
-  before = words[starts[0] - 1]
-  before != boundary and starts.all(start => words[start - 1] == before)
+fn always_follows_one_word(words: WordList, starts: [u32]) -> Bool {
+  before = words.at(starts[0] - 1)
+  before != boundary and starts.all(start => words.at(start - 1) == before)
 }
 
 // Replaces each group's size with where it begins, if the groups are laid end to end from `base`.

@@ -1,53 +1,42 @@
 import tasks
+import ./helpers
 import ./model { Token, spell }
 
 type Low = Int where 1 <= it <= 3
 
 fn counts(letters: Str) -> List<(List<u32>, Int)> {
   words = spell(letters)
-  find_repeats(words, Thresholds { min_count: 2, min_words: 1 }).phrases.map(phrase => {
-    (words[phrase.first..phrase.first + phrase.length].list(), Int(phrase.count))
-  })
+  helpers.find_phrases(words, 2, 1)
+    .map(phrase => (helpers.words_of(words, phrase), Int(phrase.count)))
 }
 
 test "a phrase stops at the end of its sentence" {
   expect counts("ab.cd.ab.cd") == [([1, 2], 2), ([3, 4], 2)]
 }
 
-test "uses may overlap" { expect counts("aaa") == [([1], 3), ([1, 1], 2)] }
+test "uses may overlap" { expect counts("aaa.a") == [([1], 4), ([1, 1], 2)] }
 
 test "a text with no repeats has no phrases" {
   expect counts("").is_empty() and counts("abc").is_empty()
 }
 
-test "it finds the model's phrases, each with exactly its uses" (
+// Half of the time, the words have such large numbers that they share one code.
+test "it finds the model's phrases, each with its count and its first and last use" (
   tokens: List<Token>,
   extra_uses: Low,
   min_words: Low,
+  share_code: Bool,
 ) {
-  words = model.between_boundaries(tokens)
-  min_count = extra_uses + 1
-  expected = model.all_phrases(words).filter((phrase, starts) => {
-    starts.size >= min_count
-      and phrase.size >= min_words
-      and not is_one_word_at(words, starts, -1)
-      and not is_one_word_at(words, starts, phrase.size)
-  })
-
-  repeats = find_repeats(words, Thresholds { min_count, min_words })
-  var found = Map<List<u32>, List<Int>>()
-  for phrase in repeats.phrases {
-    starts = repeats.uses(phrase).map(start => Int(start)).sorted()
-    expect starts.first() == Int(phrase.first) and starts.last() == Int(phrase.last)
-    expect found.put(words[phrase.first..phrase.first + phrase.length].list(), starts) is none
-  }
-
-  expect found == expected
+  words = model.between_boundaries(tokens).map(word => if share_code { word << 16 } else { word })
+  expect_model(words, extra_uses + 1, min_words)
 }
 
-fn is_one_word_at(words: [u32], starts: [Int], distance: Int) -> Bool {
-  neighbors = Set.of(starts.map(start => words[start + distance]))
-  neighbors.size == 1 and not neighbors.has(0)
+fn expect_model(words: [u32], min_count: Int, min_words: Int) {
+  expected = model.reported(words, min_count, min_words)
+    .map((phrase, starts) => (phrase.size, starts[0], starts[starts.size - 1], starts.size))
+  found = helpers.find_phrases(words, min_count, min_words)
+    .map(phrase => (Int(phrase.length), Int(phrase.first), Int(phrase.last), Int(phrase.count)))
+  expect found == expected.sorted()
 }
 
 // The passage has 200 million phrases in it, so keeping them or even visiting them would show.
@@ -56,7 +45,7 @@ test "a long repeated passage takes little time and memory" {
   words = List.filled(1, boundary) + passage.repeat(3)
   phrases = tasks.isolated(
     limits: tasks.Limits { cpu: :total(5s), memory: 1 << 22 },
-    () => find_repeats(words, Thresholds { min_count: 3, min_words: 3 }).phrases,
+    () => helpers.find_phrases(words, 3, 3),
   )
   expect phrases.map(phrase => (phrase.length, phrase.count)) == [(20_000, 3)]
 }
@@ -67,7 +56,7 @@ test "counts stay exact when the table is cleared partway through a round" {
     for _ in 0..2 + word % 3 { words.extend([u32(word), u32(word + 1), boundary]) }
   }
 
-  phrases = find_repeats(words, Thresholds { min_count: 2, min_words: 2 }).phrases
+  phrases = helpers.find_phrases(words, 2, 2)
   expect phrases.size == 4 * max_finished_pairs
   expect phrases.all(phrase => phrase.count == 2 + words[phrase.first] % 3)
 }

@@ -1,12 +1,10 @@
 import random
-import ./growth { Thresholds }
+import ./helpers
 import ./model { spell }
 
 fn counts(words: [u32], min_count: Int = 2, min_words: Int = 1) -> Map<List<u32>, Int> {
-  phrases = visible_phrases(growth.find_repeats(words, Thresholds { min_count, min_words }))
-  Map.of(phrases, phrase => {
-    (words[phrase.first..phrase.first + phrase.length].list(), Int(phrase.count))
-  })
+  phrases = helpers.find_phrases(words, min_count, min_words)
+  Map.of(phrases, phrase => (helpers.words_of(words, phrase), Int(phrase.count)))
 }
 
 // Returns the phrases as letters, each with its count, as in "ab 2, c 3".
@@ -62,4 +60,22 @@ test "it agrees with the model on texts made of repeated pieces" (seed: Int) {
   }
 
   expect_model(model.between_boundaries(tokens), 2 + rng.below(3), 1 + rng.below(3))
+}
+
+test "it agrees with the model on every sentence of twelve words, from two words" {
+  for code in 0..1 << 11 {
+    words = model.between_boundaries(List.filled_by(12, i => u32(1 + ((code >> i) & 1))))
+    expect_model(words, 2 + code % 2, 1)
+  }
+}
+
+test "a phrase at both ends of a long one is hidden, unless a copy differs anywhere between" {
+  middle = List.filled_by(2 * short_match, i => u32(i + 3))
+  sentence = [1, 2].list().map(word => u32(word)) + middle + [1, 2, 0]
+  var words = [u32(0)].list() + sentence.repeat(3)
+  expect not counts(words).has([1, 2])
+
+  copy_start = 1 + each(0..3) * sentence.size
+  words[copy_start + 2 + each(0, short_match - 1, short_match, middle.size - 1)] = each(0, 999)
+  expect counts(words).get([1, 2]) == 6
 }

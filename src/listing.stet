@@ -2,13 +2,13 @@
 import unicode
 import ./corpus { Corpus }
 import ./growth { Phrase, Thresholds }
-import ./hiding
 
 // The most used come first. Ties go to the longer phrase, and then to the one that she used first.
 pub fn pet_phrases(issues: Corpus, thresholds: Thresholds) -> List<Phrase> {
-  var phrases = hiding.visible_phrases(growth.find_repeats(issues.words, thresholds))
+  var phrases = growth.find_phrases(issues.words, thresholds)
 
-  // They're in order of first use, and these sorts are stable.
+  // These sorts are stable.
+  phrases.sort_by_int(phrase => phrase.first)
   phrases.sort_by_int(phrase => -Int(phrase.length))
   phrases.sort_by_int(phrase => -Int(phrase.count))
   phrases

@@ -1,0 +1,14 @@
+import ./growth { Phrase, Thresholds }
+import ./word_list { WordList }
+
+// `words` begins and ends with a boundary.
+pub fn find_phrases(words: [u32], min_count: Int, min_words: Int) -> List<Phrase> {
+  var list = WordList.new()
+  list.add(words[1..])
+  growth.find_phrases(list, Thresholds { min_count, min_words })
+    .sorted_by(phrase => (phrase.length, phrase.first))
+}
+
+pub fn words_of(words: [u32], phrase: Phrase) -> List<u32> {
+  words[phrase.first..phrase.first + phrase.length].list()
+}

@@ -1,0 +1,49 @@
+// A long list of numbered words, in two bytes each.
+
+import hint
+
+// Stands between sentences, in place of a word. It also begins and ends every list of words.
+pub const boundary: u32 = 0
+
+// A number below this is its own code. The rest share the codes from here up. Words are numbered as
+// they first come, so those are mostly rare ones.
+pub const first_shared_code = 0xfc00
+
+// A use of a word whose code is shared.
+data WideWord { position: Size, number: u32 }
+
+pub type WordList {
+  pub readonly codes: List<u16> = [0],  // Two uses of one word have the same code.
+  pub readonly longest_part: Size = 0,  // No sentence is longer than this.
+  wide: List<WideWord> = [],            // In order of position.
+}
+
+pub fn WordList.new() -> WordList { WordList {} }
+
+pub fn WordList.size(self) -> Size { @codes.size }
+
+pub inline fn WordList.at(self, position: Int) -> u32 {
+  code = @codes[position]
+  if code < first_shared_code { code } else { @wide_number_at(position) }
+}
+
+// Adds whole sentences, each with a boundary after it.
+pub fn WordList.add(edit self, numbers: [u32]) {
+  require numbers.is_empty() or numbers.last() == boundary
+
+  for number in numbers {
+    if number >= first_shared_code { @wide.push(WideWord { position: @codes.size, number }) }
+    @codes.push(code_of(number))
+  }
+
+  @longest_part = max(@longest_part, numbers.size)
+}
+
+fn WordList.wide_number_at(self, position: Int) -> u32 {
+  hint.no_inline()
+  @wide[@wide.partition_point(word => word.position < position)].number
+}
+
+inline fn code_of(number: u32) -> u16 {
+  if number < first_shared_code { u16(number) } else { u16.wrap(number) | first_shared_code }
+}

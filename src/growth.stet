@@ -1,148 +1,180 @@
 // Finds the recurring phrases in a list of numbered words, by growing them one word at a time.
 //
-// `starts` has the position of every word, arranged so that the uses of each phrase are side by
-// side. A round counts the pairs of a surviving phrase and its next word, and then regroups that
-// phrase's stretch of `starts` by pair. The longer phrases divide the stretch among them, so every
-// phrase ever found keeps all of its uses, and a round needs no more room than the one before.
+// The sieve hands over a bin of positions at a time. A round counts the pairs of a surviving phrase
+// and its next word, drops the rare ones, and groups the other uses by pair. Those groups are the
+// next round's phrases, so a round needs no more room than the one before.
+import hint
 import ./hiding
-import ./pairs { Pair, PairTable }
+import ./pair_counts { PairCounts, pair_of, word_of }
+import ./sieve { Plan }
 import ./word_list { WordList, boundary }
 
-// A phrase's pairs aren't needed once it's been extended. Clearing them out whenever there are this
-// many keeps the table in the processor's cache.
-const max_finished_pairs = 256
+// Reads of the words are asked for this many uses before they're needed.
+const prefetch_distance = 24
 
 // A phrase has to be used twice to recur.
 pub type MinCount = Int where it >= 2, "must be at least 2"
 pub type MinWords = Int where it >= 1, "must be at least 1"
 pub data Thresholds { min_count: MinCount, min_words: MinWords }
 
-// `first` and `last` are the positions of the earliest and latest uses. All `count` of them are in
-// `starts`, from index `offset` on, in no particular order.
-pub data Phrase { length: u32, count: u32, first: u32, last: u32, offset: u32 }
+// `first` and `last` are the positions of the earliest and latest uses.
+pub data Phrase { length: u32, count: u32, first: u32, last: u32 }
 
 // Returns the phrases that meet the thresholds and aren't hidden, in no particular order.
 pub fn find_phrases(words: WordList, thresholds: Thresholds) -> List<Phrase> {
-  var growth = Growth { min_count: thresholds.min_count }, matches = hiding.Matches.new()
-  var phrases = List<Phrase>(), survivors = List<Phrase>()
-  growth.seed(words)
-  while not growth.next_round.is_empty() {
-    swap(edit survivors, edit growth.next_round)
-    growth.next_round.clear()
-    growth.clear_table()
-    for number, phrase in survivors {
-      is_hidden = phrase.length < thresholds.min_words
-        or hiding.is_hidden(
-          words,
-          growth.starts[phrase.offset..phrase.offset + phrase.count],
-          phrase.length,
-          thresholds.min_count,
-          edit matches,
-        )
-      always_continues = growth.extend(words, u32(number), phrase)
-      if not always_continues and not is_hidden { phrases.push(phrase) }
-    }
-  }
-
-  phrases
+  plan = Plan.for_words(words.size(), min(thresholds.min_words, sieve.max_stem_size))
+  sieve
+    .map_bins(words, plan, bins => {
+      var growth = Growth { thresholds }
+      bins.each(thresholds.min_count, starts => growth.grow(words, starts, plan.stem_size))
+      take growth.found
+    })
+    .flatten()
 }
 
-// A use of the phrase that's being extended, and the number of the pair that it makes.
-data Use { start: u32, next_word: u32, pair: u32 }
+// The uses of one phrase, as a range of a list of them.
+data Group { start: u32, end: u32 }
 
+// The lists of numbers are as long as the largest bin so far, and a round uses the start of each.
 type Growth {
-  min_count: MinCount,
-  starts: List<u32> = [],
-  next_round: List<Phrase> = [],
-  table: PairTable = PairTable.new(),
-  tallies: List<u32> = [],  // One for each pair in the table.
-  scratch: List<Use> = [],
+  thresholds: Thresholds,
+  found: List<Phrase> = [],
+  uses: List<u32> = [],   // The positions of the round's phrases. Each phrase's are in order.
+  pairs: List<u64> = [],  // The pair that each of those uses makes.
+  counts: PairCounts = PairCounts.new(),
+  common: List<u32> = [],  // The indexes of the pairs that aren't rare.
+  regrouped: List<u32> = [],
+  groups: List<Group> = [],
+  matches: hiding.Matches = hiding.Matches.new(),
 }
 
-// Groups the positions by their word, which makes the phrases of one word.
-fn Growth.seed(edit self, words: WordList) {
-  var tallies = List<u32>()
-  for position in 0..words.size() {
-    tallies.grow_to(Int(words.at(position)) + 1, 0)
-    tallies[words.at(position)] += 1
-  }
+fn Growth.grow(edit self, words: WordList, starts: [u32], stem_size: Int) {
+  @uses.grow_to(starts.size, 0)
+  @pairs.grow_to(starts.size, 0)
+  @common.grow_to(starts.size, 0)
+  @regrouped.grow_to(starts.size, 0)
 
-  counts_to_offsets(edit tallies, 0)
-
-  @starts = List.filled(words.size(), u32(0))
-  for position in 0..words.size() {
-    word = words.at(position)
-    @starts[tallies[word]] = u32(position)
-    tallies[word] += 1
-  }
-
-  for word in 1..tallies.size {
-    @keep_if_promising(words, 1, tallies[word - 1], tallies[word])
+  @seed(words, starts, stem_size)
+  var size = starts.size, length = stem_size
+  while size > 0 {
+    @regroup(size)
+    size = @pair_with_next_words(words, length)
+    @counts.count(@pairs[..size])
+    if length >= @thresholds.min_words { @report(words, length) }
+    length += 1
   }
 }
 
-// Passes the phrase's extensions on to the next round. Returns true if one of them has every use.
-fn Growth.extend(edit self, words: WordList, number: u32, phrase: Phrase) -> Bool {
-  if @tallies.size > max_finished_pairs { @clear_table() }
-  first_pair = @tallies.size
-  @count_pairs(words, number, phrase)
+// Counts the pairs that make the stems. The sieve has done the dropping for the rounds before that.
+fn Growth.seed(edit self, words: WordList, starts: [u32], stem_size: Int) {
+  hint.no_inline()
+  @uses[..starts.size].copy_from(starts)
+  edit pairs = @pairs[..starts.size]
 
-  // This keeps the uses of each pair in the order that they had, so they stay in order of position.
-  counts_to_offsets(edit @tallies[first_pair..], phrase.offset)
-  for use in @scratch {
-    @starts[@tallies[use.pair]] = use.start
-    @tallies[use.pair] += 1
+  // A phrase of one word has that word's number.
+  second = min(1, stem_size - 1)
+  for index, start in starts {
+    words.codes.prefetch(starts[min(index + prefetch_distance, starts.size - 1)] + 1)
+    pairs[index] = pair_of(words.at(start), words.at(start + second))
   }
 
-  var offset = phrase.offset, always_continues = false
-  for pair in first_pair..@tallies.size {
-    end = @tallies[pair]
-    if @table.pairs[pair].word != boundary {
-      always_continues = end - offset == phrase.count
-      @keep_if_promising(words, phrase.length + 1, offset, end)
+  @counts.count(pairs)
+  for length in 2..stem_size {
+    numbers = @counts.numbers[..starts.size]
+    for index, start in starts {
+      pairs[index] = pair_of(numbers[index], words.at(start + length))
     }
 
-    offset = end
-  }
-
-  always_continues
-}
-
-fn Growth.count_pairs(edit self, words: WordList, number: u32, phrase: Phrase) {
-  // These reads mostly miss the cache. In a loop of their own, they can all wait at once.
-  @scratch.clear()
-  for start in @starts[phrase.offset..phrase.offset + phrase.count] {
-    @scratch.push(Use { start, next_word: words.at(start + phrase.length), pair: 0 })
-  }
-
-  for edit use in @scratch {
-    use.pair = @table.intern(Pair { phrase: number, word: use.next_word })
-    if use.pair == @tallies.size { @tallies.push(0) }
-    @tallies[use.pair] += 1
+    @counts.count(pairs)
   }
 }
 
-// A rare phrase can only grow into rare ones. And if a phrase always follows the same word, so does
-// all that grows from it. Dropping those means that a repeated passage grows once, from its first
-// word, and not once from each of its words.
-inline fn Growth.keep_if_promising(edit self, words: WordList, length: u32, offset: u32, end: u32) {
-  count = end - offset
-  if count < @min_count or always_follows_one_word(words, @starts[offset..end]) { return }
-  @next_round.push(Phrase { length, count, first: @starts[offset], last: @starts[end - 1], offset })
+// Drops the uses whose pairs are rare or end a sentence, and groups the rest in `regrouped`.
+fn Growth.regroup(edit self, size: Int) {
+  hint.no_inline()
+  numbers = @counts.numbers[..size]
+  pairs = @pairs[..size]
+  edit tallies = @counts.tallies[..size]
+  edit common = @common[..size]
+  edit regrouped = @regrouped[..size]
+  min_count = @thresholds.min_count
+
+  var common_count = 0
+  for index, number in numbers {
+    common[common_count] = u32(index)
+    common_count += Int(tallies[number] >= min_count) & Int(word_of(pairs[index]) != boundary)
+  }
+
+  // `regrouped` briefly holds the numbers of the common pairs.
+  var group_count = 0
+  for index in common[..common_count] {
+    regrouped[group_count] = index
+    group_count += Int(numbers[index] == index)
+  }
+
+  // Each of their tallies becomes the place for that pair's next use.
+  @groups.clear()
+  var end = u32(0)
+  for number in regrouped[..group_count] {
+    start = end
+    end += replace(edit tallies[number], start)
+    @groups.push(Group { start, end })
+  }
+
+  uses = @uses[..size]
+  for index in common[..common_count] {
+    edit place = tallies[numbers[index]]
+    regrouped[place] = uses[index]
+    place += 1
+  }
 }
 
-fn Growth.clear_table(edit self) {
-  @table.clear()
-  @tallies.clear()
+// Moves the groups back to `uses`, with their pairs, and returns how many uses there are.
+//
+// If a phrase always follows the same word, so does all that grows from it. Dropping those means
+// that a repeated passage grows once, from its first word, and not once from each of its words.
+fn Growth.pair_with_next_words(edit self, words: WordList, length: Int) -> Int {
+  hint.no_inline()
+  edit uses = @uses[..]
+  edit pairs = @pairs[..uses.size]
+  var size = 0, kept = 0
+  for index in 0..@groups.size {
+    starts = @regrouped[@groups[index].start..@groups[index].end]
+    if always_follows_one_word(words, starts) { continue }
+    @groups[kept] = Group { start: u32(size), end: u32(size + starts.size) }
+    for start in starts {
+      uses[size] = start
+      pairs[size] = pair_of(u32(kept), words.at(start + length))
+      size += 1
+    }
+
+    kept += 1
+  }
+
+  @groups.truncate(kept)
+  size
 }
 
-fn always_follows_one_word(words: WordList, starts: [u32]) -> Bool {
+// A phrase that always has the same word after it is only ever inside a longer one.
+fn Growth.report(edit self, words: WordList, length: Int) {
+  hint.no_inline()
+  for group in @groups {
+    uses = @uses[group.start..group.end]
+    if @counts.tallies[group.start] == uses.size and word_of(@pairs[group.start]) != boundary {
+      continue
+    }
+
+    if hiding.is_hidden(words, uses, length, @thresholds.min_count, edit @matches) { continue }
+    @found.push(Phrase {
+      length: u32(length),
+      count: u32(uses.size),
+      first: uses[0],
+      last: uses[uses.size - 1],
+    })
+  }
+}
+
+inline fn always_follows_one_word(words: WordList, starts: [u32]) -> Bool {
   before = words.at(starts[0] - 1)
-  before != boundary and starts.all(start => words.at(start - 1) == before)
-}
-
-// Replaces each group's size with where it begins, if the groups are laid end to end from `base`.
-fn counts_to_offsets(edit tallies: [u32], base: u32) {
-  var offset = base
-  for edit tally in tallies { offset += replace(edit tally, offset) }
+  starts[1..].all(start => words.at(start - 1) == before) and before != boundary
 }

@@ -50,13 +50,13 @@ test "a long repeated passage takes little time and memory" {
   expect phrases.map(phrase => (phrase.length, phrase.count)) == [(20_000, 3)]
 }
 
-test "counts stay exact when the table is cleared partway through a round" {
+test "counts stay exact when the table is used again for another bin" {
   var words: List<u32> = [boundary]
-  for word in 1..=4 * max_finished_pairs {
+  for word in 1..=2048 {
     for _ in 0..2 + word % 3 { words.extend([u32(word), u32(word + 1), boundary]) }
   }
 
   phrases = helpers.find_phrases(words, 2, 2)
-  expect phrases.size == 4 * max_finished_pairs
+  expect phrases.size == 2048
   expect phrases.all(phrase => phrase.count == 2 + words[phrase.first] % 3)
 }

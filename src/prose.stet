@@ -1,5 +1,6 @@
 // Picks out the writer's own words from a document, and says where a phrase has to stop.
 import ./blocks
+import ./layout { Layout }
 import ./markup
 import ./quotes { Quotes }
 import ./words
@@ -9,40 +10,74 @@ pub data Span { start: Int, end: Int }
 
 pub type Token = word(Span) | stop
 
-// Every word is followed by a `:stop` sooner or later, and there may be several in a row.
+// Each run of words is followed by one `:stop`.
 pub fn each_token(text: Str, visit: fn(Token)) {
-  var at = blocks.start_of_body(text)
-  while at < text.size {
-    block = blocks.block_at(text, at)
-    at = if block.is_prose { scan_block(text, at, block.end, visit) } else { block.end }
+  var layout = Layout.new()
+  lay_out(text, edit layout)
+  limit = text.size + 1
+  var at = 0
+  while at < limit {
+    start = layout.next_set(at, limit, row => row.word | row.stop)
+    if start == limit { break }
+    end = layout.next_set(start, limit, row => ~row.word)
+    visit(if end > start { :word(Span { start, end }) } else { :stop })
+    at = max(end, start + 1)
   }
 }
 
-// Returns where it got to, which is past the block's end if some markup is.
-fn scan_block(document: Str, start: Int, block_end: Int, visit: fn(Token)) -> Int {
-  text = document[..block_end]
-  var at = start, quotation = Quotes.new()
-  while text.decode_char(at) is some((c, size)) {
-    end = words.end_of_word(text, at)
-    if end > at and markup.end_of_url(text, end) is some(url_end) {
-      visit(:stop)
-      at = url_end
-    } else if end > at {
-      if not quotation.is_inside() { visit(:word(Span { start: at, end })) }
-      owns_period = text.get(end) == '.' and words.is_abbreviation(text[at..end], text[end + 1..])
-      at = end + Int(owns_period)
-    } else if markup.markup_at(document, at, block_end) is some(skipped) {
-      if skipped.stops { visit(:stop) }
-      at = skipped.end
+// Replaces the layout with one that has just those tokens.
+pub fn lay_out(text: Str, edit layout: Layout) {
+  layout.guess(text)
+  var at = blocks.start_of_body(text)
+  layout.erase(0, at)
+  while at < text.size {
+    block = blocks.block_at(text, at)
+    if block.is_prose {
+      at = scan_block(text, at, block.end, edit layout)
     } else {
-      quotation.see(c, text, at)
-      if quotation.is_inside() or ends_sentence(c) or c == '|' { visit(:stop) }
-      at += size
+      layout.erase(at, block.end)
+      at = block.end
     }
   }
 
-  visit(:stop)
+  layout.drop_extra_stops()
+}
+
+// Returns where it got to, which is past the block's end if some markup is.
+simd fn scan_block(document: Str, start: Int, block_end: Int, edit layout: Layout) -> Int {
+  text = document[..block_end]
+  var at = start, quotation = Quotes.new()
+  while at < block_end {
+    plain_end = layout.end_of_plain(at, block_end)
+    if quotation.is_inside() { layout.erase(at, plain_end) }
+    at = plain_end
+
+    (c, size) = text.decode_char(at) else break
+    end = words.end_of_word(text, at)
+    if end > at and markup.end_of_url(text, end) is some(url_end) {
+      at = skip(edit layout, at, url_end, stops: true)
+    } else if end > at {
+      if quotation.is_inside() { layout.erase(at, end) } else { layout.add_word(at, end) }
+      owns_period = text.get(end) == '.' and words.is_abbreviation(text[at..end], text[end + 1..])
+      at = if owns_period { skip(edit layout, end, end + 1, stops: false) } else { end }
+    } else if markup.markup_at(document, at, block_end) is some(skipped) {
+      at = skip(edit layout, at, skipped.end, skipped.stops)
+    } else {
+      quotation.see(c, text, at)
+      at = skip(edit layout, at, at + size, quotation.is_inside() or ends_sentence(c) or c == '|')
+    }
+  }
+
+  // Only the last block can lack a line break, and there the stop goes just past the end.
+  layout.add_stop(if block_end < document.size { block_end - 1 } else { block_end })
   at
+}
+
+// Returns `end`.
+inline fn skip(edit layout: Layout, start: Int, end: Int, stops: Bool) -> Int {
+  layout.erase(start, end)
+  if stops { layout.add_stop(start) }
+  end
 }
 
 fn ends_sentence(c: Char) -> Bool {

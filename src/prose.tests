@@ -1,3 +1,5 @@
+import random
+
 // Returns the words' keys, with a bar wherever a phrase has to stop.
 fn runs(text: Str) -> Text {
   var finished = List<Text>(), run = List<Text>()
@@ -150,4 +152,95 @@ test "a comment in the middle of a quotation doesn't end it" {
 test "markup beside a single quotation mark doesn't change what it means" {
   expect runs("<em>Dune</em>'s end") == "dune s end"
   expect runs("a 'see https://b.org/c'. Then\u{a0}'b' d") == "a | then | d"
+}
+
+// The plain version reads every character by itself. It may give several stops in a row.
+fn plain_each_token(text: Str, visit: fn(Token)) {
+  var at = blocks.start_of_body(text)
+  while at < text.size {
+    block = blocks.block_at(text, at)
+    at = if block.is_prose { plain_scan_block(text, at, block.end, visit) } else { block.end }
+  }
+}
+
+// Returns where it got to, which is past the block's end if some markup is.
+fn plain_scan_block(document: Str, start: Int, block_end: Int, visit: fn(Token)) -> Int {
+  text = document[..block_end]
+  var at = start, quotation = Quotes.new()
+  while text.decode_char(at) is some((c, size)) {
+    end = words.end_of_word(text, at)
+    if end > at and markup.end_of_url(text, end) is some(url_end) {
+      visit(:stop)
+      at = url_end
+    } else if end > at {
+      if not quotation.is_inside() { visit(:word(Span { start: at, end })) }
+      owns_period = text.get(end) == '.' and words.is_abbreviation(text[at..end], text[end + 1..])
+      at = end + Int(owns_period)
+    } else if markup.markup_at(document, at, block_end) is some(skipped) {
+      if skipped.stops { visit(:stop) }
+      at = skipped.end
+    } else {
+      quotation.see(c, text, at)
+      if quotation.is_inside() or ends_sentence(c) or c == '|' { visit(:stop) }
+      at += size
+    }
+  }
+
+  visit(:stop)
+  at
+}
+
+fn expect_plain_tokens(text: Str) {
+  var tokens = List<Token>(), expected = List<Token>()
+  each_token(text, token => tokens.push(token))
+  plain_each_token(text, token => {
+    if token is :word(_) or expected.last() is some(:word(_)) { expected.push(token) }
+  })
+
+  expect tokens == expected
+}
+
+// A dollar sign separates the pieces.
+const groups: List<Text> = [
+  " $ $ $ $\n$\n\n$\r\n$\t$\u{0}$\u{7f}$\u{a0}$\u{feff}",
+  "so$So$a$I$s$tis$7$90$a long run of plain words$é$\u{301}$語",
+  "Mr$Mrs$Ms$Dr$Prof$e.g$vs$cf$etc$approx$Inc$Ltd$Jr$Sr$St$U.S",
+  ".$. $. $? $!$! $…$,$, $:$: $; $-$_$@$—$*$($)$+$/$\{$'$’$’$‘$\"$“$”$«$|",
+  "`$[$]$[^$]($![$&amp;$&$<$>$https://a.org/b$://$<em>$<br>$<q>$</q>",
+  "<!--$-->$<!-- footer -->$<!-- /footer -->",
+  "\n# $\n- $\n1. $\n> $\n```\n$---\n$\n• $\n-- \n$\n[a]: /b",
+]
+
+const pieces: List<Text> = groups.flat_map(group => group.split('$').map(piece => "{piece}"))
+
+test "any text gives the plain version's tokens" (text: Text) { expect_plain_tokens(text) }
+
+// Each text uses only a few of the pieces, so that every sequence of those comes up.
+test "a jumble of words and marks gives the plain version's tokens" (seed: Int) {
+  var rng = random.new(seed)
+  for _ in 0..10 {
+    chosen = List.filled_by(2 + rng.below(12), _ => pieces[rng.below(pieces.size)]) + ["so", " "]
+    expect_plain_tokens(
+      List.filled_by(rng.below(100), _ => chosen[rng.below(chosen.size)]).join("")
+    )
+  }
+}
+
+test "each piece is read rightly on either side of a row's edge" {
+  for piece in pieces {
+    for size in 56..=65 {
+      for after in ["", "b c", ". d"] {
+        expect_plain_tokens("{"a".repeat(size)}{piece}{after}")
+        expect_plain_tokens("{" ".repeat(size)}{piece}{after}")
+      }
+    }
+  }
+}
+
+test "a layout keeps nothing from the text before" {
+  var used = Layout.new(), fresh = Layout.new()
+  lay_out("Word. ".repeat(50), edit used)
+  lay_out("So it is", edit used)
+  lay_out("So it is", edit fresh)
+  expect used.rows == fresh.rows and used.folded == fresh.folded
 }

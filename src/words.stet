@@ -12,6 +12,23 @@ const leading_abbreviations: List<Text> = [
 // These may also be the last word of a sentence.
 const other_abbreviations: List<Text> = ["etc", "approx", "Inc", "Ltd", "Jr", "Sr", "St"]
 
+// Bit n of `endings[k][byte]` is set if abbreviation n could have that byte k places before its
+// last.
+const endings: [[u32; 256]; 3] = [bytes_at(0), bytes_at(1), bytes_at(2)]
+
+fn bytes_at(places_back: Int) -> [u32; 256] {
+  var table = [u32(0); 256]
+  for number, word in leading_abbreviations + other_abbreviations {
+    for byte in 0..256 {
+      if (word.get(word.size - 1 - places_back) else u8(byte)) == byte {
+        table[byte] |= u32(1) << number
+      }
+    }
+  }
+
+  table
+}
+
 // Returns the end of the word that begins at `start`, or `start` if none does.
 pub fn end_of_word(text: Str, start: Int) -> Int {
   var end = end_of_letters(text, start), piece_size = end - start
@@ -36,6 +53,12 @@ pub fn is_abbreviation(word: Str, rest: Str) -> Bool {
   if not other_abbreviations.has(word) and not is_initials(word) { return false }
   (next, _) = rest.decode_char(rest.skip(0, blanks)) else return false
   unicode.is_lower(next) or next is ',' | ';' | ':'
+}
+
+// A quick test that passes every listed abbreviation, and few other words.
+pub inline fn may_end_in_abbreviation(text: [u8]) -> Bool {
+  [.., third, second, last] = text else return true
+  endings[0][last] & endings[1][second] & endings[2][third] != 0
 }
 
 pub fn is_letter_or_digit(c: Char) -> Bool { unicode.is_letter(c) or unicode.is_digit(c) }

@@ -1,0 +1,159 @@
+// Says where a document's words and stops are, with a bit for each byte.
+//
+// Most prose is ASCII words, spaces and a little punctuation, which vector code reads 64 bytes at a
+// time. That leaves the other bytes flagged as special, for prose.stet to read one by one.
+import masks
+import ./words
+
+// The zeros after the folded text let a read begin at any byte of any row.
+pub const padding = 128
+
+// The bits for 64 bytes. A stop is never on a word's byte.
+pub data Row { word: u64 = 0, stop: u64 = 0, special: u64 = 0 }
+
+pub type Layout {
+  pub readonly folded: List<u8> = [],  // The text with ASCII in lower case, and then the padding.
+  pub readonly rows: List<Row> = [],   // There's a bit for the position after the last byte, too.
+  periods: List<Int> = [],
+}
+
+pub fn Layout.new() -> Layout { Layout {} }
+
+// Replaces the layout with what the text's bytes suggest, apart from its blocks and markup.
+pub simd fn Layout.guess(edit self, text: [u8]) {
+  @folded.grow_to(text.size + padding, 0)
+  @folded.truncate(text.size + padding)
+  edit folded = @folded[..text.size]
+  for at, byte in text { folded[at] = byte.lower_ascii() }
+  @folded[text.size..].fill(0)
+
+  @rows.grow_to(text.size / 64 + 1, Row {})
+  @rows.truncate(text.size / 64 + 1)
+  classify(@folded, edit @rows)
+  @flag_abbreviations(text)
+}
+
+// Returns how far the guess can be trusted from `start`, where no word is under way. It leaves out
+// a word that touches a special byte, which may be part of it.
+pub inline fn Layout.end_of_plain(self, start: Size, limit: Size) -> Int {
+  // The guess took this for a joiner, but what it joins to was markup.
+  if @is_word(start) and not is_letter_or_digit(@folded[start]) { return start }
+
+  var end = @next_set(start, limit, row => row.special)
+  if end == limit { return end }
+  while end > start and @is_word(end - 1) { end -= 1 }
+  end
+}
+
+// Returns the first position from `start` on whose bit is set, or `limit` if that comes first.
+pub inline fn Layout.next_set(self, start: Size, limit: Size, bits_of: fn(Row) -> u64) -> Int {
+  var row = start / 64, found = bits_of(@rows[row]) & bits_from(start)
+  while found == 0 and 64 * (row + 1) < limit {
+    row += 1
+    found = bits_of(@rows[row])
+  }
+
+  min(64 * row + found.trailing_zeros(), limit)
+}
+
+pub inline fn Layout.is_word(self, at: Size) -> Bool { (@rows[at / 64].word >> (at % 64)) & 1 == 1 }
+
+// Removes the words and stops from `start` up to `end`.
+pub inline fn Layout.erase(edit self, start: Size, end: Size) {
+  @edit_range(start, end, (edit row, range) => {
+    row.word &= ~range
+    row.stop &= ~range
+  })
+}
+
+pub inline fn Layout.add_word(edit self, start: Size, end: Size) {
+  @edit_range(start, end, (edit row, range) => {
+    row.word |= range
+    row.stop &= ~range
+  })
+}
+
+pub inline fn Layout.add_stop(edit self, at: Size) { @rows[at / 64].stop |= u64(1) << (at % 64) }
+
+// Keeps only the first stop after each word. A word's bit carries up through the ones to reach it.
+pub fn Layout.drop_extra_stops(edit self) {
+  var carry = u64(0)
+  for edit row in @rows {
+    (others, word) = (~row.stop, row.word)
+    sum = others +% word +% carry
+    carry = (word | (others & ~sum)) >> 63
+    row.stop &= sum
+  }
+}
+
+inline fn Layout.edit_range(edit self, start: Size, end: Size, change: fn(edit Row, u64)) {
+  var range = bits_from(start)
+  for index in start / 64..end / 64 { change(edit @rows[index], replace(edit range, ~u64(0))) }
+  change(edit @rows[end / 64], range & ~bits_from(end))
+}
+
+inline fn bits_from(at: Size) -> u64 { ~u64(0) <<% (at % 64) }
+
+// Bit k of each mask is about byte k of the row, so a left shift moves a fact on to later bytes.
+inline fn classify(folded: [u8], edit rows: [Row]) {
+  var next_letters = letters_in(folded[..64]), last_letters = u64(0), last_curly = u64(0)
+  for index, edit row in rows {
+    bytes = folded[64 * index..][..padding]
+    letters = replace(edit next_letters, letters_in(bytes[64..]))
+    after_letter = (letters <<% 1) | (last_letters >> 63)
+
+    // A hyphen or an apostrophe between letters joins them. The curly one takes three bytes.
+    joiners = masks.bitmask_x64(k => (bytes[k] == '-') | (bytes[k] == '\''))
+      & after_letter
+      & ((letters >> 1) | (next_letters <<% 63))
+    curly = masks.bitmask_x64(
+      k => (bytes[k] == 0xe2) & (bytes[k + 1] == 0x80) & (bytes[k + 2] == 0x99)
+    )
+      & after_letter
+      & ((letters >> 3) | (next_letters <<% 61))
+    word = letters
+      | joiners
+      | curly
+      | (curly <<% 1)
+      | (curly <<% 2)
+      | (last_curly >> 62)
+      | (last_curly >> 63)
+
+    before_blank = masks.bitmask_x64(k => bytes[k + 1] <= ' ')
+    stop = before_blank
+      & masks.bitmask_x64(k => (bytes[k] == '.') | (bytes[k] == '?') | (bytes[k] == '!'))
+    pauses =
+      before_blank & masks.bitmask_x64(k => (bytes[k] == ',') | (bytes[k] -% ':' <= ';' - ':'))
+    spaces = masks.bitmask_x64(k => (bytes[k] <= ' ') | (bytes[k] -% '(' <= '*' - '('))
+
+    row = Row { word, stop, special: ~(word | stop | pauses | spaces) }
+    (last_letters, last_curly) = (letters, curly)
+  }
+}
+
+inline fn letters_in(bytes: [u8]) -> u64 {
+  require bytes.size == 64
+
+  masks.bitmask_x64(k => is_letter_or_digit(bytes[k]))
+}
+
+inline fn is_letter_or_digit(folded: u8) -> Bool { (folded -% 'a' < 26) | (folded -% '0' < 10) }
+
+// Makes each stop special if it may be the period of an abbreviation.
+inline fn Layout.flag_abbreviations(edit self, text: [u8]) {
+  // A row seldom has more than two stops, so writing two whatever it has saves a branch.
+  @periods.grow_to(2 * @rows.size + 1, 0)
+  edit periods = @periods[..]
+  var count = 0
+  for index, edit row in @rows {
+    second = masks.clear_first_set_bit(row.stop)
+    periods[count] = 64 * index + row.stop.trailing_zeros()
+    periods[count + 1] = 64 * index + second.trailing_zeros()
+    count += min(row.stop.count_ones(), 2)
+    row.special |= masks.clear_first_set_bit(second)
+  }
+
+  for at in periods[..count] {
+    if words.may_end_in_abbreviation(text[..at]) { @rows[at / 64].special |= u64(1) << (at % 64) }
+  }
+}

@@ -1,3 +1,5 @@
+import ./word_list { boundary }
+
 test "words of any size are told apart by their last letter, and not by their case" {
   stem = "x".repeat(each(1..20))
   var issues = Corpus.new()

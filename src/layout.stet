@@ -56,7 +56,11 @@ pub inline fn Layout.next_set(self, start: Size, limit: Size, bits_of: fn(Row) -
   min(64 * row + found.trailing_zeros(), limit)
 }
 
-pub inline fn Layout.is_word(self, at: Size) -> Bool { (@rows[at / 64].word >> (at % 64)) & 1 == 1 }
+pub inline fn Layout.end_of_word(self, start: Size) -> Int {
+  @next_set(start, 64 * @rows.size, row => ~row.word)
+}
+
+inline fn Layout.is_word(self, at: Size) -> Bool { (@rows[at / 64].word >> (at % 64)) & 1 == 1 }
 
 // Removes the words and stops from `start` up to `end`.
 pub inline fn Layout.erase(edit self, start: Size, end: Size) {

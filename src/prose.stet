@@ -19,7 +19,7 @@ pub fn each_token(text: Str, visit: fn(Token)) {
   while at < limit {
     start = layout.next_set(at, limit, row => row.word | row.stop)
     if start == limit { break }
-    end = layout.next_set(start, limit, row => ~row.word)
+    end = layout.end_of_word(start)
     visit(if end > start { :word(Span { start, end }) } else { :stop })
     at = max(end, start + 1)
   }

@@ -1,38 +1,106 @@
-// Reads a folder of issues.
+// Reads a folder of issues, on all cores.
+import cores
+import file_trees
 import io
 import printf
-import ./corpus { Corpus }
+import system
+import ./corpus { Batch, Corpus }
+import ./reader { Reader }
+import ./shelf { Shelving }
+import ./vocabulary { Vocabulary }
 
 const extensions: List<Text> = [".md", ".markdown", ".txt"]
 const digits = ascii_set("0123456789")
 
+// A core takes this many files at a time.
+const files_per_batch = 16
+
 pub type NoIssues {}
+
+locked port Words = Vocabulary { learn, finish }
+locked port Shelf = Shelving { next_batch, deliver, finish }
 
 // An issue that can't be read fails the whole call, since the counts would be wrong without it.
 // A draft that's kept in the folder isn't a past issue, so it's left out.
 pub fn read_issues(folder: Path, draft: io.Stat? = none) -> Corpus {
-  var files = List<io.WalkEntry>()
-  for entry in take io.walk(folder, enter: name => not is_hidden(name)) {
-    if is_hidden(entry.name) or entry.stat.kind == :folder { continue }
-    if draft is some(stat) and stat.is_same_file(entry.stat) { continue }
+  names = issue_names(folder)
+  batch_count = names.size.ceil_div(files_per_batch)
+  with Words = Vocabulary.new(), Shelf = Shelving.new(batch_count) {
+    cores.each(batch_count.clamp(1, cores.count()), _ => {
+      var reader = Reader.new()
+      while Shelf.next_batch() is some(number) {
+        batch = read_batch(
+          folder,
+          names.chunk_up_to(number, files_per_batch),
+          draft,
+          edit reader,
+        ) catch error {
+          Shelf.deliver(number, :failed(error))
+          break
+        }
 
-    // A link such as latest.md would count an issue twice.
-    if entry.stat.kind == :link {
-      Log.line("pet-phrases: skipped the link {entry.name}")
-    } else if entry.stat.kind == :file and has_issue_extension(entry.name) {
-      files.push(entry)
+        Shelf.deliver(number, :read(batch))
+      }
+    })
+
+    all = Shelf.finish()
+    if all.is_empty() { fail NoIssues {} }
+    Corpus.new(all, Words.finish())
+  }
+}
+
+fn read_batch(folder: Path, names: [Text], draft: io.Stat?, edit reader: Reader) -> Batch {
+  var batch = Batch.new()
+  for name in names {
+    path = folder.inside(name) else fail io.error(folder, :invalid)
+    if draft is some(stat) and io.stat(path) is some(found) and stat.is_same_file(found) {
+      continue
+    }
+
+    text = io.read_text(path)
+    batch.start_issue(printf.replace_control_chars(name))
+    reader.read(
+      text,
+      (new_words, told) => Words.learn(new_words, told),
+      numbers => batch.add(numbers),
+    )
+  }
+
+  batch
+}
+
+// Returns their paths in the folder, from the oldest to the newest.
+fn issue_names(folder: Path) -> List<Text> {
+  var names = List<Text>(), links = List<Text>()
+  for (name, kind) in take visible_entries(folder) {
+    if kind == :link {
+      links.push(name)
+    } else if kind == :file and has_issue_extension(name) {
+      names.push(name)
     }
   }
 
-  if files.is_empty() { fail NoIssues {} }
-  files.sort_by(file => order_key(file.name))
+  // A link such as latest.md would count an issue twice.
+  for name in links.sorted() { Log.line("pet-phrases: skipped the link {name}") }
+  names.sorted_by(name => (order_key(name), name[..]))
+}
 
-  var issues = Corpus.new()
-  for file in files {
-    issues.add_issue(printf.replace_control_chars(file.name), io.read_text(file.path))
+// `io.walk` is seven times slower, since it looks at each file. But its failures name a whole path.
+fn visible_entries(folder: Path) -> List<(Text, system.FileKind)> {
+  var entries = List<(Text, system.FileKind)>()
+  file_trees.walk_in(io.Folder.open_to_read(folder), entry => {
+    name = system.decode_file_name(entry.relative_path)
+    if is_hidden(name) { return :skip }
+    if entry.event is :failed(reason) { fail file_trees.error_at(entry, reason) }
+    if entry.event is :found(kind) { entries.push((name, kind)) }
+    :enter
+  }) catch _ {
+    return io
+      .walk(folder, enter: name => not is_hidden(name))
+      .filter_map(entry => if is_hidden(entry.name) { none } else { (entry.name, entry.stat.kind) })
   }
 
-  issues
+  entries
 }
 
 fn is_hidden(name: Str) -> Bool { name.starts_with(".") or name.contains("/.") }

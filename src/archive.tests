@@ -1,7 +1,22 @@
+import system { FakeDisk }
+
 test "issues are in order of their names, with numbers compared by value" {
   names: List<Text> = [
     "2019/12.md", "2020/1.md", "2020/02.md", "2020/10.md", "issue-0.md", "Issue-9.txt",
     "issue-9-extra.md", "issue-10.md", "issue-99999999999999999999999.md",
   ]
   expect names.reversed().sorted_by(name => order_key(name)) == names
+}
+
+test "a folder that can't be listed fails as it does in a plain walk"
+    with Fs, Disk, FileInfo, FileControl = FakeDisk.new() {
+  Fs.files["issues/old/1.md"] = []
+  Fs.denied = [each("issues", "issues/old")]
+  expect failure_of(() => { _ = issue_names("issues") })
+    == failure_of(() => { _ = io.walk("issues", _ => true) })
+}
+
+fn failure_of(action: fn() fails io.Error) -> Text {
+  action() catch error { return "{error}" }
+  panic("it should have failed")
 }

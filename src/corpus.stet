@@ -1,39 +1,40 @@
 // The writer's issues as one list of numbered words. Their text isn't kept.
 import ./growth { Phrase }
-import ./reader { Reader }
 import ./vocabulary { Vocabulary }
 import ./word_list { WordList }
-
-// Positions are 32 bits wide, which halves the memory that the search needs.
-const max_positions = 0xffff_ffff
-
-pub type TooManyWords {}
 
 // `start` is the position of the issue's first word.
 data Issue { name: Text, start: Size }
 
-pub type Corpus {
-  pub readonly words: WordList,
-  issues: List<Issue>,
-  vocabulary: Vocabulary,
-  reader: Reader,
-}
+// Some issues in a row, from the oldest to the newest.
+pub type Batch { pub readonly words: WordList, issues: List<Issue> }
 
-pub fn Corpus.new() -> Corpus {
-  Corpus { words: WordList.new(), issues: [], vocabulary: Vocabulary.new(), reader: Reader.new() }
-}
+pub fn Batch.new() -> Batch { Batch { words: WordList.new(), issues: [] } }
 
-// Issues have to be added from the oldest to the newest.
-pub fn Corpus.add_issue(edit self, name: Str, text: Str) {
+pub fn Batch.is_empty(self) -> Bool { @issues.is_empty() }
+
+pub fn Batch.start_issue(edit self, take name: Text) {
   @issues.push(Issue { name, start: @words.size() })
-  var numbers = List<u32>()
-  @reader.read(
-    text,
-    (new_words, told) => @vocabulary.learn(new_words, told),
-    more => numbers.extend(more),
-  )
-  @words.add(numbers)
-  if @words.size() > max_positions { fail TooManyWords {} }
+  @words.start_part()
+}
+
+// Adds words to the latest issue. Each of its sentences has to have a boundary after it.
+pub fn Batch.add(edit self, numbers: [u32]) { @words.add(numbers) }
+
+pub fn Batch.append(edit self, take later: Batch) {
+  for issue in take later.issues {
+    @issues.push(Issue { name: take issue.name, start: @words.size() - 1 + issue.start })
+  }
+
+  @words.append(later.words)
+}
+
+pub fn Batch.reserve(edit self, word_count: Size) { @words.reserve(word_count) }
+
+pub type Corpus { pub readonly words: WordList, issues: List<Issue>, vocabulary: Vocabulary }
+
+pub fn Corpus.new(take all: Batch, take vocabulary: Vocabulary) -> Corpus {
+  Corpus { words: take all.words, issues: take all.issues, vocabulary }
 }
 
 // Returns none if no issue has the word.

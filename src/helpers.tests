@@ -1,4 +1,7 @@
+import ./corpus { Batch, Corpus }
 import ./growth { Phrase, Thresholds }
+import ./reader { Reader }
+import ./vocabulary { Vocabulary }
 import ./word_list { WordList }
 
 // `words` begins and ends with a boundary.
@@ -11,4 +14,21 @@ pub fn find_phrases(words: [u32], min_count: Int, min_words: Int) -> List<Phrase
 
 pub fn words_of(words: [u32], phrase: Phrase) -> List<u32> {
   words[phrase.first..phrase.first + phrase.length].list()
+}
+
+// Each issue is a name and a text, and is read as a batch of its own.
+pub fn corpus_of(issues: [(Text, Text)]) -> Corpus {
+  var all = Batch.new(), reader = Reader.new(), known = Vocabulary.new()
+  for (name, text) in issues {
+    var batch = Batch.new()
+    batch.start_issue(name)
+    reader.read(
+      text,
+      (new_words, told) => known.learn(new_words, told),
+      numbers => batch.add(numbers),
+    )
+    all.append(batch)
+  }
+
+  Corpus.new(all, known)
 }

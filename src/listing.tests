@@ -1,6 +1,8 @@
+import ./helpers
+
 fn table_of(texts: [Str]) -> Text {
-  var issues = Corpus.new(), output = List<u8>()
-  for index, text in texts { issues.add_issue("#{index + 1}", text) }
+  issues = helpers.corpus_of(List.filled_by(texts.size, i => ("#{i + 1}", "{texts[i]}")))
+  var output = List<u8>()
   phrases = pet_phrases(issues, Thresholds { min_count: 2, min_words: 2 })
   write_table(issues, phrases, piece => output.extend(piece))
   output.utf8_lossy()

@@ -9,6 +9,7 @@ import ./corpus
 import ./growth { MinCount, MinWords, Thresholds }
 import ./listing
 import ./marking
+import ./shelf
 
 // Finds a writer's habitual phrases in ARCHIVE, a folder of past issues (.md, .markdown or .txt).
 data Options {
@@ -73,7 +74,7 @@ fn main() -> u8 {
       DraftIsNotText(_) => io.report(1, "pet-phrases: the draft isn't UTF-8 text")
       archive.NoIssues(_) =>
         io.report(1, "pet-phrases: the archive has no past issues (.md, .markdown or .txt)")
-      corpus.TooManyWords(_) =>
+      shelf.TooManyWords(_) =>
         io.report(1, "pet-phrases: the archive has over 4 billion words and sentences")
     }
   }

@@ -93,3 +93,43 @@ test "a reader that goes away ends the tool with 141" with scenarios {
     expect process.wait_for_exit(1m) == 141
   })
 }
+
+// The cores share one vocabulary, and finish their batches in any order.
+fn with_many_issues(scene: fn()) {
+  scenarios.run(main, autostart: false, () => {
+    for number in 0..70 {
+      write_file("issues/{number}.md", "Word{number / 3} and so on. In issue {number / 20}.")
+    }
+
+    scene()
+  })
+}
+
+test "issues that several cores read are counted in their order" with scenarios {
+  with_many_issues(() => {
+    expect run_command("list issues -n 7").stdout.lines()[1..] == [
+      "  70  69.md         and so on",
+      "  20  19.md         in issue 0",
+      "  20  39.md         in issue 1",
+      "  20  59.md         in issue 2",
+      "  10  69.md         in issue 3",
+      "   3  2.md          word0 and so on",
+      "   3  5.md          word1 and so on",
+    ]
+  })
+}
+
+test "of several issues that can't be read, the oldest is named" with scenarios {
+  with_many_issues(() => {
+    for number in [31, 32, 69] { write_file("issues/{number}.md", [u8(0xff)]) }
+    expect run_command("list issues") == refusal("\"issues/31.md\": it isn't UTF-8 text")
+  })
+}
+
+test "a draft that's alone in the archive leaves it with no issues" with scenarios {
+  with_archive(() => {
+    write_file("pictures/draft.md", "Hello")
+    expect run_command("mark pictures pictures/draft.md")
+      == refusal("the archive has no past issues (.md, .markdown or .txt)")
+  })
+}

@@ -1,11 +1,13 @@
 import ./growth { Thresholds }
+import ./helpers
 import ./listing
 
 fn marked(draft: Str) -> Text {
-  var issues = Corpus.new()
-  issues.add_issue("one", "To be fair. To be fair. Fair enough. At the end of it. The end.")
-  issues.add_issue("two", "Fair enough. At the end of it.")
-  issues.add_issue("three", "The end. \"To be fair.\"\n\n> To be fair\n\n<footer>To be fair")
+  issues = helpers.corpus_of([
+    ("one", "To be fair. To be fair. Fair enough. At the end of it. The end."),
+    ("two", "Fair enough. At the end of it."),
+    ("three", "The end. \"To be fair.\"\n\n> To be fair\n\n<footer>To be fair"),
+  ])
   mark_draft(issues, listing.pet_phrases(issues, Thresholds { min_count: 2, min_words: 2 }), draft)
 }
 

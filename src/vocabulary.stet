@@ -27,6 +27,11 @@ pub fn Vocabulary.learn(edit self, new_words: [NewWord], told: Size) -> Lesson {
   Lesson { numbers, spellings: @spellings[told..].list() }
 }
 
+// Returns all that it has learned, and starts again.
+pub fn Vocabulary.finish(edit self) -> Vocabulary {
+  Vocabulary { keys: replace(edit @keys, Map()), spellings: [] }
+}
+
 // Returns none if the word has no number.
 pub fn Vocabulary.find(self, word: Str) -> u32? { @keys.get(words.key(word)) }
 

@@ -1,0 +1,32 @@
+import random
+import ./word_list { boundary }
+
+fn batch_of(number: Int) -> Delivery {
+  var batch = Batch.new()
+  batch.start_issue("{number}")
+  batch.add([u32(number + 1), boundary])
+  :read(batch)
+}
+
+// Hands out eight batches, and takes them back in an order that the seed chooses.
+fn shelve(seed: Int, failing: [Int]) -> List<u16> {
+  var shelf = Shelving.new(8), out = List<Int>(), rng = random.new(seed)
+  loop {
+    for _ in 0..=rng.below(4) {
+      if shelf.next_batch() is some(number) { out.push(number) }
+    }
+
+    if out.is_empty() { return shelf.finish().words.codes }
+    number = out.remove(rng.below(out.size))
+    error = io.Error { path: "{number}", reason: :denied }
+    shelf.deliver(number, if failing.has(number) { :failed(error) } else { batch_of(number) })
+  }
+}
+
+test "batches are joined in order, however they come back" (seed: Int) {
+  expect shelve(seed, []) == [0, 1, 0, 2, 0, 3, 0, 4, 0, 5, 0, 6, 0, 7, 0, 8, 0]
+}
+
+test "the earliest batch's failure is the one that counts" (seed: Int) {
+  expect shelve(seed, [2, 3, 5]) fails io.Error { path: "2", .. }
+}

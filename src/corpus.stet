@@ -31,10 +31,27 @@ pub fn Batch.append(edit self, take later: Batch) {
 
 pub fn Batch.reserve(edit self, word_count: Size) { @words.reserve(word_count) }
 
-pub type Corpus { pub readonly words: WordList, issues: List<Issue>, vocabulary: Vocabulary }
+// The positions are divided into stretches of this many, to find their issues quickly.
+const stretch_size = 512
+
+pub type Corpus {
+  pub readonly words: WordList,
+  pub readonly issue_names: List<Text>,
+  issue_ends: List<Size>,
+  first_issues: List<Size>,  // The issue that each stretch starts in.
+  vocabulary: Vocabulary,
+}
 
 pub fn Corpus.new(take all: Batch, take vocabulary: Vocabulary) -> Corpus {
-  Corpus { words: take all.words, issues: take all.issues, vocabulary }
+  var issue_names = List<Text>(), issue_ends = List<Size>(), first_issues = List<Size>()
+  for index in 0..all.issues.size {
+    end = all.issues.get(index + 1)?.start else all.words.size()
+    issue_names.push(replace(edit all.issues[index].name, ""))
+    issue_ends.push(end)
+    first_issues.grow_to(end.ceil_div(stretch_size), index)
+  }
+
+  Corpus { words: take all.words, issue_names, issue_ends, first_issues, vocabulary }
 }
 
 // Returns none if no issue has the word.
@@ -44,17 +61,25 @@ pub fn Corpus.words_of(self, phrase: Phrase) -> List<u32> {
   List.filled_by(phrase.length, index => @words.at(phrase.first + index))
 }
 
-pub fn Corpus.text_of(self, phrase: Phrase) -> Text {
-  var text = ""
-  for word in @words_of(phrase) {
-    if not text.is_empty() { text.push(' ') }
-    text.add(@vocabulary.key_of(word))
+// Adds the phrase's words, with spaces between them.
+pub inline fn Corpus.write_phrase(self, phrase: Phrase, edit out: List<u8>) {
+  for position in phrase.first..phrase.first + phrase.length {
+    out.extend(@vocabulary.key_of(@words.at(position)))
+    out.push(' ')
   }
 
-  text
+  out.pop()
 }
 
-// Returns the name of the last issue that used the phrase.
-pub fn Corpus.last_issue(self, phrase: Phrase) -> Str {
-  @issues[@issues.partition_point(issue => issue.start <= phrase.last) - 1].name
+pub fn Corpus.text_of(self, phrase: Phrase) -> Text {
+  var text = List<u8>()
+  @write_phrase(phrase, edit text)
+  text.into_text() else panic("keys are text")
+}
+
+// Returns the index of the last issue that used the phrase.
+pub inline fn Corpus.last_issue(self, phrase: Phrase) -> Int {
+  var issue = @first_issues[phrase.last / stretch_size]
+  while @issue_ends[issue] <= phrase.last { issue += 1 }
+  issue
 }

@@ -1,16 +1,24 @@
 // Ranks the writer's recurring phrases, and lays them out as a table.
+import parallel
 import unicode
 import ./corpus { Corpus }
 import ./growth { Phrase, Thresholds }
+
+// A core lays out this many rows at a time, and a page of such pieces is written at once.
+const rows_per_piece = 1024
+const rows_per_page = 32 * rows_per_piece
+
+// A phrase's words are asked for this many rows before they're needed.
+const prefetch_distance = 8
 
 // The most used come first. Ties go to the longer phrase, and then to the one that she used first.
 pub fn pet_phrases(issues: Corpus, thresholds: Thresholds) -> List<Phrase> {
   var phrases = growth.find_phrases(issues.words, thresholds)
 
   // These sorts are stable.
-  phrases.sort_by_int(phrase => phrase.first)
-  phrases.sort_by_int(phrase => -Int(phrase.length))
-  phrases.sort_by_int(phrase => -Int(phrase.count))
+  parallel.sort_by_int(edit phrases, phrase => phrase.first)
+  parallel.sort_by_int(edit phrases, phrase => -Int(phrase.length))
+  parallel.sort_by_int(edit phrases, phrase => -Int(phrase.count))
   phrases
 }
 
@@ -18,16 +26,53 @@ pub fn pet_phrases(issues: Corpus, thresholds: Thresholds) -> List<Phrase> {
 pub fn write_table<E>(issues: Corpus, phrases: [Phrase], add: fn([u8]) fails E) {
   if phrases.is_empty() { return add("No recurring phrases.\n") }
 
-  var count_width = "uses".size, issue_width = "last used in".size
-  for phrase in phrases {
-    count_width = max(count_width, "{phrase.count}".size)
-    issue_width = max(issue_width, unicode.display_width(issues.last_issue(phrase)))
+  columns = Columns.new(issues, phrases)
+  add(
+    "{"uses".pad_start(columns.count_width)}  {"last used in".pad_end(columns.issue_width)}  phrase\n"
+  )
+  for page in phrases.chunks(rows_per_page) {
+    pieces = parallel.map(page.chunks(rows_per_piece).list(), rows => columns.lay_out(issues, rows))
+    for piece in pieces { add(piece) }
+  }
+}
+
+// `name_widths` has each issue's width on a screen.
+type Columns { count_width: Int, issue_width: Int, name_widths: List<Int> }
+
+fn Columns.new(issues: Corpus, phrases: [Phrase]) -> Columns {
+  name_widths = issues.issue_names.map(name => unicode.display_width(name))
+  (count, issue_width) = parallel.reduce(
+    phrases,
+    (u32(0), "last used in".size),
+    (most, phrase) => (
+      max(most.0, phrase.count),
+      max(most.1, name_widths[issues.last_issue(phrase)]),
+    ),
+    (a, b) => (max(a.0, b.0), max(a.1, b.1)),
+  )
+  Columns { count_width: max("uses".size, "{count}".size), issue_width, name_widths }
+}
+
+simd fn Columns.lay_out(self, issues: Corpus, phrases: [Phrase]) -> List<u8> {
+  var out = List<u8>(), count = u32(0), count_cell = ""
+  out.reserve(64 * phrases.size)
+  for index, phrase in phrases {
+    if phrases.get(index + prefetch_distance) is some(later) {
+      issues.words.codes.prefetch(later.first)
+    }
+
+    if phrase.count != count {
+      count = phrase.count
+      count_cell = "{count}".pad_start(@count_width) + "  "
+    }
+
+    issue = issues.last_issue(phrase)
+    out.extend(count_cell)
+    out.extend(issues.issue_names[issue])
+    out.grow_by(@issue_width - @name_widths[issue] + 2, ' ')
+    issues.write_phrase(phrase, edit out)
+    out.push('\n')
   }
 
-  add("{"uses".pad_start(count_width)}  {"last used in".pad_end(issue_width)}  phrase\n")
-  for phrase in phrases {
-    count = "{phrase.count}".pad_start(count_width)
-    issue = unicode.pad_end(issues.last_issue(phrase), issue_width)
-    add("{count}  {issue}  {issues.text_of(phrase)}\n")
-  }
+  out
 }

@@ -35,3 +35,19 @@ test "it says so if nothing recurs" {
   expect table_of([]) == "No recurring phrases.\n"
   expect table_of(["Only once."]) == "No recurring phrases.\n"
 }
+
+test "the columns fit the largest count and the widest name that's shown" {
+  issues = helpers.corpus_of([
+    ("a name that's never shown", "Go on. ".repeat(10_000)),
+    ("日本語の名前です", "Go on. Ah yes."),
+    ("é", "Ah yes."),
+  ])
+  var output = List<u8>()
+  phrases = pet_phrases(issues, Thresholds { min_count: 2, min_words: 2 })
+  write_table(issues, phrases, piece => output.extend(piece))
+  expect output.utf8_lossy().lines() == [
+    " uses  last used in      phrase",
+    "10001  日本語の名前です  go on",
+    "    2  é                 ah yes",
+  ]
+}

@@ -21,7 +21,7 @@ pub fn mark_draft(issues: Corpus, phrases: [Phrase], draft: Str) -> Text {
   for index, number in notes {
     phrase = phrases[index]
     output.add("[{number}] {issues.text_of(phrase)}: ")
-    output.add("{phrase.count} uses, last in {issues.last_issue(phrase)}\n")
+    output.add("{phrase.count} uses, last in {issues.issue_names[issues.last_issue(phrase)]}\n")
   }
 
   output

@@ -1,4 +1,5 @@
 import random
+import unicode
 
 // Returns the words' keys, with a bar wherever a phrase has to stop.
 fn runs(text: Str) -> Text {
@@ -243,4 +244,11 @@ test "a layout keeps nothing from the text before" {
   lay_out("So it is", edit used)
   lay_out("So it is", edit fresh)
   expect used.rows == fresh.rows and used.folded == fresh.folded
+}
+
+test "an ASCII word's key is what the rules for any word give" {
+  for byte in '!'..='~' {
+    word = "a{Char(byte)}B"
+    expect words.key(word) == unicode.name_key(word)
+  }
 }

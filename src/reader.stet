@@ -1,6 +1,7 @@
 // Turns a document into numbered words. A reader remembers the spellings that it has met, so it
 // only has to ask the vocabulary about new ones.
 import ./bits
+import ./interner { Interner }
 import ./layout { Layout, Row }
 import ./prose
 import ./spellings { SpellingTable, max_spelling_bytes, spelling_at }
@@ -14,8 +15,9 @@ const window_bytes = 64 * window_rows
 pub type Reader {
   layout: Layout = Layout.new(),
   short_words: SpellingTable = SpellingTable.new(),
-  long_words: Map<List<u8>, u32> = Map(),
-  told: Size = 0,  // How many spellings the vocabulary has sent.
+  long_words: Interner = Interner.new(),
+  long_numbers: List<u32> = [],  // For each of the long words.
+  told: Size = 0,                // How many spellings the vocabulary has sent.
   window: Window = Window {},
 }
 
@@ -98,7 +100,8 @@ simd fn Reader.search(edit self, base: Size, missed: Size) -> Int {
     found = if size <= max_spelling_bytes {
       @short_words.find(spelling_at(@layout.folded, start, size))
     } else {
-      @long_words.get(@layout.folded[start..@layout.end_of_word(start)])
+      @long_words.find(@layout.folded[start..@layout.end_of_word(start)])
+        .map(word => @long_numbers[word])
     }
 
     if found is some(number) {
@@ -131,6 +134,8 @@ fn Reader.take_lesson(edit self, base: Size, unknown: Size, lesson: Lesson) {
     @window.numbers[index] = lesson.numbers[at]
     start = base + @window.starts[index]
     word = @layout.folded[start..@layout.end_of_word(start)]
-    if word.size > max_spelling_bytes { @long_words[word] = lesson.numbers[at] }
+    if word.size > max_spelling_bytes and @long_words.intern(word) == @long_numbers.size {
+      @long_numbers.push(lesson.numbers[at])
+    }
   }
 }

@@ -44,7 +44,9 @@ pub fn end_of_word(text: Str, start: Int) -> Int {
 }
 
 // Two words are the same if their keys are.
-pub fn key(word: Str) -> Text { unicode.name_key(word).replace("’", "'") }
+pub fn key(word: Str) -> Text {
+  if word.bytes.is_ascii() { word.lower_ascii() } else { unicode.name_key(word).replace("’", "'") }
+}
 
 // Says whether the period between `word` and `rest` only shortens the word, and ends no sentence.
 // Where that's unclear it says no, since a phrase must never cross into the next sentence.

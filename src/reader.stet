@@ -4,7 +4,7 @@ import ./bits
 import ./interner { Interner }
 import ./layout { Layout, Row }
 import ./prose
-import ./spellings { SpellingTable, max_spelling_bytes, spelling_at }
+import ./spellings { Spelling, SpellingTable, max_spelling_bytes, no_spelling, spelling_at }
 import ./vocabulary { Lesson, NewWord }
 import ./words
 
@@ -14,10 +14,9 @@ const window_bytes = 64 * window_rows
 
 pub type Reader {
   layout: Layout = Layout.new(),
-  short_words: SpellingTable = SpellingTable.new(),
-  long_words: Interner = Interner.new(),
-  long_numbers: List<u32> = [],  // For each of the long words.
-  told: Size = 0,                // How many spellings the vocabulary has sent.
+  table: SpellingTable = SpellingTable.new(),
+  others: Interner = Interner.new(),  // The spellings that the table has no place for.
+  other_numbers: List<u32> = [],
   window: Window = Window {},
 }
 
@@ -28,6 +27,7 @@ type Window {
   starts: [u32; window_bytes + bits.room] = [0; window_bytes + bits.room],
   // A bit for each byte outside a word.
   gaps: [u8; 8 * window_rows + 8] = [0; 8 * window_rows + 8],
+  spellings: [Spelling; window_bytes] = [no_spelling; window_bytes],
   numbers: [u32; window_bytes] = [0; window_bytes],
   missed: [u32; window_bytes] = [0; window_bytes],  // The tokens whose numbers are still unknown.
 }
@@ -43,10 +43,10 @@ pub inline fn Reader.read(
   for first_row in 0..@layout.rows.size by window_rows {
     base = 64 * first_row
     count = @window.find_tokens(@layout.rows, first_row)
-    missed = @window.look_up(count, @layout.folded[base..], @short_words)
+    missed = @window.look_up(count, @layout.folded[base..], @table)
     unknown = @search(base, missed)
     if unknown > 0 {
-      @take_lesson(base, unknown, learn(@new_words(text, base, unknown), @told))
+      @take_lesson(base, unknown, learn(@new_words(text, base, unknown), @table.size()))
     }
 
     add(@window.numbers[..count])
@@ -74,20 +74,19 @@ simd fn Window.find_tokens(edit self, rows: [Row], first_row: Size) -> Int {
 
 // Numbers the tokens that are in their home slots, and returns how many weren't.
 simd fn Window.look_up(edit self, count: Size, folded: [u8], table: SpellingTable) -> Int {
-  var missed = 0
-  for index, start in @starts[..count] {
-    (number, is_right) = table.guess(spelling_at(folded, start, @short_size_at(start)))
-    @numbers[index] = number
-    @missed[missed] = u32(index)
-    missed += Int(not is_right)
-  }
-
-  missed
+  starts = @starts[..count]
+  table.guess(
+    count,
+    index => spelling_at(folded, starts[index], short_size_at(@gaps, starts[index])),
+    edit @spellings[..count],
+    edit @numbers[..count],
+    edit @missed[..count],
+  )
 }
 
 // This is exact up to 56 bytes, and more than that for a longer word.
-inline fn Window.short_size_at(self, start: u32) -> Int {
-  (@gaps.load_le64(start / 8) >> (start % 8)).trailing_zeros()
+inline fn short_size_at(gaps: [u8], start: u32) -> Int {
+  (gaps.load_le64(start / 8) >> (start % 8)).trailing_zeros()
 }
 
 // Numbers the missed tokens that the reader knows, and returns how many are left.
@@ -95,15 +94,9 @@ simd fn Reader.search(edit self, base: Size, missed: Size) -> Int {
   var left = 0
   for at in 0..missed {
     index = @window.missed[at]
-    start = base + @window.starts[index]
-    size = @window.short_size_at(@window.starts[index])
-    found = if size <= max_spelling_bytes {
-      @short_words.find(spelling_at(@layout.folded, start, size))
-    } else {
-      @long_words.find(@layout.folded[start..@layout.end_of_word(start)])
-        .map(word => @long_numbers[word])
-    }
-
+    spelling = @window.spellings[index]
+    found = (if spelling.low != 0 { @table.find(spelling) } else { none })
+      else @others.find(@folded_word(base, index)).map(other => @other_numbers[other])
     if found is some(number) {
       @window.numbers[index] = number
     } else {
@@ -115,27 +108,31 @@ simd fn Reader.search(edit self, base: Size, missed: Size) -> Int {
   left
 }
 
+inline fn Reader.folded_word(self, base: Size, index: u32) -> [u8] {
+  start = base + @window.starts[index]
+  @layout.folded[start..@layout.end_of_word(start)]
+}
+
 fn Reader.new_words(self, text: Str, base: Size, unknown: Size) -> List<NewWord> {
   @window.missed[..unknown].map(index => {
     start = base + @window.starts[index]
-    word = text[start..@layout.end_of_word(start)]
-    is_short = word.size <= max_spelling_bytes
+    spelling = @window.spellings[index]
     NewWord {
-      key: words.key(word),
-      spelling: if is_short { spelling_at(@layout.folded, start, word.size) } else { none },
+      key: words.key(text[start..@layout.end_of_word(start)]),
+      spelling: if spelling.low != 0 { spelling } else { no_spelling },
     }
   })
 }
 
 fn Reader.take_lesson(edit self, base: Size, unknown: Size, lesson: Lesson) {
-  for known in lesson.spellings { @short_words.add(known) }
-  @told += lesson.spellings.size
-  for at, index in @window.missed[..unknown].list() {
+  for spelling in lesson.spellings { @table.add(spelling) }
+  for at in 0..unknown {
+    index = @window.missed[at]
     @window.numbers[index] = lesson.numbers[at]
+    if @table.find(@window.spellings[index]) is not none { continue }
     start = base + @window.starts[index]
-    word = @layout.folded[start..@layout.end_of_word(start)]
-    if word.size > max_spelling_bytes and @long_words.intern(word) == @long_numbers.size {
-      @long_numbers.push(lesson.numbers[at])
+    if @others.intern(@layout.folded[start..@layout.end_of_word(start)]) == @other_numbers.size {
+      @other_numbers.push(lesson.numbers[at])
     }
   }
 }

@@ -59,3 +59,9 @@ test "the case of an ASCII letter doesn't change a key, whatever accent follows 
     }
   }
 }
+
+test "words still get their numbers when the table is full" {
+  set_time_limit(120s)
+  many = List.filled_by(spellings.max_spellings + 100, index => "w{index}").join(" ")
+  expect_plain_numbers([many, "w65600 w1 x w65534 w65535 w65536", "x w65535 W65600 w65534"])
+}

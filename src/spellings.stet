@@ -6,7 +6,7 @@ pub const max_spelling_bytes = 16
 // A word with its ASCII in lower case, padded with zeros, which no word has in it.
 pub data Spelling { low: u64, high: u64 }
 
-pub data Known { spelling: Spelling, number: u32 }
+pub const no_spelling = Spelling { low: 0, high: 0 }
 
 // These keep a word's own bytes, by its size. A longer word keeps only its second half, which makes
 // a spelling that no table has.
@@ -28,70 +28,85 @@ pub inline fn spelling_at(folded: [u8], start: Int, size: Int) -> Spelling {
   }
 }
 
-const vacant: u32 = 0
-const initial_slot_bits = 10
+// Only words with numbers below this are in a table.
+pub const max_spellings = 1 << 16
 
-// A slot holds an index into the two lists, which have a placeholder at `vacant`. At least half of
-// the slots are vacant. Common words come early, so they get their home slots and lie side by side.
-pub type SpellingTable {
-  slots: List<u32>,
-  shift: Shift,
-  spellings: List<Spelling>,
-  numbers: List<u32>,
-}
+const slot_bits = 18
+const slot_count = 1 << slot_bits
 
-type Shift = Int where 0 <= it < 64
+// A slot holds a word's number. A vacant one holds the boundary's, whose spelling is empty. Its
+// home is slot 0, which is kept vacant. Common words come early, so they get their home slots.
+pub type SpellingTable { slots: List<u16>, spellings: List<Spelling> }
 
 pub fn SpellingTable.new() -> SpellingTable {
-  var table = SpellingTable {
-    slots: List.filled(1 << initial_slot_bits, vacant),
-    shift: 64 - initial_slot_bits,
-    spellings: [Spelling { low: 0, high: 1 }],
-    numbers: [boundary],
-  }
-
-  table.add(Known { spelling: Spelling { low: 0, high: 0 }, number: boundary })
-  table
+  SpellingTable { slots: List.filled(slot_count, u16(0)), spellings: [no_spelling] }
 }
 
-// Returns the number in the spelling's home slot, and whether it's the right one. It has no branch,
-// so many lookups can wait for memory at once.
-pub inline fn SpellingTable.guess(self, spelling: Spelling) -> (u32, Bool) {
-  index = @slots[@home_of(spelling)]
-  found = @spellings[index]
-  (@numbers[index], (found.low ^ spelling.low) | (found.high ^ spelling.high) == 0)
+pub fn SpellingTable.size(self) -> Size { @spellings.size }
+
+// Gives the next number to the spelling, which has to be new or `no_spelling`.
+pub fn SpellingTable.add(edit self, spelling: Spelling) {
+  require @size() < max_spellings
+
+  if spelling != no_spelling { @slots[@slot_for(spelling)] = u16(@spellings.size) }
+  @spellings.push(spelling)
 }
 
 pub inline fn SpellingTable.find(self, spelling: Spelling) -> u32? {
-  index = @slots[@slot_for(spelling)]
-  if index == vacant { none } else { @numbers[index] }
+  number = @slots[@slot_for(spelling)]
+  if number == boundary { none } else { u32(number) }
 }
 
-pub fn SpellingTable.add(edit self, known: Known) {
-  slot = @slot_for(known.spelling)
-  if @slots[slot] != vacant { return }
-  @slots[slot] = u32(@spellings.size)
-  @spellings.push(known.spelling)
-  @numbers.push(known.number)
-  if 2 * @spellings.size > @slots.size { @grow() }
+// Looks for `count` spellings in their home slots alone. It lists the indexes of those that weren't
+// there in `missed`, and returns how many that is.
+//
+// The table is too large for the nearest cache. So there are no branches, and each spelling's slot
+// and entry are asked for well before they're read.
+pub inline fn SpellingTable.guess(
+  self,
+  count: Size,
+  spelling_of: fn(Int) -> Spelling,
+  edit wanted: [Spelling],
+  edit numbers: [u32],
+  edit missed: [u32],
+) -> Int {
+  require wanted.size == count, numbers.size == count, missed.size == count
+
+  slots = @slots[..slot_count]
+  spellings = @spellings[..]
+  for index in 0..count {
+    spelling = spelling_of(index)
+    wanted[index] = spelling
+    numbers[index] = u32(home_of(spelling))
+    slots.prefetch(home_of(spelling))
+  }
+
+  for edit number in numbers {
+    number = slots[number]
+    spellings.prefetch(number)
+  }
+
+  var missed_count = 0
+  for index, spelling in wanted {
+    found = spellings[numbers[index]]
+    missed[missed_count] = u32.wrap(index)
+    missed_count += Int((found.low ^ spelling.low) | (found.high ^ spelling.high) != 0)
+  }
+
+  missed_count
 }
 
-fn SpellingTable.grow(edit self) {
-  @slots = List.filled(2 * @slots.size, vacant)
-  @shift -= 1
-  for index in 1..@spellings.size { @slots[@slot_for(@spellings[index])] = u32(index) }
-}
-
-// Returns the slot that has the spelling, or else the vacant one where it belongs.
+// Returns the slot that has the word, or else the vacant one where it belongs.
 inline fn SpellingTable.slot_for(self, spelling: Spelling) -> Int {
-  var slot = @home_of(spelling)
-  while @slots[slot] != vacant and @spellings[@slots[slot]] != spelling {
-    slot = (slot + 1) & (@slots.size - 1)
+  var slot = max(home_of(spelling), 1)
+  while @slots[slot] != boundary and @spellings[@slots[slot]] != spelling {
+    slot = max((slot + 1) % slot_count, 1)
   }
 
   slot
 }
 
-inline fn SpellingTable.home_of(self, spelling: Spelling) -> Int {
-  Int((spelling.low *% 0x9e37_79b9_7f4a_7c15 +% spelling.high *% 0xc2b2_ae3d_27d4_eb4f) >> @shift)
+inline fn home_of(spelling: Spelling) -> Int {
+  hash = spelling.low *% 0x9e37_79b9_7f4a_7c15 +% spelling.high *% 0xc2b2_ae3d_27d4_eb4f
+  Int(hash >> (64 - slot_bits))
 }

@@ -1,35 +1,35 @@
 // Gives each word a number, from 1 up, in the order that they first come.
 import ./interner { Interner }
-import ./spellings { Known, Spelling }
+import ./spellings { Spelling, max_spellings, no_spelling }
 import ./words
 
-// A word that a reader couldn't number. `spelling` is none if it's too long to have one.
-pub data NewWord { key: Text, spelling: Spelling? }
+// A word that a reader couldn't number. If it's long, it has `no_spelling`.
+pub data NewWord { key: Text, spelling: Spelling }
 
-// The new words' numbers, and the spellings that the reader hasn't been told of yet.
-pub data Lesson { numbers: List<u32>, spellings: List<Known> }
+// The new words' numbers, and the spellings that the reader doesn't have yet.
+pub data Lesson { numbers: List<u32>, spellings: List<Spelling> }
 
 pub type Vocabulary {
-  keys: Interner,          // The boundary's key is empty.
-  spellings: List<Known>,  // In the order that they came. One may be here twice.
+  keys: Interner,             // The boundary's key is empty.
+  spellings: List<Spelling>,  // The first spelling of each number, as far as a table can hold.
 }
 
 pub fn Vocabulary.new() -> Vocabulary {
   var keys = Interner.new()
   _ = keys.intern("")
-  Vocabulary { keys, spellings: [] }
+  Vocabulary { keys, spellings: [no_spelling] }
 }
 
-// `told` is how many spellings the reader has had in its earlier lessons.
-pub fn Vocabulary.learn(edit self, new_words: [NewWord], told: Size) -> Lesson {
+// `known` is how many spellings the reader has.
+pub fn Vocabulary.learn(edit self, new_words: [NewWord], known: Size) -> Lesson {
   var numbers = List<u32>()
   for word in new_words {
     number = @keys.intern(word.key)
     numbers.push(number)
-    if word.spelling is some(spelling) { @spellings.push(Known { spelling, number }) }
+    if number == @spellings.size and number < max_spellings { @spellings.push(word.spelling) }
   }
 
-  Lesson { numbers, spellings: @spellings[told..].list() }
+  Lesson { numbers, spellings: @spellings[known..].list() }
 }
 
 // Returns all that it has learned, and can't be used again.

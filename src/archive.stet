@@ -5,6 +5,7 @@ import io
 import printf
 import system
 import ./corpus { Batch, Corpus }
+import ./draft_stems { DraftStems }
 import ./reader { Reader }
 import ./shelf { Shelving }
 import ./vocabulary { Vocabulary }
@@ -20,21 +21,24 @@ pub type NoIssues {}
 locked port Words = Vocabulary { learn, finish }
 locked port Shelf = Shelving { next_batch, deliver, finish }
 
+// What a draft changes about the reading. If it's kept in the folder it isn't a past issue, so its
+// file is left out. With `stems`, so are the words that can't bear on its marks.
+pub data Focus { draft_file: io.Stat? = none, stems: read DraftStems? = none }
+
 // An issue that can't be read fails the whole call, since the counts would be wrong without it.
-// A draft that's kept in the folder isn't a past issue, so it's left out.
-pub fn read_issues(folder: Path, draft: io.Stat? = none) -> Corpus {
+pub fn read_issues(
+  folder: Path,
+  take vocabulary: Vocabulary = Vocabulary.new(),
+  focus: Focus = Focus {},
+) -> Corpus {
   names = issue_names(folder)
   batch_count = names.size.ceil_div(files_per_batch)
-  with Words = Vocabulary.new(), Shelf = Shelving.new(batch_count) {
+  with Words = take vocabulary, Shelf = Shelving.new(batch_count) {
     cores.each(batch_count.clamp(1, cores.count()), _ => {
       var reader = Reader.new()
       while Shelf.next_batch() is some(number) {
-        batch = read_batch(
-          folder,
-          names.chunk_up_to(number, files_per_batch),
-          draft,
-          edit reader,
-        ) catch error {
+        some_names = names.chunk_up_to(number, files_per_batch)
+        batch = read_batch(folder, some_names, focus, edit reader) catch error {
           Shelf.deliver(number, :failed(error))
           break
         }
@@ -49,21 +53,24 @@ pub fn read_issues(folder: Path, draft: io.Stat? = none) -> Corpus {
   }
 }
 
-fn read_batch(folder: Path, names: [Text], draft: io.Stat?, edit reader: Reader) -> Batch {
-  var batch = Batch.new()
+fn read_batch(folder: Path, names: [Text], focus: Focus, edit reader: Reader) -> Batch {
+  var batch = Batch.new(), numbers = List<u32>()
   for name in names {
-    path = folder.inside(name) else fail io.error(folder, :invalid)
-    if draft is some(stat) and io.stat(path) is some(found) and stat.is_same_file(found) {
-      continue
-    }
+    file = io.open(folder.inside(name) else fail io.error(folder, :invalid))
+    if focus.draft_file is some(draft) and draft.is_same_file(file.stat()) { continue }
+    text = file.read_all().into_text() else fail file.error(:not_utf8)
 
-    text = io.read_text(path)
     batch.start_issue(printf.replace_control_chars(name))
+    numbers.clear()
     reader.read(
       text,
-      (new_words, told) => Words.learn(new_words, told),
-      numbers => batch.add(numbers),
+      (new_words, known) => Words.learn(new_words, known),
+      more => {
+        if focus.stems is none { batch.add(more) } else { numbers.extend(more) }
+      },
     )
+
+    if focus.stems is some(stems) { batch.add_excerpt(stems.excerpt(numbers), numbers.size) }
   }
 
   batch

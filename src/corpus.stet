@@ -7,7 +7,7 @@ import ./word_list { WordList }
 data Issue { name: Text, start: Size }
 
 // Some issues in a row, from the oldest to the newest.
-pub type Batch { pub readonly words: WordList, issues: List<Issue> }
+pub type Batch { pub readonly words: WordList, issues: List<Issue>, left_out: Size = 0 }
 
 pub fn Batch.new() -> Batch { Batch { words: WordList.new(), issues: [] } }
 
@@ -21,7 +21,17 @@ pub fn Batch.start_issue(edit self, take name: Text) {
 // Adds words to the latest issue. Each of its sentences has to have a boundary after it.
 pub fn Batch.add(edit self, numbers: [u32]) { @words.add(numbers) }
 
+// Adds what was kept of `full_size` words and boundaries.
+pub fn Batch.add_excerpt(edit self, numbers: [u32], full_size: Size) {
+  @words.add(numbers)
+  @left_out += full_size - numbers.size
+}
+
+// Counts the words and boundaries, with any that were left out.
+pub fn Batch.full_size(self) -> Size { @words.size() + @left_out }
+
 pub fn Batch.append(edit self, take later: Batch) {
+  @left_out += later.left_out
   for issue in take later.issues {
     @issues.push(Issue { name: take issue.name, start: @words.size() - 1 + issue.start })
   }

@@ -17,12 +17,15 @@ pub type MinCount = Int where it >= 2, "must be at least 2"
 pub type MinWords = Int where it >= 1, "must be at least 1"
 pub data Thresholds { min_count: MinCount, min_words: MinWords }
 
+// Every phrase that's reported has at least this many words.
+pub fn Thresholds.stem_size(self) -> sieve.StemSize { min(@min_words, sieve.max_stem_size) }
+
 // `first` and `last` are the positions of the earliest and latest uses.
 pub data Phrase { length: u32, count: u32, first: u32, last: u32 }
 
 // Returns the phrases that meet the thresholds and aren't hidden, in no particular order.
 pub fn find_phrases(words: WordList, thresholds: Thresholds) -> List<Phrase> {
-  plan = Plan.for_words(words.size(), min(thresholds.min_words, sieve.max_stem_size))
+  plan = Plan.for_words(words.size(), thresholds.stem_size())
   sieve
     .map_bins(words, plan, bins => {
       var growth = Growth { thresholds }

@@ -1,6 +1,6 @@
 import ./corpus { Batch, Corpus }
 import ./growth { Phrase, Thresholds }
-import ./reader { Reader }
+import ./reader
 import ./vocabulary { Vocabulary }
 import ./word_list { WordList }
 
@@ -18,15 +18,11 @@ pub fn words_of(words: [u32], phrase: Phrase) -> List<u32> {
 
 // Each issue is a name and a text, and is read as a batch of its own.
 pub fn corpus_of(issues: [(Text, Text)]) -> Corpus {
-  var all = Batch.new(), reader = Reader.new(), known = Vocabulary.new()
+  var all = Batch.new(), known = Vocabulary.new()
   for (name, text) in issues {
     var batch = Batch.new()
     batch.start_issue(name)
-    reader.read(
-      text,
-      (new_words, told) => known.learn(new_words, told),
-      numbers => batch.add(numbers),
-    )
+    batch.add(reader.numbers_of(text, edit known))
     all.append(batch)
   }
 

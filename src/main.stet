@@ -6,10 +6,13 @@ import cli
 import io
 import ./archive
 import ./corpus
+import ./draft_stems { DraftStems }
 import ./growth { MinCount, MinWords, Thresholds }
 import ./listing
 import ./marking
+import ./reader
 import ./shelf
+import ./vocabulary { Vocabulary }
 
 // Finds a writer's habitual phrases in ARCHIVE, a folder of past issues (.md, .markdown or .txt).
 data Options {
@@ -34,9 +37,12 @@ Options is cli.Cli {
 
 type DraftIsNotText {}
 
+fn Options.thresholds(self) -> Thresholds {
+  Thresholds { min_count: @min_count, min_words: @min_words }
+}
+
 fn chosen_phrases(issues: corpus.Corpus, options: Options) -> List<growth.Phrase> {
-  thresholds = Thresholds { min_count: options.min_count, min_words: options.min_words }
-  var phrases = listing.pet_phrases(issues, thresholds)
+  var phrases = listing.pet_phrases(issues, options.thresholds())
   if options.top is some(top) { phrases.truncate(top) }
   phrases
 }
@@ -51,9 +57,25 @@ fn list(folder: Path, options: Options) {
 fn mark(folder: Path, draft_path: Path?, options: Options) {
   bytes = io.reader_or_stdin(draft_path).read_all()
   draft = bytes.utf8() else fail DraftIsNotText {}
-  draft_stat = if draft_path is some(path) { io.stat(path) } else { none }
-  issues = archive.read_issues(folder, draft_stat)
-  output = marking.mark_draft(issues, chosen_phrases(issues, options), draft)
+  draft_file = if draft_path is some(path) { io.stat(path) } else { none }
+  var vocabulary = Vocabulary.new()
+  stems =
+    DraftStems.new(reader.numbers_of(draft, edit vocabulary), options.thresholds().stem_size())
+
+  // Whether a phrase is among the most used depends on all the others.
+  issues = archive.read_issues(folder, vocabulary, archive.Focus {
+    draft_file,
+    stems: if options.top is none { stems } else { none },
+  })
+
+  var phrases = if options.top is none {
+    growth.find_phrases(issues.words, options.thresholds())
+  } else {
+    chosen_phrases(issues, options)
+  }
+
+  phrases.retain(phrase => stems.may_start_at(issues.words, phrase.first))
+  output = marking.mark_draft(issues, phrases, draft)
   io.with_stdout(add => add(output))
 }
 

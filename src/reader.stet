@@ -5,7 +5,7 @@ import ./interner { Interner }
 import ./layout { Layout, Row }
 import ./prose
 import ./spellings { Spelling, SpellingTable, max_spelling_bytes, no_spelling, spelling_at }
-import ./vocabulary { Lesson, NewWord }
+import ./vocabulary { Lesson, NewWord, Vocabulary }
 import ./words
 
 // Words are looked up for this many rows of the layout at a time.
@@ -51,6 +51,17 @@ pub inline fn Reader.read(
 
     add(@window.numbers[..count])
   }
+}
+
+// Reads one text by itself.
+pub fn numbers_of(text: Str, edit vocabulary: Vocabulary) -> List<u32> {
+  var reader = Reader.new(), numbers = List<u32>()
+  reader.read(
+    text,
+    (new_words, known) => vocabulary.learn(new_words, known),
+    more => numbers.extend(more),
+  )
+  numbers
 }
 
 // Returns how many tokens start in the window.

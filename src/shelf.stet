@@ -49,7 +49,7 @@ pub fn Shelving.finish(edit self) -> Batch fails io.Error | TooManyWords {
   replace(edit @all, Batch.new())
 }
 
-fn Shelving.has_failed(self) -> Bool { @failure is not none or @all.words.size() > max_positions }
+fn Shelving.has_failed(self) -> Bool { @failure is not none or @all.full_size() > max_positions }
 
 // A list that doubled as it grew would be copied over and over, and be in memory twice meanwhile.
 // So this aims at the size that the batches so far suggest. Room that isn't used costs nothing.

@@ -30,3 +30,11 @@ test "batches are joined in order, however they come back" (seed: Int) {
 test "the earliest batch's failure is the one that counts" (seed: Int) {
   expect shelve(seed, [2, 3, 5]) fails io.Error { path: "2", .. }
 }
+
+test "too many words are refused, even if few of them were kept" {
+  var shelf = Shelving.new(2), batch = Batch.new()
+  batch.add_excerpt([], max_positions)
+  shelf.deliver(0, :read(batch))
+  expect shelf.next_batch() is none
+  expect shelf.finish() fails TooManyWords {}
+}

@@ -81,7 +81,7 @@ simd fn DraftStems.find_in(self, issue: [u32]) -> List<u32> {
     at = 64 * block
     (first, middle, last) = (firsts[at..][..64], middles[at..][..64], lasts[at..][..64])
     mask = masks.bitmask_x64(k => @are_in_range(first[k], middle[k], last[k]))
-    likely += bits.write_positions(mask, u32(at), edit starts[likely..likely + bits.room])
+    likely += bits.write_positions<16>(mask, u32(at), edit starts[likely..likely + bits.room])
   }
 
   for start in count.round_down(64)..count {

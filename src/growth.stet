@@ -9,9 +9,6 @@ import ./pair_counts { PairCounts, pair_of, word_of }
 import ./sieve { Plan }
 import ./word_list { WordList, boundary }
 
-// Reads of the words are asked for this many uses before they're needed.
-const prefetch_distance = 24
-
 // A phrase has to be used twice to recur.
 pub type MinCount = Int where it >= 2, "must be at least 2"
 pub type MinWords = Int where it >= 1, "must be at least 1"
@@ -77,7 +74,6 @@ fn Growth.seed(edit self, words: WordList, starts: [u32], stem_size: Int) {
   // A phrase of one word has that word's number.
   second = min(1, stem_size - 1)
   for index, start in starts {
-    words.codes.prefetch(starts[min(index + prefetch_distance, starts.size - 1)] + 1)
     pairs[index] = pair_of(words.at(start), words.at(start + second))
   }
 

@@ -69,7 +69,7 @@ simd fn Window.find_tokens(edit self, rows: [Row], first_row: Size) -> Int {
   var count = 0, last_word = if first_row > 0 { rows[first_row - 1].word } else { 0 }
   for index, row in rows[first_row..].first_items(window_rows) {
     word_starts = row.word & ~((row.word <<% 1) | (last_word >> 63))
-    count += bits.write_positions(
+    count += bits.write_positions<15>(
       word_starts | row.stop,
       u32(64 * index),
       edit @starts[count..count + bits.room],

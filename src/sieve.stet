@@ -4,6 +4,7 @@
 // phrases can be grown by themselves, on any core and within its cache. Most stems are rare, and a
 // count of their hashes drops nearly all of those. It never drops one that recurs.
 import hint
+import hint
 import masks
 import parallel
 import ./bits
@@ -12,23 +13,30 @@ import ./word_list { WordList }
 pub const max_stem_size = 3
 pub type StemSize = Int where 1 <= it <= max_stem_size
 
+// Positions are picked this many at a time.
+const batch_size = 1024
+
 // A record is 32 bits: part of a stem's hash, called its print, and then its offset in a chunk.
 const offset_bits = 18
 const print_bits = 32 - offset_bits
-const chunk_size = 1 << offset_bits
+const chunk_size = (1 << offset_bits) - batch_size
+
+// This follows each chunk's records in a bin. No position has its offset.
+const end_of_chunk: u32 = 0xffff_ffff
 
 // This leaves most prints unused in a bin, so that few rare stems share one.
-const positions_per_bin = 4096
-const max_bin_bits = 10
+const positions_per_bin = 8192
+const max_bin_bits = 12
 
-// Only one pass's records are in memory at a time.
-const max_pass_bits = 2
+// Only one pass's records are in memory at a time, but each pass has to read all the words.
+const max_pass_bits = 3
+const min_bin_bits_for_passes = 6
 
-// The bins of a pass are divided into this many jobs for the cores.
+// The cores deal out this many stripes of the words, and then share this many jobs of bins.
+const max_stripes = 16
 const max_jobs = 32
 
-// Positions are picked this many at a time.
-const batch_size = 1024
+const records_per_cache_line = 16
 
 // There are 2^pass_bits passes over the words, and each fills 2^bin_bits bins.
 pub data Plan { stem_size: StemSize, pass_bits: PassBits, bin_bits: BinBits }
@@ -37,148 +45,265 @@ type PassBits = Int where 0 <= it <= max_pass_bits
 type BinBits = Int where 0 <= it <= max_bin_bits
 
 pub fn Plan.for_words(count: Size, stem_size: StemSize) -> Plan {
-  wanted_bits = (count / (2 * positions_per_bin)).bit_width()
-  pass_bits = (wanted_bits - 6).clamp(0, max_pass_bits)
-  Plan { stem_size, pass_bits, bin_bits: (wanted_bits - pass_bits).clamp(0, max_bin_bits) }
+  wanted_bits = (count / positions_per_bin).bit_width()
+  pass_bits = (wanted_bits - min_bin_bits_for_passes).clamp(0, max_pass_bits)
+  Plan { stem_size, pass_bits, bin_bits: min(wanted_bits - pass_bits, max_bin_bits) }
 }
 
 // Calls `job` on all cores with some bins at a time, and returns its results.
 pub inline fn map_bins<T: Owned>(words: WordList, plan: Plan, job: pure fn(Bins) -> T) -> List<T> {
-  var chunks = List.filled(words.size().ceil_div(chunk_size), Chunk {}), results = List<T>()
-  job_count = min(max_jobs, 1 << plan.bin_bits)
-  size = (1 << plan.bin_bits) / job_count
+  bin_count = 1 << plan.bin_bits
+  stripe_size = words.size().ceil_div(chunk_size).ceil_div(max_stripes) * chunk_size
+  stripe_count = words.size().ceil_div(stripe_size)
+  room = (min(stripe_size, words.size()) >> (plan.pass_bits + plan.bin_bits)) + 1
+  var records = List.filled(stripe_count * bin_count * room, u32(0))
+  var stripes = List.filled(stripe_count, Stripe { room }), results = List<T>()
+
+  job_count = min(max_jobs, bin_count)
+  job_size = bin_count / job_count
   for pass in 0..1 << plan.pass_bits {
-    chunks.parallel_each((index, edit chunk) => {
-      chunk.fill(words.codes[index * chunk_size..], plan, u16(pass))
+    parallel.each_index(stripe_count, index => {
+      codes = words.codes[index * stripe_size..]
+      stripes[index].fill(
+        edit records.chunk(index, bin_count * room),
+        codes,
+        stripe_size,
+        plan,
+        u16(pass),
+      )
     })
 
     results.append(parallel.filled_by(job_count, index => {
-      job(Bins { chunks, first: index * size, end: (index + 1) * size })
+      job(Bins {
+        codes: words.codes,
+        records,
+        room,
+        stripes,
+        first: index * job_size,
+        count: job_size,
+      })
     }))
   }
 
   results
 }
 
-pub type Bins { chunks: [Chunk], first: Int, end: Int }
+// Each bin has room for some of a stripe's records in one shared list, and spills the rest.
+type Stripe { room: Size, sizes: List<u32> = [], spills: List<List<u32>> = [] }
 
-// Calls `visit` for each bin, with positions in order. They include every use of each stem in the
-// bin that has `min_count` of them.
-pub inline fn Bins.each(self, min_count: Int, visit: fn([u32])) {
-  var starts = List<u32>()
-  for bin in @first..@end {
-    count = sift(@chunks, bin, u8(min(min_count, 255)), edit starts)
-    visit(starts[..count])
-  }
+// The stems that a batch has in this pass. A hash is a bin's number and then a print.
+type Picked {
+  count: Size = 0,
+  offsets: [u32; batch_size + bits.room] = [0; batch_size + bits.room],
+  hashes: [u32; batch_size] = [0; batch_size],
 }
 
-// A bin's records run from its bound to the next.
-type Chunk { records: List<u32> = [], bounds: List<u32> = [] }
-
-inline fn Chunk.bin(self, bin: Int) -> [u32] { @records[@bounds[bin]..@bounds[bin + 1]] }
-
-// `codes` runs from the chunk's start to the end of all the words.
-fn Chunk.fill(edit self, codes: [u16], plan: Plan, pass: u16) {
-  size = min(chunk_size, codes.size)
-  var entries = List<u64>(), tallies = [u32(0); 1 << max_bin_bits]
-  var offsets = [u32(0); batch_size + bits.room]
-  entries.reserve(size >> plan.pass_bits)
-  for start in 0..size by batch_size {
-    if codes.size - start >= batch_size + max_stem_size {
-      pick(codes[start..], start, plan, pass, edit offsets, edit entries, edit tallies)
-    } else {
-      padded = codes[start..] + List.filled(batch_size + max_stem_size, u16(0))
-      pick(padded, start, plan, pass, edit offsets, edit entries, edit tallies)
-    }
-  }
-
-  @bounds.clear()
-  var bound = u32(0)
-  for edit tally in tallies[..1 << plan.bin_bits] {
-    @bounds.push(bound)
-    bound += replace(edit tally, bound)
-  }
-
-  @bounds.push(bound)
-  @records.reserve_exact(entries.size + entries.size / 16 - @records.size)
-  @records.grow_to(entries.size, 0)
-  deal(entries, edit tallies, edit @records)
-}
-
-// Adds an entry for each stem of this pass that starts in the first `batch_size` of `codes`. An
-// entry has its bin's number above its record.
-simd fn pick(
+// `codes` runs from the stripe's start to the end of all the words.
+simd fn Stripe.fill(
+  edit self,
+  edit records: [u32],
   codes: [u16],
-  start: Int,
+  stripe_size: Size,
   plan: Plan,
   pass: u16,
-  edit offsets: [u32; batch_size + bits.room],
-  edit entries: List<u64>,
-  edit tallies: [u32; 1 << max_bin_bits],
 ) {
+  size = min(stripe_size, codes.size)
+  @sizes = List.filled(1 << plan.bin_bits, u32(0))
+  @spills = List.filled(1 << plan.bin_bits, List<u32>())
+  edit sizes = @sizes[..]
+  room = u32(@room)
+
+  var picked = Picked {}
+  for chunk_start in 0..size by chunk_size {
+    for batch_start in 0..min(chunk_size, size - chunk_start) by batch_size {
+      rest = codes[chunk_start + batch_start..]
+      if rest.size >= batch_size + max_stem_size {
+        picked.pick(rest, plan, pass)
+      } else {
+        picked.pick(rest + List.filled(batch_size + max_stem_size, u16(0)), plan, pass)
+      }
+
+      for index, hash in picked.hashes[..picked.count] {
+        record = (hash <<% offset_bits) | u32(batch_start) | picked.offsets[index]
+        deal(record, hash >> print_bits, room, edit sizes, edit records, edit @spills)
+      }
+    }
+
+    for bin in 0..sizes.size {
+      deal(end_of_chunk, u32(bin), room, edit sizes, edit records, edit @spills)
+    }
+  }
+}
+
+inline fn deal(
+  record: u32,
+  bin: u32,
+  room: u32,
+  edit sizes: [u32],
+  edit records: [u32],
+  edit spills: [List<u32>],
+) {
+  size = sizes[bin]
+  if size < room {
+    at = Int(bin) * Int(room) + size
+    records[at] = record
+    records.prefetch(at + records_per_cache_line)
+    sizes[bin] = size + 1
+  } else {
+    hint.cold_path()
+    spills[bin].push(record)
+  }
+}
+
+inline fn Picked.pick(edit self, codes: [u16], plan: Plan, pass: u16) {
   // A shorter stem has one of its words twice among these.
   firsts = codes[..batch_size]
   middles = codes[plan.stem_size / 2..][..batch_size]
   lasts = codes[plan.stem_size - 1..][..batch_size]
 
+  // A rough hash, which vector code can work out for every position, chooses the pass.
   pass_mask = ~(u16(0xffff) >> plan.pass_bits)
   wanted = pass.rotate_right(plan.pass_bits)
   var count = 0
-  for block in 0..batch_size / 64 {
-    at = 64 * block
-    picked = masks.bitmask_x64(k => {
+  for at in 0..batch_size by 64 {
+    codes.prefetch(at + 2 * batch_size)
+    codes.prefetch(at + 2 * batch_size + 32)
+    mask = masks.bitmask_x64(k => {
       (first, middle, last) = (firsts[at + k], middles[at + k], lasts[at + k])
       mixed = first *% 0x9e3b +% middle *% 0x6c8f +% last *% 0xb54d
       (min(min(first, middle), last) != 0) & (mixed & pass_mask == wanted)
     })
 
-    count += bits.write_positions(picked, u32(at), edit offsets[count..count + bits.room])
+    count += bits.write_positions<10>(mask, u32(at), edit @offsets[count..count + bits.room])
   }
 
-  entries.grow_by(count, 0)
-  edit added = entries.last_items(count)
-  hash_mask = (u64(1) << (plan.bin_bits + print_bits)) - 1
-  for index, offset in offsets[..count] {
+  @count = count
+  shift = 64 - plan.bin_bits - print_bits
+  edit hashes = @hashes[..count]
+  for index, offset in @offsets[..count] {
     stem = u64(firsts[offset]) | (u64(middles[offset]) << 16) | (u64(lasts[offset]) << 32)
-    hash = ((stem *% 0x9e37_79b9_7f4a_7c15) >> (64 - max_bin_bits - print_bits)) & hash_mask
-    added[index] = (hash << offset_bits) | u64(start + offset)
-    tallies[Int(hash >> print_bits)] += 1
+    hashes[index] = u32.wrap((stem *% 0x9e37_79b9_7f4a_7c15) >> shift)
   }
 }
 
-fn deal(entries: [u64], edit next: [u32; 1 << max_bin_bits], edit records: [u32]) {
-  hint.no_inline()
-  for entry in entries {
-    edit at = next[Int(entry >> 32)]
-    records[at] = u32.wrap(entry)
-    at += 1
+// Some of a pass's bins, in a row.
+pub type Bins {
+  codes: [u16],
+  records: [u32],
+  room: Size,
+  stripes: [Stripe],
+  first: Int,
+  count: Int,
+}
+
+// Calls `visit` for each bin, with positions in order. They include every use of each stem in the
+// bin that has `min_count` of them.
+//
+// The words at those positions are far apart in memory. So each bin is visited one turn late, and
+// they're fetched while the next is being sifted.
+pub inline fn Bins.each(self, min_count: Int, visit: fn([u32])) {
+  var sifted = List<u32>(), waiting = List<u32>(), size = 0
+  for bin in @first..@first + @count {
+    swap(edit sifted, edit waiting)
+    starts = waiting[..size]
+    size = @sift(bin, u8(min(min_count, 255)), edit sifted, Fetcher { codes: @codes, starts })
+    if bin > @first { visit(starts) }
   }
+
+  visit(sifted[..size])
+}
+
+// Brings the words around some positions into the cache, a few at a time.
+type Fetcher { codes: [u16], starts: [u32] }
+
+inline fn Fetcher.fetch(edit self, count: Size) {
+  next = @starts.first_items(count)
+  for start in next {
+    @codes.prefetch(Int(start) - 1)
+    @codes.prefetch(Int(start) + max_stem_size + 1)
+  }
+
+  @starts = @starts[next.size..]
 }
 
 // Puts the bin's positions whose prints are common enough in `starts`, and returns their number.
-fn sift(chunks: [Chunk], bin: Int, min_count: u8, edit starts: List<u32>) -> Int {
-  hint.no_inline()
-  var tallies = [u8(0); 1 << print_bits], total = 0
-  for chunk in chunks {
-    records = chunk.bin(bin)
-    total += records.size
-    for record in records {
-      edit tally = tallies[record >> offset_bits]
-      tally += u8(Int(tally < 255))
-    }
+simd fn Bins.sift(
+  self,
+  bin: Int,
+  min_count: u8,
+  edit starts: List<u32>,
+  take fetcher: Fetcher,
+) -> Int {
+  parts = @records_of(bin)
+  size = parts.sum(part => part.size)
+  fetches_per_line = fetcher.starts.size * records_per_cache_line / (2 * size) + 1
+
+  var tallies = [u8(0); 1 << print_bits]
+  for part in parts {
+    each_record(
+      part,
+      _ => fetcher.fetch(fetches_per_line),
+      record => {
+        edit tally = tallies[record >> offset_bits]
+        tally = tally.saturating_add(1)
+      },
+    )
   }
 
-  starts.grow_to(total, 0)
+  tallies[end_of_chunk >> offset_bits] = 255
+  starts.grow_to(size, 0)
   edit kept = starts[..]
   var count = 0
-  for index, chunk in chunks {
-    // The next bin's records follow these.
-    for line in 1..=4 { chunk.records.prefetch(chunk.bounds[bin + 1] + 16 * line) }
-    base = u32(index * chunk_size)
-    for record in chunk.bin(bin) {
-      kept[count] = base | (record & (chunk_size - 1))
-      count += Int(tallies[record >> offset_bits] >= min_count)
-    }
+  for part in parts {
+    each_record(
+      part,
+      at => {
+        part.prefetch(at + @room)  // That's the next bin's.
+        fetcher.fetch(fetches_per_line)
+      },
+      record => {
+        kept[count] = record
+        count += Int(tallies[record >> offset_bits] >= min_count)
+      },
+    )
+  }
+
+  to_positions(edit kept[..count])
+}
+
+// Returns the bin's records in order, in several parts.
+fn Bins.records_of(self, bin: Int) -> List<[u32]> {
+  var parts = List<[u32]>()
+  for index, stripe in @stripes {
+    parts.push(@records.chunk(index * stripe.sizes.size + bin, @room)[..stripe.sizes[bin]])
+    if not stripe.spills[bin].is_empty() { parts.push(stripe.spills[bin]) }
+  }
+
+  parts
+}
+
+inline fn each_record(records: [u32], before_line: fn(Int), visit: fn(u32)) {
+  whole_lines = records.size.round_down(records_per_cache_line)
+  for at in 0..whole_lines by records_per_cache_line {
+    before_line(at)
+    line = records[at..][..records_per_cache_line]
+    for index in 0..records_per_cache_line { visit(line[index]) }
+  }
+
+  for record in records[whole_lines..] { visit(record) }
+}
+
+// Replaces the records with their positions, less the ends of chunks. Returns how many are left.
+inline fn to_positions(edit records: [u32]) -> Int {
+  var count = 0, chunk_start = u32(0)
+  for index in 0..records.size {
+    record = records[index]
+    is_end = record == end_of_chunk
+
+    // This can only wrap in the last chunk's end, which isn't kept.
+    records[count] = chunk_start +% (record & ((1 << offset_bits) - 1))
+    count += Int(not is_end)
+    chunk_start +%= u32(Int(is_end) * chunk_size)
   }
 
   count

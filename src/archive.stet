@@ -54,11 +54,13 @@ pub fn read_issues(
 }
 
 fn read_batch(folder: Path, names: [Text], focus: Focus, edit reader: Reader) -> Batch {
-  var batch = Batch.new(), numbers = List<u32>()
+  var batch = Batch.new(), numbers = List<u32>(), bytes = List<u8>()
   for name in names {
     file = io.open(folder.inside(name) else fail io.error(folder, :invalid))
-    if focus.draft_file is some(draft) and draft.is_same_file(file.stat()) { continue }
-    text = file.read_all().into_text() else fail file.error(:not_utf8)
+    stat = file.stat()
+    if focus.draft_file is some(draft) and draft.is_same_file(stat) { continue }
+    read_whole(file, stat, edit bytes)
+    text = bytes.utf8() else fail file.error(:not_utf8)
 
     batch.start_issue(printf.replace_control_chars(name))
     numbers.clear()
@@ -74,6 +76,15 @@ fn read_batch(folder: Path, names: [Text], focus: Focus, edit reader: Reader) ->
   }
 
   batch
+}
+
+// One read is enough if the file hasn't changed from `stat` by the end of it. `read_all` deals with
+// one that has, and with one that doesn't know its size.
+fn read_whole(file: io.File, stat: io.Stat, edit bytes: List<u8>) {
+  bytes.grow_to(stat.size, 0)
+  bytes.truncate(stat.size)
+  is_whole = stat.size > 0 and file.read_at(0, edit bytes) == stat.size and file.stat() == stat
+  if not is_whole { bytes = file.read_all() }
 }
 
 // Returns their paths in the folder, from the oldest to the newest.

@@ -20,3 +20,18 @@ fn failure_of(action: fn() fails io.Error) -> Text {
   action() catch error { return "{error}" }
   panic("it should have failed")
 }
+
+test "a file that changes after it's opened is read as it is now"
+    with Fs, Disk, FileInfo, FileControl = FakeDisk.new() {
+  Fs.files["1.md"] = concat([each("", "some words")])
+  file = io.open("1.md")
+  stat = file.stat()
+  now = concat([each("", "less", "some words", "some more words")])
+  writer = io.open_to_write("1.md")
+  writer.resize(0)
+  writer.add(now)
+
+  var bytes = concat(["left from the file before"])
+  read_whole(file, stat, edit bytes)
+  expect bytes == now
+}

@@ -27,16 +27,17 @@ pub fn start_of_body(text: Str) -> Int {
   after_line_where(text, second, line => line == "---") else start
 }
 
-// Returns the block that begins at `start`. It's never empty.
-pub fn block_at(text: Str, start: Int) -> Block {
+// Returns the block that begins at `start`. It's never empty. `after` is a faster `next_line`.
+pub inline fn block_at(text: Str, start: Int, after: fn(Int) -> Int) -> Block {
   require 0 <= start < text.size
 
-  next = next_line(text, start)
+  if text[start] == '\n' { return Block { end: start + 1, is_prose: false } }
+  next = after(start)
   match classify(text[start..next]) {
     :signature => Block { end: text.size, is_prose: false }
-    :text => Block { end: end_of_paragraph(text, next), is_prose: true }
+    :text => Block { end: end_of_paragraph(text, next, after), is_prose: true }
     :alone => Block { end: next, is_prose: true }
-    :quoted(true) => Block { end: end_of_quoted_paragraph(text, next), is_prose: false }
+    :quoted(true) => Block { end: end_of_quoted_paragraph(text, next, after), is_prose: false }
     :blank | :link_definition | :quoted(false) => Block { end: next, is_prose: false }
     // What follows a list's marker is a block of its own.
     :item(size) => Block { end: text.skip(start, indentation) + size, is_prose: false }
@@ -51,7 +52,11 @@ pub fn block_at(text: Str, start: Int) -> Block {
   }
 }
 
-fn classify(whole_line: Str) -> Line {
+inline fn classify(whole_line: Str) -> Line {
+  if whole_line[0].is_letter() { :text } else { classify_by_marks(whole_line) }
+}
+
+fn classify_by_marks(whole_line: Str) -> Line {
   // This is e-mail's mark for a signature. Without its space, it may only be a divider.
   if whole_line is "-- \n" | "-- \r\n" { return :signature }
 
@@ -88,23 +93,28 @@ fn is_link_definition(line: Str) -> Bool {
 // As in "title: Issue 9".
 fn is_setting(line: Str) -> Bool { line.cut(':') is (name, some(_)) and not name.has(' ') }
 
-fn end_of_paragraph(text: Str, from: Int) -> Int {
-  end_of_lines_where(text, from, line => classify(line) is :text)
+inline fn end_of_paragraph(text: Str, from: Int, after: fn(Int) -> Int) -> Int {
+  end_of_lines_where(text, from, after, line => classify(line) is :text)
 }
 
 // As in Markdown, it carries on through lines that lack the mark. But it mustn't swallow the start
 // of a footer or another quotation, since the rest of that would then be counted.
-fn end_of_quoted_paragraph(text: Str, from: Int) -> Int {
-  end_of_lines_where(text, from, line => {
+inline fn end_of_quoted_paragraph(text: Str, from: Int, after: fn(Int) -> Int) -> Int {
+  end_of_lines_where(text, from, after, line => {
     classify(line) is :text
       and not html_openers.any(opener => line.trim().starts_with_no_case_ascii(opener))
   })
 }
 
-fn end_of_lines_where(text: Str, from: Int, belongs: fn(Str) -> Bool) -> Int {
+inline fn end_of_lines_where(
+  text: Str,
+  from: Int,
+  after: fn(Int) -> Int,
+  belongs: fn(Str) -> Bool,
+) -> Int {
   var at = from
-  while at < text.size {
-    next = next_line(text, at)
+  while at < text.size and text[at] != '\n' {
+    next = after(at)
     if not belongs(text[at..next]) { break }
     at = next
   }
@@ -130,6 +140,6 @@ fn run_of_first(line: Str) -> Str {
 
 fn line_at(text: Str, start: Int) -> Str { text[start..next_line(text, start)].trim() }
 
-fn next_line(text: Str, start: Int) -> Int {
+pub fn next_line(text: Str, start: Int) -> Int {
   if text[start..].find('\n') is some(size) { start + size + 1 } else { text.size }
 }

@@ -9,7 +9,7 @@ import ./words
 pub const padding = 128
 
 // The bits for 64 bytes. A stop is never on a word's byte.
-pub data Row { word: u64 = 0, stop: u64 = 0, special: u64 = 0 }
+pub data Row { word: u64 = 0, stop: u64 = 0, special: u64 = 0, line_break: u64 = 0 }
 
 pub type Layout {
   pub readonly folded: List<u8> = [],  // The text with ASCII in lower case, and then the padding.
@@ -39,10 +39,16 @@ pub inline fn Layout.end_of_plain(self, start: Size, limit: Size) -> Int {
   // The guess took this for a joiner, but what it joins to was markup.
   if @is_word(start) and not is_letter_or_digit(@folded[start]) { return start }
 
-  var end = @next_set(start, limit, row => row.special)
+  end = @next_set(start, limit, row => row.special)
   if end == limit { return end }
-  while end > start and @is_word(end - 1) { end -= 1 }
-  end
+
+  var row = end / 64, gaps = ~@rows[row].word & ~bits_from(end)
+  while gaps == 0 and 64 * row > start {
+    row -= 1
+    gaps = ~@rows[row].word
+  }
+
+  max(64 * row + gaps.bit_width(), start)
 }
 
 // Returns the first position from `start` on whose bit is set, or `limit` if that comes first.
@@ -54,6 +60,11 @@ pub inline fn Layout.next_set(self, start: Size, limit: Size, bits_of: fn(Row) -
   }
 
   min(64 * row + found.trailing_zeros(), limit)
+}
+
+// Returns where the line after the one at `start` begins, or the text's size if there's none.
+pub inline fn Layout.next_line(self, start: Size) -> Int {
+  @next_set(start, @folded.size - padding - 1, row => row.line_break) + 1
 }
 
 pub inline fn Layout.end_of_word(self, start: Size) -> Int {
@@ -130,7 +141,8 @@ inline fn classify(folded: [u8], edit rows: [Row]) {
       before_blank & masks.bitmask_x64(k => (bytes[k] == ',') | (bytes[k] -% ':' <= ';' - ':'))
     spaces = masks.bitmask_x64(k => (bytes[k] <= ' ') | (bytes[k] -% '(' <= '*' - '('))
 
-    row = Row { word, stop, special: ~(word | stop | pauses | spaces) }
+    line_break = masks.bitmask_x64(k => bytes[k] == '\n')
+    row = Row { word, stop, special: ~(word | stop | pauses | spaces), line_break }
     (last_letters, last_curly) = (letters, curly)
   }
 }

@@ -26,12 +26,12 @@ pub fn each_token(text: Str, visit: fn(Token)) {
 }
 
 // Replaces the layout with one that has just those tokens.
-pub fn lay_out(text: Str, edit layout: Layout) {
+pub simd fn lay_out(text: Str, edit layout: Layout) {
   layout.guess(text)
   var at = blocks.start_of_body(text)
   layout.erase(0, at)
   while at < text.size {
-    block = blocks.block_at(text, at)
+    block = blocks.block_at(text, at, start => layout.next_line(start))
     if block.is_prose {
       at = scan_block(text, at, block.end, edit layout)
     } else {

@@ -159,7 +159,7 @@ test "markup beside a single quotation mark doesn't change what it means" {
 fn plain_each_token(text: Str, visit: fn(Token)) {
   var at = blocks.start_of_body(text)
   while at < text.size {
-    block = blocks.block_at(text, at)
+    block = blocks.block_at(text, at, start => blocks.next_line(text, start))
     at = if block.is_prose { plain_scan_block(text, at, block.end, visit) } else { block.end }
   }
 }

@@ -1,13 +1,11 @@
-test "it writes the position of each set bit" (some_bits: u64, base: u16) {
+test "it lists the index of each set bit" (some_bits: u64) {
   mask = each(some_bits, ~some_bits)
-  var out = List.filled(room, u32(0))
+  var out = List.filled(room, 0)
   count = if each(true, false) {
-    write_positions<10>(mask, base, edit out)
+    each_set<10>(mask, (at, bit) => { out[at] = bit })
   } else {
-    write_positions<16>(mask, base, edit out)
+    each_set<16>(mask, (at, bit) => { out[at] = bit })
   }
 
-  expect out[..count] == List
-    .filled_by(64, bit => u32(base + bit))
-    .filter(position => { (mask >> Int(position - base)) & 1 == 1 })
+  expect out[..count] == List.filled_by(64, bit => bit).filter(bit => (mask >> bit) & 1 == 1)
 }

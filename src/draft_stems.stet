@@ -81,7 +81,8 @@ simd fn DraftStems.find_in(self, issue: [u32]) -> List<u32> {
     at = 64 * block
     (first, middle, last) = (firsts[at..][..64], middles[at..][..64], lasts[at..][..64])
     mask = masks.bitmask_x64(k => @are_in_range(first[k], middle[k], last[k]))
-    likely += bits.write_positions<16>(mask, u32(at), edit starts[likely..likely + bits.room])
+    edit room = starts[likely..likely + bits.room]
+    likely += bits.each_set<16>(mask, (place, bit) => { room[place] = u32(bit + at) })
   }
 
   for start in count.round_down(64)..count {

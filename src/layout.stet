@@ -14,6 +14,7 @@ pub data Row { word: u64 = 0, stop: u64 = 0, special: u64 = 0, line_break: u64 =
 pub type Layout {
   pub readonly folded: List<u8> = [],  // The text with ASCII in lower case, and then the padding.
   pub readonly rows: List<Row> = [],   // There's a bit for the position after the last byte, too.
+  pub readonly gaps: List<u8> = [],    // Once it's finished, a bit for each byte outside a word.
   periods: List<Int> = [],
 }
 
@@ -71,6 +72,11 @@ pub inline fn Layout.end_of_word(self, start: Size) -> Int {
   @next_set(start, 64 * @rows.size, row => ~row.word)
 }
 
+pub inline fn Layout.folded_word(self, start: Size) -> [u8] { @folded[start..@end_of_word(start)] }
+
+// Returns the bits of a layout's `gaps` for at least 57 bytes from `start` on.
+pub inline fn gaps_from(gaps: [u8], start: Size) -> u64 { gaps.load_le64(start / 8) >> (start % 8) }
+
 inline fn Layout.is_word(self, at: Size) -> Bool { (@rows[at / 64].word >> (at % 64)) & 1 == 1 }
 
 // Removes the words and stops from `start` up to `end`.
@@ -90,10 +96,17 @@ pub inline fn Layout.add_word(edit self, start: Size, end: Size) {
 
 pub inline fn Layout.add_stop(edit self, at: Size) { @rows[at / 64].stop |= u64(1) << (at % 64) }
 
-// Keeps only the first stop after each word. A word's bit carries up through the ones to reach it.
-pub fn Layout.drop_extra_stops(edit self) {
+// Call it after the last change. It keeps only the first stop after each word.
+pub inline fn Layout.finish(edit self) {
+  @gaps.grow_to(8 * (@rows.size + 1), 0)
+  edit gaps = @gaps[..]
+  gaps.store_le64(8 * @rows.size, ~u64(0))
+
   var carry = u64(0)
-  for edit row in @rows {
+  for index, edit row in @rows {
+    gaps.store_le64(8 * index, ~row.word)
+
+    // A word's bit carries up through the ones, as far as the next stop.
     (others, word) = (~row.stop, row.word)
     sum = others +% word +% carry
     carry = (word | (others & ~sum)) >> 63

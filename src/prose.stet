@@ -40,7 +40,7 @@ pub simd fn lay_out(text: Str, edit layout: Layout) {
     }
   }
 
-  layout.drop_extra_stops()
+  layout.finish()
 }
 
 // Returns where it got to, which is past the block's end if some markup is.

@@ -1,6 +1,9 @@
 import random
-import ./vocabulary { Vocabulary }
+import ./spellings
+import ./words
 import ./word_list { boundary }
+
+const window_bytes = 64 * window_rows
 
 // The plain version works out the key of each word, every time that it's used.
 fn plain_numbers(text: Str, edit keys: Map<Text, u32>) -> List<u32> {

@@ -174,7 +174,8 @@ inline fn Picked.pick(edit self, codes: [u16], plan: Plan, pass: u16) {
       (min(min(first, middle), last) != 0) & (mixed & pass_mask == wanted)
     })
 
-    count += bits.write_positions<10>(mask, u32(at), edit @offsets[count..count + bits.room])
+    edit room = @offsets[count..count + bits.room]
+    count += bits.each_set<10>(mask, (place, bit) => { room[place] = u32(bit + at) })
   }
 
   @count = count

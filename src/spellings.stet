@@ -1,7 +1,8 @@
 // A flat hash table from the way that a short word was typed to its number.
+import ./layout
 import ./word_list { boundary }
 
-pub const max_spelling_bytes = 16
+const max_spelling_bytes = 16
 
 // A word with its ASCII in lower case, padded with zeros, which no word has in it.
 pub data Spelling { low: u64, high: u64 }
@@ -19,14 +20,17 @@ fn low_bytes(count: Int) -> u64 {
   if count == 8 { ~u64(0) } else { (u64(1) << (8 * count)) - 1 }
 }
 
-// A size of 0 stands for a stop.
-pub inline fn spelling_at(folded: [u8], start: Int, size: Int) -> Spelling {
-  mask = size_masks[size]
+// Where there's no word, this is `no_spelling`.
+pub inline fn spelling_at(folded: [u8], gaps: [u8], start: Size) -> Spelling {
+  mask = size_masks[layout.gaps_from(gaps, start).trailing_zeros()]
   Spelling {
     low: folded.load_le64(start) & mask.low,
     high: folded.load_le64(start + 8) & mask.high,
   }
 }
+
+// Returns false if the word was too long.
+pub fn Spelling.is_whole(self) -> Bool { @low != 0 }
 
 // Only words with numbers below this are in a table.
 pub const max_spellings = 1 << 16

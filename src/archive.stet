@@ -8,7 +8,7 @@ import ./corpus { Batch, Corpus }
 import ./draft_stems { DraftStems }
 import ./reader { Reader }
 import ./shelf { Shelving }
-import ./vocabulary { Vocabulary }
+import ./vocabulary { Lesson, NewWord, Vocabulary }
 
 const extensions: List<Text> = [".md", ".markdown", ".txt"]
 const digits = ascii_set("0123456789")
@@ -54,7 +54,7 @@ pub fn read_issues(
 }
 
 fn read_batch(folder: Path, names: [Text], focus: Focus, edit reader: Reader) -> Batch {
-  var batch = Batch.new(), numbers = List<u32>(), bytes = List<u8>()
+  var batch = Batch.new(), bytes = List<u8>()
   for name in names {
     file = io.open(folder.inside(name) else fail io.error(folder, :invalid))
     stat = file.stat()
@@ -63,20 +63,18 @@ fn read_batch(folder: Path, names: [Text], focus: Focus, edit reader: Reader) ->
     text = bytes.utf8() else fail file.error(:not_utf8)
 
     batch.start_issue(printf.replace_control_chars(name))
-    numbers.clear()
-    reader.read(
-      text,
-      (new_words, known) => Words.learn(new_words, known),
-      more => {
-        if focus.stems is none { batch.add(more) } else { numbers.extend(more) }
-      },
-    )
-
-    if focus.stems is some(stems) { batch.add_excerpt(stems.excerpt(numbers), numbers.size) }
+    if focus.stems is some(stems) {
+      left_out = reader.read_excerpt(text, stems, ask_vocabulary, numbers => batch.add(numbers))
+      batch.leave_out(left_out)
+    } else {
+      reader.read(text, ask_vocabulary, numbers => batch.add(numbers))
+    }
   }
 
   batch
 }
+
+fn ask_vocabulary(new_words: [NewWord], known: Size) -> Lesson { Words.learn(new_words, known) }
 
 // One read is enough if the file hasn't changed from `stat` by the end of it. `read_all` deals with
 // one that has, and with one that doesn't know its size.

@@ -21,11 +21,7 @@ pub fn Batch.start_issue(edit self, take name: Text) {
 // Adds words to the latest issue. Each of its sentences has to have a boundary after it.
 pub fn Batch.add(edit self, numbers: [u32]) { @words.add(numbers) }
 
-// Adds what was kept of `full_size` words and boundaries.
-pub fn Batch.add_excerpt(edit self, numbers: [u32], full_size: Size) {
-  @words.add(numbers)
-  @left_out += full_size - numbers.size
-}
+pub fn Batch.leave_out(edit self, count: Size) { @left_out += count }
 
 // Counts the words and boundaries, with any that were left out.
 pub fn Batch.full_size(self) -> Size { @words.size() + @left_out }

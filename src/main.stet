@@ -12,6 +12,7 @@ import ./listing
 import ./marking
 import ./reader
 import ./shelf
+import ./sketches { Sketcher }
 import ./vocabulary { Vocabulary }
 
 // Finds a writer's habitual phrases in ARCHIVE, a folder of past issues (.md, .markdown or .txt).
@@ -59,21 +60,13 @@ fn mark(folder: Path, draft_path: Path?, options: Options) {
   draft = bytes.utf8() else fail DraftIsNotText {}
   draft_file = if draft_path is some(path) { io.stat(path) } else { none }
   var vocabulary = Vocabulary.new()
-  stems =
-    DraftStems.new(reader.numbers_of(draft, edit vocabulary), options.thresholds().stem_size())
+  numbers = reader.numbers_of(draft, edit vocabulary)
+  stems = DraftStems.new(numbers, Sketcher.new(vocabulary), options.thresholds().stem_size())
 
   // Whether a phrase is among the most used depends on all the others.
-  issues = archive.read_issues(folder, vocabulary, archive.Focus {
-    draft_file,
-    stems: if options.top is none { stems } else { none },
-  })
-
-  var phrases = if options.top is none {
-    growth.find_phrases(issues.words, options.thresholds())
-  } else {
-    chosen_phrases(issues, options)
-  }
-
+  focus = archive.Focus { draft_file, stems: if options.top is none { stems } else { none } }
+  issues = archive.read_issues(folder, vocabulary, focus)
+  var phrases = chosen_phrases(issues, options)
   phrases.retain(phrase => stems.may_start_at(issues.words, phrase.first))
   output = marking.mark_draft(issues, phrases, draft)
   io.with_stdout(add => add(output))

@@ -1,7 +1,9 @@
 // Turns a document into numbered words.
 import ./bits
+import ./draft_stems { DraftStems }
 import ./layout { Layout, Row }
 import ./prose
+import ./sketches { of_stop }
 import ./speller { Speller }
 import ./vocabulary { Lesson, NewWord, Vocabulary }
 
@@ -11,7 +13,10 @@ const window_rows = 128
 pub type Reader {
   layout: Layout = Layout.new(),
   speller: Speller = Speller.new(),
-  starts: List<Size> = [],  // Where each word or stop is. The list has spare room after them.
+  starts: List<Size> = [],   // Where each word or stop is. The list has spare room after them.
+  sketches: List<u16> = [],  // For each of those.
+  unsure: List<u32> = [],
+  chosen: List<Size> = [],  // The starts of the words that need their numbers.
 }
 
 pub fn Reader.new() -> Reader { Reader {} }
@@ -28,6 +33,75 @@ pub inline fn Reader.read(
     count = list_tokens(@layout.rows, first_row, edit @starts, 0)
     @speller.number(text, @layout, @starts[..count], learn, add)
   }
+}
+
+// Like `read`, but passes on only the stretches that can bear on the draft's marks, each with a
+// boundary after it. Returns how many words and boundaries it left out.
+pub inline fn Reader.read_excerpt(
+  edit self,
+  text: Str,
+  stems: DraftStems,
+  learn: fn([NewWord], Size) -> Lesson,
+  add: fn([u32]),
+) -> Size {
+  prose.lay_out(text, edit @layout)
+
+  // The tokens of a sentence that the window doesn't finish are carried over to the next.
+  var carried = 0, left_out = 0
+  for first_row in 0..@layout.rows.size by window_rows {
+    count = list_tokens(@layout.rows, first_row, edit @starts, carried)
+    @sketch(text, stems, carried, count, learn)
+    left_out += count - carried
+    last_stop = @sketches[carried..count].find_last(of_stop) else {
+      carried = count
+      continue
+    }
+
+    finished = carried + last_stop + 1
+    @chosen.clear()
+    stems.each_stretch(@sketches[..finished], (start, end) => {
+      @chosen.extend(@starts[start..end])
+      @chosen.push(text.size)  // No word is there, so it gives a boundary.
+    })
+
+    @speller.number(text, @layout, @chosen, learn, add)
+    left_out -= @chosen.size
+    carried = count - finished
+    @starts.copy_items(finished, 0, carried)
+    @sketches.copy_items(finished, 0, carried)
+  }
+
+  left_out
+}
+
+// Sketches the tokens from `first` up to `end`.
+inline fn Reader.sketch(
+  edit self,
+  text: Str,
+  stems: DraftStems,
+  first: Size,
+  end: Size,
+  learn: fn([NewWord], Size) -> Lesson,
+) {
+  @sketches.grow_to(end, 0)
+  @unsure.grow_to(end - first, 0)
+  edit sketches = @sketches[first..end]
+  count =
+    stems.sketcher.sketch(@layout, @starts[first..end], edit sketches, edit @unsure[..end - first])
+
+  @chosen.clear()
+  for index in @unsure[..count] { @chosen.push(@starts[first + index]) }
+  var done = 0
+  @speller.number(
+    text,
+    @layout,
+    @chosen,
+    learn,
+    numbers => for number in numbers {
+      sketches[@unsure[done]] = stems.sketcher.of_number(number)
+      done += 1
+    },
+  )
 }
 
 // Reads one text by itself.

@@ -33,7 +33,7 @@ test "the earliest batch's failure is the one that counts" (seed: Int) {
 
 test "too many words are refused, even if few of them were kept" {
   var shelf = Shelving.new(2), batch = Batch.new()
-  batch.add_excerpt([], max_positions)
+  batch.leave_out(max_positions)
   shelf.deliver(0, :read(batch))
   expect shelf.next_batch() is none
   expect shelf.finish() fails TooManyWords {}

@@ -37,6 +37,9 @@ pub fn Vocabulary.finish(edit self) -> Vocabulary {
   Vocabulary { keys: replace(edit @keys, Interner.new()), spellings: [] }
 }
 
+// Counts the boundary too.
+pub fn Vocabulary.size(self) -> Size { @keys.size() }
+
 // Returns none if the word has no number.
 pub fn Vocabulary.find(self, word: Str) -> u32? { @keys.find(words.key(word)) }
 

@@ -1,9 +1,9 @@
 // Reads a folder of issues, on all cores.
 import cores
-import file_trees
 import io
 import printf
-import system
+import system { FileKind }
+import unix { FileInfo }
 import ./corpus { Batch, Corpus }
 import ./draft_stems { DraftStems }
 import ./reader { Reader }
@@ -98,22 +98,33 @@ fn issue_names(folder: Path) -> List<Text> {
 
   // A link such as latest.md would count an issue twice.
   for name in links.sorted() { Log.line("pet-phrases: skipped the link {name}") }
-  names.sorted_by(name => (order_key(name), name[..]))
+  var keyed = names.map(name => (order_key(name), name[..]))
+  keyed.sort_by(((key, _)) => key[..])
+  keyed.map(((_, name)) => "{name}")
 }
 
-// `io.walk` is seven times slower, since it looks at each file. But its failures name a whole path.
-fn visible_entries(folder: Path) -> List<(Text, system.FileKind)> {
-  var entries = List<(Text, system.FileKind)>()
-  file_trees.walk_in(io.Folder.open_to_read(folder), entry => {
-    name = system.decode_file_name(entry.relative_path)
-    if is_hidden(name) { return :skip }
-    if entry.event is :failed(reason) { fail file_trees.error_at(entry, reason) }
-    if entry.event is :found(kind) { entries.push((name, kind)) }
-    :enter
-  }) catch _ {
-    return io
-      .walk(folder, enter: name => not is_hidden(name))
-      .filter_map(entry => if is_hidden(entry.name) { none } else { (entry.name, entry.stat.kind) })
+// `io.walk` is ten times slower, since it looks at each file and sorts the names. So it's kept for
+// a disk that doesn't list its files' kinds, and for putting a failure into words.
+fn visible_entries(folder: Path) -> List<(Text, FileKind)> {
+  listed = quickly_listed(folder) catch _ { none }
+  if take listed is some(entries) { return entries }
+  io
+    .walk(folder, enter: name => not is_hidden(name))
+    .filter_map(entry => if is_hidden(entry.name) { none } else { (entry.name, entry.stat.kind) })
+}
+
+fn quickly_listed(folder: Path) -> List<(Text, FileKind)>? {
+  var entries = List<(Text, FileKind)>(), unlisted: List<Text> = [""]
+  while unlisted.pop() is some(below) {
+    opened =
+      io.Folder.open_to_read(if below.is_empty() { folder } else { try folder.inside(below) })
+    :ok(found) = FileInfo.read_folder(opened.handle) else return none
+    for entry in found {
+      if entry.name.starts_with(".") { continue }
+      if entry.kind == :unknown { return none }
+      name = if below.is_empty() { entry.text() } else { "{below}/{entry.text()}" }
+      if entry.kind == :folder { unlisted.push(name) } else { entries.push((name, entry.kind)) }
+    }
   }
 
   entries
@@ -126,10 +137,12 @@ fn has_issue_extension(name: Str) -> Bool {
 }
 
 // Puts each number's count of digits in front of it, so that issue-9 sorts before issue-10. The
-// extension is dropped, so that issue-9.md also comes before issue-9-extra.md.
+// extension is dropped, so that issue-9.md also comes before issue-9-extra.md. The whole name
+// follows, to settle ties.
 fn order_key(name: Str) -> List<u8> {
   (stem, _) = name.bytes.cut_last('.')
   var key = List<u8>(), at = 0
+  key.reserve(2 * name.size + 8)
   while at < stem.size {
     end = stem.skip(at, digits)
     if end == at {
@@ -137,11 +150,13 @@ fn order_key(name: Str) -> List<u8> {
       at += 1
     } else {
       number = stem[at..end].trim_start_chars("0")
-      key.extend(number.size.zero_pad(3))
+      for place in [100, 10, 1] { key.push('0' + u8(number.size / place % 10)) }
       key.extend(number)
       at = end
     }
   }
 
+  key.push(0)
+  key.extend(name)
   key
 }

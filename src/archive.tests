@@ -3,7 +3,7 @@ import system { FakeDisk }
 test "issues are in order of their names, with numbers compared by value" {
   names: List<Text> = [
     "2019/12.md", "2020/1.md", "2020/02.md", "2020/10.md", "issue-0.md", "Issue-9.txt",
-    "issue-9-extra.md", "issue-10.md", "issue-99999999999999999999999.md",
+    "issue-9.md", "issue-9-extra.md", "issue-10.md", "issue-99999999999999999999999.md",
   ]
   expect names.reversed().sorted_by(name => order_key(name)) == names
 }
@@ -34,4 +34,14 @@ test "a file that changes after it's opened is read as it is now"
   var bytes = concat(["left from the file before"])
   read_whole(file, stat, edit bytes)
   expect bytes == now
+}
+
+test "the quick listing finds the visible files at any depth"
+    with Fs, Disk, FileInfo, FileControl = FakeDisk.new() {
+  for name in ["2.md", "a/1.md", "a/b/3.txt", "a/.4.md", ".git/5.md", "c/d.png"] {
+    Fs.files["issues/{name}"] = []
+  }
+
+  expect quickly_listed("issues")?.size == 4
+  expect issue_names("issues") == ["2.md", "a/1.md", "a/b/3.txt"]
 }

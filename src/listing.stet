@@ -14,26 +14,53 @@ const prefetch_distance = 8
 // The most used come first. Ties go to the longer phrase, and then to the one that she used first.
 pub fn pet_phrases(issues: Corpus, thresholds: Thresholds) -> List<Phrase> {
   var phrases = growth.find_phrases(issues.words, thresholds)
-
-  // These sorts are stable.
-  parallel.sort_by_int(edit phrases, phrase => phrase.first)
-  parallel.sort_by_int(edit phrases, phrase => -Int(phrase.length))
-  parallel.sort_by_int(edit phrases, phrase => -Int(phrase.count))
+  rank(edit phrases)
   phrases
 }
 
+fn rank(edit phrases: [Phrase]) {
+  var any_count = u32(0), any_length = u32(0), any_first = u32(0)
+  for phrase in phrases {
+    any_count |= phrase.count
+    any_length |= phrase.length
+    any_first |= phrase.first
+  }
+
+  // The three keys nearly always fit in one number.
+  (first_bits, length_bits) = (any_first.bit_width(), any_length.bit_width())
+  if any_count.bit_width() + length_bits + first_bits < 63 {
+    parallel.sort_by_int(edit phrases, phrase => {
+      phrase.first - (((Int(phrase.count) << length_bits) + phrase.length) << first_bits)
+    })
+  } else {
+    parallel.sort_by(
+      edit phrases,
+      phrase => (-Int(phrase.count), -Int(phrase.length), phrase.first),
+    )
+  }
+}
+
 // The phrase is the last column, so that a long one doesn't push the others out of line.
-pub fn write_table<E>(issues: Corpus, phrases: [Phrase], add: fn([u8]) fails E) {
+pub fn write_table<E>(issues: Corpus, phrases: [Phrase], add: nonblocking fn([u8]) fails E) {
   if phrases.is_empty() { return add("No recurring phrases.\n") }
 
   columns = Columns.new(issues, phrases)
   add(
     "{"uses".pad_start(columns.count_width)}  {"last used in".pad_end(columns.issue_width)}  phrase\n"
   )
-  for page in phrases.chunks(rows_per_page) {
-    pieces = parallel.map(page.chunks(rows_per_piece).list(), rows => columns.lay_out(issues, rows))
-    for piece in pieces { add(piece) }
-  }
+
+  // Each page is laid out while the one before is written.
+  var pages = List.filled(2, List<List<u8>>())
+  _ = pages.pipeline(
+    phrases.size.ceil_div(rows_per_page),
+    (number, edit pieces) => {
+      page = phrases.chunk_up_to(number, rows_per_page)
+      pieces =
+        parallel.map(page.chunks(rows_per_piece).list(), rows => columns.lay_out(issues, rows))
+      true
+    },
+    (_, edit pieces) => for piece in pieces { add(piece) },
+  )
 }
 
 // `name_widths` has each issue's width on a screen.

@@ -51,3 +51,18 @@ test "the columns fit the largest count and the widest name that's shown" {
     "    2  é                 ah yes",
   ]
 }
+
+test "any phrases are ranked as a plain sort ranks them" (phrases: List<Phrase>, shift: u8) {
+  // The shift makes the keys small enough to share one number, about half of the time.
+  bits = shift % 24
+  var ranked = phrases.map(p => Phrase {
+    count: p.count >> bits,
+    length: p.length >> bits,
+    first: p.first >> bits,
+    last: p.last,
+  })
+
+  expected = ranked.sorted_by(phrase => (-Int(phrase.count), -Int(phrase.length), phrase.first))
+  rank(edit ranked)
+  expect ranked == expected
+}

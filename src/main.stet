@@ -51,7 +51,7 @@ fn chosen_phrases(issues: corpus.Corpus, options: Options) -> List<growth.Phrase
 fn list(folder: Path, options: Options) {
   issues = archive.read_issues(folder)
   phrases = chosen_phrases(issues, options)
-  io.with_stdout(add => listing.write_table(issues, phrases, add))
+  listing.write_table(issues, phrases, bytes => io.with_stdout(add => add(bytes)))
 }
 
 // The draft is read from standard input if it has no path.

@@ -7,7 +7,7 @@ import ./vocabulary { Vocabulary }
 pub const of_stop: u16 = 0
 pub const not_in_draft: u16 = 0xffff
 
-const slot_bits = 15
+const slot_bits = 13
 const slot_count = (1 << slot_bits) + 1
 
 // A word's head is its first 8 bytes. These keep a word's own bytes, by the gaps among those 8.

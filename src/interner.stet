@@ -8,8 +8,8 @@ const initial_slots = 1 << 8
 // Comparing the hashes spares a search most looks at the strings, and lets the table grow without.
 data Slot { hash: u32 = 0, number: u32 = vacant }
 
-// String n runs from bound n to the next. At least half of the slots are vacant, and their count is
-// a power of two.
+// String n runs from bound n to the next. At least a quarter of the slots are vacant, and their
+// count is a power of two.
 pub type Interner {
   pub readonly bytes: List<u8>,
   pub readonly bounds: List<Size>,
@@ -41,7 +41,7 @@ pub fn Interner.intern(edit self, string: [u8]) -> u32 {
   @slots[slot] = Slot { hash, number }
   @bytes.extend(string)
   @bounds.push(@bytes.size)
-  if 2 * @size() > @slots.size { @grow() }
+  if 4 * @size() > 3 * @slots.size { @grow() }
   number
 }
 

@@ -8,6 +8,9 @@ import ./words
 // The zeros after the folded text let a read begin at any byte of any row.
 pub const padding = 128
 
+// Stops are checked for abbreviations this many rows at a time.
+const rows_per_turn = 128
+
 // The bits for 64 bytes. A stop is never on a word's byte.
 pub data Row { word: u64 = 0, stop: u64 = 0, special: u64 = 0, line_break: u64 = 0 }
 
@@ -15,7 +18,6 @@ pub type Layout {
   pub readonly folded: List<u8> = [],  // The text with ASCII in lower case, and then the padding.
   pub readonly rows: List<Row> = [],   // There's a bit for the position after the last byte, too.
   pub readonly gaps: List<u8> = [],    // Once it's finished, a bit for each byte outside a word.
-  periods: List<Int> = [],
 }
 
 pub fn Layout.new() -> Layout { Layout {} }
@@ -170,19 +172,21 @@ inline fn is_letter_or_digit(folded: u8) -> Bool { (folded -% 'a' < 26) | (folde
 
 // Makes each stop special if it may be the period of an abbreviation.
 inline fn Layout.flag_abbreviations(edit self, text: [u8]) {
-  // A row seldom has more than two stops, so writing two whatever it has saves a branch.
-  @periods.grow_to(2 * @rows.size + 1, 0)
-  edit periods = @periods[..]
-  var count = 0
-  for index, edit row in @rows {
-    second = masks.clear_first_set_bit(row.stop)
-    periods[count] = 64 * index + row.stop.trailing_zeros()
-    periods[count + 1] = 64 * index + second.trailing_zeros()
-    count += min(row.stop.count_ones(), 2)
-    row.special |= masks.clear_first_set_bit(second)
-  }
+  var stops = [0; 2 * rows_per_turn + 1]
+  for first_row in 0..@rows.size by rows_per_turn {
+    // A row seldom has more than two stops, so writing two whatever it has saves a branch.
+    var count = 0
+    for index in first_row..min(first_row + rows_per_turn, @rows.size) {
+      edit row = @rows[index]
+      second = masks.clear_first_set_bit(row.stop)
+      stops[count] = 64 * index + row.stop.trailing_zeros()
+      stops[count + 1] = 64 * index + second.trailing_zeros()
+      count += min(row.stop.count_ones(), 2)
+      row.special |= masks.clear_first_set_bit(second)
+    }
 
-  for at in periods[..count] {
-    if words.may_end_in_abbreviation(text[..at]) { @rows[at / 64].special |= u64(1) << (at % 64) }
+    for at in stops[..count] {
+      if words.may_end_in_abbreviation(text[..at]) { @rows[at / 64].special |= u64(1) << (at % 64) }
+    }
   }
 }

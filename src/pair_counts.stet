@@ -72,7 +72,8 @@ pub simd fn PairCounts.count(edit self, pairs: [u64]) {
   }
 }
 
-inline fn slots_for(pair_count: Size) -> Size { min(4 * pair_count, 1 << 32) }
+// A long list of pairs comes from one very common stem, so most of them are the same.
+inline fn slots_for(pair_count: Size) -> Size { min(4 * pair_count, max(pair_count / 4, 1 << 16)) }
 
 inline fn slot_of(pair: u64, factor: u64, slot_count: Size) -> Int {
   Int((pair *% factor).mul_high(u64(slot_count)))

@@ -252,3 +252,10 @@ test "an ASCII word's key is what the rules for any word give" {
     expect words.key(word) == unicode.name_key(word)
   }
 }
+
+test "abbreviations are seen all through a long text, however many stops a row has" {
+  expect_plain_tokens("No. So. Ask Dr. Lee etc. and me. ".repeat(600))
+  expect_plain_tokens(
+    "Ask Dr. Lee, who knows about pens and paper and ink and much else ".repeat(300)
+  )
+}

@@ -4,7 +4,6 @@
 // each sentence it's enough to keep the stretch from the first such stem to the last, and one more
 // word on each side. That has every use of the draft's phrases, the words next to them, and any
 // longer phrase that hides them (see hiding.stet). Other phrases' counts come out wrong.
-import arrays
 import masks
 import ./bits
 import ./sieve { StemSize }
@@ -33,8 +32,9 @@ pub fn DraftStems.new(draft: [u32], take sketcher: Sketcher, size: StemSize) -> 
 }
 
 pub fn DraftStems.may_start_at(self, words: WordList, start: Int) -> Bool {
-  [first, middle, last] =
-    arrays.map([0, @size / 2, @size - 1], offset => @sketcher.of_number(words.at(start + offset)))
+  first = @sketcher.of_number(words.at(start))
+  middle = @sketcher.of_number(words.at(start + @size / 2))
+  last = @sketcher.of_number(words.at(start + @size - 1))
   are_in_draft(first, middle, last) and @may_have(first, middle, last)
 }
 

@@ -3,7 +3,6 @@
 // The sieve hands over a bin of positions at a time. A round counts the pairs of a surviving phrase
 // and its next word, drops the rare ones, and groups the other uses by pair. Those groups are the
 // next round's phrases, so a round needs no more room than the one before.
-import hint
 import ./hiding
 import ./pair_counts { PairCounts, pair_of, word_of }
 import ./sieve { Plan }
@@ -67,7 +66,6 @@ fn Growth.grow(edit self, words: WordList, starts: [u32], stem_size: Int) {
 
 // Counts the pairs that make the stems. The sieve has done the dropping for the rounds before that.
 fn Growth.seed(edit self, words: WordList, starts: [u32], stem_size: Int) {
-  hint.no_inline()
   @uses[..starts.size].copy_from(starts)
   edit pairs = @pairs[..starts.size]
 
@@ -90,7 +88,6 @@ fn Growth.seed(edit self, words: WordList, starts: [u32], stem_size: Int) {
 
 // Drops the uses whose pairs are rare or end a sentence, and groups the rest in `regrouped`.
 fn Growth.regroup(edit self, size: Int) {
-  hint.no_inline()
   numbers = @counts.numbers[..size]
   pairs = @pairs[..size]
   edit tallies = @counts.tallies[..size]
@@ -133,7 +130,6 @@ fn Growth.regroup(edit self, size: Int) {
 // If a phrase always follows the same word, so does all that grows from it. Dropping those means
 // that a repeated passage grows once, from its first word, and not once from each of its words.
 fn Growth.pair_with_next_words(edit self, words: WordList, length: Int) -> Int {
-  hint.no_inline()
   edit uses = @uses[..]
   edit pairs = @pairs[..uses.size]
   var size = 0, kept = 0
@@ -156,7 +152,6 @@ fn Growth.pair_with_next_words(edit self, words: WordList, length: Int) -> Int {
 
 // A phrase that always has the same word after it is only ever inside a longer one.
 fn Growth.report(edit self, words: WordList, length: Int) {
-  hint.no_inline()
   for group in @groups {
     uses = @uses[group.start..group.end]
     if @counts.tallies[group.start] == uses.size and word_of(@pairs[group.start]) != boundary {

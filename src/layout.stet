@@ -165,7 +165,10 @@ inline fn classify(folded: [u8], edit rows: [Row]) {
 inline fn letters_in(bytes: [u8]) -> u64 {
   require bytes.size == 64
 
-  masks.bitmask_x64(k => is_letter_or_digit(bytes[k]))
+  // An array of 64 bytes is what gets the caller a version for AVX-512, which is twice as fast.
+  var folded = [u8(0); 64]
+  for k in 0..64 { folded[k] = bytes[k] }
+  masks.bitmask_x64(k => is_letter_or_digit(folded[k]))
 }
 
 inline fn is_letter_or_digit(folded: u8) -> Bool { (folded -% 'a' < 26) | (folded -% '0' < 10) }

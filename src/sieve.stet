@@ -3,8 +3,6 @@
 // A phrase's stem is its first few words. All the uses of a stem fall in one bin, so each bin's
 // phrases can be grown by themselves, on any core and within its cache. Most stems are rare, and a
 // count of their hashes drops nearly all of those. It never drops one that recurs.
-import hint
-import hint
 import masks
 import parallel
 import ./bits
@@ -150,7 +148,6 @@ inline fn deal(
     records.prefetch(at + records_per_cache_line)
     sizes[bin] = size + 1
   } else {
-    hint.cold_path()
     spills[bin].push(record)
   }
 }

@@ -1,7 +1,5 @@
 // A long list of numbered words, in two bytes each.
 
-import hint
-
 // Stands between sentences, in place of a word. It also begins and ends every list of words.
 pub const boundary: u32 = 0
 
@@ -61,7 +59,6 @@ pub fn WordList.append(edit self, other: WordList) {
 pub fn WordList.reserve(edit self, size: Size) { @codes.reserve_exact(size - @codes.size) }
 
 fn WordList.wide_number_at(self, position: Int) -> u32 {
-  hint.no_inline()
   @wide[@wide.partition_point(word => word.position < position)].number
 }
 

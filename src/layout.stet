@@ -17,7 +17,6 @@ pub data Row { word: u64 = 0, stop: u64 = 0, special: u64 = 0, line_break: u64 =
 pub type Layout {
   pub readonly folded: List<u8> = [],  // The text with ASCII in lower case, and then the padding.
   pub readonly rows: List<Row> = [],   // There's a bit for the position after the last byte, too.
-  pub readonly gaps: List<u8> = [],    // Once it's finished, a bit for each byte outside a word.
 }
 
 pub fn Layout.new() -> Layout { Layout {} }
@@ -76,8 +75,12 @@ pub inline fn Layout.end_of_word(self, start: Size) -> Int {
 
 pub inline fn Layout.folded_word(self, start: Size) -> [u8] { @folded[start..@end_of_word(start)] }
 
-// Returns the bits of a layout's `gaps` for at least 57 bytes from `start` on.
-pub inline fn gaps_from(gaps: [u8], start: Size) -> u64 { gaps.load_le64(start / 8) >> (start % 8) }
+// Takes 8 bytes of a finished layout's folded text, and returns a mask of those up to the first
+// zero. If there's none, it's all ones.
+pub inline fn mask_to_zero(bytes: u64) -> u64 {
+  zeros = (bytes -% 0x0101_0101_0101_0101) & ~bytes & 0x8080_8080_8080_8080
+  zeros ^ (zeros -% 1)
+}
 
 inline fn Layout.is_word(self, at: Size) -> Bool { (@rows[at / 64].word >> (at % 64)) & 1 == 1 }
 
@@ -98,15 +101,21 @@ pub inline fn Layout.add_word(edit self, start: Size, end: Size) {
 
 pub inline fn Layout.add_stop(edit self, at: Size) { @rows[at / 64].stop |= u64(1) << (at % 64) }
 
-// Call it after the last change. It keeps only the first stop after each word.
-pub inline fn Layout.finish(edit self) {
-  @gaps.grow_to(8 * (@rows.size + 1), 0)
-  edit gaps = @gaps[..]
-  gaps.store_le64(8 * @rows.size, ~u64(0))
-
+// Call it after the last change. It keeps only the first stop after each word, and replaces the
+// folded bytes outside words with zeros.
+pub simd fn Layout.finish(edit self) {
+  edit folded = @folded[..]
   var carry = u64(0)
   for index, edit row in @rows {
-    gaps.store_le64(8 * index, ~row.word)
+    edit bytes = folded[64 * index..][..64]
+    var kept = [u8(0); 64]
+    for k in 0..64 { kept[k] = bytes[k] }
+    in_word = row.word
+    for k in 0..64 {
+      kept[k] = if (in_word >> k) & 1 == 1 { kept[k] } else { 0 }
+    }
+
+    for k in 0..64 { bytes[k] = kept[k] }
 
     // A word's bit carries up through the ones, as far as the next stop.
     (others, word) = (~row.stop, row.word)

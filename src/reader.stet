@@ -84,10 +84,14 @@ inline fn Reader.sketch(
   learn: fn([NewWord], Size) -> Lesson,
 ) {
   @sketches.grow_to(end, 0)
-  @unsure.grow_to(end - first, 0)
+  @unsure.grow_to(end - first + bits.room, 0)
   edit sketches = @sketches[first..end]
-  count =
-    stems.sketcher.sketch(@layout, @starts[first..end], edit sketches, edit @unsure[..end - first])
+  count = stems.sketcher.sketch(
+    @layout,
+    @starts[first..end],
+    edit sketches,
+    edit @unsure[..end - first + bits.room],
+  )
 
   @chosen.clear()
   for index in @unsure[..count] { @chosen.push(@starts[first + index]) }

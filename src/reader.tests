@@ -41,7 +41,7 @@ test "thousands of words, short and long, get the plain version's numbers" {
 }
 
 test "a word may cross the edge of a window, or end there" {
-  for size in [1, 15, 16, 17, 56, 57, 64, 65, 200] {
+  for size in [1, 7, 8, 9, 15, 16, 17, 56, 57, 64, 65, 200] {
     for before_edge in [0, 1, size - 1, size, size + 1] {
       word = "w".repeat(size)
       text = " ".repeat(window_bytes - before_edge) + word

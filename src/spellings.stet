@@ -1,31 +1,21 @@
 // A flat hash table from the way that a short word was typed to its number.
-import ./layout
+import ./layout { mask_to_zero }
 import ./word_list { boundary }
-
-const max_spelling_bytes = 16
 
 // A word with its ASCII in lower case, padded with zeros, which no word has in it.
 pub data Spelling { low: u64, high: u64 }
 
 pub const no_spelling = Spelling { low: 0, high: 0 }
 
-// These keep a word's own bytes, by its size. A longer word keeps only its second half, which makes
-// a spelling that no table has.
-const size_masks: List<Spelling> = List.filled_by(65, size => {
-  if size > max_spelling_bytes { return Spelling { low: 0, high: ~u64(0) } }
-  Spelling { low: low_bytes(min(size, 8)), high: low_bytes(max(size - 8, 0)) }
-})
-
-fn low_bytes(count: Int) -> u64 {
-  if count == 8 { ~u64(0) } else { (u64(1) << (8 * count)) - 1 }
-}
-
-// Where there's no word, this is `no_spelling`.
-pub inline fn spelling_at(folded: [u8], gaps: [u8], start: Size) -> Spelling {
-  mask = size_masks[layout.gaps_from(gaps, start).trailing_zeros()]
+// Takes the 16 bytes at a word's start in a finished layout. Where there's no word, this gives
+// `no_spelling`. A word that fills them keeps only its second half, which no table has.
+inline fn spelling_of(low: u64, high: u64) -> Spelling {
+  (low_mask, high_mask) = (mask_to_zero(low), mask_to_zero(high))
+  is_short = (low & low_mask) >> 56 == 0
+  is_long = (not is_short) & ((high & high_mask) >> 56 != 0)
   Spelling {
-    low: folded.load_le64(start) & mask.low,
-    high: folded.load_le64(start + 8) & mask.high,
+    low: if is_long { 0 } else { low & low_mask },
+    high: if is_short { 0 } else { high & high_mask },
   }
 }
 
@@ -61,43 +51,67 @@ pub inline fn SpellingTable.find(self, spelling: Spelling) -> u32? {
   if number == boundary { none } else { u32(number) }
 }
 
-// Looks for `count` spellings in their home slots alone. It lists the indexes of those that weren't
-// there in `missed`, and returns how many that is.
-//
-// The table is too large for the nearest cache. So there are no branches, and each spelling's slot
-// and entry are asked for well before they're read.
-pub inline fn SpellingTable.guess(
-  self,
-  count: Size,
-  spelling_of: fn(Int) -> Spelling,
-  edit wanted: [Spelling],
-  edit numbers: [u32],
-  edit missed: [u32],
-) -> Int {
-  require wanted.size == count, numbers.size == count, missed.size == count
+// Words are looked up this many at a time.
+pub const group_size = 512
 
-  slots = @slots[..slot_count]
-  spellings = @spellings[..]
-  for index in 0..count {
-    spelling = spelling_of(index)
-    wanted[index] = spelling
-    numbers[index] = u32(home_of(spelling))
-    slots.prefetch(home_of(spelling))
+// Vector code works on this many at once. Those past the end of a group are junk.
+const lanes = 16
+
+// The words that are being looked up. Each half of their spellings is in an array of its own.
+pub data Group {
+  lows: [u64; group_size] = [0; group_size],
+  highs: [u64; group_size] = [0; group_size],
+  numbers: [u32; group_size] = [0; group_size],
+  missed: [u32; group_size] = [0; group_size],  // The indexes of those that have no number yet.
+}
+
+pub inline fn Group.spelling(self, index: Int) -> Spelling {
+  Spelling { low: @lows[index], high: @highs[index] }
+}
+
+// Fills the group with the words at `starts` in a finished layout's folded text. It looks for them
+// in their home slots alone, and returns how many it missed.
+//
+// The table is too large for the nearest cache. So there are no branches, and each word's slot and
+// entry are asked for well before they're read.
+pub simd fn SpellingTable.guess(self, folded: [u8], starts: [Size], edit group: Group) -> Int {
+  require starts.size <= group_size
+
+  for index, start in starts {
+    group.lows[index] = folded.load_le64(start)
+    group.highs[index] = folded.load_le64(start + 8)
   }
 
-  for edit number in numbers {
+  // For now, each number is the word's home slot.
+  (slots, spellings) = (@slots[..slot_count], @spellings[..])
+  for first in 0..starts.size by lanes {
+    edit lows = group.lows[first..][..lanes]
+    edit highs = group.highs[first..][..lanes]
+    edit numbers = group.numbers[first..][..lanes]
+    var low = [u64(0); lanes], high = [u64(0); lanes], home = [u32(0); lanes]
+    for k in 0..lanes { (low[k], high[k]) = (lows[k], highs[k]) }
+    for k in 0..lanes {
+      spelling = spelling_of(low[k], high[k])
+      (low[k], high[k], home[k]) = (spelling.low, spelling.high, u32(home_of(spelling)))
+    }
+
+    for k in 0..lanes { (lows[k], highs[k], numbers[k]) = (low[k], high[k], home[k]) }
+    for k in 0..lanes { slots.prefetch(numbers[k]) }
+  }
+
+  for edit number in group.numbers[..starts.size] {
     number = slots[number]
     spellings.prefetch(number)
   }
 
-  var missed_count = 0
-  for index, spelling in wanted {
-    found = spellings[numbers[index]]
-    missed[missed_count] = u32.wrap(index)
-    missed_count += Int((found.low ^ spelling.low) | (found.high ^ spelling.high) != 0)
+  var missed = 0
+  for index in 0..starts.size {
+    found = spellings[group.numbers[index]]
+    group.missed[missed] = u32(index)
+    missed += Int((found.low ^ group.lows[index]) | (found.high ^ group.highs[index]) != 0)
   }
 
-  missed_count
+  missed
 }
 
 // Returns the slot that has the word, or else the vacant one where it belongs.

@@ -105,3 +105,15 @@ notes = [line.split(" ", 1)[1] for line in run("mark", "issues", "draft.md").spl
 assert sorted(notes) == sorted(
     f"{phrase}: {count} uses, last in {issue}" for count, issue, phrase in expected
 )
+
+# A short draft has only a little of the archive searched, and gets the same notes for its phrases.
+sentences = [phrase for _, _, phrase in expected[::100]]
+with open("draft.md", "w") as file:
+    file.write(". ".join(sentences) + ".\n")
+draft = " " + " . ".join(sentences) + " "
+notes = [line.split(" ", 1)[1] for line in run("mark", "issues", "draft.md").splitlines()[2:]]
+assert sorted(notes) == sorted(
+    f"{phrase}: {count} uses, last in {issue}"
+    for count, issue, phrase in expected
+    if f" {phrase} " in draft
+)

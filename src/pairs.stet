@@ -38,20 +38,9 @@ pub inline fn PairTable.intern(edit self, pair: Pair) -> u32 {
   number
 }
 
-// Forgets the pairs but keeps their memory, so that filling the table again allocates nothing.
-pub fn PairTable.clear(edit self) {
-  @pairs.clear()
-  @vacate(initial_slots)
-}
-
 fn PairTable.grow(edit self) {
-  @vacate(2 * @slots.size)
+  @slots = List.filled(2 * @slots.size, vacant)
   for number in 0..@pairs.size { @slots[@slot_for(@pairs[number])] = u32(number) }
-}
-
-fn PairTable.vacate(edit self, slot_count: Size) {
-  @slots.clear()
-  @slots.grow_to(slot_count, vacant)
 }
 
 // Returns the slot that holds the pair's number, or else the vacant one where it belongs.

@@ -1,5 +1,5 @@
 type Small = u32 where it < 4
-type Step = intern(Small, Small) | find(Small, Small) | clear
+type Step = intern(Small, Small) | find(Small, Small)
 
 test "it numbers pairs as a plain list does" (steps: List<Step>) {
   var table = PairTable.new(), model = List<Pair>()
@@ -14,26 +14,18 @@ test "it numbers pairs as a plain list does" (steps: List<Step>) {
         pair = Pair { phrase, word }
         expect table.find(pair).map(number => Int(number)) == model.find(pair)
       }
-      :clear => {
-        table.clear()
-        model.clear()
-      }
     }
 
     expect table.pairs == model
   }
 }
 
-test "pairs keep their numbers as the table grows, and after it's cleared and filled again" {
+test "pairs keep their numbers as the table grows" {
   var table = PairTable.new()
-  for width in [100, 7] {
-    many = List.filled_by(5000, i => Pair { phrase: u32(i / width), word: u32(i % width) })
-    for _ in 0..2 {
-      for number, pair in many { expect table.intern(pair) == u32(number) }
-    }
-
-    table.clear()
-    expect many.all(pair => table.find(pair) is none)
+  width = each(100, 7)
+  many = List.filled_by(5000, i => Pair { phrase: u32(i / width), word: u32(i % width) })
+  for _ in 0..2 {
+    for number, pair in many { expect table.intern(pair) == u32(number) }
   }
 }
 

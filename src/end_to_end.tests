@@ -4,8 +4,19 @@ import server/scenarios { CommandResult, run_command }
 import ./main
 import ./model
 
-const keys: List<Text> = ["", "so", "it's", "café"]
-const spellings: List<List<Text>> = [[], ["so", "So"], ["it's", "IT’S"], ["café", "Cafe\u{301}"]]
+// The last two words have the same first 8 bytes, so `mark` gives them one sketch.
+const keys: List<Text> = ["", "so", "it's", "café", "well", "understandable", "understandably"]
+
+const spellings: List<List<Text>> = [
+  [],
+  ["so", "So"],
+  ["it's", "IT’S"],
+  ["café", "Cafe\u{301}"],
+  ["well", "WELL"],
+  ["understandable", "Understandable"],
+  ["understandably"],
+]
+
 const joins: List<Text> = [" ", ", ", "\n", " — ", "; *", "](https://so.so) "]
 
 const breaks: List<Text> = [
@@ -26,15 +37,32 @@ data Document { text: Text = "", words: List<u32> = [], places: List<(Int, Int)>
 
 fn pick(edit rng: random.Rng, choices: [Text]) -> Text { choices[rng.below(choices.size)] }
 
-fn generate(edit rng: random.Rng) -> Document {
+fn random_words(edit rng: random.Rng, vocabulary: Int) -> List<u32> {
+  List.filled_by(1 + rng.below(7), _ => u32(1 + rng.below(vocabulary)))
+}
+
+// Each sentence strings together up to `most` of the pieces.
+fn from_pieces(edit rng: random.Rng, pieces: [List<u32>], most: Int) -> Document {
+  sentences = List.filled_by(rng.below(8), _ => {
+    List.filled_by(1 + rng.below(most), _ => copy pieces[rng.below(pieces.size)]).flatten()
+  })
+
+  type_out(edit rng, sentences)
+}
+
+fn from_three_words(edit rng: random.Rng) -> Document {
+  sentences = List.filled_by(rng.below(8), _ => random_words(edit rng, 3))
+  type_out(edit rng, sentences)
+}
+
+fn type_out(edit rng: random.Rng, sentences: [List<u32>]) -> Document {
   var document = Document {}
-  for _ in 0..rng.below(8) {
-    for position in 0..1 + rng.below(7) {
+  for sentence in sentences {
+    for position, word in sentence {
       if position > 0 { document.text.add(pick(edit rng, joins)) }
-      word = 1 + rng.below(3)
       start = document.text.size
       document.text.add(pick(edit rng, spellings[word]))
-      document.words.push(u32(word))
+      document.words.push(word)
       document.places.push((start, document.text.size))
     }
 
@@ -51,10 +79,10 @@ data Row { words: List<u32>, text: Text, uses: Int, issue: Text }
 
 fn issue_name(index: Int) -> Text { "{index + 8}.md" }
 
-fn expected_rows(issues: [Document]) -> List<Row> {
+fn expected_rows(issues: [Document], min_count: Int, min_words: Int) -> List<Row> {
   words = issues.flat_map(issue => issue.words)
   issue_at = List.filled_by(issues.size, i => List.filled(issues[i].words.size, i)).flatten()
-  model.reported(words, 2, 2)
+  model.reported(words, min_count, min_words)
     .entry_list()
     .sorted_by(entry => (-entry.value.size, -entry.key.size, entry.value[0]))
     .map(entry => Row {
@@ -98,18 +126,43 @@ fn expected_marks(rows: [Row], draft: Document) -> Text {
   output
 }
 
-test "both commands print what the model says" (seed: Int) with scenarios {
-  var rng = random.new(seed)
-  issues = List.filled_by(1 + rng.below(4), _ => generate(edit rng))
-  draft = generate(edit rng)
-  rows = expected_rows(issues)
+fn expect_output(issues: [Document], draft: Document, runs: [(Text, List<Row>)]) {
   scenarios.run(main.main, autostart: false, () => {
     for index, issue in issues {
       scenarios.write_file("issues/{issue_name(index)}", issue.text)
     }
 
-    expect run_command("list issues -c 2 -w 2") == CommandResult { stdout: expected_list(rows) }
-    expect run_command("mark issues - -c 2 -w 2", input: draft.text)
-      == CommandResult { stdout: expected_marks(rows, draft) }
+    for (options, rows) in runs {
+      expect run_command("list issues {options}") == CommandResult { stdout: expected_list(rows) }
+      expect run_command("mark issues - {options}", input: draft.text)
+        == CommandResult { stdout: expected_marks(rows, draft) }
+    }
   })
+}
+
+test "both commands print what the model says" (seed: Int) with scenarios {
+  var rng = random.new(seed)
+  issues = List.filled_by(1 + rng.below(4), _ => from_three_words(edit rng))
+  draft = from_three_words(edit rng)
+  expect_output(issues, draft, [("-c 2 -w 2", expected_rows(issues, 2, 2))])
+}
+
+// Stock pieces make long phrases that nest and hide each other. The draft has only parts of them,
+// so `mark` leaves out much of the issues, unless it's given --top.
+test "both commands print what the model says, whatever the options" (seed: Int) with scenarios {
+  var rng = random.new(seed)
+  pieces = List.filled_by(4, _ => random_words(edit rng, keys.size - 1))
+  issues = List.filled_by(1 + rng.below(4), _ => from_pieces(edit rng, pieces, 3))
+  parts = pieces.map(piece => piece[rng.below(piece.size)..].first_items(5).list())
+  draft = from_pieces(edit rng, parts + [copy pieces[0]], 2)
+
+  (min_count, min_words) = (2 + rng.below(3), 1 + rng.below(5))
+  rows = expected_rows(issues, min_count, min_words)
+  top = 1 + rng.below(rows.size + 1)
+  options = "-c {min_count} -w {min_words}"
+  expect_output(issues, draft, [
+    ("", expected_rows(issues, 3, 3)),
+    (options, rows),
+    ("{options} --top {top}", rows.first_items(top).list()),
+  ])
 }

@@ -1,14 +1,20 @@
 #!/usr/bin/env python3
-"""Runs the built program on twenty years of weekly issues, about two million words, and compares
-its whole list with a plain count. It runs in an empty folder."""
+"""Runs the built program on twenty years of weekly issues, about two million words, and on an
+archive with more different words than two bytes can number. It compares the whole list, and the
+notes on several drafts, with a plain count. It runs in an empty folder."""
 import collections
 import itertools
 import os
 import random
+import re
 import subprocess
 
 ISSUES = 20 * 52
 SENTENCES_PER_ISSUE = 125
+
+# Words are numbered as they come, and those after this many share the remaining two-byte codes.
+OWN_CODES = 64_512
+SHARED_CODES = 1024
 
 rng = random.Random(1)
 vocabulary = [
@@ -34,17 +40,21 @@ def random_sentence():
     return words
 
 
-def write_archive():
+def random_issues(count):
+    return [[random_sentence() for _ in range(SENTENCES_PER_ISSUE)] for _ in range(count)]
+
+
+def write_archive(folder, issues):
     """Returns all of her words, with None after each sentence, and the issue that each is in."""
-    os.mkdir("issues")
+    os.mkdir(folder)
     words, issue_at = [], []
-    for number in range(1, ISSUES + 1):
-        with open(f"issues/{number}.md", "w") as file:
-            for index in range(SENTENCES_PER_ISSUE):
-                sentence = random_sentence()
+    for number, sentences in enumerate(issues, 1):
+        with open(f"{folder}/{number}.md", "w") as file:
+            for index, sentence in enumerate(sentences):
                 file.write(" ".join(sentence).capitalize() + (". " if index % 5 else ".\n\n"))
                 words += sentence + [None]
-            file.write("\n\n> Said by somebody else.\n\n<!-- footer -->\nThanks for reading this.\n")
+            file.write("\n\n> Said by somebody else.\n\n")
+            file.write("<!-- footer -->\nThanks for reading this.\n")
         issue_at += [f"{number}.md"] * (len(words) - len(issue_at))
     return words, issue_at
 
@@ -87,33 +97,60 @@ def run(*arguments):
     return subprocess.run(command, check=True, capture_output=True, text=True, timeout=30).stdout
 
 
-words, issue_at = write_archive()
-phrases = sorted(reported(recurring(words)), key=lambda p: (-len(p[1]), -p[0], p[1][0]))
-expected = [
-    [str(len(starts)), issue_at[starts[-1]], " ".join(words[starts[0] : starts[0] + length])]
-    for length, starts in phrases
-]
-assert len(expected) > 10_000
-listed = [line.split(maxsplit=2) for line in run("list", "issues").splitlines()[1:]]
-for got, wanted in itertools.zip_longest(listed, expected):
-    assert got == wanted, (got, wanted)
+def check_list(folder, issues):
+    """Returns the rows of the list, each as its count, its last issue and its phrase."""
+    words, issue_at = write_archive(folder, issues)
+    phrases = sorted(reported(recurring(words)), key=lambda p: (-len(p[1]), -p[0], p[1][0]))
+    rows = [
+        [str(len(starts)), issue_at[starts[-1]], " ".join(words[starts[0] : starts[0] + length])]
+        for length, starts in phrases
+    ]
+    listed = [line.split(maxsplit=2) for line in run("list", folder).splitlines()[1:]]
+    for got, wanted in itertools.zip_longest(listed, rows):
+        assert got == wanted, (got, wanted)
+    return rows
 
-# A draft that has every listed phrase gets a note for each of them.
-with open("draft.md", "w") as file:
-    file.write(". ".join(phrase for _, _, phrase in expected) + ".\n")
-notes = [line.split(" ", 1)[1] for line in run("mark", "issues", "draft.md").splitlines()[2:]]
-assert sorted(notes) == sorted(
-    f"{phrase}: {count} uses, last in {issue}" for count, issue, phrase in expected
-)
 
-# A short draft has only a little of the archive searched, and gets the same notes for its phrases.
-sentences = [phrase for _, _, phrase in expected[::100]]
-with open("draft.md", "w") as file:
-    file.write(". ".join(sentences) + ".\n")
-draft = " " + " . ".join(sentences) + " "
-notes = [line.split(" ", 1)[1] for line in run("mark", "issues", "draft.md").splitlines()[2:]]
-assert sorted(notes) == sorted(
-    f"{phrase}: {count} uses, last in {issue}"
-    for count, issue, phrase in expected
-    if f" {phrase} " in draft
-)
+def check_mark(folder, rows, sentences, *options):
+    """The draft has to come back with only marks added, and a note for each row that it uses."""
+    draft = ". ".join(sentences) + "."
+    with open("draft.md", "w") as file:
+        file.write(draft + "\n")
+    marked, _, *notes = run("mark", folder, "draft.md", *options).splitlines()
+    assert re.sub(r"==(.+?)==\[[0-9,]+\]", r"\1", marked) == draft
+
+    used = {
+        " ".join(words[start:end])
+        for words in map(str.split, sentences)
+        for start, end in itertools.combinations(range(len(words) + 1), 2)
+    }
+    assert sorted(note.split(" ", 1)[1] for note in notes) == sorted(
+        f"{phrase}: {count} uses, last in {issue}"
+        for count, issue, phrase in rows
+        if phrase in used
+    )
+
+
+def check_archive(folder, issues, opening):
+    """Each draft begins with the sentences of `opening`. Returns the number of rows."""
+    rows = check_list(folder, issues)
+    phrases = [phrase for _, _, phrase in rows]
+    check_mark(folder, rows, opening + phrases)
+
+    # A short draft has only a little of the archive searched, unless --top is given.
+    check_mark(folder, rows, opening + phrases[::100])
+    check_mark(folder, rows[:1000], opening + phrases[::100], "--top", "1000")
+    return len(rows)
+
+
+assert check_archive("issues", random_issues(ISSUES), []) > 10_000
+
+# The filler uses up the words' own codes, in the first issue and in each draft. So the rare words
+# after it have to share codes, and would make false phrases if they were taken for each other.
+filler = [[f"f{n}" for n in range(at, at + 10)] for at in range(0, OWN_CODES + 2000, 10)]
+rare = [f"r{n}" for n in range(4 * SHARED_CODES)]
+first = filler + [["by", "the", "way", word] for word in rare[::4] * 3]
+for word in rare:
+    first += [[word, "so", "to", "speak"], ["as", "it", word], ["so", word, "be"]]
+issues = [first] + random_issues(64) + [[["by", "the", "way", word] for word in rare[::8]]]
+assert check_archive("wide", issues, [" ".join(words) for words in filler]) > SHARED_CODES

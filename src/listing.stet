@@ -4,9 +4,10 @@ import unicode
 import ./corpus { Corpus }
 import ./growth { Phrase, Thresholds }
 
-// A core lays out this many rows at a time, and a page of such pieces is written at once.
-const rows_per_piece = 1024
-const rows_per_page = 32 * rows_per_piece
+// A core lays out rows with about this many words at a time, and a page of such pieces is written
+// at once. A limit on the rows wouldn't bound a page's memory, since a phrase can be any length.
+const words_per_piece = 3072
+const words_per_page = 32 * words_per_piece
 
 // A phrase's words are asked for this many rows before they're needed.
 const prefetch_distance = 8
@@ -50,17 +51,33 @@ pub fn write_table<E>(issues: Corpus, phrases: [Phrase], add: nonblocking fn([u8
   )
 
   // Each page is laid out while the one before is written.
-  var pages = List.filled(2, List<List<u8>>())
+  var pages = List.filled(2, List<List<u8>>()), done = 0
   _ = pages.pipeline(
-    phrases.size.ceil_div(rows_per_page),
-    (number, edit pieces) => {
-      page = phrases.chunk_up_to(number, rows_per_page)
-      pieces =
-        parallel.map(page.chunks(rows_per_piece).list(), rows => columns.lay_out(issues, rows))
-      true
+    phrases.size,
+    (_, edit pieces) => {
+      page = first_page(phrases[done..])
+      done += page.sum(rows => rows.size)
+      pieces = parallel.map(page, rows => columns.lay_out(issues, rows))
+      not page.is_empty()
     },
     (_, edit pieces) => for piece in pieces { add(piece) },
   )
+}
+
+// Returns the rows of each of its pieces.
+fn first_page(phrases: [Phrase]) -> List<[Phrase]> {
+  var page = List<[Phrase]>(), end = 0, words = 0
+  while end < phrases.size and words < words_per_page {
+    (start, limit) = (end, words + words_per_piece)
+    while end < phrases.size and words < limit {
+      words += phrases[end].length
+      end += 1
+    }
+
+    page.push(phrases[start..end])
+  }
+
+  page
 }
 
 // `name_widths` has each issue's width on a screen.

@@ -66,3 +66,10 @@ test "any phrases are ranked as a plain sort ranks them" (phrases: List<Phrase>,
   rank(edit ranked)
   expect ranked == expected
 }
+
+test "a page ends when it has enough words, however few rows those are" {
+  length = each(1, words_per_piece - 1, words_per_page + 1)
+  phrase = Phrase { length: u32(length), count: 2, first: 1, last: 1 }
+  rows = first_page(List.filled(2 * words_per_page, phrase)).sum(piece => piece.size)
+  expect words_per_page <= rows * length < words_per_page + words_per_piece + length
+}

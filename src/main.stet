@@ -68,8 +68,7 @@ fn mark(folder: Path, draft_path: Path?, options: Options) {
   issues = archive.read_issues(folder, vocabulary, focus)
   var phrases = chosen_phrases(issues, options)
   phrases.retain(phrase => stems.may_start_at(issues.words, phrase.first))
-  output = marking.mark_draft(issues, phrases, draft)
-  io.with_stdout(add => add(output))
+  io.with_stdout(add => marking.write_marked(issues, phrases, draft, add))
 }
 
 fn run(options: Options) {

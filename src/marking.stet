@@ -4,8 +4,9 @@ import ./growth { Phrase }
 import ./pairs { Pair, PairTable }
 import ./prose { Span }
 
-// Returns the draft with its marks. The notes follow it, in the order that their phrases come up.
-pub fn mark_draft(issues: Corpus, phrases: [Phrase], draft: Str) -> Text {
+// Writes the draft with its marks. The notes follow it, in the order that their phrases come up.
+// They're written one at a time, since together they can be far longer than the archive.
+pub fn write_marked<E>(issues: Corpus, phrases: [Phrase], draft: Str, add: fn([u8]) fails E) {
   var output = "", copied = 0, notes = Map<u32, Int>()
   for mark in find_marks(issues, phrases, draft) {
     numbers = mark.phrases.map(phrase => "{notes.get_or_insert(phrase, notes.size + 1)}")
@@ -15,16 +16,15 @@ pub fn mark_draft(issues: Corpus, phrases: [Phrase], draft: Str) -> Text {
   }
 
   output.add(draft[copied..])
-  if notes.is_empty() { return output }
+  add(output)
+  if notes.is_empty() { return }
 
-  output.add(if draft.ends_with("\n") { "\n" } else { "\n\n" })
+  add(if draft.ends_with("\n") { "\n" } else { "\n\n" })
   for index, number in notes {
     phrase = phrases[index]
-    output.add("[{number}] {issues.text_of(phrase)}: ")
-    output.add("{phrase.count} uses, last in {issues.issue_names[issues.last_issue(phrase)]}\n")
+    add("[{number}] {issues.text_of(phrase)}: ")
+    add("{phrase.count} uses, last in {issues.issue_names[issues.last_issue(phrase)]}\n")
   }
-
-  output
 }
 
 // Phrases that share a word are in one mark, which has their indexes in the list.

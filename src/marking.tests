@@ -8,7 +8,10 @@ fn marked(draft: Str) -> Text {
     ("two", "Fair enough. At the end of it."),
     ("three", "The end. \"To be fair.\"\n\n> To be fair\n\n<footer>To be fair"),
   ])
-  mark_draft(issues, listing.pet_phrases(issues, Thresholds { min_count: 2, min_words: 2 }), draft)
+  phrases = listing.pet_phrases(issues, Thresholds { min_count: 2, min_words: 2 })
+  var output = List<u8>()
+  write_marked(issues, phrases, draft, piece => output.extend(piece))
+  output.utf8_lossy()
 }
 
 test "a phrase is marked as it was typed, and has one note however often it's used" {

@@ -3,8 +3,11 @@
 // The sieve hands over a bin of positions at a time. A round counts the pairs of a surviving phrase
 // and its next word, drops the rare ones, and groups the other uses by pair. Those groups are the
 // next round's phrases, so a round needs no more room than the one before.
+part proofs/grouping
+
 import ./hiding
-import ./pair_counts { PairCounts, pair_of, word_of }
+import ./pair_counts { PairCounts, are_counted, pair_of, word_of }
+import ./phrases { index_of, is_rising }
 import ./sieve { Plan }
 import ./word_list { WordList, boundary }
 
@@ -56,7 +59,7 @@ fn Growth.grow(edit self, words: WordList, starts: [u32], stem_size: Int) {
   @seed(words, starts, stem_size)
   var size = starts.size, length = stem_size
   while size > 0 {
-    @regroup(size)
+    _ = @regroup(size)
     size = @pair_with_next_words(words, length)
     @counts.count(@pairs[..size])
     if length >= @thresholds.min_words { @report(words, length) }
@@ -86,42 +89,134 @@ fn Growth.seed(edit self, words: WordList, starts: [u32], stem_size: Int) {
   }
 }
 
-// Drops the uses whose pairs are rare or end a sentence, and groups the rest in `regrouped`.
-fn Growth.regroup(edit self, size: Int) {
-  numbers = @counts.numbers[..size]
-  pairs = @pairs[..size]
-  edit tallies = @counts.tallies[..size]
-  edit common = @common[..size]
-  edit regrouped = @regrouped[..size]
-  min_count = @thresholds.min_count
+// Drops the uses whose pairs are rare or end a sentence, and groups the rest in `regrouped`. For
+// the proof, it returns each group's pair.
+fn Growth.regroup(edit self, size: Int) -> ProofOnly<List<u64>> {
+  proved require 0 <= size <= @pairs.size, size <= @uses.size
+  proved require are_counted(@pairs[..size], @counts.numbers, @counts.tallies)
+  claim are_common_pairs(result, @pairs[..size], @thresholds.min_count)
+  claim holds_lists(@regrouped, @groups, lists_for(result, @uses[..size], @pairs[..size]))
 
-  var common_count = 0
-  for index, number in numbers {
-    common[common_count] = u32(index)
-    common_count += Int(tallies[number] >= min_count) & Int(word_of(pairs[index]) != boundary)
-  }
+  (uses, pairs, numbers) = (@uses[..size], @pairs[..size], @counts.numbers[..size])
+  edit tallies = @counts.tallies[..size]
+  edit regrouped = @regrouped[..size]
+  common_count = list_common(pairs, numbers, tallies, @thresholds.min_count, edit @common[..size])
+  common = @common[..common_count]
 
   // `regrouped` briefly holds the numbers of the common pairs.
-  var group_count = 0
-  for index in common[..common_count] {
-    regrouped[group_count] = index
-    group_count += Int(numbers[index] == index)
+  group_count = list_firsts(common, numbers, edit regrouped)
+  spec firsts = regrouped[..group_count]
+  spec keys = firsts.map(number => pairs.get(number) else 0)
+  proof firsts_have_common_pairs(
+    firsts, keys, common, pairs, numbers, tallies, @thresholds.min_count,
+  )
+  spec lists = lists_for(keys, uses, pairs)
+  prove every k in 0..group_count { lists[k].size == tallies[firsts[k]] } by {
+    size_of_uses(uses, pairs, keys[k], size)
   }
 
-  // Each of their tallies becomes the place for that pair's next use.
-  @groups.clear()
-  var end = u32(0)
-  for number in regrouped[..group_count] {
-    start = end
-    end += replace(edit tallies[number], start)
-    @groups.push(Group { start, end })
+  lay_out_groups(regrouped[..group_count], edit tallies, edit @groups)
+  prove every k in 0..group_count {
+    uses_of(uses, pairs, keys[k], index_or_end(common, 0, size)).size == 0
+  } by {
+    passes_over(uses, pairs, keys[k], 0, index_or_end(common, 0, size))
   }
 
-  uses = @uses[..size]
-  for index in common[..common_count] {
+  for at, index in common {
+    spec done = index_or_end(common, at, size)
+
+    invariant every k in 0..group_count {
+      is_filled(
+        regrouped,
+        @groups[k].start,
+        tallies[firsts[k]],
+        uses_of(uses, pairs, keys[k], done),
+      )
+    }
+
+    spec next = index_or_end(common, at + 1, size)
+    prove every k in 0..group_count {
+      uses_of(uses, pairs, keys[k], next)
+        == uses_of(uses, pairs, keys[k], index)
+          + if firsts[k] == numbers[index] { [uses[index]] } else { [] }
+    } by {
+      passes_over(uses, pairs, keys[k], index + 1, next)
+    }
+
+    prove every k in 0..group_count {
+      uses_of(uses, pairs, keys[k], next).size <= lists[k].size
+    } by {
+      only_grows(uses, pairs, keys[k], next, size)
+    }
+
+    spec group = index_of(firsts, numbers[index])
+    prove 0 <= group < group_count and firsts[group] == numbers[index]
+    prove @groups[group].start <= tallies[numbers[index]] < @groups[group].end
+    prove every k in 0..group_count { tallies[firsts[k]] <= @groups[k].end }
+
     edit place = tallies[numbers[index]]
     regrouped[place] = uses[index]
     place += 1
+  }
+
+  proof_only(keys)
+}
+
+// Lists the indexes of the pairs that aren't rare and don't end a sentence, and returns how many.
+inline fn list_common(
+  pairs: [u64],
+  numbers: [u32],
+  tallies: [u32],
+  min_count: Int,
+  edit common: [u32],
+) -> Int {
+  proved require are_counted(pairs, numbers, tallies), numbers.size == pairs.size
+  claim 0 <= result <= common.size and lists_common(common[..result], pairs, min_count, pairs.size)
+
+  var count = 0
+  for index, number in numbers {
+    invariant 0 <= count <= common.size and lists_common(common[..count], pairs, min_count, index)
+
+    common[count] = u32(index)
+    count += Int(tallies[number] >= min_count) & Int(word_of(pairs[index]) != boundary)
+  }
+
+  count
+}
+
+// Lists those of the indexes that are the first of their pairs, and returns how many.
+inline fn list_firsts(indexes: [u32], numbers: [u32], edit firsts: [u32]) -> Int {
+  proved require is_rising(indexes)
+  claim 0 <= result <= firsts.size and lists_firsts(firsts[..result], indexes, numbers)
+
+  var count = 0
+  for at, index in indexes {
+    invariant 0 <= count <= firsts.size and lists_firsts(firsts[..count], indexes[..at], numbers)
+
+    firsts[count] = index
+    count += Int(numbers[index] == index)
+  }
+
+  count
+}
+
+// Makes a group for each number. Its tally becomes the place for that pair's next use.
+inline fn lay_out_groups(numbers: [u32], edit tallies: [u32], edit groups: List<Group>) {
+  proved require is_rising(numbers), every number in numbers { number < tallies.size }
+  claim groups.size == numbers.size and are_laid_out(groups, numbers, old tallies, tallies)
+
+  groups.clear()
+  var end = u32(0)
+  for at, number in numbers {
+    invariant groups.size == at and are_laid_out(groups, numbers, old tallies, tallies)
+    invariant every group in groups { group.end <= end }
+    invariant every later in at..numbers.size {
+      tallies[numbers[later]] == (old tallies)[numbers[later]]
+    }
+
+    start = end
+    end += replace(edit tallies[number], start)
+    groups.push(Group { start, end })
   }
 }
 

@@ -3,12 +3,16 @@
 // The sieve hands over a bin of positions at a time. A round counts the pairs of a surviving phrase
 // and its next word, drops the rare ones, and groups the other uses by pair. Those groups are the
 // next round's phrases, so a round needs no more room than the one before.
-part proofs/grouping
+part proofs/grouping, proofs/growth
 
 import ./hiding
-import ./pair_counts { PairCounts, are_counted, pair_of, word_of }
-import ./phrases { index_of, is_rising }
-import ./sieve { Plan }
+import ./pair_counts { PairCounts, are_counted, is_first, pair_of, word_of }
+import ./phrases {
+  always_has_word, are_all_uses, beginning_survives, count_of_list, count_uses, counted_is_used,
+  fixed_neighbor_hides, has_all_uses, index_of, is_listed, is_rising, is_use, repeats, same_listing,
+  same_uses, use_chains, use_grows, use_has_part, use_repeats, use_swaps,
+}
+import ./sieve { Plan, is_bin }
 import ./word_list { WordList, boundary }
 
 // A phrase has to be used twice to recur.
@@ -21,6 +25,30 @@ pub fn Thresholds.stem_size(self) -> sieve.StemSize { min(@min_words, sieve.max_
 
 // `first` and `last` are the positions of the earliest and latest uses.
 pub data Phrase { length: u32, count: u32, first: u32, last: u32 }
+
+// The phrase belongs on the list.
+pub spec fn Thresholds.list(self, words: [u32], start: Int, length: Int) -> Bool {
+  is_listed(words, start, length, @min_count, @min_words)
+}
+
+// The phrase belongs on the list, and its count and its first and last uses are exact.
+pub spec fn Phrase.is_right(self, words: [u32], thresholds: Thresholds) -> Bool {
+  opaque
+
+  thresholds.list(words, @first, @length)
+    and @count == count_uses(words, @first, @length)
+    and is_use(words, @first, @length, @last)
+    and every at in 0..words.size {
+      if is_use(words, @first, @length, at) { @first <= at <= @last }
+    }
+}
+
+// One of the phrases is the `length` words at `start`.
+pub spec fn is_among(found: [Phrase], words: [u32], start: Int, length: Int) -> Bool {
+  any phrase in found {
+    phrase.length == length and is_use(words, phrase.first, length, start)
+  }
+}
 
 // Returns the phrases that meet the thresholds and aren't hidden, in no particular order.
 pub fn find_phrases(words: WordList, thresholds: Thresholds) -> List<Phrase> {
@@ -48,9 +76,28 @@ type Growth {
   regrouped: List<u32> = [],
   groups: List<Group> = [],
   matches: hiding.Matches = hiding.Matches.new(),
+  lists: ProofOnly<List<List<u32>>> = proof_only([]),  // The uses that each group stands for.
+}
+
+// All that it has found or remembered is true of these words.
+spec fn Growth.is_right(self, words: [u32]) -> Bool {
+  @matches.are_in(words) and every phrase in @found { phrase.is_right(words, @thresholds) }
 }
 
 fn Growth.grow(edit self, words: WordList, starts: [u32], stem_size: Int) {
+  proved require stem_size == @thresholds.stem_size(), is_bin(words.numbers, starts, stem_size)
+  proved require @is_right(words.numbers)
+  claim @is_right(words.numbers)
+    and @thresholds == old @thresholds
+    and (old @found).is_prefix_of(@found)
+  claim every start in starts {
+    every length in 0..words.numbers.size + 1 {
+      if @thresholds.list(words.numbers, start, length) {
+        is_among(@found, words.numbers, start, length)
+      }
+    }
+  }
+
   @uses.grow_to(starts.size, 0)
   @pairs.grow_to(starts.size, 0)
   @common.grow_to(starts.size, 0)
@@ -59,34 +106,137 @@ fn Growth.grow(edit self, words: WordList, starts: [u32], stem_size: Int) {
   @seed(words, starts, stem_size)
   var size = starts.size, length = stem_size
   while size > 0 {
-    _ = @regroup(size)
+    invariant length >= stem_size and 0 <= size <= @uses.size and size <= @pairs.size
+    invariant is_round(words.numbers, @uses[..size], @pairs[..size], length)
+    invariant are_counted(@pairs[..size], @counts.numbers, @counts.tallies)
+    invariant @is_right(words.numbers)
+      and @thresholds == old @thresholds
+      and (old @found).is_prefix_of(@found)
+    invariant every start in starts {
+      every shorter in 0..length {
+        if @thresholds.list(words.numbers, start, shorter) {
+          is_among(@found, words.numbers, start, shorter)
+        }
+      }
+    }
+
+    invariant every start in starts {
+      if is_wanted(words.numbers, start, length, @thresholds) { @uses[..size].has(start) }
+    }
+
+    keys = @regroup(size)
+    proof groups_are_phrases(
+      words.numbers,
+      @uses[..size],
+      @pairs[..size],
+      keys,
+      length,
+      @thresholds.min_count,
+    )
+    spec common = lists_for(keys, @uses[..size], @pairs[..size])
+    @lists = proof_only(common)
     size = @pair_with_next_words(words, length)
+    proof next_round(
+      words.numbers,
+      @uses[..size],
+      @pairs[..size],
+      @groups,
+      @lists,
+      length,
+      @thresholds.min_count,
+    )
+    prove every start in starts {
+      if is_wanted(words.numbers, start, length, @thresholds) {
+        is_in_lists(words.numbers, @lists, length, start) and @uses[..size].has(start)
+      }
+    } by {
+      wanted_survives(
+        words.numbers,
+        @uses[..size],
+        @groups,
+        common,
+        @lists,
+        start,
+        length,
+        @thresholds,
+      )
+    }
+
     @counts.count(@pairs[..size])
-    if length >= @thresholds.min_words { @report(words, length) }
+    spec found = @found
+    if length >= @thresholds.min_words { @report(words, length, proof_only(size)) }
+    prove every start in starts {
+      if @thresholds.list(words.numbers, start, length) {
+        is_among(@found, words.numbers, start, length)
+      }
+    } by {
+      counted_is_used(words.numbers, start, length)
+      prove is_wanted(words.numbers, start, length, @thresholds)
+      prove every list in @lists {
+        if is_use(words.numbers, list[0], length, start) {
+          is_among(@found, words.numbers, start, length)
+        }
+      } by {
+        same_listing(words.numbers, list[0], length, start, @thresholds.min_count)
+      }
+    }
+
+    prove every start in starts {
+      every shorter in 0..length {
+        if is_among(found, words.numbers, start, shorter) {
+          is_among(@found, words.numbers, start, shorter)
+        }
+      }
+    }
+
     length += 1
   }
 }
 
 // Counts the pairs that make the stems. The sieve has done the dropping for the rounds before that.
 fn Growth.seed(edit self, words: WordList, starts: [u32], stem_size: Int) {
+  proved require 1 <= stem_size, is_bin(words.numbers, starts, stem_size)
+  claim starts.size <= @uses.size and starts.size <= @pairs.size and @uses[..starts.size] == starts
+  claim is_round(words.numbers, starts, @pairs[..starts.size], stem_size)
+  claim are_counted(@pairs[..starts.size], @counts.numbers, @counts.tallies)
+
   @uses[..starts.size].copy_from(starts)
   edit pairs = @pairs[..starts.size]
 
   // A phrase of one word has that word's number.
   second = min(1, stem_size - 1)
   for index, start in starts {
+    invariant every i in 0..index {
+      words.numbers.get(starts[i]) is some(first)
+        and phrase_of(pairs[i]) == first
+        and words.numbers.get(starts[i] + second) == word_of(pairs[i])
+    }
+
     pairs[index] = pair_of(words.at(start), words.at(start + second))
   }
 
+  proof first_pairs(words.numbers, starts, pairs, stem_size, second)
   @counts.count(pairs)
   for length in 2..stem_size {
+    invariant pairs_stand_for(words.numbers, starts, pairs, min(length, stem_size))
+    invariant are_counted(pairs, @counts.numbers, @counts.tallies)
+
+    spec shorter = pairs
     numbers = @counts.numbers[..starts.size]
     for index, start in starts {
+      invariant every i in 0..index {
+        phrase_of(pairs[i]) == numbers[i]
+          and words.numbers.get(starts[i] + length) == word_of(pairs[i])
+      }
+
       pairs[index] = pair_of(numbers[index], words.at(start + length))
     }
 
+    proof longer_pairs(words.numbers, starts, shorter, numbers, pairs, stem_size, length)
     @counts.count(pairs)
   }
+
+  prove pairs_stand_for(words.numbers, starts, pairs, stem_size)
 }
 
 // Drops the uses whose pairs are rare or end a sentence, and groups the rest in `regrouped`. For
@@ -225,19 +375,79 @@ inline fn lay_out_groups(numbers: [u32], edit tallies: [u32], edit groups: List<
 // If a phrase always follows the same word, so does all that grows from it. Dropping those means
 // that a repeated passage grows once, from its first word, and not once from each of its words.
 fn Growth.pair_with_next_words(edit self, words: WordList, length: Int) -> Int {
+  proved require are_phrases(words.numbers, @lists, length, @thresholds.min_count)
+  proved require holds_lists(@regrouped, @groups, @lists)
+  claim 0 <= result <= @uses.size and result <= @pairs.size
+  claim is_grown(
+    words.numbers,
+    @uses[..result],
+    @pairs[..result],
+    @groups,
+    @lists,
+    length,
+    @thresholds.min_count,
+  )
+  claim every list in @lists { not always_has_word(words.numbers, list[0], length, -1) }
+  claim every list in old @lists {
+    always_has_word(words.numbers, list[0], length, -1) or @lists.has(list)
+  }
+
+  spec all = @lists
+  @lists = proof_only([])
   edit uses = @uses[..]
   edit pairs = @pairs[..uses.size]
   var size = 0, kept = 0
   for index in 0..@groups.size {
+    invariant 0 <= size <= uses.size and 0 <= kept <= index and @groups.size == all.size
+    invariant every later in index..all.size { @groups[later] == (old @groups)[later] }
+    invariant @lists.size == kept
+      and are_phrases(words.numbers, @lists, length, @thresholds.min_count)
+    invariant holds_lists(uses[..size], @groups[..kept], @lists)
+    invariant are_paired(words.numbers, uses[..size], pairs[..size], @groups[..kept], length)
+    invariant every list in @lists {
+      not always_has_word(words.numbers, list[0], length, -1)
+        and any earlier in 0..index { all[earlier] == list }
+    }
+
+    invariant every earlier in 0..index {
+      always_has_word(words.numbers, all[earlier][0], length, -1) or @lists.has(all[earlier])
+    }
+
     starts = @regrouped[@groups[index].start..@groups[index].end]
+    prove starts == all[index] and are_all_uses(words.numbers, starts, length)
+    proof same_word_before(words.numbers, starts, length)
     if always_follows_one_word(words, starts) { continue }
+    spec (uses_before, pairs_before, groups_before) = (uses[..size], pairs[..size], @groups[..kept])
     @groups[kept] = Group { start: u32(size), end: u32(size + starts.size) }
-    for start in starts {
+    for at, start in starts {
+      invariant size == uses_before.size + at and size <= uses.size
+      invariant uses[..uses_before.size] == uses_before
+        and pairs[..uses_before.size] == pairs_before
+      invariant every i in uses_before.size..size {
+        uses[i] == starts[i - uses_before.size]
+          and phrase_of(pairs[i]) == kept
+          and words.numbers.get(uses[i] + length) == word_of(pairs[i])
+      }
+
       uses[size] = start
       pairs[size] = pair_of(u32(kept), words.at(start + length))
       size += 1
     }
 
+    proof one_more_group(
+      words.numbers,
+      uses[..size],
+      pairs[..size],
+      @groups[..kept + 1],
+      @lists,
+      starts,
+      length,
+      uses_before,
+      pairs_before,
+      groups_before,
+    )
+    prove every list in @lists { not is_use(words.numbers, list[0], length, starts[0]) }
+    @lists = proof_only(@lists + [starts])
     kept += 1
   }
 
@@ -246,10 +456,48 @@ fn Growth.pair_with_next_words(edit self, words: WordList, length: Int) -> Int {
 }
 
 // A phrase that always has the same word after it is only ever inside a longer one.
-fn Growth.report(edit self, words: WordList, length: Int) {
-  for group in @groups {
+fn Growth.report(edit self, words: WordList, length: Int, size: ProofOnly<Int>) {
+  proved require 0 <= size <= @uses.size, size <= @pairs.size, length >= @thresholds.min_words
+  proved require is_grown(
+    words.numbers,
+    @uses[..size],
+    @pairs[..size],
+    @groups,
+    @lists,
+    length,
+    @thresholds.min_count,
+  )
+  proved require every list in @lists { not always_has_word(words.numbers, list[0], length, -1) }
+  proved require are_counted(@pairs[..size], @counts.numbers, @counts.tallies),
+    @is_right(words.numbers)
+  claim @is_right(words.numbers) and (old @found).is_prefix_of(@found)
+  claim every list in @lists {
+    is_reported(@found, words.numbers, list[0], length, @thresholds)
+  }
+
+  for index, group in @groups {
+    invariant @is_right(words.numbers) and (old @found).is_prefix_of(@found)
+    invariant every k in 0..index {
+      is_reported(@found, words.numbers, @lists[k][0], length, @thresholds)
+    }
+
+    proof full_tally(
+      words.numbers,
+      @uses[..size],
+      @pairs[..size],
+      @groups,
+      @lists,
+      length,
+      @thresholds.min_count,
+      index,
+    )
     uses = @uses[group.start..group.end]
+    prove uses == @lists[index] and are_all_uses(words.numbers, uses, length)
+    prove @counts.numbers[group.start] == group.start
+    prove @counts.tallies[group.start] == @pairs[..size].count_of(@pairs[group.start])
+    proof count_of_list(words.numbers, uses, length, uses.size)
     if @counts.tallies[group.start] == uses.size and word_of(@pairs[group.start]) != boundary {
+      proof fixed_neighbor_hides(words.numbers, uses[0], length, length, @thresholds.min_count)
       continue
     }
 
@@ -260,10 +508,14 @@ fn Growth.report(edit self, words: WordList, length: Int) {
       first: uses[0],
       last: uses[uses.size - 1],
     })
+
+    prove @found[@found.size - 1].is_right(words.numbers, @thresholds)
   }
 }
 
 inline fn always_follows_one_word(words: WordList, starts: [u32]) -> Bool {
+  claim result == every start in starts { repeats(words.numbers, starts[0] - 1, start - starts[0]) }
+
   before = words.at(starts[0] - 1)
   starts[1..].all(start => words.at(start - 1) == before) and before != boundary
 }

@@ -48,6 +48,17 @@ pub spec fn are_all_uses(words: [u32], uses: [u32], length: Int) -> Bool {
     }
 }
 
+// With each position, `starts` has every other use of the `length` words there.
+pub spec fn has_all_uses(words: [u32], starts: [u32], length: Int) -> Bool {
+  every start in starts {
+    every at in 0..words.size {
+      if is_use(words, start, length, at) {
+        any listed in starts { listed == at }
+      }
+    }
+  }
+}
+
 pub spec fn is_rising(positions: [u32]) -> Bool {
   every j in 0..positions.size {
     every i in 0..j { positions[i] < positions[j] }
@@ -94,4 +105,17 @@ pub spec fn always_has_word(words: [u32], start: Int, length: Int, offset: Int) 
   every at in 0..words.size {
     if is_use(words, start, length, at) { repeats(words, start + offset, at - start) }
   }
+}
+
+// The phrase belongs on the list.
+pub spec fn is_listed(
+  words: [u32],
+  start: Int,
+  length: Int,
+  min_count: Int,
+  min_words: Int,
+) -> Bool {
+  length >= min_words
+    and count_uses(words, start, length) >= min_count
+    and not is_only_inside_longer(words, start, length, min_count)
 }

@@ -6,6 +6,7 @@
 import masks
 import parallel
 import ./bits
+import ./phrases { has_all_uses, is_rising, is_use }
 import ./word_list { WordList }
 
 pub const max_stem_size = 3
@@ -182,6 +183,13 @@ inline fn Picked.pick(edit self, codes: [u16], plan: Plan, pass: u16) {
     stem = u64(firsts[offset]) | (u64(middles[offset]) << 16) | (u64(lasts[offset]) << 32)
     hashes[index] = u32.wrap((stem *% 0x9e37_79b9_7f4a_7c15) >> shift)
   }
+}
+
+// The positions are in order, and each has a whole stem, along with that stem's other uses.
+pub spec fn is_bin(words: [u32], starts: [u32], stem_size: Int) -> Bool {
+  is_rising(starts)
+    and has_all_uses(words, starts, stem_size)
+    and every start in starts { is_use(words, start, stem_size, start) }
 }
 
 // Some of a pass's bins, in a row.

@@ -86,10 +86,9 @@ pub proof fn count_is_no_less(
   offset: Int,
   end: Int,
 ) {
-  require offset >= 0,
-    every at in 0..words.size {
-      if is_use(words, start, length, at) { is_use(words, other, other_length, at + offset) }
-    }
+  require every at in 0..words.size {
+    if is_use(words, start, length, at) { is_use(words, other, other_length, at + offset) }
+  }
 
   claim uses_before(words, start, length, end)
     <= uses_before(words, other, other_length, end + offset)
@@ -171,4 +170,83 @@ pub spec fn outer_of(words: [u32], at: Int, length: Int, long: Int, long_length:
   }
 
   0
+}
+
+pub proof fn same_listing(words: [u32], start: Int, length: Int, other: Int, min_count: Int) {
+  require is_use(words, start, length, other)
+  claim count_uses(words, start, length) == count_uses(words, other, length)
+  claim is_only_inside_longer(words, start, length, min_count)
+    == is_only_inside_longer(words, other, length, min_count)
+
+  same_uses(words, start, length, other)
+  prove every long in 0..words.size {
+    every size in 0..words.size + 1 {
+      hides(words, long, size, start, length, min_count)
+        == hides(words, long, size, other, length, min_count)
+    }
+  }
+}
+
+// The phrase with that word added is a longer one that holds it.
+pub proof fn fixed_neighbor_hides(
+  words: [u32],
+  start: Int,
+  length: Int,
+  offset: Int,
+  min_count: Int,
+) {
+  require offset == -1 or offset == length, always_has_word(words, start, length, offset)
+  require count_uses(words, start, length) >= min_count > 0
+  claim is_only_inside_longer(words, start, length, min_count)
+
+  counted_is_used(words, start, length)
+  shift = min(offset, 0)
+  prove every at in 0..words.size {
+    if is_use(words, start, length, at) { is_use(words, start + shift, length + 1, at + shift) }
+  } by {
+    use_grows(words, start, length, at)
+  }
+
+  count_is_no_less(words, start, length, start + shift, length + 1, shift, words.size)
+  no_uses_between(words, start + shift, length + 1, words.size + shift, words.size)
+  prove is_use(words, start + shift, length + 1, start + shift)
+  prove every at in 0..words.size {
+    if is_use(words, start, length, at) { is_inside(words, at, length, start + shift, length + 1) }
+  } by {
+    prove is_use(words, start + shift, length + 1, at + shift)
+  }
+
+  prove hides(words, start + shift, length + 1, start, length, min_count)
+}
+
+// A listed phrase can be grown from any of its beginnings, since those recur, and don't always
+// follow one word. `other` is any use of that beginning.
+pub proof fn beginning_survives(
+  words: [u32],
+  start: Int,
+  full_length: Int,
+  length: Int,
+  min_count: Int,
+) {
+  require 0 < length <= full_length, count_uses(words, start, full_length) >= min_count > 0
+  require not is_only_inside_longer(words, start, full_length, min_count)
+  claim count_uses(words, start, length) >= min_count and is_use(words, start, length, start)
+  claim every other in 0..words.size {
+    if is_use(words, other, length, start) { not always_has_word(words, other, length, -1) }
+  } by {
+    if always_has_word(words, other, length, -1) {
+      prove every at in 0..words.size {
+        if is_use(words, start, full_length, at) { repeats(words, start - 1, at - start) }
+      } by {
+        use_has_part(words, start, full_length, at, start, length)
+        use_chains(words, other, length, start, at)
+        prove repeats(words, other - 1, start - other) and repeats(words, other - 1, at - other)
+      }
+
+      fixed_neighbor_hides(words, start, full_length, -1, min_count)
+    }
+  }
+
+  part_is_as_common(words, start, full_length, start, length)
+  counted_is_used(words, start, length)
 }

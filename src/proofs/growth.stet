@@ -1,0 +1,475 @@
+// Terms and lemmas for the proof that the rounds find just the listed phrases.
+part of growth
+
+// Each use's pair stands for the `length` words there. Each of those phrases has all of its uses
+// here, in order.
+spec fn is_round(words: [u32], uses: [u32], pairs: [u64], length: Int) -> Bool {
+  opaque
+
+  claim if result { uses.size == pairs.size }
+
+  pairs_stand_for(words, uses, pairs, length)
+    and has_all_uses(words, uses, length)
+    and every j in 0..uses.size {
+      every i in 0..j {
+        if pairs[i] == pairs[j] { uses[i] < uses[j] }
+      }
+    }
+}
+
+spec fn pairs_stand_for(words: [u32], uses: [u32], pairs: [u64], length: Int) -> Bool {
+  uses.size == pairs.size and every i in 0..uses.size {
+    every j in 0..uses.size {
+      is_use(words, uses[i], length, uses[j])
+        == (pairs[i] == pairs[j] and word_of(pairs[i]) != boundary)
+    }
+  }
+}
+
+// Each list has the uses of another recurring phrase.
+spec fn are_phrases(words: [u32], lists: [[u32]], length: Int, min_count: Int) -> Bool {
+  (every list in lists { are_all_uses(words, list, length) and list.size >= min_count })
+    and every j in 0..lists.size {
+      every i in 0..j { not is_use(words, lists[i][0], length, lists[j][0]) }
+    }
+}
+
+spec fn is_in_lists(words: [u32], lists: [[u32]], length: Int, start: Int) -> Bool {
+  any list in lists { list.size > 0 and is_use(words, list[0], length, start) }
+}
+
+spec fn phrase_of(pair: u64) -> Int { Int(pair) / (1 << 32) }
+
+// The groups divide up the uses, and each use is paired with its group's number and its next word.
+spec fn are_paired(words: [u32], uses: [u32], pairs: [u64], groups: [Group], length: Int) -> Bool {
+  uses.size == pairs.size
+    and (every i, pair in pairs {
+      groups.get(phrase_of(pair)) is some(group)
+        and group.start <= i < group.end
+        and words.get(uses[i] + length) == word_of(pair)
+    })
+    and every k, group in groups {
+      group.end <= pairs.size and every i in group.start..group.end { phrase_of(pairs[i]) == k }
+    }
+}
+
+// The phrases are as `Growth.pair_with_next_words` leaves them.
+spec fn is_grown(
+  words: [u32],
+  uses: [u32],
+  pairs: [u64],
+  groups: [Group],
+  lists: [[u32]],
+  length: Int,
+  min_count: Int,
+) -> Bool {
+  are_phrases(words, lists, length, min_count)
+    and holds_lists(uses, groups, lists)
+    and are_paired(words, uses, pairs, groups, length)
+}
+
+// A listed phrase of `length` words or more begins at `start`.
+spec fn is_wanted(words: [u32], start: Int, length: Int, thresholds: Thresholds) -> Bool {
+  any longer in length..words.size + 1 { thresholds.list(words, start, longer) }
+}
+
+proof fn members_of_uses(uses: [u32], pairs: [u64], pair: u64, end: Int) {
+  require uses.size == pairs.size, 0 <= end <= pairs.size
+  require every j in 0..uses.size {
+    every i in 0..j {
+      if pairs[i] == pairs[j] { uses[i] < uses[j] }
+    }
+  }
+
+  claim is_rising(uses_of(uses, pairs, pair, end))
+  claim every at in uses_of(uses, pairs, pair, end) {
+    any i in 0..end { pairs[i] == pair and uses[i] == at }
+  }
+
+  claim every i in 0..end {
+    if pairs[i] == pair { uses_of(uses, pairs, pair, end).has(uses[i]) }
+  }
+
+  if end > 0 { members_of_uses(uses, pairs, pair, end - 1) }
+}
+
+// The uses that make one pair are all the uses of one phrase.
+proof fn pair_is_phrase(words: [u32], uses: [u32], pairs: [u64], length: Int, index: Int) {
+  require is_round(words, uses, pairs, length),
+    0 <= index < pairs.size,
+    word_of(pairs[index]) != boundary
+
+  spec list = uses_of(uses, pairs, pairs[index], pairs.size)
+  claim are_all_uses(words, list, length) and is_use(words, list[0], length, uses[index])
+  claim list.size == pairs.count_of(pairs[index])
+    and list.size == count_uses(words, uses[index], length)
+
+  members_of_uses(uses, pairs, pairs[index], pairs.size)
+  size_of_uses(uses, pairs, pairs[index], pairs.size)
+  prove list.has(uses[index])
+  prove every at in list { is_use(words, uses[index], length, at) }
+  same_uses(words, uses[index], length, list[0])
+  prove every at in 0..words.size {
+    if is_use(words, uses[index], length, at) {
+      any listed in list { listed == at }
+    }
+  } by {
+    other = index_of(uses, at)
+    prove uses[other] == at and pairs[other] == pairs[index]
+    prove list.has(uses[other])
+  }
+
+  count_of_list(words, list, length, list.size)
+}
+
+proof fn groups_are_phrases(
+  words: [u32],
+  uses: [u32],
+  pairs: [u64],
+  keys: [u64],
+  length: Int,
+  min_count: Int,
+) {
+  require is_round(words, uses, pairs, length),
+    are_common_pairs(keys, pairs, min_count),
+    min_count > 0
+
+  spec lists = lists_for(keys, uses, pairs)
+  claim are_phrases(words, lists, length, min_count)
+  claim every start in uses {
+    if count_uses(words, start, length) >= min_count { is_in_lists(words, lists, length, start) }
+  }
+
+  prove every k, key in keys {
+    0 <= place_of(pairs, key) < pairs.size
+      and are_all_uses(words, lists[k], length)
+      and lists[k].size >= min_count
+      and is_use(words, lists[k][0], length, uses[place_of(pairs, key)])
+  } by {
+    pair_is_phrase(words, uses, pairs, length, place_of(pairs, key))
+  }
+
+  prove every j in 0..lists.size {
+    every i in 0..j { not is_use(words, lists[i][0], length, lists[j][0]) }
+  } by {
+    (one, other) = (place_of(pairs, keys[i]), place_of(pairs, keys[j]))
+    prove not is_use(words, uses[one], length, uses[other])
+    same_uses(words, lists[i][0], length, uses[one])
+    if is_use(words, lists[i][0], length, lists[j][0]) {
+      use_chains(words, lists[i][0], length, lists[j][0], uses[other])
+    }
+  }
+
+  prove every index, start in uses {
+    if count_uses(words, start, length) >= min_count { is_in_lists(words, lists, length, start) }
+  } by {
+    counted_is_used(words, start, length)
+    pair_is_phrase(words, uses, pairs, length, index)
+    prove keys.has(pairs[index])
+    prove is_use(words, lists[place_of(keys, pairs[index])][0], length, start)
+  }
+}
+
+spec fn place_of(pairs: [u64], pair: u64) -> Int {
+  opaque
+
+  claim if pairs.has(pair) { 0 <= result < pairs.size and pairs[result] == pair }
+
+  pairs.find_where(other => other == pair) else 0
+}
+
+// Two uses are of one phrase just when they're in one group.
+proof fn same_group(
+  words: [u32],
+  uses: [u32],
+  pairs: [u64],
+  groups: [Group],
+  lists: [[u32]],
+  length: Int,
+  min_count: Int,
+  i: Int,
+  j: Int,
+) {
+  require is_grown(words, uses, pairs, groups, lists, length, min_count),
+    0 <= i < uses.size,
+    0 <= j < uses.size
+  claim is_use(words, uses[i], length, uses[j]) == (phrase_of(pairs[i]) == phrase_of(pairs[j]))
+  claim if phrase_of(pairs[i]) == phrase_of(pairs[j]) and i < j { uses[i] < uses[j] }
+
+  (k, l) = (phrase_of(pairs[i]), phrase_of(pairs[j]))
+  prove uses[i] == lists[k][i - groups[k].start] and uses[j] == lists[l][j - groups[l].start]
+  prove are_all_uses(words, lists[k], length) and are_all_uses(words, lists[l], length)
+  same_uses(words, lists[k][0], length, uses[i])
+  use_swaps(words, lists[l][0], length, uses[j])
+  if is_use(words, lists[k][0], length, uses[j]) {
+    use_chains(words, lists[k][0], length, uses[j], lists[l][0])
+    use_swaps(words, lists[k][0], length, lists[l][0])
+  }
+}
+
+proof fn list_is_in_uses(
+  words: [u32],
+  uses: [u32],
+  groups: [Group],
+  lists: [[u32]],
+  length: Int,
+  k: Int,
+  at: Int,
+) {
+  require holds_lists(uses, groups, lists), 0 <= k < lists.size
+  require are_all_uses(words, lists[k], length), is_use(words, lists[k][0], length, at)
+  claim any i in groups[k].start..groups[k].end { i < uses.size and uses[i] == at }
+
+  prove uses[groups[k].start + index_of(lists[k], at)] == at
+}
+
+proof fn next_round(
+  words: [u32],
+  uses: [u32],
+  pairs: [u64],
+  groups: [Group],
+  lists: [[u32]],
+  length: Int,
+  min_count: Int,
+) {
+  require is_grown(words, uses, pairs, groups, lists, length, min_count), length > 0
+  claim is_round(words, uses, pairs, length + 1)
+
+  prove every i in 0..uses.size {
+    every j in 0..uses.size {
+      is_use(words, uses[i], length + 1, uses[j])
+          == (pairs[i] == pairs[j] and word_of(pairs[i]) != boundary)
+        and (i >= j or pairs[i] != pairs[j] or uses[i] < uses[j])
+    }
+  } by {
+    same_group(words, uses, pairs, groups, lists, length, min_count, i, j)
+    use_grows(words, uses[i], length, uses[j])
+    prove (pairs[i] == pairs[j])
+      == (phrase_of(pairs[i]) == phrase_of(pairs[j]) and word_of(pairs[i]) == word_of(pairs[j]))
+  }
+
+  prove every i, start in uses {
+    every at in 0..words.size {
+      if is_use(words, start, length + 1, at) {
+        any listed in uses { listed == at }
+      }
+    }
+  } by {
+    k = phrase_of(pairs[i])
+    prove start == lists[k][i - groups[k].start] and are_all_uses(words, lists[k], length)
+    use_grows(words, start, length, at)
+    use_chains(words, lists[k][0], length, start, at)
+    list_is_in_uses(words, uses, groups, lists, length, k, at)
+  }
+}
+
+// A group's first pair is as common as its phrase just when the same word always comes next.
+proof fn full_tally(
+  words: [u32],
+  uses: [u32],
+  pairs: [u64],
+  groups: [Group],
+  lists: [[u32]],
+  length: Int,
+  min_count: Int,
+  k: Int,
+) {
+  require is_grown(words, uses, pairs, groups, lists, length, min_count), 0 <= k < groups.size
+
+  spec (start, end) = (groups[k].start, groups[k].end)
+  claim start < end <= pairs.size and uses[start..end] == lists[k] and is_first(pairs, start, start)
+  claim always_has_word(words, lists[k][0], length, length)
+    == (pairs.count_of(pairs[start]) == lists[k].size and word_of(pairs[start]) != boundary)
+
+  prove are_all_uses(words, lists[k], length)
+  pair = pairs[start]
+  prove every i in 0..pairs.size {
+    if pairs[i] == pair { start <= i < end }
+  }
+
+  only_between(pairs, pair, start, end, pairs.size)
+  prove every i in start..end {
+    repeats(words, lists[k][0] + length, uses[i] - lists[k][0])
+      == (pairs[i] == pair and word_of(pair) != boundary)
+  } by {
+    prove phrase_of(pairs[i]) == phrase_of(pair)
+  }
+
+  if always_has_word(words, lists[k][0], length, length) {
+    prove every i in start..end { pairs[i] == pair and word_of(pair) != boundary } by {
+      prove is_use(words, lists[k][0], length, lists[k][i - start])
+    }
+  } else if (every i in start..end { pairs[i] == pair }) and word_of(pair) != boundary {
+    prove every at in 0..words.size {
+      if is_use(words, lists[k][0], length, at) {
+        repeats(words, lists[k][0] + length, at - lists[k][0])
+      }
+    } by {
+      list_is_in_uses(words, uses, groups, lists, length, k, at)
+    }
+  }
+}
+
+proof fn only_between(pairs: [u64], pair: u64, start: Int, end: Int, size: Int) {
+  require 0 <= start <= end <= pairs.size, 0 <= size <= pairs.size
+  require every i in 0..pairs.size {
+    if pairs[i] == pair { start <= i < end }
+  }
+
+  spec most = max(min(end, size) - start, 0)
+  claim pairs[..size].count_of(pair) <= most
+  claim (pairs[..size].count_of(pair) == most)
+    == every i in start..min(end, size) { pairs[i] == pair }
+
+  if size > 0 { only_between(pairs, pair, start, end, size - 1) }
+}
+
+// What's wanted stays among the uses, or else is a phrase that this round reports.
+proof fn wanted_survives(
+  words: [u32],
+  uses: [u32],
+  groups: [Group],
+  common: [[u32]],
+  kept: [[u32]],
+  start: Int,
+  length: Int,
+  thresholds: Thresholds,
+) {
+  require length > 0, is_wanted(words, start, length, thresholds)
+  require if count_uses(words, start, length) >= thresholds.min_count {
+    is_in_lists(words, common, length, start)
+  }
+
+  require every list in common {
+    list.size > 0 and (always_has_word(words, list[0], length, -1) or kept.has(list))
+  }
+
+  require are_phrases(words, kept, length, thresholds.min_count), holds_lists(uses, groups, kept)
+  claim is_in_lists(words, kept, length, start) and any listed in uses { listed == start }
+
+  prove every longer in length..words.size + 1 {
+    if thresholds.list(words, start, longer) { is_in_lists(words, kept, length, start) }
+  } by {
+    beginning_survives(words, start, longer, length, thresholds.min_count)
+  }
+
+  prove every k, list in kept {
+    if is_use(words, list[0], length, start) {
+      any listed in uses { listed == start }
+    }
+  } by {
+    list_is_in_uses(words, uses, groups, kept, length, k, start)
+  }
+}
+
+// If the phrase whose first use is at `first` belongs on the list, it has been found.
+spec fn is_reported(
+  found: [Phrase],
+  words: [u32],
+  first: Int,
+  length: Int,
+  thresholds: Thresholds,
+) -> Bool {
+  not thresholds.list(words, first, length)
+    or any phrase in found { phrase.length == length and phrase.first == first }
+}
+
+proof fn same_word_before(words: [u32], uses: [u32], length: Int) {
+  require are_all_uses(words, uses, length)
+  claim always_has_word(words, uses[0], length, -1)
+    == every start in uses { repeats(words, uses[0] - 1, start - uses[0]) }
+}
+
+proof fn one_more_group(
+  words: [u32],
+  uses: [u32],
+  pairs: [u64],
+  groups: [Group],
+  lists: [[u32]],
+  list: [u32],
+  length: Int,
+  old_uses: [u32],
+  old_pairs: [u64],
+  old_groups: [Group],
+) {
+  require holds_lists(old_uses, old_groups, lists),
+    are_paired(words, old_uses, old_pairs, old_groups, length)
+  require uses.size == old_uses.size + list.size,
+    pairs.size == uses.size,
+    groups.size == old_groups.size + 1
+  require uses[..old_uses.size] == old_uses,
+    pairs[..old_uses.size] == old_pairs,
+    groups[..old_groups.size] == old_groups
+  require groups[old_groups.size].start == old_uses.size, groups[old_groups.size].end == uses.size
+  require every i in old_uses.size..uses.size {
+    uses[i] == list[i - old_uses.size]
+      and phrase_of(pairs[i]) == old_groups.size
+      and words.get(uses[i] + length) == word_of(pairs[i])
+  }
+
+  claim holds_lists(uses, groups, lists + [list]) and are_paired(words, uses, pairs, groups, length)
+
+  prove every i in 0..old_uses.size { uses[i] == old_uses[i] and pairs[i] == old_pairs[i] }
+  prove every k in 0..old_groups.size { groups[k] == old_groups[k] }
+}
+
+proof fn first_pairs(words: [u32], starts: [u32], pairs: [u64], stem_size: Int, second: Int) {
+  require is_bin(words, starts, stem_size),
+    pairs.size == starts.size,
+    0 <= second == min(1, stem_size - 1)
+  require every i in 0..starts.size {
+    words.get(starts[i]) is some(first)
+      and phrase_of(pairs[i]) == first
+      and words.get(starts[i] + second) == word_of(pairs[i])
+  }
+
+  claim pairs_stand_for(words, starts, pairs, second + 1)
+
+  prove every i in 0..starts.size {
+    every j in 0..starts.size {
+      is_use(words, starts[i], second + 1, starts[j])
+        == (pairs[i] == pairs[j] and word_of(pairs[i]) != boundary)
+    }
+  } by {
+    use_repeats(words, starts[i], stem_size, starts[i], starts[i])
+    prove is_use(words, starts[i], 1, starts[j]) == repeats(words, starts[i], starts[j] - starts[i])
+    use_grows(words, starts[i], 1, starts[j])
+    prove (pairs[i] == pairs[j])
+      == (phrase_of(pairs[i]) == phrase_of(pairs[j]) and word_of(pairs[i]) == word_of(pairs[j]))
+  }
+}
+
+proof fn longer_pairs(
+  words: [u32],
+  starts: [u32],
+  shorter: [u64],
+  numbers: [u32],
+  pairs: [u64],
+  stem_size: Int,
+  length: Int,
+) {
+  require is_bin(words, starts, stem_size),
+    pairs_stand_for(words, starts, shorter, length),
+    0 < length < stem_size
+  require pairs.size == starts.size, numbers.size == starts.size
+  require every i in 0..starts.size {
+    is_first(shorter, i, numbers[i])
+      and phrase_of(pairs[i]) == numbers[i]
+      and words.get(starts[i] + length) == word_of(pairs[i])
+  }
+
+  claim pairs_stand_for(words, starts, pairs, length + 1)
+
+  prove every i in 0..starts.size {
+    every j in 0..starts.size {
+      is_use(words, starts[i], length + 1, starts[j])
+        == (pairs[i] == pairs[j] and word_of(pairs[i]) != boundary)
+    }
+  } by {
+    use_has_part(words, starts[i], stem_size, starts[i], starts[i], length)
+    use_grows(words, starts[i], length, starts[j])
+    prove is_use(words, starts[i], length, starts[j]) == (numbers[i] == numbers[j])
+    prove (pairs[i] == pairs[j])
+      == (phrase_of(pairs[i]) == phrase_of(pairs[j]) and word_of(pairs[i]) == word_of(pairs[j]))
+  }
+}

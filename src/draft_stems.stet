@@ -66,8 +66,11 @@ simd fn DraftStems.find_in(self, sentences: [u16]) -> List<u32> {
   for at in 0..count.round_down(64) by 64 {
     (first, middle, last) = (firsts[at..][..64], middles[at..][..64], lasts[at..][..64])
     mask = masks.bitmask_x64(k => are_in_draft(first[k], middle[k], last[k]))
-    edit room = starts[likely..likely + bits.room]
-    likely += bits.each_set<16>(mask, (place, bit) => { room[place] = u32(bit + at) })
+    likely += bits.list_set<16, u32>(
+      mask,
+      edit starts[likely..likely + bits.room],
+      bit => u32(bit + at),
+    )
   }
 
   for start in count.round_down(64)..count {

@@ -129,7 +129,7 @@ simd fn list_tokens(rows: [Row], first_row: Size, edit starts: List<Size>, earli
     word_starts = row.word & ~((row.word <<% 1) | (last_word >> 63))
     base = 64 * (first_row + index)
     edit room = out[count..count + bits.room]
-    count += bits.each_set<15>(word_starts | row.stop, (at, bit) => { room[at] = base + bit })
+    count += bits.list_set<15, Size>(word_starts | row.stop, edit room, bit => base + bit)
     last_word = row.word
   }
 

@@ -172,8 +172,11 @@ inline fn Picked.pick(edit self, codes: [u16], plan: Plan, pass: u16) {
       (min(min(first, middle), last) != 0) & (mixed & pass_mask == wanted)
     })
 
-    edit room = @offsets[count..count + bits.room]
-    count += bits.each_set<10>(mask, (place, bit) => { room[place] = u32(bit + at) })
+    count += bits.list_set<10, u32>(
+      mask,
+      edit @offsets[count..count + bits.room],
+      bit => u32(bit + at),
+    )
   }
 
   @count = count

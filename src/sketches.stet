@@ -57,7 +57,7 @@ pub simd fn Sketcher.sketch(
       in_group = ~u64(0) >> max(at + 64 - group.size, 0)
       not_ascii = find_slots(heads[at..][..64], edit slots[at..][..64]) & in_group
       edit room = unsure[count..count + bits.room]
-      count += bits.each_set<4>(not_ascii, (place, bit) => { room[place] = u32(first + at + bit) })
+      count += bits.list_set<4, u32>(not_ascii, edit room, bit => u32(first + at + bit))
     }
 
     for index, edit sketch in sketches[first..][..group.size] { sketch = by_slot[slots[index]] }

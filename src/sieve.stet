@@ -3,10 +3,12 @@
 // A phrase's stem is its first few words. All the uses of a stem fall in one bin, so each bin's
 // phrases can be grown by themselves, on any core and within its cache. Most stems are rare, and a
 // count of their hashes drops nearly all of those. It never drops one that recurs.
+part proofs/dealing
+
 import masks
 import parallel
 import ./bits
-import ./phrases { has_all_uses, is_rising, is_use }
+import ./phrases { has_all_uses, index_of, is_rising, is_use }
 import ./word_list { WordList }
 
 pub const max_stem_size = 3
@@ -49,12 +51,15 @@ pub fn Plan.for_words(count: Size, stem_size: StemSize) -> Plan {
   Plan { stem_size, pass_bits, bin_bits: min(wanted_bits - pass_bits, max_bin_bits) }
 }
 
+pub fn Plan.bin_count(self) -> Size { 1 << @bin_bits }
+
 // Calls `job` on all cores with some bins at a time, and returns its results.
 pub inline fn map_bins<T: Owned>(words: WordList, plan: Plan, job: pure fn(Bins) -> T) -> List<T> {
-  bin_count = 1 << plan.bin_bits
-  stripe_size = words.size().ceil_div(chunk_size).ceil_div(max_stripes) * chunk_size
-  stripe_count = words.size().ceil_div(stripe_size)
-  room = (min(stripe_size, words.size()) >> (plan.pass_bits + plan.bin_bits)) + 1
+  bin_count = plan.bin_count()
+  chunk_count = words.size().ceil_div(chunk_size)
+  stripe_chunks = chunk_count.ceil_div(max_stripes)
+  stripe_count = chunk_count.ceil_div(stripe_chunks)
+  room = (min(stripe_chunks * chunk_size, words.size()) >> (plan.pass_bits + plan.bin_bits)) + 1
   var records = List.filled(stripe_count * bin_count * room, u32(0))
   var stripes = List.filled(stripe_count, Stripe { room }), results = List<T>()
 
@@ -62,11 +67,11 @@ pub inline fn map_bins<T: Owned>(words: WordList, plan: Plan, job: pure fn(Bins)
   job_size = bin_count / job_count
   for pass in 0..1 << plan.pass_bits {
     parallel.each_index(stripe_count, index => {
-      codes = words.codes[index * stripe_size..]
       stripes[index].fill(
         edit records.chunk(index, bin_count * room),
-        codes,
-        stripe_size,
+        words.codes,
+        index * stripe_chunks,
+        min((index + 1) * stripe_chunks, chunk_count),
         plan,
         u16(pass),
       )
@@ -97,38 +102,92 @@ type Picked {
   hashes: [u32; batch_size] = [0; batch_size],
 }
 
-// `codes` runs from the stripe's start to the end of all the words.
+// Deals the pass's stems in the chunks from `first_chunk` up to `end_chunk`.
 simd fn Stripe.fill(
   edit self,
   edit records: [u32],
   codes: [u16],
-  stripe_size: Size,
+  first_chunk: Size,
+  end_chunk: Size,
   plan: Plan,
   pass: u16,
 ) {
-  size = min(stripe_size, codes.size)
-  @sizes = List.filled(1 << plan.bin_bits, u32(0))
-  @spills = List.filled(1 << plan.bin_bits, List<u32>())
+  require records.size == plan.bin_count() * @room, first_chunk <= end_chunk
+  spec keys = keys_of(codes, plan, pass)
+  claim @room == old @room
+    and @sizes.size == plan.bin_count()
+    and is_tidy(records, @sizes, @spills, @room)
+  claim every bin in 0..plan.bin_count() {
+    dealt_to(records, @sizes, @spills, @room, bin) == bin_records(keys, bin, first_chunk, end_chunk)
+  }
+
+  @sizes = List.filled(plan.bin_count(), u32(0))
+  @spills = List.filled(plan.bin_count(), List<u32>())
   edit sizes = @sizes[..]
   room = u32(@room)
 
   var picked = Picked {}
-  for chunk_start in 0..size by chunk_size {
-    for batch_start in 0..min(chunk_size, size - chunk_start) by batch_size {
-      rest = codes[chunk_start + batch_start..]
-      if rest.size >= batch_size + max_stem_size {
-        picked.pick(rest, plan, pass)
-      } else {
-        picked.pick(rest + List.filled(batch_size + max_stem_size, u16(0)), plan, pass)
+  for chunk in first_chunk..end_chunk {
+    invariant is_tidy(records, sizes, @spills, room)
+    invariant every bin in 0..sizes.size {
+      dealt_to(records, sizes, @spills, room, bin) == bin_records(keys, bin, first_chunk, chunk)
+    }
+
+    rest = codes[chunk * chunk_size..]
+    batch_count = min(chunk_size, rest.size).ceil_div(batch_size)
+    for batch in 0..batch_count {
+      invariant is_tidy(records, sizes, @spills, room)
+      invariant every bin in 0..sizes.size {
+        dealt_to(records, sizes, @spills, room, bin)
+          == bin_records(keys, bin, first_chunk, chunk)
+            + chunk_records(keys, bin, chunk, batch * batch_size)
+      }
+
+      batch_start = batch * batch_size
+      picked.pick_batch(codes, chunk * chunk_size + batch_start, plan, pass)
+      prove every bin in 0..sizes.size {
+        chunk_records(keys, bin, chunk, batch_start + picked.offset_or_end(0))
+          == chunk_records(keys, bin, chunk, batch_start)
+      } by {
+        up_to_next_picked(picked, keys, bin, chunk, batch_start, -1)
       }
 
       for index, hash in picked.hashes[..picked.count] {
+        invariant is_tidy(records, sizes, @spills, room)
+        invariant every bin in 0..sizes.size {
+          dealt_to(records, sizes, @spills, room, bin)
+            == bin_records(keys, bin, first_chunk, chunk)
+              + chunk_records(keys, bin, chunk, batch_start + picked.offset_or_end(index))
+        }
+
         record = (hash <<% offset_bits) | u32(batch_start) | picked.offsets[index]
+        proof record_is_packed(hash, u32(batch_start), picked.offsets[index])
+        prove every bin in 0..sizes.size {
+          chunk_records(keys, bin, chunk, batch_start + picked.offset_or_end(index + 1))
+            == chunk_records(keys, bin, chunk, batch_start + picked.offset_or_end(index))
+              + if bin == hash >> print_bits { [record] } else { [] }
+        } by {
+          up_to_next_picked(picked, keys, bin, chunk, batch_start, index)
+        }
+
         deal(record, hash >> print_bits, room, edit sizes, edit records, edit @spills)
       }
     }
 
+    prove every bin in 0..sizes.size {
+      chunk_records(keys, bin, chunk, chunk_size)
+        == chunk_records(keys, bin, chunk, batch_count * batch_size)
+    } by {
+      none_picked(keys, bin, chunk, batch_count * batch_size, chunk_size)
+    }
+
     for bin in 0..sizes.size {
+      invariant is_tidy(records, sizes, @spills, room)
+      invariant every other in 0..sizes.size {
+        dealt_to(records, sizes, @spills, room, other)
+          == chunk_so_far(keys, other, first_chunk, chunk, other < bin)
+      }
+
       deal(end_of_chunk, u32(bin), room, edit sizes, edit records, edit @spills)
     }
   }
@@ -142,50 +201,94 @@ inline fn deal(
   edit records: [u32],
   edit spills: [List<u32>],
 ) {
+  proved require is_tidy(records, sizes, spills, room)
+  claim is_tidy(records, sizes, spills, room)
+  claim every other in 0..sizes.size {
+    dealt_to(records, sizes, spills, room, other)
+      == dealt_to(old records, old sizes, old spills, room, other)
+        + if other == bin { [record] } else { [] }
+  }
+
   size = sizes[bin]
   if size < room {
     at = Int(bin) * Int(room) + size
     records[at] = record
     records.prefetch(at + records_per_cache_line)
     sizes[bin] = size + 1
+    prove every other in 0..sizes.size {
+      other == bin or at < other * room or at >= other * room + room
+    }
   } else {
     spills[bin].push(record)
   }
 }
 
+inline fn Picked.pick_batch(edit self, codes: [u16], start: Size, plan: Plan, pass: u16) {
+  claim @is_batch(keys_of(codes, plan, pass), start)
+
+  rest = codes[start..]
+  if rest.size >= batch_size + max_stem_size {
+    @pick(rest, plan, pass)
+    proof picked_is_batch(self, rest, codes, start, plan, pass)
+  } else {
+    padded = rest + List.filled(batch_size + max_stem_size, u16(0))
+    @pick(padded, plan, pass)
+    proof picked_is_batch(self, padded, codes, start, plan, pass)
+  }
+}
+
 inline fn Picked.pick(edit self, codes: [u16], plan: Plan, pass: u16) {
+  claim @count <= batch_size and lists_picked(@offsets[..@count], codes, plan, pass, batch_size)
+  claim every i in 0..@count { @hashes[i] == key_at(codes, plan, pass, @offsets[i]) }
+
   // A shorter stem has one of its words twice among these.
   firsts = codes[..batch_size]
   middles = codes[plan.stem_size / 2..][..batch_size]
   lasts = codes[plan.stem_size - 1..][..batch_size]
+  prove every offset in 0..batch_size {
+    stem_at(codes, plan, offset) == (firsts[offset], middles[offset], lasts[offset])
+  }
 
-  // A rough hash, which vector code can work out for every position, chooses the pass.
-  pass_mask = ~(u16(0xffff) >> plan.pass_bits)
-  wanted = pass.rotate_right(plan.pass_bits)
   var count = 0
-  for at in 0..batch_size by 64 {
+  for row in 0..batch_size / 64 {
+    invariant 0 <= count <= 64 * row
+      and lists_picked(@offsets[..count], codes, plan, pass, 64 * row)
+
+    at = 64 * row
     codes.prefetch(at + 2 * batch_size)
     codes.prefetch(at + 2 * batch_size + 32)
-    mask = masks.bitmask_x64(k => {
-      (first, middle, last) = (firsts[at + k], middles[at + k], lasts[at + k])
-      mixed = first *% 0x9e3b +% middle *% 0x6c8f +% last *% 0xb54d
-      (min(min(first, middle), last) != 0) & (mixed & pass_mask == wanted)
-    })
-
-    count += bits.list_set<10, u32>(
-      mask,
-      edit @offsets[count..count + bits.room],
-      bit => u32(bit + at),
-    )
+    mask =
+      masks.bitmask_x64(k => is_picked(firsts[at + k], middles[at + k], lasts[at + k], plan, pass))
+    prove every k in 0..64 { has_bit(mask, k) == (key_at(codes, plan, pass, at + k) >= 0) }
+    more =
+      bits.list_set<10, u32>(mask, edit @offsets[count..count + bits.room], bit => u32(bit + at))
+    proof more_picked(@offsets[..count + more], count, codes, plan, pass, at, mask)
+    count += more
   }
 
   @count = count
-  shift = 64 - plan.bin_bits - print_bits
   edit hashes = @hashes[..count]
   for index, offset in @offsets[..count] {
-    stem = u64(firsts[offset]) | (u64(middles[offset]) << 16) | (u64(lasts[offset]) << 32)
-    hashes[index] = u32.wrap((stem *% 0x9e37_79b9_7f4a_7c15) >> shift)
+    invariant every i in 0..index { hashes[i] == key_at(codes, plan, pass, @offsets[i]) }
+
+    hashes[index] = hash_of(firsts[offset], middles[offset], lasts[offset], plan)
   }
+}
+
+// A rough hash, which vector code can work out for every position, chooses the pass.
+inline fn is_picked(first: u16, middle: u16, last: u16, plan: Plan, pass: u16) -> Bool {
+  pass_mask = ~(u16(0xffff) >> plan.pass_bits)
+  (min(min(first, middle), last) != 0)
+    & (rough_hash(first, middle, last) & pass_mask == pass.rotate_right(plan.pass_bits))
+}
+
+inline fn rough_hash(first: u16, middle: u16, last: u16) -> u16 {
+  first *% 0x9e3b +% middle *% 0x6c8f +% last *% 0xb54d
+}
+
+inline fn hash_of(first: u16, middle: u16, last: u16, plan: Plan) -> u32 {
+  stem = u64(first) | (u64(middle) << 16) | (u64(last) << 32)
+  u32.wrap((stem *% 0x9e37_79b9_7f4a_7c15) >> (64 - plan.bin_bits - print_bits))
 }
 
 // The positions are in order, and each has a whole stem, along with that stem's other uses.

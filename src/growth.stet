@@ -5,6 +5,7 @@
 // next round's phrases, so a round needs no more room than the one before.
 part proofs/grouping, proofs/growth
 
+import parallel
 import ./hiding
 import ./pair_counts { PairCounts, are_counted, is_first, pair_of, word_of }
 import ./phrases {
@@ -12,7 +13,7 @@ import ./phrases {
   fixed_neighbor_hides, has_all_uses, index_of, is_listed, is_rising, is_use, repeats, same_listing,
   same_uses, use_chains, use_grows, use_has_part, use_repeats, use_swaps,
 }
-import ./sieve { Plan, is_bin }
+import ./sieve { Plan, Sieve, Sifter, is_bin }
 import ./word_list { WordList, boundary }
 
 // A phrase has to be used twice to recur.
@@ -52,14 +53,33 @@ pub spec fn is_among(found: [Phrase], words: [u32], start: Int, length: Int) -> 
 
 // Returns the phrases that meet the thresholds and aren't hidden, in no particular order.
 pub fn find_phrases(words: WordList, thresholds: Thresholds) -> List<Phrase> {
+  find_by_job(words, thresholds).flatten()
+}
+
+fn find_by_job(words: WordList, thresholds: Thresholds) -> List<List<Phrase>> {
   plan = Plan.for_words(words.size(), thresholds.stem_size())
-  sieve
-    .map_bins(words, plan, bins => {
-      var growth = Growth { thresholds }
-      bins.each(thresholds.min_count, starts => growth.grow(words, starts, plan.stem_size))
-      take growth.found
-    })
-    .flatten()
+  var bins = Sieve.new(words, plan), found = List<List<Phrase>>()
+  for pass in 0..plan.pass_count() {
+    bins.fill(u16(pass))
+    found.append(
+      parallel.filled_by(plan.job_count(), job => grow_job(words, bins, job, thresholds))
+    )
+  }
+
+  found
+}
+
+fn grow_job(words: WordList, bins: Sieve, job: Size, thresholds: Thresholds) -> List<Phrase> {
+  proved require bins.is_filled()
+
+  var growth = Growth { thresholds }
+  var sifter = Sifter.new(bins, job, thresholds.min_count)
+  while sifter.next_bin < sifter.end_bin {
+    sifter.advance()
+    growth.grow(words, sifter.starts(), bins.plan.stem_size)
+  }
+
+  take growth.found
 }
 
 // The uses of one phrase, as a range of a list of them.

@@ -3,13 +3,16 @@
 // A phrase's stem is its first few words. All the uses of a stem fall in one bin, so each bin's
 // phrases can be grown by themselves, on any core and within its cache. Most stems are rare, and a
 // count of their hashes drops nearly all of those. It never drops one that recurs.
-part proofs/dealing
+part proofs/dealing, proofs/sifting
 
 import masks
 import parallel
 import ./bits
-import ./phrases { has_all_uses, index_of, is_rising, is_use }
-import ./word_list { WordList }
+import ./phrases {
+  count_uses, counted_is_used, has_all_uses, index_of, is_rising, is_use, repeats, use_repeats,
+  uses_before,
+}
+import ./word_list { WordList, boundary }
 
 pub const max_stem_size = 3
 pub type StemSize = Int where 1 <= it <= max_stem_size
@@ -53,43 +56,95 @@ pub fn Plan.for_words(count: Size, stem_size: StemSize) -> Plan {
 
 pub fn Plan.bin_count(self) -> Size { 1 << @bin_bits }
 
-// Calls `job` on all cores with some bins at a time, and returns its results.
-pub inline fn map_bins<T: Owned>(words: WordList, plan: Plan, job: pure fn(Bins) -> T) -> List<T> {
-  bin_count = plan.bin_count()
+pub fn Plan.pass_count(self) -> Size { 1 << @pass_bits }
+
+pub fn Plan.job_count(self) -> Size { min(max_jobs, @bin_count()) }
+
+pub fn Plan.bins_per_job(self) -> Size {
+  claim result > 0 and result * @job_count() == @bin_count() by { cases @bin_bits }
+
+  @bin_count() / @job_count()
+}
+
+// Holds one pass's records at a time. Each stripe has an equal share of them.
+pub type Sieve {
+  pub readonly words: read WordList,
+  pub readonly plan: Plan,
+  pub readonly pass: u16 = 0,
+  chunk_count: Size,
+  stripe_chunks: Size,
+  share: Size,
+  records: List<u32>,
+  stripes: List<Stripe>,
+}
+  claim @words.codes.size <= 1 << 32
+    and @words.codes.size <= @chunk_count * chunk_size
+    and @pass < @plan.pass_count()
+  claim @chunk_count <= @stripes.size * @stripe_chunks
+
+pub fn Sieve.new(words: WordList, plan: Plan) -> Sieve {
+  require words.size() <= 1 << 32
+  claim identical(result.words, words) and result.plan == plan
+
   chunk_count = words.size().ceil_div(chunk_size)
   stripe_chunks = chunk_count.ceil_div(max_stripes)
   stripe_count = chunk_count.ceil_div(stripe_chunks)
   room = (min(stripe_chunks * chunk_size, words.size()) >> (plan.pass_bits + plan.bin_bits)) + 1
-  var records = List.filled(stripe_count * bin_count * room, u32(0))
-  var stripes = List.filled(stripe_count, Stripe { room }), results = List<T>()
-
-  job_count = min(max_jobs, bin_count)
-  job_size = bin_count / job_count
-  for pass in 0..1 << plan.pass_bits {
-    parallel.each_index(stripe_count, index => {
-      stripes[index].fill(
-        edit records.chunk(index, bin_count * room),
-        words.codes,
-        index * stripe_chunks,
-        min((index + 1) * stripe_chunks, chunk_count),
-        plan,
-        u16(pass),
-      )
-    })
-
-    results.append(parallel.filled_by(job_count, index => {
-      job(Bins {
-        codes: words.codes,
-        records,
-        room,
-        stripes,
-        first: index * job_size,
-        count: job_size,
-      })
-    }))
+  share = plan.bin_count() * room
+  Sieve {
+    words,
+    plan,
+    chunk_count,
+    stripe_chunks,
+    share,
+    records: List.filled(stripe_count * share, u32(0)),
+    stripes: List.filled(stripe_count, Stripe { room }),
   }
+}
 
-  results
+// Each stripe has its records for the pass.
+pub spec fn Sieve.is_filled(self) -> Bool {
+  every index, stripe in @stripes {
+    stripe.is_filled(
+      share_of(@records, index, @share),
+      @keys(),
+      @plan.bin_count(),
+      stripe_start(index, @stripe_chunks, @chunk_count),
+      stripe_start(index + 1, @stripe_chunks, @chunk_count),
+    )
+  }
+}
+
+// Replaces the records with this pass's, on all cores.
+pub fn Sieve.fill(edit self, pass: u16) {
+  require pass < @plan.pass_count()
+  claim @is_filled() and @pass == pass and identical(@words, old @words) and @plan == old @plan
+
+  @pass = pass
+  (codes, plan, chunk_count, stripe_chunks, share) =
+    (@words.codes[..], @plan, @chunk_count, @stripe_chunks, @share)
+  edit records = @records[..]
+  edit stripes = @stripes[..]
+  parallel.each_index(stripes.size, index => {
+    invariant every done in 0..index {
+      stripes[done].is_filled(
+        share_of(records, done, share),
+        keys_of(codes, plan, pass),
+        plan.bin_count(),
+        stripe_start(done, stripe_chunks, chunk_count),
+        stripe_start(done + 1, stripe_chunks, chunk_count),
+      )
+    }
+
+    stripes[index].fill(
+      edit records.chunk(index, share),
+      codes,
+      min(index * stripe_chunks, chunk_count),
+      min((index + 1) * stripe_chunks, chunk_count),
+      plan,
+      pass,
+    )
+  })
 }
 
 // Each bin has room for some of a stripe's records in one shared list, and spills the rest.
@@ -114,12 +169,7 @@ simd fn Stripe.fill(
 ) {
   require records.size == plan.bin_count() * @room, first_chunk <= end_chunk
   spec keys = keys_of(codes, plan, pass)
-  claim @room == old @room
-    and @sizes.size == plan.bin_count()
-    and is_tidy(records, @sizes, @spills, @room)
-  claim every bin in 0..plan.bin_count() {
-    dealt_to(records, @sizes, @spills, @room, bin) == bin_records(keys, bin, first_chunk, end_chunk)
-  }
+  claim @is_filled(records, keys, plan.bin_count(), first_chunk, end_chunk)
 
   @sizes = List.filled(plan.bin_count(), u32(0))
   @spills = List.filled(plan.bin_count(), List<u32>())
@@ -291,6 +341,22 @@ inline fn hash_of(first: u16, middle: u16, last: u16, plan: Plan) -> u32 {
   u32.wrap((stem *% 0x9e37_79b9_7f4a_7c15) >> (64 - plan.bin_bits - print_bits))
 }
 
+// The pass and the bin of the stem at a position.
+pub spec fn home_of(words: WordList, plan: Plan, position: Int) -> (Int, Int) {
+  opaque
+
+  claim 0 <= result.0 < plan.pass_count() and 0 <= result.1 < plan.bin_count() by {
+    cases plan.pass_bits
+    cases plan.bin_bits
+  }
+
+  (first, middle, last) = stem_at(words.codes, plan, position)
+  (
+    Int(rough_hash(first, middle, last)) >> (16 - plan.pass_bits),
+    Int(hash_of(first, middle, last, plan)) >> print_bits,
+  )
+}
+
 // The positions are in order, and each has a whole stem, along with that stem's other uses.
 pub spec fn is_bin(words: [u32], starts: [u32], stem_size: Int) -> Bool {
   is_rising(starts)
@@ -298,31 +364,87 @@ pub spec fn is_bin(words: [u32], starts: [u32], stem_size: Int) -> Bool {
     and every start in starts { is_use(words, start, stem_size, start) }
 }
 
-// Some of a pass's bins, in a row.
-pub type Bins {
-  codes: [u16],
-  records: [u32],
-  room: Size,
-  stripes: [Stripe],
-  first: Int,
-  count: Int,
+// Goes through some of a pass's bins in a row.
+//
+// The words at a bin's positions are far apart in memory. So it keeps one bin ahead, and they're
+// fetched while that one is being sifted.
+pub type Sifter {
+  pub readonly sieve: read Sieve,
+  pub readonly min_count: u8,
+  pub readonly next_bin: Int,
+  pub readonly end_bin: Int,
+  current: Sifted = Sifted {},
+  ahead: Sifted,
+}
+  claim @sieve.is_filled()
+  claim @next_bin >= @end_bin or is_sifted(@ahead.positions(), @sieve.keys(), @next_bin, @min_count)
+
+type Sifted { list: List<u32> = [], size: Size = 0 }
+  claim @size <= @list.size
+
+inline fn Sifted.positions(self) -> [u32] { @list[..@size] }
+
+pub inline fn Sifter.new(sieve: Sieve, job: Size, min_count: Int) -> Sifter {
+  proved require sieve.is_filled()
+  claim identical(result.sieve, sieve) and result.min_count <= min_count
+  claim result.next_bin == job * sieve.plan.bins_per_job()
+    and result.end_bin == result.next_bin + sieve.plan.bins_per_job()
+
+  (first, capped) = (job * sieve.plan.bins_per_job(), u8(min(min_count, 255)))
+  var ahead = Sifted {}
+  ahead.sift(sieve, first, capped, [])
+  Sifter {
+    sieve,
+    min_count: capped,
+    next_bin: first,
+    end_bin: first + sieve.plan.bins_per_job(),
+    ahead,
+  }
 }
 
-// Calls `visit` for each bin, with positions in order. They include every use of each stem in the
-// bin that has `min_count` of them.
-//
-// The words at those positions are far apart in memory. So each bin is visited one turn late, and
-// they're fetched while the next is being sifted.
-pub inline fn Bins.each(self, min_count: Int, visit: fn([u32])) {
-  var sifted = List<u32>(), waiting = List<u32>(), size = 0
-  for bin in @first..@first + @count {
-    swap(edit sifted, edit waiting)
-    starts = waiting[..size]
-    size = @sift(bin, u8(min(min_count, 255)), edit sifted, Fetcher { codes: @codes, starts })
-    if bin > @first { visit(starts) }
+// The positions of the bin that it last moved to.
+pub inline fn Sifter.starts(self) -> [u32] { @current.positions() }
+
+pub inline fn Sifter.advance(edit self) {
+  require @next_bin < @end_bin
+  claim @next_bin == old @next_bin + 1
+    and @end_bin == old @end_bin
+    and @min_count == old @min_count
+    and identical(@sieve, old @sieve)
+  spec words = (old @sieve).words
+  spec plan = (old @sieve).plan
+  spec home = (Int((old @sieve).pass), old @next_bin)
+  claim is_bin(words.numbers, @starts(), plan.stem_size)
+  claim every start in @starts() { home_of(words, plan, start) == home }
+
+  // No use of a stem that recurs is dropped.
+  claim every position in 0..words.numbers.size {
+    if home_of(words, plan, position) == home
+        and count_uses(words.numbers, position, plan.stem_size) >= max(@min_count, 1) {
+      any start in @starts() { start == position }
+    }
   }
 
-  visit(sifted[..size])
+  swap(edit @current, edit @ahead)
+  proof sifted_is_bin(
+    @sieve.words,
+    @sieve.plan,
+    @sieve.pass,
+    @current.positions(),
+    @next_bin,
+    @min_count,
+  )
+  @next_bin += 1
+  if @next_bin < @end_bin {
+    @ahead.sift(@sieve, @next_bin, @min_count, @current.positions())
+  }
+}
+
+inline fn Sifted.sift(edit self, sieve: Sieve, bin: Int, min_count: u8, fetched: [u32]) {
+  claim if sieve.is_filled() { is_sifted(@positions(), sieve.keys(), bin, min_count) }
+
+  @size =
+    sieve.sift(bin, min_count, edit @list, Fetcher { codes: sieve.words.codes, starts: fetched })
 }
 
 // Brings the words around some positions into the cache, a few at a time.
@@ -338,77 +460,201 @@ inline fn Fetcher.fetch(edit self, count: Size) {
   @starts = @starts[next.size..]
 }
 
+// How many of a bin's records have each print, up to 255.
+type Tallies = [u8; 1 << print_bits]
+
 // Puts the bin's positions whose prints are common enough in `starts`, and returns their number.
-simd fn Bins.sift(
+simd fn Sieve.sift(
   self,
   bin: Int,
   min_count: u8,
   edit starts: List<u32>,
   take fetcher: Fetcher,
 ) -> Int {
+  claim 0 <= result <= starts.size
+  claim if @is_filled() { is_sifted(starts[..result], @keys(), bin, min_count) }
+
   parts = @records_of(bin)
   size = parts.sum(part => part.size)
   fetches_per_line = fetcher.starts.size * records_per_cache_line / (2 * size) + 1
 
   var tallies = [u8(0); 1 << print_bits]
-  for part in parts {
-    each_record(
-      part,
-      _ => fetcher.fetch(fetches_per_line),
-      record => {
-        edit tally = tallies[record >> offset_bits]
-        tally = tally.saturating_add(1)
-      },
-    )
+  for index, part in parts {
+    invariant every print in 0..1 << print_bits {
+      tallies[print] == min(count_print(joined(parts, index), print), 255)
+    }
+
+    tally_prints(part, edit tallies, _ => fetcher.fetch(fetches_per_line))
   }
 
   tallies[end_of_chunk >> offset_bits] = 255
   starts.grow_to(size, 0)
   edit kept = starts[..]
+  room = @share / @plan.bin_count()
   var count = 0
-  for part in parts {
-    each_record(
-      part,
-      at => {
-        part.prefetch(at + @room)  // That's the next bin's.
-        fetcher.fetch(fetches_per_line)
-      },
-      record => {
-        kept[count] = record
-        count += Int(tallies[record >> offset_bits] >= min_count)
-      },
-    )
+  for index, part in parts {
+    invariant 0 <= count <= kept.size
+      and kept[..count] == common_records(joined(parts, index), tallies, min_count)
+
+    count = keep_common(part, tallies, min_count, edit kept, count, at => {
+      part.prefetch(at + room)  // That's the next bin's.
+      fetcher.fetch(fetches_per_line)
+    })
+  }
+
+  prove if @is_filled() {
+    is_sifted(positions_of(kept[..count]), @keys(), bin, min_count)
+  } by {
+    kept_are_sifted(@keys(), bin, tallies, min_count, @chunk_count)
   }
 
   to_positions(edit kept[..count])
 }
 
 // Returns the bin's records in order, in several parts.
-fn Bins.records_of(self, bin: Int) -> List<[u32]> {
+fn Sieve.records_of(self, bin: Int) -> List<[u32]> {
+  claim if @is_filled() { joined(result, result.size) == @all_records(bin) }
+
   var parts = List<[u32]>()
   for index, stripe in @stripes {
-    parts.push(@records.chunk(index * stripe.sizes.size + bin, @room)[..stripe.sizes[bin]])
+    spec first = stripe_start(index, @stripe_chunks, @chunk_count)
+
+    invariant if @is_filled() {
+      joined(parts, parts.size) == bin_records(@keys(), bin, 0, first)
+    }
+
+    spec (earlier, end) = (parts, stripe_start(index + 1, @stripe_chunks, @chunk_count))
+    in_room = @records.chunk(index, @share)[bin * stripe.room..][..stripe.sizes[bin]]
+    prove if @is_filled() {
+      in_room + stripe.spills[bin] == bin_records(@keys(), bin, first, end)
+    } by {
+      prove stripe.is_filled(
+        share_of(@records, index, @share),
+        @keys(),
+        @plan.bin_count(),
+        first,
+        end,
+      )
+      prove in_room + stripe.spills[bin] == dealt_to(
+        share_of(@records, index, @share),
+        stripe.sizes,
+        stripe.spills,
+        stripe.room,
+        bin,
+      )
+    }
+
+    parts.push(in_room)
     if not stripe.spills[bin].is_empty() { parts.push(stripe.spills[bin]) }
+    proof joined_ignores_later(earlier, parts, earlier.size)
+    prove joined(parts, parts.size) == joined(earlier, earlier.size) + in_room + stripe.spills[bin]
+    proof records_join(@keys(), bin, first, end)
   }
 
   parts
 }
 
-inline fn each_record(records: [u32], before_line: fn(Int), visit: fn(u32)) {
-  whole_lines = records.size.round_down(records_per_cache_line)
-  for at in 0..whole_lines by records_per_cache_line {
+// This and `keep_common` unroll their loops a cache line at a time.
+inline fn tally_prints(records: [u32], edit tallies: Tallies, before_line: fn(Int)) {
+  claim are_tallied(tallies, old tallies, records)
+
+  line_count = records.size / records_per_cache_line
+  for number in 0..line_count {
+    invariant are_tallied(tallies, old tallies, records[..number * records_per_cache_line])
+
+    at = number * records_per_cache_line
     before_line(at)
     line = records[at..][..records_per_cache_line]
-    for index in 0..records_per_cache_line { visit(line[index]) }
+    for index in 0..records_per_cache_line {
+      invariant are_tallied(tallies, old tallies, records[..at + index])
+
+      prove records[..at + index + 1] == records[..at + index] + [line[index]]
+      tally_print(line[index], edit tallies)
+    }
   }
 
-  for record in records[whole_lines..] { visit(record) }
+  for at in line_count * records_per_cache_line..records.size {
+    invariant are_tallied(tallies, old tallies, records[..at])
+
+    prove records[..at + 1] == records[..at] + [records[at]]
+    tally_print(records[at], edit tallies)
+  }
+}
+
+inline fn tally_print(record: u32, edit tallies: Tallies) {
+  edit tally = tallies[record >> offset_bits]
+  tally = tally.saturating_add(1)
+}
+
+// Adds the records whose prints are common after the `earlier` ones. Returns how many there are.
+inline fn keep_common(
+  records: [u32],
+  tallies: Tallies,
+  min_count: u8,
+  edit kept: [u32],
+  earlier: Int,
+  before_line: fn(Int),
+) -> Int {
+  proved require 0 <= earlier <= kept.size
+  spec before = (old kept)[..earlier]
+  claim 0 <= result <= kept.size
+    and kept[..result] == before + common_records(records, tallies, min_count)
+
+  var count = earlier
+  line_count = records.size / records_per_cache_line
+  for number in 0..line_count {
+    invariant 0 <= count <= kept.size
+    invariant kept[..count]
+      == before + common_records(records[..number * records_per_cache_line], tallies, min_count)
+
+    at = number * records_per_cache_line
+    before_line(at)
+    line = records[at..][..records_per_cache_line]
+    for index in 0..records_per_cache_line {
+      invariant 0 <= count <= kept.size
+      invariant kept[..count] == before + common_records(records[..at + index], tallies, min_count)
+
+      prove records[..at + index + 1] == records[..at + index] + [line[index]]
+      count = keep_if_common(line[index], tallies, min_count, edit kept, count)
+    }
+  }
+
+  for at in line_count * records_per_cache_line..records.size {
+    invariant 0 <= count <= kept.size
+    invariant kept[..count] == before + common_records(records[..at], tallies, min_count)
+
+    prove records[..at + 1] == records[..at] + [records[at]]
+    count = keep_if_common(records[at], tallies, min_count, edit kept, count)
+  }
+
+  count
+}
+
+inline fn keep_if_common(
+  record: u32,
+  tallies: Tallies,
+  min_count: u8,
+  edit kept: [u32],
+  count: Int,
+) -> Int {
+  claim 0 <= count <= result <= kept.size
+    and kept[..result] == (old kept)[..count] + common_records([record], tallies, min_count)
+
+  kept[count] = record
+  count + Int(tallies[record >> offset_bits] >= min_count)
 }
 
 // Replaces the records with their positions, less the ends of chunks. Returns how many are left.
 inline fn to_positions(edit records: [u32]) -> Int {
+  claim 0 <= result <= records.size and records[..result] == positions_of(old records)
+
   var count = 0, chunk_start = u32(0)
   for index in 0..records.size {
+    invariant 0 <= count <= index and records[..count] == positions_of((old records)[..index])
+    invariant every later in index..records.size { records[later] == (old records)[later] }
+    invariant chunk_start == (old records)[..index].count_of(end_of_chunk) * chunk_size % (1 << 32)
+
+    prove (old records)[..index + 1][..index] == (old records)[..index]
     record = records[index]
     is_end = record == end_of_chunk
 

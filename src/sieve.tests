@@ -5,11 +5,17 @@ import ./word_list { boundary }
 fn expect_recurring_stems(numbers: [u32], plan: Plan, min_count: Int) -> Int {
   var words = WordList.new()
   words.add(numbers[1..])
-  bins = map_bins(words, plan, some_bins => {
-    var found = List<List<u32>>()
-    some_bins.each(min_count, starts => found.push(starts.list()))
-    found
-  }).flatten()
+  var sieve = Sieve.new(words, plan), bins = List<List<u32>>()
+  for pass in 0..plan.pass_count() {
+    sieve.fill(u16(pass))
+    for job in 0..plan.job_count() {
+      var sifter = Sifter.new(sieve, job, min_count)
+      while sifter.next_bin < sifter.end_bin {
+        sifter.advance()
+        bins.push(sifter.starts().list())
+      }
+    }
+  }
 
   var bin_at = List.filled(numbers.size, -1), uses = Map<List<u32>, List<Int>>()
   for bin, starts in bins {

@@ -3,17 +3,17 @@
 // The sieve hands over a bin of positions at a time. A round counts the pairs of a surviving phrase
 // and its next word, drops the rare ones, and groups the other uses by pair. Those groups are the
 // next round's phrases, so a round needs no more room than the one before.
-part proofs/grouping, proofs/growth
+part proofs/grouping, proofs/growth, proofs/jobs
 
 import parallel
 import ./hiding
 import ./pair_counts { PairCounts, are_counted, is_first, pair_of, word_of }
 import ./phrases {
   always_has_word, are_all_uses, beginning_survives, count_of_list, count_uses, counted_is_used,
-  fixed_neighbor_hides, has_all_uses, index_of, is_listed, is_rising, is_use, repeats, same_listing,
-  same_uses, use_chains, use_grows, use_has_part, use_repeats, use_swaps,
+  fixed_neighbor_hides, has_all_uses, index_of, is_listed, is_rising, is_use, part_is_as_common,
+  repeats, same_listing, same_uses, use_chains, use_grows, use_has_part, use_repeats, use_swaps,
 }
-import ./sieve { Plan, Sieve, Sifter, is_bin }
+import ./sieve { Plan, Sieve, Sifter, home_of, is_bin }
 import ./word_list { WordList, boundary }
 
 // A phrase has to be used twice to recur.
@@ -51,34 +51,106 @@ pub spec fn is_among(found: [Phrase], words: [u32], start: Int, length: Int) -> 
   }
 }
 
-// Returns the phrases that meet the thresholds and aren't hidden, in no particular order.
-pub fn find_phrases(words: WordList, thresholds: Thresholds) -> List<Phrase> {
-  find_by_job(words, thresholds).flatten()
+// No two are the same phrase, since a phrase has only one first use.
+pub spec fn are_different(found: [Phrase]) -> Bool {
+  every j in 0..found.size {
+    every i in 0..j {
+      found[i].first != found[j].first or found[i].length != found[j].length
+    }
+  }
 }
 
-fn find_by_job(words: WordList, thresholds: Thresholds) -> List<List<Phrase>> {
+// Returns the phrases that meet the thresholds and aren't hidden, in no particular order.
+pub fn find_phrases(words: WordList, thresholds: Thresholds) -> List<Phrase> {
+  // Each phrase belongs on the list, with its exact count and its first and last uses.
+  claim every phrase in result { phrase.is_right(words.numbers, thresholds) }
+
+  // None is missed, and none is there twice.
+  claim every start in 0..words.numbers.size {
+    every length in 0..words.numbers.size + 1 {
+      if thresholds.list(words.numbers, start, length) {
+        is_among(result, words.numbers, start, length)
+      }
+    }
+  }
+
+  claim are_different(result)
+
   plan = Plan.for_words(words.size(), thresholds.stem_size())
+  by_job = find_by_job(words, plan, thresholds)
+  proof jobs_find_all(by_job, words, plan, thresholds)
+  by_job.flatten()
+}
+
+fn find_by_job(words: WordList, plan: Plan, thresholds: Thresholds) -> List<List<Phrase>> {
+  proved require plan.stem_size == thresholds.stem_size()
+  claim result.size == plan.pass_count() * plan.job_count()
+    and are_by_job(result, words, plan, thresholds)
+
   var bins = Sieve.new(words, plan), found = List<List<Phrase>>()
   for pass in 0..plan.pass_count() {
+    invariant identical(bins.words, words) and bins.plan == plan
+    invariant found.size == pass * plan.job_count() and are_by_job(found, words, plan, thresholds)
+
     bins.fill(u16(pass))
-    found.append(
-      parallel.filled_by(plan.job_count(), job => grow_job(words, bins, job, thresholds))
-    )
+    more = parallel.filled_by(plan.job_count(), job => grow_job(bins, job, thresholds))
+    prove every job, of_job in more {
+      is_for_job(of_job, words, plan, thresholds, found.size + job)
+    }
+
+    found.append(more)
   }
 
   found
 }
 
-fn grow_job(words: WordList, bins: Sieve, job: Size, thresholds: Thresholds) -> List<Phrase> {
-  proved require bins.is_filled()
+fn grow_job(bins: Sieve, job: Size, thresholds: Thresholds) -> List<Phrase> {
+  proved require bins.is_filled(),
+    bins.plan.stem_size == thresholds.stem_size(),
+    job < bins.plan.job_count()
+  claim is_for_job(
+    result,
+    bins.words,
+    bins.plan,
+    thresholds,
+    bins.pass * bins.plan.job_count() + job,
+  )
 
-  var growth = Growth { thresholds }
-  var sifter = Sifter.new(bins, job, thresholds.min_count)
+  (words, plan) = (bins.words, bins.plan)
+  var growth = Growth { thresholds }, sifter = Sifter.new(bins, job, thresholds.min_count)
+  spec (base, first) = (bins.pass * plan.bin_count(), sifter.next_bin)
+  prove first + plan.bins_per_job() <= plan.bin_count()
   while sifter.next_bin < sifter.end_bin {
+    invariant identical(sifter.sieve, bins) and sifter.min_count <= thresholds.min_count
+    invariant first <= sifter.next_bin <= sifter.end_bin
+      and sifter.end_bin == first + plan.bins_per_job()
+    invariant growth.is_right(words.numbers) and growth.thresholds == thresholds
+    invariant is_for_bins(
+      growth.found,
+      words,
+      plan,
+      thresholds,
+      base + first,
+      base + sifter.next_bin,
+    )
+
+    spec (before, bin) = (growth.found, sifter.next_bin)
     sifter.advance()
-    growth.grow(words, sifter.starts(), bins.plan.stem_size)
+    growth.grow(words, sifter.starts(), plan.stem_size)
+    proof one_more_bin(
+      before,
+      growth.found,
+      sifter.starts(),
+      words,
+      plan,
+      thresholds,
+      base + first,
+      bins.pass,
+      bin,
+    )
   }
 
+  prove base + first == (bins.pass * plan.job_count() + job) * plan.bins_per_job()
   take growth.found
 }
 
@@ -107,16 +179,9 @@ spec fn Growth.is_right(self, words: [u32]) -> Bool {
 fn Growth.grow(edit self, words: WordList, starts: [u32], stem_size: Int) {
   proved require stem_size == @thresholds.stem_size(), is_bin(words.numbers, starts, stem_size)
   proved require @is_right(words.numbers)
-  claim @is_right(words.numbers)
-    and @thresholds == old @thresholds
-    and (old @found).is_prefix_of(@found)
-  claim every start in starts {
-    every length in 0..words.numbers.size + 1 {
-      if @thresholds.list(words.numbers, start, length) {
-        is_among(@found, words.numbers, start, length)
-      }
-    }
-  }
+  claim @is_right(words.numbers) and @thresholds == old @thresholds
+  claim has_added(old @found, @found, starts, words.numbers.size + 1)
+  claim has_shorter(@found, words.numbers, starts, words.numbers.size + 1, @thresholds)
 
   @uses.grow_to(starts.size, 0)
   @pairs.grow_to(starts.size, 0)
@@ -126,91 +191,57 @@ fn Growth.grow(edit self, words: WordList, starts: [u32], stem_size: Int) {
   @seed(words, starts, stem_size)
   var size = starts.size, length = stem_size
   while size > 0 {
-    invariant length >= stem_size and 0 <= size <= @uses.size and size <= @pairs.size
-    invariant is_round(words.numbers, @uses[..size], @pairs[..size], length)
-    invariant are_counted(@pairs[..size], @counts.numbers, @counts.tallies)
-    invariant @is_right(words.numbers)
-      and @thresholds == old @thresholds
-      and (old @found).is_prefix_of(@found)
-    invariant every start in starts {
-      every shorter in 0..length {
-        if @thresholds.list(words.numbers, start, shorter) {
-          is_among(@found, words.numbers, start, shorter)
-        }
-      }
-    }
+    invariant length >= stem_size and @is_ready(words.numbers, size, length)
+    invariant @is_right(words.numbers) and @thresholds == old @thresholds
+    invariant has_added(old @found, @found, starts, length)
+    invariant has_shorter(@found, words.numbers, starts, length, @thresholds)
+    invariant keeps_wanted(words.numbers, starts, @uses[..size], length, @thresholds)
 
-    invariant every start in starts {
-      if is_wanted(words.numbers, start, length, @thresholds) { @uses[..size].has(start) }
-    }
-
-    keys = @regroup(size)
-    proof groups_are_phrases(
+    spec (found, uses) = (@found, @uses[..size])
+    size = @round(words, size, length)
+    proof round_is_progress(
       words.numbers,
+      starts,
+      old @found,
+      found,
+      @found,
+      uses,
       @uses[..size],
-      @pairs[..size],
-      keys,
       length,
-      @thresholds.min_count,
+      @thresholds,
     )
-    spec common = lists_for(keys, @uses[..size], @pairs[..size])
-    @lists = proof_only(common)
-    size = @pair_with_next_words(words, length)
-    proof next_round(
-      words.numbers,
-      @uses[..size],
-      @pairs[..size],
-      @groups,
-      @lists,
-      length,
-      @thresholds.min_count,
-    )
-    prove every start in starts {
-      if is_wanted(words.numbers, start, length, @thresholds) {
-        is_in_lists(words.numbers, @lists, length, start) and @uses[..size].has(start)
-      }
-    } by {
-      wanted_survives(
-        words.numbers,
-        @uses[..size],
-        @groups,
-        common,
-        @lists,
-        start,
-        length,
-        @thresholds,
-      )
-    }
-
-    @counts.count(@pairs[..size])
-    spec found = @found
-    if length >= @thresholds.min_words { @report(words, length, proof_only(size)) }
-    prove every start in starts {
-      if @thresholds.list(words.numbers, start, length) {
-        is_among(@found, words.numbers, start, length)
-      }
-    } by {
-      counted_is_used(words.numbers, start, length)
-      prove is_wanted(words.numbers, start, length, @thresholds)
-      prove every list in @lists {
-        if is_use(words.numbers, list[0], length, start) {
-          is_among(@found, words.numbers, start, length)
-        }
-      } by {
-        same_listing(words.numbers, list[0], length, start, @thresholds.min_count)
-      }
-    }
-
-    prove every start in starts {
-      every shorter in 0..length {
-        if is_among(found, words.numbers, start, shorter) {
-          is_among(@found, words.numbers, start, shorter)
-        }
-      }
-    }
-
     length += 1
   }
+
+  proof all_are_found(words.numbers, starts, old @found, @found, length, @thresholds)
+}
+
+// The first `size` uses have been paired and counted, for the phrases of `length` words.
+spec fn Growth.is_ready(self, words: [u32], size: Int, length: Int) -> Bool {
+  0 <= size <= min(@uses.size, @pairs.size)
+    and is_round(words, @uses[..size], @pairs[..size], length)
+    and are_counted(@pairs[..size], @counts.numbers, @counts.tallies)
+}
+
+// Reports the phrases of `length` words, and returns how many uses go on to the next round.
+inline fn Growth.round(edit self, words: WordList, size: Int, length: Int) -> Int {
+  spec text = words.numbers
+  proved require length > 0, @is_ready(text, size, length), @is_right(text)
+  claim @is_ready(text, result, length + 1) and @is_right(text) and @thresholds == old @thresholds
+  claim is_step(text, old @found, @found, (old @uses)[..size], @uses[..result], length, @thresholds)
+
+  spec (uses, pairs) = (@uses[..size], @pairs[..size])
+  keys = @regroup(size)
+  spec common = lists_for(keys, uses, pairs)
+  proof groups_are_phrases(text, uses, pairs, keys, length, @thresholds.min_count)
+  @lists = proof_only(common)
+
+  kept = @pair_with_next_words(words, length)
+  proof next_round(text, @grown(kept), length, @thresholds.min_count)
+  @counts.count(@pairs[..kept])
+  if length >= @thresholds.min_words { @report(words, length, proof_only(kept)) }
+  proof makes_step(text, old @found, @found, uses, common, @grown(kept), length, @thresholds)
+  kept
 }
 
 // Counts the pairs that make the stems. The sieve has done the dropping for the rounds before that.
@@ -398,16 +429,9 @@ fn Growth.pair_with_next_words(edit self, words: WordList, length: Int) -> Int {
   proved require are_phrases(words.numbers, @lists, length, @thresholds.min_count)
   proved require holds_lists(@regrouped, @groups, @lists)
   claim 0 <= result <= @uses.size and result <= @pairs.size
-  claim is_grown(
-    words.numbers,
-    @uses[..result],
-    @pairs[..result],
-    @groups,
-    @lists,
-    length,
-    @thresholds.min_count,
-  )
+  claim is_grown(words.numbers, @grown(result), length, @thresholds.min_count)
   claim every list in @lists { not always_has_word(words.numbers, list[0], length, -1) }
+  claim every list in @lists { (old @lists).has(list) }
   claim every list in old @lists {
     always_has_word(words.numbers, list[0], length, -1) or @lists.has(list)
   }
@@ -478,39 +502,22 @@ fn Growth.pair_with_next_words(edit self, words: WordList, length: Int) -> Int {
 // A phrase that always has the same word after it is only ever inside a longer one.
 fn Growth.report(edit self, words: WordList, length: Int, size: ProofOnly<Int>) {
   proved require 0 <= size <= @uses.size, size <= @pairs.size, length >= @thresholds.min_words
-  proved require is_grown(
-    words.numbers,
-    @uses[..size],
-    @pairs[..size],
-    @groups,
-    @lists,
-    length,
-    @thresholds.min_count,
-  )
+  proved require is_grown(words.numbers, @grown(size), length, @thresholds.min_count)
   proved require every list in @lists { not always_has_word(words.numbers, list[0], length, -1) }
   proved require are_counted(@pairs[..size], @counts.numbers, @counts.tallies),
     @is_right(words.numbers)
-  claim @is_right(words.numbers) and (old @found).is_prefix_of(@found)
+  claim @is_right(words.numbers) and has_reported(old @found, @found, @lists, length)
   claim every list in @lists {
     is_reported(@found, words.numbers, list[0], length, @thresholds)
   }
 
   for index, group in @groups {
-    invariant @is_right(words.numbers) and (old @found).is_prefix_of(@found)
+    invariant @is_right(words.numbers) and has_reported(old @found, @found, @lists[..index], length)
     invariant every k in 0..index {
       is_reported(@found, words.numbers, @lists[k][0], length, @thresholds)
     }
 
-    proof full_tally(
-      words.numbers,
-      @uses[..size],
-      @pairs[..size],
-      @groups,
-      @lists,
-      length,
-      @thresholds.min_count,
-      index,
-    )
+    proof full_tally(words.numbers, @grown(size), length, @thresholds.min_count, index)
     uses = @uses[group.start..group.end]
     prove uses == @lists[index] and are_all_uses(words.numbers, uses, length)
     prove @counts.numbers[group.start] == group.start
@@ -522,6 +529,7 @@ fn Growth.report(edit self, words: WordList, length: Int, size: ProofOnly<Int>) 
     }
 
     if hiding.is_hidden(words, uses, length, @thresholds.min_count, edit @matches) { continue }
+    prove every list in @lists[..index] { list[0] != uses[0] }
     @found.push(Phrase {
       length: u32(length),
       count: u32(uses.size),

@@ -53,16 +53,22 @@ spec fn are_paired(words: [u32], uses: [u32], pairs: [u64], groups: [Group], len
     }
 }
 
+spec data Grown { uses: List<u32>, pairs: List<u64>, groups: List<Group>, lists: List<List<u32>> }
+
+spec fn Growth.grown(self, size: Int) -> Grown {
+  if not (0 <= size <= min(@uses.size, @pairs.size)) {
+    return Grown { uses: [], pairs: [], groups: @groups, lists: @lists }
+  }
+
+  Grown { uses: @uses[..size], pairs: @pairs[..size], groups: @groups, lists: @lists }
+}
+
 // The phrases are as `Growth.pair_with_next_words` leaves them.
-spec fn is_grown(
-  words: [u32],
-  uses: [u32],
-  pairs: [u64],
-  groups: [Group],
-  lists: [[u32]],
-  length: Int,
-  min_count: Int,
-) -> Bool {
+spec fn is_grown(words: [u32], grown: Grown, length: Int, min_count: Int) -> Bool {
+  uses = grown.uses
+  pairs = grown.pairs
+  groups = grown.groups
+  lists = grown.lists
   are_phrases(words, lists, length, min_count)
     and holds_lists(uses, groups, lists)
     and are_paired(words, uses, pairs, groups, length)
@@ -136,6 +142,12 @@ proof fn groups_are_phrases(
 
   spec lists = lists_for(keys, uses, pairs)
   claim are_phrases(words, lists, length, min_count)
+  claim every k, list in lists {
+    every at in list { uses.has(at) }
+  } by {
+    members_of_uses(uses, pairs, keys[k], pairs.size)
+  }
+
   claim every start in uses {
     if count_uses(words, start, length) >= min_count { is_in_lists(words, lists, length, start) }
   }
@@ -179,20 +191,14 @@ spec fn place_of(pairs: [u64], pair: u64) -> Int {
 }
 
 // Two uses are of one phrase just when they're in one group.
-proof fn same_group(
-  words: [u32],
-  uses: [u32],
-  pairs: [u64],
-  groups: [Group],
-  lists: [[u32]],
-  length: Int,
-  min_count: Int,
-  i: Int,
-  j: Int,
-) {
-  require is_grown(words, uses, pairs, groups, lists, length, min_count),
-    0 <= i < uses.size,
-    0 <= j < uses.size
+proof fn same_group(words: [u32], grown: Grown, length: Int, min_count: Int, i: Int, j: Int) {
+  spec uses = grown.uses
+  spec pairs = grown.pairs
+  spec groups = grown.groups
+  spec lists = grown.lists
+
+  require is_grown(words, grown, length, min_count), 0 <= i < uses.size, 0 <= j < uses.size
+
   claim is_use(words, uses[i], length, uses[j]) == (phrase_of(pairs[i]) == phrase_of(pairs[j]))
   claim if phrase_of(pairs[i]) == phrase_of(pairs[j]) and i < j { uses[i] < uses[j] }
 
@@ -223,16 +229,14 @@ proof fn list_is_in_uses(
   prove uses[groups[k].start + index_of(lists[k], at)] == at
 }
 
-proof fn next_round(
-  words: [u32],
-  uses: [u32],
-  pairs: [u64],
-  groups: [Group],
-  lists: [[u32]],
-  length: Int,
-  min_count: Int,
-) {
-  require is_grown(words, uses, pairs, groups, lists, length, min_count), length > 0
+proof fn next_round(words: [u32], grown: Grown, length: Int, min_count: Int) {
+  spec uses = grown.uses
+  spec pairs = grown.pairs
+  spec groups = grown.groups
+  spec lists = grown.lists
+
+  require is_grown(words, grown, length, min_count), length > 0
+
   claim is_round(words, uses, pairs, length + 1)
 
   prove every i in 0..uses.size {
@@ -242,7 +246,7 @@ proof fn next_round(
         and (i >= j or pairs[i] != pairs[j] or uses[i] < uses[j])
     }
   } by {
-    same_group(words, uses, pairs, groups, lists, length, min_count, i, j)
+    same_group(words, grown, length, min_count, i, j)
     use_grows(words, uses[i], length, uses[j])
     prove (pairs[i] == pairs[j])
       == (phrase_of(pairs[i]) == phrase_of(pairs[j]) and word_of(pairs[i]) == word_of(pairs[j]))
@@ -264,17 +268,13 @@ proof fn next_round(
 }
 
 // A group's first pair is as common as its phrase just when the same word always comes next.
-proof fn full_tally(
-  words: [u32],
-  uses: [u32],
-  pairs: [u64],
-  groups: [Group],
-  lists: [[u32]],
-  length: Int,
-  min_count: Int,
-  k: Int,
-) {
-  require is_grown(words, uses, pairs, groups, lists, length, min_count), 0 <= k < groups.size
+proof fn full_tally(words: [u32], grown: Grown, length: Int, min_count: Int, k: Int) {
+  spec uses = grown.uses
+  spec pairs = grown.pairs
+  spec groups = grown.groups
+  spec lists = grown.lists
+
+  require is_grown(words, grown, length, min_count), 0 <= k < groups.size
 
   spec (start, end) = (groups[k].start, groups[k].end)
   claim start < end <= pairs.size and uses[start..end] == lists[k] and is_first(pairs, start, start)
@@ -472,4 +472,184 @@ proof fn longer_pairs(
     prove (pairs[i] == pairs[j])
       == (phrase_of(pairs[i]) == phrase_of(pairs[j]) and word_of(pairs[i]) == word_of(pairs[j]))
   }
+}
+
+// The phrases that were added are all different, start at `starts`, and are shorter than `length`.
+spec fn has_added(before: [Phrase], found: [Phrase], starts: [u32], length: Int) -> Bool {
+  before.is_prefix_of(found) and every j in before.size..found.size {
+    starts.has(found[j].first) and found[j].length < length and every i in before.size..j {
+      found[i].first != found[j].first or found[i].length != found[j].length
+    }
+  }
+}
+
+// Those that were added have `length` words, and each is for another of the lists.
+spec fn has_reported(before: [Phrase], found: [Phrase], lists: [[u32]], length: Int) -> Bool {
+  before.is_prefix_of(found) and every j in before.size..found.size {
+    found[j].length == length
+      and (any list in lists { list.get(0) == found[j].first })
+      and every i in before.size..j { found[i].first != found[j].first }
+  }
+}
+
+// Each listed phrase at `starts` that's shorter than `length` has been found.
+spec fn has_shorter(
+  found: [Phrase],
+  words: [u32],
+  starts: [u32],
+  length: Int,
+  thresholds: Thresholds,
+) -> Bool {
+  every start in starts {
+    every shorter in 0..length {
+      if thresholds.list(words, start, shorter) { is_among(found, words, start, shorter) }
+    }
+  }
+}
+
+// The uses are some of `starts`, with all those where a listed phrase may yet be found.
+spec fn keeps_wanted(
+  words: [u32],
+  starts: [u32],
+  uses: [u32],
+  length: Int,
+  thresholds: Thresholds,
+) -> Bool {
+  (every at in uses { starts.has(at) }) and every start in starts {
+    if is_wanted(words, start, length, thresholds) { uses.has(start) }
+  }
+}
+
+// What one round does, which goes from `uses` to `kept`.
+spec fn is_step(
+  words: [u32],
+  before: [Phrase],
+  found: [Phrase],
+  uses: [u32],
+  kept: [u32],
+  length: Int,
+  thresholds: Thresholds,
+) -> Bool {
+  opaque
+
+  keeps_wanted(words, uses, kept, length, thresholds)
+    and has_added(before, found, uses, length + 1)
+    and (every j in before.size..found.size { found[j].length == length })
+    and every start in uses {
+      if thresholds.list(words, start, length) { is_among(found, words, start, length) }
+    }
+}
+
+proof fn makes_step(
+  words: [u32],
+  before: [Phrase],
+  found: [Phrase],
+  uses: [u32],
+  common: [[u32]],
+  grown: Grown,
+  length: Int,
+  thresholds: Thresholds,
+) {
+  require length > 0, is_grown(words, grown, length, thresholds.min_count)
+  require every start in uses {
+    if count_uses(words, start, length) >= thresholds.min_count {
+      is_in_lists(words, common, length, start)
+    }
+  }
+
+  require every list in common {
+    list.size > 0
+      and (every at in list { uses.has(at) })
+      and (always_has_word(words, list[0], length, -1) or grown.lists.has(list))
+  }
+
+  require every list in grown.lists {
+    common.has(list) and is_reported(found, words, list[0], length, thresholds)
+  }
+
+  require has_reported(before, found, grown.lists, length)
+  claim is_step(words, before, found, uses, grown.uses, length, thresholds)
+
+  prove every start in uses {
+    if is_wanted(words, start, length, thresholds) {
+      is_in_lists(words, grown.lists, length, start) and grown.uses.has(start)
+    }
+  } by {
+    wanted_survives(words, grown.uses, grown.groups, common, grown.lists, start, length, thresholds)
+  }
+
+  prove every list in grown.lists {
+    every at in list { uses.has(at) }
+  }
+
+  prove every i, at in grown.uses { uses.has(at) } by {
+    k = phrase_of(grown.pairs[i])
+    prove at == grown.lists[k][i - grown.groups[k].start]
+  }
+
+  prove has_added(before, found, uses, length + 1)
+  prove every start in uses {
+    if thresholds.list(words, start, length) { is_among(found, words, start, length) }
+  } by {
+    counted_is_used(words, start, length)
+    prove is_wanted(words, start, length, thresholds)
+    prove every list in grown.lists {
+      if is_use(words, list[0], length, start) { is_among(found, words, start, length) }
+    } by {
+      same_listing(words, list[0], length, start, thresholds.min_count)
+    }
+  }
+}
+
+proof fn round_is_progress(
+  words: [u32],
+  starts: [u32],
+  at_first: [Phrase],
+  before: [Phrase],
+  found: [Phrase],
+  uses: [u32],
+  kept: [u32],
+  length: Int,
+  thresholds: Thresholds,
+) {
+  require has_added(at_first, before, starts, length),
+    has_shorter(before, words, starts, length, thresholds)
+  require keeps_wanted(words, starts, uses, length, thresholds),
+    is_step(words, before, found, uses, kept, length, thresholds)
+  claim has_added(at_first, found, starts, length + 1)
+  claim has_shorter(found, words, starts, length + 1, thresholds)
+  claim keeps_wanted(words, starts, kept, length + 1, thresholds)
+
+  prove every i, phrase in before { found[i] == phrase }
+  prove every start in starts {
+    if thresholds.list(words, start, length) { is_among(found, words, start, length) }
+  } by {
+    counted_is_used(words, start, length)
+    prove is_wanted(words, start, length, thresholds)
+  }
+
+  prove every start in starts {
+    if is_wanted(words, start, length + 1, thresholds) {
+      is_wanted(words, start, length, thresholds)
+    }
+  }
+}
+
+// With no uses left, no longer phrase is wanted.
+proof fn all_are_found(
+  words: [u32],
+  starts: [u32],
+  before: [Phrase],
+  found: [Phrase],
+  length: Int,
+  thresholds: Thresholds,
+) {
+  require has_added(before, found, starts, length),
+    has_shorter(found, words, starts, length, thresholds)
+  require keeps_wanted(words, starts, [], length, thresholds),
+    every phrase in found { phrase.is_right(words, thresholds) }
+  claim has_added(before, found, starts, words.size + 1)
+  claim has_shorter(found, words, starts, words.size + 1, thresholds)
+
+  prove every start in starts { not is_wanted(words, start, length, thresholds) }
 }

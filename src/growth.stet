@@ -60,21 +60,20 @@ pub spec fn are_different(found: [Phrase]) -> Bool {
   }
 }
 
-// Returns the phrases that meet the thresholds and aren't hidden, in no particular order.
-pub fn find_phrases(words: WordList, thresholds: Thresholds) -> List<Phrase> {
-  // Each phrase belongs on the list, with its exact count and its first and last uses.
-  claim every phrase in result { phrase.is_right(words.numbers, thresholds) }
-
-  // None is missed, and none is there twice.
-  claim every start in 0..words.numbers.size {
-    every length in 0..words.numbers.size + 1 {
-      if thresholds.list(words.numbers, start, length) {
-        is_among(result, words.numbers, start, length)
+// Each phrase is right, none is missed, and none is there twice.
+pub spec fn is_the_list(found: [Phrase], words: [u32], thresholds: Thresholds) -> Bool {
+  (every phrase in found { phrase.is_right(words, thresholds) })
+    and are_different(found)
+    and every start in 0..words.size {
+      every length in 0..words.size + 1 {
+        if thresholds.list(words, start, length) { is_among(found, words, start, length) }
       }
     }
-  }
+}
 
-  claim are_different(result)
+// Returns the phrases that meet the thresholds and aren't hidden, in no particular order.
+pub fn find_phrases(words: WordList, thresholds: Thresholds) -> List<Phrase> {
+  claim is_the_list(result, words.numbers, thresholds)
 
   plan = Plan.for_words(words.size(), thresholds.stem_size())
   by_job = find_by_job(words, plan, thresholds)

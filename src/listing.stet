@@ -14,12 +14,16 @@ const prefetch_distance = 8
 
 // The most used come first. Ties go to the longer phrase, and then to the one that she used first.
 pub fn pet_phrases(issues: Corpus, thresholds: Thresholds) -> List<Phrase> {
+  claim growth.is_the_list(result, issues.words.numbers, thresholds)
+
   var phrases = growth.find_phrases(issues.words, thresholds)
   rank(edit phrases)
   phrases
 }
 
 fn rank(edit phrases: [Phrase]) {
+  claim is_permutation(phrases, old phrases)
+
   var any_count = u32(0), any_length = u32(0), any_first = u32(0)
   for phrase in phrases {
     any_count |= phrase.count

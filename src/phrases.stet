@@ -119,3 +119,57 @@ pub spec fn is_listed(
     and count_uses(words, start, length) >= min_count
     and not is_only_inside_longer(words, start, length, min_count)
 }
+
+// The next two say that those terms mean what SPEC.md does.
+
+// No phrase crosses a sentence boundary, at any use that's counted.
+pub proof fn uses_stay_in_sentence(words: [u32], start: Int, length: Int, at: Int) {
+  require is_use(words, start, length, at)
+  claim words[at..at + length] == words[start..start + length]
+  claim not words[at..at + length].has(boundary)
+
+  prove every k in 0..length {
+    words[at + k] == words[start + k] and words[at + k] != boundary
+  } by {
+    use_repeats(words, start, length, at, start + k)
+  }
+}
+
+// A phrase that meets the thresholds is left off the list when, and only when, one longer phrase
+// that's on the list holds every use of it. So nothing is hidden by a phrase that she can't see.
+pub proof fn hidden_by_listed(
+  words: [u32],
+  start: Int,
+  length: Int,
+  min_count: Int,
+  min_words: Int,
+) {
+  require length >= min_words, count_uses(words, start, length) >= min_count > 0
+  claim (not is_listed(words, start, length, min_count, min_words))
+    == is_inside_listed(words, start, length, min_count, min_words)
+
+  prove every long in 0..words.size {
+    every size in 0..words.size + 1 {
+      if hides(words, long, size, start, length, min_count) {
+        is_inside_listed(words, start, length, min_count, min_words)
+      }
+    }
+  } by {
+    longest_hider_is_listed(words, long, size, start, length, min_count, min_words)
+  }
+}
+
+pub spec fn is_inside_listed(
+  words: [u32],
+  start: Int,
+  length: Int,
+  min_count: Int,
+  min_words: Int,
+) -> Bool {
+  any long in 0..words.size {
+    any size in 0..words.size + 1 {
+      is_listed(words, long, size, min_count, min_words)
+        and hides(words, long, size, start, length, min_count)
+    }
+  }
+}

@@ -250,3 +250,51 @@ pub proof fn beginning_survives(
   part_is_as_common(words, start, full_length, start, length)
   counted_is_used(words, start, length)
 }
+
+proof fn hiding_chains(
+  words: [u32],
+  top: Int,
+  top_size: Int,
+  long: Int,
+  size: Int,
+  start: Int,
+  length: Int,
+  min_count: Int,
+) {
+  require hides(words, top, top_size, long, size, min_count),
+    hides(words, long, size, start, length, min_count)
+  claim hides(words, top, top_size, start, length, min_count)
+
+  prove every at in 0..words.size {
+    if is_use(words, start, length, at) { is_inside(words, at, length, top, top_size) }
+  } by {
+    prove is_inside(words, at, length, long, size)
+    prove is_inside(words, outer_of(words, at, length, long, size), size, top, top_size)
+  }
+}
+
+proof fn longest_hider_is_listed(
+  words: [u32],
+  long: Int,
+  size: Int,
+  start: Int,
+  length: Int,
+  min_count: Int,
+  min_words: Int,
+) {
+  require length >= min_words, min_count > 0, 0 <= long < words.size, 0 <= size <= words.size
+  require hides(words, long, size, start, length, min_count)
+  decreases words.size - size
+  claim is_inside_listed(words, start, length, min_count, min_words)
+
+  prove every top in 0..words.size {
+    every top_size in 0..words.size + 1 {
+      if hides(words, top, top_size, long, size, min_count) {
+        is_inside_listed(words, start, length, min_count, min_words)
+      }
+    }
+  } by {
+    hiding_chains(words, top, top_size, long, size, start, length, min_count)
+    longest_hider_is_listed(words, top, top_size, start, length, min_count, min_words)
+  }
+}

@@ -7,29 +7,82 @@ import ./word_list { WordList }
 data Issue { name: Text, start: Size }
 
 // Some issues in a row, from the oldest to the newest.
-pub type Batch { pub readonly words: WordList, issues: List<Issue>, left_out: Size = 0 }
+pub type Batch {
+  pub readonly words: WordList,
+  issues: List<Issue>,
+  left_out: Size = 0,
+  // For each position, the name of the issue that it was added to. The first boundary has none.
+  pub readonly sources: ProofOnly<List<Text>> = proof_only([""]),
+}
+  claim @sources.size == @words.numbers.size and are_sources(@sources, @issues)
+
+spec fn are_sources(sources: [Text], issues: [Issue]) -> Bool {
+  end_of(issues, -1, sources.size) == 1 and every index, issue in issues {
+    1 <= issue.start <= end_of(issues, index, sources.size) <= sources.size
+      and every position in issue.start..end_of(issues, index, sources.size) {
+        sources[position] == issue.name
+      }
+  }
+}
+
+spec fn end_of(issues: [Issue], index: Int, size: Int) -> Int {
+  if issues.get(index + 1) is some(next) { next.start } else { size }
+}
 
 pub fn Batch.new() -> Batch { Batch { words: WordList.new(), issues: [] } }
+
+pub spec fn Batch.latest_name(self) -> Text { @issues.last()?.name else "" }
 
 pub fn Batch.is_empty(self) -> Bool { @issues.is_empty() }
 
 pub fn Batch.start_issue(edit self, take name: Text) {
+  claim @latest_name() == name and @sources == old @sources
+
   @issues.push(Issue { name, start: @words.size() })
   @words.start_part()
 }
 
 // Adds words to the latest issue. Each of its sentences has to have a boundary after it.
-pub fn Batch.add(edit self, numbers: [u32]) { @words.add(numbers) }
+pub fn Batch.add(edit self, numbers: [u32]) {
+  require not @is_empty()
+  claim @words.numbers == old @words.numbers + numbers
+    and @latest_name() == (old self).latest_name()
+  claim @sources == old @sources + numbers.map(_ => @latest_name())
+
+  @sources = proof_only(@sources + numbers.map(_ => @latest_name()))
+  @words.add(numbers)
+}
 
 pub fn Batch.leave_out(edit self, count: Size) { @left_out += count }
 
 // Counts the words and boundaries, with any that were left out.
 pub fn Batch.full_size(self) -> Size { @words.size() + @left_out }
 
-pub fn Batch.append(edit self, take later: Batch) {
+pub fn Batch.append(edit self, later: Batch) {
+  claim @words.numbers == old @words.numbers + later.words.numbers[1..]
+  claim @sources == old @sources + later.sources[1..]
+
   @left_out += later.left_out
-  for issue in take later.issues {
-    @issues.push(Issue { name: take issue.name, start: @words.size() - 1 + issue.start })
+  shift = @words.size() - 1
+  for index, issue in later.issues {
+    invariant @issues.size == old @issues.size + index
+      and @issues[..old @issues.size] == old @issues
+    invariant every i in old @issues.size..@issues.size {
+      moved = later.issues[i - old @issues.size]
+      @issues[i].name == moved.name and @issues[i].start == shift + moved.start
+    }
+
+    @issues.push(Issue { name: issue.name, start: shift + issue.start })
+  }
+
+  @sources = proof_only(@sources + later.sources[1..])
+  prove every position in shift + 1..@sources.size {
+    @sources[position] == later.sources[position - shift]
+  }
+
+  prove every i in old @issues.size - 1..@issues.size {
+    end_of(@issues, i, @sources.size)
+      == shift + end_of(later.issues, i - old @issues.size, later.sources.size)
   }
 
   @words.append(later.words)
@@ -46,24 +99,54 @@ pub type Corpus {
   issue_ends: List<Size>,
   first_issues: List<Size>,  // The issue that each stretch starts in.
   vocabulary: Vocabulary,
+  pub readonly sources: ProofOnly<List<Text>>,
+}
+  claim @issue_names.size == @issue_ends.size
+  claim every index, end in @issue_ends {
+    every position in (@issue_ends.get(index - 1) else 1)..end {
+      @sources.get(position) == @issue_names[index]
+    }
+  }
+  claim are_first_issues(@first_issues, @issue_ends)
+
+// No stretch starts in an earlier issue than it says.
+spec fn are_first_issues(first_issues: [Size], ends: [Size]) -> Bool {
+  every stretch, issue in first_issues {
+    issue < ends.size and (issue == 0 or ends[issue - 1] <= stretch * stretch_size)
+  }
 }
 
 pub fn Corpus.new(take all: Batch, take vocabulary: Vocabulary) -> Corpus {
+  claim result.words.numbers == all.words.numbers and result.sources == all.sources
+
   var issue_names = List<Text>(), issue_ends = List<Size>(), first_issues = List<Size>()
   for index in 0..all.issues.size {
+    invariant issue_names.size == index and issue_ends.size == index
+    invariant every i in 0..index {
+      issue_names[i] == all.issues[i].name
+        and issue_ends[i] == end_of(all.issues, i, all.sources.size)
+    }
+
+    invariant are_first_issues(first_issues, issue_ends)
+    invariant (issue_ends.last() else 0) <= first_issues.size * stretch_size
+
     end = all.issues.get(index + 1)?.start else all.words.size()
-    issue_names.push(replace(edit all.issues[index].name, ""))
+    issue_names.push(all.issues[index].name)
     issue_ends.push(end)
     first_issues.grow_to(end.ceil_div(stretch_size), index)
   }
 
-  Corpus { words: take all.words, issue_names, issue_ends, first_issues, vocabulary }
+  sources = all.sources
+  Corpus { words: take all.words, issue_names, issue_ends, first_issues, vocabulary, sources }
 }
 
 // Returns none if no issue has the word.
 pub fn Corpus.find_word(self, spelling: Str) -> u32? { @vocabulary.find(spelling) }
 
 pub fn Corpus.words_of(self, phrase: Phrase) -> List<u32> {
+  claim result.size == phrase.length
+    and every i, word in result { @words.numbers.get(phrase.first + i) == word }
+
   List.filled_by(phrase.length, index => @words.at(phrase.first + index))
 }
 
@@ -85,7 +168,14 @@ pub fn Corpus.text_of(self, phrase: Phrase) -> Text {
 
 // Returns the index of the last issue that used the phrase.
 pub inline fn Corpus.last_issue(self, phrase: Phrase) -> Int {
+  claim phrase.last == 0 or @sources.get(phrase.last) == @issue_names[result]
+
   var issue = @first_issues[phrase.last / stretch_size]
-  while @issue_ends[issue] <= phrase.last { issue += 1 }
+  while @issue_ends[issue] <= phrase.last {
+    invariant issue == 0 or @issue_ends[issue - 1] <= phrase.last
+
+    issue += 1
+  }
+
   issue
 }

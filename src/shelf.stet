@@ -53,7 +53,7 @@ fn Shelving.has_failed(self) -> Bool { @failure is not none or @all.full_size() 
 
 // A list that doubled as it grew would be copied over and over, and be in memory twice meanwhile.
 // So this aims at the size that the batches so far suggest. Room that isn't used costs nothing.
-fn Shelving.join(edit self, take batch: Batch) {
+fn Shelving.join(edit self, batch: Batch) {
   needed = @all.words.size() + batch.words.size()
   if needed > @room {
     @room = max(needed + needed / 4, 5 * (needed / @joined + 1) * @batch_count / 4)

@@ -1,4 +1,6 @@
 // Finds the listed phrases in a draft, and marks each with the number of a note.
+part proofs/marking
+
 import ./corpus { Corpus }
 import ./growth { Phrase }
 import ./pairs { Pair, PairTable }
@@ -7,16 +9,13 @@ import ./prose { Span }
 // Writes the draft with its marks. The notes follow it, in the order that their phrases come up.
 // They're written one at a time, since together they can be far longer than the archive.
 pub fn write_marked<E>(issues: Corpus, phrases: [Phrase], draft: Str, add: fn([u8]) fails E) {
-  var output = "", copied = 0, notes = Map<u32, Int>()
+  var notes = Map<u32, Int>(), labels = List<Label>()
   for mark in find_marks(issues, phrases, draft) {
     numbers = mark.phrases.map(phrase => "{notes.get_or_insert(phrase, notes.size + 1)}")
-    output.add(draft[copied..mark.span.start])
-    output.add("=={draft[mark.span.start..mark.span.end]}==[{numbers.join(",")}]")
-    copied = mark.span.end
+    labels.push(Label { span: mark.span, numbers: numbers.join(",") })
   }
 
-  output.add(draft[copied..])
-  add(output)
+  add(with_labels(draft, labels))
   if notes.is_empty() { return }
 
   add(if draft.ends_with("\n") { "\n" } else { "\n\n" })
@@ -25,6 +24,62 @@ pub fn write_marked<E>(issues: Corpus, phrases: [Phrase], draft: Str, add: fn([u
     add("[{number}] {issues.text_of(phrase)}: ")
     add("{phrase.count} uses, last in {issues.issue_names[issues.last_issue(phrase)]}\n")
   }
+}
+
+// A mark as it's printed, with the numbers of its notes.
+data Label { span: Span, numbers: Text }
+
+fn with_labels(draft: Str, labels: [Label]) -> Text {
+  claim result.bytes == labeled(draft, labels)
+
+  // Taking the marks out again gives back every byte of the draft.
+  claim unlabeled(result, labels) == draft.bytes
+
+  var output = "", copied = 0
+  for index, label in labels {
+    invariant copied == end_of_last(labels[..index]) and 0 <= copied <= draft.size
+    invariant are_in_order(labels[..index], copied)
+      and output.bytes == labeled(draft.bytes[..copied], labels[..index])
+
+    prove labels[..index + 1][..index] == labels[..index]
+    output.add(draft[copied..label.span.start])
+    output.add("=={draft[label.span.start..label.span.end]}==[{label.numbers}]")
+    proof rest_is_kept(draft.bytes[..label.span.start], labels[..index])
+    prove draft.bytes[..label.span.start][..copied] == draft.bytes[..copied]
+    prove draft.bytes[..label.span.end][..label.span.start] == draft.bytes[..label.span.start]
+    copied = label.span.end
+  }
+
+  output.add(draft[copied..])
+  prove labels[..labels.size] == labels
+  proof rest_is_kept(draft, labels)
+  proof labels_come_out(draft, labels, [])
+  output
+}
+
+// The text with "==" put in before each span, and "==[numbers]" after it.
+spec fn labeled(text: [u8], labels: [Label]) -> [u8] {
+  last = labels.last() else return text
+  (start, end) = (last.span.start, last.span.end)
+  if not (0 <= start <= end <= text.size) { return [] }
+  labeled(text[..start], labels[..labels.size - 1])
+    + "==".bytes
+    + text[start..end]
+    + "==[".bytes
+    + last.numbers.bytes
+    + "]".bytes
+    + text[end..]
+}
+
+// The text with as many bytes as those cut out, from the last mark back to the first.
+spec fn unlabeled(text: [u8], labels: [Label]) -> [u8] {
+  last = labels.last() else return text
+  earlier = labels[..labels.size - 1]
+  start = last.span.start + earlier.sum(label => "====[]".size + label.numbers.size)
+  end = start + "==".size + last.span.end - last.span.start
+  after = end + "==[]".size + last.numbers.size
+  if not (0 <= start and start + 2 <= end and after <= text.size) { return [] }
+  unlabeled(text[..start] + text[start + 2..end] + text[after..], earlier)
 }
 
 // Phrases that share a word are in one mark, which has their indexes in the list.

@@ -143,9 +143,13 @@ pub fn Corpus.new(take all: Batch, take vocabulary: Vocabulary) -> Corpus {
 // Returns none if no issue has the word.
 pub fn Corpus.find_word(self, spelling: Str) -> u32? { @vocabulary.find(spelling) }
 
+pub spec fn Corpus.numbers_of(self, phrase: Phrase) -> [u32] {
+  end = min(phrase.first + phrase.length, @words.numbers.size)
+  @words.numbers[min(phrase.first, end)..end]
+}
+
 pub fn Corpus.words_of(self, phrase: Phrase) -> List<u32> {
-  claim result.size == phrase.length
-    and every i, word in result { @words.numbers.get(phrase.first + i) == word }
+  claim result == @numbers_of(phrase)
 
   List.filled_by(phrase.length, index => @words.at(phrase.first + index))
 }

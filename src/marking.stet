@@ -10,7 +10,7 @@ import ./prose { Span }
 // They're written one at a time, since together they can be far longer than the archive.
 pub fn write_marked<E>(issues: Corpus, phrases: [Phrase], draft: Str, add: fn([u8]) fails E) {
   var notes = Map<u32, Int>(), labels = List<Label>()
-  for mark in find_marks(issues, phrases, draft) {
+  for mark in find_marks(issues, phrases, words_of_draft(issues, draft)) {
     numbers = mark.phrases.map(phrase => "{notes.get_or_insert(phrase, notes.size + 1)}")
     labels.push(Label { span: mark.span, numbers: numbers.join(",") })
   }
@@ -85,22 +85,83 @@ spec fn unlabeled(text: [u8], labels: [Label]) -> [u8] {
 // Phrases that share a word are in one mark, which has their indexes in the list.
 data Mark { span: Span, phrases: Set<u32> }
 
-// `number` is none if no issue has the word.
+// `number` is none where a phrase has to stop, and for a word that no issue has.
 data DraftWord { span: Span, number: u32? }
 
-fn find_marks(issues: Corpus, phrases: [Phrase], draft: Str) -> List<Mark> {
-  var tree = PhraseTree {}
-  for index, phrase in phrases { tree.add(issues.words_of(phrase), u32(index)) }
+fn words_of_draft(issues: Corpus, draft: Str) -> List<DraftWord> {
+  var words = List<DraftWord>()
+  prose.each_token(draft, token => words.push(match token {
+    :word(span) => DraftWord { span, number: issues.find_word(draft[span.start..span.end]) }
+    :stop => DraftWord { span: Span { start: 0, end: 0 }, number: none }
+  }))
 
-  var marks = List<Mark>(), sentence = List<DraftWord>()
-  prose.each_token(draft, token => match token {
-    :word(span) =>
-      sentence.push(DraftWord { span, number: issues.find_word(draft[span.start..span.end]) })
-    :stop => {
-      for first in 0..sentence.size { tree.mark_from(sentence[first..], edit marks) }
-      sentence.clear()
+  words
+}
+
+// The draft has the phrase's words from word `at` on.
+spec fn is_used_at(words: [DraftWord], at: Int, phrase: [u32]) -> Bool {
+  phrase.size > 0
+    and 0 <= at <= words.size - phrase.size
+    and every k, word in phrase { words[at + k].number == word }
+}
+
+// The mark names the phrase, and goes around its use at word `at`.
+spec fn Mark.has_use(self, words: [DraftWord], listed: [[u32]], index: Int, at: Int) -> Bool {
+  0 <= index < listed.size
+    and is_used_at(words, at, listed[index])
+    and u32.of(index) is some(named)
+    and @phrases.has(named)
+    and @span.start <= words[at].span.start
+    and words[at + listed[index].size - 1].span.end <= @span.end
+}
+
+// Each use of a listed phrase that starts before word `end` is marked.
+spec fn has_every_use(marks: [Mark], words: [DraftWord], listed: [[u32]], end: Int) -> Bool {
+  every at in 0..end {
+    every index, phrase in listed {
+      if is_used_at(words, at, phrase) {
+        any mark in marks { mark.has_use(words, listed, index, at) }
+      }
     }
-  })
+  }
+}
+
+// The mark only names phrases that are in it, and each of its bytes is in a listed phrase.
+spec fn Mark.is_earned(self, words: [DraftWord], listed: [[u32]]) -> Bool {
+  (every index in @phrases {
+    any at in 0..words.size { @has_use(words, listed, index, at) }
+  }) and every byte in @span.start..@span.end { is_in_a_use(words, listed, byte) }
+}
+
+spec fn is_in_a_use(words: [DraftWord], listed: [[u32]], byte: Int) -> Bool {
+  any at in 0..words.size {
+    any phrase in listed {
+      is_used_at(words, at, phrase)
+        and words[at].span.start <= byte < words[at + phrase.size - 1].span.end
+    }
+  }
+}
+
+fn find_marks(issues: Corpus, phrases: [Phrase], words: [DraftWord]) -> List<Mark> {
+  spec listed = phrases.map(phrase => issues.numbers_of(phrase))
+  claim has_every_use(result, words, listed, words.size)
+  claim every mark in result { mark.is_earned(words, listed) }
+
+  var tree = PhraseTree {}
+  for index, phrase in phrases {
+    invariant tree.phrases == listed[..index]
+
+    tree.add(issues.words_of(phrase), u32(index))
+  }
+
+  prove tree.phrases == listed
+  var marks = List<Mark>()
+  for first in 0..words.size {
+    invariant has_every_use(marks, words, listed, first)
+    invariant every mark in marks { mark.is_earned(words, listed) }
+
+    tree.mark_from(words, first, edit marks)
+  }
 
   marks
 }
@@ -109,31 +170,71 @@ fn find_marks(issues: Corpus, phrases: [Phrase], draft: Str) -> List<Mark> {
 type PhraseTree {
   table: PairTable = PairTable.new(),
   listed: List<u32?> = [],  // For each pair, the index of the listed phrase that it completes.
+  phrases: ProofOnly<List<List<u32>>> = proof_only([]),  // The words of those listed phrases.
 }
+  claim @listed.size == @table.pairs.size and is_tree(@table.pairs, @listed, @phrases)
 
 fn PhraseTree.add(edit self, words: [u32], index: u32) {
+  proved require index == @phrases.size
+  claim @phrases == old @phrases + [words]
+
   var phrase = u32(0)
-  for word in words { phrase = @table.intern(Pair { phrase, word }) + 1 }
+  for done, word in words {
+    invariant (old @table.pairs).is_prefix_of(@table.pairs)
+      and number_of(@table.pairs, words[..done]) == phrase
+
+    spec before = @table.pairs
+    phrase = @table.intern(Pair { phrase, word }) + 1
+    proof numbers_stay(before, @table.pairs, words[..done])
+    proof number_grows(@table, words, done)
+  }
+
   @listed.grow_to(@table.pairs.size, none)
+  if @listed[phrase - 1] is not none { panic("no phrase is listed twice") }
   @listed[phrase - 1] = index
+  @phrases = proof_only(@phrases + [words])
+  prove number_of(@table.pairs, words) == phrase by { prove words[..words.size] == words }
+  prove every earlier in old @phrases {
+    number_of(@table.pairs, earlier) == number_of(old @table.pairs, earlier)
+  } by {
+    numbers_stay(old @table.pairs, @table.pairs, earlier)
+  }
 }
 
-// Marks each listed phrase that `words` begins with.
-fn PhraseTree.mark_from(self, words: [DraftWord], edit marks: List<Mark>) {
+// Marks each listed phrase that begins at word `first`.
+fn PhraseTree.mark_from(self, words: [DraftWord], first: Size, edit marks: List<Mark>) {
+  proved require first < words.size, has_every_use(marks, words, @phrases, first)
+  proved require every mark in marks { mark.is_earned(words, @phrases) }
+  claim has_every_use(marks, words, @phrases, first + 1)
+  claim every mark in marks { mark.is_earned(words, @phrases) }
+
   var phrase = u32(0)
-  for next in words {
-    word = next.number else return
+  for next in first..words.size {
+    spec so_far = numbers_between(words, first, next)
+
+    invariant are_words(words, first, next) and number_of(@table.pairs, so_far) == phrase
+    invariant has_every_use(marks, words, @phrases, first)
+      and has_short_uses(marks, words, @phrases, first, next - first)
+    invariant every mark in marks { mark.is_earned(words, @phrases) }
+
+    proof one_more_word(self, words, first, next)
+    word = words[next].number else return
     pair = @table.find(Pair { phrase, word }) else return
     if @listed[pair] is some(index) {
-      add_mark(edit marks, Span { start: words[0].span.start, end: next.span.end }, index)
+      spec before = marks
+      span = Span { start: words[first].span.start, end: words[next].span.end }
+      add_mark(edit marks, span, index)
+      proof mark_is_added(before, marks, words, @phrases, index, first, span)
     }
 
     phrase = pair + 1
   }
 }
 
-// Spans have to come in order of their starts.
 fn add_mark(edit marks: List<Mark>, span: Span, index: u32) {
+  require (marks.last()?.span.start else span.start) <= span.start
+  claim is_added(old marks, marks, span, index)
+
   if edit marks.last() is some(last) and span.start < last.span.end {
     last.span.end = max(last.span.end, span.end)
     last.phrases.add(index)

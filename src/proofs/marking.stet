@@ -42,3 +42,211 @@ proof fn labels_come_out(text: [u8], labels: [Label], rest: [u8]) {
     prove before + text[start..end] + (text[end..] + rest) == before + (text[start..] + rest)
   }
 }
+
+// The number of the phrase that has these words, or -1 if the tree hasn't got it.
+spec fn number_of(pairs: [Pair], words: [u32]) -> Int {
+  claim -1 <= result <= pairs.size and (result == 0) == (words.size == 0)
+
+  last = words.last() else return 0
+  shorter = number_of(pairs, words[..words.size - 1])
+  number_after(pairs, shorter, last)
+}
+
+spec fn number_after(pairs: [Pair], phrase: Int, word: u32) -> Int {
+  opaque
+
+  claim result == -1
+    or (0 < result <= pairs.size
+      and pairs[result - 1].phrase == phrase
+      and pairs[result - 1].word == word)
+  claim every i, pair in pairs {
+    if pair.phrase == phrase and pair.word == word { 0 < result <= i + 1 }
+  }
+
+  if pairs.find_where(pair => pair.phrase == phrase and pair.word == word) is some(i) {
+    i + 1
+  } else {
+    -1
+  }
+}
+
+// Each phrase's last pair has its index, and no other pair has one.
+spec fn is_tree(pairs: [Pair], listed: [u32?], phrases: [[u32]]) -> Bool {
+  (every index, phrase in phrases {
+    0 < number_of(pairs, phrase) <= listed.size
+      and listed[number_of(pairs, phrase) - 1] is some(named)
+      and named == index
+  })
+    and every pair, entry in listed {
+      if entry is some(index) {
+        index < phrases.size and number_of(pairs, phrases[index]) == pair + 1
+      }
+    }
+}
+
+proof fn numbers_stay(pairs: [Pair], more: [Pair], words: [u32]) {
+  require pairs.is_prefix_of(more), number_of(pairs, words) >= 0
+  claim number_of(more, words) == number_of(pairs, words)
+
+  if words.size > 0 { numbers_stay(pairs, more, words[..words.size - 1]) }
+}
+
+proof fn number_grows(table: PairTable, words: [u32], done: Int) {
+  require 0 <= done < words.size
+  claim number_of(table.pairs, words[..done + 1])
+    == number_after(table.pairs, number_of(table.pairs, words[..done]), words[done])
+
+  prove words[..done + 1][..done] == words[..done]
+}
+
+proof fn numbers_differ(pairs: [Pair], one: [u32], other: [u32]) {
+  require number_of(pairs, one) == number_of(pairs, other) >= 0
+  claim one == other
+
+  if one.size > 0 {
+    numbers_differ(pairs, one[..one.size - 1], other[..other.size - 1])
+    prove one == one[..one.size - 1] + [one[one.size - 1]]
+      and other == other[..other.size - 1] + [other[other.size - 1]]
+  }
+}
+
+proof fn beginning_has_number(pairs: [Pair], words: [u32], size: Int) {
+  require 0 <= size <= words.size, number_of(pairs, words) >= 0
+  claim number_of(pairs, words[..size]) >= 0
+
+  if size < words.size {
+    beginning_has_number(pairs, words[..words.size - 1], size)
+    prove words[..words.size - 1][..size] == words[..size]
+  } else {
+    prove words[..size] == words
+  }
+}
+
+spec fn are_words(words: [DraftWord], first: Int, end: Int) -> Bool {
+  0 <= first <= end <= words.size and every at in first..end { words[at].number is not none }
+}
+
+spec fn numbers_between(words: [DraftWord], first: Int, end: Int) -> [u32] {
+  opaque
+
+  claim if are_words(words, first, end) {
+    result.size == end - first and every k, number in result { words[first + k].number == number }
+  }
+
+  if 0 <= first <= end <= words.size {
+    words[first..end].map(word => word.number else 0)
+  } else {
+    []
+  }
+}
+
+// Each use at word `at` of a phrase of up to `length` words is marked.
+spec fn has_short_uses(
+  marks: [Mark],
+  words: [DraftWord],
+  listed: [[u32]],
+  at: Int,
+  length: Int,
+) -> Bool {
+  every index, phrase in listed {
+    if is_used_at(words, at, phrase) and phrase.size <= length {
+      any mark in marks { mark.has_use(words, listed, index, at) }
+    }
+  }
+}
+
+// A phrase that goes on to word `next` has a pair for it, and is that pair's phrase if it ends
+// there.
+proof fn one_more_word(tree: PhraseTree, words: [DraftWord], first: Int, next: Int) {
+  require are_words(words, first, next), next < words.size
+
+  spec pairs = tree.table.pairs
+  spec longer = numbers_between(words, first, next + 1)
+  spec number = number_of(pairs, longer)
+  claim if words[next].number is some(word) {
+    number == number_after(pairs, number_of(pairs, numbers_between(words, first, next)), word)
+  }
+
+  claim every index, phrase in tree.phrases {
+    if is_used_at(words, first, phrase) and phrase.size > next - first {
+      words[next].number is not none
+        and number > 0
+        and (phrase.size > next + 1 - first
+          or (tree.listed[number - 1] is some(named) and named == index))
+    }
+  } by {
+    prove words[next].number == phrase[next - first]
+    prove phrase[..next + 1 - first] == longer
+    beginning_has_number(pairs, phrase, next + 1 - first)
+    prove phrase.size > next + 1 - first or phrase == longer
+  }
+
+  claim if words[next].number is not none
+      and number > 0
+      and tree.listed[number - 1] is some(index) {
+    index < tree.phrases.size
+      and tree.phrases[index].size == next + 1 - first
+      and is_used_at(words, first, tree.phrases[index])
+  } by {
+    numbers_differ(pairs, tree.phrases[tree.listed[number - 1] else 0], longer)
+  }
+
+  if words[next].number is not none {
+    prove longer[..next - first] == numbers_between(words, first, next)
+  }
+}
+
+// Only the last mark is new or has changed, to take in the span and name the phrase.
+spec fn is_added(before: [Mark], marks: [Mark], span: Span, index: u32) -> Bool {
+  last = marks.last() else return false
+  was = before.get(marks.size - 1)
+  marks.size - 1 <= before.size <= marks.size
+    and (every i in 0..marks.size - 1 { identical(marks[i], before[i]) })
+    and if was is some(mark) {
+      last.span.start == mark.span.start <= span.start < mark.span.end
+        and last.span.end == max(mark.span.end, span.end)
+        and every named: u32 {
+          last.phrases.has(named) == (named == index or mark.phrases.has(named))
+        }
+    } else {
+      last.span == span and every named: u32 { last.phrases.has(named) == (named == index) }
+    }
+}
+
+proof fn mark_is_added(
+  before: [Mark],
+  marks: [Mark],
+  words: [DraftWord],
+  listed: [[u32]],
+  index: u32,
+  first: Int,
+  span: Span,
+) {
+  require is_added(before, marks, span, index),
+    index < listed.size,
+    is_used_at(words, first, listed[index])
+  require span.start == words[first].span.start,
+    span.end == words[first + listed[index].size - 1].span.end
+  require every mark in before { mark.is_earned(words, listed) }
+  claim every mark in marks { mark.is_earned(words, listed) }
+  claim marks[marks.size - 1].has_use(words, listed, index, first)
+  claim every other in 0..listed.size {
+    every at in 0..words.size {
+      if any mark in before { mark.has_use(words, listed, other, at) } {
+        any mark in marks { mark.has_use(words, listed, other, at) }
+      }
+    }
+  }
+
+  prove every i, mark in before {
+    every other in 0..listed.size {
+      every at in 0..words.size {
+        if mark.has_use(words, listed, other, at) { marks[i].has_use(words, listed, other, at) }
+      }
+    }
+  }
+
+  prove marks[marks.size - 1].has_use(words, listed, index, first)
+  prove every byte in span.start..span.end { is_in_a_use(words, listed, byte) }
+  prove marks[marks.size - 1].is_earned(words, listed)
+}

@@ -76,14 +76,6 @@ pub fn Batch.append(edit self, later: Batch) {
   }
 
   @sources = proof_only(@sources + later.sources[1..])
-  prove every position in shift + 1..@sources.size {
-    @sources[position] == later.sources[position - shift]
-  }
-
-  prove every i in old @issues.size - 1..@issues.size {
-    end_of(@issues, i, @sources.size)
-      == shift + end_of(later.issues, i - old @issues.size, later.sources.size)
-  }
 
   @words.append(later.words)
 }
@@ -127,7 +119,6 @@ pub fn Corpus.new(take all: Batch, take vocabulary: Vocabulary) -> Corpus {
         and issue_ends[i] == end_of(all.issues, i, all.sources.size)
     }
 
-    invariant are_first_issues(first_issues, issue_ends)
     invariant (issue_ends.last() else 0) <= first_issues.size * stretch_size
 
     end = all.issues.get(index + 1)?.start else all.words.size()
@@ -175,11 +166,7 @@ pub inline fn Corpus.last_issue(self, phrase: Phrase) -> Int {
   claim phrase.last == 0 or @sources.get(phrase.last) == @issue_names[result]
 
   var issue = @first_issues[phrase.last / stretch_size]
-  while @issue_ends[issue] <= phrase.last {
-    invariant issue == 0 or @issue_ends[issue - 1] <= phrase.last
-
-    issue += 1
-  }
+  while @issue_ends[issue] <= phrase.last { issue += 1 }
 
   issue
 }

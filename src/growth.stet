@@ -9,9 +9,9 @@ import parallel
 import ./hiding
 import ./pair_counts { PairCounts, are_counted, is_first, pair_of, word_of }
 import ./phrases {
-  always_has_word, are_all_uses, beginning_survives, count_of_list, count_uses, counted_is_used,
+  always_has_word, are_all_uses, beginning_survives, count_of_list, count_uses,
   fixed_neighbor_hides, has_all_uses, index_of, is_listed, is_rising, is_use, part_is_as_common,
-  repeats, same_listing, same_uses, use_chains, use_grows, use_has_part, use_repeats, use_swaps,
+  repeats, same_listing, same_uses, use_chains, use_swaps,
 }
 import ./sieve { Plan, Sieve, Sifter, home_of, is_bin }
 import ./word_list { WordList, boundary }
@@ -88,7 +88,6 @@ fn find_by_job(words: WordList, plan: Plan, thresholds: Thresholds) -> List<List
 
   var bins = Sieve.new(words, plan), found = List<List<Phrase>>()
   for pass in 0..plan.pass_count() {
-    invariant identical(bins.words, words) and bins.plan == plan
     invariant found.size == pass * plan.job_count() and are_by_job(found, words, plan, thresholds)
 
     bins.fill(u16(pass))
@@ -118,12 +117,8 @@ fn grow_job(bins: Sieve, job: Size, thresholds: Thresholds) -> List<Phrase> {
   (words, plan) = (bins.words, bins.plan)
   var growth = Growth { thresholds }, sifter = Sifter.new(bins, job, thresholds.min_count)
   spec (base, first) = (bins.pass * plan.bin_count(), sifter.next_bin)
-  prove first + plan.bins_per_job() <= plan.bin_count()
   while sifter.next_bin < sifter.end_bin {
-    invariant identical(sifter.sieve, bins) and sifter.min_count <= thresholds.min_count
-    invariant first <= sifter.next_bin <= sifter.end_bin
-      and sifter.end_bin == first + plan.bins_per_job()
-    invariant growth.is_right(words.numbers) and growth.thresholds == thresholds
+    // It has just the phrases of the bins so far.
     invariant is_for_bins(
       growth.found,
       words,
@@ -149,7 +144,6 @@ fn grow_job(bins: Sieve, job: Size, thresholds: Thresholds) -> List<Phrase> {
     )
   }
 
-  prove base + first == (bins.pass * plan.job_count() + job) * plan.bins_per_job()
   take growth.found
 }
 
@@ -192,7 +186,8 @@ fn Growth.grow(edit self, words: WordList, starts: [u32], stem_size: Int) {
   while size > 0 {
     invariant length >= stem_size and @is_ready(words.numbers, size, length)
     invariant @is_right(words.numbers) and @thresholds == old @thresholds
-    invariant has_added(old @found, @found, starts, length)
+
+    // Each shorter phrase that's listed has been found, and each other is still being grown.
     invariant has_shorter(@found, words.numbers, starts, length, @thresholds)
     invariant keeps_wanted(words.numbers, starts, @uses[..size], length, @thresholds)
 
@@ -211,8 +206,6 @@ fn Growth.grow(edit self, words: WordList, starts: [u32], stem_size: Int) {
     )
     length += 1
   }
-
-  proof all_are_found(words.numbers, starts, old @found, @found, length, @thresholds)
 }
 
 // The first `size` uses have been paired and counted, for the phrases of `length` words.
@@ -256,12 +249,6 @@ fn Growth.seed(edit self, words: WordList, starts: [u32], stem_size: Int) {
   // A phrase of one word has that word's number.
   second = min(1, stem_size - 1)
   for index, start in starts {
-    invariant every i in 0..index {
-      words.numbers.get(starts[i]) is some(first)
-        and phrase_of(pairs[i]) == first
-        and words.numbers.get(starts[i] + second) == word_of(pairs[i])
-    }
-
     pairs[index] = pair_of(words.at(start), words.at(start + second))
   }
 
@@ -274,19 +261,12 @@ fn Growth.seed(edit self, words: WordList, starts: [u32], stem_size: Int) {
     spec shorter = pairs
     numbers = @counts.numbers[..starts.size]
     for index, start in starts {
-      invariant every i in 0..index {
-        phrase_of(pairs[i]) == numbers[i]
-          and words.numbers.get(starts[i] + length) == word_of(pairs[i])
-      }
-
       pairs[index] = pair_of(numbers[index], words.at(start + length))
     }
 
     proof longer_pairs(words.numbers, starts, shorter, numbers, pairs, stem_size, length)
     @counts.count(pairs)
   }
-
-  prove pairs_stand_for(words.numbers, starts, pairs, stem_size)
 }
 
 // Drops the uses whose pairs are rare or end a sentence, and groups the rest in `regrouped`. For
@@ -375,8 +355,6 @@ inline fn list_common(
 
   var count = 0
   for index, number in numbers {
-    invariant 0 <= count <= common.size and lists_common(common[..count], pairs, min_count, index)
-
     common[count] = u32(index)
     count += Int(tallies[number] >= min_count) & Int(word_of(pairs[index]) != boundary)
   }
@@ -390,9 +368,7 @@ inline fn list_firsts(indexes: [u32], numbers: [u32], edit firsts: [u32]) -> Int
   claim 0 <= result <= firsts.size and lists_firsts(firsts[..result], indexes, numbers)
 
   var count = 0
-  for at, index in indexes {
-    invariant 0 <= count <= firsts.size and lists_firsts(firsts[..count], indexes[..at], numbers)
-
+  for index in indexes {
     firsts[count] = index
     count += Int(numbers[index] == index)
   }
@@ -408,8 +384,6 @@ inline fn lay_out_groups(numbers: [u32], edit tallies: [u32], edit groups: List<
   groups.clear()
   var end = u32(0)
   for at, number in numbers {
-    invariant groups.size == at and are_laid_out(groups, numbers, old tallies, tallies)
-    invariant every group in groups { group.end <= end }
     invariant every later in at..numbers.size {
       tallies[numbers[later]] == (old tallies)[numbers[later]]
     }
@@ -452,18 +426,12 @@ fn Growth.pair_with_next_words(edit self, words: WordList, length: Int) -> Int {
         and any earlier in 0..index { all[earlier] == list }
     }
 
-    invariant every earlier in 0..index {
-      always_has_word(words.numbers, all[earlier][0], length, -1) or @lists.has(all[earlier])
-    }
-
     starts = @regrouped[@groups[index].start..@groups[index].end]
     prove starts == all[index] and are_all_uses(words.numbers, starts, length)
-    proof same_word_before(words.numbers, starts, length)
     if always_follows_one_word(words, starts) { continue }
     spec (uses_before, pairs_before, groups_before) = (uses[..size], pairs[..size], @groups[..kept])
     @groups[kept] = Group { start: u32(size), end: u32(size + starts.size) }
-    for at, start in starts {
-      invariant size == uses_before.size + at and size <= uses.size
+    for start in starts {
       invariant uses[..uses_before.size] == uses_before
         and pairs[..uses_before.size] == pairs_before
       invariant every i in uses_before.size..size {
@@ -477,19 +445,6 @@ fn Growth.pair_with_next_words(edit self, words: WordList, length: Int) -> Int {
       size += 1
     }
 
-    proof one_more_group(
-      words.numbers,
-      uses[..size],
-      pairs[..size],
-      @groups[..kept + 1],
-      @lists,
-      starts,
-      length,
-      uses_before,
-      pairs_before,
-      groups_before,
-    )
-    prove every list in @lists { not is_use(words.numbers, list[0], length, starts[0]) }
     @lists = proof_only(@lists + [starts])
     kept += 1
   }

@@ -11,9 +11,9 @@ part proofs/hiding
 import ./phrases {
   always_has_word, are_all_uses, count_is_no_less, count_of_list, count_uses, hides, index_of,
   is_inside, is_only_inside_longer, is_use, no_uses_between, outer_of, part_is_as_common, repeats,
-  same_uses, use_chains, use_has_part, use_repeats, use_swaps, uses_before,
+  same_uses, use_has_part, use_swaps, uses_before,
 }
-import ./word_list { WordList, boundary, has_boundary, has_no_longer_run }
+import ./word_list { WordList, boundary, has_no_longer_run }
 
 // A match of more words than this is worth remembering.
 const short_match = 64
@@ -69,7 +69,7 @@ pub inline fn is_hidden(
   // The longer phrase that's being tried holds `held` uses.
   var held = 2
   while held + min_count <= uses.size + 1 and uses[held - 1] - uses[0] < words.longest_part {
-    invariant held >= 2 and matches.are_in(words.numbers)
+    // None that holds fewer uses hides the phrase, even those that were skipped.
     invariant every fewer in 2..held {
       not span_hides(words.numbers, uses, length, fewer, min_count)
     }
@@ -128,7 +128,6 @@ fn covers_every_use(
   proof hiding_is_covering(words.numbers, uses, length, held, min_count)
   proof use_swaps(words.numbers, uses[0], span(uses, length, held), uses[uses.size - held])
   proof count_steps(words.numbers, uses, length, held, 0)
-  prove recurs_at(words.numbers, uses, length, held, 0)
   var count = 1, covered = held
   for index in 1..uses.size - held + 1 {
     invariant matches.are_in(words.numbers) and covered <= uses.size
@@ -138,7 +137,6 @@ fn covers_every_use(
       if recurs_at(words.numbers, uses, length, held, earlier) { earlier + held <= covered }
     }
 
-    prove if index > covered { not is_covered(words.numbers, uses, length, held, covered) }
     if index > covered { return false }
     proof count_steps(words.numbers, uses, length, held, index)
     if matches.recur_together(words, uses, length, index, held) {
@@ -182,8 +180,6 @@ inline fn Matches.all_recur(
   claim result == all_repeat(words.numbers, start, end, distance) and @are_in(words.numbers)
 
   for position in start..min(end, start + short_match) {
-    invariant all_repeat(words.numbers, start, position, distance)
-
     if not recurs(words, position, distance) { return false }
   }
 
@@ -206,11 +202,7 @@ fn Matches.end_of_match(edit self, words: WordList, position: Int, distance: Int
     start -= 1
   }
 
-  while recurs(words, end, distance) {
-    invariant position <= end and all_repeat(words.numbers, start, end, distance)
-
-    end += 1
-  }
+  while recurs(words, end, distance) { end += 1 }
 
   @by_distance[distance] = Match { start, end }
   end

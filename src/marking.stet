@@ -38,21 +38,13 @@ fn with_labels(draft: Str, labels: [Label]) -> Text {
   var output = "", copied = 0
   for index, label in labels {
     invariant copied == end_of_last(labels[..index]) and 0 <= copied <= draft.size
-    invariant are_in_order(labels[..index], copied)
-      and output.bytes == labeled(draft.bytes[..copied], labels[..index])
 
-    prove labels[..index + 1][..index] == labels[..index]
     output.add(draft[copied..label.span.start])
     output.add("=={draft[label.span.start..label.span.end]}==[{label.numbers}]")
-    proof rest_is_kept(draft.bytes[..label.span.start], labels[..index])
-    prove draft.bytes[..label.span.start][..copied] == draft.bytes[..copied]
-    prove draft.bytes[..label.span.end][..label.span.start] == draft.bytes[..label.span.start]
     copied = label.span.end
   }
 
   output.add(draft[copied..])
-  prove labels[..labels.size] == labels
-  proof rest_is_kept(draft, labels)
   proof labels_come_out(draft, labels, [])
   output
 }
@@ -154,14 +146,8 @@ fn find_marks(issues: Corpus, phrases: [Phrase], words: [DraftWord]) -> List<Mar
     tree.add(issues.words_of(phrase), u32(index))
   }
 
-  prove tree.phrases == listed
   var marks = List<Mark>()
-  for first in 0..words.size {
-    invariant has_every_use(marks, words, listed, first)
-    invariant every mark in marks { mark.is_earned(words, listed) }
-
-    tree.mark_from(words, first, edit marks)
-  }
+  for first in 0..words.size { tree.mark_from(words, first, edit marks) }
 
   marks
 }
@@ -186,19 +172,12 @@ fn PhraseTree.add(edit self, words: [u32], index: u32) {
     spec before = @table.pairs
     phrase = @table.intern(Pair { phrase, word }) + 1
     proof numbers_stay(before, @table.pairs, words[..done])
-    proof number_grows(@table, words, done)
   }
 
   @listed.grow_to(@table.pairs.size, none)
   if @listed[phrase - 1] is not none { panic("no phrase is listed twice") }
   @listed[phrase - 1] = index
   @phrases = proof_only(@phrases + [words])
-  prove number_of(@table.pairs, words) == phrase by { prove words[..words.size] == words }
-  prove every earlier in old @phrases {
-    number_of(@table.pairs, earlier) == number_of(old @table.pairs, earlier)
-  } by {
-    numbers_stay(old @table.pairs, @table.pairs, earlier)
-  }
 }
 
 // Marks each listed phrase that begins at word `first`.
@@ -215,7 +194,6 @@ fn PhraseTree.mark_from(self, words: [DraftWord], first: Size, edit marks: List<
     invariant are_words(words, first, next) and number_of(@table.pairs, so_far) == phrase
     invariant has_every_use(marks, words, @phrases, first)
       and has_short_uses(marks, words, @phrases, first, next - first)
-    invariant every mark in marks { mark.is_earned(words, @phrases) }
 
     proof one_more_word(self, words, first, next)
     word = words[next].number else return

@@ -164,15 +164,10 @@ pub simd fn PairCounts.count(edit self, pairs: [u64]) {
     }
   }
 
-  prove placed.all(is_placed => is_placed)
   prove every pair in pairs {
     tally(pairs, placed, pair, pairs.size) == pairs.count_of(pair)
   } by {
     tally_at_ends(pairs, placed, pair, pairs.size)
-  }
-
-  prove every i in 0..pairs.size {
-    is_first(pairs, i, numbers[i]) and is_first(pairs, numbers[i], numbers[i])
   }
 }
 

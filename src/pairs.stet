@@ -60,8 +60,6 @@ fn PairTable.grow(edit self) {
   @slots = List.filled(2 * @slots.size, vacant)
   @places = proof_only([])
   for number in 0..@pairs.size {
-    invariant @places.size == number and is_table(@slots, @pairs, @places)
-
     slot = slot_for(@slots, @pairs, @pairs[number])
     @slots[slot] = u32(number)
     @places = proof_only(@places + [slot])
@@ -80,12 +78,6 @@ inline fn slot_for(slots: [u32], pairs: [Pair], pair: Pair) -> Int {
 
   var slot = home_of(pair, slots.size)
   while slots[slot] != vacant and pairs[slots[slot]] != pair {
-    invariant every passed in 0..slots.size {
-      if is_passed(home_of(pair, slots.size), passed, slot) {
-        slots[passed] != vacant and pairs.get(slots[passed]) != pair
-      }
-    }
-
     slot = if slot + 1 < slots.size { slot + 1 } else { 0 }
   }
 

@@ -127,12 +127,6 @@ pub proof fn uses_stay_in_sentence(words: [u32], start: Int, length: Int, at: In
   require is_use(words, start, length, at)
   claim words[at..at + length] == words[start..start + length]
   claim not words[at..at + length].has(boundary)
-
-  prove every k in 0..length {
-    words[at + k] == words[start + k] and words[at + k] != boundary
-  } by {
-    use_repeats(words, start, length, at, start + k)
-  }
 }
 
 // A phrase that meets the thresholds is left off the list when, and only when, one longer phrase

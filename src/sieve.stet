@@ -9,10 +9,9 @@ import masks
 import parallel
 import ./bits
 import ./phrases {
-  count_uses, counted_is_used, has_all_uses, index_of, is_rising, is_use, repeats, use_repeats,
-  uses_before,
+  count_uses, counted_is_used, has_all_uses, is_rising, is_use, use_repeats, uses_before,
 }
-import ./word_list { WordList, boundary }
+import ./word_list { WordList }
 
 pub const max_stem_size = 3
 pub type StemSize = Int where 1 <= it <= max_stem_size
@@ -61,7 +60,7 @@ pub fn Plan.pass_count(self) -> Size { 1 << @pass_bits }
 pub fn Plan.job_count(self) -> Size { min(max_jobs, @bin_count()) }
 
 pub fn Plan.bins_per_job(self) -> Size {
-  claim result > 0 and result * @job_count() == @bin_count() by { cases @bin_bits }
+  claim result > 0 and result * @job_count() == @bin_count()
 
   @bin_count() / @job_count()
 }
@@ -186,7 +185,6 @@ simd fn Stripe.fill(
     rest = codes[chunk * chunk_size..]
     batch_count = min(chunk_size, rest.size).ceil_div(batch_size)
     for batch in 0..batch_count {
-      invariant is_tidy(records, sizes, @spills, room)
       invariant every bin in 0..sizes.size {
         dealt_to(records, sizes, @spills, room, bin)
           == bin_records(keys, bin, first_chunk, chunk)
@@ -203,7 +201,6 @@ simd fn Stripe.fill(
       }
 
       for index, hash in picked.hashes[..picked.count] {
-        invariant is_tidy(records, sizes, @spills, room)
         invariant every bin in 0..sizes.size {
           dealt_to(records, sizes, @spills, room, bin)
             == bin_records(keys, bin, first_chunk, chunk)
@@ -232,7 +229,6 @@ simd fn Stripe.fill(
     }
 
     for bin in 0..sizes.size {
-      invariant is_tidy(records, sizes, @spills, room)
       invariant every other in 0..sizes.size {
         dealt_to(records, sizes, @spills, room, other)
           == chunk_so_far(keys, other, first_chunk, chunk, other < bin)
@@ -265,9 +261,6 @@ inline fn deal(
     records[at] = record
     records.prefetch(at + records_per_cache_line)
     sizes[bin] = size + 1
-    prove every other in 0..sizes.size {
-      other == bin or at < other * room or at >= other * room + room
-    }
   } else {
     spills[bin].push(record)
   }
@@ -279,7 +272,6 @@ inline fn Picked.pick_batch(edit self, codes: [u16], start: Size, plan: Plan, pa
   rest = codes[start..]
   if rest.size >= batch_size + max_stem_size {
     @pick(rest, plan, pass)
-    proof picked_is_batch(self, rest, codes, start, plan, pass)
   } else {
     padded = rest + List.filled(batch_size + max_stem_size, u16(0))
     @pick(padded, plan, pass)
@@ -295,9 +287,6 @@ inline fn Picked.pick(edit self, codes: [u16], plan: Plan, pass: u16) {
   firsts = codes[..batch_size]
   middles = codes[plan.stem_size / 2..][..batch_size]
   lasts = codes[plan.stem_size - 1..][..batch_size]
-  prove every offset in 0..batch_size {
-    stem_at(codes, plan, offset) == (firsts[offset], middles[offset], lasts[offset])
-  }
 
   var count = 0
   for row in 0..batch_size / 64 {
@@ -319,8 +308,6 @@ inline fn Picked.pick(edit self, codes: [u16], plan: Plan, pass: u16) {
   @count = count
   edit hashes = @hashes[..count]
   for index, offset in @offsets[..count] {
-    invariant every i in 0..index { hashes[i] == key_at(codes, plan, pass, @offsets[i]) }
-
     hashes[index] = hash_of(firsts[offset], middles[offset], lasts[offset], plan)
   }
 }
@@ -528,13 +515,6 @@ fn Sieve.records_of(self, bin: Int) -> List<[u32]> {
     prove if @is_filled() {
       in_room + stripe.spills[bin] == bin_records(@keys(), bin, first, end)
     } by {
-      prove stripe.is_filled(
-        share_of(@records, index, @share),
-        @keys(),
-        @plan.bin_count(),
-        first,
-        end,
-      )
       prove in_room + stripe.spills[bin] == dealt_to(
         share_of(@records, index, @share),
         stripe.sizes,
@@ -546,8 +526,6 @@ fn Sieve.records_of(self, bin: Int) -> List<[u32]> {
 
     parts.push(in_room)
     if not stripe.spills[bin].is_empty() { parts.push(stripe.spills[bin]) }
-    proof joined_ignores_later(earlier, parts, earlier.size)
-    prove joined(parts, parts.size) == joined(earlier, earlier.size) + in_room + stripe.spills[bin]
     proof records_join(@keys(), bin, first, end)
   }
 
@@ -560,15 +538,12 @@ inline fn tally_prints(records: [u32], edit tallies: Tallies, before_line: fn(In
 
   line_count = records.size / records_per_cache_line
   for number in 0..line_count {
-    invariant are_tallied(tallies, old tallies, records[..number * records_per_cache_line])
-
     at = number * records_per_cache_line
     before_line(at)
     line = records[at..][..records_per_cache_line]
     for index in 0..records_per_cache_line {
       invariant are_tallied(tallies, old tallies, records[..at + index])
 
-      prove records[..at + index + 1] == records[..at + index] + [line[index]]
       tally_print(line[index], edit tallies)
     }
   }
@@ -576,7 +551,6 @@ inline fn tally_prints(records: [u32], edit tallies: Tallies, before_line: fn(In
   for at in line_count * records_per_cache_line..records.size {
     invariant are_tallied(tallies, old tallies, records[..at])
 
-    prove records[..at + 1] == records[..at] + [records[at]]
     tally_print(records[at], edit tallies)
   }
 }
@@ -603,27 +577,19 @@ inline fn keep_common(
   var count = earlier
   line_count = records.size / records_per_cache_line
   for number in 0..line_count {
-    invariant 0 <= count <= kept.size
-    invariant kept[..count]
-      == before + common_records(records[..number * records_per_cache_line], tallies, min_count)
-
     at = number * records_per_cache_line
     before_line(at)
     line = records[at..][..records_per_cache_line]
     for index in 0..records_per_cache_line {
-      invariant 0 <= count <= kept.size
       invariant kept[..count] == before + common_records(records[..at + index], tallies, min_count)
 
-      prove records[..at + index + 1] == records[..at + index] + [line[index]]
       count = keep_if_common(line[index], tallies, min_count, edit kept, count)
     }
   }
 
   for at in line_count * records_per_cache_line..records.size {
-    invariant 0 <= count <= kept.size
     invariant kept[..count] == before + common_records(records[..at], tallies, min_count)
 
-    prove records[..at + 1] == records[..at] + [records[at]]
     count = keep_if_common(records[at], tallies, min_count, edit kept, count)
   }
 
@@ -651,10 +617,8 @@ inline fn to_positions(edit records: [u32]) -> Int {
   var count = 0, chunk_start = u32(0)
   for index in 0..records.size {
     invariant 0 <= count <= index and records[..count] == positions_of((old records)[..index])
-    invariant every later in index..records.size { records[later] == (old records)[later] }
     invariant chunk_start == (old records)[..index].count_of(end_of_chunk) * chunk_size % (1 << 32)
 
-    prove (old records)[..index + 1][..index] == (old records)[..index]
     record = records[index]
     is_end = record == end_of_chunk
 

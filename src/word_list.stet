@@ -77,21 +77,16 @@ pub simd fn WordList.add(edit self, numbers: [u32]) {
   start = @codes.size
   @numbers = proof_only(@numbers + numbers)
   var largest = boundary
-  for index, number in numbers {
-    invariant @codes.size == start + index
+  for number in numbers {
     invariant every position in 0..@codes.size { @codes[position] == code_of(@numbers[position]) }
-    invariant every i in 0..index { numbers[i] <= largest }
 
     @codes.push(code_of(number))
     largest = max(largest, number)
   }
 
   @longest_part = max(@longest_part, @codes.size - @part_start)
-  proof adding_keeps_runs(old @numbers, numbers, @part_start, old @longest_part, @longest_part)
   if largest < first_shared_code { return }
   for index, number in numbers {
-    invariant lists_wide_words(@wide, @numbers[..start + index])
-
     if number >= first_shared_code { @wide.push(WideWord { position: start + index, number }) }
   }
 }
@@ -106,17 +101,8 @@ pub fn WordList.append(edit self, other: WordList) {
   @codes.extend(other.codes[1..])
   for index, word in other.wide {
     invariant @wide.size == old @wide.size + index and @wide[..old @wide.size] == old @wide
-    invariant every i in old @wide.size..@wide.size {
-      moved = other.wide[i - old @wide.size]
-      @wide[i].position == shift + moved.position and @wide[i].number == moved.number
-    }
 
     @wide.push(WideWord { ..word, position: shift + word.position })
-  }
-
-  prove every i, word in other.wide { @wide[old @wide.size + i].position == shift + word.position }
-  prove every position in shift + 1..@numbers.size {
-    @numbers[position] == other.numbers[position - shift]
   }
 
   @longest_part = max(@longest_part, other.longest_part)

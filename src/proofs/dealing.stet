@@ -129,16 +129,12 @@ proof fn more_picked(
 
   (earlier, more) = (offsets[..count], offsets[count..])
   bits.lists_bits(mask, at, more)
-  prove offsets == earlier + more
-  prove every i in 0..count { offsets[i] == earlier[i] }
-  prove every i in count..offsets.size { offsets[i] == more[i - count] }
   prove every offset in at..at + 64 {
     if key_at(codes, plan, pass, offset) >= 0 {
       any listed in offsets { listed == offset }
     }
   } by {
     prove has_bit(mask, offset - at)
-    prove offsets[count + index_of(more, offset)] == offset
   }
 }
 
@@ -164,9 +160,6 @@ proof fn picked_is_batch(
   keys = keys_of(codes, plan, pass)
   prove every offset in 0..batch_size {
     key_at(rest, plan, pass, offset) == (keys.get(start + offset) else -1)
-  } by {
-    prove stem_at(rest, plan, offset) == stem_at(codes, plan, start + offset)
-    prove key_at(rest, plan, pass, offset) == key_at(codes, plan, pass, start + offset)
   }
 }
 
@@ -201,19 +194,10 @@ proof fn up_to_next_picked(
     == chunk_records(keys, bin, chunk, batch_start + from)
 
   start = chunk * chunk_size + batch_start
-  prove every i in 0..picked.count { picked.offsets[..picked.count][i] == picked.offsets[i] }
-  prove every i in 0..picked.count { picked.offsets[i] < from or picked.offsets[i] >= next }
-  prove every position in start + from..start + next { (keys.get(position) else -1) < 0 } by {
-    prove (keys.get(start + (position - start)) else -1) < 0
-  }
-
-  none_picked(keys, bin, chunk, batch_start + from, batch_start + next)
+  prove every position in start + from..start + next { (keys.get(position) else -1) < 0 }
 }
 
 proof fn record_is_packed(hash: u32, batch_start: u32, offset: u32) {
   require batch_start % batch_size == 0, batch_start < chunk_size, offset < batch_size
   claim (hash <<% offset_bits) | batch_start | offset == record_of(hash, batch_start + offset)
-
-  prove (hash <<% offset_bits) | batch_start | offset
-    == hash % (1 << print_bits) * (1 << offset_bits) + batch_start + offset by bits
 }

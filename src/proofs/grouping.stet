@@ -95,19 +95,6 @@ proof fn firsts_have_common_pairs(
 
   claim every index in common { firsts.has(numbers[index]) }
   claim are_common_pairs(keys, pairs, min_count)
-
-  prove every index in common { firsts.has(numbers[index]) } by {
-    number = numbers[index]
-    prove is_common(pairs, pairs[number], min_count) and numbers[number] == number
-    prove common.has(number)
-  }
-
-  prove every index, pair in pairs {
-    if is_common(pairs, pair, min_count) { keys.has(pair) }
-  } by {
-    prove common[index_of(common, index)] == index
-    prove keys[index_of(firsts, numbers[index])] == pair
-  }
 }
 
 proof fn size_of_uses(uses: [u32], pairs: [u64], pair: u64, end: Int) {

@@ -112,17 +112,11 @@ proof fn pair_is_phrase(words: [u32], uses: [u32], pairs: [u64], length: Int, in
 
   members_of_uses(uses, pairs, pairs[index], pairs.size)
   size_of_uses(uses, pairs, pairs[index], pairs.size)
-  prove list.has(uses[index])
   prove every at in list { is_use(words, uses[index], length, at) }
-  same_uses(words, uses[index], length, list[0])
   prove every at in 0..words.size {
     if is_use(words, uses[index], length, at) {
       any listed in list { listed == at }
     }
-  } by {
-    other = index_of(uses, at)
-    prove uses[other] == at and pairs[other] == pairs[index]
-    prove list.has(uses[other])
   }
 
   count_of_list(words, list, length, list.size)
@@ -165,7 +159,6 @@ proof fn groups_are_phrases(
     every i in 0..j { not is_use(words, lists[i][0], length, lists[j][0]) }
   } by {
     (one, other) = (place_of(pairs, keys[i]), place_of(pairs, keys[j]))
-    prove not is_use(words, uses[one], length, uses[other])
     same_uses(words, lists[i][0], length, uses[one])
     if is_use(words, lists[i][0], length, lists[j][0]) {
       use_chains(words, lists[i][0], length, lists[j][0], uses[other])
@@ -175,10 +168,7 @@ proof fn groups_are_phrases(
   prove every index, start in uses {
     if count_uses(words, start, length) >= min_count { is_in_lists(words, lists, length, start) }
   } by {
-    counted_is_used(words, start, length)
     pair_is_phrase(words, uses, pairs, length, index)
-    prove keys.has(pairs[index])
-    prove is_use(words, lists[place_of(keys, pairs[index])][0], length, start)
   }
 }
 
@@ -205,35 +195,12 @@ proof fn same_group(words: [u32], grown: Grown, length: Int, min_count: Int, i: 
   (k, l) = (phrase_of(pairs[i]), phrase_of(pairs[j]))
   prove uses[i] == lists[k][i - groups[k].start] and uses[j] == lists[l][j - groups[l].start]
   prove are_all_uses(words, lists[k], length) and are_all_uses(words, lists[l], length)
-  same_uses(words, lists[k][0], length, uses[i])
   use_swaps(words, lists[l][0], length, uses[j])
-  if is_use(words, lists[k][0], length, uses[j]) {
-    use_chains(words, lists[k][0], length, uses[j], lists[l][0])
-    use_swaps(words, lists[k][0], length, lists[l][0])
-  }
-}
-
-proof fn list_is_in_uses(
-  words: [u32],
-  uses: [u32],
-  groups: [Group],
-  lists: [[u32]],
-  length: Int,
-  k: Int,
-  at: Int,
-) {
-  require holds_lists(uses, groups, lists), 0 <= k < lists.size
-  require are_all_uses(words, lists[k], length), is_use(words, lists[k][0], length, at)
-  claim any i in groups[k].start..groups[k].end { i < uses.size and uses[i] == at }
-
-  prove uses[groups[k].start + index_of(lists[k], at)] == at
 }
 
 proof fn next_round(words: [u32], grown: Grown, length: Int, min_count: Int) {
   spec uses = grown.uses
   spec pairs = grown.pairs
-  spec groups = grown.groups
-  spec lists = grown.lists
 
   require is_grown(words, grown, length, min_count), length > 0
 
@@ -247,23 +214,6 @@ proof fn next_round(words: [u32], grown: Grown, length: Int, min_count: Int) {
     }
   } by {
     same_group(words, grown, length, min_count, i, j)
-    use_grows(words, uses[i], length, uses[j])
-    prove (pairs[i] == pairs[j])
-      == (phrase_of(pairs[i]) == phrase_of(pairs[j]) and word_of(pairs[i]) == word_of(pairs[j]))
-  }
-
-  prove every i, start in uses {
-    every at in 0..words.size {
-      if is_use(words, start, length + 1, at) {
-        any listed in uses { listed == at }
-      }
-    }
-  } by {
-    k = phrase_of(pairs[i])
-    prove start == lists[k][i - groups[k].start] and are_all_uses(words, lists[k], length)
-    use_grows(words, start, length, at)
-    use_chains(words, lists[k][0], length, start, at)
-    list_is_in_uses(words, uses, groups, lists, length, k, at)
   }
 }
 
@@ -281,33 +231,9 @@ proof fn full_tally(words: [u32], grown: Grown, length: Int, min_count: Int, k: 
   claim always_has_word(words, lists[k][0], length, length)
     == (pairs.count_of(pairs[start]) == lists[k].size and word_of(pairs[start]) != boundary)
 
-  prove are_all_uses(words, lists[k], length)
   pair = pairs[start]
-  prove every i in 0..pairs.size {
-    if pairs[i] == pair { start <= i < end }
-  }
 
   only_between(pairs, pair, start, end, pairs.size)
-  prove every i in start..end {
-    repeats(words, lists[k][0] + length, uses[i] - lists[k][0])
-      == (pairs[i] == pair and word_of(pair) != boundary)
-  } by {
-    prove phrase_of(pairs[i]) == phrase_of(pair)
-  }
-
-  if always_has_word(words, lists[k][0], length, length) {
-    prove every i in start..end { pairs[i] == pair and word_of(pair) != boundary } by {
-      prove is_use(words, lists[k][0], length, lists[k][i - start])
-    }
-  } else if (every i in start..end { pairs[i] == pair }) and word_of(pair) != boundary {
-    prove every at in 0..words.size {
-      if is_use(words, lists[k][0], length, at) {
-        repeats(words, lists[k][0] + length, at - lists[k][0])
-      }
-    } by {
-      list_is_in_uses(words, uses, groups, lists, length, k, at)
-    }
-  }
 }
 
 proof fn only_between(pairs: [u64], pair: u64, start: Int, end: Int, size: Int) {
@@ -352,14 +278,6 @@ proof fn wanted_survives(
   } by {
     beginning_survives(words, start, longer, length, thresholds.min_count)
   }
-
-  prove every k, list in kept {
-    if is_use(words, list[0], length, start) {
-      any listed in uses { listed == start }
-    }
-  } by {
-    list_is_in_uses(words, uses, groups, kept, length, k, start)
-  }
 }
 
 // If the phrase whose first use is at `first` belongs on the list, it has been found.
@@ -374,45 +292,6 @@ spec fn is_reported(
     or any phrase in found { phrase.length == length and phrase.first == first }
 }
 
-proof fn same_word_before(words: [u32], uses: [u32], length: Int) {
-  require are_all_uses(words, uses, length)
-  claim always_has_word(words, uses[0], length, -1)
-    == every start in uses { repeats(words, uses[0] - 1, start - uses[0]) }
-}
-
-proof fn one_more_group(
-  words: [u32],
-  uses: [u32],
-  pairs: [u64],
-  groups: [Group],
-  lists: [[u32]],
-  list: [u32],
-  length: Int,
-  old_uses: [u32],
-  old_pairs: [u64],
-  old_groups: [Group],
-) {
-  require holds_lists(old_uses, old_groups, lists),
-    are_paired(words, old_uses, old_pairs, old_groups, length)
-  require uses.size == old_uses.size + list.size,
-    pairs.size == uses.size,
-    groups.size == old_groups.size + 1
-  require uses[..old_uses.size] == old_uses,
-    pairs[..old_uses.size] == old_pairs,
-    groups[..old_groups.size] == old_groups
-  require groups[old_groups.size].start == old_uses.size, groups[old_groups.size].end == uses.size
-  require every i in old_uses.size..uses.size {
-    uses[i] == list[i - old_uses.size]
-      and phrase_of(pairs[i]) == old_groups.size
-      and words.get(uses[i] + length) == word_of(pairs[i])
-  }
-
-  claim holds_lists(uses, groups, lists + [list]) and are_paired(words, uses, pairs, groups, length)
-
-  prove every i in 0..old_uses.size { uses[i] == old_uses[i] and pairs[i] == old_pairs[i] }
-  prove every k in 0..old_groups.size { groups[k] == old_groups[k] }
-}
-
 proof fn first_pairs(words: [u32], starts: [u32], pairs: [u64], stem_size: Int, second: Int) {
   require is_bin(words, starts, stem_size),
     pairs.size == starts.size,
@@ -424,19 +303,6 @@ proof fn first_pairs(words: [u32], starts: [u32], pairs: [u64], stem_size: Int, 
   }
 
   claim pairs_stand_for(words, starts, pairs, second + 1)
-
-  prove every i in 0..starts.size {
-    every j in 0..starts.size {
-      is_use(words, starts[i], second + 1, starts[j])
-        == (pairs[i] == pairs[j] and word_of(pairs[i]) != boundary)
-    }
-  } by {
-    use_repeats(words, starts[i], stem_size, starts[i], starts[i])
-    prove is_use(words, starts[i], 1, starts[j]) == repeats(words, starts[i], starts[j] - starts[i])
-    use_grows(words, starts[i], 1, starts[j])
-    prove (pairs[i] == pairs[j])
-      == (phrase_of(pairs[i]) == phrase_of(pairs[j]) and word_of(pairs[i]) == word_of(pairs[j]))
-  }
 }
 
 proof fn longer_pairs(
@@ -459,19 +325,6 @@ proof fn longer_pairs(
   }
 
   claim pairs_stand_for(words, starts, pairs, length + 1)
-
-  prove every i in 0..starts.size {
-    every j in 0..starts.size {
-      is_use(words, starts[i], length + 1, starts[j])
-        == (pairs[i] == pairs[j] and word_of(pairs[i]) != boundary)
-    }
-  } by {
-    use_has_part(words, starts[i], stem_size, starts[i], starts[i], length)
-    use_grows(words, starts[i], length, starts[j])
-    prove is_use(words, starts[i], length, starts[j]) == (numbers[i] == numbers[j])
-    prove (pairs[i] == pairs[j])
-      == (phrase_of(pairs[i]) == phrase_of(pairs[j]) and word_of(pairs[i]) == word_of(pairs[j]))
-  }
 }
 
 // The phrases that were added are all different, start at `starts`, and are shorter than `length`.
@@ -578,21 +431,9 @@ proof fn makes_step(
     wanted_survives(words, grown.uses, grown.groups, common, grown.lists, start, length, thresholds)
   }
 
-  prove every list in grown.lists {
-    every at in list { uses.has(at) }
-  }
-
-  prove every i, at in grown.uses { uses.has(at) } by {
-    k = phrase_of(grown.pairs[i])
-    prove at == grown.lists[k][i - grown.groups[k].start]
-  }
-
-  prove has_added(before, found, uses, length + 1)
   prove every start in uses {
     if thresholds.list(words, start, length) { is_among(found, words, start, length) }
   } by {
-    counted_is_used(words, start, length)
-    prove is_wanted(words, start, length, thresholds)
     prove every list in grown.lists {
       if is_use(words, list[0], length, start) { is_among(found, words, start, length) }
     } by {
@@ -619,37 +460,4 @@ proof fn round_is_progress(
   claim has_added(at_first, found, starts, length + 1)
   claim has_shorter(found, words, starts, length + 1, thresholds)
   claim keeps_wanted(words, starts, kept, length + 1, thresholds)
-
-  prove every i, phrase in before { found[i] == phrase }
-  prove every start in starts {
-    if thresholds.list(words, start, length) { is_among(found, words, start, length) }
-  } by {
-    counted_is_used(words, start, length)
-    prove is_wanted(words, start, length, thresholds)
-  }
-
-  prove every start in starts {
-    if is_wanted(words, start, length + 1, thresholds) {
-      is_wanted(words, start, length, thresholds)
-    }
-  }
-}
-
-// With no uses left, no longer phrase is wanted.
-proof fn all_are_found(
-  words: [u32],
-  starts: [u32],
-  before: [Phrase],
-  found: [Phrase],
-  length: Int,
-  thresholds: Thresholds,
-) {
-  require has_added(before, found, starts, length),
-    has_shorter(found, words, starts, length, thresholds)
-  require keeps_wanted(words, starts, [], length, thresholds),
-    every phrase in found { phrase.is_right(words, thresholds) }
-  claim has_added(before, found, starts, words.size + 1)
-  claim has_shorter(found, words, starts, words.size + 1, thresholds)
-
-  prove every start in starts { not is_wanted(words, start, length, thresholds) }
 }

@@ -39,7 +39,6 @@ proof fn use_moves(
     and moved == uses[index] + to - long
 
   use_has_part(words, long, long_length, to, uses[index], length)
-  use_chains(words, uses[0], length, uses[index], uses[index] + to - long)
 }
 
 // Each use of the longer phrase holds just as many uses, at the same places.
@@ -51,13 +50,9 @@ proof fn uses_line_up(words: [u32], uses: [u32], length: Int, held: Int, index: 
 
   if held > 1 {
     size = span(uses, length, held)
-    use_has_part(words, uses[0], size, uses[index], uses[0], span(uses, length, held - 1))
     uses_line_up(words, uses, length, held - 1, index)
     use_moves(words, uses, length, uses[0], size, uses[index], held - 1)
-    prove index_of(uses, uses[held - 1] + uses[index] - uses[0]) >= index + held - 1
-    use_swaps(words, uses[0], size, uses[index])
     use_moves(words, uses, length, uses[index], size, uses[0], index + held - 1)
-    prove index_of(uses, uses[index + held - 1] + uses[0] - uses[index]) >= held - 1
   }
 }
 
@@ -69,7 +64,6 @@ proof fn span_starts_at_uses(words: [u32], uses: [u32], length: Int, held: Int) 
       0 <= index_of(uses, at) <= uses.size - held and uses[index_of(uses, at)] == at
     }
   } by {
-    use_moves(words, uses, length, uses[0], span(uses, length, held), at, 0)
     uses_line_up(words, uses, length, held, index_of(uses, at))
   }
 }
@@ -82,8 +76,6 @@ proof fn span_is_used(words: [u32], uses: [u32], length: Int, held: Int, index: 
       and all_repeat(words, uses[0] + length, uses[held - 1] + length, uses[index] - uses[0]))
 
   if recurs_at(words, uses, length, held, index) { uses_line_up(words, uses, length, held, index) }
-  prove is_use(words, uses[0], length, uses[index])
-  prove if index + held <= uses.size { is_use(words, uses[0], length, uses[index + held - 1]) }
 }
 
 proof fn inside_is_covered(words: [u32], uses: [u32], length: Int, held: Int, use: Int) {
@@ -95,18 +87,7 @@ proof fn inside_is_covered(words: [u32], uses: [u32], length: Int, held: Int, us
   if is_inside(words, uses[use], length, uses[0], size) {
     span_starts_at_uses(words, uses, length, held)
     index = index_of(uses, outer_of(words, uses[use], length, uses[0], size))
-    prove recurs_at(words, uses, length, held, index)
     uses_line_up(words, uses, length, held, index)
-    prove index <= use < index + held
-  }
-
-  prove every index in 0..uses.size {
-    if recurs_at(words, uses, length, held, index) and index <= use < index + held {
-      is_inside(words, uses[use], length, uses[0], size)
-    }
-  } by {
-    uses_line_up(words, uses, length, held, index)
-    prove uses[index] <= uses[use] <= uses[index + held - 1]
   }
 }
 
@@ -121,19 +102,6 @@ proof fn hiding_is_covering(words: [u32], uses: [u32], length: Int, held: Int, m
     is_inside(words, uses[use], length, uses[0], size) == is_covered(words, uses, length, held, use)
   } by {
     inside_is_covered(words, uses, length, held, use)
-  }
-
-  if span_hides(words, uses, length, held, min_count) {
-    prove every use in 0..uses.size { is_covered(words, uses, length, held, use) } by {
-      prove is_use(words, uses[0], length, uses[use])
-      prove is_inside(words, uses[use], length, uses[0], size)
-    }
-  } else if every use in 0..uses.size { is_covered(words, uses, length, held, use) } {
-    prove every at in 0..words.size {
-      if is_use(words, uses[0], length, at) { is_inside(words, at, length, uses[0], size) }
-    } by {
-      prove is_covered(words, uses, length, held, index_of(uses, at))
-    }
   }
 }
 
@@ -173,22 +141,9 @@ proof fn limits_of_hiding(
 
   size = span(uses, length, held)
   ends_with_span(words, uses, length, held, min_count)
-  if size > longest {
-    prove every position in uses[0]..uses[0] + size { words.get(position) != boundary } by {
-      use_repeats(words, uses[0], size, uses[uses.size - held], position)
-    }
 
-    prove has_boundary(words, uses[0], uses[0] + longest + 1)
-  }
-
-  hiding_is_covering(words, uses, length, held, min_count)
   count_steps(words, uses, length, held, 0)
   count_of_list(words, uses, length, uses.size - held + 1)
-  prove every at in 0..words.size {
-    if is_use(words, uses[0], size, at) { is_use(words, uses[0], length, at) }
-  } by {
-    use_has_part(words, uses[0], size, at, uses[0], length)
-  }
 
   count_is_no_less(words, uses[0], size, uses[0], length, 0, uses[uses.size - held + 1])
 }
@@ -224,7 +179,6 @@ proof fn shorter_span_hides(
   hiding_is_covering(words, uses, length, held, min_count)
   hiding_is_covering(words, uses, length, more, min_count)
   ends_with_span(words, uses, length, more, min_count)
-  part_is_as_common(words, uses[0], span(uses, length, more), uses[0], span(uses, length, held))
   prove every index in 0..uses.size {
     if recurs_at(words, uses, length, more, index) {
       recurs_at(words, uses, length, held, index)
@@ -232,10 +186,6 @@ proof fn shorter_span_hides(
     }
   } by {
     has_both_ends(words, uses, length, held, more, index)
-  }
-
-  prove every use in 0..uses.size { is_covered(words, uses, length, held, use) } by {
-    prove is_covered(words, uses, length, more, use)
   }
 }
 
@@ -253,18 +203,11 @@ proof fn has_both_ends(words: [u32], uses: [u32], length: Int, held: Int, more: 
 
   // The end of the last long one is the last short one, and is at the same place in each.
   uses_line_up(words, uses, length, held, uses.size - held)
-  uses_line_up(words, uses, length, more, uses.size - more)
   uses_line_up(words, uses, length, more, index)
-  use_swaps(words, uses[0], long, last_long)
-  use_chains(words, last_long, long, uses[0], uses[index])
   use_has_part(words, last_long, long, uses[index], last_short, short)
   moved = last_short + uses[index] - last_long
-  use_chains(words, uses[0], short, last_short, moved)
   span_starts_at_uses(words, uses, length, held)
-  prove recurs_at(words, uses, length, held, index_of(uses, moved))
   uses_line_up(words, uses, length, held, index_of(uses, moved))
-  prove uses[index_of(uses, moved) + held - 1] == uses[index + more - 1]
-  prove index_of(uses, moved) == index + more - held
 }
 
 // Any phrase that hides can be trimmed to begin and end with the shorter one. If that leaves only
@@ -283,8 +226,6 @@ proof fn trimmed_hides(
     or always_has_word(words, uses[0], length, length)
     or any held in 2..uses.size + 1 { span_hides(words, uses, length, held, min_count) }
 
-  prove is_inside(words, uses[0], length, long, long_length)
-
   outer = outer_of(words, uses[0], length, long, long_length)
   held = uses.find_where(at => at + length > outer + long_length) else uses.size
   size = span(uses, length, held)
@@ -301,24 +242,9 @@ proof fn trimmed_hides(
   } by {
     prove is_inside(words, at, length, long, long_length)
     other = outer_of(words, at, length, long, long_length)
-    prove is_use(words, outer, long_length, other)
-    use_swaps(words, outer, long_length, other)
     use_moves(words, uses, length, other, long_length, outer, index_of(uses, at))
-    prove index_of(uses, at + outer - other) < held
-    prove uses[0] <= at + outer - other <= uses[held - 1]
     use_has_part(words, outer, long_length, other, uses[0], size)
-    if held == 1 {
-      use_repeats(
-        words,
-        outer,
-        long_length,
-        other,
-        uses[0] + if outer < uses[0] { -1 } else { length },
-      )
-    }
   }
-
-  prove held == 1 or span_hides(words, uses, length, held, min_count)
 }
 
 proof fn spans_are_enough(words: [u32], uses: [u32], length: Int, min_count: Int) {

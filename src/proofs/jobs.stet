@@ -92,7 +92,6 @@ proof fn one_more_bin(
 
   claim is_for_bins(found, words, plan, thresholds, first, rank + 1)
 
-  prove every i, phrase in before { found[i] == phrase }
   prove every start in starts { rank_of(words, plan, start) == rank }
   prove every start in 0..text.size {
     every length in 0..text.size + 1 {
@@ -101,8 +100,6 @@ proof fn one_more_bin(
       }
     }
   } by {
-    prove home_of(words, plan, start).0 == pass
-    prove home_of(words, plan, start) == (pass, bin)
     part_is_as_common(text, start, length, start, plan.stem_size)
   }
 }
@@ -119,10 +116,6 @@ proof fn bins_join(
   require 0 <= middle <= end, is_for_bins(earlier, words, plan, thresholds, 0, middle)
   require is_for_bins(later, words, plan, thresholds, middle, end)
   claim is_for_bins(earlier + later, words, plan, thresholds, 0, end)
-
-  all = earlier + later
-  prove every i, phrase in earlier { all[i] == phrase }
-  prove every i, phrase in later { all[earlier.size + i] == phrase }
 }
 
 proof fn jobs_find_all(by_job: [[Phrase]], words: WordList, plan: Plan, thresholds: Thresholds) {
@@ -137,8 +130,6 @@ proof fn jobs_find_all(by_job: [[Phrase]], words: WordList, plan: Plan, threshol
   if by_job.last() is some(last) {
     earlier = by_job[..by_job.size - 1]
     jobs_find_all(earlier, words, plan, thresholds)
-    prove by_job.flat_map(found => found) == earlier.flat_map(found => found) + last
-    prove is_for_job(last, words, plan, thresholds, earlier.size)
     bins_join(
       earlier.flat_map(found => found),
       last,

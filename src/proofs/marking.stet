@@ -12,19 +12,6 @@ spec fn are_in_order(labels: [Label], size: Int) -> Bool {
     and are_in_order(labels[..labels.size - 1], last.span.start)
 }
 
-proof fn rest_is_kept(text: [u8], labels: [Label]) {
-  spec end = end_of_last(labels)
-
-  require are_in_order(labels, end), end <= text.size
-
-  claim are_in_order(labels, text.size)
-    and labeled(text, labels) == labeled(text[..end], labels) + text[end..]
-
-  if labels.last() is some(last) {
-    prove text[..end][..last.span.start] == text[..last.span.start]
-  }
-}
-
 proof fn labels_come_out(text: [u8], labels: [Label], rest: [u8]) {
   require are_in_order(labels, text.size)
   claim labeled(text, labels).size
@@ -34,12 +21,6 @@ proof fn labels_come_out(text: [u8], labels: [Label], rest: [u8]) {
   if labels.last() is some(last) {
     (start, end, earlier) = (last.span.start, last.span.end, labels[..labels.size - 1])
     labels_come_out(text[..start], earlier, text[start..] + rest)
-    (before, whole) = (labeled(text[..start], earlier), labeled(text, labels) + rest)
-    closed = before.size + 2 + end - start
-    prove whole[..before.size] == before
-    prove whole[before.size + 2..closed] == text[start..end]
-    prove whole[closed + 4 + last.numbers.size..] == text[end..] + rest
-    prove before + text[start..end] + (text[end..] + rest) == before + (text[start..] + rest)
   }
 }
 
@@ -91,22 +72,12 @@ proof fn numbers_stay(pairs: [Pair], more: [Pair], words: [u32]) {
   if words.size > 0 { numbers_stay(pairs, more, words[..words.size - 1]) }
 }
 
-proof fn number_grows(table: PairTable, words: [u32], done: Int) {
-  require 0 <= done < words.size
-  claim number_of(table.pairs, words[..done + 1])
-    == number_after(table.pairs, number_of(table.pairs, words[..done]), words[done])
-
-  prove words[..done + 1][..done] == words[..done]
-}
-
 proof fn numbers_differ(pairs: [Pair], one: [u32], other: [u32]) {
   require number_of(pairs, one) == number_of(pairs, other) >= 0
   claim one == other
 
   if one.size > 0 {
     numbers_differ(pairs, one[..one.size - 1], other[..other.size - 1])
-    prove one == one[..one.size - 1] + [one[one.size - 1]]
-      and other == other[..other.size - 1] + [other[other.size - 1]]
   }
 }
 
@@ -114,12 +85,7 @@ proof fn beginning_has_number(pairs: [Pair], words: [u32], size: Int) {
   require 0 <= size <= words.size, number_of(pairs, words) >= 0
   claim number_of(pairs, words[..size]) >= 0
 
-  if size < words.size {
-    beginning_has_number(pairs, words[..words.size - 1], size)
-    prove words[..words.size - 1][..size] == words[..size]
-  } else {
-    prove words[..size] == words
-  }
+  if size < words.size { beginning_has_number(pairs, words[..words.size - 1], size) }
 }
 
 spec fn are_words(words: [DraftWord], first: Int, end: Int) -> Bool {
@@ -175,10 +141,7 @@ proof fn one_more_word(tree: PhraseTree, words: [DraftWord], first: Int, next: I
           or (tree.listed[number - 1] is some(named) and named == index))
     }
   } by {
-    prove words[next].number == phrase[next - first]
-    prove phrase[..next + 1 - first] == longer
     beginning_has_number(pairs, phrase, next + 1 - first)
-    prove phrase.size > next + 1 - first or phrase == longer
   }
 
   claim if words[next].number is not none
@@ -189,10 +152,6 @@ proof fn one_more_word(tree: PhraseTree, words: [DraftWord], first: Int, next: I
       and is_used_at(words, first, tree.phrases[index])
   } by {
     numbers_differ(pairs, tree.phrases[tree.listed[number - 1] else 0], longer)
-  }
-
-  if words[next].number is not none {
-    prove longer[..next - first] == numbers_between(words, first, next)
   }
 }
 
@@ -237,16 +196,4 @@ proof fn mark_is_added(
       }
     }
   }
-
-  prove every i, mark in before {
-    every other in 0..listed.size {
-      every at in 0..words.size {
-        if mark.has_use(words, listed, other, at) { marks[i].has_use(words, listed, other, at) }
-      }
-    }
-  }
-
-  prove marks[marks.size - 1].has_use(words, listed, index, first)
-  prove every byte in span.start..span.end { is_in_a_use(words, listed, byte) }
-  prove marks[marks.size - 1].is_earned(words, listed)
 }

@@ -5,19 +5,11 @@ pub proof fn use_swaps(words: [u32], start: Int, length: Int, at: Int) {
   require is_use(words, start, length, at)
   claim is_use(words, at, length, start)
   claim is_use(words, at, length, at) and is_use(words, start, length, start)
-
-  prove every position in at..at + length { repeats(words, position, start - at) } by {
-    prove repeats(words, position + start - at, at - start)
-  }
 }
 
 pub proof fn use_chains(words: [u32], start: Int, length: Int, via: Int, at: Int) {
   require is_use(words, start, length, via), is_use(words, via, length, at)
   claim is_use(words, start, length, at)
-
-  prove every position in start..start + length { repeats(words, position, at - start) } by {
-    prove repeats(words, position, via - start) and repeats(words, position + via - start, at - via)
-  }
 }
 
 // Any use of a phrase can name it.
@@ -28,17 +20,6 @@ pub proof fn same_uses(words: [u32], start: Int, length: Int, other: Int) {
   }
 
   claim count_uses(words, start, length) == count_uses(words, other, length)
-
-  use_swaps(words, start, length, other)
-  prove every at in 0..words.size {
-    is_use(words, start, length, at) == is_use(words, other, length, at)
-  } by {
-    if is_use(words, start, length, at) { use_chains(words, other, length, start, at) }
-    if is_use(words, other, length, at) { use_chains(words, start, length, other, at) }
-  }
-
-  count_is_no_less(words, start, length, other, length, 0, words.size)
-  count_is_no_less(words, other, length, start, length, 0, words.size)
 }
 
 // The `length` words at `inner` are part of the phrase at `long`.
@@ -53,14 +34,6 @@ pub proof fn use_has_part(
   require is_use(words, long, long_length, at)
   require long <= inner, 0 < length, inner + length <= long + long_length
   claim is_use(words, inner, length, inner + at - long)
-}
-
-pub proof fn use_grows(words: [u32], start: Int, length: Int, at: Int) {
-  require length > 0
-  claim is_use(words, start, length + 1, at)
-    == (is_use(words, start, length, at) and repeats(words, start + length, at - start))
-  claim is_use(words, start - 1, length + 1, at - 1)
-    == (is_use(words, start, length, at) and repeats(words, start - 1, at - start))
 }
 
 pub proof fn use_repeats(words: [u32], start: Int, length: Int, at: Int, position: Int) {
@@ -102,27 +75,12 @@ pub proof fn part_is_as_common(words: [u32], long: Int, long_length: Int, inner:
   require long <= inner, 0 < length, inner + length <= long + long_length
   claim count_uses(words, long, long_length) <= count_uses(words, inner, length)
 
-  prove every at in 0..words.size {
-    if is_use(words, long, long_length, at) { is_use(words, inner, length, at + (inner - long)) }
-  } by {
-    use_has_part(words, long, long_length, at, inner, length)
-  }
-
   count_is_no_less(words, long, long_length, inner, length, inner - long, words.size)
-  no_uses_between(words, inner, length, words.size, words.size + inner - long)
 }
 
 pub proof fn counted_is_used(words: [u32], start: Int, length: Int) {
   require count_uses(words, start, length) > 0
   claim is_use(words, start, length, start)
-
-  if not is_use(words, start, length, start) {
-    prove every at in 0..words.size { not is_use(words, start, length, at) } by {
-      if is_use(words, start, length, at) { use_swaps(words, start, length, at) }
-    }
-
-    no_uses_between(words, start, length, 0, words.size)
-  }
 }
 
 // Returns the position of a use, or the end of the words if the index is past the last.
@@ -134,12 +92,7 @@ pub proof fn count_of_list(words: [u32], uses: [u32], length: Int, index: Int) {
   require are_all_uses(words, uses, length), 0 <= index <= uses.size
   claim uses_before(words, uses[0], length, use_or_end(words, uses, index)) == index
 
-  if index == 0 {
-    no_uses_between(words, uses[0], length, 0, uses[0])
-  } else {
-    count_of_list(words, uses, length, index - 1)
-    no_uses_between(words, uses[0], length, uses[index - 1] + 1, use_or_end(words, uses, index))
-  }
+  if index > 0 { count_of_list(words, uses, length, index - 1) }
 }
 
 // Returns the index of a use in the list of them all.
@@ -201,22 +154,8 @@ pub proof fn fixed_neighbor_hides(
 
   counted_is_used(words, start, length)
   shift = min(offset, 0)
-  prove every at in 0..words.size {
-    if is_use(words, start, length, at) { is_use(words, start + shift, length + 1, at + shift) }
-  } by {
-    use_grows(words, start, length, at)
-  }
 
   count_is_no_less(words, start, length, start + shift, length + 1, shift, words.size)
-  no_uses_between(words, start + shift, length + 1, words.size + shift, words.size)
-  prove is_use(words, start + shift, length + 1, start + shift)
-  prove every at in 0..words.size {
-    if is_use(words, start, length, at) { is_inside(words, at, length, start + shift, length + 1) }
-  } by {
-    prove is_use(words, start + shift, length + 1, at + shift)
-  }
-
-  prove hides(words, start + shift, length + 1, start, length, min_count)
 }
 
 // A listed phrase can be grown from any of its beginnings, since those recur, and don't always
@@ -235,41 +174,8 @@ pub proof fn beginning_survives(
     if is_use(words, other, length, start) { not always_has_word(words, other, length, -1) }
   } by {
     if always_has_word(words, other, length, -1) {
-      prove every at in 0..words.size {
-        if is_use(words, start, full_length, at) { repeats(words, start - 1, at - start) }
-      } by {
-        use_has_part(words, start, full_length, at, start, length)
-        use_chains(words, other, length, start, at)
-        prove repeats(words, other - 1, start - other) and repeats(words, other - 1, at - other)
-      }
-
       fixed_neighbor_hides(words, start, full_length, -1, min_count)
     }
-  }
-
-  part_is_as_common(words, start, full_length, start, length)
-  counted_is_used(words, start, length)
-}
-
-proof fn hiding_chains(
-  words: [u32],
-  top: Int,
-  top_size: Int,
-  long: Int,
-  size: Int,
-  start: Int,
-  length: Int,
-  min_count: Int,
-) {
-  require hides(words, top, top_size, long, size, min_count),
-    hides(words, long, size, start, length, min_count)
-  claim hides(words, top, top_size, start, length, min_count)
-
-  prove every at in 0..words.size {
-    if is_use(words, start, length, at) { is_inside(words, at, length, top, top_size) }
-  } by {
-    prove is_inside(words, at, length, long, size)
-    prove is_inside(words, outer_of(words, at, length, long, size), size, top, top_size)
   }
 }
 
@@ -294,7 +200,6 @@ proof fn longest_hider_is_listed(
       }
     }
   } by {
-    hiding_chains(words, top, top_size, long, size, start, length, min_count)
     longest_hider_is_listed(words, top, top_size, start, length, min_count, min_words)
   }
 }

@@ -121,13 +121,6 @@ proof fn records_join(keys: [Int], bin: Int, middle: Int, end: Int) {
   if middle < end { records_join(keys, bin, middle, end - 1) }
 }
 
-proof fn joined_ignores_later(parts: [[u32]], more: [[u32]], count: Int) {
-  require count <= parts.size <= more.size, every i, part in parts { more[i] == part }
-  claim joined(more, count) == joined(parts, count)
-
-  if count > 0 { joined_ignores_later(parts, more, count - 1) }
-}
-
 // After whole chunks and `size` more positions, the common records stand for the kept positions.
 proof fn records_are_positions(
   keys: [Int],
@@ -161,15 +154,12 @@ proof fn records_are_positions(
       prove positions_of(kept)
         == positions_of(common_records(earlier, tallies, min_count))
           + if is_kept(keys, bin, tallies, min_count, position) { [u32(position)] } else { [] }
-    } else {
-      prove kept == common_records(earlier, tallies, min_count)
     }
   } else if chunk > 0 {
     records_are_positions(keys, bin, tallies, min_count, chunk - 1, chunk_size)
     earlier = bin_records(keys, bin, 0, chunk - 1) + chunk_records(keys, bin, chunk - 1, chunk_size)
     prove bin_records(keys, bin, 0, chunk) + chunk_records(keys, bin, chunk, size)
       == earlier + [end_of_chunk]
-    one_more_record(earlier, end_of_chunk, tallies, min_count)
   }
 }
 
@@ -185,9 +175,6 @@ proof fn one_more_record(records: [u32], record: u32, tallies: [u8], min_count: 
   claim positions_of(after)
     == positions_of(before)
       + if stays and record != end_of_chunk { [u32(position % (1 << 32))] } else { [] }
-
-  prove after == before + if stays { [record] } else { [] }
-  prove if stays { after[..after.size - 1] == before }
 }
 
 // Each position that has the key has a record with its print.
@@ -226,14 +213,6 @@ proof fn kept_are_sifted(keys: [Int], bin: Int, tallies: [u8], min_count: u8, ch
   claim is_sifted(positions_of(common_records(records, tallies, min_count)), keys, bin, min_count)
 
   records_are_positions(keys, bin, tallies, min_count, chunk_count, 0)
-  prove lists_kept(
-    positions_of(common_records(records, tallies, min_count)),
-    keys,
-    bin,
-    tallies,
-    min_count,
-    chunk_count * chunk_size,
-  )
   prove every position, key in keys {
     if is_in_bin(keys, position, bin) and count_key(keys, key, keys.size) >= min_count {
       is_kept(keys, bin, tallies, min_count, position)
@@ -241,7 +220,6 @@ proof fn kept_are_sifted(keys: [Int], bin: Int, tallies: [u8], min_count: u8, ch
   } by {
     print_is_as_common(keys, key, chunk_count, 0)
     count_key_grows(keys, key, keys.size, chunk_count * chunk_size)
-    prove tallies[key % (1 << print_bits)] >= min_count
   }
 }
 
@@ -257,22 +235,12 @@ proof fn key_is_home(words: WordList, plan: Plan, pass: u16, position: Int) {
 
   (first, middle, last) = stem_at(words.codes, plan, position)
   picks_by_top_bits(rough_hash(first, middle, last), plan.pass_bits, pass)
-  prove every at in position..position + 3 {
-    repeats(words.numbers, at, 0) == ((words.codes.get(at) else 0) != 0)
-  }
-
-  prove is_use(words.numbers, position, plan.stem_size, position)
-    == (repeats(words.numbers, position, 0)
-      and repeats(words.numbers, position + plan.stem_size / 2, 0)
-      and repeats(words.numbers, position + plan.stem_size - 1, 0))
 }
 
 proof fn picks_by_top_bits(hash: u16, pass_bits: PassBits, pass: u16) {
   require pass < 1 << pass_bits
   claim (hash & ~(u16(0xffff) >> pass_bits) == pass.rotate_right(pass_bits))
-      == (Int(hash) >> (16 - pass_bits) == pass) by {
-    cases pass_bits
-  }
+    == (Int(hash) >> (16 - pass_bits) == pass)
 }
 
 proof fn uses_share_key(words: WordList, plan: Plan, pass: u16, position: Int, at: Int) {
@@ -282,7 +250,6 @@ proof fn uses_share_key(words: WordList, plan: Plan, pass: u16, position: Int, a
   use_repeats(words.numbers, position, plan.stem_size, at, position)
   use_repeats(words.numbers, position, plan.stem_size, at, position + plan.stem_size / 2)
   use_repeats(words.numbers, position, plan.stem_size, at, position + plan.stem_size - 1)
-  prove stem_at(words.codes, plan, at) == stem_at(words.codes, plan, position)
 }
 
 proof fn key_is_as_common(words: WordList, plan: Plan, pass: u16, position: Int, end: Int) {
@@ -318,10 +285,8 @@ proof fn sifted_is_bin(
     counted_is_used(words.numbers, position, plan.stem_size)
     key_is_home(words, plan, pass, position)
     key_is_as_common(words, plan, pass, position, words.numbers.size)
-    prove is_in_bin(keys_of(words.codes, plan, pass), position, bin)
   }
 
-  keys = keys_of(words.codes, plan, pass)
   prove every start in starts {
     is_use(words.numbers, start, plan.stem_size, start)
       and home_of(words, plan, start) == (Int(pass), bin)
@@ -337,6 +302,5 @@ proof fn sifted_is_bin(
     }
   } by {
     uses_share_key(words, plan, pass, start, at)
-    prove keys[at] == keys[start] and is_in_bin(keys, at, bin)
   }
 }

@@ -59,10 +59,10 @@ pub inline fn Reader.read_excerpt(
 
     finished = carried + last_stop + 1
     @chosen.clear()
-    stems.each_stretch(@sketches[..finished], (start, end) => {
-      @chosen.extend(@starts[start..end])
+    for stretch in stems.stretches(@sketches[..finished]) {
+      @chosen.extend(@starts[stretch.start..stretch.end])
       @chosen.push(text.size)  // No word is there, so it gives a boundary.
-    })
+    }
 
     @speller.number(text, @layout, @chosen, learn, add)
     left_out -= @chosen.size

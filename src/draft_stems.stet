@@ -126,7 +126,6 @@ pub inline fn DraftStems.stretches(self, sentences: [u16]) -> List<Stretch> {
   var stretches = List<Stretch>(), next = 0
   spec var last_stop = -1
   while next < hits.size {
-    invariant 0 <= next <= hits.size and are_in_own_sentences(stretches, sentences)
     invariant every i in 0..next {
       any stretch in stretches { stretch.has_stem(sentences, hits[i], @size) }
     }
@@ -138,7 +137,6 @@ pub inline fn DraftStems.stretches(self, sentences: [u16]) -> List<Stretch> {
     first = Int(hits[next])
     stop = first + sentences[first..].find_unit_or_end(of_stop)
     spec earlier = next
-    prove every at in first..stop { sentences[at] != of_stop }
     while next < hits.size and hits[next] < stop {
       invariant earlier <= next <= hits.size and every i in earlier..next { hits[i] < stop }
 
@@ -151,7 +149,6 @@ pub inline fn DraftStems.stretches(self, sentences: [u16]) -> List<Stretch> {
       end: min(hits[next - 1] + @size + 1, stop),
     }
 
-    prove every i in earlier..next { stretch.has_stem(sentences, hits[i], @size) }
     stretches.push(stretch)
     spec last_stop = stop
   }
@@ -177,9 +174,6 @@ simd fn DraftStems.find_in(self, sentences: [u16]) -> List<u32> {
   lasts = sentences[@size - 1..][..count]
 
   var starts = List.filled(count + bits.room, u32(0)), likely = 0
-  prove every at in 0..count {
-    stem_at(sentences, at, @size) == (firsts[at], middles[at], lasts[at])
-  }
 
   for row in 0..count / 64 {
     invariant 0 <= likely <= starts.size
@@ -188,7 +182,6 @@ simd fn DraftStems.find_in(self, sentences: [u16]) -> List<u32> {
     at = 64 * row
     (first, middle, last) = (firsts[at..][..64], middles[at..][..64], lasts[at..][..64])
     mask = masks.bitmask_x64(k => are_in_draft(first[k], middle[k], last[k]))
-    prove every k in 0..64 { has_bit(mask, k) == is_likely(sentences, at + k, @size) }
     spec earlier = likely
     likely += bits.list_set<16, u32>(
       mask,

@@ -184,11 +184,10 @@ fn Growth.grow(edit self, words: WordList, starts: [u32], stem_size: Int) {
   @seed(words, starts, stem_size)
   var size = starts.size, length = stem_size
   while size > 0 {
-    invariant length >= stem_size and @is_ready(words.numbers, size, length)
-    invariant @is_right(words.numbers) and @thresholds == old @thresholds
-
-    // Each shorter phrase that's listed has been found, and each other is still being grown.
+    // Each shorter phrase that's listed has been found.
     invariant has_shorter(@found, words.numbers, starts, length, @thresholds)
+
+    // Each other one is still being grown.
     invariant keeps_wanted(words.numbers, starts, @uses[..size], length, @thresholds)
 
     spec (found, uses) = (@found, @uses[..size])
@@ -420,7 +419,6 @@ fn Growth.pair_with_next_words(edit self, words: WordList, length: Int) -> Int {
     invariant @lists.size == kept
       and are_phrases(words.numbers, @lists, length, @thresholds.min_count)
     invariant holds_lists(uses[..size], @groups[..kept], @lists)
-    invariant are_paired(words.numbers, uses[..size], pairs[..size], @groups[..kept], length)
     invariant every list in @lists {
       not always_has_word(words.numbers, list[0], length, -1)
         and any earlier in 0..index { all[earlier] == list }

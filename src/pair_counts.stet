@@ -138,7 +138,6 @@ pub simd fn PairCounts.count(edit self, pairs: [u64]) {
 
       invariant 0 <= left <= at
       invariant every k in at..turn { unplaced[k] == waiting[k] }
-      invariant is_progress(pairs, numbers, tallies, placed)
       invariant every i in 0..pairs.size {
         placed[i] == (placed_before[i] or (i < reached and is_winner(pairs, slots, factor, i)))
       }

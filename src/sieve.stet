@@ -514,14 +514,6 @@ fn Sieve.records_of(self, bin: Int) -> List<[u32]> {
     in_room = @records.chunk(index, @share)[bin * stripe.room..][..stripe.sizes[bin]]
     prove if @is_filled() {
       in_room + stripe.spills[bin] == bin_records(@keys(), bin, first, end)
-    } by {
-      prove in_room + stripe.spills[bin] == dealt_to(
-        share_of(@records, index, @share),
-        stripe.sizes,
-        stripe.spills,
-        stripe.room,
-        bin,
-      )
     }
 
     parts.push(in_room)

@@ -78,8 +78,6 @@ pub simd fn WordList.add(edit self, numbers: [u32]) {
   @numbers = proof_only(@numbers + numbers)
   var largest = boundary
   for number in numbers {
-    invariant every position in 0..@codes.size { @codes[position] == code_of(@numbers[position]) }
-
     @codes.push(code_of(number))
     largest = max(largest, number)
   }

@@ -25,7 +25,6 @@ proof fn more_likely(starts: [u32], count: Int, sentences: [u16], size: Int, at:
   claim lists_likely(starts, sentences, size, at + 64)
 
   bits.lists_bits(mask, at, starts[count..])
-  prove starts == starts[..count] + starts[count..]
   prove every start in at..at + 64 {
     if is_likely(sentences, start, size) {
       any listed in starts { listed == start }

@@ -112,7 +112,6 @@ proof fn pair_is_phrase(words: [u32], uses: [u32], pairs: [u64], length: Int, in
 
   members_of_uses(uses, pairs, pairs[index], pairs.size)
   size_of_uses(uses, pairs, pairs[index], pairs.size)
-  prove every at in list { is_use(words, uses[index], length, at) }
   prove every at in 0..words.size {
     if is_use(words, uses[index], length, at) {
       any listed in list { listed == at }
@@ -160,9 +159,6 @@ proof fn groups_are_phrases(
   } by {
     (one, other) = (place_of(pairs, keys[i]), place_of(pairs, keys[j]))
     same_uses(words, lists[i][0], length, uses[one])
-    if is_use(words, lists[i][0], length, lists[j][0]) {
-      use_chains(words, lists[i][0], length, lists[j][0], uses[other])
-    }
   }
 
   prove every index, start in uses {

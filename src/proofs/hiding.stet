@@ -85,7 +85,6 @@ proof fn inside_is_covered(words: [u32], uses: [u32], length: Int, held: Int, us
 
   size = span(uses, length, held)
   if is_inside(words, uses[use], length, uses[0], size) {
-    span_starts_at_uses(words, uses, length, held)
     index = index_of(uses, outer_of(words, uses[use], length, uses[0], size))
     uses_line_up(words, uses, length, held, index)
   }
@@ -118,7 +117,6 @@ proof fn count_steps(words: [u32], uses: [u32], length: Int, held: Int, index: I
     == uses_before(words, uses[0], size, uses[uses.size - held + 1])
 
   span_starts_at_uses(words, uses, length, held)
-  no_uses_between(words, uses[0], size, 0, uses[0])
   no_uses_between(words, uses[0], size, uses[index] + 1, uses[index + 1])
   no_uses_between(words, uses[0], size, uses[uses.size - held + 1], words.size)
 }
@@ -139,13 +137,10 @@ proof fn limits_of_hiding(
   claim uses[held - 1] - uses[0] < longest
   claim held + min_count <= uses.size + 1
 
-  size = span(uses, length, held)
   ends_with_span(words, uses, length, held, min_count)
 
   count_steps(words, uses, length, held, 0)
   count_of_list(words, uses, length, uses.size - held + 1)
-
-  count_is_no_less(words, uses[0], size, uses[0], length, 0, uses[uses.size - held + 1])
 }
 
 proof fn ends_with_span(words: [u32], uses: [u32], length: Int, held: Int, min_count: Int) {
@@ -240,7 +235,6 @@ proof fn trimmed_hides(
           or repeats(words, uses[0] + if outer < uses[0] { -1 } else { length }, at - uses[0]))
     }
   } by {
-    prove is_inside(words, at, length, long, long_length)
     other = outer_of(words, at, length, long, long_length)
     use_moves(words, uses, length, other, long_length, outer, index_of(uses, at))
     use_has_part(words, outer, long_length, other, uses[0], size)

@@ -132,12 +132,6 @@ pub proof fn same_listing(words: [u32], start: Int, length: Int, other: Int, min
     == is_only_inside_longer(words, other, length, min_count)
 
   same_uses(words, start, length, other)
-  prove every long in 0..words.size {
-    every size in 0..words.size + 1 {
-      hides(words, long, size, start, length, min_count)
-        == hides(words, long, size, other, length, min_count)
-    }
-  }
 }
 
 // The phrase with that word added is a longer one that holds it.

@@ -282,7 +282,6 @@ proof fn sifted_is_bin(
       any start in starts { start == position }
     }
   } by {
-    counted_is_used(words.numbers, position, plan.stem_size)
     key_is_home(words, plan, pass, position)
     key_is_as_common(words, plan, pass, position, words.numbers.size)
   }

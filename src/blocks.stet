@@ -40,7 +40,7 @@ pub inline fn block_at(text: Str, start: Int, after: fn(Int) -> Int) -> Block {
     :quoted(true) => Block { end: end_of_quoted_paragraph(text, next, after), is_prose: false }
     :blank | :link_definition | :quoted(false) => Block { end: next, is_prose: false }
     // What follows a list's marker is a block of its own.
-    :item(size) => Block { end: text.skip(start, indentation) + size, is_prose: false }
+    :item(size) => Block { end: next - text[start..next].trim_start().size + size, is_prose: false }
     :fence(marks) => {
       end = after_line_where(
         text,

@@ -65,6 +65,13 @@ test "a paragraph, a heading, an item or a cell ends a sentence, with or without
   expect runs("| a | b\n|-|-|\n| c\nd") == "a | b | c | d"
 }
 
+test "a list's marker may come after any kind of blank" {
+  expect runs("\u{c}•") == ""
+  blank = each("\u{c}", "\r", " \u{c}\t")
+  marker = each("•", "-", "12.")
+  expect runs("a\n{blank}{marker} b") == "a | b"
+}
+
 test "front matter, fenced code and link definitions aren't prose" {
   expect runs("\u{feff}---\r\ntitle: Hello there\r\n---\r\nHi") == "hi"
   expect runs("---\nA rule came first\n---\nHi") == "a rule came first | hi"
@@ -203,7 +210,7 @@ fn expect_plain_tokens(text: Str) {
 
 // A dollar sign separates the pieces.
 const groups: List<Text> = [
-  " $ $ $ $\n$\n\n$\r\n$\t$\u{0}$\u{7f}$\u{a0}$\u{feff}",
+  " $ $ $ $\n$\n\n$\r\n$\r$\t$\u{b}$\u{c}$\u{0}$\u{7f}$\u{a0}$\u{feff}",
   "so$So$a$I$s$tis$7$90$a long run of plain words$é$\u{301}$語",
   "Mr$Mrs$Ms$Dr$Prof$e.g$vs$cf$etc$approx$Inc$Ltd$Jr$Sr$St$U.S",
   ".$. $. $? $!$! $…$,$, $:$: $; $-$_$@$—$*$($)$+$/$\{$'$’$’$‘$\"$“$”$«$|",

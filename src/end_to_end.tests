@@ -1,6 +1,7 @@
 // Generates an archive and a draft, and compares all that each command prints with the model.
 import random
 import server/scenarios { CommandResult, run_command }
+import ./helpers { pick }
 import ./main
 import ./model
 
@@ -34,8 +35,6 @@ const breaks: List<Text> = [
 
 // `words` is what the model sees, and `places` says where each of them is in the text.
 data Document { text: Text = "", words: List<u32> = [], places: List<(Int, Int)> = [] }
-
-fn pick(edit rng: random.Rng, choices: [Text]) -> Text { choices[rng.below(choices.size)] }
 
 fn random_words(edit rng: random.Rng, vocabulary: Int) -> List<u32> {
   List.filled_by(1 + rng.below(7), _ => u32(1 + rng.below(vocabulary)))

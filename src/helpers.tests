@@ -1,8 +1,11 @@
+import random
 import ./corpus { Batch, Corpus }
 import ./growth { Phrase, Thresholds }
+import ./prose
 import ./reader
 import ./vocabulary { Vocabulary }
 import ./word_list { WordList }
+import ./words
 
 // `words` begins and ends with a boundary.
 pub fn find_phrases(words: [u32], min_count: Int, min_words: Int) -> List<Phrase> {
@@ -28,3 +31,16 @@ pub fn corpus_of(issues: [(Text, Text)]) -> Corpus {
 
   Corpus.new(all, known)
 }
+
+// Returns the words' keys, with a bar wherever a phrase has to stop.
+pub fn runs(text: Str) -> Text {
+  var finished = List<Text>(), run = List<Text>()
+  prose.each_token(text, token => match token {
+    :word(span) => run.push(words.key(text[span.start..span.end]))
+    :stop => if not run.is_empty() { finished.push(replace(edit run, []).join(" ")) }
+  })
+
+  finished.join(" | ")
+}
+
+pub fn pick(edit rng: random.Rng, choices: [Text]) -> Text { choices[rng.below(choices.size)] }

@@ -1,16 +1,6 @@
 import random
 import unicode
-
-// Returns the words' keys, with a bar wherever a phrase has to stop.
-fn runs(text: Str) -> Text {
-  var finished = List<Text>(), run = List<Text>()
-  each_token(text, token => match token {
-    :word(span) => run.push(words.key(text[span.start..span.end]))
-    :stop => if not run.is_empty() { finished.push(replace(edit run, []).join(" ")) }
-  })
-
-  finished.join(" | ")
-}
+import ./helpers { runs }
 
 test "a sentence ends at a period, a question, an exclamation or an ellipsis" {
   expect runs("One two. three? Four! five… six... seven。八")

@@ -1,0 +1,14 @@
+import ./helpers { runs }
+
+test "an address or a placeholder in angle brackets doesn't open an element" {
+  brackets = each("<style@example.com>", "<code.org>", "<pre-order link>", "<i@example.com>")
+  expect runs("a {brackets} b\n\nc") == "a | b | c"
+}
+
+test "a less-than sign doesn't make a tag with an arrow in a later sentence" {
+  expect runs("if x<b it fails. Go -> home") == "if x b it fails | go home"
+}
+
+test "a script ends at its first closing tag" {
+  expect runs("a <script>write('<script>')</script> b") == "a | b"
+}

@@ -1,6 +1,6 @@
 import random
 import unicode
-import ./helpers { runs }
+import ./helpers { pick, runs }
 
 test "a sentence ends at a period, a question, an exclamation or an ellipsis" {
   expect runs("One two. three? Four! five… six... seven。八")
@@ -150,6 +150,34 @@ test "a comment in the middle of a quotation doesn't end it" {
 test "markup beside a single quotation mark doesn't change what it means" {
   expect runs("<em>Dune</em>'s end") == "dune s end"
   expect runs("a 'see https://b.org/c'. Then\u{a0}'b' d") == "a | then | d"
+}
+
+const element_names: List<Text> = [
+  "a", "b", "blockquote", "code", "footer", "p", "pre", "q", "script", "style",
+]
+
+// Returns a paragraph that has `hers` as prose, beside something that resembles markup.
+fn beside_look_alike(edit rng: random.Rng, hers: Str) -> Text {
+  name = pick(edit rng, element_names)
+  mark = pick(edit rng, ["-", "@", ".", "_", ":", "+", "é", "2"])
+  tildes = "~".repeat(1 + rng.below(12))
+  pick(edit rng, [
+    "<{name}{mark}x> {hers}",
+    "x<{name} {hers}{pick(edit rng, [".", "?", "!"])} x -> x",
+    "<script>'<{name}>'</script> {hers}",
+    "<style>/* <{name}> */</style> {hers}",
+    "[x]: {pick(edit rng, ["x/x {hers}", "{hers} x/x", "{hers} https://x.org", "x/x (x) {hers}"])}",
+    "{tildes}\n\n{hers}",
+    "{tildes} {hers} {tildes}",
+    "{hers}\n~~~~{tildes}\nx",
+  ])
+}
+
+test "all of her words are read, whatever is beside them that resembles markup" (seed: Int) {
+  var rng = random.new(seed)
+  hers = List.filled_by(1 + rng.below(6), index => "hers{index}")
+  text = hers.map(word => beside_look_alike(edit rng, word)).join("\n\n")
+  expect runs(text).words().filter(word => word.starts_with("hers")).join(" ") == hers.join(" ")
 }
 
 // The plain version reads every character by itself. It may give several stops in a row.

@@ -27,6 +27,7 @@ SPEC.md leaves these open. Each has the answer that the program gives today.
 - A phrase carries on through emphasis and a link's text. It stops at a quotation, code, a bare address, a picture, a comment or an HTML tag that isn't just styling.
 - An HTML entity counts as a space, even `&quot;`.
 - A quotation mark that isn't closed runs to the end of its paragraph, and so does a `>`. A code fence, a comment or a skipped HTML element that isn't closed runs to the end of the issue.
+- A line of tildes is a divider, and not a code fence, unless it has three or four of them with text on the next line, or names a language.
 - An inch mark, or the apostrophe of 'tis, 'em or '90s, doesn't open a quotation. Inside single quotation marks, a plural's apostrophe (the dogs' dinner) is taken for the closing mark.
 - Uses may overlap, so "ha ha ha" has two of "ha ha".
 - The list is in order of uses, then of length, and then of first use. `--top` cuts it after the hiding is done.

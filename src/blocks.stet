@@ -41,6 +41,12 @@ pub inline fn block_at(text: Str, start: Int, after: fn(Int) -> Int) -> Block {
     :blank | :link_definition | :quoted(false) => Block { end: next, is_prose: false }
     // What follows a list's marker is a block of its own.
     :item(size) => Block { end: next - text[start..next].trim_start().size + size, is_prose: false }
+    // Tildes that have a blank line under them are a divider.
+    :fence(_)
+      if line_at(text, start) is "~~~" | "~~~~" and line_at(text, next).is_empty() => Block {
+        end: next,
+        is_prose: false,
+      }
     :fence(marks) => {
       end = after_line_where(
         text,
@@ -78,16 +84,23 @@ fn classify_by_marks(whole_line: Str) -> Line {
         :text
       }
     }
+    // Plain text uses tildes for dividers and around headings.
+    '~' if rest.is_empty() and marks.size is not 3..=4 => :blank
+    '~' if marks.size >= 3 and rest.has('~') => :alone
     '`' | '~' if marks.size >= 3 and not rest.has('`') => :fence(marks)
     '[' if is_link_definition(line) => :link_definition
     else => if line.starts_with("•") { :item("•".size) } else { :text }
   }
 }
 
-// As in "[home]: https://example.com". A footnote's label begins with a caret.
+// As in "[home]: https://example.com", which only a title may follow. A footnote's label begins
+// with a caret.
 fn is_link_definition(line: Str) -> Bool {
   (label, some(rest)) = line.cut(']') else return false
-  rest.starts_with(": ") and not label.starts_with("[^") and rest.has('/')
+  if label.starts_with("[^") or not rest.starts_with(": ") { return false }
+  target = rest[2..].trim()
+  (address, title) = if target.starts_with("<") { target.cut('>') } else { target.cut(' ') }
+  address.has('/') and (title else "").trim().bytes is [] | ['"' | '\'' | '(', .., '"' | '\'' | ')']
 }
 
 // As in "title: Issue 9".

@@ -3,13 +3,16 @@
 const name_bytes = ascii_set_where(c => c is 'a'..='z' | 'A'..='Z' | '0'..='9')
 const url_bytes = ascii_set_where(c => c is '!'..='~' and c is not ('"' | '<' | '>' | '`' | '|'))
 const after_url = ascii_set("'.,;:!?)")
-const angle_brackets = ascii_set("<>")
+const after_tag_name = ascii_set(" \t\r\n\u{c}/>")
 
 // A sentence carries on through these tags, and stops at any other.
 const styling_tags: List<Text> = ["a", "b", "em", "i", "mark", "span", "strong", "u"]
 
 // All that's inside these elements is left out.
 const skipped_elements: List<Text> = ["blockquote", "code", "footer", "pre", "q", "script", "style"]
+
+// These hold no HTML, so what looks like an opening tag inside one isn't.
+const raw_elements: List<Text> = ["script", "style"]
 
 // If `stops` is false, a phrase may have words on both sides of the markup.
 pub data Markup { end: Int, stops: Bool }
@@ -59,15 +62,29 @@ pub inline fn end_of_url(block: Str, word_end: Int) -> Int? {
 
 data Tag { name: Text, is_closing: Bool, size: Int }
 
+// As in a browser, the whole name counts, so <style@example.com> isn't a <style>.
 fn tag_at(rest: Str) -> Tag? {
   is_closing = rest.starts_with("</")
-  name = rest[1 + Int(is_closing)..rest.skip(1 + Int(is_closing), name_bytes)]
-  if name.is_empty() or not name[0].is_letter() { return none }
-  last = 1 + try rest[1..].find_in(angle_brackets)
-  if rest[last] == '>' {
-    Tag { name: name.lower_ascii(), is_closing, size: last + 1 }
-  } else {
-    none
+  name_start = 1 + Int(is_closing)
+  if not (try rest.get(name_start)).is_letter() { return none }
+  inside = rest[name_start..].cut('<').0
+  size = name_start + try size_of_tag(inside)
+  name = inside[..try inside.find_in(after_tag_name)]
+  Tag { name: name.lower_ascii(), is_closing, size }
+}
+
+// Counts up to and including the `>`. If a sentence ends first, outside any attribute's value, the
+// `<` was only a less-than sign.
+fn size_of_tag(inside: Str) -> Int? {
+  var at = 0
+  loop {
+    match inside.bytes[at..] {
+      [] => return none
+      ['>', ..] => return at + 1
+      ['.' | '?' | '!', next, ..] if next.is_space() => return none
+      ['=', '"' | '\'', ..] => at += 2 + (inside.bytes[at + 2..].find(inside[at + 1]) else 0)
+      else => at += 1
+    }
   }
 }
 
@@ -90,7 +107,7 @@ fn end_of_element(document: Str, from: Int, name: Str) -> Int {
   while depth > 0 {
     at += document[at..].find('<') else return document.size
     if tag_at(document[at..]) is some(tag) and tag.name == name {
-      depth += if tag.is_closing { -1 } else { 1 }
+      depth += if tag.is_closing { -1 } else { Int(not raw_elements.has(name)) }
       at += tag.size
     } else {
       at += 1

@@ -12,3 +12,8 @@ test "a less-than sign doesn't make a tag with an arrow in a later sentence" {
 test "a script ends at its first closing tag" {
   expect runs("a <script>write('<script>')</script> b") == "a | b"
 }
+
+test "an attribute's value may have an angle bracket or a sentence in it, or not be closed" {
+  tag = each("<img alt='x > y'>", "<img alt=\"It is. So\">", "<img alt=\"x>", "<img\nsrc=x.png />")
+  expect runs("a {tag} b <br> \"c\" d") == "a | b | d"
+}

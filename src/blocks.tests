@@ -17,3 +17,19 @@ test "tildes are a code fence if code or its language follows them" {
   fence = each("~~~\nb", "~~~~\nb", "~~~python\n\nb", "~~~~~~ python\nb")
   expect runs("a\n{fence}\n~~~~~~\nc") == "a | c"
 }
+
+test "a heading or an item ends a sentence, whichever blank or bullet it has" {
+  expect runs("#\ta\nb") == "a | b"
+  expect runs("1.\ta\n2.\tb") == "a | b"
+  expect runs("a\n◦ b\n▪ c\n\u{a0}• d") == "a | b | c | d"
+}
+
+test "a line of no-break spaces ends a paragraph" { expect runs("a\n\u{a0}\nb") == "a | b" }
+
+test "a footnote ends a sentence" {
+  expect runs("a[^1]\n[^1]: b\nc\n[^note]: d") == "a | b c | d"
+}
+
+test "a table's row ends a sentence, even with no bars at its ends" {
+  expect runs("a | b\n--|--\nc | d\ne | f\n\ng\nh") == "a | b | c | d | e | f | g h"
+}

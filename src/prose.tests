@@ -9,6 +9,10 @@ test "a sentence ends at a period, a question, an exclamation or an ellipsis" {
   expect runs("") == "" and runs("?!.") == ""
 }
 
+test "a sentence ends at the period of any script" {
+  expect runs("a． b۔ c։ d። e｡ f॥ g") == "a | b | c | d | e | f | g"
+}
+
 test "other punctuation and line breaks only separate words" {
   expect runs("Well, *that* said;\r\nit's—more--or: less") == "well that said it's more or less"
 }

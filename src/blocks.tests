@@ -1,4 +1,5 @@
-import ./helpers { runs }
+import random
+import ./helpers { pick, runs }
 
 test "a sentence after a label in brackets isn't a link definition" {
   expect runs("[Update]: I was wrong and/or tired.") == "update i was wrong and or tired"
@@ -32,4 +33,40 @@ test "a footnote ends a sentence" {
 
 test "a table's row ends a sentence, even with no bars at its ends" {
   expect runs("a | b\n--|--\nc | d\ne | f\n\ng\nh") == "a | b | c | d | e | f | g h"
+}
+
+// Returns a few lines of one kind, and adds what each says to `sentences`.
+fn random_block(edit rng: random.Rng, edit sentences: List<Text>) -> Text {
+  indent = pick(edit rng, ["", "  ", "\t", "\u{a0}", "\u{3000}"])
+  gap = pick(edit rng, [" ", "  ", "\t"])
+  bullet = pick(edit rng, ["-", "*", "+", "•", "◦", "▪", "‣", "⁃", "●", "○", "■", "·"])
+  kind = rng.below(6)
+  var lines = List<Text>()
+  for number in 1..=3 {
+    sentence = "in {sentences.size}"
+    sentences.push(sentence)
+    match kind {
+      0 => lines += ["{indent}{"#".repeat(number)}{gap}{sentence}"]
+      1 => lines += ["{indent}{bullet}{gap}{sentence}"]
+      2 => lines += ["{indent}{number}{pick(edit rng, [".", ")"])}{gap}{sentence}"]
+      3 => lines += ["{indent}[^{number}]:{gap}{sentence}"]
+      4 => lines += ["{indent}{sentence}", indent]
+      else => {
+        bar = pick(edit rng, ["", "|"])
+        lines.push("{bar}{sentence}{gap}|{gap}cell{bar}")
+        sentences.push("cell")
+        if number == 1 {
+          lines.push(bar + pick(edit rng, ["-|-", ":-- | --:", "--- |:-:"]) + bar)
+        }
+      }
+    }
+  }
+
+  lines.map(line => line + pick(edit rng, ["\n", "\r\n", " \n"])).join("")
+}
+
+test "each heading, item, footnote, paragraph and cell is a sentence by itself" (seed: Int) {
+  var rng = random.new(seed), sentences = List<Text>(), text = ""
+  for _ in 0..=rng.below(4) { text.add(random_block(edit rng, edit sentences) + "\n") }
+  expect runs(text) == sentences.join(" | ")
 }

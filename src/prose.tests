@@ -1,5 +1,6 @@
 import random
 import unicode
+import extra/ucd/breaks
 import ./helpers { pick, runs }
 
 test "a sentence ends at a period, a question, an exclamation or an ellipsis" {
@@ -11,6 +12,15 @@ test "a sentence ends at a period, a question, an exclamation or an ellipsis" {
 
 test "a sentence ends at the period of any script" {
   expect runs("a． b۔ c։ d። e｡ f॥ g") == "a | b | c | d | e | f | g"
+}
+
+test "a sentence ends at each mark where Unicode's rules end one" {
+  for code in 0..0x2_0000 {
+    c = Char.of(u32(code)) else continue
+    if not unicode.is_punctuation_or_symbol(c) { continue }
+    text = "One{c} Two"
+    if breaks.sentences(text).count() == 2 { expect (c, runs(text)) == (c, "one | two") }
+  }
 }
 
 test "other punctuation and line breaks only separate words" {

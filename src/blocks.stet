@@ -1,20 +1,22 @@
 // Divides a Markdown or plain-text document into blocks, such as paragraphs and headings. No
 // sentence runs from one block into the next.
+import unicode
 
-const indentation = ascii_set(" \t")
 const digits = ascii_set("0123456789")
 const quote_marks = ascii_set("> \t")
 const rule_marks = ascii_set("-*_=+ \t")
+const table_rule_marks = ascii_set("-:| \t")
 const html_openers: List<Text> = ["<!--", "<blockquote", "<footer"]
 
-pub data Block { end: Int, is_prose: Bool }
+pub data Block { end: Int, is_prose: Bool, is_in_table: Bool = false }
 
 type Line =
   | text
-  | blank  // It may have a rule, or a heading's underline.
-  | alone  // A heading or a table's row, which the next line doesn't continue.
+  | blank       // It may have a rule, or a heading's underline.
+  | alone       // A heading or a table's row, which the next line doesn't continue.
+  | table_rule  // The line under a table's first row.
   | quoted(has_text: Bool)
-  | item(marker_size: Int)
+  | item(marker_size: Int)  // Of a list, or a footnote.
   | fence(marks: Str)
   | link_definition
   | signature
@@ -27,20 +29,25 @@ pub fn start_of_body(text: Str) -> Int {
   after_line_where(text, second, line => line == "---") else start
 }
 
-// Returns the block that begins at `start`. It's never empty. `after` is a faster `next_line`.
-pub inline fn block_at(text: Str, start: Int, after: fn(Int) -> Int) -> Block {
+// Returns the block that begins at `start`. It's never empty. `is_in_table` is that of the block
+// before, and `after` is a faster `next_line`.
+pub inline fn block_at(text: Str, start: Int, is_in_table: Bool, after: fn(Int) -> Int) -> Block {
   require 0 <= start < text.size
 
   if text[start] == '\n' { return Block { end: start + 1, is_prose: false } }
   next = after(start)
   match classify(text[start..next]) {
     :signature => Block { end: text.size, is_prose: false }
-    :text => Block { end: end_of_paragraph(text, next, after), is_prose: true }
-    :alone => Block { end: next, is_prose: true }
+    :text if not is_in_table => Block { end: end_of_paragraph(text, next, after), is_prose: true }
+    :text | :alone => Block { end: next, is_prose: true, is_in_table }
+    :table_rule => Block { end: next, is_prose: false, is_in_table: true }
     :quoted(true) => Block { end: end_of_quoted_paragraph(text, next, after), is_prose: false }
     :blank | :link_definition | :quoted(false) => Block { end: next, is_prose: false }
     // What follows a list's marker is a block of its own.
-    :item(size) => Block { end: next - text[start..next].trim_start().size + size, is_prose: false }
+    :item(size) => {
+      (blanks, _) = unicode.split_prefix_where(text[start..next], c => c.is_space())
+      Block { end: start + blanks.size + size, is_prose: false }
+    }
     // Tildes that have a blank line under them are a divider.
     :fence(_)
       if line_at(text, start) is "~~~" | "~~~~" and line_at(text, next).is_empty() => Block {
@@ -66,19 +73,20 @@ fn classify_by_marks(whole_line: Str) -> Line {
   // This is e-mail's mark for a signature. Without its space, it may only be a divider.
   if whole_line is "-- \n" | "-- \r\n" { return :signature }
 
-  line = whole_line.trim()
+  line = unicode.trim(whole_line)
   if line.skip(0, rule_marks) == line.size { return :blank }
+  if line.skip(0, table_rule_marks) == line.size and line.has('|') { return :table_rule }
   marks = run_of_first(line)
   rest = line[marks.size..]
   match line[0] {
-    '#' if rest.starts_with(" ") => :alone
+    '#' if starts_with_gap(rest) => :alone
     '|' => :alone
     '>' => :quoted(not rest.trim_chars(quote_marks).is_empty())
-    '-' | '*' | '+' if marks.size == 1 and indentation.has(rest[0]) => :item(1)
+    '-' | '*' | '+' if marks.size == 1 and starts_with_gap(rest) => :item(1)
     '0'..='9' => {
       // A longer number is more likely a year that ends a sentence.
       size = line.skip(0, digits)
-      if size <= 3 and line.slice(size, size + 2) is some(". " | ") ") {
+      if size <= 3 and line.get(size) is some('.' | ')') and starts_with_gap(line[size + 1..]) {
         :item(size + 1)
       } else {
         :text
@@ -88,16 +96,24 @@ fn classify_by_marks(whole_line: Str) -> Line {
     '~' if rest.is_empty() and marks.size is not 3..=4 => :blank
     '~' if marks.size >= 3 and rest.has('~') => :alone
     '`' | '~' if marks.size >= 3 and not rest.has('`') => :fence(marks)
+    '[' if line.starts_with("[^") => {
+      (label, rest_of_line) = line.cut(']')
+      if (rest_of_line else "").starts_with(":") { :item(label.size + "]:".size) } else { :text }
+    }
     '[' if is_link_definition(line) => :link_definition
-    else => if line.starts_with("•") { :item("•".size) } else { :text }
+    else => match line.decode_char(0) {
+      some(('•' | '◦' | '▪' | '‣' | '⁃' | '●' | '○' | '■' | '·', size)) => :item(size)
+      else => :text
+    }
   }
 }
 
-// As in "[home]: https://example.com", which only a title may follow. A footnote's label begins
-// with a caret.
+fn starts_with_gap(text: Str) -> Bool { text.get(0) is some(' ' | '\t') }
+
+// As in "[home]: https://example.com", which only a title may follow.
 fn is_link_definition(line: Str) -> Bool {
-  (label, some(rest)) = line.cut(']') else return false
-  if label.starts_with("[^") or not rest.starts_with(": ") { return false }
+  (_, some(rest)) = line.cut(']') else return false
+  if not rest.starts_with(": ") { return false }
   target = rest[2..].trim()
   (address, title) = if target.starts_with("<") { target.cut('>') } else { target.cut(' ') }
   address.has('/') and (title else "").trim().bytes is [] | ['"' | '\'' | '(', .., '"' | '\'' | ')']

@@ -1,9 +1,14 @@
 // Picks out the writer's own words from a document, and says where a phrase has to stop.
+import unicode
 import ./blocks
 import ./layout { Layout }
 import ./markup
 import ./quotes { Quotes }
 import ./words
+
+// The periods, question marks and the like of all scripts. It has each range's first and last code.
+const terminals: List<Int> =
+  unicode.property_ranges("Sentence_Terminal") else panic("Unicode has that property")
 
 // A range of a document's bytes.
 pub data Span { start: Int, end: Int }
@@ -28,10 +33,11 @@ pub fn each_token(text: Str, visit: fn(Token)) {
 // Replaces the layout with one that has just those tokens.
 pub simd fn lay_out(text: Str, edit layout: Layout) {
   layout.guess(text)
-  var at = blocks.start_of_body(text)
+  var at = blocks.start_of_body(text), is_in_table = false
   layout.erase(0, at)
   while at < text.size {
-    block = blocks.block_at(text, at, start => layout.next_line(start))
+    block = blocks.block_at(text, at, is_in_table, start => layout.next_line(start))
+    is_in_table = block.is_in_table
     if block.is_prose {
       at = scan_block(text, at, block.end, edit layout)
     } else {
@@ -81,6 +87,7 @@ inline fn skip(edit layout: Layout, start: Int, end: Int, stops: Bool) -> Int {
 }
 
 fn ends_sentence(c: Char) -> Bool {
-  c is '.' | '!' | '?' | '…' | '‽' | '‼' | '⁇' | '⁈' | '⁉' | '。' | '！' | '？' | '؟' | '।'
-    | '\u{2029}'
+  if c.utf8_size() == 1 { return c is '.' | '!' | '?' }
+  below = terminals.partition_point(code => code < Int(c))
+  below % 2 == 1 or terminals.get(below) == Int(c) or c is '…' | '\u{2029}'
 }

@@ -196,9 +196,10 @@ test "all of her words are read, whatever is beside them that resembles markup" 
 
 // The plain version reads every character by itself. It may give several stops in a row.
 fn plain_each_token(text: Str, visit: fn(Token)) {
-  var at = blocks.start_of_body(text)
+  var at = blocks.start_of_body(text), is_in_table = false
   while at < text.size {
-    block = blocks.block_at(text, at, start => blocks.next_line(text, start))
+    block = blocks.block_at(text, at, is_in_table, start => blocks.next_line(text, start))
+    is_in_table = block.is_in_table
     at = if block.is_prose { plain_scan_block(text, at, block.end, visit) } else { block.end }
   }
 }
@@ -249,6 +250,7 @@ const groups: List<Text> = [
   "`$[$]$[^$]($![$&amp;$&$<$>$https://a.org/b$://$<em>$<br>$<q>$</q>",
   "<!--$-->$<!-- footer -->$<!-- /footer -->",
   "\n# $\n- $\n1. $\n> $\n```\n$---\n$\n• $\n-- \n$\n[a]: /b",
+  "\n[^a]:$\n-|-\n$\n~~~$◦$。",
 ]
 
 const pieces: List<Text> = groups.flat_map(group => group.split('$').map(piece => "{piece}"))

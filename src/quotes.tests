@@ -1,4 +1,5 @@
-import ./helpers { runs }
+import random
+import ./helpers { pick, runs }
 
 test "a plural's apostrophe doesn't end a quotation that's closed later" {
   expect runs("a ‘the dogs’ dinner was awful,’ d") == "a | d"
@@ -21,4 +22,59 @@ test "a quotation may have rarer marks, or come right after punctuation" {
 
 test "a footer inside another element is seen right after a block quotation" {
   expect runs("a\n> b\n<div><footer>\n\nc</footer></div>") == "a"
+}
+
+const mark_pairs: List<(Text, Text)> = [
+  ("\"", "\""),
+  ("“", "”"),
+  ("„", "“"),
+  ("\u{201f}", "”"),
+  ("«", "»"),
+  ("»", "«"),
+  ("\u{ff02}", "\u{ff02}"),
+  ("「", "」"),
+  ("『", "』"),
+  ("'", "'"),
+  ("‘", "’"),
+  ("‚", "‘"),
+  ("‹", "›"),
+  ("›", "‹"),
+]
+
+// Each of these has an apostrophe, or could be mistaken for a word that begins with one.
+const quoted_words: List<Text> = [
+  "b", "isn't", "isn’t", "dogs' b", "dogs’ b", "Cause", "till", "50",
+]
+
+// Its closing mark is never where an apostrophe could be, since no reader could tell those apart.
+fn random_quotation(edit rng: random.Rng) -> Text {
+  (opener, closer) = mark_pairs[rng.below(mark_pairs.size)]
+  said = if rng.below(3) == 0 {
+    inner = pick(edit rng, ["b", "*b*", "[b](b)"])
+    "b{pick(edit rng, [" ", "—"])}{opener}{inner}{closer} b"
+  } else {
+    List.filled_by(1 + rng.below(4), _ => pick(edit rng, quoted_words)).join(" ")
+      + pick(edit rng, [" b", ",", ".", "?"])
+  }
+
+  emphasis = pick(edit rng, ["", "", "*", "_", "~~"])
+  "{emphasis}{opener}{said}{closer}{emphasis}"
+}
+
+test "only her own words are read, whatever the quotations among them say" (seed: Int) {
+  var rng = random.new(seed), text = "hers", expected = "hers"
+  for _ in 0..=rng.below(3) {
+    text.add(pick(edit rng, [" ", ", ", "\n", "—", " (", "/", "…"]))
+    text.add("{random_quotation(edit rng)} hers")
+    expected.add(" | hers")
+  }
+
+  expect (text, runs(text)) == (text, expected)
+}
+
+test "nothing in a footer is read, whatever comes before it or holds it" {
+  before = each("", "\n", "> b\n", "> b\nb\n", "\"b\n", "'b\n", "- ", "<blockquote>b</blockquote>")
+  holder = each("", "<div>", "<hr> ", "  <p><small>")
+  mark = each("<footer>", "<FOOTER id=x>", "<!-- footer -->")
+  expect runs("a\n{before}{holder}{mark}b\n\nb") == "a"
 }

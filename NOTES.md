@@ -28,7 +28,7 @@ SPEC.md leaves these open. Each has the answer that the program gives today.
 - An HTML entity counts as a space, even `&quot;`.
 - A quotation mark that isn't closed runs to the end of its paragraph, and so does a `>`. A code fence, a comment or a skipped HTML element that isn't closed runs to the end of the issue.
 - A line of tildes is a divider, and not a code fence, unless it has three or four of them with text on the next line, or names a language.
-- An inch mark, or the apostrophe of 'tis, 'em or '90s, doesn't open a quotation. Inside single quotation marks, a plural's apostrophe (the dogs' dinner) is taken for the closing mark.
+- An inch mark, or the apostrophe of 'tis, 'em or '90s, doesn't open a quotation. Nor does a plural's (the dogs' dinner) close one. Where a single mark could be either, it's settled by whether a mark that can only be a closing one comes before the next quotation or the paragraph's end.
 - Uses may overlap, so "ha ha ha" has two of "ha ha".
 - The list is in order of uses, then of length, and then of first use. `--top` cuts it after the hiding is done.
 - Phrases that share a word in a draft share one mark, with a note for each. A draft with no listed phrase is printed unchanged.

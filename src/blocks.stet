@@ -129,10 +129,11 @@ inline fn end_of_paragraph(text: Str, from: Int, after: fn(Int) -> Int) -> Int {
 // As in Markdown, it carries on through lines that lack the mark. But it mustn't swallow the start
 // of a footer or another quotation, since the rest of that would then be counted.
 inline fn end_of_quoted_paragraph(text: Str, from: Int, after: fn(Int) -> Int) -> Int {
-  end_of_lines_where(text, from, after, line => {
-    classify(line) is :text
-      and not html_openers.any(opener => line.trim().starts_with_no_case_ascii(opener))
-  })
+  end_of_lines_where(text, from, after, line => classify(line) is :text and not opens_html(line))
+}
+
+fn opens_html(line: Str) -> Bool {
+  line.trim().starts_with("<") and html_openers.any(opener => line.lower_ascii().contains(opener))
 }
 
 inline fn end_of_lines_where(

@@ -1,18 +1,22 @@
 // Follows the quotation marks through one block. A quotation that isn't closed runs to the block's
 // end, as each paragraph of a long one does by custom.
-import ./words
+import ./words { is_letter_or_digit }
 
-// An apostrophe that begins one of these stands for missing letters, and doesn't open a quotation.
+// An apostrophe that begins one of these may stand for missing letters.
 const elisions: List<Text> = ["bout", "cause", "em", "n", "s", "til", "till", "tis", "twas"]
 
-const leading_punctuation = ascii_set("*_([")
+const leading_punctuation = ascii_set("*_~([")
 
 type Kind = single | double
 
 // Inside a quotation, only marks of its own kind matter.
-pub type Quotes { kind: Kind, depth: Size }
+pub type Quotes {
+  kind: Kind = :double,
+  depth: Size = 0,
+  closer: Int = 0,  // Where the latest search found a closing mark.
+}
 
-pub fn Quotes.new() -> Quotes { Quotes { kind: :double, depth: 0 } }
+pub fn Quotes.new() -> Quotes { Quotes {} }
 
 pub fn Quotes.is_inside(self) -> Bool { @depth > 0 }
 
@@ -21,39 +25,88 @@ pub inline fn Quotes.see(edit self, c: Char, block: Str, at: Int) {
   kind = kind_of(c) else return
   if @is_inside() and kind != @kind { return }
 
-  before = last_char(block[..at].trim_end_chars(leading_punctuation))
-  after = block[at + c.utf8_size()..]
+  end = at + c.utf8_size()
+  mark = Mark.new(c, kind, block[..at], block[end..])
   if not @is_inside() {
-    if opens(c, kind, before, after) { self = Quotes { kind, depth: 1 } }
-  } else if before.is_space() and words.is_letter_or_digit(first_char(after)) {
-    if opens(c, kind, before, after) { @depth += 1 }
-  } else if kind == :double or not words.is_letter_or_digit(first_char(after)) {
+    if mark.may_open() and (not mark.may_begin_word() or @is_closed_later(block, end)) {
+      (@kind, @depth) = (kind, 1)
+    }
+  } else if mark.may_begin_inner() {
+    if mark.may_open() and not mark.may_begin_word() { @depth += 1 }
+  } else if mark.may_close() and not (mark.may_end_word() and @is_closed_later(block, end)) {
     @depth -= 1
   }
 }
 
+// Says whether a single mark that can only be a closing one comes before any other quotation does.
+// It gives up at code and tags, whose marks aren't prose.
+fn Quotes.is_closed_later(edit self, block: Str, from: Int) -> Bool {
+  if @closer >= from { return true }
+  var at = from
+  while block.decode_char(at) is some((c, size)) and c is not '`' | '<' {
+    if kind_of(c) == :single {
+      mark = Mark.new(c, :single, block[..at], block[at + size..])
+      if mark.may_open() { return false }
+      if mark.may_close() and not mark.may_end_word() {
+        @closer = at
+        return true
+      }
+    }
+
+    at += size
+  }
+
+  false
+}
+
 fn kind_of(c: Char) -> Kind? {
   match c {
-    '"' | '“' | '”' | '„' | '«' | '»' | '「' | '」' => :double
-    '\'' | '‘' | '’' | '‚' => :single
+    '"' | '“' | '”' | '„' | '\u{201f}' | '\u{ff02}' | '«' | '»' | '「' | '」' | '『' | '』' =>
+      :double
+    '\'' | '‘' | '’' | '‚' | '‹' | '›' => :single
     else => none
   }
 }
 
-// Languages disagree on which way a mark faces, so this mostly goes by what's on each side of it.
-fn opens(c: Char, kind: Kind, before: Char, after: Str) -> Bool {
-  next = first_char(after)
-  match kind {
+// A quotation mark or an apostrophe. Languages disagree on which way a mark faces, so it's mostly
+// judged by what's on each side of it.
+type Mark { c: Char, kind: Kind, before: Char, next: Char, after: Str }
+
+inline fn Mark.new(c: Char, kind: Kind, earlier: Str, after: Str) -> Mark {
+  before = last_char(earlier.trim_end_chars(leading_punctuation))
+  Mark { c, kind, before, next: first_char(after), after }
+}
+
+fn Mark.only_opens(self) -> Bool { @c is '„' | '「' | '『' }
+
+fn Mark.may_open(self) -> Bool {
+  match @kind {
     :double => {
-      if c is '„' | '«' | '「' or before.is_space() { return true }
-      if before.is_digit() { return false }  // It means inches or seconds.
-      words.is_letter_or_digit(next) or not (next.is_space() or words.is_letter_or_digit(before))
+      if @only_opens() or @c == '«' or @before.is_space() { return true }
+      if @before.is_digit() { return false }  // It means inches or seconds.
+      is_letter_or_digit(@next) or not (@next.is_space() or is_letter_or_digit(@before))
     }
-    :single => c != '’'
-      and (before.is_space() or before is '-' | '–' | '—' | ':' | '>' | '|')
-      and not next.is_space()
-      and not is_elision(after[..words.end_of_word(after, 0)])
+    :single => @c != '’'
+      and (@before.is_space() or @before is '-' | '–' | '—' | ':' | '>' | '|' | '/' | '…')
+      and not @next.is_space()
   }
+}
+
+fn Mark.may_begin_inner(self) -> Bool {
+  @only_opens()
+    or ((@before.is_space() or @before is '–' | '—')
+      and is_letter_or_digit(first_char(@after.trim_start_chars(leading_punctuation))))
+}
+
+fn Mark.may_close(self) -> Bool { @kind == :double or not is_letter_or_digit(@next) }
+
+fn Mark.may_begin_word(self) -> Bool {
+  @c is '\'' | '‘' and is_elision(@after[..words.end_of_word(@after, 0)])
+}
+
+// As in the dogs' dinner, nothin' much and 6' tall.
+fn Mark.may_end_word(self) -> Bool {
+  @c is '\'' | '’' and (@before is 's' | 'S' | 'n' or @before.is_digit())
 }
 
 // As in 'tis, '09 and the '90s.

@@ -78,3 +78,13 @@ test "nothing in a footer is read, whatever comes before it or holds it" {
   mark = each("<footer>", "<FOOTER id=x>", "<!-- footer -->")
   expect runs("a\n{before}{holder}{mark}b\n\nb") == "a"
 }
+
+test "a quotation that ends like a plural isn't carried on to a later mark of another's" {
+  later = each("'e'", "—'*e*'", "`f('e')`", "<img src='/e'>")
+  expect runs("a 'cats' b the dogs' isn't {later} g") == "a | b the dogs isn't | g"
+}
+
+test "two apostrophes don't make a quotation" {
+  expect runs("in the '90s, at my parents', nothin' was 6' tall")
+    == "in the 90s at my parents nothin was 6 tall"
+}

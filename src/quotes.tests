@@ -88,3 +88,9 @@ test "two apostrophes don't make a quotation" {
   expect runs("in the '90s, at my parents', nothin' was 6' tall")
     == "in the 90s at my parents nothin was 6 tall"
 }
+
+test "the apostrophe of a longer word doesn't open a quotation" {
+  expect runs("a '90s-era b. C") == "a 90s-era b | c"
+  expect runs("the '90's b, '09-10 c") == "the 90's b 09-10 c"
+  expect runs("<em>You</em>'re b. C") == "you re b | c"
+}

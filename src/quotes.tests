@@ -94,3 +94,22 @@ test "the apostrophe of a longer word doesn't open a quotation" {
   expect runs("the '90's b, '09-10 c") == "the 90's b 09-10 c"
   expect runs("<em>You</em>'re b. C") == "you re b | c"
 }
+
+fn with_apostrophe(edit rng: random.Rng) -> Text {
+  apostrophe = pick(edit rng, ["'", "’", "‘"])
+  year = rng.below(100).zero_pad(2)
+  if rng.below(2) == 0 {
+    apostrophe + year + pick(edit rng, ["", "s", "S", "'s", "’s", "s-era", "-10", "–10", "s/'00s"])
+  } else {
+    pick(edit rng, ["b", "*b*", "<em>b</em>", "[b](b)", "`b`", "<code>b</code>"])
+      + apostrophe
+      + pick(edit rng, ["s", "d", "ll", "m", "re", "t", "ve", "RE"])
+  }
+}
+
+test "all of her words are read, among any years and contractions" (seed: Int) {
+  var rng = random.new(seed)
+  pieces = List.filled_by(1 + rng.below(4), _ => "{with_apostrophe(edit rng)} hers")
+  text = pieces.join(pick(edit rng, [" ", ". ", "—"]))
+  expect (text, runs(text).count("hers")) == (text, pieces.size)
+}

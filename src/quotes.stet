@@ -2,8 +2,12 @@
 // end, as each paragraph of a long one does by custom.
 import ./words { is_letter_or_digit }
 
-// An apostrophe that begins one of these may stand for missing letters.
-const elisions: List<Text> = ["bout", "cause", "em", "n", "s", "til", "till", "tis", "twas"]
+// An apostrophe that begins one of these may stand for missing letters. The second row has the ends
+// of contractions, which a tag can part from their words.
+const elisions: List<Text> = [
+  "bout", "cause", "em", "n", "til", "till", "tis", "twas",
+  "d", "ll", "m", "re", "s", "t", "ve",
+]
 
 const leading_punctuation = ascii_set("*_~([")
 
@@ -109,10 +113,11 @@ fn Mark.may_end_word(self) -> Bool {
   @c is '\'' | '’' and (@before is 's' | 'S' | 'n' or @before.is_digit())
 }
 
-// As in 'tis, '09 and the '90s.
+// As in 'tis, '09, the '90s or '90's, a '90s-era film and the '09-10 season.
 fn is_elision(word: Str) -> Bool {
-  year = word.trim_suffix("s")
-  elisions.has(word.lower_ascii()) or (year.size == 2 and year.bytes.all(byte => byte.is_digit()))
+  key = words.key(word)
+  if key.bytes is not ['0'..='9', '0'..='9', ..] { return elisions.has(key) }
+  key.bytes[2..] is [] | ['s'] | ['\'', 's'] | ['s', '-', ..] | ['-', '0'..='9', '0'..='9']
 }
 
 // Each end of the text acts as a space, and so does a byte-order mark.

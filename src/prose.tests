@@ -36,6 +36,18 @@ test "case, the kind of apostrophe and how an accent was typed don't matter" {
   expect runs("DON’T Don't CAFÉ cafe\u{301} cafe") == "don't don't café café cafe"
 }
 
+test "a character is the same as an entity, or after a backslash" {
+  expect runs("a &ldquo;b&rdquo; c &quot;d&#34; e \\'f\\' g") == "a | c | e | g"
+  expect runs("a&hellip; B&#x2e; C") == "a | b | c"
+  expect runs("don&rsquo;t don\\'t Caf&Eacute;") == "don't don't café"
+  expect runs("a \\<footer> &lt;footer&gt; Q&A; b") == "a footer footer q a b"
+}
+
+test "a word is the same with a rarer apostrophe or hyphen" {
+  expect runs("don\u{2bc}t don‘t don´t dogs\u{2bc}") == "don't don't don't dogs"
+  expect runs("well\u{2011}known hy\u{ad}phen") == "well-known hyphen"
+}
+
 test "an abbreviation doesn't end a sentence" {
   expect runs("Ask Dr. Lee, e.g. Monday") == "ask dr lee e.g monday"
   expect runs("the U.S. economy, pens etc., and so on") == "the u.s economy pens etc and so on"

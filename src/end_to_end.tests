@@ -11,10 +11,10 @@ const keys: List<Text> = ["", "so", "it's", "café", "well", "understandable", "
 const spellings: List<List<Text>> = [
   [],
   ["so", "So"],
-  ["it's", "IT’S"],
-  ["café", "Cafe\u{301}"],
-  ["well", "WELL"],
-  ["understandable", "Understandable"],
+  ["it's", "IT’S", "it&rsquo;s", "it\\'s", "it\u{2bc}s", "it‘s", "it´s"],
+  ["café", "Cafe\u{301}", "caf&eacute;", "CAF&#xC9;"],
+  ["well", "WELL", "&#119;ell"],
+  ["understandable", "Understandable", "under\u{ad}standable", "understand&shy;able"],
   ["understandably"],
 ]
 
@@ -27,6 +27,8 @@ const breaks: List<Text> = [
   "\n- ",
   " \"so so so\" ",
   " ‘so it’s so’ ",
+  " &ldquo;so so so&rdquo; ",
+  "&hellip; ",
   "\n> so so so\n\n",
   "\n<footer>so so so</footer> ",
   "\n<!-- footer -->so so so<!-- /footer -->",

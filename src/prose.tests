@@ -48,6 +48,48 @@ test "a word is the same with a rarer apostrophe or hyphen" {
   expect runs("well\u{2011}known hy\u{ad}phen") == "well-known hyphen"
 }
 
+const entity_names: List<(Char, Text)> = [
+  ('"', "quot"),
+  ('\'', "apos"),
+  ('“', "ldquo"),
+  ('”', "rdquo"),
+  ('‘', "lsquo"),
+  ('’', "rsquo"),
+  ('«', "laquo"),
+  ('»', "raquo"),
+  ('.', "period"),
+  ('?', "quest"),
+  ('…', "hellip"),
+  (',', "comma"),
+  ('—', "mdash"),
+  ('é', "eacute"),
+  ('É', "Eacute"),
+  ('\u{a0}', "nbsp"),
+  ('\u{ad}', "shy"),
+]
+
+// Any character but a space or an ASCII letter or digit may come back in another form.
+fn retyped(edit rng: random.Rng, c: Char) -> Text {
+  var forms: List<Text> = ["{c}"]
+  if c is ' ' | 'a'..='z' | 'A'..='Z' | '0'..='9' { return forms[0] }
+  forms += ["&#{Int(c)};", "&#x{Int(c).hex(1)};"]
+  if Int(c) < 0x80 { forms.push("\\{c}") }
+  if entity_names.first_where(((named, _)) => named == c) is some((_, name)) {
+    forms.push("&{name};")
+  }
+
+  pick(edit rng, forms)
+}
+
+test "prose reads the same, however its characters are typed" (seed: Int) {
+  var rng = random.new(seed)
+  parts = " $ $so$So$s$tis$90$Dr$etc$e.g$U.S$-$\u{301}".split('$').map(part => "{part}")
+    + entity_names.map(((c, _)) => "{c}")
+  text = "so" + List.filled_by(rng.below(30), _ => pick(edit rng, parts)).join("")
+  typed = text.char_list().map(c => retyped(edit rng, c)).join("")
+  expect (typed, runs(typed)) == (typed, runs(text))
+}
+
 test "an abbreviation doesn't end a sentence" {
   expect runs("Ask Dr. Lee, e.g. Monday") == "ask dr lee e.g monday"
   expect runs("the U.S. economy, pens etc., and so on") == "the u.s economy pens etc and so on"

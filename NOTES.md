@@ -20,12 +20,12 @@ SPEC.md leaves these open. Each has the answer that the program gives today.
 7. Memory doesn't balloon when a long passage is repeated.
 
 ## Other rules
-- Words match whatever their case, their kind of apostrophe, or how an accent was typed. Phrases are shown in lower case, without the punctuation between their words.
+- Words match whatever their case, their kind of apostrophe or hyphen, or how an accent was typed. Phrases are shown in lower case, without the punctuation between their words.
 - "Don't", "well-known", "1,000", "3.5" and "example.com" are each one word. So is an unbroken run of a script that has no spaces.
 - A sentence ends at a period, a question or exclamation mark or an ellipsis, in any script, and with its paragraph, heading, list item, footnote or table cell. Commas, colons, semicolons, dashes and single line breaks don't end one.
 - The period of a title such as "Dr.", or of "e.g.", "i.e.", "vs." or "cf.", doesn't end a sentence. That of "etc.", "U.S." and a few others does, unless a lower-case letter, a comma, a colon or a semicolon comes next. Any other period after a word does, even an initial's.
 - A phrase carries on through emphasis and a link's text. It stops at a quotation, code, a bare address, a picture, a comment or an HTML tag that isn't just styling.
-- An HTML entity counts as a space, even `&quot;`.
+- An HTML entity, or a mark after a backslash, counts as the character that it shows. So `&quot;` marks a quotation, and `\<footer>` isn't a tag.
 - A quotation mark that isn't closed runs to the end of its paragraph, and so does a `>`. A code fence, a comment or a skipped HTML element that isn't closed runs to the end of the issue.
 - A line of tildes is a divider, and not a code fence, unless it has three or four of them with text on the next line, or names a language.
 - An inch mark, or the apostrophe of 'tis, 'em or '90s, doesn't open a quotation. Nor does a plural's (the dogs' dinner) close one. Where a single mark could be either, it's settled by whether a mark that can only be a closing one comes before the next quotation or the paragraph's end.

@@ -3,6 +3,7 @@
 // Most prose is ASCII words, spaces and a little punctuation, which vector code reads 64 bytes at a
 // time. That leaves the other bytes flagged as special, for prose.stet to read one by one.
 import masks
+import ./chars
 import ./words
 
 // The zeros after the folded text let a read begin at any byte of any row.
@@ -92,11 +93,20 @@ pub inline fn Layout.erase(edit self, start: Size, end: Size) {
   })
 }
 
-pub inline fn Layout.add_word(edit self, start: Size, end: Size) {
-  @edit_range(start, end, (edit row, range) => {
+// Its entities and escapes are replaced in the folded text, with zeros after the shorter word. So
+// its spelling and its sketch are those of the same word typed plainly.
+pub inline fn Layout.add_word(edit self, start: Size, word: Str) {
+  @edit_range(start, start + word.size, (edit row, range) => {
     row.word |= range
     row.stop &= ~range
   })
+
+  if chars.may_have_escapes(word) {
+    shown = chars.unescaped(word).lower_ascii()
+    edit folded = @folded[start..start + word.size]
+    folded.fill(0)
+    folded[..shown.size].copy_from(shown)
+  }
 }
 
 pub inline fn Layout.add_stop(edit self, at: Size) { @rows[at / 64].stop |= u64(1) << (at % 64) }

@@ -1,6 +1,5 @@
 // Recognizes the Markdown and HTML inside a block that isn't the writer's prose.
 
-const name_bytes = ascii_set_where(c => c is 'a'..='z' | 'A'..='Z' | '0'..='9')
 const url_bytes = ascii_set_where(c => c is '!'..='~' and c is not ('"' | '<' | '>' | '`' | '|'))
 const after_url = ascii_set("'.,;:!?)")
 const after_tag_name = ascii_set(" \t\r\n\u{c}/>")
@@ -45,10 +44,6 @@ pub fn markup_at(document: Str, at: Int, block_end: Int) -> Markup? {
     ']' => {
       target = size_of_brackets(rest[1..], '(', ')') else size_of_brackets(rest[1..], '[', ']')
       Markup { end: at + 1 + try target, stops: false }
-    }
-    '&' => {
-      end = rest.skip(if rest.starts_with("&#") { 2 } else { 1 }, name_bytes)
-      if rest.get(end) == ';' { Markup { end: at + end + 1, stops: false } } else { none }
     }
     else => none
   }

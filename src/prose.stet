@@ -1,6 +1,7 @@
 // Picks out the writer's own words from a document, and says where a phrase has to stop.
 import unicode
 import ./blocks
+import ./chars
 import ./layout { Layout }
 import ./markup
 import ./quotes { Quotes }
@@ -58,18 +59,21 @@ simd fn scan_block(document: Str, start: Int, block_end: Int, edit layout: Layou
     if quotation.is_inside() { layout.erase(at, plain_end) }
     at = plain_end
 
-    (c, size) = text.decode_char(at) else break
+    (c, size) = chars.char_at(text, at) else break
     end = words.end_of_word(text, at)
     if end > at and markup.end_of_url(text, end) is some(url_end) {
       at = skip(edit layout, at, url_end, stops: true)
     } else if end > at {
-      if quotation.is_inside() { layout.erase(at, end) } else { layout.add_word(at, end) }
-      owns_period = text.get(end) == '.' and words.is_abbreviation(text[at..end], text[end + 1..])
-      at = if owns_period { skip(edit layout, end, end + 1, stops: false) } else { end }
+      if quotation.is_inside() { layout.erase(at, end) } else { layout.add_word(at, text[at..end]) }
+      at = if words.end_of_own_period(text, at, end) is some(period_end) {
+        skip(edit layout, end, period_end, stops: false)
+      } else {
+        end
+      }
     } else if markup.markup_at(document, at, block_end) is some(skipped) {
       at = skip(edit layout, at, skipped.end, skipped.stops)
     } else {
-      quotation.see(c, text, at)
+      quotation.see(c, text, at, at + size)
       at = skip(edit layout, at, at + size, quotation.is_inside() or ends_sentence(c) or c == '|')
     }
   }

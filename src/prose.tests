@@ -262,20 +262,19 @@ fn plain_each_token(text: Str, visit: fn(Token)) {
 fn plain_scan_block(document: Str, start: Int, block_end: Int, visit: fn(Token)) -> Int {
   text = document[..block_end]
   var at = start, quotation = Quotes.new()
-  while text.decode_char(at) is some((c, size)) {
+  while chars.char_at(text, at) is some((c, size)) {
     end = words.end_of_word(text, at)
     if end > at and markup.end_of_url(text, end) is some(url_end) {
       visit(:stop)
       at = url_end
     } else if end > at {
       if not quotation.is_inside() { visit(:word(Span { start: at, end })) }
-      owns_period = text.get(end) == '.' and words.is_abbreviation(text[at..end], text[end + 1..])
-      at = end + Int(owns_period)
+      at = words.end_of_own_period(text, at, end) else end
     } else if markup.markup_at(document, at, block_end) is some(skipped) {
       if skipped.stops { visit(:stop) }
       at = skipped.end
     } else {
-      quotation.see(c, text, at)
+      quotation.see(c, text, at, at + size)
       if quotation.is_inside() or ends_sentence(c) or c == '|' { visit(:stop) }
       at += size
     }
@@ -305,6 +304,7 @@ const groups: List<Text> = [
   "<!--$-->$<!-- footer -->$<!-- /footer -->",
   "\n# $\n- $\n1. $\n> $\n```\n$---\n$\n• $\n-- \n$\n[a]: /b",
   "\n[^a]:$\n-|-\n$\n~~~$◦$。",
+  "\\$\\'$\\.$&eacute;$&#97;$&rsquo;$&quot;$&#46;$&#$;$\u{ad}$\u{2bc}",
 ]
 
 const pieces: List<Text> = groups.flat_map(group => group.split('$').map(piece => "{piece}"))

@@ -1,5 +1,6 @@
 // Follows the quotation marks through one block. A quotation that isn't closed runs to the block's
 // end, as each paragraph of a long one does by custom.
+import ./chars
 import ./words { is_letter_or_digit }
 
 // An apostrophe that begins one of these may stand for missing letters. The second row has the ends
@@ -9,7 +10,7 @@ const elisions: List<Text> = [
   "d", "ll", "m", "re", "s", "t", "ve",
 ]
 
-const leading_punctuation = ascii_set("*_~([")
+const leading_punctuation = ascii_set("*_~([\\")
 
 type Kind = single | double
 
@@ -24,12 +25,11 @@ pub fn Quotes.new() -> Quotes { Quotes {} }
 
 pub fn Quotes.is_inside(self) -> Bool { @depth > 0 }
 
-// Takes in the character `c`, which is at `at` in the block and isn't part of a word.
-pub inline fn Quotes.see(edit self, c: Char, block: Str, at: Int) {
+// Takes in the character `c`, which runs from `at` to `end` in the block and isn't part of a word.
+pub inline fn Quotes.see(edit self, c: Char, block: Str, at: Int, end: Int) {
   kind = kind_of(c) else return
   if @is_inside() and kind != @kind { return }
 
-  end = at + c.utf8_size()
   mark = Mark.new(c, kind, block[..at], block[end..])
   if not @is_inside() {
     if mark.may_open() and (not mark.may_begin_word() or @is_closed_later(block, end)) {
@@ -47,7 +47,7 @@ pub inline fn Quotes.see(edit self, c: Char, block: Str, at: Int) {
 fn Quotes.is_closed_later(edit self, block: Str, from: Int) -> Bool {
   if @closer >= from { return true }
   var at = from
-  while block.decode_char(at) is some((c, size)) and c is not '`' | '<' {
+  while chars.char_at(block, at) is some((c, size)) and block[at] is not '`' | '<' {
     if kind_of(c) == :single {
       mark = Mark.new(c, :single, block[..at], block[at + size..])
       if mark.may_open() { return false }
@@ -77,7 +77,7 @@ fn kind_of(c: Char) -> Kind? {
 type Mark { c: Char, kind: Kind, before: Char, next: Char, after: Str }
 
 inline fn Mark.new(c: Char, kind: Kind, earlier: Str, after: Str) -> Mark {
-  before = last_char(earlier.trim_end_chars(leading_punctuation))
+  before = or_space(chars.last_char(earlier.trim_end_chars(leading_punctuation)))
   Mark { c, kind, before, next: first_char(after), after }
 }
 
@@ -120,13 +120,9 @@ fn is_elision(word: Str) -> Bool {
   key.bytes[2..] is [] | ['s'] | ['\'', 's'] | ['s', '-', ..] | ['-', '0'..='9', '0'..='9']
 }
 
-// Each end of the text acts as a space, and so does a byte-order mark.
-fn first_char(text: Str) -> Char {
-  (c, _) = text.decode_char(0) else return ' '
-  if c == '\u{feff}' { ' ' } else { c }
-}
+fn first_char(text: Str) -> Char { or_space(chars.char_at(text, 0).map(((c, _)) => c)) }
 
-fn last_char(text: Str) -> Char {
-  start = text.bytes.find_last_where(byte => byte is not 0x80..=0xbf) else return ' '
-  first_char(text[start..])
+// Each end of the text acts as a space, and so does a byte-order mark.
+fn or_space(c: Char?) -> Char {
+  if c == '\u{feff}' { ' ' } else { c else ' ' }
 }

@@ -52,6 +52,10 @@ test "a word may cross the edge of a window, or end there" {
 
 test "a window may have a token at every byte" { expect_plain_numbers(["a|".repeat(window_bytes)]) }
 
+test "an entity's case counts where it changes the letter" {
+  expect_plain_numbers(["&Aopf; &aopf; &Eacute; &eacute; é", "&aopf; &Aopf; É"])
+}
+
 // A reader relies on this when it looks up a word by its spelling in lower case.
 test "the case of an ASCII letter doesn't change a key, whatever accent follows it" {
   for code in 0x300..0x370 {

@@ -1,0 +1,49 @@
+// Reads characters as they'd be shown. In Markdown, one may be typed as an HTML entity or after a
+// backslash, and then it's never markup.
+import html
+
+const escape_starts = ascii_set("&\\")
+const entity_bytes = ascii_set_where(c => c is 'a'..='z' | 'A'..='Z' | '0'..='9' | '#')
+const escapable = ascii_set_where(c => c is '!'..='/' | ':'..='@' | '['..='`' | '{'..='~')
+
+// Returns the character that begins at `at`, and how many bytes it was typed in.
+pub inline fn char_at(text: Str, at: Int) -> (Char, Int)? {
+  typed = try text.decode_char(at)
+  match typed.0 {
+    '&' => entity_at(text[at..]) else typed
+    '\\' if text.get(at + 1) is some(next) and escapable.has(next) => (Char(next), 2)
+    else => typed
+  }
+}
+
+pub fn last_char(text: Str) -> Char? {
+  if text.ends_with(";")
+      and text[..text.size - 1].trim_end_chars(entity_bytes).strip_suffix("&") is some(before)
+      and entity_at(text[before.size..]) is some((c, _)) {
+    return c
+  }
+
+  start = try text.bytes.find_last_where(byte => byte is not 0x80..=0xbf)
+  (try text.decode_char(start)).0
+}
+
+pub inline fn may_have_escapes(text: Str) -> Bool { text.find_in(escape_starts) is not none }
+
+// Returns the text with each character typed as itself.
+pub fn unescaped(text: Str) -> Text {
+  var shown = "", at = 0
+  while char_at(text, at) is some((c, size)) {
+    shown.push_char(c)
+    at += size
+  }
+
+  shown
+}
+
+// Markdown needs the semicolon. Of the few entities that are two characters, this gives the first.
+fn entity_at(rest: Str) -> (Char, Int)? {
+  size = rest.skip(1, entity_bytes) + 1
+  if rest.get(size - 1) != ';' { return none }
+  (shown, used) = try html.parse_reference(rest[1..size], in_attribute: false)
+  if used == size - 1 { ((try shown.decode_char(0)).0, size) } else { none }
+}

@@ -17,3 +17,12 @@ test "an attribute's value may have an angle bracket or a sentence in it, or not
   tag = each("<img alt='x > y'>", "<img alt=\"It is. So\">", "<img alt=\"x>", "<img\nsrc=x.png />")
   expect runs("a {tag} b <br> \"c\" d") == "a | b | d"
 }
+
+test "no part of a bare address is counted" {
+  address = each("https://fr.wikipedia.org/wiki/Café/de/Flore", "www.example.com/path/to/page")
+  expect runs("a {address} b") == "a | b"
+}
+
+test "a bare address doesn't take in the mark that closes its quotation" {
+  expect runs("a &ldquo;https://b.org&rdquo; c") == "a | c"
+}

@@ -1,4 +1,5 @@
-import ./helpers { runs }
+import random
+import ./helpers { pick, runs }
 
 test "an address or a placeholder in angle brackets doesn't open an element" {
   brackets = each("<style@example.com>", "<code.org>", "<pre-order link>", "<i@example.com>")
@@ -25,4 +26,34 @@ test "no part of a bare address is counted" {
 
 test "a bare address doesn't take in the mark that closes its quotation" {
   expect runs("a &ldquo;https://b.org&rdquo; c") == "a | c"
+}
+
+test "prose reads the same with any bare address as with a piece of code" (seed: Int) {
+  var rng = random.new(seed)
+  var address = pick(edit rng, ["https://b.org", "http://www.b.org", "www.b.org", "WWW.b.org"])
+  for _ in 0..=rng.below(4) {
+    address.add(pick(edit rng, [
+      "/", "/b-", "/b_", "/?b=", "/b&amp;b=", "/b&b;", "/#", "/%20", "/b'",
+    ]))
+    address.add(pick(edit rng, ["b", "7", "café", "cafe\u{301}", "мир", "語"]))
+  }
+
+  (before, after) = pick(edit rng, [
+    "a $ c",
+    "a $. C",
+    "a ($), c",
+    "a—$—c",
+    "a \"$\" c",
+    "a ‘$’ c",
+    "a '$' c",
+    "a &quot;$&quot; c",
+    "a &lsquo;$&rsquo; c",
+    "a &#39;$&#39; c",
+    "a \\'$\\' c",
+    "a $&nbsp;c",
+    "a $&hellip;C",
+    "a $。c",
+  ]).cut('$')
+  expect (address, runs("{before}{address}{after else ""}"))
+    == (address, runs("{before}`b`{after else ""}"))
 }

@@ -24,7 +24,7 @@ SPEC.md leaves these open. Each has the answer that the program gives today.
 - "Don't", "well-known", "1,000", "3.5" and "example.com" are each one word. So is an unbroken run of a script that has no spaces.
 - A sentence ends at a period, a question or exclamation mark or an ellipsis, in any script, and with its paragraph, heading, list item, footnote or table cell. Commas, colons, semicolons, dashes and single line breaks don't end one.
 - The period of a title such as "Dr.", or of "e.g.", "i.e.", "vs." or "cf.", doesn't end a sentence. That of "etc.", "U.S." and a few others does, unless a lower-case letter, a comma, a colon or a semicolon comes next. Any other period after a word does, even an initial's.
-- A phrase carries on through emphasis and a link's text. It stops at a quotation, code, a bare address, a picture, a comment or an HTML tag that isn't just styling.
+- A phrase carries on through emphasis and a link's text. It stops at a quotation, code, a bare address, a picture, a comment or an HTML tag that isn't just styling. A bare address has `://`, or begins with `www.` and has a path.
 - An HTML entity, or a mark after a backslash, counts as the character that it shows. So `&quot;` marks a quotation, and `\<footer>` isn't a tag.
 - A quotation mark that isn't closed runs to the end of its paragraph, and so does a `>`. A code fence, a comment or a skipped HTML element that isn't closed runs to the end of the issue.
 - A line of tildes is a divider, and not a code fence, unless it has three or four of them with text on the next line, or names a language.

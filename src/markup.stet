@@ -1,7 +1,7 @@
 // Recognizes the Markdown and HTML inside a block that isn't the writer's prose.
+import ./chars
+import ./words
 
-const url_bytes = ascii_set_where(c => c is '!'..='~' and c is not ('"' | '<' | '>' | '`' | '|'))
-const after_url = ascii_set("'.,;:!?)")
 const after_tag_name = ascii_set(" \t\r\n\u{c}/>")
 
 // A sentence carries on through these tags, and stops at any other.
@@ -49,10 +49,29 @@ pub fn markup_at(document: Str, at: Int, block_end: Int) -> Markup? {
   }
 }
 
-// If the word that ends at `word_end` is the scheme of a bare URL, returns where the URL ends.
-pub inline fn end_of_url(block: Str, word_end: Int) -> Int? {
-  if not block.bytes[word_end..].starts_with("://") { return none }
-  block[..block.skip(word_end, url_bytes)].trim_end_chars(after_url).size
+// If the word from `start` to `word_end` begins a bare URL, returns where the URL ends.
+pub inline fn end_of_url(block: Str, start: Int, word_end: Int) -> Int? {
+  rest = block.bytes[word_end..]
+  is_url = rest.starts_with("://")
+    or (rest.starts_with("/") and block.bytes[start..].starts_with_no_case_ascii("www."))
+  if not is_url { return none }
+
+  // Punctuation at its end belongs to the sentence.
+  var at = word_end, end = word_end
+  while chars.char_at(block, at) is some((c, size)) and may_be_in_url(c) {
+    at += size
+    if c is not ('\'' | '.' | ',' | ';' | ':' | '!' | '?' | ')') { end = at }
+  }
+
+  end
+}
+
+fn may_be_in_url(c: Char) -> Bool {
+  match c {
+    '"' | '<' | '>' | '`' | '|' => false
+    '!'..='~' => true
+    else => words.is_letter_or_digit(c) or words.is_accent(c)
+  }
 }
 
 data Tag { name: Text, is_closing: Bool, size: Int }

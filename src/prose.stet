@@ -61,7 +61,7 @@ simd fn scan_block(document: Str, start: Int, block_end: Int, edit layout: Layou
 
     (c, size) = chars.char_at(text, at) else break
     end = words.end_of_word(text, at)
-    if end > at and markup.end_of_url(text, end) is some(url_end) {
+    if end > at and markup.end_of_url(text, at, end) is some(url_end) {
       at = skip(edit layout, at, url_end, stops: true)
     } else if end > at {
       if quotation.is_inside() { layout.erase(at, end) } else { layout.add_word(at, text[at..end]) }

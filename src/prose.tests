@@ -264,7 +264,7 @@ fn plain_scan_block(document: Str, start: Int, block_end: Int, visit: fn(Token))
   var at = start, quotation = Quotes.new()
   while chars.char_at(text, at) is some((c, size)) {
     end = words.end_of_word(text, at)
-    if end > at and markup.end_of_url(text, end) is some(url_end) {
+    if end > at and markup.end_of_url(text, at, end) is some(url_end) {
       visit(:stop)
       at = url_end
     } else if end > at {
@@ -300,7 +300,7 @@ const groups: List<Text> = [
   "so$So$a$I$s$tis$7$90$a long run of plain words$é$\u{301}$語",
   "Mr$Mrs$Ms$Dr$Prof$e.g$vs$cf$etc$approx$Inc$Ltd$Jr$Sr$St$U.S",
   ".$. $. $? $!$! $…$,$, $:$: $; $-$_$@$—$*$($)$+$/$\{$'$’$’$‘$\"$“$”$«$|",
-  "`$[$]$[^$]($![$&amp;$&$<$>$https://a.org/b$://$<em>$<br>$<q>$</q>",
+  "`$[$]$[^$]($![$&amp;$&$<$>$https://a.org/b$://$www.a/$<em>$<br>$<q>$</q>",
   "<!--$-->$<!-- footer -->$<!-- /footer -->",
   "\n# $\n- $\n1. $\n> $\n```\n$---\n$\n• $\n-- \n$\n[a]: /b",
   "\n[^a]:$\n-|-\n$\n~~~$◦$。",

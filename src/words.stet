@@ -109,7 +109,7 @@ inline fn end_of_letters(text: Str, start: Int) -> Int {
   }
 }
 
-fn is_accent(c: Char) -> Bool { unicode.category(c) is :nonspacing_mark | :spacing_mark }
+pub fn is_accent(c: Char) -> Bool { unicode.category(c) is :nonspacing_mark | :spacing_mark }
 
 // "1,000", "3.5", "example.com" and "U.S" are each one word, but "done.Then" is two.
 fn joins(before: Str, joiner: Str, after: Str) -> Bool {

@@ -70,3 +70,12 @@ test "each heading, item, footnote, paragraph and cell is a sentence by itself" 
   for _ in 0..=rng.below(4) { text.add(random_block(edit rng, edit sentences) + "\n") }
   expect runs(text) == sentences.join(" | ")
 }
+
+test "front matter may be TOML, or begin with a comment" {
+  front = each("+++\ndraft = false\n+++", "---\n# b\nlayout: post\n---", "---\nlayout: post\n...")
+  expect runs("{front}\nHi\n\n---\nthere") == "hi | there"
+}
+
+test "prose between two rules isn't front matter, though its first line has a colon" {
+  expect runs("---\nNote: a.\n\nB c\n\n---\nd") == "note a | b c | d"
+}

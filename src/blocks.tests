@@ -79,3 +79,25 @@ test "front matter may be TOML, or begin with a comment" {
 test "prose between two rules isn't front matter, though its first line has a colon" {
   expect runs("---\nNote: a.\n\nB c\n\n---\nd") == "note a | b c | d"
 }
+
+const yaml_lines: List<Text> = [
+  "", "# b", "title: B b", "date created: 2020", "tags:\n- b\n- b", "about: >\n  b b",
+  "x: [\n  b\n]",
+]
+
+const toml_lines: List<Text> = ["", "# b", "title = 'B b'", "draft=false", "[b]", "x = [\n  1,\n]"]
+
+test "an issue reads the same with any front matter, or with a rule above its prose" (seed: Int) {
+  var rng = random.new(seed)
+  (opener, choices, closer) = match rng.below(3) {
+    0 => ("---", yaml_lines, "---")
+    1 => ("---", yaml_lines, "...")
+    else => ("+++", toml_lines, "+++")
+  }
+
+  var lines = List.filled_by(rng.below(4), _ => pick(edit rng, choices))
+  lines.insert(rng.below(lines.size + 1), choices[2])
+  body = pick(edit rng, ["", "Note: a\n\n", "# A\n\n", "- a\n\n"]) + "A a.\n\n---\n\na\n\n+++\na\n"
+  expect runs("{opener}\n{lines.join("\n")}\n{closer}\n{body}") == runs(body)
+  expect runs("{opener}\n{body}") == runs(body)
+}

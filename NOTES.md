@@ -27,6 +27,7 @@ SPEC.md leaves these open. Each has the answer that the program gives today.
 - A phrase carries on through emphasis and a link's text. It stops at a quotation, code, a bare address, a picture, a comment or an HTML tag that isn't just styling. A bare address has `://`, or begins with `www.` and has a path.
 - An HTML entity, or a mark after a backslash, counts as the character that it shows. So `&quot;` marks a quotation, and `\<footer>` isn't a tag.
 - A quotation mark that isn't closed runs to the end of its paragraph, and so does a `>`. A code fence, a comment or a skipped HTML element that isn't closed runs to the end of the issue.
+- Front matter is YAML or TOML at the top of an issue. If one of its lines could only be prose, all of it is read as prose.
 - A line of tildes is a divider, and not a code fence, unless it has three or four of them with text on the next line, or names a language.
 - An inch mark, or the apostrophe of 'tis, 'em or '90s, doesn't open a quotation. Nor does a plural's (the dogs' dinner) close one. Where a single mark could be either, it's settled by whether a mark that can only be a closing one comes before the next quotation or the paragraph's end.
 - Uses may overlap, so "ha ha ha" has two of "ha ha".

@@ -8,6 +8,9 @@ const rule_marks = ascii_set("-*_=+ \t")
 const table_rule_marks = ascii_set("-:| \t")
 const html_openers: List<Text> = ["<!--", "<blockquote", "<footer"]
 
+// In front matter, these begin a blank line, a comment, a section, or more of a setting's value.
+const other_settings_starts = ascii_set(" \t\r\n#-[]\{}")
+
 pub data Block { end: Int, is_prose: Bool, is_in_table: Bool = false }
 
 type Line =
@@ -24,9 +27,32 @@ type Line =
 // Returns where the document's text begins, after any byte-order mark and front matter.
 pub fn start_of_body(text: Str) -> Int {
   start = if text.starts_with("\u{feff}") { 3 } else { 0 }
-  second = next_line(text, start)
-  if line_at(text, start) != "---" or not is_setting(line_at(text, second)) { return start }
-  after_line_where(text, second, line => line == "---") else start
+  match line_at(text, start) {
+    "---" => end_of_settings(text, next_line(text, start), ":", ["---", "..."]) else start
+    "+++" => end_of_settings(text, next_line(text, start), "=", ["+++"]) else start
+    else => start
+  }
+}
+
+// Front matter is YAML or TOML. Its opening line may only be a rule, so it has to have a setting
+// such as "title: Issue 9", and no line that could only be prose.
+fn end_of_settings(text: Str, from: Int, separator: Str, closers: [Str]) -> Int? {
+  var at = from, has_setting = false
+  while at < text.size {
+    (line, next) = (line_at(text, at), next_line(text, at))
+    if closers.has(line) {
+      return if has_setting { next } else { none }
+    }
+
+    if not other_settings_starts.has(text[at]) {
+      (name, some(_)) = line.cut_text(separator) else return none
+      has_setting = has_setting or not name.trim().has(' ')
+    }
+
+    at = next
+  }
+
+  none
 }
 
 // Returns the block that begins at `start`. It's never empty. `is_in_table` is that of the block
@@ -118,9 +144,6 @@ fn is_link_definition(line: Str) -> Bool {
   (address, title) = if target.starts_with("<") { target.cut('>') } else { target.cut(' ') }
   address.has('/') and (title else "").trim().bytes is [] | ['"' | '\'' | '(', .., '"' | '\'' | ')']
 }
-
-// As in "title: Issue 9".
-fn is_setting(line: Str) -> Bool { line.cut(':') is (name, some(_)) and not name.has(' ') }
 
 inline fn end_of_paragraph(text: Str, from: Int, after: fn(Int) -> Int) -> Int {
   end_of_lines_where(text, from, after, line => classify(line) is :text)

@@ -15,3 +15,9 @@ uses  last used in  phrase
    3  10.md         to be fair this is number
 END
 echo 'pet-phrases: skipped the link latest.md' | diff - err
+
+# A draft that's in the archive isn't a past issue, however the shell hands it over.
+echo 'To be fair, this is number 11.' > issues/11.md
+echo '[1] to be fair this is number: 3 uses, last in 10.md' > note
+"$PROGRAM" mark issues issues/11.md 2> err | tail -n 1 | diff note -
+"$PROGRAM" mark issues - < issues/11.md 2> err | tail -n 1 | diff note -

@@ -33,6 +33,6 @@ SPEC.md leaves these open. Each has the answer that the program gives today.
 - Uses may overlap, so "ha ha ha" has two of "ha ha".
 - The list is in order of uses, then of length, and then of first use. `--top` cuts it after the hiding is done.
 - Phrases that share a word in a draft share one mark, with a note for each. A draft with no listed phrase is printed unchanged.
-- A draft that's named by its path isn't counted as an issue, even if it's in the archive.
+- A draft isn't counted as an issue, even if it's in the archive, unless it comes through a pipe, which doesn't say what file it's from.
 - In the archive, names that begin with a period are skipped. Symbolic links are skipped with a warning.
 - An issue that can't be read, or isn't UTF-8, stops the run, since the counts would be wrong without it. So does an archive with no issues, or with over 4 billion words and sentences.

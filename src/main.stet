@@ -54,11 +54,16 @@ fn list(folder: Path, options: Options) {
   listing.write_table(issues, phrases, bytes => io.with_stdout(add => add(bytes)))
 }
 
-// The draft is read from standard input if it has no path.
+// Reads standard input if there's no path. It also says which file the draft is, if that's known.
+fn read_draft(draft_path: Path?) -> (List<u8>, io.Stat?) {
+  if draft_path is some(path) { return (io.reader(path).read_all(), io.stat(path)) }
+  file = io.open_stdin() else return (io.stdin().read_all(), none)
+  (file.read_all(), file.stat())
+}
+
 fn mark(folder: Path, draft_path: Path?, options: Options) {
-  bytes = io.reader_or_stdin(draft_path).read_all()
+  (bytes, draft_file) = read_draft(draft_path)
   draft = bytes.utf8() else fail DraftIsNotText {}
-  draft_file = if draft_path is some(path) { io.stat(path) } else { none }
   var vocabulary = Vocabulary.new()
   numbers = reader.numbers_of(draft, edit vocabulary)
   stems = DraftStems.new(numbers, Sketcher.new(vocabulary), options.thresholds().stem_size())

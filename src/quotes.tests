@@ -113,3 +113,9 @@ test "all of her words are read, among any years and contractions" (seed: Int) {
   text = pieces.join(pick(edit rng, [" ", ". ", "—"]))
   expect (text, runs(text).count("hers")) == (text, pieces.size)
 }
+
+test "a closing mark that has no opening one costs her nothing" {
+  before = each("b", "b.", "b/", "b…", "b—", "b-", "b:", "<b>b</b>", "https://b.org/")
+  after = each("", ".", ",", ";", "?", ")")
+  expect runs("a {before}{each("'", "’")}{after} hers").ends_with("hers")
+}

@@ -90,9 +90,12 @@ fn Mark.may_open(self) -> Bool {
       if @before.is_digit() { return false }  // It means inches or seconds.
       is_letter_or_digit(@next) or not (@next.is_space() or is_letter_or_digit(@before))
     }
-    :single => @c != '’'
-      and (@before.is_space() or @before is '-' | '–' | '—' | ':' | '>' | '|' | '/' | '…')
-      and not @next.is_space()
+    :single => {
+      if @c == '’' or @next.is_space() { return false }
+      if @before.is_space() { return true }
+      @before is '-' | '–' | '—' | ':' | '>' | '|' | '/' | '…'
+        and @next is not ('.' | ',' | ';' | ':' | '!' | '?' | ')')
+    }
   }
 }
 

@@ -74,12 +74,7 @@ pub inline fn block_at(text: Str, start: Int, is_in_table: Bool, after: fn(Int) 
       (blanks, _) = unicode.split_prefix_where(text[start..next], c => c.is_space())
       Block { end: start + blanks.size + size, is_prose: false }
     }
-    // Tildes that have a blank line under them are a divider.
-    :fence(_)
-      if line_at(text, start) is "~~~" | "~~~~" and line_at(text, next).is_empty() => Block {
-        end: next,
-        is_prose: false,
-      }
+    :fence(_) if is_divider(text, start, next) => Block { end: next, is_prose: false }
     :fence(marks) => {
       end = after_line_where(
         text,
@@ -132,6 +127,11 @@ fn classify_by_marks(whole_line: Str) -> Line {
       else => :text
     }
   }
+}
+
+// Says whether the line at `start` is only tildes, and has a blank one under it.
+fn is_divider(text: Str, start: Int, next: Int) -> Bool {
+  line_at(text, start) is "~~~" | "~~~~" and line_at(text, next).is_empty()
 }
 
 fn starts_with_gap(text: Str) -> Bool { text.get(0) is some(' ' | '\t') }

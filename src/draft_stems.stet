@@ -60,6 +60,7 @@ spec fn DraftStems.is_draft_stem(self, sentences: [u16], at: Int) -> Bool {
 // `draft` has the numbers of its words, with a boundary after each sentence.
 pub fn DraftStems.new(draft: [u32], take sketcher: Sketcher, size: StemSize) -> DraftStems {
   claim result.draft == draft.map(number => sketcher.of_number(number))
+  claim result.size == size and result.sketcher == sketcher
 
   sketched = draft.map(number => sketcher.of_number(number))
   var filter = List.filled(draft.size * bits_per_word / 64 + 1, u64(0))
@@ -218,8 +219,12 @@ simd fn DraftStems.find_in(self, sentences: [u16]) -> List<u32> {
   starts
 }
 
+spec fn is_draft_word(sketch: u16) -> Bool { sketch != of_stop and sketch != not_in_draft }
+
 // A stop is 0, so it wraps around to be out of range too.
 inline fn are_in_draft(first: u16, middle: u16, last: u16) -> Bool {
+  claim result == (is_draft_word(first) and is_draft_word(middle) and is_draft_word(last))
+
   max(max(first -% 1, middle -% 1), last -% 1) < not_in_draft - 1
 }
 

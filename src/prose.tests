@@ -1,6 +1,5 @@
 import random
 import unicode
-import extra/ucd/breaks
 import ./helpers { pick, runs }
 
 test "a sentence ends at a period, a question, an exclamation or an ellipsis" {
@@ -14,12 +13,17 @@ test "a sentence ends at the period of any script" {
   expect runs("a． b۔ c։ d። e｡ f॥ g") == "a | b | c | d | e | f | g"
 }
 
-test "a sentence ends at each mark where Unicode's rules end one" {
-  for code in 0..0x2_0000 {
+test "a sentence ends at each mark that Unicode says ends one, and at no other but an ellipsis" {
+  ranges = unicode.property_ranges("Sentence_Terminal") else panic("Unicode has that property")
+  for code in 0x80..0x2_0000 {
     c = Char.of(u32(code)) else continue
     if not unicode.is_punctuation_or_symbol(c) { continue }
-    text = "One{c} Two"
-    if breaks.sentences(text).count() == 2 { expect (c, runs(text)) == (c, "one | two") }
+    is_terminal = ranges.chunks(2).any(range => range[0] <= code <= range[1])
+    if is_terminal or c == '…' {
+      expect (c, runs("One{c} Two")) == (c, "one | two")
+    } else {
+      expect (c, ends_sentence(c)) == (c, false)
+    }
   }
 }
 

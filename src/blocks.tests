@@ -101,3 +101,13 @@ test "an issue reads the same with any front matter, or with a rule above its pr
   expect runs("{opener}\n{lines.join("\n")}\n{closer}\n{body}") == runs(body)
   expect runs("{opener}\n{body}") == runs(body)
 }
+
+test "a footer's mark may be the first thing after a line's > marks" {
+  mark = each("<!-- footer -->", "<footer>")
+  expect runs("a\n\n> {mark}\n> b\n\nb") == "a"
+}
+
+test "the rest of a quotation doesn't count after a footer that's closed in it" {
+  before = each("> ", "")
+  expect runs("{before}<footer>b\n\nb\n\n> b</footer> c\nc\n\nd") == "d"
+}

@@ -133,3 +133,47 @@ test "a draft that's alone in the archive leaves it with no issues" with scenari
       == refusal("the archive has no past issues (.md, .markdown or .txt)")
   })
 }
+
+fn write_three_issues(text: Str) {
+  for number in 1..=3 { write_file("issues/{number}.md", text) }
+}
+
+// The archive has three issues that each say "At the end of the day."
+fn with_one_habit(scene: fn()) {
+  scenarios.run(main, autostart: false, () => {
+    write_three_issues("At the end of the day.\n")
+    scene()
+  })
+}
+
+const one_habit = "uses  last used in  phrase\n   3  3.md          at the end of the day\n"
+const marked_habit = "==At the end of the day==[1].\n"
+const habit_note = "\n[1] at the end of the day: 3 uses, last in 3.md\n"
+
+test "a footer that's set off with > isn't listed" with scenarios {
+  footer = "> <!-- footer -->\n> Thanks for reading.\n\nUnsubscribe at any time.\n"
+  with_one_habit(() => {
+    write_three_issues("At the end of the day.\n\n{footer}")
+    expect run_command("list issues") == CommandResult { stdout: one_habit }
+  })
+}
+
+test "a footer that's set off with > isn't marked" with scenarios {
+  footer = "> <footer>Thanks for reading.\n\nAt the end of the day.\n\n"
+    + "> Write to me.</footer> At the end of the day.\n\n"
+  with_one_habit(() => {
+    write_file("draft.md", "{footer}At the end of the day.\n")
+    expect run_command("mark issues draft.md")
+      == CommandResult { stdout: "{footer}{marked_habit}{habit_note}" }
+  })
+}
+
+test "a footer's mark later in a > line, or a signature there, is only quoted" with scenarios {
+  quotation = "> The <footer> element comes last.\n> -- \n> A reader in Leeds\n\n"
+  with_one_habit(() => {
+    write_three_issues("{quotation}For what it's worth.\n")
+    expect run_command("list issues") == CommandResult {
+      stdout: "uses  last used in  phrase\n   3  3.md          for what it's worth\n",
+    }
+  })
+}

@@ -111,3 +111,69 @@ test "the rest of a quotation doesn't count after a footer that's closed in it" 
   before = each("> ", "")
   expect runs("{before}<footer>b\n\nb\n\n> b</footer> c\nc\n\nd") == "d"
 }
+
+const quote_prefixes: List<Text> = [
+  "> ",
+  ">",
+  ">> ",
+  "  > > ",
+  ">\t",
+  ">\u{a0}",
+  "\u{3000}> ",
+  "- > ",
+  "1. * >",
+]
+
+const footer_marks: List<(Text, Text)> = [
+  ("<footer>", "</footer>"),
+  ("<FOOTER id=x>", "</Footer >"),
+  ("<!-- footer -->", "<!-- /footer -->"),
+  ("<!--Footer-->", "<!--/footer-->"),
+]
+
+// Returns a footer or a quotation. Any words that it has of her own are "hers".
+fn footer_or_quotation(edit rng: random.Rng, is_last: Bool) -> Text {
+  (opener, closer) = footer_marks[rng.below(footer_marks.size)]
+  quoted = pick(edit rng, quote_prefixes)
+  if rng.below(4) == 0 {
+    return quoted + pick(edit rng, [
+      "b {opener} b",
+      "<div>{opener}",
+      "<!-- b --> {opener}",
+      "`{opener}`",
+      "\\{opener}",
+      closer,
+      "-- ",
+      "<!-- footers -->",
+      "<footer-note>",
+      "<code>",
+      "<!--",
+      "\u{a0}>",
+    ])
+  }
+
+  var text = pick(edit rng, ["", quoted]) + opener + pick(edit rng, ["", "b"])
+  for _ in 0..rng.below(4) {
+    text.add("\n" + pick(edit rng, ["", ">", "b", "{quoted}b", "# b", "-- ", "```"]))
+  }
+
+  if is_last and rng.below(2) == 0 { return text + "\n\nb" }
+  if rng.below(2) == 0 {
+    return text + "\n\nb{closer}" + pick(edit rng, ["", " hers", "\nhers"])
+  }
+
+  text + "\n{quoted}b{closer}" + pick(edit rng, ["", " b", "\nb", " b\nb\n> b", " {opener}"])
+}
+
+test "just her own words are read, wherever footers begin and end among quotations" (seed: Int) {
+  var rng = random.new(seed), text = ""
+  for left in reverse 0..1 + rng.below(4) {
+    text.add(pick(edit rng, ["", "hers\n", "> b\n", "> b\nb\n"]))
+    passage = footer_or_quotation(edit rng, left == 0)
+    text.add(passage + if left > 0 { "\n\nhers\n\n" } else { pick(edit rng, ["", "\n"]) })
+  }
+
+  typed = text.replace("\n", pick(edit rng, ["\n", "\r\n"]))
+  expect (typed, runs(typed).replace(" | ", " "))
+    == (typed, List.filled(text.count("hers"), "hers").join(" "))
+}

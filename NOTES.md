@@ -12,7 +12,6 @@ SPEC.md leaves these open. Each has the answer that the program gives today.
 - **Should she be warned when something isn't closed?** She isn't. A stray `<code>`, `<!--`, code fence or `-- ` leaves out the rest of its issue. A stray quotation mark, or an apostrophe that isn't known, as in 'round, leaves out the rest of its paragraph.
 - **Is a `.txt` issue Markdown too?** Yes. So a line with no punctuation at its end, such as a sign-off or an item after an emoji, runs on into the next. Her own line right under a `>` line is part of that quotation. A wrapped line that happens to begin with "- " or "40. " is a list item, which ends any quotation that it's in. A lone carriage return isn't a line break.
 - **Is an indented block code?** No, it's her prose, since plain text indents its paragraphs.
-- **Can a footer's mark be on a `>` line?** No. It's part of the quotation, so what follows that counts.
 - **Can "Dr." end a sentence?** No, so a phrase can run on after "Mulholland Dr.". Otherwise one would stop at every title.
 - **How long may one word said over and over take?** As long as it takes. The time grows with the square of the length, so 60,000 times in one sentence is about half a minute.
 
@@ -33,6 +32,7 @@ SPEC.md leaves these open. Each has the answer that the program gives today.
 - A phrase carries on through emphasis and a link's text. It stops at a quotation, code, a bare address, a picture, a comment or an HTML tag that isn't just styling. A bare address has `://`, or begins with `www.` and has a path.
 - An HTML entity, or a mark after a backslash, counts as the character that it shows. So `&quot;` marks a quotation, and `\<footer>` isn't a tag.
 - A quotation mark that isn't closed runs to the end of its paragraph, and so does a `>`. A code fence, a comment or a skipped HTML element that isn't closed runs to the end of the issue.
+- If a footer is closed on a `>` line, the rest of that quotation doesn't count, wherever the footer began. For one that began on a `>` line, that also goes for a line right under a `>` line, which is part of the quotation.
 - Front matter is YAML or TOML at the top of an issue. If one of its lines could only be prose, all of it is read as prose.
 - A line of tildes is a divider, and not a code fence, unless it has three or four of them with text on the next line, or names a language.
 - An inch mark doesn't open a quotation. A single mark that could be an apostrophe, as in 'tis, '90s or the dogs' dinner, is judged by the next one. If that can only be a closing mark, the quotation runs up to it. Otherwise 'tis and '90s open nothing, and dogs' closes an open quotation.

@@ -1,6 +1,7 @@
 // Divides a Markdown or plain-text document into blocks, such as paragraphs and headings. No
 // sentence runs from one block into the next.
 import unicode
+import ./markup
 
 const digits = ascii_set("0123456789")
 const quote_marks = ascii_set("> \t")
@@ -67,13 +68,13 @@ pub inline fn block_at(text: Str, start: Int, is_in_table: Bool, after: fn(Int) 
     :text if not is_in_table => Block { end: end_of_paragraph(text, next, after), is_prose: true }
     :text | :alone => Block { end: next, is_prose: true, is_in_table }
     :table_rule => Block { end: next, is_prose: false, is_in_table: true }
-    :quoted(true) => Block { end: end_of_quoted_paragraph(text, next, after), is_prose: false }
+    :quoted(true) => {
+      end = end_of_quoted_paragraph(text, next, after)
+      Block { end: end_of_quoted_footer(text, start, next, end) else end, is_prose: false }
+    }
     :blank | :link_definition | :quoted(false) => Block { end: next, is_prose: false }
     // What follows a list's marker is a block of its own.
-    :item(size) => {
-      (blanks, _) = unicode.split_prefix_where(text[start..next], c => c.is_space())
-      Block { end: start + blanks.size + size, is_prose: false }
-    }
+    :item(size) => Block { end: next - after_marker(text[start..next], size).size, is_prose: false }
     :fence(_) if is_divider(text, start, next) => Block { end: next, is_prose: false }
     :fence(marks) => {
       end = after_line_where(
@@ -129,6 +130,10 @@ fn classify_by_marks(whole_line: Str) -> Line {
   }
 }
 
+fn after_marker(item: Str, marker_size: Int) -> Str {
+  unicode.split_prefix_where(item, c => c.is_space()).1[marker_size..]
+}
+
 // Says whether the line at `start` is only tildes, and has a blank one under it.
 fn is_divider(text: Str, start: Int, next: Int) -> Bool {
   line_at(text, start) is "~~~" | "~~~~" and line_at(text, next).is_empty()
@@ -153,6 +158,40 @@ inline fn end_of_paragraph(text: Str, from: Int, after: fn(Int) -> Int) -> Int {
 // of a footer or another quotation, since the rest of that would then be counted.
 inline fn end_of_quoted_paragraph(text: Str, from: Int, after: fn(Int) -> Int) -> Int {
   end_of_lines_where(text, from, after, line => classify(line) is :text and not opens_html(line))
+}
+
+// If a footer's mark is the first thing after the `>` marks of the line from `start` to `next`,
+// returns where the footer ends, or the quotation that it's closed in.
+fn end_of_quoted_footer(text: Str, start: Int, next: Int, paragraph_end: Int) -> Int? {
+  (_, rest) = unicode.split_prefix_where(text[start..next], c => c == '>' or c.is_space())
+  if not rest.starts_with("<") { return none }
+  past_quotation(text, start, try markup.end_of_footer(text, next - rest.size, paragraph_end))
+}
+
+// If the text before `at` is on a `>` line, returns where that quotation ends, and otherwise `at`.
+pub fn past_quoted_line(text: Str, at: Int) -> Int {
+  past_quotation(text, (text[..at].find_last('\n') else -1) + 1, at)
+}
+
+// The same, for any quotation that begins on a line from `first_line` on.
+fn past_quotation(text: Str, first_line: Int, at: Int) -> Int {
+  var end = first_line
+  while end < at {
+    next = next_line(text, end)
+    if is_quoted(text[end..next]) {
+      end = end_of_quoted_paragraph(text, next, start => next_line(text, start))
+    } else {
+      end = min(next, at)
+    }
+  }
+
+  end
+}
+
+fn is_quoted(line: Str) -> Bool {
+  var rest = line
+  while not rest.is_empty() and classify(rest) is :item(size) { rest = after_marker(rest, size) }
+  not rest.is_empty() and classify(rest) is :quoted(true)
 }
 
 fn opens_html(line: Str) -> Bool {

@@ -14,19 +14,20 @@ const skipped_elements: List<Text> = ["blockquote", "code", "footer", "pre", "q"
 const raw_elements: List<Text> = ["script", "style"]
 
 // If `stops` is false, a phrase may have words on both sides of the markup.
-pub data Markup { end: Int, stops: Bool }
+pub data Markup { end: Int, stops: Bool, is_footer: Bool = false }
 
 // Returns the markup that begins at `at`, if any does. A comment or an element may run past the end
 // of the block, and one that's never closed runs to the end of the document.
 pub fn markup_at(document: Str, at: Int, block_end: Int) -> Markup? {
   rest = document[at..block_end]
   match rest[0] {
-    '<' if rest.starts_with("<!--") => Markup { end: end_of_comment(document, at), stops: true }
+    '<' if rest.starts_with("<!--") => comment_at(document, at)
     '<' => {
       tag = try tag_at(rest)
       end = at + tag.size
       if not tag.is_closing and skipped_elements.has(tag.name) {
-        return Markup { end: end_of_element(document, end, tag.name), stops: true }
+        is_footer = tag.name == "footer"
+        return Markup { end: end_of_element(document, end, tag.name), stops: true, is_footer }
       }
 
       Markup { end, stops: not styling_tags.has(tag.name) }
@@ -47,6 +48,13 @@ pub fn markup_at(document: Str, at: Int, block_end: Int) -> Markup? {
     }
     else => none
   }
+}
+
+// If a footer's mark is at `at`, returns where the footer ends.
+pub fn end_of_footer(document: Str, at: Int, block_end: Int) -> Int? {
+  // Other markup is only followed within the block, or a lot of it could take quadratic time.
+  if not (try markup_at(document[..block_end], at, block_end)).is_footer { return none }
+  markup_at(document, at, block_end)?.end
 }
 
 // If the word from `start` to `word_end` begins a bare URL, returns where the URL ends.
@@ -103,16 +111,31 @@ fn size_of_tag(inside: Str) -> Int? {
 }
 
 // A footer runs from `<!-- footer -->` to `<!-- /footer -->`, and is skipped with them.
-fn end_of_comment(document: Str, start: Int) -> Int {
-  var at = start, is_in_footer = false
-  loop {
-    (comment, some(rest)) = document[at + "<!--".size..].cut_text("-->") else return document.size
-    if comment.trim().equals_no_case_ascii("footer") { is_in_footer = true }
-    if comment.trim().equals_no_case_ascii("/footer") { is_in_footer = false }
-    at = document.size - rest.size
-    if not is_in_footer { return at }
-    at += rest.find_bytes("<!--") else return document.size
+fn comment_at(document: Str, start: Int) -> Markup {
+  (comment, end) = read_comment(document, start)
+    else return Markup { end: document.size, stops: true }
+
+  if not comment.equals_no_case_ascii("footer") { return Markup { end, stops: true } }
+  Markup {
+    end: end_of_footer_comments(document, end) else document.size,
+    stops: true,
+    is_footer: true,
   }
+}
+
+fn end_of_footer_comments(document: Str, from: Int) -> Int? {
+  var at = from
+  loop {
+    (comment, end) = try read_comment(document, at + try document[at..].find_bytes("<!--"))
+    if comment.equals_no_case_ascii("/footer") { return end }
+    at = end
+  }
+}
+
+// Returns what the comment says and where it ends, if it's closed.
+fn read_comment(document: Str, start: Int) -> (Str, Int)? {
+  (comment, rest) = document[start + "<!--".size..].cut_text("-->")
+  (comment.trim(), document.size - (try rest).size)
 }
 
 // `from` is just after the opening tag. The element may have others of its kind inside it.

@@ -3,7 +3,7 @@ import unicode
 import ./blocks
 import ./chars
 import ./layout { Layout }
-import ./markup
+import ./markup { Markup }
 import ./quotes { Quotes }
 import ./words
 
@@ -71,7 +71,7 @@ simd fn scan_block(document: Str, start: Int, block_end: Int, edit layout: Layou
         end
       }
     } else if markup.markup_at(document, at, block_end) is some(skipped) {
-      at = skip(edit layout, at, skipped.end, skipped.stops)
+      at = skip(edit layout, at, end_of_skipped(document, skipped, block_end), skipped.stops)
     } else {
       quotation.see(c, text, at, at + size)
       at = skip(edit layout, at, at + size, quotation.is_inside() or ends_sentence(c) or c == '|')
@@ -81,6 +81,15 @@ simd fn scan_block(document: Str, start: Int, block_end: Int, edit layout: Layou
   // Only the last block can lack a line break, and there the stop goes just past the end.
   layout.add_stop(if block_end < document.size { block_end - 1 } else { block_end })
   at
+}
+
+// A footer that runs past its block may be closed in a quotation, and the rest of that isn't prose.
+inline fn end_of_skipped(document: Str, skipped: Markup, block_end: Int) -> Int {
+  if skipped.is_footer and skipped.end > block_end {
+    blocks.past_quoted_line(document, skipped.end)
+  } else {
+    skipped.end
+  }
 }
 
 // Returns `end`.

@@ -276,7 +276,12 @@ fn plain_scan_block(document: Str, start: Int, block_end: Int, visit: fn(Token))
       at = words.end_of_own_period(text, at, end) else end
     } else if markup.markup_at(document, at, block_end) is some(skipped) {
       if skipped.stops { visit(:stop) }
-      at = skipped.end
+      is_later_footer = skipped.is_footer and skipped.end > block_end
+      at = if is_later_footer {
+        blocks.past_quoted_line(document, skipped.end)
+      } else {
+        skipped.end
+      }
     } else {
       quotation.see(c, text, at, at + size)
       if quotation.is_inside() or ends_sentence(c) or c == '|' { visit(:stop) }
@@ -305,7 +310,7 @@ const groups: List<Text> = [
   "Mr$Mrs$Ms$Dr$Prof$e.g$vs$cf$etc$approx$Inc$Ltd$Jr$Sr$St$U.S",
   ".$. $. $? $!$! $…$,$, $:$: $; $-$_$@$—$*$($)$+$/$\{$'$’$’$‘$\"$“$”$«$|",
   "`$[$]$[^$]($![$&amp;$&$<$>$https://a.org/b$://$www.a/$<em>$<br>$<q>$</q>",
-  "<!--$-->$<!-- footer -->$<!-- /footer -->",
+  "<!--$-->$<!-- footer -->$<!-- /footer -->$<footer>$</footer>",
   "\n# $\n- $\n1. $\n> $\n```\n$---\n$\n• $\n-- \n$\n[a]: /b",
   "\n[^a]:$\n-|-\n$\n~~~$◦$。",
   "\\$\\'$\\.$&eacute;$&#97;$&rsquo;$&quot;$&#46;$&#$;$\u{ad}$\u{2bc}",

@@ -177,3 +177,69 @@ test "a footer's mark later in a > line, or a signature there, is only quoted" w
     }
   })
 }
+
+test "list says where the rest of an issue is left out" with scenarios {
+  with_one_habit(() => {
+    write_file(
+      "issues/4.md",
+      "---\ntitle: Four\n---\n\nI like the <CODE> tag.\n\nAt the end of the day.\n",
+    )
+    expect run_command("list issues") == CommandResult {
+      stdout: one_habit,
+      stderr: "pet-phrases: 4.md:5: unclosed <code>, so the rest of the file is left out\n",
+    }
+  })
+}
+
+test "mark says where the rest of the draft is left out" with scenarios {
+  rest = "\n```\nx = 1\n\nAt the end of the day.\n"
+  with_one_habit(() => {
+    write_file("draft.md", "At the end of the day.\n{rest}")
+    name = each("draft.md", "./draft.md")
+    expect run_command("mark issues {name}") == CommandResult {
+      stdout: "{marked_habit}{rest}{habit_note}",
+      stderr: "pet-phrases: {name}:3: unclosed code fence, so the rest of the file is left out\n",
+    }
+  })
+}
+
+test "mark only counts the archive's warnings" with scenarios {
+  with_one_habit(() => {
+    write_file("issues/4.md", "An arrow <!-- points left.\n\nAt the end of the day.\n")
+    write_file("draft.md", "At the end of the day.\n")
+    expect run_command("mark issues draft.md") == CommandResult {
+      stdout: "{marked_habit}{habit_note}",
+      stderr: "pet-phrases: unclosed in the archive: 1 (list shows where)\n",
+    }
+  })
+}
+
+test "a draft that's kept in the archive gives its warnings once" with scenarios {
+  with_one_habit(() => {
+    write_file("issues/4.md", "<q>")
+    expect run_command("mark issues issues/4.md").stderr
+      == "pet-phrases: issues/4.md:1: unclosed <q>, so the rest of the file is left out\n"
+  })
+}
+
+test "a warning names an issue as the list does, and is safe to print" with scenarios {
+  with_one_habit(() => {
+    write_file("issues/old ones/é\n\u{1b}.md", "<!--")
+    expect run_command("list issues").stderr
+      == "pet-phrases: old ones/é\u{fffd}\u{fffd}.md:1: unclosed comment, "
+        + "so the rest of the file is left out\n"
+  })
+}
+
+test "the warnings of issues that several cores read are in their order" with scenarios {
+  numbers = [2, 9, 10, 17, 40, 69]
+  with_many_issues(() => {
+    for number in numbers { write_file("issues/{number}.md", "<pre>") }
+    expect run_command("list issues").stderr
+      == numbers
+        .map(number => {
+          "pet-phrases: {number}.md:1: unclosed <pre>, so the rest of the file is left out\n"
+        })
+        .join("")
+  })
+}

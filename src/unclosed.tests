@@ -1,0 +1,127 @@
+// Generates files that leave things unclosed, and checks what each command says about them.
+import random
+import server/scenarios { run_command, write_file }
+import ./helpers { pick }
+import ./main
+
+// Each warning is as it's printed after the file's name.
+data Document { text: Text = "", warnings: List<Text> = [] }
+
+// Adds the opener of something that's never closed.
+fn Document.open(edit self, opener: Str, name: Str, lost: Str) {
+  line = @text.count("\n") + 1
+  @warnings.push(":{line}: unclosed {name}, so the rest of the {lost} is left out\n")
+  @text.add(opener)
+}
+
+fn Document.stderr(self, name: Str) -> Text {
+  @warnings.map(warning => "pet-phrases: {name}{warning}").join("")
+}
+
+const tops: List<Text> = ["", "\u{feff}", "\n\n", "---\ntitle: \"<code> <!--\n---\n"]
+
+// Whatever is unclosed in these is inside text that's already left out.
+const closed_passages: List<Text> = [
+  "So it is,\nand so\rit was.",
+  "So <code>a</code> and <Q>b <q>c</q></Q>",
+  "<pre>\n<code> <!--\n\n```\n\"a\n</pre>",
+  "<!-- <pre> \"a\n\n```\n-->",
+  "<script>'<script>'</script>",
+  "```\n<code> <!-- \"a\n```",
+  "~~~~ text\n```\n~~~~",
+  "So `<code>` and `<!--` and `\"`",
+  "So \\<code> and &lt;!-- and <p> and <em> and </code> and ` and <code.org>",
+  "~~~",
+  "> <code> <!-- \"a\n> ```\nso <pre> 'b",
+  "<footer>\n\n<code> \"a\n\n```\n</footer>",
+  "> <!-- footer -->\n\n<code> \"a\n\n> <!-- /footer --> <pre> \"b",
+]
+
+const footer_openers: List<Text> = [
+  "<footer>", "<!-- footer -->", "-- ", "> <footer>", "> <!-- footer -->",
+]
+
+const elements: List<Text> = ["blockquote", "code", "pre", "q", "script", "style"]
+
+// Each of these would give a warning, if it weren't already left out.
+const left_out_tails: List<Text> = ["", "\n", "\n\n<!-- a\n", "\n\n<q>\n\n\"a\n", "\n\n````` a\n"]
+
+// Adds something that runs to the end of the file.
+fn Document.cut_short(edit self, edit rng: random.Rng) {
+  match rng.below(4) {
+    0 => @text.add(pick(edit rng, footer_openers) + "\n")
+    1 => {
+      @text.add(pick(edit rng, ["", "So\n", "- ", "  "]))
+      @open(pick(edit rng, ["```", "```python", "~~~\na", "````\n```"]), "code fence", "file")
+    }
+    2 => {
+      @text.add(pick(edit rng, ["", "So\nit ", "# So ", "> a\n", "<!-- a\n\n--> "]))
+      @open(pick(edit rng, ["<!--", "<!-- footer", "<!-- a\n->"]), "comment", "file")
+    }
+    else => {
+      @text.add(pick(edit rng, ["", "So\nit ", "| a | ", "<pre>\n\n</pre>"]))
+      name = pick(edit rng, elements)
+      opener = pick(edit rng, ["<{name}>", "<{name.upper_ascii()}\nid=x>", "<{name}></{name}x>"])
+      @open(opener, "<{name}>", "file")
+    }
+  }
+
+  @text.add(pick(edit rng, left_out_tails))
+}
+
+fn random_document(edit rng: random.Rng) -> Document {
+  var document = Document { text: pick(edit rng, tops) }
+  for _ in 0..rng.below(5) { document.text.add(pick(edit rng, closed_passages) + "\n\n") }
+  if rng.below(3) > 0 {
+    document.cut_short(edit rng)
+  } else if rng.below(2) == 0 {
+    document.text = copy document.text.trim_end()
+  }
+
+  document.text = document.text.replace("\n", pick(edit rng, ["\n", "\r\n"]))
+  document
+}
+
+test "both commands warn of just what's unclosed, whatever the options" (seed: Int) with scenarios {
+  var rng = random.new(seed)
+  issues = List.filled_by(1 + rng.below(4), _ => random_document(edit rng))
+  draft = random_document(edit rng)
+  options = pick(edit rng, ["", "--top 1", "-c 2 -w 1", "-c 99"])
+  scenarios.run(main.main, autostart: false, () => {
+    var all = ""
+    for index, issue in issues {
+      write_file("issues/{index + 8}.md", issue.text)
+      all.add(issue.stderr("{index + 8}.md"))
+    }
+
+    listed = run_command("list issues {options}")
+    expect (listed.exit_code, listed.stderr) == (0, all)
+
+    count = all.count("\n")
+    summary = "pet-phrases: unclosed in the archive: {count} (list shows where)\n"
+    marked = run_command("mark issues - {options}", input: draft.text)
+    expect (marked.exit_code, marked.stderr)
+      == (0, draft.stderr("-") + if count > 0 { summary } else { "" })
+  })
+}
+
+// None of these begins a footer.
+const pieces: List<Text> = [
+  " ", "so", "\n", "\n\n", "\n- ", "\n# ", "\n> ", "|", "\n-|-\n", "`", "\n```", "\n~~~", "\\", "<",
+  "<!--", "-->", "<code>", "</code>", "<q>", "</q>", "<style>", "</style>", "\"", "'", "“", "”",
+]
+
+// This knows nothing of how things are closed. It only looks at whether her last words were read.
+test "she's warned when, and only when, the end of her draft is lost" (seed: Int) with scenarios {
+  var rng = random.new(seed)
+  scenarios.run(main.main, autostart: false, () => {
+    write_file("issues/1.md", "Mine all mine. ".repeat(3))
+    for _ in 0..5 {
+      chosen = List.filled_by(2 + rng.below(8), _ => pick(edit rng, pieces))
+      jumble = List.filled_by(rng.below(20), _ => pick(edit rng, chosen)).join("")
+      marked = run_command("mark issues -", input: "{jumble}\n\nMine all mine.")
+      expect (jumble, marked.stderr.count("the rest of the file"))
+        == (jumble, Int(not marked.stdout.contains("==Mine")))
+    }
+  })
+}

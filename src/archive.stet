@@ -9,6 +9,7 @@ import ./draft_stems { DraftStems }
 import ./reader { Reader }
 import ./shelf { Shelving }
 import ./vocabulary { Lesson, NewWord, Vocabulary }
+import ./warnings
 
 const extensions: List<Text> = [".md", ".markdown", ".txt"]
 const digits = ascii_set("0123456789")
@@ -62,13 +63,16 @@ fn read_batch(folder: Path, names: [Text], focus: Focus, edit reader: Reader) ->
     read_whole(file, stat, edit bytes)
     text = bytes.utf8() else fail file.error(:not_utf8)
 
-    batch.start_issue(printf.replace_control_chars(name))
+    shown_name = printf.replace_control_chars(name)
+    batch.start_issue(shown_name)
     if focus.stems is some(stems) {
       left_out = reader.read_excerpt(text, stems, ask_vocabulary, numbers => batch.add(numbers))
       batch.leave_out(left_out)
     } else {
       reader.read(text, ask_vocabulary, numbers => batch.add(numbers))
     }
+
+    batch.warn(warnings.locate(shown_name, text, reader.unclosed))
   }
 
   batch

@@ -12,7 +12,12 @@ const html_openers: List<Text> = ["<!--", "<blockquote", "<footer"]
 // In front matter, these begin a blank line, a comment, a section, or more of a setting's value.
 const other_settings_starts = ascii_set(" \t\r\n#-[]\{}")
 
-pub data Block { end: Int, is_prose: Bool, is_in_table: Bool = false }
+pub data Block {
+  end: Int,
+  is_prose: Bool,
+  is_in_table: Bool = false,
+  is_unclosed_fence: Bool = false,
+}
 
 type Line =
   | text
@@ -82,7 +87,7 @@ pub inline fn block_at(text: Str, start: Int, is_in_table: Bool, after: fn(Int) 
         next,
         line => line.starts_with(marks) and line == run_of_first(line),
       )
-      Block { end: end else text.size, is_prose: false }
+      Block { end: end else text.size, is_prose: false, is_unclosed_fence: end is none }
     }
   }
 }

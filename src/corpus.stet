@@ -1,6 +1,7 @@
 // The writer's issues as one list of numbered words. Their text isn't kept.
 import ./growth { Phrase }
 import ./vocabulary { Vocabulary }
+import ./warnings { Warning }
 import ./word_list { WordList }
 
 // `start` is the position of the issue's first word.
@@ -11,6 +12,7 @@ pub type Batch {
   pub readonly words: WordList,
   issues: List<Issue>,
   left_out: Size = 0,
+  warnings: List<Warning> = [],
   // For each position, the name of the issue that it was added to. The first boundary has none.
   pub readonly sources: ProofOnly<List<Text>> = proof_only([""]),
 }
@@ -55,6 +57,8 @@ pub fn Batch.add(edit self, numbers: [u32]) {
 
 pub fn Batch.leave_out(edit self, count: Size) { @left_out += count }
 
+pub fn Batch.warn(edit self, take warnings: List<Warning>) { @warnings.append(warnings) }
+
 // Counts the words and boundaries, with any that were left out.
 pub fn Batch.full_size(self) -> Size { @words.size() + @left_out }
 
@@ -63,6 +67,7 @@ pub fn Batch.append(edit self, later: Batch) {
   claim @sources == old @sources + later.sources[1..]
 
   @left_out += later.left_out
+  @warnings.extend(later.warnings)
   shift = @words.size() - 1
   for index, issue in later.issues {
     invariant @issues.size == old @issues.size + index
@@ -88,6 +93,7 @@ const stretch_size = 512
 pub type Corpus {
   pub readonly words: WordList,
   pub readonly issue_names: List<Text>,
+  pub readonly warnings: List<Warning>,  // In the order of the issues, and then of their lines.
   issue_ends: List<Size>,
   first_issues: List<Size>,  // The issue that each stretch starts in.
   vocabulary: Vocabulary,
@@ -128,7 +134,15 @@ pub fn Corpus.new(take all: Batch, take vocabulary: Vocabulary) -> Corpus {
   }
 
   sources = all.sources
-  Corpus { words: take all.words, issue_names, issue_ends, first_issues, vocabulary, sources }
+  Corpus {
+    words: take all.words,
+    issue_names,
+    warnings: take all.warnings,
+    issue_ends,
+    first_issues,
+    vocabulary,
+    sources,
+  }
 }
 
 // Returns none if no issue has the word.

@@ -4,16 +4,19 @@
 // Exits with 1 if a file can't be used, and with 2 for a wrong command line.
 import cli
 import io
+import printf
 import ./archive
 import ./corpus
 import ./draft_stems { DraftStems }
 import ./growth { MinCount, MinWords, Thresholds }
 import ./listing
 import ./marking
+import ./prose
 import ./reader
 import ./shelf
 import ./sketches { Sketcher }
 import ./vocabulary { Vocabulary }
+import ./warnings { Warning }
 
 // Finds a writer's habitual phrases in ARCHIVE, a folder of past issues (.md, .markdown or .txt).
 data Options {
@@ -48,8 +51,14 @@ fn chosen_phrases(issues: corpus.Corpus, options: Options) -> List<growth.Phrase
   phrases
 }
 
+// Call it before the output, since a reader that goes away, as `head` does, ends the run.
+fn warn(found: [Warning]) {
+  for warning in found { io.print_error("pet-phrases: {warning.message()}") }
+}
+
 fn list(folder: Path, options: Options) {
   issues = archive.read_issues(folder)
+  warn(issues.warnings)
   phrases = chosen_phrases(issues, options)
   listing.write_table(issues, phrases, bytes => io.with_stdout(add => add(bytes)))
 }
@@ -61,8 +70,8 @@ fn read_draft(draft_path: Path?) -> (List<u8>, io.Stat?) {
   (file.read_all(), file.stat())
 }
 
-fn mark(folder: Path, draft_path: Path?, options: Options) {
-  (bytes, draft_file) = read_draft(draft_path)
+fn mark(folder: Path, given: cli.FileOrDash, options: Options) {
+  (bytes, draft_file) = read_draft(given.path())
   draft = bytes.utf8() else fail DraftIsNotText {}
   var vocabulary = Vocabulary.new()
   numbers = reader.numbers_of(draft, edit vocabulary)
@@ -71,6 +80,15 @@ fn mark(folder: Path, draft_path: Path?, options: Options) {
   // Whether a phrase is among the most used depends on all the others.
   focus = archive.Focus { draft_file, stems: if options.top is none { stems } else { none } }
   issues = archive.read_issues(folder, vocabulary, focus)
+  warn(
+    warnings.locate(printf.replace_control_chars(given.text()), draft, prose.find_unclosed(draft))
+  )
+  if not issues.warnings.is_empty() {
+    io.print_error(
+      "pet-phrases: unclosed in the archive: {issues.warnings.size} (list shows where)"
+    )
+  }
+
   var phrases = chosen_phrases(issues, options)
   phrases.retain(phrase => stems.may_start_at(issues.words, phrase.first))
   io.with_stdout(add => marking.write_marked(issues, phrases, draft, add))
@@ -79,7 +97,7 @@ fn mark(folder: Path, draft_path: Path?, options: Options) {
 fn run(options: Options) {
   match options.command {
     :list(folder) => list(folder.path(), options)
-    :mark(folder, draft) => mark(folder.path(), draft.path(), options)
+    :mark(folder, draft) => mark(folder.path(), draft, options)
   }
 }
 

@@ -1,5 +1,6 @@
 // Recognizes the Markdown and HTML inside a block that isn't the writer's prose.
 import ./chars
+import ./warnings { Opener }
 import ./words
 
 const after_tag_name = ascii_set(" \t\r\n\u{c}/>")
@@ -13,8 +14,9 @@ const skipped_elements: List<Text> = ["blockquote", "code", "footer", "pre", "q"
 // These hold no HTML, so what looks like an opening tag inside one isn't.
 const raw_elements: List<Text> = ["script", "style"]
 
-// If `stops` is false, a phrase may have words on both sides of the markup.
-pub data Markup { end: Int, stops: Bool, is_footer: Bool = false }
+// If `stops` is false, a phrase may have words on both sides of the markup. A footer needn't be
+// closed, so it's never `unclosed`.
+pub data Markup { end: Int, stops: Bool, is_footer: Bool = false, unclosed: Opener? = none }
 
 // Returns the markup that begins at `at`, if any does. A comment or an element may run past the end
 // of the block, and one that's never closed runs to the end of the document.
@@ -26,8 +28,7 @@ pub fn markup_at(document: Str, at: Int, block_end: Int) -> Markup? {
       tag = try tag_at(rest)
       end = at + tag.size
       if not tag.is_closing and skipped_elements.has(tag.name) {
-        is_footer = tag.name == "footer"
-        return Markup { end: end_of_element(document, end, tag.name), stops: true, is_footer }
+        return element_from(document, end, tag.name)
       }
 
       Markup { end, stops: not styling_tags.has(tag.name) }
@@ -113,7 +114,7 @@ fn size_of_tag(inside: Str) -> Int? {
 // A footer runs from `<!-- footer -->` to `<!-- /footer -->`, and is skipped with them.
 fn comment_at(document: Str, start: Int) -> Markup {
   (comment, end) = read_comment(document, start)
-    else return Markup { end: document.size, stops: true }
+    else return Markup { end: document.size, stops: true, unclosed: :comment }
 
   if not comment.equals_no_case_ascii("footer") { return Markup { end, stops: true } }
   Markup {
@@ -138,11 +139,19 @@ fn read_comment(document: Str, start: Int) -> (Str, Int)? {
   (comment.trim(), document.size - (try rest).size)
 }
 
-// `from` is just after the opening tag. The element may have others of its kind inside it.
-fn end_of_element(document: Str, from: Int, name: Str) -> Int {
+// `from` is just after the opening tag.
+fn element_from(document: Str, from: Int, name: Str) -> Markup {
+  end = end_of_element(document, from, name)
+  is_footer = name == "footer"
+  unclosed: Opener? = if end is none and not is_footer { :element(name) } else { none }
+  Markup { end: end else document.size, stops: true, is_footer, unclosed }
+}
+
+// The element may have others of its kind inside it.
+fn end_of_element(document: Str, from: Int, name: Str) -> Int? {
   var at = from, depth = 1
   while depth > 0 {
-    at += document[at..].find('<') else return document.size
+    at += try document[at..].find('<')
     if tag_at(document[at..]) is some(tag) and tag.name == name {
       depth += if tag.is_closing { -1 } else { Int(not raw_elements.has(name)) }
       at += tag.size

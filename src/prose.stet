@@ -5,6 +5,7 @@ import ./chars
 import ./layout { Layout }
 import ./markup { Markup }
 import ./quotes { Quotes }
+import ./warnings { Unclosed }
 import ./words
 
 // The periods, question marks and the like of all scripts. It has each range's first and last code.
@@ -19,7 +20,7 @@ pub type Token = word(Span) | stop
 // Each run of words is followed by one `:stop`.
 pub fn each_token(text: Str, visit: fn(Token)) {
   var layout = Layout.new()
-  lay_out(text, edit layout)
+  _ = lay_out(text, edit layout)
   limit = text.size + 1
   var at = 0
   while at < limit {
@@ -31,27 +32,41 @@ pub fn each_token(text: Str, visit: fn(Token)) {
   }
 }
 
-// Replaces the layout with one that has just those tokens.
-pub simd fn lay_out(text: Str, edit layout: Layout) {
+pub fn find_unclosed(text: Str) -> List<Unclosed> {
+  var layout = Layout.new()
+  lay_out(text, edit layout)
+}
+
+// Replaces the layout with one that has just the tokens of `each_token`. Returns what leaves out
+// text because it isn't closed, in order.
+pub simd fn lay_out(text: Str, edit layout: Layout) -> List<Unclosed> {
   layout.guess(text)
-  var at = blocks.start_of_body(text), is_in_table = false
+  var at = blocks.start_of_body(text), is_in_table = false, unclosed = List<Unclosed>()
   layout.erase(0, at)
   while at < text.size {
     block = blocks.block_at(text, at, is_in_table, start => layout.next_line(start))
     is_in_table = block.is_in_table
     if block.is_prose {
-      at = scan_block(text, at, block.end, edit layout)
+      at = scan_block(text, at, block.end, edit layout, edit unclosed)
     } else {
+      if block.is_unclosed_fence { unclosed.push(Unclosed { opener: :code_fence, at }) }
       layout.erase(at, block.end)
       at = block.end
     }
   }
 
   layout.finish()
+  unclosed
 }
 
 // Returns where it got to, which is past the block's end if some markup is.
-simd fn scan_block(document: Str, start: Int, block_end: Int, edit layout: Layout) -> Int {
+simd fn scan_block(
+  document: Str,
+  start: Int,
+  block_end: Int,
+  edit layout: Layout,
+  edit unclosed: List<Unclosed>,
+) -> Int {
   text = document[..block_end]
   var at = start, quotation = Quotes.new()
   while at < block_end {
@@ -71,6 +86,7 @@ simd fn scan_block(document: Str, start: Int, block_end: Int, edit layout: Layou
         end
       }
     } else if markup.markup_at(document, at, block_end) is some(skipped) {
+      if skipped.unclosed is some(opener) { unclosed.push(Unclosed { opener, at }) }
       at = skip(edit layout, at, end_of_skipped(document, skipped, block_end), skipped.stops)
     } else {
       quotation.see(c, text, at, at + size)

@@ -344,9 +344,9 @@ test "each piece is read rightly on either side of a row's edge" {
 
 test "a layout keeps nothing from the text before" {
   var used = Layout.new(), fresh = Layout.new()
-  lay_out("Word. ".repeat(50), edit used)
-  lay_out("So it is", edit used)
-  lay_out("So it is", edit fresh)
+  _ = lay_out("Word. ".repeat(50), edit used)
+  _ = lay_out("So it is", edit used)
+  _ = lay_out("So it is", edit fresh)
   expect used.rows == fresh.rows and used.folded == fresh.folded
 }
 

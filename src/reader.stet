@@ -6,11 +6,13 @@ import ./prose
 import ./sketches { of_stop }
 import ./speller { Speller }
 import ./vocabulary { Lesson, NewWord, Vocabulary }
+import ./warnings { Unclosed }
 
 // The tokens of this many rows of the layout are listed at a time.
 const window_rows = 128
 
 pub type Reader {
+  pub readonly unclosed: List<Unclosed> = [],  // In the text that was read last.
   layout: Layout = Layout.new(),
   speller: Speller = Speller.new(),
   starts: List<Size> = [],   // Where each word or stop is. The list has spare room after them.
@@ -28,7 +30,7 @@ pub inline fn Reader.read(
   learn: fn([NewWord], Size) -> Lesson,
   add: fn([u32]),
 ) {
-  prose.lay_out(text, edit @layout)
+  @unclosed = prose.lay_out(text, edit @layout)
   for first_row in 0..@layout.rows.size by window_rows {
     count = list_tokens(@layout.rows, first_row, edit @starts, 0)
     @speller.number(text, @layout, @starts[..count], learn, add)
@@ -44,7 +46,7 @@ pub inline fn Reader.read_excerpt(
   learn: fn([NewWord], Size) -> Lesson,
   add: fn([u32]),
 ) -> Size {
-  prose.lay_out(text, edit @layout)
+  @unclosed = prose.lay_out(text, edit @layout)
 
   // The tokens of a sentence that the window doesn't finish are carried over to the next.
   var carried = 0, left_out = 0

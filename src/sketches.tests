@@ -7,7 +7,7 @@ test "a word with an ASCII head has its key's sketch, whatever follows the head"
   expect reader.numbers_of(word, edit vocabulary) == [1, 0]
   sketcher = Sketcher.new(vocabulary)
 
-  prose.lay_out("{word}. other", edit laid_out)
+  _ = prose.lay_out("{word}. other", edit laid_out)
   var sketches = [u16(7); 3], unsure = [u32(7); 3 + bits.room]
   count = sketcher.sketch(laid_out, [0, word.size, word.size + 2], edit sketches, edit unsure)
   expect sketches[1..] == [of_stop, not_in_draft]

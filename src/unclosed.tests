@@ -59,9 +59,11 @@ fn Document.cut_short(edit self, edit rng: random.Rng) {
       @open(pick(edit rng, ["<!--", "<!-- footer", "<!-- a\n->"]), "comment", "file")
     }
     else => {
-      @text.add(pick(edit rng, ["", "So\nit ", "| a | ", "<pre>\n\n</pre>"]))
+      before = pick(edit rng, ["", "So\nit ", "| a | ", "<pre>\n\n</pre>"])
+      @text.add(before)
+      gap = if before.has('|') { " " } else { "\n" }  // A tag can't run on past a table's row.
       name = pick(edit rng, elements)
-      opener = pick(edit rng, ["<{name}>", "<{name.upper_ascii()}\nid=x>", "<{name}></{name}x>"])
+      opener = pick(edit rng, ["<{name}>", "<{name.upper_ascii()}{gap}id=x>", "<{name}></{name}x>"])
       @open(opener, "<{name}>", "file")
     }
   }

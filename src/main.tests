@@ -243,3 +243,44 @@ test "the warnings of issues that several cores read are in their order" with sc
         .join("")
   })
 }
+
+test "mark says where an apostrophe loses the rest of a paragraph" with scenarios {
+  first = "It snowed,\nand 'round here we stay in. At the end of the day.\n\n"
+  with_one_habit(() => {
+    expect run_command("mark issues -", input: "{first}At the end of the day.\n") == CommandResult {
+      stdout: "{first}{marked_habit}{habit_note}",
+      stderr: "pet-phrases: -:2: unclosed quotation, so the rest of the paragraph is left out\n",
+    }
+  })
+}
+
+test "list warns of an unclosed quotation, but not of a long one" with scenarios {
+  issue = """
+    "It was a long day.
+
+    "At the end of the day, we slept," he said.
+
+    She said "never again. At the end of the day.
+
+    At the end of the day.
+
+    """
+  with_one_habit(() => {
+    write_file("issues/4.md", issue)
+    expect run_command("list issues") == CommandResult {
+      stdout: "uses  last used in  phrase\n   4  4.md          at the end of the day\n",
+      stderr: "pet-phrases: 4.md:5: unclosed quotation, so the rest of the paragraph is left out\n",
+    }
+  })
+}
+
+test "an element that's left open in a quotation is warned of, since it loses more" with scenarios {
+  with_one_habit(() => {
+    expect run_command("mark issues -", input: "So \"use\nthe <code> tag\" now.\n\nHers").stderr
+      == """
+        pet-phrases: -:1: unclosed quotation, so the rest of the paragraph is left out
+        pet-phrases: -:2: unclosed <code>, so the rest of the file is left out
+
+        """
+  })
+}

@@ -32,10 +32,45 @@ const closed_passages: List<Text> = [
   "So `<code>` and `<!--` and `\"`",
   "So \\<code> and &lt;!-- and <p> and <em> and </code> and ` and <code.org>",
   "~~~",
+  "So 'tis the dogs' 12\" '90s rock 'n' roll, and \"it's 'a\" so",
   "> <code> <!-- \"a\n> ```\nso <pre> 'b",
   "<footer>\n\n<code> \"a\n\n```\n</footer>",
   "> <!-- footer -->\n\n<code> \"a\n\n> <!-- /footer --> <pre> \"b",
 ]
+
+const mark_pairs: List<(Text, Text)> = [
+  ("\"", "\""),
+  ("“", "”"),
+  ("«", "»"),
+  ("'", "'"),
+  ("‘", "’"),
+  ("&ldquo;", "&rdquo;"),
+  ("\\\"", "\\\""),
+]
+
+// None of these is a paragraph that begins with a quotation mark.
+const after_stray_marks: List<Text> = [
+  "", "\n\nSo \"a\"", "\n\n'Tis so", "\n\n’90s", "\n\n`a` \"a\"", "\n- \"a\"", "\n\n# \"a\"",
+  "\n\n> \"a\"", "\n\n# So\n\n\"a\"", "\n\n* * *\n\n\"a\"", "\n\n| \"a\" |",
+]
+
+// Adds a quotation of one paragraph or more. Its last may not be closed.
+fn Document.quote(edit self, edit rng: random.Rng) {
+  (opener, closer) = mark_pairs[rng.below(mark_pairs.size)]
+  @text.add(pick(edit rng, ["So ", "So\nit ", "# So ", "- a\n- ", "| a | ", "a | a\n-|-\na | "]))
+  for _ in 0..rng.below(3) {
+    @text.add("{opener}a" + pick(edit rng, ["\n\n", " \n \n\n", "\n\u{a0}\n"]))
+    @text.add(pick(edit rng, ["", "", "    ", "*", "__", "[", "<em>", "<p class=a><i>"]))
+  }
+
+  if rng.below(2) == 0 {
+    @text.add("{opener}a{closer} so")
+  } else {
+    @open(opener, "quotation", "paragraph")
+    @text.add(pick(edit rng, ["a", "a. A {opener}a", "a {opener}a{closer} a", "a `{closer}`"]))
+    @text.add(pick(edit rng, after_stray_marks))
+  }
+}
 
 const footer_openers: List<Text> = [
   "<footer>", "<!-- footer -->", "-- ", "> <footer>", "> <!-- footer -->",
@@ -73,7 +108,16 @@ fn Document.cut_short(edit self, edit rng: random.Rng) {
 
 fn random_document(edit rng: random.Rng) -> Document {
   var document = Document { text: pick(edit rng, tops) }
-  for _ in 0..rng.below(5) { document.text.add(pick(edit rng, closed_passages) + "\n\n") }
+  for _ in 0..rng.below(5) {
+    if rng.below(2) == 0 {
+      document.quote(edit rng)
+    } else {
+      document.text.add(pick(edit rng, closed_passages))
+    }
+
+    document.text.add("\n\n")
+  }
+
   if rng.below(3) > 0 {
     document.cut_short(edit rng)
   } else if rng.below(2) == 0 {
@@ -113,17 +157,34 @@ const pieces: List<Text> = [
   "<!--", "-->", "<code>", "</code>", "<q>", "</q>", "<style>", "</style>", "\"", "'", "“", "”",
 ]
 
-// This knows nothing of how things are closed. It only looks at whether her last words were read.
+fn random_jumble(edit rng: random.Rng, choices: [Text]) -> Text {
+  chosen = List.filled_by(2 + rng.below(8), _ => pick(edit rng, choices))
+  List.filled_by(rng.below(20), _ => pick(edit rng, chosen)).join("")
+}
+
+// These know nothing of how things are closed. They only look at whether her last words were read.
 test "she's warned when, and only when, the end of her draft is lost" (seed: Int) with scenarios {
   var rng = random.new(seed)
   scenarios.run(main.main, autostart: false, () => {
     write_file("issues/1.md", "Mine all mine. ".repeat(3))
     for _ in 0..5 {
-      chosen = List.filled_by(2 + rng.below(8), _ => pick(edit rng, pieces))
-      jumble = List.filled_by(rng.below(20), _ => pick(edit rng, chosen)).join("")
+      jumble = random_jumble(edit rng, pieces)
       marked = run_command("mark issues -", input: "{jumble}\n\nMine all mine.")
       expect (jumble, marked.stderr.count("the rest of the file"))
         == (jumble, Int(not marked.stdout.contains("==Mine")))
+    }
+  })
+}
+
+test "she's warned when, and only when, the end of a paragraph is lost" (seed: Int) with scenarios {
+  var rng = random.new(seed)
+  in_line = pieces.filter(piece => not piece.has('\n')) + ["‘", "’", "tis", "dogs", "7", "—"]
+  scenarios.run(main.main, autostart: false, () => {
+    write_file("issues/1.md", "Mine all mine. ".repeat(3))
+    for _ in 0..5 {
+      jumble = random_jumble(edit rng, in_line)
+      marked = run_command("mark issues -", input: "So {jumble} Mine all mine.\n\nSo")
+      expect (jumble, marked.stderr.is_empty()) == (jumble, marked.stdout.contains("==Mine"))
     }
   })
 }

@@ -58,6 +58,15 @@ pub fn end_of_footer(document: Str, at: Int, block_end: Int) -> Int? {
   markup_at(document, at, block_end)?.end
 }
 
+// If `rest` begins with markup that shows nothing before a paragraph's first word, returns its
+// size.
+pub fn size_of_lead_in(rest: Str) -> Int? {
+  if rest.get(0) is some('*' | '_' | '~' | '[') { return 1 }
+  if not rest.starts_with("<") { return none }
+  tag = try tag_at(rest)
+  if tag.name == "p" or styling_tags.has(tag.name) { tag.size } else { none }
+}
+
 // If the word from `start` to `word_end` begins a bare URL, returns where the URL ends.
 pub inline fn end_of_url(block: Str, start: Int, word_end: Int) -> Int? {
   rest = block.bytes[word_end..]

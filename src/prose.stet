@@ -1,6 +1,6 @@
 // Picks out the writer's own words from a document, and says where a phrase has to stop.
 import unicode
-import ./blocks
+import ./blocks { Block }
 import ./chars
 import ./layout { Layout }
 import ./markup { Markup }
@@ -47,7 +47,7 @@ pub simd fn lay_out(text: Str, edit layout: Layout) -> List<Unclosed> {
     block = blocks.block_at(text, at, is_in_table, start => layout.next_line(start))
     is_in_table = block.is_in_table
     if block.is_prose {
-      at = scan_block(text, at, block.end, edit layout, edit unclosed)
+      at = scan_block(text, at, block, edit layout, edit unclosed)
     } else {
       if block.is_unclosed_fence { unclosed.push(Unclosed { opener: :code_fence, at }) }
       layout.erase(at, block.end)
@@ -56,6 +56,9 @@ pub simd fn lay_out(text: Str, edit layout: Layout) -> List<Unclosed> {
   }
 
   layout.finish()
+
+  // A quotation is only found at its block's end, after any markup that's in it.
+  unclosed.sort_by(found => found.at)
   unclosed
 }
 
@@ -63,10 +66,11 @@ pub simd fn lay_out(text: Str, edit layout: Layout) -> List<Unclosed> {
 simd fn scan_block(
   document: Str,
   start: Int,
-  block_end: Int,
+  block: Block,
   edit layout: Layout,
   edit unclosed: List<Unclosed>,
 ) -> Int {
+  block_end = block.end
   text = document[..block_end]
   var at = start, quotation = Quotes.new()
   while at < block_end {
@@ -94,9 +98,46 @@ simd fn scan_block(
     }
   }
 
+  if quotation.is_inside() and not is_carried_on(document, at, block.is_in_table) {
+    unclosed.push(Unclosed { opener: :quotation, at: quotation.opened_at })
+  }
+
   // Only the last block can lack a line break, and there the stop goes just past the end.
   layout.add_stop(if block_end < document.size { block_end - 1 } else { block_end })
   at
+}
+
+// Says whether the next thing from `from` on is a paragraph that begins with a quotation mark, as
+// each one of a long quotation does.
+fn is_carried_on(document: Str, from: Int, was_in_table: Bool) -> Bool {
+  var at = from, is_in_table = was_in_table
+  while at < document.size {
+    block = blocks.block_at(document, at, is_in_table, start => blocks.next_line(document, start))
+    if not unicode.trim(document[at..block.end]).is_empty() {
+      return block.is_prose and not block.is_in_table and opens_quotation(document[..block.end], at)
+    }
+
+    (at, is_in_table) = (block.end, block.is_in_table)
+  }
+
+  false
+}
+
+// Says whether the first character that's shown from `start` on opens a quotation.
+fn opens_quotation(text: Str, start: Int) -> Bool {
+  var at = start, quotation = Quotes.new()
+  while chars.char_at(text, at) is some((c, size)) {
+    if markup.size_of_lead_in(text[at..]) is some(lead_in) {
+      at += lead_in
+    } else if c.is_space() {
+      at += size
+    } else {
+      quotation.see(c, text, at, at + size)
+      break
+    }
+  }
+
+  quotation.is_inside()
 }
 
 // A footer that runs past its block may be closed in a quotation, and the rest of that isn't prose.

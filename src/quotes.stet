@@ -16,6 +16,7 @@ type Kind = single | double
 
 // Inside a quotation, only marks of its own kind matter.
 pub type Quotes {
+  pub readonly opened_at: Int = 0,  // Where the latest quotation's outermost mark is.
   kind: Kind = :double,
   depth: Size = 0,
   closer: Int = 0,  // Where the latest search found a closing mark.
@@ -33,7 +34,7 @@ pub inline fn Quotes.see(edit self, c: Char, block: Str, at: Int, end: Int) {
   mark = Mark.new(c, kind, block[..at], block[end..])
   if not @is_inside() {
     if mark.may_open() and (not mark.may_begin_word() or @is_closed_later(block, end)) {
-      (@kind, @depth) = (kind, 1)
+      (@opened_at, @kind, @depth) = (at, kind, 1)
     }
   } else if mark.may_begin_inner() {
     if mark.may_open() and not mark.may_begin_word() { @depth += 1 }

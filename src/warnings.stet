@@ -1,6 +1,6 @@
 // Tells the writer where her words are left out because something wasn't closed.
 
-pub type Opener = comment | code_fence | element(name: Text)
+pub type Opener = comment | code_fence | quotation | element(name: Text)
 
 // `at` is the position of the opener in its document.
 pub data Unclosed { opener: Opener, at: Int }
@@ -37,8 +37,10 @@ pub fn Warning.message(self) -> Text {
   name = match @opener {
     :comment => "comment"
     :code_fence => "code fence"
+    :quotation => "quotation"
     :element(tag) => "<{tag}>"
   }
 
-  "{@file}:{@line}: unclosed {name}, so the rest of the file is left out"
+  lost = if @opener is :quotation { "paragraph" } else { "file" }
+  "{@file}:{@line}: unclosed {name}, so the rest of the {lost} is left out"
 }

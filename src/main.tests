@@ -284,3 +284,18 @@ test "an element that's left open in a quotation is warned of, since it loses mo
         """
   })
 }
+
+test "a stray comment isn't closed by the mark of a footer" with scenarios {
+  rest = "\nAn arrow <!-- points left.\n\nMy words.\n\n<!-- footer -->\nUnsubscribe at any time.\n"
+  with_one_habit(() => {
+    write_three_issues("At the end of the day.\n{rest}")
+    expect run_command("list issues") == CommandResult {
+      stdout: one_habit,
+      stderr: [1, 2, 3]
+        .map(number => {
+          "pet-phrases: {number}.md:3: unclosed comment, so the rest of the file is left out\n"
+        })
+        .join(""),
+    }
+  })
+}

@@ -26,6 +26,7 @@ const closed_passages: List<Text> = [
   "So <code>a</code> and <Q>b <q>c</q></Q>",
   "<pre>\n<code> <!--\n\n```\n\"a\n</pre>",
   "<!-- <pre> \"a\n\n```\n-->",
+  "<!-- a <!-- b --> <!-- the footer --> <!-- <footer> -->",
   "<script>'<script>'</script>",
   "```\n<code> <!-- \"a\n```",
   "~~~~ text\n```\n~~~~",
@@ -73,7 +74,7 @@ fn Document.quote(edit self, edit rng: random.Rng) {
 }
 
 const footer_openers: List<Text> = [
-  "<footer>", "<!-- footer -->", "-- ", "> <footer>", "> <!-- footer -->",
+  "<footer>", "<!-- footer -->", "<!--Footer-->", "-- ", "> <footer>", "> <!-- footer -->",
 ]
 
 const elements: List<Text> = ["blockquote", "code", "pre", "q", "script", "style"]
@@ -104,6 +105,12 @@ fn Document.cut_short(edit self, edit rng: random.Rng) {
   }
 
   @text.add(pick(edit rng, left_out_tails))
+  @text.add(pick(edit rng, [
+    "",
+    "\n\n{pick(edit rng, footer_openers)}\na\n",
+    "\n\n<footer>a</footer>",
+    "\n\n<!-- footer -->a<!-- /footer -->",
+  ]))
 }
 
 fn random_document(edit rng: random.Rng) -> Document {

@@ -122,8 +122,13 @@ fn size_of_tag(inside: Str) -> Int? {
 
 // A footer runs from `<!-- footer -->` to `<!-- /footer -->`, and is skipped with them.
 fn comment_at(document: Str, start: Int) -> Markup {
-  (comment, end) = read_comment(document, start)
-    else return Markup { end: document.size, stops: true, unclosed: :comment }
+  unclosed = Markup { end: document.size, stops: true, unclosed: :comment }
+  (comment, end) = read_comment(document, start) else return unclosed
+
+  // The `-->` of a footer's mark belongs to that mark, and doesn't close an earlier `<!--`.
+  if comment.cut_last_text("<!--").1 is some(last) and last.trim().equals_no_case_ascii("footer") {
+    return unclosed
+  }
 
   if not comment.equals_no_case_ascii("footer") { return Markup { end, stops: true } }
   Markup {

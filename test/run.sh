@@ -21,3 +21,16 @@ echo 'To be fair, this is number 11.' > issues/11.md
 echo '[1] to be fair this is number: 3 uses, last in 10.md' > note
 "$PROGRAM" mark issues issues/11.md 2> err | tail -n 1 | diff note -
 "$PROGRAM" mark issues - < issues/11.md 2> err | tail -n 1 | diff note -
+
+# A long issue may have a great many warnings. She gets them all, even if she only reads the list's
+# first line, and the run goes on if they can't be written.
+mkdir stray
+awk 'BEGIN { for (n = 0; n < 100000; n++) print "To be fair " n % 20000 " \"so\n" }' > stray/1.md
+"$PROGRAM" list stray 2> err | head -n 1 > out
+awk 'BEGIN {
+  for (line = 1; line < 200000; line += 2)
+    print "pet-phrases: 1.md:" line ": unclosed quotation, so the rest of the paragraph is left out"
+}' | cmp - err
+"$PROGRAM" list stray > out 2> err
+"$PROGRAM" list stray > unwarned 2>&-
+cmp out unwarned

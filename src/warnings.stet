@@ -13,10 +13,8 @@ pub fn locate(file: Str, text: [u8], unclosed: [Unclosed]) -> List<Warning> {
     and every index, warning in result { warning.is_about(file, text, unclosed[index]) }
 
   var warnings = List<Warning>(), line = 1, counted = 0
-  for index, next in unclosed {
+  for next in unclosed {
     invariant 0 <= counted <= text.size and line == 1 + text[..counted].count(byte => byte == '\n')
-    invariant warnings.size == index
-      and every i, warning in warnings { warning.is_about(file, text, unclosed[i]) }
 
     line += text[counted..next.at].count(byte => byte == '\n')
     counted = next.at

@@ -3,20 +3,22 @@
 ## Open questions
 Each has the answer that the program gives today.
 
-- **Does a later comment close a stray `<!--`?** Yes, as in HTML, so the words between them are left out with no warning. The exception is `<!-- footer -->`, or the footer would be counted. There the stray one is unclosed.
-- **Is a quotation "text that's already left out"?** Not for a `<code>` or `<!--` that's left open between quotation marks. That loses her own words after the quotation too, so it gives a warning. It also hides the closing mark, so the quotation gives one as well.
-- **Must a long quotation carry on with the same kind of mark?** No. So a stray 'round gives no warning if the next paragraph begins with a double mark.
+- **Is a link in the ignore file something "that doesn't count"?** No. A phrase carries on through a link's text, so a footer's sentence can be pasted with its link. A line is refused for just the things that stop a phrase, which include a bare address and a tag such as `<h1>`.
+- **May a line of the ignore file be indented?** Yes. Space around a line is dropped first, so an indented `#` or `standing:` means what it would at the margin.
 
 ## Rules that must always hold
-1. Every count is exactly the number of times that I wrote the phrase, and no recurring phrase is missed.
+1. Every count is exactly the number of times that I wrote the phrase, and no recurring phrase is missed, unless I've accepted it or it's in too few issues.
 2. No phrase runs from one sentence into the next, or across something that was left out.
-3. A phrase is hidden when, and only when, every use of it is inside one longer phrase on the list.
+3. A phrase is hidden when, and only when, every use of it is inside one longer phrase that's on the list, or would be if I hadn't accepted it.
 4. What I quoted, and my standing footers, are never counted or marked.
-5. Every listed phrase in my draft is marked, and its note names the last issue that really used it.
+5. Every use of a listed phrase in my draft is marked, unless it lies wholly inside one use of an accepted phrase, and its note names the last issue that really used it.
 6. My files are never changed, and the marked draft is my draft with nothing but marks added.
 7. Memory doesn't balloon when a long passage is repeated.
 8. Whenever my words are left out because something other than a footer wasn't closed, I'm told where, unless the quotation carries on in the next paragraph.
 9. A file in which everything is closed gives no such warning.
+10. Before `--top` cuts the list, accepting a phrase takes off just its own row, and raising `--min-issues` just the rows of phrases in fewer issues. Neither ever adds a row or changes a count.
+11. No word in a use of standing words is counted or marked, and none of my other words is lost.
+12. Any phrase that I copy from the list into the ignore file is gone from the next list.
 
 ## Other rules
 - Uses in one issue count separately.
@@ -31,14 +33,20 @@ Each has the answer that the program gives today.
 - An HTML entity, or a mark after a backslash, counts as the character that it shows. So `&quot;` marks a quotation, and `\<footer>` isn't a tag.
 - A `>` runs to the end of its paragraph, so her own line right under a `>` line is part of that quotation.
 - An unclosed quotation gives one warning, at its outermost mark. To carry it on, the very next thing has to be a paragraph, and not a heading, a list item, a table row, a rule or a `>` line. That paragraph's mark may follow an indent, emphasis, a link's bracket, `<p>` or a styling tag. The apostrophe of 'Tis isn't such a mark.
+- A later comment closes a stray `<!--`, as in HTML, so the words between them are left out with no warning. The exception is `<!-- footer -->`, or the footer would be counted. There the stray one is unclosed.
+- A `<code>` or `<!--` that's left open between quotation marks gives a warning, since it loses her own words after the quotation too. It also hides the closing mark, so the quotation gives one as well.
+- A long quotation may carry on with any kind of mark. So a stray 'round gives no warning if the next paragraph begins with a double mark.
 - A warning names an element by its tag in lower case, an issue as the list does, and a draft as it was given. Front matter counts toward the line's number. Warnings come before the output, and a run that fails may not give them.
 - If a footer is closed on a `>` line, the rest of that quotation doesn't count, wherever the footer began. For one that began on a `>` line, that also goes for a line right under a `>` line, which is part of the quotation.
 - Front matter is YAML or TOML at the top of an issue. If one of its lines could only be prose, all of it is read as prose.
 - A line of tildes is a divider, and not a code fence, unless it has three or four of them with text on the next line, or names a language.
 - An inch mark doesn't open a quotation. A single mark that could be an apostrophe, as in 'tis, '90s or the dogs' dinner, is judged by the next one. If that can only be a closing mark, the quotation runs up to it. Otherwise 'tis and '90s open nothing, and dogs' closes an open quotation.
 - Uses may overlap, so "ha ha ha" has two of "ha ha".
-- The list is in order of uses, then of length, and then of first use. `--top` cuts it after the hiding is done.
+- The list is in order of uses, then of length, and then of first use. `--top` cuts it last, after the hiding, `--ignore` and `--min-issues`.
 - Phrases that share a word in a draft share one mark, with a note for each. A draft with no listed phrase is printed unchanged.
 - A draft that's in the archive isn't counted as an issue, and its warnings aren't among the archive's, unless it comes through a pipe, which doesn't say what file it's from.
+- Each line of the ignore file is read by itself, as Markdown. So a list item's marker, a heading's `#` after `standing:`, and a sentence's closing mark are no part of its phrase.
+- The list spells a few rare words in a way that an issue wouldn't be read, such as "ʼn" for "ŉ". A line of the ignore file that's spelled just as the list would spell a phrase means that phrase too, and isn't refused.
+- The ignore file is read first, so a refused line is all that's reported.
 - In the archive, names that begin with a period are skipped. Symbolic links are skipped with a warning.
 - An issue that can't be read, or isn't UTF-8, stops the run, since the counts would be wrong without it. So does an archive with no issues, or with over 4 billion words and sentences.

@@ -94,7 +94,7 @@ pub type Corpus {
   pub readonly words: WordList,
   pub readonly issue_names: List<Text>,
   pub readonly warnings: List<Warning>,  // In the order of the issues, and then of their lines.
-  issue_ends: List<Size>,
+  pub readonly issue_ends: List<Size>,
   first_issues: List<Size>,  // The issue that each stretch starts in.
   vocabulary: Vocabulary,
   pub readonly sources: ProofOnly<List<Text>>,

@@ -76,7 +76,7 @@ fn type_out(edit rng: random.Rng, sentences: [List<u32>]) -> Document {
   document
 }
 
-data Row { words: List<u32>, text: Text, uses: Int, issue: Text }
+data Row { words: List<u32>, text: Text, uses: Int, issue: Text, issue_count: Int }
 
 fn issue_name(index: Int) -> Text { "{index + 8}.md" }
 
@@ -91,6 +91,7 @@ fn expected_rows(issues: [Document], min_count: Int, min_words: Int) -> List<Row
       text: entry.key.map(word => keys[word]).join(" "),
       uses: entry.value.size,
       issue: issue_name(issue_at[entry.value[entry.value.size - 1]]),
+      issue_count: Set.of(entry.value.map(start => issue_at[start])).size,
     })
 }
 
@@ -161,9 +162,11 @@ test "both commands print what the model says, whatever the options" (seed: Int)
   rows = expected_rows(issues, min_count, min_words)
   top = 1 + rng.below(rows.size + 1)
   options = "-c {min_count} -w {min_words}"
+  min_issues = 1 + rng.below(issues.size + 1)
   expect_output(issues, draft, [
     ("", expected_rows(issues, 3, 3)),
     (options, rows),
     ("{options} --top {top}", rows.first_items(top).list()),
+    ("{options} --min-issues {min_issues}", rows.filter(row => row.issue_count >= min_issues)),
   ])
 }

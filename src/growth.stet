@@ -14,12 +14,13 @@ import ./phrases {
   repeats, same_listing, same_uses, use_chains, use_swaps,
 }
 import ./sieve { Plan, Sieve, Sifter, home_of, is_bin }
+import ./spread { Spread }
 import ./word_list { WordList, boundary }
 
 // A phrase has to be used twice to recur.
 pub type MinCount = Int where it >= 2, "must be at least 2"
 pub type MinWords = Int where it >= 1, "must be at least 1"
-pub data Thresholds { min_count: MinCount, min_words: MinWords }
+pub data Thresholds { min_count: MinCount, min_words: MinWords, spread: Spread = Spread {} }
 
 // Every phrase that's reported has at least this many words.
 pub fn Thresholds.stem_size(self) -> sieve.StemSize { min(@min_words, sieve.max_stem_size) }
@@ -29,7 +30,7 @@ pub data Phrase { length: u32, count: u32, first: u32, last: u32 }
 
 // The phrase belongs on the list.
 pub spec fn Thresholds.list(self, words: [u32], start: Int, length: Int) -> Bool {
-  is_listed(words, start, length, @min_count, @min_words)
+  is_listed(words, start, length, @min_count, @min_words) and @spread.admits(words, start, length)
 }
 
 // The phrase belongs on the list, and its count and its first and last uses are exact.
@@ -480,6 +481,7 @@ fn Growth.report(edit self, words: WordList, length: Int, size: ProofOnly<Int>) 
       continue
     }
 
+    if not @thresholds.spread.is_met_by(uses, words.numbers, proof_only(length)) { continue }
     if hiding.is_hidden(words, uses, length, @thresholds.min_count, edit @matches) { continue }
     prove every list in @lists[..index] { list[0] != uses[0] }
     @found.push(Phrase {

@@ -15,14 +15,16 @@ import ./prose
 import ./reader
 import ./shelf
 import ./sketches { Sketcher }
+import ./spread { MinIssues, Spread }
 import ./vocabulary { Vocabulary }
 import ./warnings { Warning }
 
 // Finds a writer's habitual phrases in ARCHIVE, a folder of past issues (.md, .markdown or .txt).
 data Options {
-  min_count: MinCount = 3,  // how many uses make a habit
-  min_words: MinWords = 3,  // the fewest words in a phrase
-  top: Top?,                // keep only the N most used phrases
+  min_count: MinCount = 3,    // how many uses make a habit
+  min_words: MinWords = 3,    // the fewest words in a phrase
+  min_issues: MinIssues = 1,  // the fewest different issues that use a phrase
+  top: Top?,                  // keep only the N most used phrases
   command: Command,
 }
 
@@ -35,6 +37,7 @@ type Top = Int where it >= 1, "must be at least 1"
 Options is cli.Cli {
   min_count as "-c --min-count N",
   min_words as "-w --min-words N",
+  min_issues as "--min-issues N",
   top as "-n --top N",
   command as "COMMAND"
 }
@@ -46,7 +49,8 @@ fn Options.thresholds(self) -> Thresholds {
 }
 
 fn chosen_phrases(issues: corpus.Corpus, options: Options) -> List<growth.Phrase> {
-  var phrases = listing.pet_phrases(issues, options.thresholds())
+  spread = Spread { min_issues: options.min_issues, issue_ends: issues.issue_ends }
+  var phrases = listing.pet_phrases(issues, Thresholds { ..options.thresholds(), spread })
   if options.top is some(top) { phrases.truncate(top) }
   phrases
 }

@@ -82,7 +82,15 @@ test "a draft that can't be read is refused" with scenarios {
 }
 
 test "a wrong command line exits with 2" with scenarios {
-  arguments = each("", "list", "list issues -c 1", "list issues -w 0", "list issues -n 0")
+  arguments = each(
+    "",
+    "list",
+    "list issues -c 1",
+    "list issues -w 0",
+    "list issues -n 0",
+    "list issues --min-issues 0",
+    "mark issues - --min-issues -1",
+  )
   with_archive(() => { expect run_command(arguments).exit_code == 2 })
 }
 
@@ -297,5 +305,55 @@ test "a stray comment isn't closed by the mark of a footer" with scenarios {
         })
         .join(""),
     }
+  })
+}
+
+// The archive has these issues, named from 1.md up.
+fn with_issues(texts: [Str], scene: fn()) {
+  scenarios.run(main, autostart: false, () => {
+    for index, text in texts { write_file("issues/{index + 1}.md", text) }
+
+    scene()
+  })
+}
+
+fn listed(rows: [Str]) -> CommandResult {
+  CommandResult { stdout: "uses  last used in  phrase\n{rows.join("\n")}\n" }
+}
+
+test "--min-issues leaves out a phrase that's in too few, before --top cuts" with scenarios {
+  draft = "For what it's worth, late tomato blight is back, to be fair.\n"
+  marked = """
+    ==For what it's worth==[1], late tomato blight is back, to be fair.
+
+    [1] for what it's worth: 3 uses, last in 3.md
+
+    """
+  with_issues(
+    [
+      "For what it's worth. To be fair.\n",
+      "Late tomato blight. ".repeat(4) + "To be fair.\n",
+      "For what it's worth. For what it's worth.\n",
+    ],
+    () => {
+      write_file("draft.md", draft)
+      expect run_command("list issues --min-issues 2 --top 1")
+        == listed(["   3  3.md          for what it's worth"])
+      expect run_command("list issues --min-issues 3").stdout == "No recurring phrases.\n"
+      expect run_command("mark issues draft.md --min-issues 2") == CommandResult { stdout: marked }
+    },
+  )
+}
+
+test "--min-issues counts the issues that several cores read" with scenarios {
+  with_many_issues(() => {
+    expect run_command("list issues --min-issues 11") == listed([
+      "  70  69.md         and so on",
+      "  20  19.md         in issue 0",
+      "  20  39.md         in issue 1",
+      "  20  59.md         in issue 2",
+    ])
+    expect run_command("list issues --min-issues 70") == listed(["  70  69.md         and so on"])
+    expect run_command("list issues --min-issues 71").stdout == "No recurring phrases.\n"
   })
 }

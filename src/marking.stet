@@ -3,7 +3,8 @@ part proofs/marking
 
 import ./corpus { Corpus }
 import ./growth { Phrase }
-import ./pairs { Pair, PairTable }
+import ./pairs { Pair }
+import ./phrase_tree { PhraseTree, beginning_has_number, number_after, number_of, numbers_differ }
 import ./prose { Span }
 
 // Writes the draft with its marks. The notes follow it, in the order that their phrases come up.
@@ -139,7 +140,7 @@ fn find_marks(issues: Corpus, phrases: [Phrase], words: [DraftWord]) -> List<Mar
   claim has_every_use(result, words, listed, words.size)
   claim every mark in result { mark.is_earned(words, listed) }
 
-  var tree = PhraseTree {}
+  var tree = PhraseTree.new()
   for index, phrase in phrases {
     invariant tree.phrases == listed[..index]
 
@@ -147,62 +148,34 @@ fn find_marks(issues: Corpus, phrases: [Phrase], words: [DraftWord]) -> List<Mar
   }
 
   var marks = List<Mark>()
-  for first in 0..words.size { tree.mark_from(words, first, edit marks) }
+  for first in 0..words.size { mark_from(tree, words, first, edit marks) }
 
   marks
 }
 
-// Pair n of the table makes phrase n + 1, and phrase 0 has no words.
-type PhraseTree {
-  table: PairTable = PairTable.new(),
-  listed: List<u32?> = [],  // For each pair, the index of the listed phrase that it completes.
-  phrases: ProofOnly<List<List<u32>>> = proof_only([]),  // The words of those listed phrases.
-}
-  claim @listed.size == @table.pairs.size and is_tree(@table.pairs, @listed, @phrases)
-
-fn PhraseTree.add(edit self, words: [u32], index: u32) {
-  proved require index == @phrases.size
-  claim @phrases == old @phrases + [words]
-
-  var phrase = u32(0)
-  for done, word in words {
-    invariant (old @table.pairs).is_prefix_of(@table.pairs)
-      and number_of(@table.pairs, words[..done]) == phrase
-
-    spec before = @table.pairs
-    phrase = @table.intern(Pair { phrase, word }) + 1
-    proof numbers_stay(before, @table.pairs, words[..done])
-  }
-
-  @listed.grow_to(@table.pairs.size, none)
-  if @listed[phrase - 1] is not none { panic("no phrase is listed twice") }
-  @listed[phrase - 1] = index
-  @phrases = proof_only(@phrases + [words])
-}
-
 // Marks each listed phrase that begins at word `first`.
-fn PhraseTree.mark_from(self, words: [DraftWord], first: Size, edit marks: List<Mark>) {
-  proved require first < words.size, has_every_use(marks, words, @phrases, first)
-  proved require every mark in marks { mark.is_earned(words, @phrases) }
-  claim has_every_use(marks, words, @phrases, first + 1)
-  claim every mark in marks { mark.is_earned(words, @phrases) }
+fn mark_from(tree: PhraseTree, words: [DraftWord], first: Size, edit marks: List<Mark>) {
+  proved require first < words.size, has_every_use(marks, words, tree.phrases, first)
+  proved require every mark in marks { mark.is_earned(words, tree.phrases) }
+  claim has_every_use(marks, words, tree.phrases, first + 1)
+  claim every mark in marks { mark.is_earned(words, tree.phrases) }
 
   var phrase = u32(0)
   for next in first..words.size {
     spec so_far = numbers_between(words, first, next)
 
-    invariant are_words(words, first, next) and number_of(@table.pairs, so_far) == phrase
-    invariant has_every_use(marks, words, @phrases, first)
-      and has_short_uses(marks, words, @phrases, first, next - first)
+    invariant are_words(words, first, next) and number_of(tree.table.pairs, so_far) == phrase
+    invariant has_every_use(marks, words, tree.phrases, first)
+      and has_short_uses(marks, words, tree.phrases, first, next - first)
 
-    proof one_more_word(self, words, first, next)
+    proof one_more_word(tree, words, first, next)
     word = words[next].number else return
-    pair = @table.find(Pair { phrase, word }) else return
-    if @listed[pair] is some(index) {
+    pair = tree.table.find(Pair { phrase, word }) else return
+    if tree.listed[pair] is some(index) {
       spec before = marks
       span = Span { start: words[first].span.start, end: words[next].span.end }
       add_mark(edit marks, span, index)
-      proof mark_is_added(before, marks, words, @phrases, index, first, span)
+      proof mark_is_added(before, marks, words, tree.phrases, index, first, span)
     }
 
     phrase = pair + 1

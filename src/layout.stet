@@ -17,7 +17,8 @@ pub data Row { word: u64 = 0, stop: u64 = 0, special: u64 = 0, line_break: u64 =
 
 pub type Layout {
   pub readonly folded: List<u8> = [],  // The text with ASCII in lower case, and then the padding.
-  pub readonly rows: List<Row> = [],   // There's a bit for the position after the last byte, too.
+  pub readonly rows: List<Row> = [],  // There's a bit for the position after the last byte, too.
+  pub has_cut: Bool = false,  // A quotation, code or the like is left out of a block of prose.
 }
 
 pub fn Layout.new() -> Layout { Layout {} }
@@ -34,6 +35,7 @@ pub simd fn Layout.guess(edit self, text: [u8]) {
   @rows.truncate(text.size / 64 + 1)
   classify(@folded, edit @rows)
   @flag_abbreviations(text)
+  @has_cut = false
 }
 
 // Returns how far the guess can be trusted from `start`, where no word is under way. It leaves out

@@ -21,6 +21,23 @@ pub type Token = word(Span) | stop
 pub fn each_token(text: Str, visit: fn(Token)) {
   var layout = Layout.new()
   _ = lay_out(text, edit layout)
+  visit_tokens(text, layout, visit)
+}
+
+// Returns the words of a line, or none if it has no words, a second sentence, or anything that
+// doesn't count.
+pub fn one_phrase(line: Str) -> List<Text>? {
+  var layout = Layout.new(), found = List<Text>(), sentences = 0
+  _ = lay_out(line, edit layout)
+  visit_tokens(line, layout, token => match token {
+    :word(span) => found.push(line[span.start..span.end])
+    :stop => sentences += 1
+  })
+
+  if sentences == 1 and not layout.has_cut { found } else { none }
+}
+
+fn visit_tokens(text: Str, layout: Layout, visit: fn(Token)) {
   limit = text.size + 1
   var at = 0
   while at < limit {
@@ -81,6 +98,7 @@ simd fn scan_block(
     (c, size) = chars.char_at(text, at) else break
     end = words.end_of_word(text, at)
     if end > at and markup.end_of_url(text, at, end) is some(url_end) {
+      layout.has_cut = true
       at = skip(edit layout, at, url_end, stops: true)
     } else if end > at {
       if quotation.is_inside() { layout.erase(at, end) } else { layout.add_word(at, text[at..end]) }
@@ -91,9 +109,11 @@ simd fn scan_block(
       }
     } else if markup.markup_at(document, at, block_end) is some(skipped) {
       if skipped.unclosed is some(opener) { unclosed.push(Unclosed { opener, at }) }
+      if skipped.stops { layout.has_cut = true }
       at = skip(edit layout, at, end_of_skipped(document, skipped, block_end), skipped.stops)
     } else {
       quotation.see(c, text, at, at + size)
+      if quotation.is_inside() { layout.has_cut = true }
       at = skip(edit layout, at, at + size, quotation.is_inside() or ends_sentence(c) or c == '|')
     }
   }

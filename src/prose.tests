@@ -363,3 +363,41 @@ test "abbreviations are seen all through a long text, however many stops a row h
     "Ask Dr. Lee, who knows about pens and paper and ink and much else ".repeat(300)
   )
 }
+
+fn phrase_in(line: Str) -> Text? { one_phrase(line).map(found => found.join(" ")) }
+
+test phrase_in {
+  "At the END, of the day."                      => "At the END of the day"
+  "Bramble"                                      => "Bramble"
+  "...and so on?!"                               => "and so on"
+  "Ask Dr. Who, etc., again"                     => "Ask Dr Who etc again"
+  "'tis the dogs' 6\" bone"                      => "tis the dogs 6 bone"
+  "- one of the"                                 => "one of the"
+  "# Notes *from* the <b>Garden</b>"             => "Notes from the Garden"
+  "Please [tell a friend](https://a.b/c) today." => "Please tell a friend today"
+}
+
+test "a line isn't one phrase if it has no words, or a second sentence" {
+  line = each("", " ", "?!", "---", "-- ", "```js", "[a]: https://a.b/c", "So. On", "so | on")
+  expect one_phrase(line) is none
+}
+
+test "a line isn't one phrase if anything in it doesn't count, wherever that is" {
+  cut = each(
+    "\"so\"",
+    "‘so’",
+    "\"\"",
+    "\"so",
+    "<q>so</q>",
+    "`so`",
+    "<code>",
+    "<!-- so -->",
+    "<!-- footer -->",
+    "<footer>so</footer>",
+    "https://a.b/c",
+    "![so](a.png)",
+    "<br>",
+  )
+  line = each(cut, "{cut} on and on", "on {cut} and on", "on and on {cut}", "On. {cut}", "> on")
+  expect one_phrase(line) is none
+}

@@ -22,9 +22,9 @@ pub type NoIssues {}
 locked port Words = Vocabulary { learn, finish }
 locked port Shelf = Shelving { next_batch, deliver, finish }
 
-// What a draft changes about the reading. If it's kept in the folder it isn't a past issue, so its
-// file is left out. With `stems`, so are the words that can't bear on its marks.
-pub data Focus { draft_file: io.Stat? = none, stems: read DraftStems? = none }
+// What the reading leaves out. `not_issues` has the draft and the ignore file, which may be kept in
+// the folder. With `stems`, it also leaves out the words that can't bear on the draft's marks.
+pub data Focus { not_issues: List<io.Stat> = [], stems: read DraftStems? = none }
 
 // An issue that can't be read fails the whole call, since the counts would be wrong without it.
 pub fn read_issues(
@@ -59,7 +59,7 @@ fn read_batch(folder: Path, names: [Text], focus: Focus, edit reader: Reader) ->
   for name in names {
     file = io.open(folder.inside(name) else fail io.error(folder, :invalid))
     stat = file.stat()
-    if focus.draft_file is some(draft) and draft.is_same_file(stat) { continue }
+    if focus.not_issues.any(other => other.is_same_file(stat)) { continue }
     read_whole(file, stat, edit bytes)
     text = bytes.utf8() else fail file.error(:not_utf8)
 

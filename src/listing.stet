@@ -3,6 +3,7 @@ import parallel
 import unicode
 import ./corpus { Corpus }
 import ./growth { Phrase, Thresholds }
+import ./phrase_tree { PhraseTree }
 
 // A core lays out rows with about this many words at a time, and a page of such pieces is written
 // at once. A limit on the rows wouldn't bound a page's memory, since a phrase can be any length.
@@ -19,6 +20,23 @@ pub fn pet_phrases(issues: Corpus, thresholds: Thresholds) -> List<Phrase> {
   var phrases = growth.find_phrases(issues.words, thresholds)
   rank(edit phrases)
   phrases
+}
+
+// Takes off the rows of the accepted phrases, and leaves the others as they were.
+pub fn without_accepted(
+  issues: Corpus,
+  take phrases: List<Phrase>,
+  accepted: PhraseTree,
+) -> List<Phrase> {
+  claim result == phrases.filter(phrase => {
+    not accepted.has(issues.words.numbers, phrase.first, Int(phrase.first) + phrase.length)
+  })
+
+  if accepted.is_empty() { return phrases }
+  parallel.filter(phrases, phrase => {
+    end = Int(phrase.first) + phrase.length
+    accepted.end_of_longest(issues.words, phrase.first, end) != end
+  })
 }
 
 fn rank(edit phrases: [Phrase]) {

@@ -5,10 +5,12 @@
 import cli
 import io
 import printf
+import system
 import ./archive
 import ./corpus
 import ./draft_stems { DraftStems }
 import ./growth { MinCount, MinWords, Thresholds }
+import ./ignore { IgnoreFile, Ignored }
 import ./listing
 import ./marking
 import ./prose
@@ -24,6 +26,7 @@ data Options {
   min_count: MinCount = 3,    // how many uses make a habit
   min_words: MinWords = 3,    // the fewest words in a phrase
   min_issues: MinIssues = 1,  // the fewest different issues that use a phrase
+  ignore: cli.File?,          // a file of phrases to leave off, one on each line
   top: Top?,                  // keep only the N most used phrases
   command: Command,
 }
@@ -38,6 +41,7 @@ Options is cli.Cli {
   min_count as "-c --min-count N",
   min_words as "-w --min-words N",
   min_issues as "--min-issues N",
+  ignore as "--ignore FILE",
   top as "-n --top N",
   command as "COMMAND"
 }
@@ -48,9 +52,14 @@ fn Options.thresholds(self) -> Thresholds {
   Thresholds { min_count: @min_count, min_words: @min_words }
 }
 
-fn chosen_phrases(issues: corpus.Corpus, options: Options) -> List<growth.Phrase> {
+fn chosen_phrases(
+  issues: corpus.Corpus,
+  ignored: Ignored,
+  options: Options,
+) -> List<growth.Phrase> {
   spread = Spread { min_issues: options.min_issues, issue_ends: issues.issue_ends }
-  var phrases = listing.pet_phrases(issues, Thresholds { ..options.thresholds(), spread })
+  all = listing.pet_phrases(issues, Thresholds { ..options.thresholds(), spread })
+  var phrases = listing.without_accepted(issues, all, ignored.accepted)
   if options.top is some(top) { phrases.truncate(top) }
   phrases
 }
@@ -60,10 +69,18 @@ fn warn(found: [Warning]) {
   for warning in found { io.print_error("pet-phrases: {warning.message()}") }
 }
 
+// It also says which file that is, if that's known.
+fn read_ignore_file(given: cli.File?) -> (IgnoreFile, io.Stat?) {
+  file = given else return (IgnoreFile {}, none)
+  (ignore.parse(file.text(), io.read_text(file.path())), io.stat(file.path()))
+}
+
 fn list(folder: Path, options: Options) {
-  issues = archive.read_issues(folder)
+  (ignore_file, ignore_stat) = read_ignore_file(options.ignore)
+  focus = archive.Focus { not_issues: [ignore_stat].filter_map(stat => stat) }
+  issues = archive.read_issues(folder, focus: focus)
   warn(issues.warnings)
-  phrases = chosen_phrases(issues, options)
+  phrases = chosen_phrases(issues, ignore_file.numbered(issues), options)
   listing.write_table(issues, phrases, bytes => io.with_stdout(add => add(bytes)))
 }
 
@@ -75,14 +92,19 @@ fn read_draft(draft_path: Path?) -> (List<u8>, io.Stat?) {
 }
 
 fn mark(folder: Path, given: cli.FileOrDash, options: Options) {
-  (bytes, draft_file) = read_draft(given.path())
+  (ignore_file, ignore_stat) = read_ignore_file(options.ignore)
+  (bytes, draft_stat) = read_draft(given.path())
   draft = bytes.utf8() else fail DraftIsNotText {}
   var vocabulary = Vocabulary.new()
   numbers = reader.numbers_of(draft, edit vocabulary)
   stems = DraftStems.new(numbers, Sketcher.new(vocabulary), options.thresholds().stem_size())
 
   // Whether a phrase is among the most used depends on all the others.
-  focus = archive.Focus { draft_file, stems: if options.top is none { stems } else { none } }
+  focus = archive.Focus {
+    not_issues: [draft_stat, ignore_stat].filter_map(stat => stat),
+    stems: if options.top is none { stems } else { none },
+  }
+
   issues = archive.read_issues(folder, vocabulary, focus)
   warn(
     warnings.locate(printf.replace_control_chars(given.text()), draft, prose.find_unclosed(draft))
@@ -93,7 +115,7 @@ fn mark(folder: Path, given: cli.FileOrDash, options: Options) {
     )
   }
 
-  var phrases = chosen_phrases(issues, options)
+  var phrases = chosen_phrases(issues, ignore_file.numbered(issues), options)
   phrases.retain(phrase => stems.may_start_at(issues.words, phrase.first))
   io.with_stdout(add => marking.write_marked(issues, phrases, draft, add))
 }
@@ -113,6 +135,10 @@ fn main() -> u8 {
     return match e {
       io.Error(error) => io.report(1, "pet-phrases: {error}")
       DraftIsNotText(_) => io.report(1, "pet-phrases: the draft isn't UTF-8 text")
+      ignore.NotOnePhrase(refused) => io.report(
+        1,
+        "pet-phrases: {system.unquoted_line(refused.file)}:{refused.line}: not one phrase",
+      )
       archive.NoIssues(_) =>
         io.report(1, "pet-phrases: the archive has no past issues (.md, .markdown or .txt)")
       shelf.TooManyWords(_) =>

@@ -357,3 +357,55 @@ test "--min-issues counts the issues that several cores read" with scenarios {
     expect run_command("list issues --min-issues 71").stdout == "No recurring phrases.\n"
   })
 }
+
+// Runs the command with --ignore, and a file that has this text.
+fn run_ignoring(text: Str, command: Str) -> CommandResult {
+  write_file("ignore.txt", text)
+  run_command("{command} --ignore ignore.txt")
+}
+
+test "an accepted phrase is taken off, however it's typed, and hides what it hid" with scenarios {
+  issue = "At the end of the day. For what it's worth. On and on we go.\n"
+  lines = "# On and on we go\n\nAt the END, of the day.\nfor what it’s worth\nnever said this\n"
+  with_issues([issue, issue, issue], () => {
+    expect run_ignoring(lines.repeat(each(1, 2)), "list issues")
+      == listed(["   3  3.md          on and on we go"])
+  })
+}
+
+test "a phrase that holds an accepted one is still listed, and --top cuts last" with scenarios {
+  issue = "For what it's worth. One of the best things."
+  with_issues(["{issue}\n", "{issue} One of the cats.\n", "{issue} One of the dogs.\n"], () => {
+    expect run_ignoring("one of the\n", "list issues --top 1")
+      == listed(["   3  3.md          one of the best things"])
+  })
+}
+
+test "an accepted phrase takes off no row that it only holds, or nearly is" with scenarios {
+  line = each("at the end of the day again", "at the end of the", "at the very end of the day", "")
+  with_one_habit(() => {
+    expect run_ignoring(line, "list issues") == CommandResult { stdout: one_habit }
+  })
+}
+
+test "an ignore file that's kept in the archive isn't an issue" with scenarios {
+  with_one_habit(() => {
+    write_file("issues/ignore.txt", "# <code>\n\nso at the end of the day we slept\n")
+    expect run_command("list issues --ignore ./issues/ignore.txt")
+      == CommandResult { stdout: one_habit }
+    write_file("issues/draft.md", "At the end of the day.\n")
+    expect run_command("mark issues issues/draft.md --ignore issues/ignore.txt")
+      == CommandResult { stdout: "{marked_habit}{habit_note}" }
+  })
+}
+
+test "an ignore file that can't be used is refused, and named as it was given" with scenarios {
+  command = each("list issues", "mark issues issues/1.md")
+  with_one_habit(() => {
+    expect run_command("{command} --ignore x") == refusal("\"x\": no such file or folder")
+    write_file("x", [u8(0xff)])
+    expect run_command("{command} --ignore x") == refusal("\"x\": it isn't UTF-8 text")
+    write_file("x", "one of the\nso \"to\" speak\n...\n")
+    expect run_command("{command} --ignore ./x") == refusal("./x:2: not one phrase")
+  })
+}

@@ -2,6 +2,7 @@
 part proofs/phrase_tree
 
 import ./pairs { Pair, PairTable }
+import ./word_list { WordList }
 
 // Pair n of the table makes phrase n + 1, and phrase 0 has no words.
 pub type PhraseTree {
@@ -17,6 +18,22 @@ pub fn PhraseTree.new() -> PhraseTree {
   claim result.phrases.is_empty()
 
   PhraseTree {}
+}
+
+// The phrases have to be different.
+pub fn PhraseTree.of(phrases: [List<u32>]) -> PhraseTree {
+  claim result.phrases == phrases
+
+  var tree = PhraseTree.new()
+  for index, phrase in phrases { tree.add(phrase, u32(index)) }
+
+  tree
+}
+
+pub fn PhraseTree.is_empty(self) -> Bool {
+  claim if result { @phrases.is_empty() }
+
+  @listed.is_empty()
 }
 
 pub fn PhraseTree.add(edit self, words: [u32], index: u32) {
@@ -37,4 +54,24 @@ pub fn PhraseTree.add(edit self, words: [u32], index: u32) {
   if @listed[phrase - 1] is not none { panic("no phrase is listed twice") }
   @listed[phrase - 1] = index
   @phrases = proof_only(@phrases + [words])
+}
+
+// The words from `start` up to `end` are one of the phrases.
+pub spec fn PhraseTree.has(self, words: [u32], start: Int, end: Int) -> Bool {
+  0 <= start < end <= words.size and @phrases.has(words[start..end])
+}
+
+// Returns the end of the longest phrase that begins at `start` and ends by `limit`.
+pub inline fn PhraseTree.end_of_longest(self, words: WordList, start: Size, limit: Size) -> Int? {
+  claim if result is some(end) { end <= limit and @has(words.numbers, start, end) }
+  claim every end in (result else start) + 1..limit + 1 { not @has(words.numbers, start, end) }
+
+  var phrase = u32(0), longest: Int? = none
+  for next in start..limit {
+    pair = @table.find(Pair { phrase, word: words.at(next) }) else break
+    if @listed[pair] is not none { longest = next + 1 }
+    phrase = pair + 1
+  }
+
+  longest
 }

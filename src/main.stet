@@ -115,9 +115,10 @@ fn mark(folder: Path, given: cli.FileOrDash, options: Options) {
     )
   }
 
-  var phrases = chosen_phrases(issues, ignore_file.numbered(issues), options)
+  ignored = ignore_file.numbered(issues)
+  var phrases = chosen_phrases(issues, ignored, options)
   phrases.retain(phrase => stems.may_start_at(issues.words, phrase.first))
-  io.with_stdout(add => marking.write_marked(issues, phrases, draft, add))
+  io.with_stdout(add => marking.write_marked(issues, phrases, draft, ignored, add))
 }
 
 fn run(options: Options) {

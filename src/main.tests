@@ -409,3 +409,16 @@ test "an ignore file that can't be used is refused, and named as it was given" w
     expect run_command("{command} --ignore ./x") == refusal("./x:2: not one phrase")
   })
 }
+
+test "a use isn't marked inside an accepted phrase that the archive lacks" with scenarios {
+  first = "Late at the end of the day, hens sleep.\n"
+  options = each("", "--top 1")
+  with_one_habit(() => {
+    write_file("draft.md", "{first}At the end of the day.\n")
+    expect run_ignoring("at the end of the day hens", "mark issues draft.md {options}")
+      == CommandResult { stdout: "{first}{marked_habit}{habit_note}" }
+    write_file("draft.md", first)
+    expect run_ignoring("late at the end of the day", "mark issues draft.md {options}")
+      == CommandResult { stdout: first }
+  })
+}

@@ -3,15 +3,23 @@ part proofs/marking
 
 import ./corpus { Corpus }
 import ./growth { Phrase }
+import ./ignore { Ignored }
 import ./pairs { Pair }
 import ./phrase_tree { PhraseTree, beginning_has_number, number_after, number_of, numbers_differ }
 import ./prose { Span }
+import ./word_list { WordList, boundary }
 
 // Writes the draft with its marks. The notes follow it, in the order that their phrases come up.
 // They're written one at a time, since together they can be far longer than the archive.
-pub fn write_marked<E>(issues: Corpus, phrases: [Phrase], draft: Str, add: fn([u8]) fails E) {
+pub fn write_marked<E>(
+  issues: Corpus,
+  phrases: [Phrase],
+  draft: Str,
+  ignored: Ignored,
+  add: fn([u8]) fails E,
+) {
   var notes = Map<u32, Int>(), labels = List<Label>()
-  for mark in find_marks(issues, phrases, words_of_draft(issues, draft)) {
+  for mark in find_marks(issues, phrases, words_of_draft(issues, draft, ignored)) {
     numbers = mark.phrases.map(phrase => "{notes.get_or_insert(phrase, notes.size + 1)}")
     labels.push(Label { span: mark.span, numbers: numbers.join(",") })
   }
@@ -78,17 +86,35 @@ spec fn unlabeled(text: [u8], labels: [Label]) -> [u8] {
 // Phrases that share a word are in one mark, which has their indexes in the list.
 data Mark { span: Span, phrases: Set<u32> }
 
-// `number` is none where a phrase has to stop, and for a word that no issue has.
-data DraftWord { span: Span, number: u32? }
+// `number` is none where a phrase has to stop, and for a word that has none. A use that begins
+// here and ends by word `accepted_end` lies inside an accepted phrase.
+data DraftWord { span: Span, number: u32?, accepted_end: Int }
 
-fn words_of_draft(issues: Corpus, draft: Str) -> List<DraftWord> {
-  var words = List<DraftWord>()
-  prose.each_token(draft, token => words.push(match token {
-    :word(span) => DraftWord { span, number: issues.find_word(draft[span.start..span.end]) }
-    :stop => DraftWord { span: Span { start: 0, end: 0 }, number: none }
-  }))
+// The vocabulary has to have the draft's words, or an accepted phrase that the issues lack is
+// missed.
+fn words_of_draft(issues: Corpus, draft: Str, ignored: Ignored) -> List<DraftWord> {
+  // A list of words begins with a boundary.
+  nowhere = Span { start: 0, end: 0 }
+  var spans: List<Span> = [nowhere], numbers = List<u32>()
+  prose.each_token(draft, token => match token {
+    :word(span) => {
+      spans.push(span)
+      numbers.push(issues.find_word(draft[span.start..span.end]) else boundary)
+    }
+    :stop => {
+      spans.push(nowhere)
+      numbers.push(boundary)
+    }
+  })
 
-  words
+  var words = WordList.new()
+  words.add(numbers)
+  accepted_ends = ignored.accepted.reaches(words)
+  List.filled_by(spans.size, at => DraftWord {
+    span: spans[at],
+    number: if words.at(at) == boundary { none } else { words.at(at) },
+    accepted_end: accepted_ends[at],
+  })
 }
 
 // The draft has the phrase's words from word `at` on.
@@ -98,28 +124,33 @@ spec fn is_used_at(words: [DraftWord], at: Int, phrase: [u32]) -> Bool {
     and every k, word in phrase { words[at + k].number == word }
 }
 
+// That use doesn't lie inside an accepted phrase.
+spec fn is_due_at(words: [DraftWord], at: Int, phrase: [u32]) -> Bool {
+  is_used_at(words, at, phrase) and at + phrase.size > words[at].accepted_end
+}
+
 // The mark names the phrase, and goes around its use at word `at`.
 spec fn Mark.has_use(self, words: [DraftWord], listed: [[u32]], index: Int, at: Int) -> Bool {
   0 <= index < listed.size
-    and is_used_at(words, at, listed[index])
+    and is_due_at(words, at, listed[index])
     and u32.of(index) is some(named)
     and @phrases.has(named)
     and @span.start <= words[at].span.start
     and words[at + listed[index].size - 1].span.end <= @span.end
 }
 
-// Each use of a listed phrase that starts before word `end` is marked.
+// Each use of a listed phrase that's due a mark, and starts before word `end`, has one.
 spec fn has_every_use(marks: [Mark], words: [DraftWord], listed: [[u32]], end: Int) -> Bool {
   every at in 0..end {
     every index, phrase in listed {
-      if is_used_at(words, at, phrase) {
+      if is_due_at(words, at, phrase) {
         any mark in marks { mark.has_use(words, listed, index, at) }
       }
     }
   }
 }
 
-// The mark only names phrases that are in it, and each of its bytes is in a listed phrase.
+// The mark only names phrases that are in it, and each of its bytes is in a use that's due one.
 spec fn Mark.is_earned(self, words: [DraftWord], listed: [[u32]]) -> Bool {
   (every index in @phrases {
     any at in 0..words.size { @has_use(words, listed, index, at) }
@@ -129,7 +160,7 @@ spec fn Mark.is_earned(self, words: [DraftWord], listed: [[u32]]) -> Bool {
 spec fn is_in_a_use(words: [DraftWord], listed: [[u32]], byte: Int) -> Bool {
   any at in 0..words.size {
     any phrase in listed {
-      is_used_at(words, at, phrase)
+      is_due_at(words, at, phrase)
         and words[at].span.start <= byte < words[at + phrase.size - 1].span.end
     }
   }
@@ -153,7 +184,7 @@ fn find_marks(issues: Corpus, phrases: [Phrase], words: [DraftWord]) -> List<Mar
   marks
 }
 
-// Marks each listed phrase that begins at word `first`.
+// Marks each listed phrase that begins at word `first`, unless it's inside an accepted one.
 fn mark_from(tree: PhraseTree, words: [DraftWord], first: Size, edit marks: List<Mark>) {
   proved require first < words.size, has_every_use(marks, words, tree.phrases, first)
   proved require every mark in marks { mark.is_earned(words, tree.phrases) }
@@ -171,7 +202,7 @@ fn mark_from(tree: PhraseTree, words: [DraftWord], first: Size, edit marks: List
     proof one_more_word(tree, words, first, next)
     word = words[next].number else return
     pair = tree.table.find(Pair { phrase, word }) else return
-    if tree.listed[pair] is some(index) {
+    if tree.listed[pair] is some(index) and next >= words[first].accepted_end {
       spec before = marks
       span = Span { start: words[first].span.start, end: words[next].span.end }
       add_mark(edit marks, span, index)

@@ -1,8 +1,9 @@
 import ./growth { Thresholds }
 import ./helpers
+import ./ignore
 import ./listing
 
-fn marked(draft: Str) -> Text {
+fn marked(draft: Str, ignore_file: Str = "") -> Text {
   issues = helpers.corpus_of([
     ("one", "To be fair. To be fair. Fair enough. At the end of it. The end."),
     ("two", "Fair enough. At the end of it."),
@@ -10,7 +11,8 @@ fn marked(draft: Str) -> Text {
   ])
   phrases = listing.pet_phrases(issues, Thresholds { min_count: 2, min_words: 2 })
   var output = List<u8>()
-  write_marked(issues, phrases, draft, piece => output.extend(piece))
+  ignored = ignore.parse("", ignore_file).numbered(issues)
+  write_marked(issues, phrases, draft, ignored, piece => output.extend(piece))
   output.utf8_lossy()
 }
 
@@ -49,4 +51,20 @@ test "a draft is unchanged if it has no listed phrase in her own sentences" {
     "<!-- footer -->\nTo be fair\n",
   )
   expect marked(draft) == draft
+}
+
+test "a use inside an accepted phrase has no mark, and a phrase with no mark has no note" {
+  expect marked("To be fair enough. At the end of it. The end.\n", "be fair enough\nat the end")
+    == """
+      ==To be fair==[1] enough. ==At the end of it==[2]. ==The end==[3].
+
+      [1] to be fair: 2 uses, last in one
+      [2] at the end of it: 2 uses, last in two
+      [3] the end: 4 uses, last in three
+
+      """
+}
+
+test "a use is marked if it takes two accepted phrases to cover it" {
+  expect marked("To be fair", each("to be\nbe fair", "to\nbe fair")).starts_with("==To be fair==")
 }

@@ -75,3 +75,28 @@ pub inline fn PhraseTree.end_of_longest(self, words: WordList, start: Size, limi
 
   longest
 }
+
+// The words from `start` up to `end` lie wholly inside one use of a phrase.
+pub spec fn PhraseTree.holds(self, words: [u32], start: Int, end: Int) -> Bool {
+  any first in 0..start + 1 {
+    any last in end..words.size + 1 { @has(words, first, last) }
+  }
+}
+
+// For each position, returns the furthest end of a use that begins there or earlier.
+pub fn PhraseTree.reaches(self, words: WordList) -> List<Int> {
+  claim result.size == words.numbers.size
+  claim every start, reach in result {
+    every end in start + 1..words.numbers.size + 1 {
+      (end <= reach) == @holds(words.numbers, start, end)
+    }
+  }
+
+  var reaches = List<Int>(), reach = 0
+  for start in 0..words.size() {
+    reach = max(reach, @end_of_longest(words, start, words.size()) else 0)
+    reaches.push(reach)
+  }
+
+  reaches
+}

@@ -51,7 +51,7 @@ spec fn has_short_uses(
   length: Int,
 ) -> Bool {
   every index, phrase in listed {
-    if is_used_at(words, at, phrase) and phrase.size <= length {
+    if is_due_at(words, at, phrase) and phrase.size <= length {
       any mark in marks { mark.has_use(words, listed, index, at) }
     }
   }
@@ -119,7 +119,7 @@ proof fn mark_is_added(
 ) {
   require is_added(before, marks, span, index),
     index < listed.size,
-    is_used_at(words, first, listed[index])
+    is_due_at(words, first, listed[index])
   require span.start == words[first].span.start,
     span.end == words[first + listed[index].size - 1].span.end
   require every mark in before { mark.is_earned(words, listed) }

@@ -1,5 +1,7 @@
 // The writer's issues as one list of numbered words. Their text isn't kept.
 import ./growth { Phrase }
+import ./phrase_tree { PhraseTree }
+import ./standing
 import ./vocabulary { Vocabulary }
 import ./warnings { Warning }
 import ./word_list { WordList }
@@ -143,6 +145,13 @@ pub fn Corpus.new(take all: Batch, take vocabulary: Vocabulary) -> Corpus {
     vocabulary,
     sources,
   }
+}
+
+pub fn Corpus.leave_out_standing(edit self, phrases: PhraseTree) {
+  claim standing.is_left_out(old @words.numbers, @words.numbers, phrases)
+  claim @sources == old @sources and @issue_ends == old @issue_ends
+
+  standing.leave_out(edit @words, phrases)
 }
 
 // Returns none if no issue has the word.

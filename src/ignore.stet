@@ -4,8 +4,10 @@ import ./corpus { Corpus }
 import ./phrase_tree { PhraseTree }
 import ./prose
 
+const standing_mark = "standing:"
+
 // Each phrase has its words as they were typed.
-pub data IgnoreFile { accepted: List<List<Text>> = [] }
+pub data IgnoreFile { accepted: List<List<Text>> = [], standing: List<List<Text>> = [] }
 
 pub data NotOnePhrase { file: Text, line: Int }
 
@@ -15,18 +17,21 @@ pub fn parse(file: Str, text: Str) -> IgnoreFile {
   for index, typed in text.lines() {
     line = unicode.trim(typed)
     if line.is_empty() or line.starts_with("#") { continue }
-    parsed.accepted.push(prose.one_phrase(line) else fail NotOnePhrase { file, line: index + 1 })
+    is_standing = line.bytes.starts_with_no_case_ascii(standing_mark)
+    rest = if is_standing { unicode.trim(line[standing_mark.size..]) } else { line }
+    phrase = prose.one_phrase(rest) else fail NotOnePhrase { file, line: index + 1 }
+    if is_standing { parsed.standing.push(phrase) } else { parsed.accepted.push(phrase) }
   }
 
   parsed
 }
 
 // The file's phrases, as numbered words.
-pub data Ignored { accepted: PhraseTree }
+pub data Ignored { accepted: PhraseTree, standing: PhraseTree }
 
 // The words are only looked up, so a long file doesn't use up the two-byte codes.
 pub fn IgnoreFile.numbered(self, issues: Corpus) -> Ignored {
-  Ignored { accepted: tree_of(@accepted, issues) }
+  Ignored { accepted: tree_of(@accepted, issues), standing: tree_of(@standing, issues) }
 }
 
 // A phrase has no use if one of its words has no number.

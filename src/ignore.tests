@@ -16,3 +16,16 @@ test "each line is read by itself" {
 test "the first line that isn't one phrase is named, and skipped lines count toward its number" {
   expect parse("x", "# So\n\nso on\nSo. On\n`so`\n") fails NotOnePhrase { file: "x", line: 4 }
 }
+
+test "standing: may be in any case, and only counts at the start of a line" {
+  expect parse("x", "STANDING:Bramble\n  Standing: # My Notes\nstanding by\nstill standing: me")
+    == IgnoreFile {
+      accepted: [["standing", "by"], ["still", "standing", "me"]],
+      standing: [["Bramble"], ["My", "Notes"]],
+    }
+}
+
+test "standing words have to be one phrase too" {
+  rest = each("", " ", " So. On", " \"so\"", " > so", " so `on`")
+  expect parse("x", "standing:{rest}") fails NotOnePhrase { line: 1, .. }
+}

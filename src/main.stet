@@ -78,9 +78,11 @@ fn read_ignore_file(given: cli.File?) -> (IgnoreFile, io.Stat?) {
 fn list(folder: Path, options: Options) {
   (ignore_file, ignore_stat) = read_ignore_file(options.ignore)
   focus = archive.Focus { not_issues: [ignore_stat].filter_map(stat => stat) }
-  issues = archive.read_issues(folder, focus: focus)
+  var issues = archive.read_issues(folder, focus: focus)
   warn(issues.warnings)
-  phrases = chosen_phrases(issues, ignore_file.numbered(issues), options)
+  ignored = ignore_file.numbered(issues)
+  issues.leave_out_standing(ignored.standing)
+  phrases = chosen_phrases(issues, ignored, options)
   listing.write_table(issues, phrases, bytes => io.with_stdout(add => add(bytes)))
 }
 
@@ -99,13 +101,15 @@ fn mark(folder: Path, given: cli.FileOrDash, options: Options) {
   numbers = reader.numbers_of(draft, edit vocabulary)
   stems = DraftStems.new(numbers, Sketcher.new(vocabulary), options.thresholds().stem_size())
 
-  // Whether a phrase is among the most used depends on all the others.
+  // Whether a phrase is among the most used depends on all the others. And a use of standing words
+  // may reach beyond the stretches that the stems would keep.
+  needs_all_words = options.top is not none or not ignore_file.standing.is_empty()
   focus = archive.Focus {
     not_issues: [draft_stat, ignore_stat].filter_map(stat => stat),
-    stems: if options.top is none { stems } else { none },
+    stems: if needs_all_words { none } else { stems },
   }
 
-  issues = archive.read_issues(folder, vocabulary, focus)
+  var issues = archive.read_issues(folder, vocabulary, focus)
   warn(
     warnings.locate(printf.replace_control_chars(given.text()), draft, prose.find_unclosed(draft))
   )
@@ -116,6 +120,7 @@ fn mark(folder: Path, given: cli.FileOrDash, options: Options) {
   }
 
   ignored = ignore_file.numbered(issues)
+  issues.leave_out_standing(ignored.standing)
   var phrases = chosen_phrases(issues, ignored, options)
   phrases.retain(phrase => stems.may_start_at(issues.words, phrase.first))
   io.with_stdout(add => marking.write_marked(issues, phrases, draft, ignored, add))

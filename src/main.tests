@@ -422,3 +422,78 @@ test "a use isn't marked inside an accepted phrase that the archive lacks" with 
       == CommandResult { stdout: first }
   })
 }
+
+test "a title isn't counted, and nor is a phrase where it's inside the title" with scenarios {
+  title = "# Notes from the Garden\n\n"
+  with_issues(
+    [
+      "{title}Beans from the garden.\n",
+      "{title}Peas from the garden.\n",
+      "{title}I took notes. From the garden, I saw it.\n",
+      "{title}It rained.\n",
+    ],
+    () => {
+      write_file("issues/ignore.txt", "standing: Notes from the Garden\n\nfresh from the garden\n")
+      expect run_command("list issues --ignore issues/ignore.txt")
+        == listed(["   3  3.md          from the garden"])
+    },
+  )
+}
+
+test "standing words may overlap, and the rest of their sentence counts" with scenarios {
+  issue = "We shut the big red barn door for the night. I took old Bramble down the long lane.\n"
+  lines = "standing: big red barn\nStanding: red barn door\nstanding: Bramble\nfor the night\n"
+  with_issues([issue, issue, issue], () => {
+    expect run_ignoring(lines, "list issues") == listed([
+      "   3  3.md          down the long lane",
+      "   3  3.md          we shut the",
+      "   3  3.md          i took old",
+    ])
+  })
+}
+
+test "mark leaves alone standing words, and uses inside accepted phrases" with scenarios {
+  lines = "at the end of the day\none of the\nstanding: Notes from the Garden\n"
+  start = "# Notes from the Garden\n\nAt the end of the day, one of the hens left. It's"
+  with_issues(
+    [
+      "Near the end of May. Beans from the garden. One of the best things.\n",
+      "By the end of June. Peas from the garden. One of the best things.\n",
+      "Till the end of July. Figs from the garden. One of the best things. One of the cats.\n",
+    ],
+    () => {
+      write_file("draft.md", "{start} one of the best things from the garden.\n")
+      expect run_ignoring(lines, "mark issues draft.md") == CommandResult {
+        stdout: "{start} ==one of the best things==[1] ==from the garden==[2].\n\n"
+          + "[1] one of the best things: 3 uses, last in 3.md\n"
+          + "[2] from the garden: 3 uses, last in 3.md\n",
+      }
+    },
+  )
+}
+
+test "standing words are left out of the issues though the draft has little of them"
+    with scenarios {
+  title = "Letters written late at the end of the day by Ann"
+  with_one_habit(() => {
+    write_file("issues/4.md", title)
+    write_file("draft.md", "At the end of the day.\n")
+    expect run_ignoring("standing: {title}", "mark issues draft.md")
+      == CommandResult { stdout: "{marked_habit}{habit_note}" }
+  })
+}
+
+test "an accepted phrase has no use in a draft where it runs into standing words" with scenarios {
+  with_one_habit(() => {
+    write_file("draft.md", "At the end of the day, Ann.\n")
+    expect run_ignoring("at the end of the day Ann\nstanding: Ann", "mark issues draft.md")
+      == CommandResult { stdout: "==At the end of the day==[1], Ann.\n{habit_note}" }
+  })
+}
+
+test "standing words with a second sentence are refused" with scenarios {
+  lines = "# My footer\nstanding: Thanks for reading. See you next week.\nstanding:\n"
+  with_one_habit(() => {
+    expect run_ignoring(lines, "list issues") == refusal("ignore.txt:2: not one phrase")
+  })
+}

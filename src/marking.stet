@@ -7,6 +7,7 @@ import ./ignore { Ignored }
 import ./pairs { Pair }
 import ./phrase_tree { PhraseTree, beginning_has_number, number_after, number_of, numbers_differ }
 import ./prose { Span }
+import ./standing
 import ./word_list { WordList, boundary }
 
 // Writes the draft with its marks. The notes follow it, in the order that their phrases come up.
@@ -109,6 +110,7 @@ fn words_of_draft(issues: Corpus, draft: Str, ignored: Ignored) -> List<DraftWor
 
   var words = WordList.new()
   words.add(numbers)
+  standing.leave_out(edit words, ignored.standing)
   accepted_ends = ignored.accepted.reaches(words)
   List.filled_by(spans.size, at => DraftWord {
     span: spans[at],

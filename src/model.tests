@@ -47,3 +47,23 @@ pub fn reported(words: [u32], min_count: Int, min_words: Int) -> Map<List<u32>, 
 
   result
 }
+
+// Says whether the words from `start` up to `end` lie wholly inside one use of one of the phrases.
+pub fn is_inside(words: [u32], start: Int, end: Int, phrases: [List<u32>]) -> Bool {
+  for phrase in phrases {
+    for at in 0..=start {
+      if words[at..].starts_with(phrase) and end <= at + phrase.size { return true }
+    }
+  }
+
+  false
+}
+
+// No phrase runs across a standing word, so it's as good as the end of a sentence.
+pub fn without_standing(words: [u32], standing: [List<u32>]) -> List<u32> {
+  List.filled_by(words.size, at => if is_inside(words, at, at + 1, standing) {
+    0
+  } else {
+    words[at]
+  })
+}

@@ -11,6 +11,13 @@ pub const first_shared_code = 0xfc00
 // A use of a word whose code is shared.
 data WideWord { position: Size, number: u32 }
 
+// The positions from `start` up to `end`.
+pub data Run { start: u32, end: u32 }
+
+pub spec fn is_in_a_run(runs: [Run], position: Int) -> Bool {
+  any run in runs { run.start <= position < run.end }
+}
+
 pub type WordList {
   pub readonly codes: List<u16> = [0],  // Two uses of one word have the same code.
   pub readonly longest_part: Size = 0,  // No sentence is longer than this.
@@ -105,6 +112,23 @@ pub fn WordList.append(edit self, other: WordList) {
 
   @longest_part = max(@longest_part, other.longest_part)
   proof joining_keeps_runs(old @numbers, other.numbers, old @longest_part, other.longest_part)
+}
+
+// Puts a boundary in place of each word in the runs.
+pub fn WordList.erase(edit self, runs: [Run]) {
+  claim @numbers.size == old @numbers.size and every position, number in old @numbers {
+    @numbers[position] == if is_in_a_run(runs, position) { boundary } else { number }
+  }
+
+  @numbers = proof_only(
+    range_list(0, @numbers.size).map(position => {
+      if is_in_a_run(runs, position) { boundary } else { @numbers[position] }
+    })
+  )
+  for run in runs { @codes[run.start..run.end].fill(code_of(boundary)) }
+
+  codes = @codes[..]
+  @wide.retain(word => codes[word.position] != code_of(boundary))
 }
 
 // Makes room for this many in all.

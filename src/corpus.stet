@@ -1,7 +1,6 @@
 // The writer's issues as one list of numbered words. Their text isn't kept.
 import ./growth { Phrase }
-import ./phrase_tree { PhraseTree }
-import ./standing
+import ./standing { Standing }
 import ./vocabulary { Vocabulary }
 import ./warnings { Warning }
 import ./word_list { WordList }
@@ -147,11 +146,11 @@ pub fn Corpus.new(take all: Batch, take vocabulary: Vocabulary) -> Corpus {
   }
 }
 
-pub fn Corpus.leave_out_standing(edit self, phrases: PhraseTree) {
-  claim standing.is_left_out(old @words.numbers, @words.numbers, phrases)
+pub fn Corpus.leave_out_standing(edit self, phrases: Standing) {
+  claim standing.is_left_out(old @words.numbers, @words.numbers, phrases.tree)
   claim @sources == old @sources and @issue_ends == old @issue_ends
 
-  standing.leave_out(edit @words, phrases)
+  phrases.leave_out(edit @words)
 }
 
 // Returns none if no issue has the word.

@@ -3,6 +3,7 @@ import unicode
 import ./corpus { Corpus }
 import ./phrase_tree { PhraseTree }
 import ./prose
+import ./standing { Standing }
 
 const standing_mark = "standing:"
 
@@ -27,20 +28,23 @@ pub fn parse(file: Str, text: Str) -> IgnoreFile {
 }
 
 // The file's phrases, as numbered words.
-pub data Ignored { accepted: PhraseTree, standing: PhraseTree }
+pub data Ignored { accepted: PhraseTree, standing: Standing }
 
 // The words are only looked up, so a long file doesn't use up the two-byte codes.
 pub fn IgnoreFile.numbered(self, issues: Corpus) -> Ignored {
-  Ignored { accepted: tree_of(@accepted, issues), standing: tree_of(@standing, issues) }
+  Ignored {
+    accepted: PhraseTree.of(numbers_of(@accepted, issues)),
+    standing: Standing.of(numbers_of(@standing, issues)),
+  }
 }
 
-// A phrase has no use if one of its words has no number.
-fn tree_of(phrases: [List<Text>], issues: Corpus) -> PhraseTree {
+// Drops repeats, and any phrase that can't have a use since one of its words has no number.
+fn numbers_of(phrases: [List<Text>], issues: Corpus) -> List<List<u32>> {
   var known = Set<List<u32>>()
   for phrase in phrases {
     numbers = phrase.filter_map(word => issues.find_word(word))
     if numbers.size == phrase.size { known.put(numbers) }
   }
 
-  PhraseTree.of(known.into_list())
+  known.into_list()
 }

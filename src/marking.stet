@@ -7,7 +7,6 @@ import ./ignore { Ignored }
 import ./pairs { Pair }
 import ./phrase_tree { PhraseTree, beginning_has_number, number_after, number_of, numbers_differ }
 import ./prose { Span }
-import ./standing
 import ./word_list { WordList, boundary }
 
 // Writes the draft with its marks. The notes follow it, in the order that their phrases come up.
@@ -110,7 +109,7 @@ fn words_of_draft(issues: Corpus, draft: Str, ignored: Ignored) -> List<DraftWor
 
   var words = WordList.new()
   words.add(numbers)
-  standing.leave_out(edit words, ignored.standing)
+  ignored.standing.leave_out(edit words)
   accepted_ends = ignored.accepted.reaches(words)
   List.filled_by(spans.size, at => DraftWord {
     span: spans[at],

@@ -3,17 +3,34 @@
 // That's done once all the issues are read, so the words keep their positions and their issues.
 import parallel
 import ./phrase_tree { PhraseTree }
-import ./word_list { Run, WordList, boundary, is_in_a_run }
+import ./word_list { Run, WordList, boundary, code_of, is_in_a_run }
 
 // A core looks for the uses that begin among this many words at a time.
 const chunk_size = 1 << 16
 
-pub fn leave_out(edit words: WordList, standing: PhraseTree) {
-  claim is_left_out(old words.numbers, words.numbers, standing)
+const slot_bits = 19
 
-  if standing.is_empty() { return }
+// A phrase's stem is its first three words, with boundaries for any that it lacks. `stems` has the
+// slot of each one set, which spares nearly every position a walk in the tree.
+pub type Standing { pub readonly tree: PhraseTree, stems: List<Bool> }
+  claim every phrase in @tree.phrases { @stems.get(slot_of_stem(phrase)) == true }
+
+// The phrases have to be different.
+pub fn Standing.of(phrases: [List<u32>]) -> Standing {
+  claim result.tree.phrases == phrases
+
+  var stems = List.filled(if phrases.is_empty() { 0 } else { 1 << slot_bits }, false)
+  for phrase in phrases { stems[slot_of_stem(phrase)] = true }
+
+  Standing { tree: PhraseTree.of(phrases), stems }
+}
+
+pub fn Standing.leave_out(self, edit words: WordList) {
+  claim is_left_out(old words.numbers, words.numbers, @tree)
+
+  if @tree.is_empty() { return }
   by_chunk = parallel.filled_by(words.size().ceil_div(chunk_size), chunk => {
-    find_uses(words, standing, chunk * chunk_size, min((chunk + 1) * chunk_size, words.size()))
+    @find_uses(words, chunk * chunk_size, min((chunk + 1) * chunk_size, words.size()))
   })
 
   words.erase(by_chunk.flatten())
@@ -28,10 +45,11 @@ pub spec fn is_left_out(before: [u32], after: [u32], standing: PhraseTree) -> Bo
 }
 
 // Returns the words of the uses that begin from `first` up to `end`. Uses that touch share a run.
-fn find_uses(words: WordList, standing: PhraseTree, first: Size, end: Size) -> List<Run> {
+fn Standing.find_uses(self, words: WordList, first: Size, end: Size) -> List<Run> {
   var runs = List<Run>()
   for start in first..end {
-    use_end = standing.end_of_longest(words, start, words.size()) else continue
+    if not @may_begin_at(words, start) { continue }
+    use_end = @tree.end_of_longest(words, start, words.size()) else continue
     if edit runs.last() is some(last) and start <= last.end {
       last.end = max(last.end, u32(use_end))
     } else {
@@ -40,4 +58,27 @@ fn find_uses(words: WordList, standing: PhraseTree, first: Size, end: Size) -> L
   }
 
   runs
+}
+
+inline fn Standing.may_begin_at(self, words: WordList, start: Size) -> Bool {
+  claim result
+    or every end in start..words.numbers.size + 1 { not @tree.has(words.numbers, start, end) }
+
+  [first, second, third, ..] = words.codes[start..] else return true
+  @stems[slot_of(first, 0, 0)]
+    | @stems[slot_of(first, second, 0)]
+    | @stems[slot_of(first, second, third)]
+}
+
+fn slot_of_stem(phrase: [u32]) -> Int {
+  slot_of(
+    code_of(phrase.get(0) else boundary),
+    code_of(phrase.get(1) else boundary),
+    code_of(phrase.get(2) else boundary),
+  )
+}
+
+inline fn slot_of(first: u16, second: u16, third: u16) -> Int {
+  stem = u64(first) | (u64(second) << 16) | (u64(third) << 32)
+  Int((stem *% 0x9e37_79b9_7f4a_7c15) >> (64 - slot_bits))
 }

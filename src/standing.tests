@@ -3,7 +3,7 @@ import ./model { Token, spell }
 fn left_of(words: [u32], phrases: [List<u32>]) -> List<u32> {
   var list = WordList.new()
   list.add(words[1..])
-  leave_out(edit list, PhraseTree.of(phrases))
+  Standing.of(phrases).leave_out(edit list)
   List.filled_by(list.size(), position => list.at(position))
 }
 

@@ -4,6 +4,7 @@ import ./corpus { Corpus }
 import ./phrase_tree { PhraseTree }
 import ./prose
 import ./standing { Standing }
+import ./words
 
 const standing_mark = "standing:"
 
@@ -20,11 +21,20 @@ pub fn parse(file: Str, text: Str) -> IgnoreFile {
     if line.is_empty() or line.starts_with("#") { continue }
     is_standing = line.bytes.starts_with_no_case_ascii(standing_mark)
     rest = if is_standing { unicode.trim(line[standing_mark.size..]) } else { line }
-    phrase = prose.one_phrase(rest) else fail NotOnePhrase { file, line: index + 1 }
-    if is_standing { parsed.standing.push(phrase) } else { parsed.accepted.push(phrase) }
+    readings = [prose.one_phrase(rest), copied_from_list(rest)].filter_map(reading => reading)
+    if readings.is_empty() { fail NotOnePhrase { file, line: index + 1 } }
+    if is_standing { parsed.standing.append(readings) } else { parsed.accepted.append(readings) }
   }
 
   parsed
+}
+
+// If the list would spell a phrase as this line, and the line may be read as something else,
+// returns that phrase.
+fn copied_from_list(line: Str) -> List<Text>? {
+  if line.bytes.is_ascii() { return none }
+  phrase = try prose.one_phrase(words.typed_from_keys(line))
+  if phrase.map(word => words.key(word)).join(" ") == line { phrase } else { none }
 }
 
 // The file's phrases, as numbered words.

@@ -1,3 +1,6 @@
+import random
+import ./helpers { pick, runs }
+
 fn accepted_in(text: Str) -> List<Text> {
   parse("x", text).accepted.map(phrase => phrase.join(" "))
 }
@@ -28,4 +31,65 @@ test "standing: may be in any case, and only counts at the start of a line" {
 test "standing words have to be one phrase too" {
   rest = each("", " ", " So. On", " \"so\"", " > so", " so `on`")
   expect parse("x", "standing:{rest}") fails NotOnePhrase { line: 1, .. }
+}
+
+// Each run of the text's words is spelled as the list would spell it, and has to be read back.
+fn expect_read_back(text: Str) {
+  for shown in runs(text).split_text(" | ").filter(run => not run.is_empty()) {
+    read_back =
+      parse("x", shown).accepted.map(phrase => phrase.map(word => words.key(word)).join(" "))
+    expect read_back.has(shown)
+  }
+}
+
+test "a phrase that's copied from the list is read back, whatever letters and accents it has" {
+  set_time_limit(120s)
+  for code in 0x80..0x3_0000 {
+    c = Char.of(u32(code)) else continue
+    is_plain = unicode.name_key("{c}") == "{c}" and unicode.nfd("{c}") == "{c}"
+    if words.is_accent(c) or (words.is_letter_or_digit(c) and not is_plain) {
+      expect_read_back("{c} a{c}b ab.e{c} a-{c} {c}'s")
+    }
+  }
+}
+
+test "a phrase that's copied from the list is read back, however it was typed" (seed: Int) {
+  var rng = random.new(seed)
+  pieces: List<Text> = [
+    " ",
+    " ",
+    ".",
+    ",",
+    "-",
+    "'",
+    "’",
+    "\u{2bc}",
+    "\u{ad}",
+    "_",
+    "@",
+    "\\.",
+    "&amp;",
+    "&#98;",
+    ":",
+    "a",
+    "e",
+    "n",
+    "B",
+    "1",
+    "\u{301}",
+    "É",
+    "ß",
+    "ŉ",
+    "İ",
+    "Dr",
+    "etc",
+    "www",
+    "standing",
+  ]
+  expect_read_back(List.filled_by(200, _ => pick(edit rng, pieces)).join(""))
+}
+
+test "a line that only looks like one of the list's rare spellings is read as usual" {
+  expect parse("x", "Done.été") fails NotOnePhrase { .. }
+  expect accepted_in("rock\u{2bc}n roll").has("rock\u{2bc}n roll")
 }

@@ -497,3 +497,17 @@ test "standing words with a second sentence are refused" with scenarios {
     expect run_ignoring(lines, "list issues") == refusal("ignore.txt:2: not one phrase")
   })
 }
+
+test "any phrase that's copied from the list is gone from the next" with scenarios {
+  issue = each(
+    "Dit is ŉ huis.",
+    "Go to jardin.e\u{301}te\u{301} now.",
+    "'Tis Dr. Weiß's, e.g. in the U.S. today.",
+    "Standing: 1,000 *or* 3.5",
+  )
+  with_issues([issue, issue, issue], () => {
+    phrase = run_command("list issues").stdout.lines()[1].trim_prefix("   3  3.md          ")
+    expect run_ignoring(each("", "standing: ") + phrase, "list issues")
+      == CommandResult { stdout: "No recurring phrases.\n" }
+  })
+}

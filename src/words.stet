@@ -55,6 +55,10 @@ pub fn key(word: Str) -> Text {
   unicode.name_key(plain)
 }
 
+// Returns a way to type these keys that's read as the same keys. A few aren't, as they stand. A key
+// has "ŉ" as an apostrophe and an n, and a period doesn't join "é" as it does "e" and an accent.
+pub fn typed_from_keys(keys: Str) -> Text { unicode.nfd(keys).replace("\u{2bc}n", "ŉ") }
+
 // Says how a key has each mark that may be inside a word.
 table joiner_of(c: Char) -> Str? {
   '\'' or '’' or '‘' or '´' or '\u{2bc}' => "'"

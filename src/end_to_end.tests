@@ -101,11 +101,15 @@ fn expected_list(rows: [Row]) -> Text {
   "uses  last used in  phrase\n" + lines.join("")
 }
 
-fn expected_marks(rows: [Row], draft: Document) -> Text {
+fn expected_marks(rows: [Row], draft: Document, accepted: [List<u32>]) -> Text {
   var output = "", copied = 0, noted = List<Row>(), numbers = List<Text>(), reach = 0
   for at, (start, end) in draft.places {
     if draft.words[at] == 0 { continue }
-    found = rows.filter(row => draft.words[at..].starts_with(row.words))
+    found = rows.filter(row => {
+      draft.words[at..].starts_with(row.words)
+        and not model.is_inside(draft.words, at, at + row.words.size, accepted)
+    })
+
     output.add(draft.text[copied..start])
     if numbers.is_empty() and not found.is_empty() { output.add("==") }
     for row in found.sorted_by(row => row.words.size) {
@@ -128,8 +132,17 @@ fn expected_marks(rows: [Row], draft: Document) -> Text {
   output
 }
 
-fn expect_output(issues: [Document], draft: Document, runs: [(Text, List<Row>)]) {
+// `text` is what the file has, and `accepted` is what the model sees of it.
+data IgnoreFile { text: Text = "", accepted: List<List<u32>> = [] }
+
+fn expect_output(
+  issues: [Document],
+  draft: Document,
+  runs: [(Text, List<Row>)],
+  ignore_file: IgnoreFile = IgnoreFile {},
+) {
   scenarios.run(main.main, autostart: false, () => {
+    scenarios.write_file("ignore.txt", ignore_file.text)
     for index, issue in issues {
       scenarios.write_file("issues/{issue_name(index)}", issue.text)
     }
@@ -137,7 +150,7 @@ fn expect_output(issues: [Document], draft: Document, runs: [(Text, List<Row>)])
     for (options, rows) in runs {
       expect run_command("list issues {options}") == CommandResult { stdout: expected_list(rows) }
       expect run_command("mark issues - {options}", input: draft.text)
-        == CommandResult { stdout: expected_marks(rows, draft) }
+        == CommandResult { stdout: expected_marks(rows, draft, ignore_file.accepted) }
     }
   })
 }
@@ -169,4 +182,70 @@ test "both commands print what the model says, whatever the options" (seed: Int)
     ("{options} --top {top}", rows.first_items(top).list()),
     ("{options} --min-issues {min_issues}", rows.filter(row => row.issue_count >= min_issues)),
   ])
+}
+
+// Some are rows of the list. The others are short stretches of the documents, or are made up.
+fn random_phrases(
+  edit rng: random.Rng,
+  documents: [Document],
+  rows: [Row],
+  most: Int,
+) -> List<List<u32>> {
+  List.filled_by(rng.below(most + 1), _ => {
+    words = documents[rng.below(documents.size)].words[..]
+    stretch = words[rng.below(words.size + 1)..].first_items(1 + rng.below(6))
+    in_sentence = stretch[..stretch.find(0) else stretch.size].list()
+    if rng.below(3) == 0 and not rows.is_empty() {
+      copy rows[rng.below(rows.size)].words
+    } else if in_sentence.is_empty() {
+      random_words(edit rng, keys.size - 1)
+    } else {
+      in_sentence
+    }
+  })
+}
+
+fn type_ignore_file(edit rng: random.Rng, accepted: [List<u32>], standing: [List<u32>]) -> Text {
+  var lines: List<Text> = ["", "# so so so"]
+  for (phrases, marks) in [(accepted, ["", " "]), (standing, ["standing: ", "STANDING:"])] {
+    for phrase in phrases {
+      for _ in 0..1 + rng.below(2) {
+        typed =
+          phrase.map(word => pick(edit rng, spellings[word])).join(pick(edit rng, [" ", ", "]))
+        lines.push("{marks[rng.below(2)]}{typed}{pick(edit rng, ["", ".", "?"])}")
+      }
+    }
+  }
+
+  rng.shuffle(edit lines)
+  lines.join(pick(edit rng, ["\n", "\r\n"]))
+}
+
+fn Document.without(self, standing: [List<u32>]) -> Document {
+  Document { ..self, words: model.without_standing(@words, standing) }
+}
+
+// The draft has words that the issues lack. Half of the files have no standing words, so `mark`
+// leaves out much of the issues.
+test "both commands print what the model says, whatever is ignored" (seed: Int) with scenarios {
+  var rng = random.new(seed)
+  pieces = List.filled_by(4, _ => random_words(edit rng, keys.size - 2))
+  issues = List.filled_by(1 + rng.below(4), _ => from_pieces(edit rng, pieces, 3))
+  draft = from_pieces(edit rng, pieces + [random_words(edit rng, keys.size - 1)], 3)
+  (min_count, min_words, min_issues) = (2 + rng.below(2), 1 + rng.below(3), 1 + rng.below(2))
+
+  standing = random_phrases(edit rng, issues + [copy draft], [], 3 * rng.below(2))
+  remaining = issues.map(issue => issue.without(standing))
+  all_rows = expected_rows(remaining, min_count, min_words)
+  accepted = random_phrases(edit rng, [copy draft], all_rows, 5)
+  rows = all_rows.filter(row => row.issue_count >= min_issues and not accepted.has(row.words))
+
+  top = 1 + rng.below(rows.size + 1)
+  options = "-c {min_count} -w {min_words} --min-issues {min_issues} --ignore ignore.txt"
+  expect_output(
+    remaining,
+    draft.without(standing),
+    [(options, rows), ("{options} --top {top}", rows.first_items(top).list())],
+    IgnoreFile { text: type_ignore_file(edit rng, accepted, standing), accepted },
+  )
 }

@@ -1,7 +1,8 @@
 #!/usr/bin/env python3
 """Runs the built program on twenty years of weekly issues, about two million words, and on an
 archive with more different words than two bytes can number. It compares the whole list, and the
-notes on several drafts, with a plain count. It runs in an empty folder."""
+notes on several drafts, with a plain count. It does that again with 5,000 lines to ignore. It runs
+in an empty folder."""
 import collections
 import itertools
 import os
@@ -97,21 +98,46 @@ def run(*arguments):
     return subprocess.run(command, check=True, capture_output=True, text=True, timeout=30).stdout
 
 
-def check_list(folder, issues):
+def rows_of(words, issue_at, min_issues=1):
     """Returns the rows of the list, each as its count, its last issue and its phrase."""
-    words, issue_at = write_archive(folder, issues)
     phrases = sorted(reported(recurring(words)), key=lambda p: (-len(p[1]), -p[0], p[1][0]))
-    rows = [
+    return [
         [str(len(starts)), issue_at[starts[-1]], " ".join(words[starts[0] : starts[0] + length])]
         for length, starts in phrases
+        if len({issue_at[start] for start in starts}) >= min_issues
     ]
-    listed = [line.split(maxsplit=2) for line in run("list", folder).splitlines()[1:]]
+
+
+def check_list(folder, rows, *options):
+    listed = [line.split(maxsplit=2) for line in run("list", folder, *options).splitlines()[1:]]
     for got, wanted in itertools.zip_longest(listed, rows):
         assert got == wanted, (got, wanted)
-    return rows
 
 
-def check_mark(folder, rows, sentences, *options):
+def without_standing(words, standing):
+    left = list(words)
+    for length in {len(phrase) for phrase in standing}:
+        for start, stretch in enumerate(zip(*(words[at:] for at in range(length)))):
+            if stretch in standing:
+                left[start : start + length] = [None] * length
+    return left
+
+
+def marked_phrases(words, accepted):
+    """Returns each run of the sentence's words that has a use outside the accepted phrases."""
+    uses = [
+        (start, end, " ".join(words[start:end]))
+        for start, end in itertools.combinations(range(len(words) + 1), 2)
+    ]
+    spared = [(start, end) for start, end, phrase in uses if phrase in accepted]
+    return {
+        phrase
+        for start, end, phrase in uses
+        if not any(first <= start and end <= last for first, last in spared)
+    }
+
+
+def check_mark(folder, rows, sentences, *options, accepted=(), standing=()):
     """The draft has to come back with only marks added, and a note for each row that it uses."""
     draft = ". ".join(sentences) + "."
     with open("draft.md", "w") as file:
@@ -119,10 +145,12 @@ def check_mark(folder, rows, sentences, *options):
     marked, _, *notes = run("mark", folder, "draft.md", *options).splitlines()
     assert re.sub(r"==(.+?)==\[[0-9,]+\]", r"\1", marked) == draft
 
+    left = without_standing([w for s in sentences for w in s.split() + [None]], standing)
     used = {
-        " ".join(words[start:end])
-        for words in map(str.split, sentences)
-        for start, end in itertools.combinations(range(len(words) + 1), 2)
+        phrase
+        for is_gap, words in itertools.groupby(left, lambda word: word is None)
+        if not is_gap
+        for phrase in marked_phrases(list(words), accepted)
     }
     assert sorted(note.split(" ", 1)[1] for note in notes) == sorted(
         f"{phrase}: {count} uses, last in {issue}"
@@ -131,15 +159,35 @@ def check_mark(folder, rows, sentences, *options):
     )
 
 
+def check_ignoring(folder, words, issue_at, phrases, sentences):
+    """Half of the lines are standing words, of which some are rare enough to share a code."""
+    accepted = set(phrases[::8][:2500])
+    standing = {tuple(phrase.split()[:4]) for phrase in phrases[3::8][:2400]}
+    standing |= {(f"r{n}",) for n in range(0, 1600, 16)}
+    lines = sorted(accepted) + ["standing: " + " ".join(phrase) for phrase in sorted(standing)]
+    with open("ignore.txt", "w") as file:
+        file.write("\n".join(itertools.islice(itertools.cycle(lines), 5000)))
+
+    rows = rows_of(without_standing(words, standing), issue_at, min_issues=2)
+    rows = [row for row in rows if row[2] not in accepted]
+    assert len(rows) > 100
+    options = "--ignore", "ignore.txt", "--min-issues", "2"
+    check_list(folder, rows, *options)
+    check_mark(folder, rows, sentences, *options, accepted=accepted, standing=standing)
+
+
 def check_archive(folder, issues, opening):
     """Each draft begins with the sentences of `opening`. Returns the number of rows."""
-    rows = check_list(folder, issues)
+    words, issue_at = write_archive(folder, issues)
+    rows = rows_of(words, issue_at)
+    check_list(folder, rows)
     phrases = [phrase for _, _, phrase in rows]
     check_mark(folder, rows, opening + phrases)
 
     # A short draft has only a little of the archive searched, unless --top is given.
     check_mark(folder, rows, opening + phrases[::100])
     check_mark(folder, rows[:1000], opening + phrases[::100], "--top", "1000")
+    check_ignoring(folder, words, issue_at, phrases, opening + phrases)
     return len(rows)
 
 

@@ -45,6 +45,14 @@ passage = [f"passage{number:05}" for number in range(20_000)]
 write_archive("same", [passage] * 300)
 check_commands("same", passage, rows=1, megabytes=64)
 
+# A line of the ignore file may be as long. Standing words in the middle leave a row on each side.
+write_sentence("accepted.txt", passage)
+check("list", "same", "--ignore", "accepted.txt", lines=1, megabytes=64)
+check("mark", "same", "draft.md", "--ignore", "accepted.txt", lines=1, megabytes=64)
+write_sentence("standing.txt", ["standing:"] + passage[10:-10])
+check("list", "same", "--ignore", "standing.txt", lines=1 + 2, megabytes=64)
+check("mark", "same", "draft.md", "--ignore", "standing.txt", lines=2 + 2, megabytes=64)
+
 # Each copy has another word changed, so each stretch between two changes is a phrase of its own,
 # unless it spans more than 297 of them. The issues' text is 5 MB, and the list's is 260 MB.
 passage = [f"w{number}" for number in range(3000)]

@@ -22,6 +22,15 @@ echo '[1] to be fair this is number: 3 uses, last in 10.md' > note
 "$PROGRAM" mark issues issues/11.md 2> err | tail -n 1 | diff note -
 "$PROGRAM" mark issues - < issues/11.md 2> err | tail -n 1 | diff note -
 
+# Nor is an ignore file, which may be given by a link or come through a pipe.
+rm issues/11.md
+printf 'standing: number\nto be fair this is not\n' > issues/ignore.txt
+ln -s issues/ignore.txt link.txt
+echo '   3  10.md         to be fair this is' > row
+"$PROGRAM" list issues --ignore link.txt 2> err | tail -n +2 | diff row -
+rm issues/ignore.txt
+echo 'standing: number' | "$PROGRAM" list issues --ignore /dev/stdin 2> err | tail -n +2 | diff row -
+
 # A long issue may have a great many warnings. She gets them all, even if she only reads the list's
 # first line, and the run goes on if they can't be written.
 mkdir stray

@@ -14,7 +14,7 @@ import ./phrases {
   repeats, same_listing, same_uses, use_chains, use_swaps,
 }
 import ./sieve { Plan, Sieve, Sifter, home_of, is_bin }
-import ./spread { Spread }
+import ./spread { Spread, same_spread }
 import ./word_list { WordList, boundary }
 
 // A phrase has to be used twice to recur.
@@ -70,6 +70,27 @@ pub spec fn is_the_list(found: [Phrase], words: [u32], thresholds: Thresholds) -
         if thresholds.list(words, start, length) { is_among(found, words, start, length) }
       }
     }
+}
+
+// Asking for more issues never adds a row or changes one, and takes off just those in too few.
+pub proof fn more_issues_only_take_off(
+  words: [u32],
+  loose: Thresholds,
+  strict: Thresholds,
+  all: [Phrase],
+  fewer: [Phrase],
+) {
+  require loose.min_count == strict.min_count, loose.min_words == strict.min_words
+  require loose.spread.issue_ends == strict.spread.issue_ends,
+    loose.spread.min_issues <= strict.spread.min_issues
+  require is_the_list(all, words, loose), is_the_list(fewer, words, strict)
+  claim every phrase in fewer { all.has(phrase) } by { is_on_list(words, loose, all, phrase) }
+
+  claim every phrase in all {
+    fewer.has(phrase) == strict.spread.admits(words, phrase.first, phrase.length)
+  } by {
+    is_on_list(words, strict, fewer, phrase)
+  }
 }
 
 // Returns the phrases that meet the thresholds and aren't hidden, in no particular order.

@@ -63,11 +63,24 @@ pub spec fn PhraseTree.has(self, words: [u32], start: Int, end: Int) -> Bool {
 
 // Returns the end of the longest phrase that begins at `start` and ends by `limit`.
 pub inline fn PhraseTree.end_of_longest(self, words: WordList, start: Size, limit: Size) -> Int? {
+  require limit <= words.size()
   claim if result is some(end) { end <= limit and @has(words.numbers, start, end) }
   claim every end in (result else start) + 1..limit + 1 { not @has(words.numbers, start, end) }
 
   var phrase = u32(0), longest: Int? = none
   for next in start..limit {
+    invariant if next > start {
+      number_of(@table.pairs, words.numbers[start..next]) == phrase
+    } else {
+      phrase == 0
+    }
+
+    invariant if longest is some(end) { end <= next and @has(words.numbers, start, end) }
+    invariant every end in (longest else start) + 1..next + 1 {
+      not @has(words.numbers, start, end)
+    }
+
+    proof one_more_word(self, words.numbers, start, next)
     pair = @table.find(Pair { phrase, word: words.at(next) }) else break
     if @listed[pair] is not none { longest = next + 1 }
     phrase = pair + 1
@@ -94,6 +107,10 @@ pub fn PhraseTree.reaches(self, words: WordList) -> List<Int> {
 
   var reaches = List<Int>(), reach = 0
   for start in 0..words.size() {
+    invariant reaches.size == start
+    invariant every earlier, its_reach in reaches { @is_reach(words.numbers, earlier, its_reach) }
+    invariant @is_reach(words.numbers, start - 1, reach)
+
     reach = max(reach, @end_of_longest(words, start, words.size()) else 0)
     reaches.push(reach)
   }

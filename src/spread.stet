@@ -1,5 +1,7 @@
 // Tells a habit from a topic, by how many different issues use a phrase.
-import ./phrases { are_all_uses, is_use }
+part proofs/spread
+
+import ./phrases { are_all_uses, is_use, same_uses }
 
 pub type MinIssues = Int where it >= 1, "must be at least 1"
 
@@ -17,12 +19,15 @@ pub spec fn Spread.admits(self, words: [u32], start: Int, length: Int) -> Bool {
 // How many of the first `count` issues use the phrase.
 spec fn issues_using(words: [u32], start: Int, length: Int, ends: [Size], count: Int) -> Int {
   if count <= 0 { return 0 }
-  is_used = any at in (ends.get(count - 2) else 0)..(ends.get(count - 1) else 0) {
+  is_used = any at in end_of(ends, count - 1)..end_of(ends, count) {
     is_use(words, start, length, at)
   }
 
   issues_using(words, start, length, ends, count - 1) + Int(is_used)
 }
+
+// Where the first `count` issues end.
+spec fn end_of(ends: [Size], count: Int) -> Int { ends.get(count - 1) else 0 }
 
 // `uses` has all the positions of a phrase, in order.
 pub inline fn Spread.is_met_by(
@@ -36,13 +41,25 @@ pub inline fn Spread.is_met_by(
 
   if @min_issues == 1 { return true }
   var issue_count = 0, counted_end = 0
-  for at in uses {
+  spec var counted = 0
+  for index, at in uses {
+    invariant 0 <= counted <= @issue_ends.size and counted_end == end_of(@issue_ends, counted)
+    invariant issue_count
+      == issues_using(words, uses[0], length, @issue_ends, counted)
+      < @min_issues
+    invariant every earlier in 0..index { uses[earlier] < counted_end }
+
     if at < counted_end { continue }
     issue = @issue_ends.partition_point(end => end <= at)
-    counted_end = @issue_ends.get(issue) else break
+    proof unused_issues_add_nothing(words, uses[0], length, @issue_ends, counted, issue)
+    counted_end = @issue_ends.get(issue) else return false
     issue_count += 1
+    spec counted = issue + 1
+    prove issue_count == issues_using(words, uses[0], length, @issue_ends, counted)
+    proof count_only_rises(words, uses[0], length, @issue_ends, counted, @issue_ends.size)
     if issue_count == @min_issues { return true }
   }
 
+  proof unused_issues_add_nothing(words, uses[0], length, @issue_ends, counted, @issue_ends.size)
   false
 }

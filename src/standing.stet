@@ -1,6 +1,8 @@
 // Leaves out each use of the writer's standing words, by putting boundaries in its place.
 //
 // That's done once all the issues are read, so the words keep their positions and their issues.
+part proofs/standing
+
 import parallel
 import ./phrase_tree { PhraseTree }
 import ./word_list { Run, WordList, boundary, code_of, is_in_a_run }
@@ -13,14 +15,18 @@ const slot_bits = 19
 // A phrase's stem is its first three words, with boundaries for any that it lacks. `stems` has the
 // slot of each one set, which spares nearly every position a walk in the tree.
 pub type Standing { pub readonly tree: PhraseTree, stems: List<Bool> }
-  claim every phrase in @tree.phrases { @stems.get(slot_of_stem(phrase)) == true }
+  claim every phrase in @tree.phrases {
+    @stems.get(slot_of_stem(phrase.get(0), phrase.get(1), phrase.get(2))) == true
+  }
 
 // The phrases have to be different.
 pub fn Standing.of(phrases: [List<u32>]) -> Standing {
   claim result.tree.phrases == phrases
 
   var stems = List.filled(if phrases.is_empty() { 0 } else { 1 << slot_bits }, false)
-  for phrase in phrases { stems[slot_of_stem(phrase)] = true }
+  for phrase in phrases {
+    stems[slot_of_stem(phrase.get(0), phrase.get(1), phrase.get(2))] = true
+  }
 
   Standing { tree: PhraseTree.of(phrases), stems }
 }
@@ -33,7 +39,23 @@ pub fn Standing.leave_out(self, edit words: WordList) {
     @find_uses(words, chunk * chunk_size, min((chunk + 1) * chunk_size, words.size()))
   })
 
-  words.erase(by_chunk.flatten())
+  runs = by_chunk.flatten()
+  prove every chunk, its_runs in by_chunk {
+    @are_uses(
+      its_runs,
+      words.numbers,
+      chunk * chunk_size,
+      min((chunk + 1) * chunk_size, words.size()),
+    )
+  }
+
+  proof chunks_join(self, by_chunk, words.numbers)
+  prove @are_uses(runs, words.numbers, 0, words.size())
+  prove every position in 0..words.size() {
+    is_in_a_run(runs, position) == @tree.holds(words.numbers, position, position + 1)
+  }
+
+  words.erase(runs)
 }
 
 // Each word that's in a use has become a boundary, and each other word is as it was.
@@ -44,10 +66,29 @@ pub spec fn is_left_out(before: [u32], after: [u32], standing: PhraseTree) -> Bo
   }
 }
 
+// The runs have every word of the uses that begin from `first` up to `end`, and only words of uses.
+spec fn Standing.are_uses(self, runs: [Run], words: [u32], first: Int, end: Int) -> Bool {
+  (every run in runs {
+    every position in run.start..run.end { @tree.holds(words, position, position + 1) }
+  })
+    and every start in first..end {
+      every use_end in start..words.size + 1 {
+        if @tree.has(words, start, use_end) {
+          any run in runs { run.start <= start and use_end <= run.end }
+        }
+      }
+    }
+}
+
 // Returns the words of the uses that begin from `first` up to `end`. Uses that touch share a run.
 fn Standing.find_uses(self, words: WordList, first: Size, end: Size) -> List<Run> {
+  claim @are_uses(result, words.numbers, first, end)
+
   var runs = List<Run>()
   for start in first..end {
+    invariant @are_uses(runs, words.numbers, first, start)
+    invariant every run in runs { run.start <= start }
+
     if not @may_begin_at(words, start) { continue }
     use_end = @tree.end_of_longest(words, start, words.size()) else continue
     if edit runs.last() is some(last) and start <= last.end {
@@ -70,12 +111,8 @@ inline fn Standing.may_begin_at(self, words: WordList, start: Size) -> Bool {
     | @stems[slot_of(first, second, third)]
 }
 
-fn slot_of_stem(phrase: [u32]) -> Int {
-  slot_of(
-    code_of(phrase.get(0) else boundary),
-    code_of(phrase.get(1) else boundary),
-    code_of(phrase.get(2) else boundary),
-  )
+fn slot_of_stem(first: u32?, second: u32?, third: u32?) -> Int {
+  slot_of(code_of(first else boundary), code_of(second else boundary), code_of(third else boundary))
 }
 
 inline fn slot_of(first: u16, second: u16, third: u16) -> Int {

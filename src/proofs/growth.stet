@@ -434,6 +434,7 @@ proof fn makes_step(
       if is_use(words, list[0], length, start) { is_among(found, words, start, length) }
     } by {
       same_listing(words, list[0], length, start, thresholds.min_count)
+      same_spread(thresholds.spread, words, list[0], length, start)
     }
   }
 }
@@ -456,4 +457,21 @@ proof fn round_is_progress(
   claim has_added(at_first, found, starts, length + 1)
   claim has_shorter(found, words, starts, length + 1, thresholds)
   claim keeps_wanted(words, starts, kept, length + 1, thresholds)
+}
+
+// A phrase has only one right row.
+proof fn is_on_list(words: [u32], thresholds: Thresholds, found: [Phrase], phrase: Phrase) {
+  require is_the_list(found, words, thresholds)
+  claim found.has(phrase) == phrase.is_right(words, thresholds)
+
+  prove every other in found {
+    if phrase.is_right(words, thresholds)
+        and other.length == phrase.length
+        and is_use(words, other.first, other.length, phrase.first) {
+      other == phrase
+    }
+  } by {
+    same_uses(words, other.first, other.length, phrase.first)
+    use_swaps(words, other.first, other.length, phrase.first)
+  }
 }

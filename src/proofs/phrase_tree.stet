@@ -64,3 +64,33 @@ pub proof fn beginning_has_number(pairs: [Pair], words: [u32], size: Int) {
 
   if size < words.size { beginning_has_number(pairs, words[..words.size - 1], size) }
 }
+
+// A phrase that goes on to word `next` has a pair for it, and is that pair's phrase if it ends
+// there.
+proof fn one_more_word(tree: PhraseTree, words: [u32], start: Int, next: Int) {
+  require 0 <= start <= next < words.size
+
+  spec pairs = tree.table.pairs
+  spec longer = words[start..next + 1]
+  spec number = number_of(pairs, longer)
+  claim number == number_after(pairs, number_of(pairs, words[start..next]), words[next])
+  claim every end in next + 1..words.size + 1 {
+    if tree.has(words, start, end) { number > 0 }
+  } by {
+    beginning_has_number(pairs, words[start..end], next + 1 - start)
+  }
+
+  claim if number > 0 {
+    tree.has(words, start, next + 1) == (tree.listed[number - 1] is not none)
+  } by {
+    if tree.listed[number - 1] is some(index) { numbers_differ(pairs, tree.phrases[index], longer) }
+  }
+}
+
+// No use that begins by `position` ends after `reach`, and one ends there unless that's 0.
+spec fn PhraseTree.is_reach(self, words: [u32], position: Int, reach: Int) -> Bool {
+  (reach == 0 or any first in 0..position + 1 { @has(words, first, reach) })
+    and every first in 0..position + 1 {
+      every end in reach + 1..words.size + 1 { not @has(words, first, end) }
+    }
+}

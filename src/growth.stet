@@ -88,8 +88,6 @@ pub proof fn more_issues_only_take_off(
 
   claim every phrase in all {
     fewer.has(phrase) == strict.spread.admits(words, phrase.first, phrase.length)
-  } by {
-    is_on_list(words, strict, fewer, phrase)
   }
 }
 

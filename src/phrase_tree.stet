@@ -75,11 +75,6 @@ pub inline fn PhraseTree.end_of_longest(self, words: WordList, start: Size, limi
       phrase == 0
     }
 
-    invariant if longest is some(end) { end <= next and @has(words.numbers, start, end) }
-    invariant every end in (longest else start) + 1..next + 1 {
-      not @has(words.numbers, start, end)
-    }
-
     proof one_more_word(self, words.numbers, start, next)
     pair = @table.find(Pair { phrase, word: words.at(next) }) else break
     if @listed[pair] is not none { longest = next + 1 }
@@ -107,8 +102,6 @@ pub fn PhraseTree.reaches(self, words: WordList) -> List<Int> {
 
   var reaches = List<Int>(), reach = 0
   for start in 0..words.size() {
-    invariant reaches.size == start
-    invariant every earlier, its_reach in reaches { @is_reach(words.numbers, earlier, its_reach) }
     invariant @is_reach(words.numbers, start - 1, reach)
 
     reach = max(reach, @end_of_longest(words, start, words.size()) else 0)

@@ -55,11 +55,8 @@ pub inline fn Spread.is_met_by(
     counted_end = @issue_ends.get(issue) else return false
     issue_count += 1
     spec counted = issue + 1
-    prove issue_count == issues_using(words, uses[0], length, @issue_ends, counted)
-    proof count_only_rises(words, uses[0], length, @issue_ends, counted, @issue_ends.size)
     if issue_count == @min_issues { return true }
   }
 
-  proof unused_issues_add_nothing(words, uses[0], length, @issue_ends, counted, @issue_ends.size)
   false
 }

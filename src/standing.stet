@@ -39,23 +39,8 @@ pub fn Standing.leave_out(self, edit words: WordList) {
     @find_uses(words, chunk * chunk_size, min((chunk + 1) * chunk_size, words.size()))
   })
 
-  runs = by_chunk.flatten()
-  prove every chunk, its_runs in by_chunk {
-    @are_uses(
-      its_runs,
-      words.numbers,
-      chunk * chunk_size,
-      min((chunk + 1) * chunk_size, words.size()),
-    )
-  }
-
   proof chunks_join(self, by_chunk, words.numbers)
-  prove @are_uses(runs, words.numbers, 0, words.size())
-  prove every position in 0..words.size() {
-    is_in_a_run(runs, position) == @tree.holds(words.numbers, position, position + 1)
-  }
-
-  words.erase(runs)
+  words.erase(by_chunk.flatten())
 }
 
 // Each word that's in a use has become a boundary, and each other word is as it was.

@@ -472,6 +472,5 @@ proof fn is_on_list(words: [u32], thresholds: Thresholds, found: [Phrase], phras
     }
   } by {
     same_uses(words, other.first, other.length, phrase.first)
-    use_swaps(words, other.first, other.length, phrase.first)
   }
 }

@@ -1,8 +1,13 @@
 import random
 import ./helpers { pick, runs }
 
+fn IgnoreFile.typed(self, phrases: [List<u32>]) -> List<Text> {
+  phrases.map(phrase => phrase.map(word => @spelling(word)).join(" "))
+}
+
 fn accepted_in(text: Str) -> List<Text> {
-  parse("x", text).accepted.map(phrase => phrase.join(" "))
+  parsed = parse("x", text)
+  parsed.typed(parsed.accepted)
 }
 
 test "blank lines and comments are skipped, however the file was saved" {
@@ -21,11 +26,9 @@ test "the first line that isn't one phrase is named, and skipped lines count tow
 }
 
 test "standing: may be in any case, and only counts at the start of a line" {
-  expect parse("x", "STANDING:Bramble\n  Standing: # My Notes\nstanding by\nstill standing: me")
-    == IgnoreFile {
-      accepted: [["standing", "by"], ["still", "standing", "me"]],
-      standing: [["Bramble"], ["My", "Notes"]],
-    }
+  parsed = parse("x", "STANDING:Bramble\n  Standing: # My Notes\nstanding by\nstill standing: me")
+  expect parsed.typed(parsed.accepted) == ["standing by", "still standing me"]
+  expect parsed.typed(parsed.standing) == ["Bramble", "My Notes"]
 }
 
 test "standing words have to be one phrase too" {
@@ -37,7 +40,7 @@ test "standing words have to be one phrase too" {
 fn expect_read_back(text: Str) {
   for shown in runs(text).split_text(" | ").filter(run => not run.is_empty()) {
     read_back =
-      parse("x", shown).accepted.map(phrase => phrase.map(word => words.key(word)).join(" "))
+      accepted_in(shown).map(phrase => phrase.split(' ').map(word => words.key(word)).join(" "))
     expect read_back.has(shown)
   }
 }

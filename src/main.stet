@@ -71,7 +71,7 @@ fn warn(found: [Warning]) {
 
 // It also says which file that is, if that's known.
 fn read_ignore_file(given: cli.File?) -> (IgnoreFile, io.Stat?) {
-  file = given else return (IgnoreFile {}, none)
+  file = given else return (IgnoreFile.empty(), none)
   (ignore.parse(file.text(), io.read_text(file.path())), io.stat(file.path()))
 }
 
@@ -103,7 +103,7 @@ fn mark(folder: Path, given: cli.FileOrDash, options: Options) {
 
   // Whether a phrase is among the most used depends on all the others. And a use of standing words
   // may reach beyond the stretches that the stems would keep.
-  needs_all_words = options.top is not none or not ignore_file.standing.is_empty()
+  needs_all_words = options.top is not none or ignore_file.has_standing_words()
   focus = archive.Focus {
     not_issues: [draft_stat, ignore_stat].filter_map(stat => stat),
     stems: if needs_all_words { none } else { stems },

@@ -26,8 +26,8 @@ pub fn each_token(text: Str, visit: fn(Token)) {
 
 // Returns the words of a line, or none if it has no words, a second sentence, or anything that
 // doesn't count.
-pub fn one_phrase(line: Str) -> List<Text>? {
-  var layout = Layout.new(), found = List<Text>(), sentences = 0
+pub fn one_phrase(line: Str) -> List<Str>? {
+  var layout = Layout.new(), found = List<Str>(), sentences = 0
   _ = lay_out(line, edit layout)
   visit_tokens(line, layout, token => match token {
     :word(span) => found.push(line[span.start..span.end])

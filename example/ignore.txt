@@ -1,0 +1,3 @@
+# Fine by me
+for what it's worth
+standing: Notes from the Garden

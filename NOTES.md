@@ -3,8 +3,8 @@
 ## Open questions
 Each has the answer that the program gives today.
 
-- **Is a link in the ignore file something "that doesn't count"?** No. A phrase carries on through a link's text, so a footer's sentence can be pasted with its link. A line is refused for just the things that stop a phrase, which include a bare address and a tag such as `<h1>`.
-- **May a line of the ignore file be indented?** Yes. Space around a line is dropped first, so an indented `#` or `standing:` means what it would at the margin.
+- **May `--output` replace a file that the run reads?** No. The ticket says that FILE is replaced without asking, but rule 6 says that my files are never changed, and a slip such as `-o draft.md` would lose my own text. So the draft, the ignore file and any issue are refused, by whatever name, with exit code 1.
+- **May the result be saved in the archive?** Yes, but under a name such as `issues/marked.md` it's an issue from then on, since nothing tells it from one. Later runs count it, and refuse to replace it. A name that isn't an issue's, such as `issues/.marked.md`, can be used over and over.
 
 ## Rules that must always hold
 1. Every count is exactly the number of times that I wrote the phrase, and no recurring phrase is missed, unless I've accepted it or it's in too few issues.
@@ -12,13 +12,15 @@ Each has the answer that the program gives today.
 3. A phrase is hidden when, and only when, every use of it is inside one longer phrase that's on the list, or would be if I hadn't accepted it.
 4. What I quoted, and my standing footers, are never counted or marked.
 5. Every use of a listed phrase in my draft is marked, unless it lies wholly inside one use of an accepted phrase, and its note names the last issue that really used it.
-6. My files are never changed, and the marked draft is my draft with nothing but marks added.
+6. My files are never changed, apart from a FILE that I give to `--output` and that the run doesn't read. The marked draft is my draft with nothing but marks added.
 7. Memory doesn't balloon when a long passage is repeated.
 8. Whenever my words are left out because something other than a footer wasn't closed, I'm told where, unless the quotation carries on in the next paragraph.
 9. A file in which everything is closed gives no such warning.
 10. Before `--top` cuts the list, accepting a phrase takes off just its own row, and raising `--min-issues` just the rows of phrases in fewer issues. Neither ever adds a row or changes a count.
 11. No word in a use of standing words is counted or marked, and none of my other words is lost.
 12. Any phrase that I copy from the list into the ignore file is gone from the next list.
+13. After a run that succeeds, FILE holds exactly the bytes that would have been printed.
+14. A run that fails leaves FILE as it was, or doesn't make it, and leaves no other file behind.
 
 ## Other rules
 - Uses in one issue count separately.
@@ -46,7 +48,10 @@ Each has the answer that the program gives today.
 - Phrases that share a word in a draft share one mark, with a note for each. A draft with no listed phrase is printed unchanged.
 - A draft that's in the archive isn't counted as an issue, and its warnings aren't among the archive's, unless it comes through a pipe, which doesn't say what file it's from.
 - Each line of the ignore file is read by itself, as Markdown. So a list item's marker, a heading's `#` after `standing:`, and a sentence's closing mark are no part of its phrase.
+- A line of the ignore file may have a link, since a phrase carries on through a link's text. It's refused for just the things that stop a phrase, which include a bare address and a tag such as `<h1>`.
+- Space around a line of the ignore file is dropped first, so an indented `#` or `standing:` means what it would at the margin.
 - The list spells a few rare words in a way that an issue wouldn't be read, such as "ʼn" for "ŉ". A line of the ignore file that's spelled just as the list would spell a phrase means that phrase too, and isn't refused.
 - The ignore file is read first, so a refused line is all that's reported.
 - In the archive, names that begin with a period are skipped. Symbolic links are skipped with a warning.
 - An issue that can't be read, or isn't UTF-8, stops the run, since the counts would be wrong without it. So does an archive with no issues, or with over 4 billion words and sentences.
+- A FILE that's replaced keeps its permissions, and one that's a symbolic link stays a link to the new text. A FILE that's read-only, or in a read-only folder, can't be written. A pipe or a device is written as the output comes.

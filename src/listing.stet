@@ -63,27 +63,32 @@ fn rank(edit phrases: [Phrase]) {
   }
 }
 
-// The phrase is the last column, so that a long one doesn't push the others out of line.
+// Each page is laid out while the one before is written, so `add` can't wait.
 pub fn write_table<E>(issues: Corpus, phrases: [Phrase], add: nonblocking fn([u8]) fails E) {
-  if phrases.is_empty() { return add("No recurring phrases.\n") }
-
   columns = Columns.new(issues, phrases)
-  add(
-    "{"uses".pad_start(columns.count_width)}  {"last used in".pad_end(columns.issue_width)}  phrase\n"
-  )
+  add(columns.first_line(phrases))
+  if phrases.is_empty() { return }
 
-  // Each page is laid out while the one before is written.
   var pages = List.filled(2, List<List<u8>>()), done = 0
   _ = pages.pipeline(
     phrases.size,
     (_, edit pieces) => {
-      page = first_page(phrases[done..])
-      done += page.sum(rows => rows.size)
-      pieces = parallel.map(page, rows => columns.lay_out(issues, rows))
-      not page.is_empty()
+      pieces = columns.next_page(issues, phrases, edit done)
+      not pieces.is_empty()
     },
     (_, edit pieces) => for piece in pieces { add(piece) },
   )
+}
+
+// Writes the same table one page after another, for an `add` that may wait, as a file's does.
+pub fn write_table_in_turn<E>(issues: Corpus, phrases: [Phrase], add: fn([u8]) fails E) {
+  columns = Columns.new(issues, phrases)
+  add(columns.first_line(phrases))
+
+  var done = 0
+  while done < phrases.size {
+    for piece in columns.next_page(issues, phrases, edit done) { add(piece) }
+  }
 }
 
 // Returns the rows of each of its pieces.
@@ -117,6 +122,19 @@ fn Columns.new(issues: Corpus, phrases: [Phrase]) -> Columns {
     (a, b) => (max(a.0, b.0), max(a.1, b.1)),
   )
   Columns { count_width: max("uses".size, "{count}".size), issue_width, name_widths }
+}
+
+// The phrase is the last column, so that a long one doesn't push the others out of line.
+fn Columns.first_line(self, phrases: [Phrase]) -> Text {
+  if phrases.is_empty() { return "No recurring phrases.\n" }
+  "{"uses".pad_start(@count_width)}  {"last used in".pad_end(@issue_width)}  phrase\n"
+}
+
+// `done` counts the rows that have been laid out.
+fn Columns.next_page(self, issues: Corpus, phrases: [Phrase], edit done: Int) -> List<List<u8>> {
+  page = first_page(phrases[done..])
+  done += page.sum(rows => rows.size)
+  parallel.map(page, rows => @lay_out(issues, rows))
 }
 
 simd fn Columns.lay_out(self, issues: Corpus, phrases: [Phrase]) -> List<u8> {

@@ -1,11 +1,17 @@
 import ./helpers
 
+// It also checks that both ways of writing the table agree.
+fn written(issues: Corpus, phrases: [Phrase]) -> Text {
+  var output = List<u8>(), in_turn = List<u8>()
+  write_table(issues, phrases, piece => output.extend(piece))
+  write_table_in_turn(issues, phrases, piece => in_turn.extend(piece))
+  expect in_turn == output
+  output.utf8_lossy()
+}
+
 fn table_of(texts: [Str]) -> Text {
   issues = helpers.corpus_of(List.filled_by(texts.size, i => ("#{i + 1}", "{texts[i]}")))
-  var output = List<u8>()
-  phrases = pet_phrases(issues, Thresholds { min_count: 2, min_words: 2 })
-  write_table(issues, phrases, piece => output.extend(piece))
-  output.utf8_lossy()
+  written(issues, pet_phrases(issues, Thresholds { min_count: 2, min_words: 2 }))
 }
 
 test "phrases are ranked by uses, then by length, then by first use" {
@@ -42,10 +48,8 @@ test "the columns fit the largest count and the widest name that's shown" {
     ("日本語の名前です", "Go on. Ah yes."),
     ("é", "Ah yes."),
   ])
-  var output = List<u8>()
   phrases = pet_phrases(issues, Thresholds { min_count: 2, min_words: 2 })
-  write_table(issues, phrases, piece => output.extend(piece))
-  expect output.utf8_lossy().lines() == [
+  expect written(issues, phrases).lines() == [
     " uses  last used in      phrase",
     "10001  日本語の名前です  go on",
     "    2  é                 ah yes",
@@ -72,4 +76,13 @@ test "a page ends when it has enough words, however few rows those are" {
   phrase = Phrase { length: u32(length), count: 2, first: 1, last: 1 }
   rows = first_page(List.filled(2 * words_per_page, phrase)).sum(piece => piece.size)
   expect words_per_page <= rows * length < words_per_page + words_per_piece + length
+}
+
+test "a table of several pages has each row once, in order" {
+  text = "on ".repeat(words_per_piece).trim_end()
+  issues = helpers.corpus_of([("#1", text)])
+  length = u32(words_per_piece)
+  phrases = List.filled_by(70, row => Phrase { length, count: u32(99 - row), first: 1, last: 1 })
+  rows = phrases.map(phrase => "  {phrase.count}  #1            {text}\n")
+  expect written(issues, phrases) == "uses  last used in  phrase\n" + rows.join("")
 }

@@ -1,4 +1,5 @@
-// Generates an archive and a draft, and compares all that each command prints with the model.
+// Generates an archive and a draft, and compares all that each command prints or saves with the
+// model.
 import random
 import server/scenarios { CommandResult, run_command }
 import ./helpers { pick }
@@ -148,11 +149,18 @@ fn expect_output(
     }
 
     for (options, rows) in runs {
-      expect run_command("list issues {options}") == CommandResult { stdout: expected_list(rows) }
-      expect run_command("mark issues - {options}", input: draft.text)
-        == CommandResult { stdout: expected_marks(rows, draft, ignore_file.accepted) }
+      expect_result("list issues {options}", "", expected_list(rows))
+      marked = expected_marks(rows, draft, ignore_file.accepted)
+      expect_result("mark issues - {options}", draft.text, marked)
     }
   })
+}
+
+// Each result is saved over the one before, which may be longer.
+fn expect_result(command: Str, input: Str, expected: Str) {
+  expect run_command(command, input: input) == CommandResult { stdout: expected }
+  expect run_command("{command} -o result.md", input: input) == CommandResult {}
+  expect scenarios.read_file("result.md") == expected
 }
 
 test "both commands print what the model says" (seed: Int) with scenarios {

@@ -13,6 +13,7 @@ import ./growth { MinCount, MinWords, Thresholds }
 import ./ignore { IgnoreFile, Ignored }
 import ./listing
 import ./marking
+import ./output
 import ./prose
 import ./reader
 import ./shelf
@@ -28,6 +29,7 @@ data Options {
   min_issues: MinIssues = 1,  // the fewest different issues that use a phrase
   ignore: cli.File?,          // a file of phrases to leave off, one on each line
   top: Top?,                  // keep only the N most used phrases
+  output: cli.FileOrDash?,    // save the result to a file
   command: Command,
 }
 
@@ -43,6 +45,7 @@ Options is cli.Cli {
   min_issues as "--min-issues N",
   ignore as "--ignore FILE",
   top as "-n --top N",
+  output as "-o --output FILE",
   command as "COMMAND"
 }
 
@@ -51,6 +54,9 @@ type DraftIsNotText {}
 fn Options.thresholds(self) -> Thresholds {
   Thresholds { min_count: @min_count, min_words: @min_words }
 }
+
+// It's none if the result is to be printed.
+fn Options.output_file(self) -> cli.File? { @output?.file() }
 
 fn chosen_phrases(
   issues: corpus.Corpus,
@@ -83,7 +89,11 @@ fn list(folder: Path, options: Options) {
   ignored = ignore_file.numbered(issues)
   issues.leave_out_standing(ignored.standing)
   phrases = chosen_phrases(issues, ignored, options)
-  listing.write_table(issues, phrases, bytes => io.with_stdout(add => add(bytes)))
+  if options.output_file() is some(file) {
+    output.save(file, add => listing.write_table_in_turn(issues, phrases, add))
+  } else {
+    listing.write_table(issues, phrases, bytes => io.with_stdout(add => add(bytes)))
+  }
 }
 
 // Reads standard input if there's no path. It also says which file the draft is, if that's known.
@@ -123,7 +133,11 @@ fn mark(folder: Path, given: cli.FileOrDash, options: Options) {
   issues.leave_out_standing(ignored.standing)
   var phrases = chosen_phrases(issues, ignored, options)
   phrases.retain(phrase => stems.may_start_at(issues.words, phrase.first))
-  io.with_stdout(add => marking.write_marked(issues, phrases, draft, ignored, add))
+  if options.output_file() is some(file) {
+    output.save(file, add => marking.write_marked(issues, phrases, draft, ignored, add))
+  } else {
+    io.with_stdout(add => marking.write_marked(issues, phrases, draft, ignored, add))
+  }
 }
 
 fn run(options: Options) {
@@ -134,7 +148,7 @@ fn run(options: Options) {
 }
 
 fn main() -> u8 {
-  claim never uses files except [files.read]
+  claim never uses files except [files.read, output.save]
 
   options = cli.read<Options>("pet-phrases") catch e { return cli.report(e) }
   run(options) catch e {
@@ -145,6 +159,8 @@ fn main() -> u8 {
         1,
         "pet-phrases: {system.unquoted_line(refused.file)}:{refused.line}: not one phrase",
       )
+      output.NotSaved(failure) =>
+        io.report(1, "pet-phrases: {system.unquoted_line(failure.error.unquoted())}")
       archive.NoIssues(_) =>
         io.report(1, "pet-phrases: the archive has no past issues (.md, .markdown or .txt)")
       shelf.TooManyWords(_) =>

@@ -90,6 +90,7 @@ test "a wrong command line exits with 2" with scenarios {
     "list issues -n 0",
     "list issues --min-issues 0",
     "mark issues - --min-issues -1",
+    "list issues -o",
   )
   with_archive(() => { expect run_command(arguments).exit_code == 2 })
 }

@@ -1,0 +1,124 @@
+// These tests run the real main with --output, on a simulated machine.
+import server/scenarios { CommandResult, main_host, read_file, run_command, write_file }
+import ./main
+
+const draft =
+  "# Frost\n\nTo be fair, the beans had a good summer, and the café took most of them.\n"
+
+const marked =
+  "# Frost\n\n==To be fair==[1], the beans had a good summer, and the café took most of them.\n"
+    + "\n[1] to be fair: 3 uses, last in issue-10.md\n"
+
+const listed = "uses  last used in  phrase\n   3  issue-10.md   to be fair\n"
+
+fn with_files(scene: fn()) {
+  scenarios.run(main.main, autostart: false, () => {
+    write_file("issues/issue-9.md", "To be fair, it rained. To be fair, I slept.\n")
+    write_file("issues/issue-10.md", "It was cold, to be fair.\n")
+    write_file("draft.md", draft)
+    write_file("ignore.txt", "one of the\nHello. Goodbye.\n")
+    scene()
+  })
+}
+
+fn all_files() -> Map<Text, List<u8>> {
+  var files = Map<Text, List<u8>>()
+  main_host().edit_disk(disk => files = disk.files)
+  files
+}
+
+// The run has to fail with this message, and neither change nor make any file.
+fn expect_refusal(command: Str, message: Str) {
+  before = all_files()
+  expect run_command(command) == CommandResult { exit_code: 1, stderr: "pet-phrases: {message}\n" }
+  expect all_files() == before
+}
+
+test "a result is saved, outlasts a refused run, and is replaced by the next" with scenarios {
+  show = "mark issues result.md -c 99"
+  with_files(() => {
+    expect run_command("mark issues draft.md --output result.md") == CommandResult {}
+    expect run_command(show) == CommandResult { stdout: marked }
+    expect_refusal(
+      "mark issues draft.md --ignore ignore.txt -o result.md",
+      "ignore.txt:2: not one phrase",
+    )
+    expect run_command(show) == CommandResult { stdout: marked }
+    expect run_command("list issues -o result.md") == CommandResult {}
+    expect run_command(show) == CommandResult { stdout: listed }
+  })
+}
+
+test "a file of - is standard output" with scenarios {
+  with_files(() => {
+    expect run_command("mark issues - -o -", input: draft) == CommandResult { stdout: marked }
+    expect run_command("list issues --output -") == CommandResult { stdout: listed }
+    expect read_file("-") is none
+  })
+}
+
+test "a result with nothing found is saved too, even if it's empty" with scenarios {
+  (command, expected) = each(
+    ("list issues -c 99", "No recurring phrases.\n"),
+    ("mark issues draft.md -c 99", draft),
+    ("mark issues -", ""),
+  )
+  with_files(() => {
+    if each(false, true) { write_file("result.md", marked) }
+    expect run_command("{command} -o result.md") == CommandResult {}
+    expect read_file("result.md") == expected
+  })
+}
+
+test "warnings still go to standard error" with scenarios {
+  command = each("list issues", "mark issues draft.md")
+  with_files(() => {
+    write_file("issues/issue-11.md", "<q>")
+    write_file("draft.md", "{draft}<code>")
+    printed = run_command(command)
+    expect not printed.stderr.is_empty()
+    expect run_command("{command} -o result.md") == CommandResult { stderr: printed.stderr }
+    expect read_file("result.md") == printed.stdout
+  })
+}
+
+test "a file that can't be written is named as it was given" with scenarios {
+  command = each("list issues", "mark issues draft.md")
+  (name, reason) = each(
+    ("missing/list.txt", "no such file or folder"),
+    ("./missing//café.txt", "no such file or folder"),
+    ("draft.md/list.txt", "it isn't a folder"),
+    ("issues", "it's a folder"),
+  )
+  with_files(() => expect_refusal("{command} --output {name}", "{name}: {reason}"))
+}
+
+test "a run that can't read its files saves nothing" with scenarios {
+  (command, message) = each(
+    ("list x", "\"x\": no such file or folder"),
+    ("mark issues x", "\"x\": no such file or folder"),
+    ("list issues --ignore ignore.txt", "ignore.txt:2: not one phrase"),
+    ("list bad", "\"bad/1.md\": it isn't UTF-8 text"),
+    ("mark issues bad/1.md", "the draft isn't UTF-8 text"),
+  )
+  with_files(() => {
+    write_file("bad/1.md", [u8(0xff)])
+    if each(false, true) { write_file("result.md", "Old") }
+    expect_refusal("{command} -o result.md", message)
+  })
+}
+
+test "a disk that fills up midway leaves the file as it was" with scenarios {
+  command = each("list issues", "mark issues draft.md")
+  with_files(() => {
+    if each(false, true) { write_file("result.md", "Old") }
+    main_host().edit_disk(disk => disk.free_bytes = 10)
+    expect_refusal("{command} -o result.md", "result.md: the disk is full")
+  })
+}
+
+test "two runs that save at once leave one whole result" with scenarios {
+  with_files(() => {
+    scenarios.check_concurrent("list issues -o result.md", "mark issues draft.md -o result.md")
+  })
+}

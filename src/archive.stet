@@ -6,6 +6,7 @@ import system { FileKind }
 import unix { FileInfo }
 import ./corpus { Batch, Corpus }
 import ./draft_stems { DraftStems }
+import ./output
 import ./reader { Reader }
 import ./shelf { Shelving }
 import ./vocabulary { Lesson, NewWord, Vocabulary }
@@ -24,7 +25,12 @@ locked port Shelf = Shelving { next_batch, deliver, finish }
 
 // What the reading leaves out. `not_issues` has the draft and the ignore file, which may be kept in
 // the folder. With `stems`, it also leaves out the words that can't bear on the draft's marks.
-pub data Focus { not_issues: List<io.Stat> = [], stems: read DraftStems? = none }
+// `replaced` is the file that the result will replace, and the reading fails if that's an issue.
+pub data Focus {
+  not_issues: List<io.Stat> = [],
+  stems: read DraftStems? = none,
+  replaced: output.Replaced? = none,
+}
 
 // An issue that can't be read fails the whole call, since the counts would be wrong without it.
 pub fn read_issues(
@@ -39,8 +45,13 @@ pub fn read_issues(
       var reader = Reader.new()
       while Shelf.next_batch() is some(number) {
         some_names = names.chunk_up_to(number, files_per_batch)
-        batch = read_batch(folder, some_names, focus, edit reader) catch error {
-          Shelf.deliver(number, :failed(error))
+        batch = read_batch(folder, some_names, focus, edit reader) catch e {
+          failure: shelf.Failure = match e {
+            io.Error(error) => :unreadable(error)
+            output.IsAnInput(refusal) => :is_output(refusal)
+          }
+
+          Shelf.deliver(number, :failed(failure))
           break
         }
 
@@ -59,6 +70,7 @@ fn read_batch(folder: Path, names: [Text], focus: Focus, edit reader: Reader) ->
   for name in names {
     file = io.open(folder.inside(name) else fail io.error(folder, :invalid))
     stat = file.stat()
+    output.protect(stat, focus.replaced)
     if focus.not_issues.any(other => other.is_same_file(stat)) { continue }
     read_whole(file, stat, edit bytes)
     text = bytes.utf8() else fail file.error(:not_utf8)

@@ -81,9 +81,17 @@ fn read_ignore_file(given: cli.File?) -> (IgnoreFile, io.Stat?) {
   (ignore.parse(file.text(), io.read_text(file.path())), io.stat(file.path()))
 }
 
+// `inputs` are the files that have been read besides the issues. The result can't replace them.
+fn focus_without(inputs: [io.Stat?], options: Options) -> archive.Focus {
+  not_issues = inputs.filter_map(stat => stat)
+  replaced = output.file_to_replace(options.output_file())
+  for stat in not_issues { output.protect(stat, replaced) }
+  archive.Focus { not_issues, replaced }
+}
+
 fn list(folder: Path, options: Options) {
   (ignore_file, ignore_stat) = read_ignore_file(options.ignore)
-  focus = archive.Focus { not_issues: [ignore_stat].filter_map(stat => stat) }
+  focus = focus_without([ignore_stat], options)
   var issues = archive.read_issues(folder, focus: focus)
   warn(issues.warnings)
   ignored = ignore_file.numbered(issues)
@@ -115,7 +123,7 @@ fn mark(folder: Path, given: cli.FileOrDash, options: Options) {
   // may reach beyond the stretches that the stems would keep.
   needs_all_words = options.top is not none or ignore_file.has_standing_words()
   focus = archive.Focus {
-    not_issues: [draft_stat, ignore_stat].filter_map(stat => stat),
+    ..focus_without([draft_stat, ignore_stat], options),
     stems: if needs_all_words { none } else { stems },
   }
 
@@ -161,6 +169,10 @@ fn main() -> u8 {
       )
       output.NotSaved(failure) =>
         io.report(1, "pet-phrases: {system.unquoted_line(failure.error.unquoted())}")
+      output.IsAnInput(refused) => io.report(
+        1,
+        "pet-phrases: {system.unquoted_line(refused.name)}: can't replace a file that the run reads",
+      )
       archive.NoIssues(_) =>
         io.report(1, "pet-phrases: the archive has no past issues (.md, .markdown or .txt)")
       shelf.TooManyWords(_) =>

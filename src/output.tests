@@ -122,3 +122,41 @@ test "two runs that save at once leave one whole result" with scenarios {
     scenarios.check_concurrent("list issues -o result.md", "mark issues draft.md -o result.md")
   })
 }
+
+const is_an_input = "can't replace a file that the run reads"
+
+test "the draft, the ignore file and the issues are never replaced" with scenarios {
+  (command, name) = each(
+    ("mark issues draft.md", "draft.md"),
+    ("mark issues issues/issue-9.md", "issues/issue-9.md"),
+    ("mark issues draft.md --ignore ignore.txt", "ignore.txt"),
+    ("list issues --ignore ignore.txt", "ignore.txt"),
+    ("mark issues draft.md", "issues/issue-10.md"),
+    ("list issues", "issues/issue-9.md"),
+    ("list issues", "issues/old/50.txt"),
+  )
+  spelling = each("", "./", "issues/../") + name
+  with_files(() => {
+    write_file("ignore.txt", "one of the\n")
+    for number in 0..70 { write_file("issues/old/{number}.txt", "") }
+    expect_refusal("{command} -o {spelling}", "{spelling}: {is_an_input}")
+  })
+}
+
+test "a file in the archive that isn't an issue is replaced as any other is" with scenarios {
+  name = each("issues/.result.md", "issues/.results/1.md", "issues/result.out")
+  with_files(() => {
+    write_file(name, "Old")
+    expect run_command("mark issues draft.md -o {name}") == CommandResult {}
+    expect read_file(name) == marked
+  })
+}
+
+test "a result that's saved under an issue's name is an issue from then on" with scenarios {
+  command = "mark issues draft.md -o issues/result.md"
+  with_files(() => {
+    expect run_command(command) == CommandResult {}
+    expect read_file("issues/result.md") == marked
+    expect_refusal(command, "issues/result.md: {is_an_input}")
+  })
+}

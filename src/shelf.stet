@@ -1,6 +1,7 @@
 // Hands out batches of issues by number, and joins them in order, however they come back.
 import io
 import ./corpus { Batch }
+import ./output { IsAnInput }
 
 // Positions are 32 bits wide, which halves the memory that the search needs.
 const max_positions = 0xffff_ffff
@@ -10,7 +11,8 @@ const max_growth = 16
 
 pub type TooManyWords {}
 
-pub type Delivery = read(Batch) | failed(io.Error)
+pub type Failure = unreadable(io.Error) | is_output(IsAnInput)
+pub type Delivery = read(Batch) | failed(Failure)
 
 pub type Shelving {
   batch_count: Size,
@@ -19,7 +21,7 @@ pub type Shelving {
   all: Batch = Batch.new(),
   room: Size = 0,  // How many words `all` has reserved.
   early: Map<Int, Delivery> = Map(),
-  failure: io.Error? = none,
+  failure: Failure? = none,
 }
 
 pub fn Shelving.new(batch_count: Size) -> Shelving { Shelving { batch_count } }
@@ -37,14 +39,15 @@ pub fn Shelving.deliver(edit self, number: Int, take delivery: Delivery) {
     @joined += 1
     match take next {
       :read(batch) => @join(batch)
-      :failed(error) => @failure = error
+      :failed(failure) => @failure = failure
     }
   }
 }
 
 // Call it when each batch that was handed out is back. It fails with the earliest batch's failure.
-pub fn Shelving.finish(edit self) -> Batch fails io.Error | TooManyWords {
-  if @failure is some(error) { fail error }
+pub fn Shelving.finish(edit self) -> Batch fails io.Error | IsAnInput | TooManyWords {
+  if @failure is some(:unreadable(error)) { fail error }
+  if @failure is some(:is_output(refusal)) { fail refusal }
   if @has_failed() { fail TooManyWords {} }
   replace(edit @all, Batch.new())
 }

@@ -18,8 +18,8 @@ fn shelve(seed: Int, failing: [Int]) -> List<u16> {
 
     if out.is_empty() { return shelf.finish().words.codes }
     number = out.remove(rng.below(out.size))
-    error = io.Error { path: "{number}", reason: :denied }
-    shelf.deliver(number, if failing.has(number) { :failed(error) } else { batch_of(number) })
+    failure = Failure.unreadable(io.Error { path: "{number}", reason: :denied })
+    shelf.deliver(number, if failing.has(number) { :failed(failure) } else { batch_of(number) })
   }
 }
 

@@ -1,6 +1,7 @@
 // Saves a command's result to the file that --output names.
 import cli
 import io
+import system
 
 // The error's path is the file's name as it was given.
 pub data NotSaved { error: io.Error }
@@ -25,7 +26,29 @@ pub fn protect(input: io.Stat, replaced: Replaced?) {
 
 // The file keeps its old text unless all of the new is written.
 pub fn save(file: cli.File, fill: fn(fn([u8]) fails io.Error) fails io.Error) {
-  io.save_or_print(file.path(), fill) catch error { fail not_saved(file, error) }
+  earlier = file_to_replace(file)
+  io.save_or_print(file.path(), fill) catch error {
+    if error.reason != :other { fail not_saved(file, error) }
+    if not is_new(file, earlier) {
+      remove_leftover(file, error)
+      fail not_saved(file, error)
+    }
+
+    // Only the sync of the folder failed. The old text is gone, so it's too late to fail the run.
+    name = system.unquoted_line(file.text())
+    Log.line("pet-phrases: {name}: saved, but the disk failed, so a power cut may undo that")
+  }
+}
+
+// A failing disk can make a save lose track of its hidden file. The next save removes that, even if
+// it's given up at once. `error` is what the run reports, whatever happens here.
+fn remove_leftover(file: cli.File, error: io.Error) {
+  io.save_with(file.path(), _ => fail error) catch _ {}
+}
+
+fn is_new(file: cli.File, earlier: Replaced?) -> Bool {
+  current = file_to_replace(file) else return false
+  not (earlier is some(replaced) and replaced.stat.is_same_file(current.stat))
 }
 
 fn not_saved(file: cli.File, error: io.Error) -> NotSaved {

@@ -160,3 +160,50 @@ test "a result that's saved under an issue's name is an issue from then on" with
     expect_refusal(command, "issues/result.md: {is_an_input}")
   })
 }
+
+const more_than_all_calls = 60
+
+// The last of the calls is a sync of the folder, which comes after the file has been replaced.
+test "whichever call the disk fails, the exit code says what the file holds" with scenarios {
+  (command, expected) = each(("list issues", listed), ("mark issues draft.md", marked))
+  with_files(() => {
+    if each(false, true) { write_file("result.md", "Old") }
+    var files = all_files()
+    passing = each(0..=more_than_all_calls)
+    main_host().edit_disk(disk => disk.failing_calls = [passing])
+
+    result = run_command("{command} -o result.md")
+    if passing == more_than_all_calls {
+      expect result == CommandResult {}
+      main_host().edit_disk(disk => { expect not disk.failing_calls.is_empty() })
+    }
+
+    if result.exit_code == 0 {
+      files["result.md"] = copy expected.bytes
+    } else {
+      expect result.exit_code == 1
+    }
+
+    expect all_files() == files
+  })
+}
+
+test "a disk that fails once the file is replaced gives only a warning" with scenarios {
+  with_files(() => {
+    write_file("result.md", "Old")
+    scenarios.set_disk_fault(:error_after(1))
+    expect run_command("list issues -o result.md") == CommandResult {
+      stderr: "pet-phrases: result.md: saved, but the disk failed, so a power cut may undo that\n",
+    }
+
+    expect read_file("result.md") == listed
+  })
+}
+
+// The disk's errors are tried above. Here they'd need a run to fail after it had replaced the file.
+test "a kill or a power cut leaves the old file or the whole new one" with scenarios {
+  with_files(() => {
+    write_file("result.md", "Old")
+    scenarios.check_all_or_nothing("mark issues draft.md -o result.md", except: [:error])
+  })
+}

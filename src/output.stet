@@ -1,7 +1,9 @@
 // Saves a command's result to the file that --output names.
 import cli
 import io
+import sockets
 import system
+import tasks
 
 // The error's path is the file's name as it was given.
 pub data NotSaved { error: io.Error }
@@ -24,8 +26,22 @@ pub fn protect(input: io.Stat, replaced: Replaced?) {
   if replaced is some(file) and file.stat.is_same_file(input) { fail IsAnInput { name: file.name } }
 }
 
-// The file keeps its old text unless all of the new is written.
+// How long a save has to clear up after a signal.
+const grace = 5s
+
+// The file keeps its old text unless all of the new is written. A signal such as Ctrl-C cancels the
+// save, so that its hidden file is removed. Once the file is replaced, the run succeeds even so.
 pub fn save(file: cli.File, fill: fn(fn([u8]) fails io.Error) fails io.Error) {
+  _ = sockets.until_signal([:int, :term, :hup, :quit], grace, () => {
+    save_whole(file, add => fill(bytes => {
+      // A long result could outlast the grace period, so look for a signal before each piece.
+      if not tasks.yield_now() { fail io.error(file.path(), :canceled) }
+      add(bytes)
+    }))
+  })
+}
+
+fn save_whole(file: cli.File, fill: fn(fn([u8]) fails io.Error) fails io.Error) {
   earlier = file_to_replace(file)
   io.save_or_print(file.path(), fill) catch error {
     if error.reason != :other { fail not_saved(file, error) }

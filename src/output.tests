@@ -1,5 +1,8 @@
 // These tests run the real main with --output, on a simulated machine.
-import server/scenarios { CommandResult, main_host, read_file, run_command, write_file }
+import unix
+import server/scenarios {
+  CommandResult, main_host, read_file, run_command, start_command, write_file,
+}
 import ./main
 
 const draft =
@@ -205,5 +208,24 @@ test "a kill or a power cut leaves the old file or the whole new one" with scena
   with_files(() => {
     write_file("result.md", "Old")
     scenarios.check_all_or_nothing("mark issues draft.md -o result.md", except: [:error])
+  })
+}
+
+// The file's sync takes the first second, and the folder's takes the next.
+test "a signal stops a save and leaves nothing, unless the file is already replaced"
+    with scenarios {
+  signal: unix.SignalKind = each(:int, :term, :hup, :quit)
+  is_late = each(false, true)
+  with_files(() => {
+    write_file("result.md", "Old")
+    var files = all_files()
+    scenarios.set_disk_fault(:slow(1s))
+    process = start_command("mark issues draft.md -o result.md")
+    scenarios.wait(if is_late { 1500ms } else { 500ms })
+    process.signal(signal)
+
+    expect process.wait_for_exit(1m) == if is_late { 0 } else { Int(signal.exit_code()) }
+    if is_late { files["result.md"] = copy marked.bytes }
+    expect all_files() == files
   })
 }

@@ -94,8 +94,13 @@ def reported(phrases):
 
 
 def run(*arguments):
+    """Returns what the command prints, and checks that it would save the same."""
     command = [os.environ["PROGRAM"], *arguments]
-    return subprocess.run(command, check=True, capture_output=True, text=True, timeout=30).stdout
+    printed = subprocess.check_output(command, timeout=30)
+    assert subprocess.check_output([*command, "-o", "result.md"], timeout=30) == b""
+    with open("result.md", "rb") as file:
+        assert file.read() == printed
+    return printed.decode()
 
 
 def rows_of(words, issue_at, min_issues=1):

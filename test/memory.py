@@ -22,10 +22,14 @@ def write_sentence(path, words):
         file.write(" ".join(words) + ".\n")
 
 
+def count_lines(file):
+    return sum(piece.count(b"\n") for piece in iter(lambda: file.read(MB), b""))
+
+
 def check(*arguments, lines, megabytes):
     """The count of lines shows that the run did all of its work."""
     process = subprocess.Popen([os.environ["PROGRAM"], *arguments], stdout=subprocess.PIPE)
-    printed = sum(piece.count(b"\n") for piece in iter(lambda: process.stdout.read(MB), b""))
+    printed = count_lines(process.stdout)
     _, status, usage = os.wait4(process.pid, 0)
     peak = usage.ru_maxrss * 1024
     print(*arguments, f"took {peak // MB} MB")
@@ -60,3 +64,9 @@ changes = range(5, len(passage), 10)
 write_archive("edited", (passage[:at] + [f"x{at}"] + passage[at + 1 :] for at in changes))
 rows = sum(len(changes) + 1 - spanned for spanned in range(298))
 check_commands("edited", passage, rows, megabytes=64)
+
+# A result that's saved isn't held in memory either.
+for arguments, lines in (["list", "edited"], 1 + rows), (["mark", "edited", "draft.md"], 2 + rows):
+    check(*arguments, "-o", "result.md", lines=0, megabytes=64)
+    with open("result.md", "rb") as file:
+        assert count_lines(file) == lines

@@ -149,6 +149,9 @@ fn mark(folder: Path, given: cli.FileOrDash, options: Options) {
 }
 
 fn run(options: Options) {
+  claim if succeeds and options.output_file() is not none { output.save returned _ }
+  claim if options.output_file() is none { output.save never called }
+
   match options.command {
     :list(folder) => list(folder.path(), options)
     :mark(folder, draft) => mark(folder.path(), draft, options)
@@ -157,6 +160,10 @@ fn run(options: Options) {
 
 fn main() -> u8 {
   claim never uses files except [files.read, output.save]
+
+  // A run that fails has saved nothing, and one that's refused for its input hasn't begun to.
+  claim result == 0 or output.save never returned _
+  claim before output.save(_, _) { archive.read_issues returned _ }
 
   options = cli.read<Options>("pet-phrases") catch e { return cli.report(e) }
   run(options) catch e {

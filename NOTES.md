@@ -55,3 +55,4 @@ Each has the answer that the program gives today.
 - In the archive, names that begin with a period are skipped. Symbolic links are skipped with a warning.
 - An issue that can't be read, or isn't UTF-8, stops the run, since the counts would be wrong without it. So does an archive with no issues, or with over 4 billion words and sentences.
 - A FILE that's replaced keeps its permissions, and one that's a symbolic link stays a link to the new text. A FILE that's read-only, or in a read-only folder, can't be written. A pipe or a device is written as the output comes.
+- Once FILE has been replaced, the run succeeds. A Ctrl-C then comes too late, and a disk that then fails to make the change last gives a warning.

@@ -165,6 +165,9 @@ fn main() -> u8 {
   claim result == 0 or output.save never returned _
   claim before output.save(_, _) { archive.read_issues returned _ }
 
+  // No failure, a save's included, is reported as success.
+  claim result != 0 or run never failed
+
   options = cli.read<Options>("pet-phrases") catch e { return cli.report(e) }
   run(options) catch e {
     return match e {

@@ -512,3 +512,34 @@ test "any phrase that's copied from the list is gone from the next" with scenari
       == CommandResult { stdout: "No recurring phrases.\n" }
   })
 }
+
+test "a link or emphasis inside a word doesn't split it" with scenarios {
+  with_issues(
+    [
+      "Over in Tom's back garden. A well-known old trick. So 2*3 is six.\n",
+      "Over in [Tom](https://example.com)'s back garden. A *well*-known old trick. So 2*3 is six.\n",
+      "Over in **Tom**'s back garden. A <em>well</em>-known old **tr**ick. So 2*3 is six.\n",
+    ],
+    () => {
+      expect run_command("list issues") == listed([
+        "   3  3.md          over in tom's back garden",
+        "   3  3.md          so 2 3 is six",
+        "   3  3.md          a well-known old trick",
+      ])
+    },
+  )
+}
+
+test "nor does it split a word of the draft or the ignore file" with scenarios {
+  title = "# **Tom**'s Garden Notes\n\n"
+  issue = "{title}Over in Tom's back garden.\n"
+  habit = "over in [Tom](https://example.com)'s back garden"
+  standing = each("Tom's Garden Notes", "*Tom*'s Gar[den](https://example.com) Notes")
+  with_issues([issue, issue, issue], () => {
+    write_file("draft.md", "{title}We sat {habit} all day.\n")
+    expect run_ignoring("standing: {standing}\n", "mark issues draft.md") == CommandResult {
+      stdout: "{title}We sat =={habit}==[1] all day.\n\n"
+        + "[1] over in tom's back garden: 3 uses, last in 3.md\n",
+    }
+  })
+}

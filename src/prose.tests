@@ -191,7 +191,7 @@ test "a quotation that isn't closed ends with its paragraph" {
 
 test "apostrophes and inches don't open a quotation" {
   expect runs("'Tis the writers' rock 'n' roll of the '90s, ’round *Dune*'s 12\"x5\" sleeve\" here")
-    == "tis the writers rock n roll of the 90s round dune s 12 x5 sleeve here"
+    == "tis the writers rock n roll of the 90s round dune's 12 x5 sleeve here"
 }
 
 test "a block quotation is left out" {
@@ -220,7 +220,7 @@ test "a comment in the middle of a quotation doesn't end it" {
 }
 
 test "markup beside a single quotation mark doesn't change what it means" {
-  expect runs("<em>Dune</em>'s end") == "dune s end"
+  expect runs("<em>Dune</em>'s end") == "dune's end"
   expect runs("a 'see https://b.org/c'. Then\u{a0}'b' d") == "a | then | d"
 }
 

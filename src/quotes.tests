@@ -92,7 +92,7 @@ test "two apostrophes don't make a quotation" {
 test "the apostrophe of a longer word doesn't open a quotation" {
   expect runs("a '90s-era b. C") == "a 90s-era b | c"
   expect runs("the '90's b, '09-10 c") == "the 90's b 09-10 c"
-  expect runs("<em>You</em>'re b. C") == "you re b | c"
+  expect runs("<em>You</em>'re b. C") == "you're b | c"
 }
 
 fn with_apostrophe(edit rng: random.Rng) -> Text {

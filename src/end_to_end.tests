@@ -12,11 +12,11 @@ const keys: List<Text> = ["", "so", "it's", "café", "well", "understandable", "
 const spellings: List<List<Text>> = [
   [],
   ["so", "So"],
-  ["it's", "IT’S", "it&rsquo;s", "it\\'s", "it\u{2bc}s", "it‘s", "it´s"],
-  ["café", "Cafe\u{301}", "caf&eacute;", "CAF&#xC9;"],
-  ["well", "WELL", "&#119;ell"],
+  ["it's", "IT’S", "it&rsquo;s", "it\\'s", "it\u{2bc}s", "it‘s", "it´s", "i*t*'s"],
+  ["café", "Cafe\u{301}", "caf&eacute;", "CAF&#xC9;", "c[af](https://so.so)é"],
+  ["well", "WELL", "&#119;ell", "w<em>el</em>l"],
   ["understandable", "Understandable", "under\u{ad}standable", "understand&shy;able"],
-  ["understandably"],
+  ["understandably", "under**stand**ably"],
 ]
 
 const joins: List<Text> = [" ", ", ", "\n", " — ", "; *", "](https://so.so) "]

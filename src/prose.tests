@@ -312,6 +312,7 @@ const groups: List<Text> = [
   "`$[$]$[^$]($![$&amp;$&$<$>$https://a.org/b$://$www.a/$<em>$<br>$<q>$</q>",
   "<!--$-->$<!-- footer -->$<!-- /footer -->$<footer>$</footer>",
   "\n# $\n- $\n1. $\n> $\n```\n$---\n$\n• $\n-- \n$\n[a]: /b",
+  "**$__$~~$</em>$[so](a)$](a)$[7]$<a>",
   "\n[^a]:$\n-|-\n$\n~~~$◦$。",
   "\\$\\'$\\.$&eacute;$&#97;$&rsquo;$&quot;$&#46;$&#$;$\u{ad}$\u{2bc}",
 ]

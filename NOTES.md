@@ -21,6 +21,7 @@ Each has the answer that the program gives today.
 12. Any phrase that I copy from the list into the ignore file is gone from the next list.
 13. After a run that succeeds, FILE holds exactly the bytes that would have been printed.
 14. A run that fails leaves FILE as it was, or doesn't make it, and leaves no other file behind.
+15. A count is the same whichever of my letters I link or emphasize.
 
 ## Other rules
 - Uses in one issue count separately.
@@ -31,6 +32,7 @@ Each has the answer that the program gives today.
 - "Don't", "well-known", "1,000", "3.5" and "example.com" are each one word. So is an unbroken run of a script that has no spaces.
 - A sentence ends at a period, a question or exclamation mark or an ellipsis, in any script, and with its paragraph, heading, list item, footnote or table cell. Commas, colons, semicolons, dashes and single line breaks don't end one.
 - The period of a title such as "Dr.", or of "e.g.", "i.e.", "vs." or "cf.", doesn't end a sentence. That of "etc.", "U.S." and a few others does, unless a lower-case letter, a comma, a colon or a semicolon comes next. Any other period after a word does, even an initial's.
+- Emphasis, `~~`, a styling tag or a link doesn't split a word, or change what a period or a quotation mark beside it means. So `**Tom**'s` is one word, in an issue, a draft or the ignore file.
 - A phrase carries on through emphasis and a link's text. It stops at a quotation, code, a bare address, a picture, a comment or an HTML tag that isn't just styling. A bare address has `://`, or begins with `www.` and has a path.
 - An HTML entity, or a mark after a backslash, counts as the character that it shows. So `&quot;` marks a quotation, and `\<footer>` isn't a tag.
 - A `>` runs to the end of its paragraph, so her own line right under a `>` line is part of that quotation.

@@ -2,7 +2,6 @@
 // backslash, and then it's never markup.
 import html
 
-const escape_starts = ascii_set("&\\")
 const entity_bytes = ascii_set_where(c => c is 'a'..='z' | 'A'..='Z' | '0'..='9' | '#')
 const escapable = ascii_set_where(c => c is '!'..='/' | ':'..='@' | '['..='`' | '{'..='~')
 
@@ -25,19 +24,6 @@ pub fn last_char(text: Str) -> Char? {
 
   start = try text.bytes.find_last_where(byte => byte is not 0x80..=0xbf)
   (try text.decode_char(start)).0
-}
-
-pub inline fn may_have_escapes(text: Str) -> Bool { text.find_in(escape_starts) is not none }
-
-// Returns the text with each character typed as itself.
-pub fn unescaped(text: Str) -> Text {
-  var shown = "", at = 0
-  while char_at(text, at) is some((c, size)) {
-    shown.push_char(c)
-    at += size
-  }
-
-  shown
 }
 
 // Markdown needs the semicolon. Of the few entities that are two characters, this gives the first.

@@ -3,7 +3,6 @@
 // Most prose is ASCII words, spaces and a little punctuation, which vector code reads 64 bytes at a
 // time. That leaves the other bytes flagged as special, for prose.stet to read one by one.
 import masks
-import ./chars
 import ./words
 
 // The zeros after the folded text let a read begin at any byte of any row.
@@ -95,16 +94,16 @@ pub inline fn Layout.erase(edit self, start: Size, end: Size) {
   })
 }
 
-// Its entities and escapes are replaced in the folded text, with zeros after the shorter word. So
-// its spelling and its sketch are those of the same word typed plainly.
+// The folded text gets the word as it's shown, with zeros after it if that's shorter. So its
+// spelling and its sketch are those of the same word typed plainly.
 pub inline fn Layout.add_word(edit self, start: Size, word: Str) {
   @edit_range(start, start + word.size, (edit row, range) => {
     row.word |= range
     row.stop &= ~range
   })
 
-  if chars.may_have_escapes(word) {
-    shown = chars.unescaped(word).lower_ascii()
+  if words.may_be_shown_otherwise(word) {
+    shown = words.shown(word).lower_ascii()
     edit folded = @folded[start..start + word.size]
     folded.fill(0)
     folded[..shown.size].copy_from(shown)
@@ -175,7 +174,11 @@ inline fn classify(folded: [u8], edit rows: [Row]) {
       & masks.bitmask_x64(k => (bytes[k] == '.') | (bytes[k] == '?') | (bytes[k] == '!'))
     pauses =
       before_blank & masks.bitmask_x64(k => (bytes[k] == ',') | (bytes[k] -% ':' <= ';' - ':'))
-    spaces = masks.bitmask_x64(k => (bytes[k] <= ' ') | (bytes[k] -% '(' <= '*' - '('))
+
+    // A word may go on after the star of its emphasis.
+    inner_stars = masks.bitmask_x64(k => bytes[k] == '*') & after_letter & ~before_blank
+    spaces =
+      masks.bitmask_x64(k => (bytes[k] <= ' ') | (bytes[k] -% '(' <= '*' - '(')) & ~inner_stars
 
     line_break = masks.bitmask_x64(k => bytes[k] == '\n')
     row = Row { word, stop, special: ~(word | stop | pauses | spaces), line_break }

@@ -4,6 +4,7 @@ import ./warnings { Opener }
 import ./words
 
 const after_tag_name = ascii_set(" \t\r\n\u{c}/>")
+const styling_starts = ascii_set("*_~[]<")
 
 // A sentence carries on through these tags, and stops at any other.
 const styling_tags: List<Text> = ["a", "b", "em", "i", "mark", "span", "strong", "u"]
@@ -43,12 +44,61 @@ pub fn markup_at(document: Str, at: Int, block_end: Int) -> Markup? {
       Markup { end: at + try size_of_brackets(rest, '[', ']'), stops: false }
     }
     // This is where a link leads. Its text has already been read as prose.
-    ']' => {
-      target = size_of_brackets(rest[1..], '(', ')') else size_of_brackets(rest[1..], '[', ']')
-      Markup { end: at + 1 + try target, stops: false }
-    }
+    ']' => Markup { end: at + 1 + try size_of_target(rest[1..]), stops: false }
     else => none
   }
+}
+
+// A run of markup that only styles or links the text beside it, and so may be inside a word. It may
+// be empty.
+pub data Styling { end: Int, stars: Int = 0, underscores: Int = 0, opens_link: Bool = false }
+
+// A word may end before its link does. So `is_word` says that the text is one word, in which any
+// bracket is a link's.
+pub inline fn styling_at(text: Str, at: Int, is_word: Bool = false) -> Styling {
+  may_begin = text.get(at) is some(byte) and styling_starts.has(byte)
+  if may_begin { read_styling(text, at, is_word) } else { Styling { end: at } }
+}
+
+fn read_styling(text: Str, at: Int, is_word: Bool) -> Styling {
+  var styling = Styling { end: at }
+  loop {
+    rest = text[styling.end..]
+    styling.end += match rest.bytes {
+      ['*', ..] => {
+        styling.stars += 1
+        1
+      }
+      ['_', ..] => {
+        styling.underscores += 1
+        1
+      }
+      ['~', '~', ..] => 2
+      ['[', ..] if is_word or begins_link(rest) => {
+        styling.opens_link = true
+        1
+      }
+      [']', ..] => 1 + (size_of_target(rest[1..]) else break)
+      ['<', ..] if tag_at(rest) is some(tag) and styling_tags.has(tag.name) => {
+        if tag.name == "a" and not tag.is_closing { styling.opens_link = true }
+        tag.size
+      }
+      else => break
+    }
+  }
+
+  styling
+}
+
+fn begins_link(rest: Str) -> Bool {
+  not rest.starts_with("[^")
+    and size_of_brackets(rest, '[', ']') is some(size)
+    and size_of_target(rest[size..]) is not none
+}
+
+// `rest` is what follows a link's text.
+fn size_of_target(rest: Str) -> Int? {
+  size_of_brackets(rest, '(', ')') else size_of_brackets(rest, '[', ']')
 }
 
 // If a footer's mark is at `at`, returns where the footer ends.

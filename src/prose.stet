@@ -96,17 +96,16 @@ simd fn scan_block(
     at = plain_end
 
     (c, size) = chars.char_at(text, at) else break
-    end = words.end_of_word(text, at)
-    if end > at and markup.end_of_url(text, at, end) is some(url_end) {
+    found = words.word_at(text, at)
+    if found is some(word) and markup.end_of_url(text, at, word.end) is some(url_end) {
       layout.has_cut = true
       at = skip(edit layout, at, url_end, stops: true)
-    } else if end > at {
+    } else if found is some(word) {
+      end = word.end
       if quotation.is_inside() { layout.erase(at, end) } else { layout.add_word(at, text[at..end]) }
-      at = if words.end_of_own_period(text, at, end) is some(period_end) {
-        skip(edit layout, end, period_end, stops: false)
-      } else {
-        end
-      }
+      quotation.see_word(word)
+      at = words.end_of_own_period(text, word) else word.reach
+      if at > end { layout.erase(end, at) }
     } else if markup.markup_at(document, at, block_end) is some(skipped) {
       if skipped.unclosed is some(opener) { unclosed.push(Unclosed { opener, at }) }
       if skipped.stops { layout.has_cut = true }

@@ -267,13 +267,14 @@ fn plain_scan_block(document: Str, start: Int, block_end: Int, visit: fn(Token))
   text = document[..block_end]
   var at = start, quotation = Quotes.new()
   while chars.char_at(text, at) is some((c, size)) {
-    end = words.end_of_word(text, at)
-    if end > at and markup.end_of_url(text, at, end) is some(url_end) {
+    found = words.word_at(text, at)
+    if found is some(word) and markup.end_of_url(text, at, word.end) is some(url_end) {
       visit(:stop)
       at = url_end
-    } else if end > at {
-      if not quotation.is_inside() { visit(:word(Span { start: at, end })) }
-      at = words.end_of_own_period(text, at, end) else end
+    } else if found is some(word) {
+      if not quotation.is_inside() { visit(:word(Span { start: at, end: word.end })) }
+      quotation.see_word(word)
+      at = words.end_of_own_period(text, word) else word.end
     } else if markup.markup_at(document, at, block_end) is some(skipped) {
       if skipped.stops { visit(:stop) }
       is_later_footer = skipped.is_footer and skipped.end > block_end
@@ -354,7 +355,7 @@ test "a layout keeps nothing from the text before" {
 test "an ASCII word's key is what the rules for any word give" {
   for byte in '!'..='~' {
     word = "a{Char(byte)}B"
-    expect words.key(word) == unicode.name_key(word)
+    expect words.key(word) == unicode.name_key(if byte is '*' | '[' { "aB" } else { word })
   }
 }
 

@@ -155,12 +155,18 @@ test "a file in the archive that isn't an issue is replaced as any other is" wit
   })
 }
 
-test "a result that's saved under an issue's name is an issue from then on" with scenarios {
-  command = "mark issues draft.md -o issues/result.md"
+const would_be_an_issue = "can't save a result where it would be an issue"
+
+test "a result isn't saved where it would be an issue" with scenarios {
+  command = each("list issues", "mark issues draft.md")
+  name = each("issues/marked.md", "./issues/marked.md", "issues/../issues/MARKED.TXT")
+  with_files(() => expect_refusal("{command} -o {name}", "{name}: {would_be_an_issue}"))
+}
+
+test "a result is saved in the archive under a name that's no issue's" with scenarios {
   with_files(() => {
-    expect run_command(command) == CommandResult {}
-    expect read_file("issues/result.md") == marked
-    expect_refusal(command, "issues/result.md: {is_an_input}")
+    expect run_command("list issues -o issues/.list.md") == CommandResult {}
+    expect run_command("mark issues issues/.list.md -c 99") == CommandResult { stdout: listed }
   })
 }
 

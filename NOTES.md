@@ -1,10 +1,7 @@
 # Notes
 
 ## Open questions
-Each has the answer that the program gives today.
-
-- **May `--output` replace a file that the run reads?** No. The ticket says that FILE is replaced without asking, but rule 6 says that my files are never changed, and a slip such as `-o draft.md` would lose my own text. So the draft, the ignore file and any issue are refused, by whatever name, with exit code 1.
-- **May the result be saved in the archive?** Yes, but under a name such as `issues/marked.md` it's an issue from then on, since nothing tells it from one. Later runs count it, and refuse to replace it. A name that isn't an issue's, such as `issues/.marked.md`, can be used over and over.
+None.
 
 ## Rules that must always hold
 1. Every count is exactly the number of times that I wrote the phrase, and no recurring phrase is missed, unless I've accepted it or it's in too few issues.
@@ -22,6 +19,7 @@ Each has the answer that the program gives today.
 13. After a run that succeeds, FILE holds exactly the bytes that would have been printed.
 14. A run that fails leaves FILE as it was, or doesn't make it, and leaves no other file behind.
 15. A count is the same whichever of my letters I link or emphasize.
+16. Saving a result never changes what that archive lists next.
 
 ## Other rules
 - Uses in one issue count separately.

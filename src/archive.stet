@@ -101,6 +101,27 @@ fn read_whole(file: io.File, stat: io.Stat, edit bytes: List<u8>) {
   if not is_whole { bytes = file.read_all() }
 }
 
+// Says whether a new file at `path`, which isn't itself a link, would be one of the folder's
+// issues.
+pub fn would_be_issue(folder: Path, path: Path) -> Bool {
+  name = (path.name() else return false).text()
+  if is_hidden(name) or not has_issue_extension(name) or not io.is_within(path, folder) {
+    return false
+  }
+
+  is_new_name(path, "{folder}/{name}")
+    or io.walk(folder, enter: below => not is_hidden(below)).any(entry => {
+      entry.stat.kind == :folder
+        and not is_hidden(entry.name)
+        and is_new_name(path, "{entry.path}/{name}")
+    })
+}
+
+// Says whether `name` is free, and `path` leads to it.
+fn is_new_name(path: Path, name: Path) -> Bool {
+  io.stat_no_follow(name) is none and io.is_within(path, name)
+}
+
 // Returns their paths in the folder, from the oldest to the newest.
 fn issue_names(folder: Path) -> List<Text> {
   var names = List<Text>(), links = List<Text>()

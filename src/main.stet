@@ -98,7 +98,7 @@ fn list(folder: Path, options: Options) {
   issues.leave_out_standing(ignored.standing)
   phrases = chosen_phrases(issues, ignored, options)
   if options.output_file() is some(file) {
-    output.save(file, add => listing.write_table_in_turn(issues, phrases, add))
+    output.save(file, folder, add => listing.write_table_in_turn(issues, phrases, add))
   } else {
     listing.write_table(issues, phrases, bytes => io.with_stdout(add => add(bytes)))
   }
@@ -142,7 +142,7 @@ fn mark(folder: Path, given: cli.FileOrDash, options: Options) {
   var phrases = chosen_phrases(issues, ignored, options)
   phrases.retain(phrase => stems.may_start_at(issues.words, phrase.first))
   if options.output_file() is some(file) {
-    output.save(file, add => marking.write_marked(issues, phrases, draft, ignored, add))
+    output.save(file, folder, add => marking.write_marked(issues, phrases, draft, ignored, add))
   } else {
     io.with_stdout(add => marking.write_marked(issues, phrases, draft, ignored, add))
   }
@@ -163,7 +163,7 @@ fn main() -> u8 {
 
   // A run that fails has saved nothing, and one that's refused for its input hasn't begun to.
   claim result == 0 or output.save never returned _
-  claim before output.save(_, _) { archive.read_issues returned _ }
+  claim before output.save(_, _, _) { archive.read_issues returned _ }
 
   // No failure, a save's included, is reported as success.
   claim result != 0 or run never failed
@@ -182,6 +182,10 @@ fn main() -> u8 {
       output.IsAnInput(refused) => io.report(
         1,
         "pet-phrases: {system.unquoted_line(refused.name)}: can't replace a file that the run reads",
+      )
+      output.WouldBeAnIssue(refused) => io.report(
+        1,
+        "pet-phrases: {system.unquoted_line(refused.name)}: can't save a result where it would be an issue",
       )
       archive.NoIssues(_) =>
         io.report(1, "pet-phrases: the archive has no past issues (.md, .markdown or .txt)")

@@ -1,15 +1,20 @@
 // Saves a command's result to the file that --output names.
 import cli
+import file_details
 import io
 import sockets
 import system
 import tasks
+import ./archive
 
 // The error's path is the file's name as it was given.
 pub data NotSaved { error: io.Error }
 
 // Saving would replace the draft, the ignore file or an issue.
 pub data IsAnInput { name: Text }
+
+// Saving would add an issue to the archive.
+pub data WouldBeAnIssue { name: Text }
 
 // The file that a save would replace.
 pub type Replaced { name: Text, stat: io.Stat }
@@ -26,12 +31,32 @@ pub fn protect(input: io.Stat, replaced: Replaced?) {
   if replaced is some(file) and file.stat.is_same_file(input) { fail IsAnInput { name: file.name } }
 }
 
+// A name that's taken makes no new file, and `protect` has refused it if it's an issue's.
+fn would_make_issue(path: Path, archive_folder: Path) -> Bool {
+  if io.stat(path) is not none { return false }
+  archive.would_be_issue(
+    archive_folder,
+    file_details.resolve_link(path),
+  ) catch io.Error { reason: :not_folder, .. } {
+    false  // Nothing can be made below a file, and the save says why.
+  }
+}
+
 // How long a save has to clear up after a signal.
 const grace = 5s
 
 // The file keeps its old text unless all of the new is written. A signal such as Ctrl-C cancels the
 // save, so that its hidden file is removed. Once the file is replaced, the run succeeds even so.
-pub fn save(file: cli.File, fill: fn(fn([u8]) fails io.Error) fails io.Error) {
+pub fn save(
+  file: cli.File,
+  archive_folder: Path,
+  fill: fn(fn([u8]) fails io.Error) fails io.Error,
+) {
+  is_refused = would_make_issue(file.path(), archive_folder) catch error {
+    fail not_saved(file, error)
+  }
+
+  if is_refused { fail WouldBeAnIssue { name: file.text() } }
   _ = sockets.until_signal([:int, :term, :hup, :quit], grace, () => {
     save_whole(file, add => fill(bytes => {
       // A long result could outlast the grace period, so look for a signal before each piece.

@@ -543,3 +543,26 @@ test "nor does it split a word of the draft or the ignore file" with scenarios {
     }
   })
 }
+
+// The habit has to be marked after the passage, and nowhere in it.
+fn expect_only_her_words_marked(passage: Str) {
+  with_one_habit(() => {
+    expect run_command("mark issues -", input: "{passage}At the end of the day.\n")
+      == CommandResult { stdout: "{passage}{marked_habit}{habit_note}" }
+  })
+}
+
+test "a quotation runs to its last mark" with scenarios {
+  expect_only_her_words_marked(
+    each(
+      "“Sow them 2\" deep at the end of the day,” she said. ",
+      "“His sign said “$5 a bag” at the end of the day,” she said. ",
+      "“He wrote “…and so on” at the end of the day,” she said. ",
+      "““Sungold” is best at the end of the day,” she said. ",
+      "‘The boys’ mother was <em>very</em> cross at the end of the day,’ she said. ",
+      "‘The boys’ mother typed `ls` at the end of the day,’ she said. ",
+      "‘Good ol’ Tom left at the end of the day,’ she said. ",
+      "I read \"Catch 22\" twice. ",
+    )
+  )
+}

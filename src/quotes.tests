@@ -119,3 +119,12 @@ test "a closing mark that has no opening one costs her nothing" {
   after = each("", ".", ",", ";", "?", ")")
   expect runs("a {before}{each("'", "’")}{after} hers").ends_with("hers")
 }
+
+test "her words between two quotations are read, though the first ends like an apostrophe" {
+  expect runs("a ‘Black Russian’ b “‘Sungold’ c” d") == "a | b | d"
+  expect runs("a ‘Black Russian’ b cup o’ tea") == "a | b cup o tea"
+}
+
+test "a quotation ends at its own mark, though that faces inward or a word comes right after" {
+  expect runs("“I never—”she paused—“said that.” d") == "she paused | d"
+}

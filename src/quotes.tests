@@ -128,3 +128,77 @@ test "her words between two quotations are read, though the first ends like an a
 test "a quotation ends at its own mark, though that faces inward or a word comes right after" {
   expect runs("“I never—”she paused—“said that.” d") == "she paused | d"
 }
+
+// Some of these have marks of their own, which aren't prose.
+const asides: List<Text> = [
+  "b",
+  "<em>b</em>",
+  "<br> b",
+  "<img alt='b' title=\"b\">",
+  "`'b\"`",
+  "<code>‘b</code>'s",
+  "1 < 2",
+  "<!-- b’ -->",
+  "[b](b 'b')",
+  "https://b.org/b='b",
+  "<q>b</q>",
+]
+
+const inner_starts: List<Text> = [
+  "", "$5 ", "£5 ", "#1 ", "…", "… ", "...", ". . . ", ".5 ", "¿", "🌱 ", "(b) ", "`b` ",
+  "<b>$</b>",
+]
+
+// Returns words with an apostrophe or an inch mark that can be told from the closing mark.
+fn with_false_end(edit rng: random.Rng, opener: Str) -> Text {
+  if opener != "\"" and rng.below(3) == 0 {
+    return pick(edit rng, ["2", "1.5", "**2**", "<b>2</b>", "2\"x4", "1½"]) + "\" b"
+  }
+
+  word = pick(edit rng, ["boys", "ol", "o", "Ol", "jack-o", "walkin", "6", "<em>ol</em>"])
+  "{word}{pick(edit rng, ["'", "’"])} b"
+}
+
+// An apostrophe is judged by the next single mark, so it only comes after any inner quotation.
+fn busy_quotation(edit rng: random.Rng) -> Text {
+  (opener, closer) = mark_pairs[rng.below(mark_pairs.size)]
+  var said = List<Text>()
+  for _ in 0..rng.below(3) {
+    if rng.below(2) == 0 { said.push(pick(edit rng, asides)) }
+    (before, after) = pick(edit rng, ["$", "$", "*$*", "<em>$</em>"]).cut('$')
+    start = if before.has('<') { "" } else { pick(edit rng, inner_starts) }
+    end = pick(edit rng, ["b", "b,", "cats", "Catch 22"])
+    said.push("{before}{opener}{start}{end}{closer}{after else ""}")
+  }
+
+  for _ in 0..rng.below(3) {
+    said += [with_false_end(edit rng, opener), pick(edit rng, asides)]
+  }
+
+  said.push(pick(edit rng, ["b", "b,", "b?", "b 🌱"]))
+  "{opener}{said.join(" ")}{closer}"
+}
+
+test "a quotation ends at its last mark, whatever marks and markup it holds" (seed: Int) {
+  var rng = random.new(seed), text = "hers", expected = "hers"
+  for _ in 0..=rng.below(3) {
+    text.add(" {busy_quotation(edit rng)} hers")
+    expected.add(" | hers")
+  }
+
+  expect (text, runs(text)) == (text, expected)
+}
+
+test "a closing mark closes, whichever way it faces and whatever space or dash is before it" {
+  end = each("b ", "b—", "b, ") + each("\"", "”", "“")
+  after = each(" ", ", ", ". ", "?) ", "* ", "</em> ", "<br>", "[^1] ")
+  expect runs("a {each("\"", "“")}{end}{after}hers") == "a | hers"
+}
+
+test "an inch mark of a quotation's own kind closes it" {
+  expect runs("a \"Catch 22\" b “Catch 22” c “d \"Catch 22\" d” e") == "a | b | c | e"
+}
+
+test "a word that only ends like ol’ or o’ closes its quotation" {
+  expect runs("a ‘{each("hello", "cool")}’ b c’ d") == "a | b c d"
+}

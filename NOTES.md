@@ -7,7 +7,7 @@ None.
 1. Every count is exactly the number of times that I wrote the phrase, and no recurring phrase is missed, unless I've accepted it or it's in too few issues.
 2. No phrase runs from one sentence into the next, or across something that was left out.
 3. A phrase is hidden when, and only when, every use of it is inside one longer phrase that's on the list, or would be if I hadn't accepted it.
-4. What I quoted, and my standing footers, are never counted or marked.
+4. What I quoted, and my standing footers, are never counted or marked, and my own words after a quotation are.
 5. Every use of a listed phrase in my draft is marked, unless it lies wholly inside one use of an accepted phrase, and its note names the last issue that really used it.
 6. My files are never changed, apart from a FILE that I give to `--output` and that the run doesn't read. The marked draft is my draft with nothing but marks added.
 7. Memory doesn't balloon when a long passage is repeated.
@@ -42,7 +42,9 @@ None.
 - If a footer is closed on a `>` line, the rest of that quotation doesn't count, wherever the footer began. For one that began on a `>` line, that also goes for a line right under a `>` line, which is part of the quotation.
 - Front matter is YAML or TOML at the top of an issue. If one of its lines could only be prose, all of it is read as prose.
 - A line of tildes is a divider, and not a code fence, unless it has three or four of them with text on the next line, or names a language.
-- An inch mark doesn't open a quotation. A single mark that could be an apostrophe, as in 'tis, '90s or the dogs' dinner, is judged by the next one. If that can only be a closing mark, the quotation runs up to it. Otherwise 'tis and '90s open nothing, and dogs' closes an open quotation.
+- An inch mark doesn't open a quotation. A straight mark right after a digit or a fraction only closes one that a straight mark opened.
+- An inner quotation may begin with a sign, an ellipsis, an emoji or code, and may be the first thing in the outer one.
+- A single mark that could be an apostrophe, as in 'tis, '90s, the dogs' dinner, ol' or o', is judged by the next one that isn't in code, a tag or an address. If that can only be a closing mark, the quotation runs up to it. Otherwise 'tis and '90s open nothing, and dogs' closes an open quotation.
 - Uses may overlap, so "ha ha ha" has two of "ha ha".
 - The list is in order of uses, then of length, and then of first use. `--top` cuts it last, after the hiding, `--ignore` and `--min-issues`.
 - Phrases that share a word in a draft share one mark, with a note for each. A draft with no listed phrase is printed unchanged.

@@ -4,14 +4,17 @@ import ./chars
 import ./markup
 import ./words { Word, is_letter_or_digit }
 
-// An apostrophe that begins one of these may stand for missing letters. The second row has the ends
-// of contractions, which code can part from their words.
-const elisions: List<Text> = [
-  "bout", "cause", "em", "n", "til", "till", "tis", "twas",
-  "d", "ll", "m", "re", "s", "t", "ve",
-]
+// An apostrophe that begins one of these may stand for missing letters.
+const elisions: List<Text> = ["bout", "cause", "em", "n", "til", "till", "tis", "twas"]
+
+// Code can part these from their words.
+const contraction_ends: List<Text> = ["d", "ll", "m", "re", "s", "t", "ve"]
+
+// An apostrophe that ends one of these may stand for a missing letter.
+const clipped_words: List<Text> = ["o", "ol"]
 
 const leading_punctuation = ascii_set("*_~([\\")
+const trailing_punctuation = ascii_set("*_~)]|.,;:!?")
 
 type Kind = single | double
 
@@ -19,14 +22,15 @@ type Kind = single | double
 pub type Quotes {
   pub readonly opened_at: Int = 0,  // Where the latest quotation's outermost mark is.
   kind: Kind = :double,
-  depth: Size = 0,
-  closer: Int = 0,  // Where the latest search found a closing mark.
+  openers: List<Char> = [],  // The mark of each quotation that's open, from the outermost in.
+  doubts: Size = 0,  // How many inner quotations were closed by what may be an apostrophe.
+  search: Search = Search {},  // The latest search for a closing mark.
   last_word: Word? = none,
 }
 
 pub fn Quotes.new() -> Quotes { Quotes {} }
 
-pub fn Quotes.is_inside(self) -> Bool { @depth > 0 }
+pub fn Quotes.is_inside(self) -> Bool { not @openers.is_empty() }
 
 // Takes in a word. Only one that a mark or markup comes right after is needed.
 pub inline fn Quotes.see_word(edit self, word: Word) { @last_word = word }
@@ -37,40 +41,62 @@ pub inline fn Quotes.see(edit self, c: Char, block: Str, at: Int, end: Int) {
   if @is_inside() and kind != @kind { return }
 
   mark = Mark.new(c, kind, block, at, end, @last_word)
-  if not @is_inside() {
-    if mark.may_open() and (not mark.may_begin_word() or @is_closed_later(block, end)) {
-      (@opened_at, @kind, @depth) = (at, kind, 1)
+  opener = @openers.last() else {
+    if mark.may_open() and (not mark.may_begin_word() or @is_closed_later(c, block, end)) {
+      (@opened_at, @kind, @doubts) = (at, kind, 0)
+      @openers.push(c)
     }
-  } else if mark.may_begin_inner() {
-    if mark.may_open() and not mark.may_begin_word() { @depth += 1 }
-  } else if mark.may_close() and not (mark.may_end_word() and @is_closed_later(block, end)) {
-    @depth -= 1
+
+    return
+  }
+
+  if mark.may_begin_inner(opener) {
+    if not mark.may_begin_word() { @openers.push(c) }
+  } else if mark.may_close(opener) {
+    is_unsure = mark.may_end_word()
+    if @openers.size > 1 {
+      @doubts += Int(is_unsure)
+    } else if (is_unsure or @doubts > 0) and @is_closed_later(opener, block, end) {
+      // Either this is an apostrophe, or one of those was and this ends its inner quotation.
+      if not is_unsure { @doubts -= 1 }
+      return
+    }
+
+    _ = @openers.pop()
   }
 }
 
 // Says whether a single mark that can only be a closing one comes before any other quotation does.
-// It gives up at code and at tags that don't just style, whose marks aren't prose.
-fn Quotes.is_closed_later(edit self, block: Str, from: Int) -> Bool {
-  if @closer >= from { return true }
+fn Quotes.is_closed_later(edit self, opener: Char, block: Str, from: Int) -> Bool {
+  if @search.end < from { @search = search_from(opener, block, from) }
+  @search.found_closer
+}
+
+// `end` is where the search stopped. One that began anywhere before that would give the same.
+data Search { end: Int = -1, found_closer: Bool = false }
+
+// The marks in code, tags and addresses aren't prose.
+fn search_from(opener: Char, block: Str, from: Int) -> Search {
   var at = from, last_word: Word? = none
   while chars.char_at(block, at) is some((c, size)) {
-    word = words.word_at(block, at)
-    last_word = word else last_word
-    skipped = word?.reach else markup.styling_at(block, at).end
-    if skipped == at and block[at] is '`' | '<' { break }
+    if words.word_at(block, at) is some(word) {
+      last_word = word
+      at = markup.end_of_url(block, at, word.end) else word.reach
+      continue
+    }
+
     if kind_of(c) == :single {
       mark = Mark.new(c, :single, block, at, at + size, last_word)
-      if mark.may_open() { return false }
-      if mark.may_close() and not mark.may_end_word() {
-        @closer = at
-        return true
+      if mark.may_begin_another(opener) { break }
+      if mark.may_close(opener) and not mark.may_end_word() {
+        return Search { end: at, found_closer: true }
       }
     }
 
-    at = max(skipped, at + size)
+    at = markup.markup_at(block, at, block.size)?.end else (at + size)
   }
 
-  false
+  Search { end: at }
 }
 
 fn kind_of(c: Char) -> Kind? {
@@ -82,17 +108,34 @@ fn kind_of(c: Char) -> Kind? {
   }
 }
 
+// The usual closing mark for each opening one, where the two differ.
+table partner_of(opener: Char) -> Char? {
+  '“' or '\u{201f}' => '”'
+  '„'               => '“'
+  '‚'               => '‘'
+  '«'               => '»'
+  '»'               => '«'
+  '‹'               => '›'
+  '›'               => '‹'
+  else              => none
+}
+
 // A quotation mark or an apostrophe. Languages disagree on which way a mark faces, so it's mostly
 // judged by what's on each side of it.
-type Mark { c: Char, kind: Kind, before: Char, next: Char, after: Str }
+type Mark { c: Char, kind: Kind, word: Str, before: Char, next: Char, after: Str }
 
-// Styling doesn't part a mark from a word on either side.
+// Styling doesn't part a mark from a word on either side. `word` is the one that ends at it, if
+// any.
 inline fn Mark.new(c: Char, kind: Kind, block: Str, at: Int, end: Int, last_word: Word?) -> Mark {
-  earlier = block[..if last_word is some(word) and word.reach == at { word.end } else { at }]
-  unstyled = block[markup.styling_at(block, end).end..]
+  (word, earlier) = match last_word {
+    some(last) if last.reach == at => (block[last.start..last.end], block[..last.end])
+    else => ("", block[..at])
+  }
+
+  unstyled = past_styling(block[end..])
   after = if is_letter_or_digit(first_char(unstyled)) { unstyled } else { block[end..] }
   before = or_space(chars.last_char(earlier.trim_end_chars(leading_punctuation)))
-  Mark { c, kind, before, next: first_char(after), after }
+  Mark { c, kind, word, before, next: first_char(after), after }
 }
 
 fn Mark.only_opens(self) -> Bool { @c is '„' | '「' | '『' }
@@ -107,35 +150,71 @@ fn Mark.may_open(self) -> Bool {
     :single => {
       if @c == '’' or @next.is_space() { return false }
       if @before.is_space() { return true }
-      @before is '-' | '–' | '—' | ':' | '>' | '|' | '/' | '…'
-        and @next is not ('.' | ',' | ';' | ':' | '!' | '?' | ')')
+      @before is '-' | '–' | '—' | ':' | '>' | '|' | '/' | '…' and @leads_into_text()
     }
   }
 }
 
-fn Mark.may_begin_inner(self) -> Bool {
-  @only_opens()
-    or ((@before.is_space() or @before is '–' | '—')
-      and is_letter_or_digit(first_char(@after.trim_start_chars(leading_punctuation))))
+// `opener` is the mark of the quotation that it's in.
+fn Mark.may_begin_inner(self, opener: Char) -> Bool {
+  is_before_word = is_letter_or_digit(first_char(@after.trim_start_chars(leading_punctuation)))
+  if @c == partner_of(opener) { return @before.is_space() and is_before_word }
+  if @only_opens() or @c == '«' { return true }
+  if @c is '’' | '」' | '』' or not @leads_into_text() { return false }
+
+  // A dash is as likely to come after a closing mark, unless the mark's shape says otherwise.
+  faces_forward = @c is '“' | '‘'
+  is_apart = @before.is_space() or @before == opener
+  if first_char(past_styling(@after)) is '-' | '–' | '—' { return is_apart and faces_forward }
+  is_apart
+    or (is_before_word and @before is '–' | '—' | '>')
+    or (faces_forward and not is_letter_or_digit(@before) and @before is not '.' | ',' | '!' | '?')
 }
 
-fn Mark.may_close(self) -> Bool { @kind == :double or not is_letter_or_digit(@next) }
-
-fn Mark.may_begin_word(self) -> Bool {
-  @c is '\'' | '‘' and is_elision(@after[..words.word_at(@after, 0)?.end else 0])
+// Says whether a single mark may begin a quotation, inside that of `opener` or after it.
+fn Mark.may_begin_another(self, opener: Char) -> Bool {
+  if @c == '’' or (not @before.is_space() and contraction_ends.has(@next_key())) { return false }
+  @may_open() or @may_begin_inner(opener) or is_letter_or_digit(@next)
 }
 
-// As in the dogs' dinner, nothin' much and 6' tall.
+// What follows a closing mark is a blank or the end of a line, after any punctuation.
+fn Mark.leads_into_text(self) -> Bool {
+  rest = past_styling(@after)
+  if rest.starts_with("..") or rest.starts_with(". .") { return true }
+  later = past_styling(rest.trim_start_chars(trailing_punctuation))
+  not (first_char(later).is_space() or ["</", "<br", "[^"].any(end => later.starts_with(end)))
+}
+
+// A straight mark after a number means inches or feet, unless the quotation's own are straight.
+fn Mark.may_close(self, opener: Char) -> Bool {
+  is_after_number = @before.is_digit() or @before is '¼'..='¾' | '⅐'..='⅞'
+  if is_after_number and is_straight(@c) and not is_straight(opener) { return false }
+  @kind == :double or not is_letter_or_digit(@next)
+}
+
+fn is_straight(c: Char) -> Bool { c is '"' | '\'' }
+
+fn Mark.may_begin_word(self) -> Bool { @c is '\'' | '‘' and is_elision(@next_key()) }
+
+fn Mark.next_key(self) -> Text { words.key(@after[..words.word_at(@after, 0)?.end else 0]) }
+
+// As in the dogs' dinner, nothin' much, 6' tall, good ol' Tom and a jack-o' lantern.
 fn Mark.may_end_word(self) -> Bool {
-  @c is '\'' | '’' and (@before is 's' | 'S' | 'n' or @before.is_digit())
+  if @c is not '\'' | '’' { return false }
+  if @before is 's' | 'S' | 'n' or @before.is_digit() { return true }
+  clipped_words.any(clipped => "-{words.key(@word)}".ends_with("-{clipped}"))
 }
 
 // As in 'tis, '09, the '90s or '90's, a '90s-era film and the '09-10 season.
-fn is_elision(word: Str) -> Bool {
-  key = words.key(word)
-  if key.bytes is not ['0'..='9', '0'..='9', ..] { return elisions.has(key) }
+fn is_elision(key: Str) -> Bool {
+  if key.bytes is not ['0'..='9', '0'..='9', ..] {
+    return elisions.has(key) or contraction_ends.has(key)
+  }
+
   key.bytes[2..] is [] | ['s'] | ['\'', 's'] | ['s', '-', ..] | ['-', '0'..='9', '0'..='9']
 }
+
+fn past_styling(text: Str) -> Str { text[markup.styling_at(text, 0).end..] }
 
 fn first_char(text: Str) -> Char { or_space(chars.char_at(text, 0).map(((c, _)) => c)) }
 

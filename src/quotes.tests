@@ -195,6 +195,10 @@ test "a closing mark closes, whichever way it faces and whatever space or dash i
   expect runs("a {each("\"", "“")}{end}{after}hers") == "a | hers"
 }
 
+test "a closing mark between two dashes closes, even in emphasis" {
+  expect runs("a *\"b—\"*—c") == "a | c"
+}
+
 test "an inch mark of a quotation's own kind closes it" {
   expect runs("a \"Catch 22\" b “Catch 22” c “d \"Catch 22\" d” e") == "a | b | c | e"
 }

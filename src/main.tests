@@ -566,3 +566,15 @@ test "a quotation runs to its last mark" with scenarios {
     )
   )
 }
+
+test "a closed quotation or footer is left out, however it's laid out" with scenarios {
+  expect_only_her_words_marked(
+    each(
+      "<blockquote\n  class=\"pull\"\n>\nAt the end of the day.\n</blockquote>\n\n",
+      "<footer\n  class=\"small\"\n>\nAt the end of the day.\n</footer>\n\n",
+      "<p>Tom said, “It rained.</p>\n<p>“At the end of the day,” he added. ",
+      "==‘At the end of the day,’== Tom said. ",
+      "🌱‘At the end of the day,’ Tom said. ",
+    )
+  )
+}

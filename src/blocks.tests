@@ -177,3 +177,37 @@ test "just her own words are read, wherever footers begin and end among quotatio
   expect (typed, runs(typed).replace(" | ", " "))
     == (typed, List.filled(text.count("hers"), "hers").join(" "))
 }
+
+// A dollar sign is where a formatter may break the line.
+const tagged_passages: List<Text> = [
+  "<blockquote$>b</blockquote$>",
+  "<blockquote$class=\"pull\"$cite='b'$>\nb\n\nb\n</blockquote>",
+  "<footer$class=small$>b</footer$>",
+  "<FOOTER hidden$>\n\nb\n\n</footer>",
+  "<div><footer$>b</footer></div$>",
+  "<q$lang=\"en\"$>b</q$>",
+  "<p$class=\"b\"$>hers</p$>",
+  "hers <a$href=\"b\"$>Tom</a$>'s hers",
+  "hers <img$alt=\"b > b\"$/> hers",
+]
+
+test "HTML reads the same, wherever its tags' lines are broken" (seed: Int) {
+  var rng = random.new(seed), text = pick(edit rng, ["", "hers\n", "- ", "# hers\n"])
+  for _ in 0..=rng.below(4) {
+    text.add(pick(edit rng, tagged_passages) + pick(edit rng, [" ", "\n", "\nhers. ", "\n\n"]))
+  }
+
+  gap = pick(edit rng, ["\n", "\n  ", "\r\n\t"])
+  broken = text.replace("$", gap) + "hers"
+  expect (broken, runs(broken)) == (broken, runs(text.replace("$", " ") + "hers"))
+}
+
+test "a footer that's set off with > may have its tag's > on a later line" {
+  expect runs("a\n\n> <footer\n  class=\"b\"\n>\n\nb") == "a"
+}
+
+test "a > line is still a quotation after a less-than sign, or a tag that's in code" {
+  line = each("x<b", "x<b if y=z", "x <b and y", "\\<b", "`<a href=\"x\"`", "<b>x</b>", "x <3")
+  expect runs("{line}\n> said\n\nhers").ends_with("hers")
+  expect not runs("{line}\n> said\n\nhers").contains("said")
+}

@@ -1,4 +1,5 @@
 import random
+import unicode
 import ./helpers { pick, runs }
 
 test "a plural's apostrophe doesn't end a quotation that's closed later" {
@@ -165,7 +166,7 @@ fn busy_quotation(edit rng: random.Rng) -> Text {
   var said = List<Text>()
   for _ in 0..rng.below(3) {
     if rng.below(2) == 0 { said.push(pick(edit rng, asides)) }
-    (before, after) = pick(edit rng, ["$", "$", "*$*", "<em>$</em>"]).cut('$')
+    (before, after) = pick(edit rng, ["$", "$", "*$*", "==$==", "<em>$</em>"]).cut('$')
     start = if before.has('<') { "" } else { pick(edit rng, inner_starts) }
     end = pick(edit rng, ["b", "b,", "cats", "Catch 22"])
     said.push("{before}{opener}{start}{end}{closer}{after else ""}")
@@ -205,4 +206,35 @@ test "an inch mark of a quotation's own kind closes it" {
 
 test "a word that only ends like ol’ or o’ closes its quotation" {
   expect runs("a ‘{each("hello", "cool")}’ b c’ d") == "a | b c d"
+}
+
+test "a quotation may come right after any emoji" {
+  ranges = unicode.property_ranges("Emoji") else panic("Unicode has that property")
+  var emoji: List<Text> = ["👍🏽", "👩\u{200d}🌾", "🇬🇧", "#\u{fe0f}\u{20e3}", "🏴\u{e0067}\u{e007f}"]
+  for range in ranges.chunks(2) {
+    for code in max(range[0], 0x80)..=range[1] {
+      c = Char.of(u32(code)) else panic("it's a character")
+      if not unicode.is_letter(c) { emoji += ["{c}", "{c}\u{fe0f}"] }
+    }
+  }
+
+  for before in emoji {
+    for quotation in ["‘b’", "'b'", "‘…b’", "\"...b\""] {
+      expect (before, runs("{before}{quotation} hers")) == (before, "hers")
+    }
+  }
+}
+
+test "a quotation reads the same, whatever highlights or emphasizes it" (seed: Int) {
+  var rng = random.new(seed), quotation = busy_quotation(edit rng)
+  for _ in 0..=rng.below(3) {
+    quotation = pick(edit rng, ["==$==", "*$*", "~~$~~", "<mark>$</mark>", "[$](b)", "($)"])
+      .replace("$", quotation)
+  }
+
+  expect (quotation, runs("hers {quotation} hers")) == (quotation, "hers | hers")
+}
+
+test "an apostrophe after an emoji or an equals sign opens no quotation" {
+  expect runs("🌱's a 🌱' b c='d e=='f") == "s a b c d e f"
 }

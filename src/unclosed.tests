@@ -1,8 +1,9 @@
 // Generates files that leave things unclosed, and checks what each command says about them.
 import random
 import server/scenarios { run_command, write_file }
-import ./helpers { pick }
+import ./helpers { pick, runs }
 import ./main
+import ./prose
 
 // Each warning is as it's printed after the file's name.
 data Document { text: Text = "", warnings: List<Text> = [] }
@@ -194,4 +195,35 @@ test "she's warned when, and only when, the end of a paragraph is lost" (seed: I
       expect (jumble, marked.stderr.is_empty()) == (jumble, marked.stdout.contains("==Mine"))
     }
   })
+}
+
+// Its last quotation may be unclosed, and then the next paragraph may carry that on.
+fn html_paragraph(edit rng: random.Rng) -> Text {
+  (opener, closer) = mark_pairs[rng.below(mark_pairs.size)]
+  lead_in = pick(edit rng, ["", "", "\n  ", "<em>", "*", "=="])
+  pick(edit rng, ["<p>", "<P class=a>"])
+    + pick(edit rng, [
+      "Hers. ",
+      "{lead_in}{opener}a,{closer} hers ",
+      "{lead_in}{opener}…a{closer} ",
+    ])
+    + pick(edit rng, ["", "so {opener}a."])
+    + "</p>"
+    + pick(edit rng, ["", "", "", "<h2>Hers</h2>"])
+}
+
+fn read_and_unclosed(text: Str) -> (Text, Int) { (runs(text), prose.find_unclosed(text).size) }
+
+test "paragraphs in <p> read the same with or without blank lines between them" (seed: Int) {
+  var rng = random.new(seed)
+  paragraphs = List.filled_by(1 + rng.below(5), _ => html_paragraph(edit rng))
+  text = paragraphs.join(pick(edit rng, ["\n", "", "\r\n  "]))
+  spaced = paragraphs.join("\n\n").replace("<h2>", "\n\n<h2>")
+  expect (text, read_and_unclosed(text)) == (text, read_and_unclosed(spaced))
+}
+
+test "a quotation that's closed in a later <p> is left out, though no mark carries it on" {
+  (opener, closer) = mark_pairs[each(0..mark_pairs.size)]
+  expect read_and_unclosed("<p>So {opener}a.</p>\n<p>a</p>\n<p>a,{closer} hers</p>")
+    == ("so | hers", 0)
 }

@@ -70,7 +70,9 @@ pub inline fn block_at(text: Str, start: Int, is_in_table: Bool, after: fn(Int) 
   next = after(start)
   match classify(text[start..next]) {
     :signature => Block { end: text.size, is_prose: false }
-    :text if not is_in_table => Block { end: end_of_paragraph(text, next, after), is_prose: true }
+    :text if not is_in_table => {
+      Block { end: end_of_paragraph(text, start, next, after), is_prose: true }
+    }
     :text | :alone => Block { end: next, is_prose: true, is_in_table }
     :table_rule => Block { end: next, is_prose: false, is_in_table: true }
     :quoted(true) => {
@@ -155,8 +157,14 @@ fn is_link_definition(line: Str) -> Bool {
   address.has('/') and (title else "").trim().bytes is [] | ['"' | '\'' | '(', .., '"' | '\'' | ')']
 }
 
-inline fn end_of_paragraph(text: Str, from: Int, after: fn(Int) -> Int) -> Int {
-  end_of_lines_where(text, from, after, line => classify(line) is :text)
+// Its first line runs from `start` to `next`. A tag's `>` may begin one of its later lines.
+inline fn end_of_paragraph(text: Str, start: Int, next: Int, after: fn(Int) -> Int) -> Int {
+  var from = start, end = next
+  loop {
+    end = end_of_lines_where(text, end, after, line => classify(line) is :text)
+    if markup.end_of_broken_tag(text, from, end) is none { return end }
+    (from, end) = (end, after(end))
+  }
 }
 
 // As in Markdown, it carries on through lines that lack the mark. But it mustn't swallow the start
@@ -170,12 +178,15 @@ inline fn end_of_quoted_paragraph(text: Str, from: Int, after: fn(Int) -> Int) -
 fn end_of_quoted_footer(text: Str, start: Int, next: Int, paragraph_end: Int) -> Int? {
   (_, rest) = unicode.split_prefix_where(text[start..next], c => c == '>' or c.is_space())
   if not rest.starts_with("<") { return none }
-  past_quotation(text, start, try markup.end_of_footer(text, next - rest.size, paragraph_end))
+  limit = markup.end_of_broken_tag(text, start, paragraph_end) else paragraph_end
+  past_quotation(text, start, try markup.end_of_footer(text, next - rest.size, limit))
 }
 
-// If the text before `at` is on a `>` line, returns where that quotation ends, and otherwise `at`.
+// If the mark that ends at `at` begins on a `>` line, returns where that quotation ends, and
+// otherwise `at`.
 pub fn past_quoted_line(text: Str, at: Int) -> Int {
-  past_quotation(text, (text[..at].find_last('\n') else -1) + 1, at)
+  line = (text[..at].cut_last('<').0.find_last('\n') else -1) + 1
+  if is_quoted(text[line..next_line(text, line)]) { past_quotation(text, line, at) } else { at }
 }
 
 // The same, for any quotation that begins on a line from `first_line` on.

@@ -183,7 +183,7 @@ const tagged_passages: List<Text> = [
   "<blockquote$>b</blockquote$>",
   "<blockquote$class=\"pull\"$cite='b'$>\nb\n\nb\n</blockquote>",
   "<footer$class=small$>b</footer$>",
-  "<FOOTER hidden$>\n\nb\n\n</footer>",
+  "<FOOTER hidden$>\n\nb\n\n</footer$>",
   "<div><footer$>b</footer></div$>",
   "<q$lang=\"en\"$>b</q$>",
   "<p$class=\"b\"$>hers</p$>",

@@ -26,6 +26,12 @@ pub fn last_char(text: Str) -> Char? {
   (try text.decode_char(start)).0
 }
 
+// `ranges` has each range's first and last code, as Unicode's properties do.
+pub fn is_in(c: Char, ranges: [Int]) -> Bool {
+  below = ranges.partition_point(code => code < Int(c))
+  below % 2 == 1 or ranges.get(below) == Int(c)
+}
+
 // Markdown needs the semicolon. Of the few entities that are two characters, this gives the first.
 fn entity_at(rest: Str) -> (Char, Int)? {
   size = rest.skip(1, entity_bytes) + 1

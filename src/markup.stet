@@ -4,6 +4,7 @@ import ./warnings { Opener }
 import ./words
 
 const after_tag_name = ascii_set(" \t\r\n\u{c}/>")
+const indent = ascii_set(" \t")
 const styling_starts = ascii_set("*_~[]<")
 
 // A sentence carries on through these tags, and stops at any other.
@@ -17,7 +18,13 @@ const raw_elements: List<Text> = ["script", "style"]
 
 // If `stops` is false, a phrase may have words on both sides of the markup. A footer needn't be
 // closed, so it's never `unclosed`.
-pub data Markup { end: Int, stops: Bool, is_footer: Bool = false, unclosed: Opener? = none }
+pub data Markup {
+  end: Int,
+  stops: Bool,
+  is_footer: Bool = false,
+  is_paragraph_tag: Bool = false,
+  unclosed: Opener? = none,
+}
 
 // Returns the markup that begins at `at`, if any does. A comment or an element may run past the end
 // of the block, and one that's never closed runs to the end of the document.
@@ -32,7 +39,7 @@ pub fn markup_at(document: Str, at: Int, block_end: Int) -> Markup? {
         return element_from(document, end, tag.name)
       }
 
-      Markup { end, stops: not styling_tags.has(tag.name) }
+      Markup { end, stops: not styling_tags.has(tag.name), is_paragraph_tag: tag.name == "p" }
     }
     '`' => {
       ticks = rest.skip(0, "`")
@@ -108,13 +115,34 @@ pub fn end_of_footer(document: Str, at: Int, block_end: Int) -> Int? {
   markup_at(document, at, block_end)?.end
 }
 
+// If the line at `line` begins with the `>` of a tag that opens after `from`, returns the tag's
+// end.
+pub inline fn end_of_broken_tag(text: Str, from: Int, line: Int) -> Int? {
+  end = text.skip(line, indent) + 1
+  if text.get(end - 1) != '>' { return none }
+  start = from + try text[from..line].find_last('<')
+  if is_broken_tag(text[..start], text[start..end]) { end } else { none }
+}
+
+// It may only be a less-than sign above a quotation, so it has to be laid out as HTML is.
+fn is_broken_tag(before: Str, typed: Str) -> Bool {
+  tag = tag_at(typed) else return false
+  if tag.size < typed.size or typed.has('`') or before.ends_with("\\") { return false }
+  if tag.is_closing or typed.contains("=\"") { return true }
+  if chars.last_char(before) is some(c) and words.is_letter_or_digit(c) { return false }
+  begins_line = before.trim_end_chars(indent).bytes is [] | [.., '\n']
+  name_ends_line = typed.cut('\n').0.trim().size == "<".size + tag.name.size
+  begins_line or name_ends_line or typed.has('=') or skipped_elements.has(tag.name)
+}
+
 // If `rest` begins with markup that shows nothing before a paragraph's first word, returns its
 // size.
 pub fn size_of_lead_in(rest: Str) -> Int? {
   if rest.get(0) is some('*' | '_' | '~' | '[') { return 1 }
+  if rest.starts_with("==") { return 2 }
   if not rest.starts_with("<") { return none }
   tag = try tag_at(rest)
-  if tag.name == "p" or styling_tags.has(tag.name) { tag.size } else { none }
+  if tag.is_closing or tag.name == "p" or styling_tags.has(tag.name) { tag.size } else { none }
 }
 
 // If the word from `start` to `word_end` begins a bare URL, returns where the URL ends.

@@ -8,7 +8,7 @@ import ./quotes { Quotes }
 import ./warnings { Unclosed }
 import ./words
 
-// The periods, question marks and the like of all scripts. It has each range's first and last code.
+// The periods, question marks and the like of all scripts.
 const terminals: List<Int> =
   unicode.property_ranges("Sentence_Terminal") else panic("Unicode has that property")
 
@@ -109,6 +109,12 @@ simd fn scan_block(
     } else if markup.markup_at(document, at, block_end) is some(skipped) {
       if skipped.unclosed is some(opener) { unclosed.push(Unclosed { opener, at }) }
       if skipped.stops { layout.has_cut = true }
+      if skipped.is_paragraph_tag
+          and quotation.end_paragraph(text, at)
+          and not is_carried_on_after_tag(document, at, block) {
+        unclosed.push(Unclosed { opener: :quotation, at: quotation.opened_at })
+      }
+
       at = skip(edit layout, at, end_of_skipped(document, skipped, block_end), skipped.stops)
     } else {
       quotation.see(c, text, at, at + size)
@@ -142,21 +148,29 @@ fn is_carried_on(document: Str, from: Int, was_in_table: Bool) -> Bool {
   false
 }
 
+// The same, from a `<p>` or `</p>` in the block.
+fn is_carried_on_after_tag(document: Str, at: Int, block: Block) -> Bool {
+  text = document[..block.end]
+  if first_shown(text, at) < block.end { return opens_quotation(text, at) }
+  is_carried_on(document, block.end, block.is_in_table)
+}
+
 // Says whether the first character that's shown from `start` on opens a quotation.
 fn opens_quotation(text: Str, start: Int) -> Bool {
-  var at = start, quotation = Quotes.new()
+  at = first_shown(text, start)
+  (c, size) = chars.char_at(text, at) else return false
+  var quotation = Quotes.new()
+  quotation.see(c, text, at, at + size)
+  quotation.is_inside()
+}
+
+fn first_shown(text: Str, start: Int) -> Int {
+  var at = start
   while chars.char_at(text, at) is some((c, size)) {
-    if markup.size_of_lead_in(text[at..]) is some(lead_in) {
-      at += lead_in
-    } else if c.is_space() {
-      at += size
-    } else {
-      quotation.see(c, text, at, at + size)
-      break
-    }
+    at += if c.is_space() { size } else { markup.size_of_lead_in(text[at..]) else break }
   }
 
-  quotation.is_inside()
+  at
 }
 
 // A footer that runs past its block may be closed in a quotation, and the rest of that isn't prose.
@@ -177,6 +191,5 @@ inline fn skip(edit layout: Layout, start: Int, end: Int, stops: Bool) -> Int {
 
 fn ends_sentence(c: Char) -> Bool {
   if c.utf8_size() == 1 { return c is '.' | '!' | '?' }
-  below = terminals.partition_point(code => code < Int(c))
-  below % 2 == 1 or terminals.get(below) == Int(c) or c is '…' | '\u{2029}'
+  chars.is_in(c, terminals) or c is '…' | '\u{2029}'
 }

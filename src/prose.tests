@@ -277,6 +277,7 @@ fn plain_scan_block(document: Str, start: Int, block_end: Int, visit: fn(Token))
       at = words.end_of_own_period(text, word) else word.end
     } else if markup.markup_at(document, at, block_end) is some(skipped) {
       if skipped.stops { visit(:stop) }
+      if skipped.is_paragraph_tag { _ = quotation.end_paragraph(text, at) }
       is_later_footer = skipped.is_footer and skipped.end > block_end
       at = if is_later_footer {
         blocks.past_quoted_line(document, skipped.end)
@@ -313,7 +314,7 @@ const groups: List<Text> = [
   "`$[$]$[^$]($![$&amp;$&$<$>$https://a.org/b$://$www.a/$<em>$<br>$<q>$</q>",
   "<!--$-->$<!-- footer -->$<!-- /footer -->$<footer>$</footer>",
   "\n# $\n- $\n1. $\n> $\n```\n$---\n$\n• $\n-- \n$\n[a]: /b",
-  "**$__$~~$</em>$[so](a)$](a)$[7]$<a>",
+  "**$__$~~$</em>$[so](a)$](a)$[7]$<a>$<p>$</p>$==$🌱$<q\n>",
   "\n[^a]:$\n-|-\n$\n~~~$◦$。",
   "\\$\\'$\\.$&eacute;$&#97;$&rsquo;$&quot;$&#46;$&#$;$\u{ad}$\u{2bc}",
 ]

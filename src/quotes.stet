@@ -1,5 +1,6 @@
 // Follows the quotation marks through one block. A quotation that isn't closed runs to the block's
 // end, as each paragraph of a long one does by custom.
+import unicode
 import ./chars
 import ./markup
 import ./words { Word, is_letter_or_digit }
@@ -14,7 +15,11 @@ const contraction_ends: List<Text> = ["d", "ll", "m", "re", "s", "t", "ve"]
 const clipped_words: List<Text> = ["o", "ol"]
 
 const leading_punctuation = ascii_set("*_~([\\")
-const trailing_punctuation = ascii_set("*_~)]|.,;:!?")
+
+const emoji: List<Int> = unicode.property_ranges("Emoji") else panic("Unicode has that property")
+
+const emoji_parts: List<Int> =
+  unicode.property_ranges("Emoji_Component") else panic("Unicode has that property")
 
 type Kind = single | double
 
@@ -25,6 +30,7 @@ pub type Quotes {
   openers: List<Char> = [],  // The mark of each quotation that's open, from the outermost in.
   doubts: Size = 0,  // How many inner quotations were closed by what may be an apostrophe.
   search: Search = Search {},  // The latest search for a closing mark.
+  later_closer: Int = -1,  // The latest one that was found past a paragraph's tag.
   last_word: Word? = none,
 }
 
@@ -66,9 +72,25 @@ pub inline fn Quotes.see(edit self, c: Char, block: Str, at: Int, end: Int) {
   }
 }
 
-// Says whether a single mark that can only be a closing one comes before any other quotation does.
+// Takes in the `<p>` or `</p>` at `at`, and returns true if it leaves a quotation unclosed. One
+// whose next mark closes it goes on.
+pub fn Quotes.end_paragraph(edit self, block: Str, at: Int) -> Bool {
+  opener = @openers.last() else return false
+  if @later_closer < at {
+    search = search_from(opener, block, at, passes_paragraphs: true)
+    if search.found_closer { @later_closer = search.end } else { @openers.clear() }
+  }
+
+  not @is_inside()
+}
+
+// Says whether a mark that can only be a closing one comes before any other quotation does, in the
+// same paragraph.
 fn Quotes.is_closed_later(edit self, opener: Char, block: Str, from: Int) -> Bool {
-  if @search.end < from { @search = search_from(opener, block, from) }
+  if @search.end < from {
+    @search = search_from(opener, block, from, passes_paragraphs: false)
+  }
+
   @search.found_closer
 }
 
@@ -76,7 +98,7 @@ fn Quotes.is_closed_later(edit self, opener: Char, block: Str, from: Int) -> Boo
 data Search { end: Int = -1, found_closer: Bool = false }
 
 // The marks in code, tags and addresses aren't prose.
-fn search_from(opener: Char, block: Str, from: Int) -> Search {
+fn search_from(opener: Char, block: Str, from: Int, passes_paragraphs: Bool) -> Search {
   var at = from, last_word: Word? = none
   while chars.char_at(block, at) is some((c, size)) {
     if words.word_at(block, at) is some(word) {
@@ -85,15 +107,17 @@ fn search_from(opener: Char, block: Str, from: Int) -> Search {
       continue
     }
 
-    if kind_of(c) == :single {
-      mark = Mark.new(c, :single, block, at, at + size, last_word)
+    if kind_of(c) is some(kind) and kind == kind_of(opener) {
+      mark = Mark.new(c, kind, block, at, at + size, last_word)
       if mark.may_begin_another(opener) { break }
       if mark.may_close(opener) and not mark.may_end_word() {
         return Search { end: at, found_closer: true }
       }
     }
 
-    at = markup.markup_at(block, at, block.size)?.end else (at + size)
+    skipped = markup.markup_at(block, at, block.size)
+    if skipped?.is_paragraph_tag == true and not passes_paragraphs { break }
+    at = skipped?.end else (at + size)
   }
 
   Search { end: at }
@@ -134,7 +158,7 @@ inline fn Mark.new(c: Char, kind: Kind, block: Str, at: Int, end: Int, last_word
 
   unstyled = past_styling(block[end..])
   after = if is_letter_or_digit(first_char(unstyled)) { unstyled } else { block[end..] }
-  before = or_space(chars.last_char(earlier.trim_end_chars(leading_punctuation)))
+  before = or_space(chars.last_char(without_lead_in(earlier)))
   Mark { c, kind, word, before, next: first_char(after), after }
 }
 
@@ -150,7 +174,12 @@ fn Mark.may_open(self) -> Bool {
     :single => {
       if @c == '’' or @next.is_space() { return false }
       if @before.is_space() { return true }
-      @before is '-' | '–' | '—' | ':' | '>' | '|' | '/' | '…' and @leads_into_text()
+      if is_emoji(@before) {
+        return @leads_into_text() and not contraction_ends.has(@next_key())
+      }
+
+      @before is '-' | '–' | '—' | ':' | '>' | '|' | '/' | '…'
+        and (@next is not ('.' | ',' | ';' | ':' | '!' | '?' | ')') or @leads_into_text())
     }
   }
 }
@@ -171,18 +200,37 @@ fn Mark.may_begin_inner(self, opener: Char) -> Bool {
     or (faces_forward and not is_letter_or_digit(@before) and @before is not '.' | ',' | '!' | '?')
 }
 
-// Says whether a single mark may begin a quotation, inside that of `opener` or after it.
+// Says whether it may begin a quotation, inside that of `opener` or after it.
 fn Mark.may_begin_another(self, opener: Char) -> Bool {
+  if @kind == :double {
+    return @may_begin_inner(opener) or (@before == '>' and @leads_into_text())
+  }
+
   if @c == '’' or (not @before.is_space() and contraction_ends.has(@next_key())) { return false }
-  @may_open() or @may_begin_inner(opener) or is_letter_or_digit(@next)
+  (@may_open() and (@before.is_space() or @leads_into_text()))
+    or @may_begin_inner(opener)
+    or is_letter_or_digit(@next)
 }
 
 // What follows a closing mark is a blank or the end of a line, after any punctuation.
 fn Mark.leads_into_text(self) -> Bool {
-  rest = past_styling(@after)
-  if rest.starts_with("..") or rest.starts_with(". .") { return true }
-  later = past_styling(rest.trim_start_chars(trailing_punctuation))
-  not (first_char(later).is_space() or ["</", "<br", "[^"].any(end => later.starts_with(end)))
+  var rest = past_styling(@after)
+  if begins_with_periods(rest) { return true }
+  while chars.char_at(rest, 0) is some((c, size)) and is_trailing_punctuation(c) {
+    rest = past_styling(rest[size..])
+  }
+
+  not (first_char(rest).is_space() or ["</", "<br", "[^"].any(end => rest.starts_with(end)))
+}
+
+fn is_trailing_punctuation(c: Char) -> Bool {
+  c is '~' | '=' | ')' | ']' | '|' | '.' | ',' | ';' | ':' | '!' | '?'
+}
+
+// As an ellipsis may be typed, with or without spaces.
+fn begins_with_periods(text: Str) -> Bool {
+  some(('.', size)) = chars.char_at(text, 0) else return false
+  first_char(text[size..].trim_prefix(" ")) == '.'
 }
 
 // A straight mark after a number means inches or feet, unless the quotation's own are straight.
@@ -212,6 +260,18 @@ fn is_elision(key: Str) -> Bool {
   }
 
   key.bytes[2..] is [] | ['s'] | ['\'', 's'] | ['s', '-', ..] | ['-', '0'..='9', '0'..='9']
+}
+
+// Takes off any emphasis, highlight or opening bracket at the text's end.
+fn without_lead_in(text: Str) -> Str {
+  var rest = text.trim_end_chars(leading_punctuation)
+  while rest.strip_suffix("==") is some(more) { rest = more.trim_end_chars(leading_punctuation) }
+  rest
+}
+
+// Unicode counts the digits and a few other ASCII characters among the emoji.
+fn is_emoji(c: Char) -> Bool {
+  c.utf8_size() > 1 and (chars.is_in(c, emoji) or chars.is_in(c, emoji_parts))
 }
 
 fn past_styling(text: Str) -> Str { text[markup.styling_at(text, 0).end..] }

@@ -235,6 +235,18 @@ test "a quotation reads the same, whatever highlights or emphasizes it" (seed: I
   expect (quotation, runs("hers {quotation} hers")) == (quotation, "hers | hers")
 }
 
+test "a quotation after a tag may begin with a line break" {
+  expect runs("<mark>{each("‘", "'")}<br> b’</mark> hers") == "hers"
+}
+
+test "a mark after an emoji closes a quotation that's in brackets and a link" {
+  expect runs("[('the boys' b 🌱')](b) hers") == "hers"
+}
+
+test "the punctuation after a mark may be typed as an entity" {
+  expect runs("“b &quot;&#46; hers “b “&#46;&#46;&#46;b” b” hers") == "hers | hers"
+}
+
 test "an apostrophe after an emoji or an equals sign opens no quotation" {
   expect runs("🌱's a 🌱' b c='d e=='f") == "s a b c d e f"
 }

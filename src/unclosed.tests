@@ -222,6 +222,10 @@ test "paragraphs in <p> read the same with or without blank lines between them" 
   expect (text, read_and_unclosed(text)) == (text, read_and_unclosed(spaced))
 }
 
+test "a quotation carries on past the tags that close its paragraph's holders" {
+  expect read_and_unclosed("<div><p>“a</p></div>\n\n<p>“a” hers</p>") == ("hers", 0)
+}
+
 test "a quotation that's closed in a later <p> is left out, though no mark carries it on" {
   (opener, closer) = mark_pairs[each(0..mark_pairs.size)]
   expect read_and_unclosed("<p>So {opener}a.</p>\n<p>a</p>\n<p>a,{closer} hers</p>")

@@ -235,3 +235,14 @@ test "a signal stops a save and leaves nothing, unless the file is already repla
     expect all_files() == files
   })
 }
+
+test "a second --ignore is refused, and the first file isn't replaced" with scenarios {
+  with_files(() => {
+    write_file("a.txt", "standing: To be fair\n")
+    write_file("b.txt", "for what it's worth\n")
+    before = all_files()
+    result = run_command("list issues --ignore a.txt --ignore b.txt {each("", "-o a.txt")}")
+    expect (result.exit_code, result.stdout) == (2, "")
+    expect result.stderr.contains("--ignore") and all_files() == before
+  })
+}

@@ -51,6 +51,20 @@ Options is cli.Cli {
 
 type DraftIsNotText {}
 
+// std/cli keeps only an option's last value, and for a list its help says that it can be repeated.
+// It doesn't take an argument that looks like an option for anything else, until `--`.
+fn read_options() -> Options {
+  options = cli.read<Options>("pet-phrases")
+  arguments = Env.args()
+  before_operands =
+    arguments[..arguments.find_where(argument => argument == "--") else arguments.size]
+  if before_operands.count(argument => argument.cut('=').0 == "--ignore") > 1 {
+    fail cli.invalid("pet-phrases", "--ignore was given twice")
+  }
+
+  options
+}
+
 fn Options.thresholds(self) -> Thresholds {
   Thresholds { min_count: @min_count, min_words: @min_words }
 }
@@ -168,7 +182,7 @@ fn main() -> u8 {
   // No failure, a save's included, is reported as success.
   claim result != 0 or run never failed
 
-  options = cli.read<Options>("pet-phrases") catch e { return cli.report(e) }
+  options = read_options() catch e { return cli.report(e) }
   run(options) catch e {
     return match e {
       io.Error(error) => io.report(1, "pet-phrases: {error}")

@@ -578,3 +578,9 @@ test "a closed quotation or footer is left out, however it's laid out" with scen
     )
   )
 }
+
+test "how an accent was typed doesn't change a count" with scenarios {
+  with_issues(["Vers la fin.été", "Vers la fin.e\u{301}te\u{301}", "Vers la fin.e&#769;té"], () => {
+    expect run_command("list issues") == listed(["   3  3.md          vers la fin"])
+  })
+}

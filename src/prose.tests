@@ -94,6 +94,23 @@ test "prose reads the same, however its characters are typed" (seed: Int) {
   expect (typed, runs(typed)) == (typed, runs(text))
 }
 
+test "prose reads the same, whether or not its accents are characters of their own" (seed: Int) {
+  var rng = random.new(seed)
+  accented: List<Text> = ["é", "É", "ń", "ś", "ç", "ế", "ǰ", "й", "한", "q\u{301}"]
+  for _ in 0..10 {
+    chosen = List.filled_by(2 + rng.below(6), _ => pick(edit rng, pieces))
+      + List.filled_by(2, _ => pick(edit rng, accented))
+      + ["so", " ", pick(edit rng, [".", "\"", "“", "'", "<"]), pick(edit rng, [",", ">", "["])]
+    text = List.filled_by(rng.below(20), _ => pick(edit rng, chosen)).join("")
+    expect (text, runs(unicode.nfd(text))) == (text, runs(unicode.nfc(text)))
+  }
+}
+
+test "an accent beside a quotation mark or an angle bracket is part of its letter" {
+  e = each("é", "e\u{301}")
+  expect runs("caf{e}\", so <{e}t{e}> on") == "café so été on"
+}
+
 test "an abbreviation doesn't end a sentence" {
   expect runs("Ask Dr. Lee, e.g. Monday") == "ask dr lee e.g monday"
   expect runs("the U.S. economy, pens etc., and so on") == "the u.s economy pens etc and so on"

@@ -27,7 +27,7 @@ None.
 - The last issue is the last by its path in the archive, with numbers compared by value. File times and dates in the text are ignored.
 - A draft is marked with the phrases that the list shows, so a hidden phrase isn't marked.
 - Words match whatever their case, their kind of apostrophe or hyphen, or how an accent was typed. Phrases are shown in lower case, with ß as ss, and without the punctuation between their words.
-- "Don't", "well-known", "1,000", "3.5" and "example.com" are each one word. So is an unbroken run of a script that has no spaces.
+- "Don't", "well-known", "1,000", "3.5" and "example.com" are each one word. So is an unbroken run of a script that has no spaces. A period before an accented letter doesn't join, so "fin.été" is two sentences, however its accents were typed.
 - A sentence ends at a period, a question or exclamation mark or an ellipsis, in any script, and with its paragraph, heading, list item, footnote or table cell. Commas, colons, semicolons, dashes and single line breaks don't end one.
 - The period of a title such as "Dr.", or of "e.g.", "i.e.", "vs." or "cf.", doesn't end a sentence. That of "etc.", "U.S." and a few others does, unless a lower-case letter, a comma, a colon or a semicolon comes next. Any other period after a word does, even an initial's.
 - Emphasis, `~~`, a styling tag or a link doesn't split a word, or change what a period or a quotation mark beside it means. So `**Tom**'s` is one word, in an issue, a draft or the ignore file.

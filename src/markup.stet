@@ -129,7 +129,7 @@ fn is_broken_tag(before: Str, typed: Str) -> Bool {
   tag = tag_at(typed) else return false
   if tag.size < typed.size or typed.has('`') or before.ends_with("\\") { return false }
   if tag.is_closing or typed.contains("=\"") { return true }
-  if chars.last_char(before) is some(c) and words.is_letter_or_digit(c) { return false }
+  if chars.last_char(before) is some(c) and words.is_alphanumeric_or_accent(c) { return false }
   begins_line = before.trim_end_chars(indent).bytes is [] | [.., '\n']
   name_ends_line = typed.cut('\n').0.trim().size == "<".size + tag.name.size
   begins_line or name_ends_line or typed.has('=') or skipped_elements.has(tag.name)
@@ -166,7 +166,7 @@ fn may_be_in_url(c: Char) -> Bool {
   match c {
     '"' | '<' | '>' | '`' | '|' => false
     '!'..='~' => true
-    else => words.is_letter_or_digit(c) or words.is_accent(c)
+    else => words.is_alphanumeric_or_accent(c)
   }
 }
 
@@ -176,7 +176,7 @@ data Tag { name: Text, is_closing: Bool, size: Int }
 fn tag_at(rest: Str) -> Tag? {
   is_closing = rest.starts_with("</")
   name_start = 1 + Int(is_closing)
-  if not (try rest.get(name_start)).is_letter() { return none }
+  if not words.begins_with_plain_letter(rest[name_start..]) { return none }
   inside = rest[name_start..].cut('<').0
   size = name_start + try size_of_tag(inside)
   name = inside[..try inside.find_in(after_tag_name)]

@@ -164,12 +164,17 @@ inline fn Mark.new(c: Char, kind: Kind, block: Str, at: Int, end: Int, last_word
 
 fn Mark.only_opens(self) -> Bool { @c is '„' | '「' | '『' }
 
+// What picks an emoji's style is an accent to Unicode.
+fn Mark.is_after_word(self) -> Bool {
+  words.is_alphanumeric_or_accent(@before) and not is_emoji(@before)
+}
+
 fn Mark.may_open(self) -> Bool {
   match @kind {
     :double => {
       if @only_opens() or @c == '«' or @before.is_space() { return true }
       if @before.is_digit() { return false }  // It means inches or seconds.
-      is_letter_or_digit(@next) or not (@next.is_space() or is_letter_or_digit(@before))
+      is_letter_or_digit(@next) or not (@next.is_space() or @is_after_word())
     }
     :single => {
       if @c == '’' or @next.is_space() { return false }
@@ -197,7 +202,7 @@ fn Mark.may_begin_inner(self, opener: Char) -> Bool {
   if first_char(past_styling(@after)) is '-' | '–' | '—' { return is_apart and faces_forward }
   is_apart
     or (is_before_word and @before is '–' | '—' | '>')
-    or (faces_forward and not is_letter_or_digit(@before) and @before is not '.' | ',' | '!' | '?')
+    or (faces_forward and not @is_after_word() and @before is not '.' | ',' | '!' | '?')
 }
 
 // Says whether it may begin a quotation, inside that of `opener` or after it.

@@ -123,8 +123,8 @@ pub fn key(word: Str) -> Text {
   unicode.name_key(plain)
 }
 
-// Returns a way to type these keys that's read as the same keys. A few aren't, as they stand. A key
-// has "ŉ" as an apostrophe and an n, and a period doesn't join "é" as it does "e" and an accent.
+// Returns a way to type these keys that's read as the same keys. A few aren't, as they stand, since
+// a key has "ŉ" as an apostrophe and an n, and any accent after that as part of the n.
 pub fn typed_from_keys(keys: Str) -> Text { unicode.nfd(keys).replace("\u{2bc}n", "ŉ") }
 
 // Says how a key has each mark that may be inside a word.
@@ -179,13 +179,24 @@ inline fn end_of_letters(text: Str, start: Int, is_in_word: Bool) -> Int {
   }
 }
 
+pub fn is_alphanumeric_or_accent(c: Char) -> Bool { is_letter_or_digit(c) or is_accent(c) }
+
 pub fn is_accent(c: Char) -> Bool { unicode.category(c) is :nonspacing_mark | :spacing_mark }
 
-// "1,000", "3.5", "example.com" and "U.S" are each one word, but "done.Then" is two.
+// Says whether the first letter is ASCII, and stays so if any accent is typed as part of it.
+pub fn begins_with_plain_letter(text: Str) -> Bool {
+  text.get(0) is some(first)
+    and first.is_letter()
+    and not (char_at(text, 1) is some((next, _)) and is_accent(next))
+}
+
+// "1,000", "3.5", "example.com" and "U.S" are each one word, but "done.Then" and "fin.été" are two.
 fn joins(before: Str, joiner: Str, after: Str) -> Bool {
   match joiner {
     "," => before[before.size - 1].is_digit() and after[0].is_digit()
-    "." => after[0] is 'a'..='z' | '0'..='9' or (before.size == 1 and after.size == 1)
+    "." => after[0].is_digit()
+      or (after[0] is 'a'..='z' and begins_with_plain_letter(shown(after)))
+      or (before.size == 1 and after.size == 1)
     else => true
   }
 }

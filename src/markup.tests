@@ -47,6 +47,8 @@ test "prose reads the same with any bare address as with a piece of code" (seed:
     "a \"$\" c",
     "a ‘$’ c",
     "a '$' c",
+    "a *'$'* c",
+    "a _'$.'_ c",
     "a &quot;$&quot; c",
     "a &lsquo;$&rsquo; c",
     "a &#39;$&#39; c",
@@ -86,6 +88,7 @@ const stylings: List<(Text, Text)> = [
   ("<SPAN class=\"it's. So\">", "</span>"),
   ("<a href='x'><b>", "</b></a>"),
   ("[", "](https://a.org/it's_(so) \"So. On\")"),
+  ("[", "](x \"1) So\")"),
   ("[", "][so]"),
   ("**[", "](x)**"),
 ]
@@ -125,4 +128,14 @@ test "prose reads the same, whichever of its letters are linked or emphasized" (
     typed = styled(edit rng, text)
     expect (typed, runs(typed)) == (typed, runs(text))
   }
+}
+
+test "her words are read after an address that ends an emphasized quotation" {
+  emphasis = each("*", "**", "_", "~~", "==")
+  expect runs("a {emphasis}'See https://example.com'{emphasis} b") == "a | b"
+}
+
+test "a link's title may have a bracket that isn't paired" {
+  title = each("\"Hello :)\"", "\"Hello :(\"", "'1) Hello'")
+  expect runs("[Tom](https://example.com {title})'s b") == "tom's b"
 }

@@ -4,6 +4,7 @@ import ./warnings { Opener }
 import ./words
 
 const after_tag_name = ascii_set(" \t\r\n\u{c}/>")
+const address_ends = ascii_set(" ()")
 const indent = ascii_set(" \t")
 const styling_starts = ascii_set("*_~[]<")
 
@@ -105,7 +106,16 @@ fn begins_link(rest: Str) -> Bool {
 
 // `rest` is what follows a link's text.
 fn size_of_target(rest: Str) -> Int? {
-  size_of_brackets(rest, '(', ')') else size_of_brackets(rest, '[', ']')
+  size_with_title(rest) else size_of_brackets(rest, '(', ')') else size_of_brackets(rest, '[', ']')
+}
+
+// As in (https://example.com "Hello :)"), where the title's brackets needn't pair up.
+fn size_with_title(rest: Str) -> Int? {
+  if not rest.starts_with("(") { return none }
+  gap = 1 + try rest[1..].find_in(address_ends)
+  [' ', '"' | '\'', ..] = rest.bytes[gap..] else return none
+  close = gap + 2 + try rest[gap + 2..].find(rest[gap + 1])
+  if rest.get(close + 1) == ')' { close + 2 } else { none }
 }
 
 // If a footer's mark is at `at`, returns where the footer ends.
@@ -152,11 +162,13 @@ pub inline fn end_of_url(block: Str, start: Int, word_end: Int) -> Int? {
     or (rest.starts_with("/") and block.bytes[start..].starts_with_no_case_ascii("www."))
   if not is_url { return none }
 
-  // Punctuation at its end belongs to the sentence.
+  // Punctuation and emphasis at its end belong to the sentence.
   var at = word_end, end = word_end
   while chars.char_at(block, at) is some((c, size)) and may_be_in_url(c) {
     at += size
-    if c is not ('\'' | '.' | ',' | ';' | ':' | '!' | '?' | ')') { end = at }
+    if c is not ('\'' | '.' | ',' | ';' | ':' | '!' | '?' | ')' | '*' | '_' | '~' | '=') {
+      end = at
+    }
   }
 
   end

@@ -131,3 +131,9 @@ Each was seen, and none gives a warning.
 - **Should a phrase carry on through `<small>`, `<s>`, `<font>` and `<sup>`?** They only style, but each stops it.
 - **Should these count as her words?** A template's `{{ subscriber.first_name }}` does, and so do `[a]: pic.png` and text between ❝ and ❞.
 - **Should these be issues?** A README.md in the archive is one, and so is a hard link such as latest.md, which counts its issue twice. A UTF-16 file with no byte-order mark isn't refused, and none of its words count.
+
+## 2027-01-09, what's still open after the ticket "Wrong counts with no warning"
+- **Fixed:** bugs 1, 2, 5, 7 and 10, and the part of 8 about "U.S." beside a link or emphasis. A straight inch mark still closes a straight quotation, as the ticket says.
+- **Still open:** bugs 3, 4, 6 and 9, and the part of 8 about titles such as "Rev.". The ticket says that every other answer stays as it is.
+- **Decided:** a result that would become an issue is refused, and so is a second `--ignore`. The other questions stand.
+- **New:** a line of 150,000 list markers (`* * * … b`) takes over 5 s, as it did before.

@@ -36,7 +36,6 @@ None.
 - A `>` runs to the end of its paragraph, so her own line right under a `>` line is part of that quotation.
 - An unclosed quotation gives one warning, at its outermost mark. To carry it on, the very next thing has to be a paragraph, and not a heading, a list item, a table row, a rule or a `>` line. That paragraph's mark may follow an indent, emphasis, `==`, a link's bracket, `<p>`, a styling tag or a closing tag. The apostrophe of 'Tis isn't such a mark.
 - `<p>` and `</p>` end a quotation's paragraph as a blank line does, unless its next mark closes it.
-- A single quotation mark may open right after `==` or an emoji.
 - A later comment closes a stray `<!--`, as in HTML, so the words between them are left out with no warning. The exception is `<!-- footer -->`, or the footer would be counted. There the stray one is unclosed.
 - A `<code>` or `<!--` that's left open between quotation marks gives a warning, since it loses her own words after the quotation too. It also hides the closing mark, so the quotation gives one as well.
 - A long quotation may carry on with any kind of mark. So a stray 'round gives no warning if the next paragraph begins with a double mark.

@@ -2,6 +2,7 @@
 import unicode
 import ./blocks { Block }
 import ./chars
+import ./items
 import ./layout { Layout }
 import ./markup { Markup }
 import ./quotes { Quotes }
@@ -95,31 +96,40 @@ simd fn scan_block(
     if quotation.is_inside() { layout.erase(at, plain_end) }
     at = plain_end
 
-    (c, size) = chars.char_at(text, at) else break
-    found = words.word_at(text, at)
-    if found is some(word) and markup.end_of_url(text, at, word.end) is some(url_end) {
-      layout.has_cut = true
-      at = skip(edit layout, at, url_end, stops: true)
-    } else if found is some(word) {
-      end = word.end
-      if quotation.is_inside() { layout.erase(at, end) } else { layout.add_word(at, text[at..end]) }
-      quotation.see_word(word)
-      at = words.end_of_own_period(text, word) else word.reach
-      if at > end { layout.erase(end, at) }
-    } else if markup.markup_at(document, at, block_end) is some(skipped) {
-      if skipped.unclosed is some(opener) { unclosed.push(Unclosed { opener, at }) }
-      if skipped.stops { layout.has_cut = true }
-      if skipped.is_paragraph_tag
-          and quotation.end_paragraph(text, at)
-          and not is_carried_on_after_tag(document, at, block) {
-        unclosed.push(Unclosed { opener: :quotation, at: quotation.opened_at })
-      }
+    item = items.item_at(document, text, at) else break
+    match item {
+      :word(word) => {
+        end = word.end
+        if quotation.is_inside() {
+          layout.erase(at, end)
+        } else {
+          layout.add_word(at, text[at..end])
+        }
 
-      at = skip(edit layout, at, end_of_skipped(document, skipped, block_end), skipped.stops)
-    } else {
-      quotation.see(c, text, at, at + size)
-      if quotation.is_inside() { layout.has_cut = true }
-      at = skip(edit layout, at, at + size, quotation.is_inside() or ends_sentence(c) or c == '|')
+        quotation.see_word(word)
+        at = words.end_of_own_period(text, word) else word.reach
+        if at > end { layout.erase(end, at) }
+      }
+      :address(end) => {
+        layout.has_cut = true
+        at = skip(edit layout, at, end, stops: true)
+      }
+      :markup(skipped) => {
+        if skipped.unclosed is some(opener) { unclosed.push(Unclosed { opener, at }) }
+        if skipped.stops { layout.has_cut = true }
+        if skipped.is_paragraph_tag
+            and quotation.end_paragraph(text, at)
+            and not is_carried_on_after_tag(document, at, block) {
+          unclosed.push(Unclosed { opener: :quotation, at: quotation.opened_at })
+        }
+
+        at = skip(edit layout, at, end_of_skipped(document, skipped, block_end), skipped.stops)
+      }
+      :character(c, end) => {
+        quotation.see(c, text, at, end)
+        if quotation.is_inside() { layout.has_cut = true }
+        at = skip(edit layout, at, end, quotation.is_inside() or ends_sentence(c) or c == '|')
+      }
     }
   }
 

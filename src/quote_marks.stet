@@ -65,7 +65,7 @@ table partner_of(opener: Char) -> Char? {
 
 // `word` is the one that ends at the mark, if any. `after` is the rest of the block, and `next` is
 // its first character.
-pub type Mark { pub readonly c: Char, kind: Kind, word: Str, before: Char, next: Char, after: Str }
+pub type Mark { c: Char, kind: Kind, word: Str, before: Char, next: Char, after: Str }
 
 // The mark runs from `at` to `end` in the block. Styling doesn't part it from a word on either
 // side.

@@ -6,6 +6,11 @@ test "a plural's apostrophe doesn't end a quotation that's closed later" {
   expect runs("a ‘the dogs’ dinner was awful,’ d") == "a | d"
 }
 
+test "a plural's apostrophe in an inner quotation doesn't end the outer one early" {
+  expect runs("a ‘She said ‘the dogs’ tea’ twice,’ b") == "a | b"
+  expect runs("a ‘She said ‘cats’ twice,’ b") == "a | b"
+}
+
 test "a quotation may begin with a word that an apostrophe could" {
   quotation = each("‘Cause and effect matter,’", "'50 ways to go'", "'Till death do us part'")
   expect runs("a {quotation} d") == "a | d"

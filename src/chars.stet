@@ -1,6 +1,7 @@
-// Reads characters as they'd be shown. In Markdown, one may be typed as an HTML entity or after a
-// backslash, and then it's never markup.
+// Reads characters as they'd be shown, and says which are letters. In Markdown, one may be typed as
+// an HTML entity or after a backslash, and then it's never markup.
 import html
+import unicode
 
 const entity_bytes = ascii_set_where(c => c is 'a'..='z' | 'A'..='Z' | '0'..='9' | '#')
 const escapable = ascii_set_where(c => c is '!'..='/' | ':'..='@' | '['..='`' | '{'..='~')
@@ -38,4 +39,20 @@ fn entity_at(rest: Str) -> (Char, Int)? {
   if rest.get(size - 1) != ';' { return none }
   (shown, used) = try html.parse_reference(rest[1..size], in_attribute: false)
   if used == size - 1 { ((try shown.decode_char(0)).0, size) } else { none }
+}
+
+// Unicode calls one of the apostrophes a letter.
+pub fn is_letter_or_digit(c: Char) -> Bool {
+  (unicode.is_letter(c) and c != '\u{2bc}') or unicode.is_digit(c)
+}
+
+pub fn is_alphanumeric_or_accent(c: Char) -> Bool { is_letter_or_digit(c) or is_accent(c) }
+
+pub fn is_accent(c: Char) -> Bool { unicode.category(c) is :nonspacing_mark | :spacing_mark }
+
+// Says whether the first letter is ASCII, and stays so if any accent is typed as part of it.
+pub fn begins_with_plain_letter(text: Str) -> Bool {
+  text.get(0) is some(first)
+    and first.is_letter()
+    and not (char_at(text, 1) is some((next, _)) and is_accent(next))
 }

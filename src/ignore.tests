@@ -1,4 +1,5 @@
 import random
+import ./chars
 import ./helpers { pick, runs }
 
 fn IgnoreFile.typed(self, phrases: [List<u32>]) -> List<Text> {
@@ -50,7 +51,7 @@ test "a phrase that's copied from the list is read back, whatever letters and ac
   for code in 0x80..0x3_0000 {
     c = Char.of(u32(code)) else continue
     is_plain = unicode.name_key("{c}") == "{c}" and unicode.nfd("{c}") == "{c}"
-    if words.is_accent(c) or (words.is_letter_or_digit(c) and not is_plain) {
+    if chars.is_accent(c) or (chars.is_letter_or_digit(c) and not is_plain) {
       expect_read_back("{c} a{c}b ab.e{c} a-{c} {c}'s")
     }
   }

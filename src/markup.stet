@@ -1,15 +1,11 @@
 // Recognizes the Markdown and HTML inside a block that isn't the writer's prose.
 import ./chars
+import ./links
+import ./styling
+import ./tags
 import ./warnings { Opener }
-import ./words
 
-const after_tag_name = ascii_set(" \t\r\n\u{c}/>")
-const address_ends = ascii_set(" ()")
 const indent = ascii_set(" \t")
-const styling_starts = ascii_set("*_~[]<")
-
-// A sentence carries on through these tags, and stops at any other.
-const styling_tags: List<Text> = ["a", "b", "em", "i", "mark", "span", "strong", "u"]
 
 // All that's inside these elements is left out.
 const skipped_elements: List<Text> = ["blockquote", "code", "footer", "pre", "q", "script", "style"]
@@ -34,88 +30,31 @@ pub fn markup_at(document: Str, at: Int, block_end: Int) -> Markup? {
   match rest[0] {
     '<' if rest.starts_with("<!--") => comment_at(document, at)
     '<' => {
-      tag = try tag_at(rest)
+      tag = try tags.tag_at(rest)
       end = at + tag.size
       if not tag.is_closing and skipped_elements.has(tag.name) {
         return element_from(document, end, tag.name)
       }
 
-      Markup { end, stops: not styling_tags.has(tag.name), is_paragraph_tag: tag.name == "p" }
+      Markup {
+        end,
+        stops: not styling.styling_tags.has(tag.name),
+        is_paragraph_tag: tag.name == "p",
+      }
     }
     '`' => {
       ticks = rest.skip(0, "`")
       Markup { end: at + (size_of_code(rest, ticks) else ticks), stops: true }
     }
     // This leaves a picture's closing bracket, so that its address is skipped as a link's is.
-    '!' => Markup { end: at + try size_of_brackets(rest[1..], '[', ']'), stops: true }
+    '!' => Markup { end: at + try links.size_of_brackets(rest[1..], '[', ']'), stops: true }
     '[' if rest.starts_with("[^") => {
-      Markup { end: at + try size_of_brackets(rest, '[', ']'), stops: false }
+      Markup { end: at + try links.size_of_brackets(rest, '[', ']'), stops: false }
     }
     // This is where a link leads. Its text has already been read as prose.
-    ']' => Markup { end: at + 1 + try size_of_target(rest[1..]), stops: false }
+    ']' => Markup { end: at + 1 + try links.size_of_target(rest[1..]), stops: false }
     else => none
   }
-}
-
-// A run of markup that only styles or links the text beside it, and so may be inside a word. It may
-// be empty.
-pub data Styling { end: Int, stars: Int = 0, underscores: Int = 0, opens_link: Bool = false }
-
-// A word may end before its link does. So `is_word` says that the text is one word, in which any
-// bracket is a link's.
-pub inline fn styling_at(text: Str, at: Int, is_word: Bool = false) -> Styling {
-  may_begin = text.get(at) is some(byte) and styling_starts.has(byte)
-  if may_begin { read_styling(text, at, is_word) } else { Styling { end: at } }
-}
-
-fn read_styling(text: Str, at: Int, is_word: Bool) -> Styling {
-  var styling = Styling { end: at }
-  loop {
-    rest = text[styling.end..]
-    styling.end += match rest.bytes {
-      ['*', ..] => {
-        styling.stars += 1
-        1
-      }
-      ['_', ..] => {
-        styling.underscores += 1
-        1
-      }
-      ['~', '~', ..] => 2
-      ['[', ..] if is_word or begins_link(rest) => {
-        styling.opens_link = true
-        1
-      }
-      [']', ..] => 1 + (size_of_target(rest[1..]) else break)
-      ['<', ..] if tag_at(rest) is some(tag) and styling_tags.has(tag.name) => {
-        if tag.name == "a" and not tag.is_closing { styling.opens_link = true }
-        tag.size
-      }
-      else => break
-    }
-  }
-
-  styling
-}
-
-fn begins_link(rest: Str) -> Bool {
-  not rest.starts_with("[^")
-    and size_of_brackets(rest, '[', ']') is some(size)
-    and size_of_target(rest[size..]) is not none
-}
-
-// `rest` is what follows a link's text.
-fn size_of_target(rest: Str) -> Int? {
-  size_with_title(rest) else size_of_brackets(rest, '(', ')') else size_of_brackets(rest, '[', ']')
-}
-
-// As in (https://example.com "Hello :)"), where the title's brackets needn't pair up.
-fn size_with_title(rest: Str) -> Int? {
-  if not rest.starts_with("(") { return none }
-  gap = 1 + try rest[1..].find_in(address_ends)
-  [' ', '"' | '\'', ..] = rest.bytes[gap..] else return none
-  close = gap + 2 + try rest[gap + 2..].find(rest[gap + 1])
-  if rest.get(close + 1) == ')' { close + 2 } else { none }
 }
 
 // If a footer's mark is at `at`, returns where the footer ends.
@@ -136,23 +75,13 @@ pub inline fn end_of_broken_tag(text: Str, from: Int, line: Int) -> Int? {
 
 // It may only be a less-than sign above a quotation, so it has to be laid out as HTML is.
 fn is_broken_tag(before: Str, typed: Str) -> Bool {
-  tag = tag_at(typed) else return false
+  tag = tags.tag_at(typed) else return false
   if tag.size < typed.size or typed.has('`') or before.ends_with("\\") { return false }
   if tag.is_closing or typed.contains("=\"") { return true }
-  if chars.last_char(before) is some(c) and words.is_alphanumeric_or_accent(c) { return false }
+  if chars.last_char(before) is some(c) and chars.is_alphanumeric_or_accent(c) { return false }
   begins_line = before.trim_end_chars(indent).bytes is [] | [.., '\n']
   name_ends_line = typed.cut('\n').0.trim().size == "<".size + tag.name.size
   begins_line or name_ends_line or typed.has('=') or skipped_elements.has(tag.name)
-}
-
-// If `rest` begins with markup that shows nothing before a paragraph's first word, returns its
-// size.
-pub fn size_of_lead_in(rest: Str) -> Int? {
-  if rest.get(0) is some('*' | '_' | '~' | '[') { return 1 }
-  if rest.starts_with("==") { return 2 }
-  if not rest.starts_with("<") { return none }
-  tag = try tag_at(rest)
-  if tag.is_closing or tag.name == "p" or styling_tags.has(tag.name) { tag.size } else { none }
 }
 
 // If the word from `start` to `word_end` begins a bare URL, returns where the URL ends.
@@ -178,35 +107,7 @@ fn may_be_in_url(c: Char) -> Bool {
   match c {
     '"' | '<' | '>' | '`' | '|' => false
     '!'..='~' => true
-    else => words.is_alphanumeric_or_accent(c)
-  }
-}
-
-data Tag { name: Text, is_closing: Bool, size: Int }
-
-// As in a browser, the whole name counts, so <style@example.com> isn't a <style>.
-fn tag_at(rest: Str) -> Tag? {
-  is_closing = rest.starts_with("</")
-  name_start = 1 + Int(is_closing)
-  if not words.begins_with_plain_letter(rest[name_start..]) { return none }
-  inside = rest[name_start..].cut('<').0
-  size = name_start + try size_of_tag(inside)
-  name = inside[..try inside.find_in(after_tag_name)]
-  Tag { name: name.lower_ascii(), is_closing, size }
-}
-
-// Counts up to and including the `>`. If a sentence ends first, outside any attribute's value, the
-// `<` was only a less-than sign.
-fn size_of_tag(inside: Str) -> Int? {
-  var at = 0
-  loop {
-    match inside.bytes[at..] {
-      [] => return none
-      ['>', ..] => return at + 1
-      ['.' | '?' | '!', next, ..] if next.is_space() => return none
-      ['=', '"' | '\'', ..] => at += 2 + (inside.bytes[at + 2..].find(inside[at + 1]) else 0)
-      else => at += 1
-    }
+    else => chars.is_alphanumeric_or_accent(c)
   }
 }
 
@@ -256,7 +157,7 @@ fn end_of_element(document: Str, from: Int, name: Str) -> Int? {
   var at = from, depth = 1
   while depth > 0 {
     at += try document[at..].find('<')
-    if tag_at(document[at..]) is some(tag) and tag.name == name {
+    if tags.tag_at(document[at..]) is some(tag) and tag.name == name {
       depth += if tag.is_closing { -1 } else { Int(not raw_elements.has(name)) }
       at += tag.size
     } else {
@@ -275,18 +176,4 @@ fn size_of_code(rest: Str, ticks: Int) -> Int? {
     at = rest.skip(start, "`")
     if at - start == ticks { return at }
   }
-}
-
-// Brackets may nest once, as in a link to "Stet_(disambiguation)". Giving up at a third level keeps
-// a run of unclosed ones from taking quadratic time.
-fn size_of_brackets(rest: Str, opener: u8, closer: u8) -> Int? {
-  if rest.get(0) != opener { return none }
-  var depth = 0
-  for at, byte in rest.bytes {
-    depth += Int(byte == opener) - Int(byte == closer)
-    if depth == 0 { return at + 1 }
-    if depth == 3 { break }
-  }
-
-  none
 }

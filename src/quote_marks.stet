@@ -7,9 +7,9 @@
 // - A search ahead for a closing mark gives up at anything that could open a quotation of either
 //   sort, since a wrong find would lose her own words up to there.
 import unicode
-import ./chars
-import ./markup
-import ./words { Word, is_letter_or_digit }
+import ./chars { is_letter_or_digit }
+import ./styling
+import ./words { Word }
 
 // An apostrophe that begins one of these may stand for missing letters.
 const elisions: List<Text> = ["bout", "cause", "em", "n", "til", "till", "tis", "twas"]
@@ -212,7 +212,7 @@ fn Mark.next_key(self) -> Text { words.key(@after[..words.word_at(@after, 0)?.en
 
 // What picks an emoji's style is an accent to Unicode.
 fn Mark.is_after_word(self) -> Bool {
-  words.is_alphanumeric_or_accent(@before) and not is_emoji(@before)
+  chars.is_alphanumeric_or_accent(@before) and not is_emoji(@before)
 }
 
 fn Mark.is_before_word(self) -> Bool {
@@ -271,7 +271,7 @@ fn without_lead_in(text: Str) -> Str {
   rest
 }
 
-fn past_styling(text: Str) -> Str { text[markup.styling_at(text, 0).end..] }
+fn past_styling(text: Str) -> Str { text[styling.styling_at(text, 0).end..] }
 
 fn first_char(text: Str) -> Char { or_space(chars.char_at(text, 0).map(((c, _)) => c)) }
 

@@ -1,7 +1,7 @@
 import random
 import ./spellings
-import ./words
 import ./word_list { boundary }
+import ./words
 
 const window_bytes = 64 * window_rows
 

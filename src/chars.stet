@@ -3,6 +3,9 @@
 import html
 import unicode
 
+// A character that isn't typed as itself begins with one of these.
+pub const escape_starts = ascii_set("&\\")
+
 const entity_bytes = ascii_set_where(c => c is 'a'..='z' | 'A'..='Z' | '0'..='9' | '#')
 const escapable = ascii_set_where(c => c is '!'..='/' | ':'..='@' | '['..='`' | '{'..='~')
 

@@ -36,11 +36,7 @@ pub fn markup_at(document: Str, at: Int, block_end: Int) -> Markup? {
         return element_from(document, end, tag.name)
       }
 
-      Markup {
-        end,
-        stops: not styling.styling_tags.has(tag.name),
-        is_paragraph_tag: tag.name == "p",
-      }
+      Markup { end, stops: not styling.is_styling_tag(tag), is_paragraph_tag: tag.name == "p" }
     }
     '`' => {
       ticks = rest.skip(0, "`")
@@ -91,13 +87,12 @@ pub inline fn end_of_url(block: Str, start: Int, word_end: Int) -> Int? {
     or (rest.starts_with("/") and block.bytes[start..].starts_with_no_case_ascii("www."))
   if not is_url { return none }
 
-  // Punctuation and emphasis at its end belong to the sentence.
+  // Punctuation and styling at its end belong to the sentence.
   var at = word_end, end = word_end
   while chars.char_at(block, at) is some((c, size)) and may_be_in_url(c) {
     at += size
-    if c is not ('\'' | '.' | ',' | ';' | ':' | '!' | '?' | ')' | '*' | '_' | '~' | '=') {
-      end = at
-    }
+    is_punctuation = c is '\'' | '.' | ',' | ';' | ':' | '!' | '?' | ')'
+    if not is_punctuation and not styling.may_trail_address(c) { end = at }
   }
 
   end

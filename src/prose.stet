@@ -178,7 +178,7 @@ fn opens_quotation(text: Str, start: Int) -> Bool {
 fn first_shown(text: Str, start: Int) -> Int {
   var at = start
   while chars.char_at(text, at) is some((c, size)) {
-    at += if c.is_space() { size } else { styling.size_of_lead_in(text[at..]) else break }
+    at += if c.is_space() { size } else { styling.size_before_paragraph(text[at..]) else break }
   }
 
   at

@@ -23,8 +23,6 @@ const clipped_words: List<Text> = ["o", "ol"]
 // A closing tag, a line break and a footnote's mark come after text, and don't begin any.
 const markup_after_text: List<Text> = ["</", "<br", "[^"]
 
-const leading_punctuation = ascii_set("*_~([\\")
-
 const emoji: List<Int> = unicode.property_ranges("Emoji") else panic("Unicode has that property")
 
 const emoji_parts: List<Int> =
@@ -82,9 +80,9 @@ pub inline fn Mark.new(
     else => ("", block[..at])
   }
 
-  unstyled = past_styling(block[end..])
+  unstyled = styling.past(block[end..])
   after = if is_letter_or_digit(first_char(unstyled)) { unstyled } else { block[end..] }
-  before = or_space(chars.last_char(without_lead_in(earlier)))
+  before = or_space(chars.last_char(styling.trim_before_mark(earlier)))
   Mark { c, kind, word, before, next: first_char(after), after }
 }
 
@@ -157,7 +155,7 @@ fn Mark.opens_inner(self, opener: Char) -> Bool {
 
   // A dash is as likely to come after a closing mark, unless the mark's shape says otherwise.
   is_apart = @before.is_space() or @before == opener
-  if is_dash(first_char(past_styling(@after))) {
+  if is_dash(first_char(styling.past(@after))) {
     return is_apart and facing == :usually_opening  // “a “—b” c”, but not "a "—b
   }
 
@@ -216,16 +214,16 @@ fn Mark.is_after_word(self) -> Bool {
 }
 
 fn Mark.is_before_word(self) -> Bool {
-  is_letter_or_digit(first_char(@after.trim_start_chars(leading_punctuation)))
+  is_letter_or_digit(first_char(styling.trim_after_inner_mark(@after)))
 }
 
 // What follows a closing mark is a blank or the end of a line, after any punctuation. So anything
 // else is text, such as a word, a sign, an ellipsis or code.
 fn Mark.leads_into_text(self) -> Bool {
-  var rest = past_styling(@after)
+  var rest = styling.past(@after)
   if begins_with_periods(rest) { return true }
-  while chars.char_at(rest, 0) is some((c, size)) and is_trailing_punctuation(c) {
-    rest = past_styling(rest[size..])
+  while chars.char_at(rest, 0) is some((c, size)) and may_trail(c) {
+    rest = styling.past(rest[size..])
   }
 
   not (first_char(rest).is_space() or markup_after_text.any(start => rest.starts_with(start)))
@@ -244,8 +242,8 @@ fn sets_apart(c: Char) -> Bool { is_dash(c) or c is ':' | '>' | '|' | '/' | '…
 // These come right after a closing mark, as in 'no'. or ('no').
 fn ends_clause(c: Char) -> Bool { c is '.' | ',' | ';' | ':' | '!' | '?' | ')' }
 
-// So may the end of styling or of a table's cell.
-fn is_trailing_punctuation(c: Char) -> Bool { ends_clause(c) or c is '~' | '=' | ']' | '|' }
+// So may the end of a table's cell, or of styling.
+fn may_trail(c: Char) -> Bool { ends_clause(c) or c == '|' or styling.may_trail_mark(c) }
 
 // These come right before a closing mark, as in “No,” and “No!”.
 fn is_last_in_speech(c: Char) -> Bool { c is '.' | ',' | '!' | '?' }
@@ -263,15 +261,6 @@ fn is_straight(c: Char) -> Bool { c is '"' | '\'' }
 fn is_emoji(c: Char) -> Bool {
   c.utf8_size() > 1 and (chars.is_in(c, emoji) or chars.is_in(c, emoji_parts))
 }
-
-// Takes off any emphasis, highlight or opening bracket at the text's end.
-fn without_lead_in(text: Str) -> Str {
-  var rest = text.trim_end_chars(leading_punctuation)
-  while rest.strip_suffix("==") is some(more) { rest = more.trim_end_chars(leading_punctuation) }
-  rest
-}
-
-fn past_styling(text: Str) -> Str { text[styling.styling_at(text, 0).end..] }
 
 fn first_char(text: Str) -> Char { or_space(chars.char_at(text, 0).map(((c, _)) => c)) }
 

@@ -1,10 +1,10 @@
 // What a word is, when two words are the same, and which periods belong to one.
 import unicode
 import ./chars { char_at, is_accent, is_letter_or_digit }
-import ./styling
+import ./styling { Styling, styling_at }
 
 const ascii_letters_and_digits = ascii_set_where(c => c is 'a'..='z' | 'A'..='Z' | '0'..='9')
-const unshown_starts = ascii_set("&\\*_~[]<")  // These begin an entity, an escape or styling.
+const unshown_starts = ascii_set_where(c => chars.escape_starts.has(c) or styling.starts.has(c))
 const digits = ascii_set("0123456789")
 const blanks = ascii_set(" \t\r\n")
 
@@ -50,13 +50,13 @@ pub fn word_at(text: Str, start: Int) -> Word? {
 }
 
 // A piece of a word is shown as just letters and digits. `gap` is the styling after it.
-data Piece { start: Int, end: Int, gap: styling.Styling }
+data Piece { start: Int, end: Int, gap: Styling }
 
 inline fn piece_at(text: Str, start: Int) -> Piece? {
   var end = end_of_letters(text, start, is_in_word: false)
   if end == start { return none }
   loop {
-    gap = styling.styling_at(text, end)
+    gap = styling_at(text, end)
     next = if gap.end > end { end_of_letters(text, gap.end, is_in_word: true) } else { end }
     if next == gap.end
         or is_underscore(gap)
@@ -74,22 +74,22 @@ inline fn joiner_after(text: Str, piece: Piece) -> (Str, Int)? {
   at = piece.gap.end
   (c, size) = try char_at(text, at)
   joiner = joiner_of(c) else return if is_underscore(piece.gap) { ("_", at) } else { none }
-  gap = styling.styling_at(text, at + size)
+  gap = styling_at(text, at + size)
   if joiner is "." | "," and is_footnote(text, piece.end, gap) { none } else { (joiner, gap.end) }
 }
 
 // Between letters or digits, any `*` or `_` is taken for emphasis, except as in snake_case and 2*3.
-inline fn is_underscore(gap: styling.Styling) -> Bool { gap.underscores == 1 }
+inline fn is_underscore(gap: Styling) -> Bool { gap.underscores == 1 }
 
-fn is_times(text: Str, end: Int, gap: styling.Styling) -> Bool {
+fn is_times(text: Str, end: Int, gap: Styling) -> Bool {
   gap.stars == 1 and ends_in_digit(text[..end]) and text[gap.end].is_digit()
 }
 
 // Says whether the gap opens a link that's just a number, and no part of the word up to `end`.
-fn is_footnote(text: Str, end: Int, gap: styling.Styling) -> Bool {
+fn is_footnote(text: Str, end: Int, gap: Styling) -> Bool {
   if not gap.opens_link { return false }
   rest = text[text.skip(gap.end, digits)..]
-  link_end = styling.styling_at(rest, 0).end
+  link_end = styling_at(rest, 0).end
   gap.end + rest.size < text.size
     and end_of_letters(rest, link_end, is_in_word: true) == link_end
     and (not ends_in_digit(text[..end]) or rest.starts_with("][") or rest.starts_with("](#"))
@@ -104,7 +104,7 @@ pub fn shown(word: Str) -> Text {
   if not may_be_shown_otherwise(word) { return word }
   var text = "", at = 0, last = ' '
   loop {
-    gap = styling.styling_at(word, at, is_word: true)
+    gap = styling_at(word, at, is_word: true)
     (c, size) = char_at(word, gap.end) else return text
     if is_underscore(gap) and joiner_of(last) is none and joiner_of(c) is none { text.push('_') }
     text.push_char(c)
@@ -151,8 +151,8 @@ pub inline fn end_of_own_period(text: Str, word: Word) -> Int? {
 fn is_abbreviation(word: Str, rest: Str) -> Bool {
   if leading_abbreviations.has(word) { return true }
   if not other_abbreviations.has(word) and not is_initials(word) { return false }
-  after_blanks = rest.skip(styling.styling_at(rest, 0).end, blanks)
-  (next, _) = char_at(rest, styling.styling_at(rest, after_blanks).end) else return false
+  after_blanks = rest.skip(styling_at(rest, 0).end, blanks)
+  (next, _) = char_at(rest, styling_at(rest, after_blanks).end) else return false
   unicode.is_lower(next) or next is ',' | ';' | ':'
 }
 

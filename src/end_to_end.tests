@@ -2,8 +2,8 @@
 // model.
 import random
 import server/scenarios { CommandResult, run_command }
+import ./commands { with_files }
 import ./helpers { pick }
-import ./main
 import ./model
 
 // The last two words have the same first 8 bytes, so `mark` gives them one sketch.
@@ -142,8 +142,7 @@ fn expect_output(
   runs: [(Text, List<Row>)],
   ignore_file: IgnoreFile = IgnoreFile {},
 ) {
-  scenarios.run(main.main, autostart: false, () => {
-    scenarios.write_file("ignore.txt", ignore_file.text)
+  with_files([("ignore.txt", ignore_file.text)], () => {
     for index, issue in issues {
       scenarios.write_file("issues/{issue_name(index)}", issue.text)
     }

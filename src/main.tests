@@ -1,41 +1,19 @@
 // These tests run the real main on a simulated machine.
 import server/scenarios { CommandResult, read_file, run_command, start_command, write_file }
-
-fn with_archive(scene: fn()) {
-  scenarios.run(
-    main,
-    autostart: false,
-    files: [
-      ("issues/2.md", "At the end of the day, it rained. To be fair, it's June."),
-      ("issues/9.txt", "To be fair, I left. To be fair! At the end of the day I slept."),
-      ("issues/10.md", "It's fine at the end of the day. To be. Fair."),
-      ("issues/notes.json", "to be fair"),
-      ("issues/.9.md", "to be fair"),
-      ("issues/.trash/1.md", "to be fair"),
-      ("pictures/a.png", ""),
-    ],
-    scene,
-  )
-}
-
-fn refusal(message: Str) -> CommandResult {
-  CommandResult { exit_code: 1, stderr: "pet-phrases: {message}\n" }
+import ./commands {
+  expect_only_her_words_marked, expect_refusal, habit_note, habit_row, issues_of, listed,
+  many_issues, marked_habit, one_habit, table_of, three_issues, two_habits, with_files,
 }
 
 test "list shows each phrase with its uses and its last issue" with scenarios {
-  expected = """
-    uses  last used in  phrase
-       3  10.md         at the end of the day
-       3  9.txt         to be fair
-
-    """
-  with_archive(() => {
-    expect run_command("list issues") == CommandResult { stdout: expected }
+  with_files(two_habits, () => {
+    expect run_command("list issues")
+      == listed(["   3  10.md         at the end of the day", "   3  9.txt         to be fair"])
   })
 }
 
 test "the options choose the phrases" with scenarios {
-  with_archive(() => {
+  with_files(two_habits, () => {
     expect run_command("list issues --min-count 4").stdout == "No recurring phrases.\n"
     expect run_command("list issues --min-words 7").stdout == "No recurring phrases.\n"
     expect run_command("list issues --top 1 -w 2").stdout.lines()[1..]
@@ -44,7 +22,7 @@ test "the options choose the phrases" with scenarios {
 }
 
 test "issues may be in subfolders, and their names are made safe to print" with scenarios {
-  with_archive(() => {
+  with_files(two_habits, () => {
     write_file("issues/later/\u{1b}.MD", "to be fair")
     expect run_command("list issues -n 1").stdout.lines()[1]
       == "   4  later/\u{fffd}.MD    to be fair"
@@ -52,19 +30,18 @@ test "issues may be in subfolders, and their names are made safe to print" with 
 }
 
 test "an archive that can't be read in full gives no counts" with scenarios {
-  with_archive(() => {
-    expect run_command("list x") == refusal("\"x\": no such file or folder")
-    expect run_command("list pictures")
-      == refusal("the archive has no past issues (.md, .markdown or .txt)")
+  with_files(two_habits, () => {
+    expect_refusal("list x", "\"x\": no such file or folder")
+    expect_refusal("list pictures", "the archive has no past issues (.md, .markdown or .txt)")
     write_file("issues/11.md", [u8(0xff)])
-    expect run_command("list issues") == refusal("\"issues/11.md\": it isn't UTF-8 text")
+    expect_refusal("list issues", "\"issues/11.md\": it isn't UTF-8 text")
   })
 }
 
 test "mark reads a file or standard input, and doesn't take the draft for an issue" with scenarios {
   draft = "Well, to be fair, it's June.\n"
   expected = "Well, ==to be fair==[1], it's June.\n\n[1] to be fair: 3 uses, last in 9.txt\n"
-  with_archive(() => {
+  with_files(two_habits, () => {
     expect run_command("mark issues -", input: draft) == CommandResult { stdout: expected }
     path = each("draft.md", "issues/11.md")
     write_file(path, draft)
@@ -75,9 +52,9 @@ test "mark reads a file or standard input, and doesn't take the draft for an iss
 }
 
 test "a draft that can't be read is refused" with scenarios {
-  with_archive(() => {
-    expect run_command("mark issues x") == refusal("\"x\": no such file or folder")
-    expect run_command("mark issues -", input: [0xff]) == refusal("the draft isn't UTF-8 text")
+  with_files(two_habits, () => {
+    expect_refusal("mark issues x", "\"x\": no such file or folder")
+    expect_refusal("mark issues -", "the draft isn't UTF-8 text", input: [0xff])
   })
 }
 
@@ -92,30 +69,19 @@ test "a wrong command line exits with 2" with scenarios {
     "mark issues - --min-issues -1",
     "list issues -o",
   )
-  with_archive(() => { expect run_command(arguments).exit_code == 2 })
+  with_files(two_habits, () => { expect run_command(arguments).exit_code == 2 })
 }
 
 test "a reader that goes away ends the tool with 141" with scenarios {
-  with_archive(() => {
+  with_files(two_habits, () => {
     process = start_command("list issues")
     process.close_output()
     expect process.wait_for_exit(1m) == 141
   })
 }
 
-// The cores share one vocabulary, and finish their batches in any order.
-fn with_many_issues(scene: fn()) {
-  scenarios.run(main, autostart: false, () => {
-    for number in 0..70 {
-      write_file("issues/{number}.md", "Word{number / 3} and so on. In issue {number / 20}.")
-    }
-
-    scene()
-  })
-}
-
 test "issues that several cores read are counted in their order" with scenarios {
-  with_many_issues(() => {
+  with_files(many_issues, () => {
     expect run_command("list issues -n 7").stdout.lines()[1..] == [
       "  70  69.md         and so on",
       "  20  19.md         in issue 0",
@@ -129,48 +95,33 @@ test "issues that several cores read are counted in their order" with scenarios 
 }
 
 test "of several issues that can't be read, the oldest is named" with scenarios {
-  with_many_issues(() => {
+  with_files(many_issues, () => {
     for number in [31, 32, 69] { write_file("issues/{number}.md", [u8(0xff)]) }
-    expect run_command("list issues") == refusal("\"issues/31.md\": it isn't UTF-8 text")
+    expect_refusal("list issues", "\"issues/31.md\": it isn't UTF-8 text")
   })
 }
 
 test "a draft that's alone in the archive leaves it with no issues" with scenarios {
-  with_archive(() => {
+  with_files(two_habits, () => {
     write_file("pictures/draft.md", "Hello")
-    expect run_command("mark pictures pictures/draft.md")
-      == refusal("the archive has no past issues (.md, .markdown or .txt)")
+    expect_refusal(
+      "mark pictures pictures/draft.md",
+      "the archive has no past issues (.md, .markdown or .txt)",
+    )
   })
 }
-
-fn write_three_issues(text: Str) {
-  for number in 1..=3 { write_file("issues/{number}.md", text) }
-}
-
-// The archive has three issues that each say "At the end of the day."
-fn with_one_habit(scene: fn()) {
-  scenarios.run(main, autostart: false, () => {
-    write_three_issues("At the end of the day.\n")
-    scene()
-  })
-}
-
-const one_habit = "uses  last used in  phrase\n   3  3.md          at the end of the day\n"
-const marked_habit = "==At the end of the day==[1].\n"
-const habit_note = "\n[1] at the end of the day: 3 uses, last in 3.md\n"
 
 test "a footer that's set off with > isn't listed" with scenarios {
   footer = "> <!-- footer -->\n> Thanks for reading.\n\nUnsubscribe at any time.\n"
-  with_one_habit(() => {
-    write_three_issues("At the end of the day.\n\n{footer}")
-    expect run_command("list issues") == CommandResult { stdout: one_habit }
+  with_files(three_issues("At the end of the day.\n\n{footer}"), () => {
+    expect run_command("list issues") == listed([habit_row])
   })
 }
 
 test "a footer that's set off with > isn't marked" with scenarios {
   footer = "> <footer>Thanks for reading.\n\nAt the end of the day.\n\n"
     + "> Write to me.</footer> At the end of the day.\n\n"
-  with_one_habit(() => {
+  with_files(one_habit, () => {
     write_file("draft.md", "{footer}At the end of the day.\n")
     expect run_command("mark issues draft.md")
       == CommandResult { stdout: "{footer}{marked_habit}{habit_note}" }
@@ -179,22 +130,19 @@ test "a footer that's set off with > isn't marked" with scenarios {
 
 test "a footer's mark later in a > line, or a signature there, is only quoted" with scenarios {
   quotation = "> The <footer> element comes last.\n> -- \n> A reader in Leeds\n\n"
-  with_one_habit(() => {
-    write_three_issues("{quotation}For what it's worth.\n")
-    expect run_command("list issues") == CommandResult {
-      stdout: "uses  last used in  phrase\n   3  3.md          for what it's worth\n",
-    }
+  with_files(three_issues("{quotation}For what it's worth.\n"), () => {
+    expect run_command("list issues") == listed(["   3  3.md          for what it's worth"])
   })
 }
 
 test "list says where the rest of an issue is left out" with scenarios {
-  with_one_habit(() => {
+  with_files(one_habit, () => {
     write_file(
       "issues/4.md",
       "---\ntitle: Four\n---\n\nI like the <CODE> tag.\n\nAt the end of the day.\n",
     )
     expect run_command("list issues") == CommandResult {
-      stdout: one_habit,
+      stdout: table_of([habit_row]),
       stderr: "pet-phrases: 4.md:5: unclosed <code>, so the rest of the file is left out\n",
     }
   })
@@ -202,7 +150,7 @@ test "list says where the rest of an issue is left out" with scenarios {
 
 test "mark says where the rest of the draft is left out" with scenarios {
   rest = "\n```\nx = 1\n\nAt the end of the day.\n"
-  with_one_habit(() => {
+  with_files(one_habit, () => {
     write_file("draft.md", "At the end of the day.\n{rest}")
     name = each("draft.md", "./draft.md")
     expect run_command("mark issues {name}") == CommandResult {
@@ -213,7 +161,7 @@ test "mark says where the rest of the draft is left out" with scenarios {
 }
 
 test "mark only counts the archive's warnings" with scenarios {
-  with_one_habit(() => {
+  with_files(one_habit, () => {
     write_file("issues/4.md", "An arrow <!-- points left.\n\nAt the end of the day.\n")
     write_file("draft.md", "At the end of the day.\n")
     expect run_command("mark issues draft.md") == CommandResult {
@@ -224,7 +172,7 @@ test "mark only counts the archive's warnings" with scenarios {
 }
 
 test "a draft that's kept in the archive gives its warnings once" with scenarios {
-  with_one_habit(() => {
+  with_files(one_habit, () => {
     write_file("issues/4.md", "<q>")
     expect run_command("mark issues issues/4.md").stderr
       == "pet-phrases: issues/4.md:1: unclosed <q>, so the rest of the file is left out\n"
@@ -232,7 +180,7 @@ test "a draft that's kept in the archive gives its warnings once" with scenarios
 }
 
 test "a warning names an issue as the list does, and is safe to print" with scenarios {
-  with_one_habit(() => {
+  with_files(one_habit, () => {
     write_file("issues/old ones/é\n\u{1b}.md", "<!--")
     expect run_command("list issues").stderr
       == "pet-phrases: old ones/é\u{fffd}\u{fffd}.md:1: unclosed comment, "
@@ -242,7 +190,7 @@ test "a warning names an issue as the list does, and is safe to print" with scen
 
 test "the warnings of issues that several cores read are in their order" with scenarios {
   numbers = [2, 9, 10, 17, 40, 69]
-  with_many_issues(() => {
+  with_files(many_issues, () => {
     for number in numbers { write_file("issues/{number}.md", "<pre>") }
     expect run_command("list issues").stderr
       == numbers
@@ -255,7 +203,7 @@ test "the warnings of issues that several cores read are in their order" with sc
 
 test "mark says where an apostrophe loses the rest of a paragraph" with scenarios {
   first = "It snowed,\nand 'round here we stay in. At the end of the day.\n\n"
-  with_one_habit(() => {
+  with_files(one_habit, () => {
     expect run_command("mark issues -", input: "{first}At the end of the day.\n") == CommandResult {
       stdout: "{first}{marked_habit}{habit_note}",
       stderr: "pet-phrases: -:2: unclosed quotation, so the rest of the paragraph is left out\n",
@@ -274,17 +222,17 @@ test "list warns of an unclosed quotation, but not of a long one" with scenarios
     At the end of the day.
 
     """
-  with_one_habit(() => {
+  with_files(one_habit, () => {
     write_file("issues/4.md", issue)
     expect run_command("list issues") == CommandResult {
-      stdout: "uses  last used in  phrase\n   4  4.md          at the end of the day\n",
+      stdout: table_of(["   4  4.md          at the end of the day"]),
       stderr: "pet-phrases: 4.md:5: unclosed quotation, so the rest of the paragraph is left out\n",
     }
   })
 }
 
 test "an element that's left open in a quotation is warned of, since it loses more" with scenarios {
-  with_one_habit(() => {
+  with_files(one_habit, () => {
     expect run_command("mark issues -", input: "So \"use\nthe <code> tag\" now.\n\nHers").stderr
       == """
         pet-phrases: -:1: unclosed quotation, so the rest of the paragraph is left out
@@ -296,10 +244,9 @@ test "an element that's left open in a quotation is warned of, since it loses mo
 
 test "a stray comment isn't closed by the mark of a footer" with scenarios {
   rest = "\nAn arrow <!-- points left.\n\nMy words.\n\n<!-- footer -->\nUnsubscribe at any time.\n"
-  with_one_habit(() => {
-    write_three_issues("At the end of the day.\n{rest}")
+  with_files(three_issues("At the end of the day.\n{rest}"), () => {
     expect run_command("list issues") == CommandResult {
-      stdout: one_habit,
+      stdout: table_of([habit_row]),
       stderr: [1, 2, 3]
         .map(number => {
           "pet-phrases: {number}.md:3: unclosed comment, so the rest of the file is left out\n"
@@ -307,19 +254,6 @@ test "a stray comment isn't closed by the mark of a footer" with scenarios {
         .join(""),
     }
   })
-}
-
-// The archive has these issues, named from 1.md up.
-fn with_issues(texts: [Str], scene: fn()) {
-  scenarios.run(main, autostart: false, () => {
-    for index, text in texts { write_file("issues/{index + 1}.md", text) }
-
-    scene()
-  })
-}
-
-fn listed(rows: [Str]) -> CommandResult {
-  CommandResult { stdout: "uses  last used in  phrase\n{rows.join("\n")}\n" }
 }
 
 test "--min-issues leaves out a phrase that's in too few, before --top cuts" with scenarios {
@@ -330,24 +264,22 @@ test "--min-issues leaves out a phrase that's in too few, before --top cuts" wit
     [1] for what it's worth: 3 uses, last in 3.md
 
     """
-  with_issues(
-    [
-      "For what it's worth. To be fair.\n",
-      "Late tomato blight. ".repeat(4) + "To be fair.\n",
-      "For what it's worth. For what it's worth.\n",
-    ],
-    () => {
-      write_file("draft.md", draft)
-      expect run_command("list issues --min-issues 2 --top 1")
-        == listed(["   3  3.md          for what it's worth"])
-      expect run_command("list issues --min-issues 3").stdout == "No recurring phrases.\n"
-      expect run_command("mark issues draft.md --min-issues 2") == CommandResult { stdout: marked }
-    },
-  )
+  issues = issues_of([
+    "For what it's worth. To be fair.\n",
+    "Late tomato blight. ".repeat(4) + "To be fair.\n",
+    "For what it's worth. For what it's worth.\n",
+  ])
+  with_files(issues, () => {
+    write_file("draft.md", draft)
+    expect run_command("list issues --min-issues 2 --top 1")
+      == listed(["   3  3.md          for what it's worth"])
+    expect run_command("list issues --min-issues 3").stdout == "No recurring phrases.\n"
+    expect run_command("mark issues draft.md --min-issues 2") == CommandResult { stdout: marked }
+  })
 }
 
 test "--min-issues counts the issues that several cores read" with scenarios {
-  with_many_issues(() => {
+  with_files(many_issues, () => {
     expect run_command("list issues --min-issues 11") == listed([
       "  70  69.md         and so on",
       "  20  19.md         in issue 0",
@@ -368,7 +300,7 @@ fn run_ignoring(text: Str, command: Str) -> CommandResult {
 test "an accepted phrase is taken off, however it's typed, and hides what it hid" with scenarios {
   issue = "At the end of the day. For what it's worth. On and on we go.\n"
   lines = "# On and on we go\n\nAt the END, of the day.\nfor what it’s worth\nnever said this\n"
-  with_issues([issue, issue, issue], () => {
+  with_files(three_issues(issue), () => {
     expect run_ignoring(lines.repeat(each(1, 2)), "list issues")
       == listed(["   3  3.md          on and on we go"])
   })
@@ -376,7 +308,8 @@ test "an accepted phrase is taken off, however it's typed, and hides what it hid
 
 test "a phrase that holds an accepted one is still listed, and --top cuts last" with scenarios {
   issue = "For what it's worth. One of the best things."
-  with_issues(["{issue}\n", "{issue} One of the cats.\n", "{issue} One of the dogs.\n"], () => {
+  issues = issues_of(["{issue}\n", "{issue} One of the cats.\n", "{issue} One of the dogs.\n"])
+  with_files(issues, () => {
     expect run_ignoring("one of the\n", "list issues --top 1")
       == listed(["   3  3.md          one of the best things"])
   })
@@ -384,16 +317,15 @@ test "a phrase that holds an accepted one is still listed, and --top cuts last" 
 
 test "an accepted phrase takes off no row that it only holds, or nearly is" with scenarios {
   line = each("at the end of the day again", "at the end of the", "at the very end of the day", "")
-  with_one_habit(() => {
-    expect run_ignoring(line, "list issues") == CommandResult { stdout: one_habit }
+  with_files(one_habit, () => {
+    expect run_ignoring(line, "list issues") == listed([habit_row])
   })
 }
 
 test "an ignore file that's kept in the archive isn't an issue" with scenarios {
-  with_one_habit(() => {
+  with_files(one_habit, () => {
     write_file("issues/ignore.txt", "# <code>\n\nso at the end of the day we slept\n")
-    expect run_command("list issues --ignore ./issues/ignore.txt")
-      == CommandResult { stdout: one_habit }
+    expect run_command("list issues --ignore ./issues/ignore.txt") == listed([habit_row])
     write_file("issues/draft.md", "At the end of the day.\n")
     expect run_command("mark issues issues/draft.md --ignore issues/ignore.txt")
       == CommandResult { stdout: "{marked_habit}{habit_note}" }
@@ -402,19 +334,19 @@ test "an ignore file that's kept in the archive isn't an issue" with scenarios {
 
 test "an ignore file that can't be used is refused, and named as it was given" with scenarios {
   command = each("list issues", "mark issues issues/1.md")
-  with_one_habit(() => {
-    expect run_command("{command} --ignore x") == refusal("\"x\": no such file or folder")
+  with_files(one_habit, () => {
+    expect_refusal("{command} --ignore x", "\"x\": no such file or folder")
     write_file("x", [u8(0xff)])
-    expect run_command("{command} --ignore x") == refusal("\"x\": it isn't UTF-8 text")
+    expect_refusal("{command} --ignore x", "\"x\": it isn't UTF-8 text")
     write_file("x", "one of the\nso \"to\" speak\n...\n")
-    expect run_command("{command} --ignore ./x") == refusal("./x:2: not one phrase")
+    expect_refusal("{command} --ignore ./x", "./x:2: not one phrase")
   })
 }
 
 test "a use isn't marked inside an accepted phrase that the archive lacks" with scenarios {
   first = "Late at the end of the day, hens sleep.\n"
   options = each("", "--top 1")
-  with_one_habit(() => {
+  with_files(one_habit, () => {
     write_file("draft.md", "{first}At the end of the day.\n")
     expect run_ignoring("at the end of the day hens", "mark issues draft.md {options}")
       == CommandResult { stdout: "{first}{marked_habit}{habit_note}" }
@@ -426,25 +358,23 @@ test "a use isn't marked inside an accepted phrase that the archive lacks" with 
 
 test "a title isn't counted, and nor is a phrase where it's inside the title" with scenarios {
   title = "# Notes from the Garden\n\n"
-  with_issues(
-    [
-      "{title}Beans from the garden.\n",
-      "{title}Peas from the garden.\n",
-      "{title}I took notes. From the garden, I saw it.\n",
-      "{title}It rained.\n",
-    ],
-    () => {
-      write_file("issues/ignore.txt", "standing: Notes from the Garden\n\nfresh from the garden\n")
-      expect run_command("list issues --ignore issues/ignore.txt")
-        == listed(["   3  3.md          from the garden"])
-    },
-  )
+  issues = issues_of([
+    "{title}Beans from the garden.\n",
+    "{title}Peas from the garden.\n",
+    "{title}I took notes. From the garden, I saw it.\n",
+    "{title}It rained.\n",
+  ])
+  with_files(issues, () => {
+    write_file("issues/ignore.txt", "standing: Notes from the Garden\n\nfresh from the garden\n")
+    expect run_command("list issues --ignore issues/ignore.txt")
+      == listed(["   3  3.md          from the garden"])
+  })
 }
 
 test "standing words may overlap, and the rest of their sentence counts" with scenarios {
   issue = "We shut the big red barn door for the night. I took old Bramble down the long lane.\n"
   lines = "standing: big red barn\nStanding: red barn door\nstanding: Bramble\nfor the night\n"
-  with_issues([issue, issue, issue], () => {
+  with_files(three_issues(issue), () => {
     expect run_ignoring(lines, "list issues") == listed([
       "   3  3.md          down the long lane",
       "   3  3.md          we shut the",
@@ -456,27 +386,25 @@ test "standing words may overlap, and the rest of their sentence counts" with sc
 test "mark leaves alone standing words, and uses inside accepted phrases" with scenarios {
   lines = "at the end of the day\none of the\nstanding: Notes from the Garden\n"
   start = "# Notes from the Garden\n\nAt the end of the day, one of the hens left. It's"
-  with_issues(
-    [
-      "Near the end of May. Beans from the garden. One of the best things.\n",
-      "By the end of June. Peas from the garden. One of the best things.\n",
-      "Till the end of July. Figs from the garden. One of the best things. One of the cats.\n",
-    ],
-    () => {
-      write_file("draft.md", "{start} one of the best things from the garden.\n")
-      expect run_ignoring(lines, "mark issues draft.md") == CommandResult {
-        stdout: "{start} ==one of the best things==[1] ==from the garden==[2].\n\n"
-          + "[1] one of the best things: 3 uses, last in 3.md\n"
-          + "[2] from the garden: 3 uses, last in 3.md\n",
-      }
-    },
-  )
+  issues = issues_of([
+    "Near the end of May. Beans from the garden. One of the best things.\n",
+    "By the end of June. Peas from the garden. One of the best things.\n",
+    "Till the end of July. Figs from the garden. One of the best things. One of the cats.\n",
+  ])
+  with_files(issues, () => {
+    write_file("draft.md", "{start} one of the best things from the garden.\n")
+    expect run_ignoring(lines, "mark issues draft.md") == CommandResult {
+      stdout: "{start} ==one of the best things==[1] ==from the garden==[2].\n\n"
+        + "[1] one of the best things: 3 uses, last in 3.md\n"
+        + "[2] from the garden: 3 uses, last in 3.md\n",
+    }
+  })
 }
 
 test "standing words are left out of the issues though the draft has little of them"
     with scenarios {
   title = "Letters written late at the end of the day by Ann"
-  with_one_habit(() => {
+  with_files(one_habit, () => {
     write_file("issues/4.md", title)
     write_file("draft.md", "At the end of the day.\n")
     expect run_ignoring("standing: {title}", "mark issues draft.md")
@@ -485,7 +413,7 @@ test "standing words are left out of the issues though the draft has little of t
 }
 
 test "an accepted phrase has no use in a draft where it runs into standing words" with scenarios {
-  with_one_habit(() => {
+  with_files(one_habit, () => {
     write_file("draft.md", "At the end of the day, Ann.\n")
     expect run_ignoring("at the end of the day Ann\nstanding: Ann", "mark issues draft.md")
       == CommandResult { stdout: "==At the end of the day==[1], Ann.\n{habit_note}" }
@@ -494,8 +422,9 @@ test "an accepted phrase has no use in a draft where it runs into standing words
 
 test "standing words with a second sentence are refused" with scenarios {
   lines = "# My footer\nstanding: Thanks for reading. See you next week.\nstanding:\n"
-  with_one_habit(() => {
-    expect run_ignoring(lines, "list issues") == refusal("ignore.txt:2: not one phrase")
+  with_files(one_habit, () => {
+    write_file("ignore.txt", lines)
+    expect_refusal("list issues --ignore ignore.txt", "ignore.txt:2: not one phrase")
   })
 }
 
@@ -506,7 +435,7 @@ test "any phrase that's copied from the list is gone from the next" with scenari
     "'Tis Dr. Weiß's, e.g. in the U.S. today.",
     "Standing: 1,000 *or* 3.5",
   )
-  with_issues([issue, issue, issue], () => {
+  with_files(three_issues(issue), () => {
     phrase = run_command("list issues").stdout.lines()[1].trim_prefix("   3  3.md          ")
     expect run_ignoring(each("", "standing: ") + phrase, "list issues")
       == CommandResult { stdout: "No recurring phrases.\n" }
@@ -514,20 +443,18 @@ test "any phrase that's copied from the list is gone from the next" with scenari
 }
 
 test "a link or emphasis inside a word doesn't split it" with scenarios {
-  with_issues(
-    [
-      "Over in Tom's back garden. A well-known old trick. So 2*3 is six.\n",
-      "Over in [Tom](https://example.com)'s back garden. A *well*-known old trick. So 2*3 is six.\n",
-      "Over in **Tom**'s back garden. A <em>well</em>-known old **tr**ick. So 2*3 is six.\n",
-    ],
-    () => {
-      expect run_command("list issues") == listed([
-        "   3  3.md          over in tom's back garden",
-        "   3  3.md          so 2 3 is six",
-        "   3  3.md          a well-known old trick",
-      ])
-    },
-  )
+  issues = issues_of([
+    "Over in Tom's back garden. A well-known old trick. So 2*3 is six.\n",
+    "Over in [Tom](https://example.com)'s back garden. A *well*-known old trick. So 2*3 is six.\n",
+    "Over in **Tom**'s back garden. A <em>well</em>-known old **tr**ick. So 2*3 is six.\n",
+  ])
+  with_files(issues, () => {
+    expect run_command("list issues") == listed([
+      "   3  3.md          over in tom's back garden",
+      "   3  3.md          so 2 3 is six",
+      "   3  3.md          a well-known old trick",
+    ])
+  })
 }
 
 test "nor does it split a word of the draft or the ignore file" with scenarios {
@@ -535,20 +462,12 @@ test "nor does it split a word of the draft or the ignore file" with scenarios {
   issue = "{title}Over in Tom's back garden.\n"
   habit = "over in [Tom](https://example.com)'s back garden"
   standing = each("Tom's Garden Notes", "*Tom*'s Gar[den](https://example.com) Notes")
-  with_issues([issue, issue, issue], () => {
+  with_files(three_issues(issue), () => {
     write_file("draft.md", "{title}We sat {habit} all day.\n")
     expect run_ignoring("standing: {standing}\n", "mark issues draft.md") == CommandResult {
       stdout: "{title}We sat =={habit}==[1] all day.\n\n"
         + "[1] over in tom's back garden: 3 uses, last in 3.md\n",
     }
-  })
-}
-
-// The habit has to be marked after the passage, and nowhere in it.
-fn expect_only_her_words_marked(passage: Str) {
-  with_one_habit(() => {
-    expect run_command("mark issues -", input: "{passage}At the end of the day.\n")
-      == CommandResult { stdout: "{passage}{marked_habit}{habit_note}" }
   })
 }
 
@@ -580,7 +499,8 @@ test "a closed quotation or footer is left out, however it's laid out" with scen
 }
 
 test "how an accent was typed doesn't change a count" with scenarios {
-  with_issues(["Vers la fin.été", "Vers la fin.e\u{301}te\u{301}", "Vers la fin.e&#769;té"], () => {
+  issues = issues_of(["Vers la fin.été", "Vers la fin.e\u{301}te\u{301}", "Vers la fin.e&#769;té"])
+  with_files(issues, () => {
     expect run_command("list issues") == listed(["   3  3.md          vers la fin"])
   })
 }

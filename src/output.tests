@@ -4,8 +4,8 @@ import unix
 import server/scenarios {
   CommandResult, main_host, read_file, run_command, start_command, write_file,
 }
+import ./commands { Files, all_files, expect_refusal, table_of, with_files }
 import ./helpers { pick }
-import ./main
 
 const draft =
   "# Frost\n\nTo be fair, the beans had a good summer, and the café took most of them.\n"
@@ -14,34 +14,18 @@ const marked =
   "# Frost\n\n==To be fair==[1], the beans had a good summer, and the café took most of them.\n"
     + "\n[1] to be fair: 3 uses, last in issue-10.md\n"
 
-const listed = "uses  last used in  phrase\n   3  issue-10.md   to be fair\n"
+const table = table_of(["   3  issue-10.md   to be fair"])
 
-fn with_files(scene: fn()) {
-  scenarios.run(main.main, autostart: false, () => {
-    write_file("issues/issue-9.md", "To be fair, it rained. To be fair, I slept.\n")
-    write_file("issues/issue-10.md", "It was cold, to be fair.\n")
-    write_file("draft.md", draft)
-    write_file("ignore.txt", "one of the\nHello. Goodbye.\n")
-    scene()
-  })
-}
-
-fn all_files() -> Map<Text, List<u8>> {
-  var files = Map<Text, List<u8>>()
-  main_host().edit_disk(disk => files = disk.files)
-  files
-}
-
-// The run has to fail with this message, and neither change nor make any file.
-fn expect_refusal(command: Str, message: Str) {
-  before = all_files()
-  expect run_command(command) == CommandResult { exit_code: 1, stderr: "pet-phrases: {message}\n" }
-  expect all_files() == before
-}
+const her_files: Files = [
+  ("issues/issue-9.md", "To be fair, it rained. To be fair, I slept.\n"),
+  ("issues/issue-10.md", "It was cold, to be fair.\n"),
+  ("draft.md", draft),
+  ("ignore.txt", "one of the\nHello. Goodbye.\n"),
+]
 
 test "a result is saved, outlasts a refused run, and is replaced by the next" with scenarios {
   show = "mark issues result.md -c 99"
-  with_files(() => {
+  with_files(her_files, () => {
     expect run_command("mark issues draft.md --output result.md") == CommandResult {}
     expect run_command(show) == CommandResult { stdout: marked }
     expect_refusal(
@@ -50,14 +34,14 @@ test "a result is saved, outlasts a refused run, and is replaced by the next" wi
     )
     expect run_command(show) == CommandResult { stdout: marked }
     expect run_command("list issues -o result.md") == CommandResult {}
-    expect run_command(show) == CommandResult { stdout: listed }
+    expect run_command(show) == CommandResult { stdout: table }
   })
 }
 
 test "a file of - is standard output" with scenarios {
-  with_files(() => {
+  with_files(her_files, () => {
     expect run_command("mark issues - -o -", input: draft) == CommandResult { stdout: marked }
-    expect run_command("list issues --output -") == CommandResult { stdout: listed }
+    expect run_command("list issues --output -") == CommandResult { stdout: table }
     expect read_file("-") is none
   })
 }
@@ -68,7 +52,7 @@ test "a result with nothing found is saved too, even if it's empty" with scenari
     ("mark issues draft.md -c 99", draft),
     ("mark issues -", ""),
   )
-  with_files(() => {
+  with_files(her_files, () => {
     if each(false, true) { write_file("result.md", marked) }
     expect run_command("{command} -o result.md") == CommandResult {}
     expect read_file("result.md") == expected
@@ -77,7 +61,7 @@ test "a result with nothing found is saved too, even if it's empty" with scenari
 
 test "warnings still go to standard error" with scenarios {
   command = each("list issues", "mark issues draft.md")
-  with_files(() => {
+  with_files(her_files, () => {
     write_file("issues/issue-11.md", "<q>")
     write_file("draft.md", "{draft}<code>")
     printed = run_command(command)
@@ -95,7 +79,7 @@ test "a file that can't be written is named as it was given" with scenarios {
     ("draft.md/list.txt", "it isn't a folder"),
     ("issues", "it's a folder"),
   )
-  with_files(() => expect_refusal("{command} --output {name}", "{name}: {reason}"))
+  with_files(her_files, () => expect_refusal("{command} --output {name}", "{name}: {reason}"))
 }
 
 test "a run that can't read its files saves nothing" with scenarios {
@@ -106,7 +90,7 @@ test "a run that can't read its files saves nothing" with scenarios {
     ("list bad", "\"bad/1.md\": it isn't UTF-8 text"),
     ("mark issues bad/1.md", "the draft isn't UTF-8 text"),
   )
-  with_files(() => {
+  with_files(her_files, () => {
     write_file("bad/1.md", [u8(0xff)])
     if each(false, true) { write_file("result.md", "Old") }
     expect_refusal("{command} -o result.md", message)
@@ -115,7 +99,7 @@ test "a run that can't read its files saves nothing" with scenarios {
 
 test "a disk that fills up midway leaves the file as it was" with scenarios {
   command = each("list issues", "mark issues draft.md")
-  with_files(() => {
+  with_files(her_files, () => {
     if each(false, true) { write_file("result.md", "Old") }
     main_host().edit_disk(disk => disk.free_bytes = 10)
     expect_refusal("{command} -o result.md", "result.md: the disk is full")
@@ -123,7 +107,7 @@ test "a disk that fills up midway leaves the file as it was" with scenarios {
 }
 
 test "two runs that save at once leave one whole result" with scenarios {
-  with_files(() => {
+  with_files(her_files, () => {
     scenarios.check_concurrent("list issues -o result.md", "mark issues draft.md -o result.md")
   })
 }
@@ -141,7 +125,7 @@ test "the draft, the ignore file and the issues are never replaced" with scenari
     ("list issues", "issues/old/50.txt"),
   )
   spelling = each("", "./", "issues/../") + name
-  with_files(() => {
+  with_files(her_files, () => {
     write_file("ignore.txt", "one of the\n")
     for number in 0..70 { write_file("issues/old/{number}.txt", "") }
     expect_refusal("{command} -o {spelling}", "{spelling}: {is_an_input}")
@@ -150,7 +134,7 @@ test "the draft, the ignore file and the issues are never replaced" with scenari
 
 test "a file in the archive that isn't an issue is replaced as any other is" with scenarios {
   name = each("issues/.result.md", "issues/.results/1.md", "issues/result.out")
-  with_files(() => {
+  with_files(her_files, () => {
     write_file(name, "Old")
     expect run_command("mark issues draft.md -o {name}") == CommandResult {}
     expect read_file(name) == marked
@@ -162,13 +146,13 @@ const would_be_an_issue = "can't save a result where it would be an issue"
 test "a result isn't saved where it would be an issue" with scenarios {
   command = each("list issues", "mark issues draft.md")
   name = each("issues/marked.md", "./issues/marked.md", "issues/../issues/MARKED.TXT")
-  with_files(() => expect_refusal("{command} -o {name}", "{name}: {would_be_an_issue}"))
+  with_files(her_files, () => expect_refusal("{command} -o {name}", "{name}: {would_be_an_issue}"))
 }
 
 test "a result is saved in the archive under a name that's no issue's" with scenarios {
-  with_files(() => {
+  with_files(her_files, () => {
     expect run_command("list issues -o issues/.list.md") == CommandResult {}
-    expect run_command("mark issues issues/.list.md -c 99") == CommandResult { stdout: listed }
+    expect run_command("mark issues issues/.list.md -c 99") == CommandResult { stdout: table }
   })
 }
 
@@ -176,8 +160,8 @@ const more_than_all_calls = 60
 
 // The last of the calls is a sync of the folder, which comes after the file has been replaced.
 test "whichever call the disk fails, the exit code says what the file holds" with scenarios {
-  (command, expected) = each(("list issues", listed), ("mark issues draft.md", marked))
-  with_files(() => {
+  (command, expected) = each(("list issues", table), ("mark issues draft.md", marked))
+  with_files(her_files, () => {
     if each(false, true) { write_file("result.md", "Old") }
     var files = all_files()
     passing = each(0..=more_than_all_calls)
@@ -200,20 +184,20 @@ test "whichever call the disk fails, the exit code says what the file holds" wit
 }
 
 test "a disk that fails once the file is replaced gives only a warning" with scenarios {
-  with_files(() => {
+  with_files(her_files, () => {
     write_file("result.md", "Old")
     scenarios.set_disk_fault(:error_after(1))
     expect run_command("list issues -o result.md") == CommandResult {
       stderr: "pet-phrases: result.md: saved, but the disk failed, so a power cut may undo that\n",
     }
 
-    expect read_file("result.md") == listed
+    expect read_file("result.md") == table
   })
 }
 
 // The disk's errors are tried above. Here they'd need a run to fail after it had replaced the file.
 test "a kill or a power cut leaves the old file or the whole new one" with scenarios {
-  with_files(() => {
+  with_files(her_files, () => {
     write_file("result.md", "Old")
     scenarios.check_all_or_nothing("mark issues draft.md -o result.md", except: [:error])
   })
@@ -224,7 +208,7 @@ test "a signal stops a save and leaves nothing, unless the file is already repla
     with scenarios {
   signal: unix.SignalKind = each(:int, :term, :hup, :quit)
   is_late = each(false, true)
-  with_files(() => {
+  with_files(her_files, () => {
     write_file("result.md", "Old")
     var files = all_files()
     scenarios.set_disk_fault(:slow(1s))
@@ -239,7 +223,7 @@ test "a signal stops a save and leaves nothing, unless the file is already repla
 }
 
 test "a second --ignore is refused, and the first file isn't replaced" with scenarios {
-  with_files(() => {
+  with_files(her_files, () => {
     write_file("a.txt", "standing: To be fair\n")
     write_file("b.txt", "for what it's worth\n")
     before = all_files()
@@ -264,7 +248,7 @@ test "no ignore file is dropped, however and wherever the options are given" (se
     arguments.insert(rng.below(arguments.size + 1), option)
   }
 
-  with_files(() => {
+  with_files(her_files, () => {
     for name in ["a.txt", "b.txt"] { write_file(name, "standing: To be fair\n") }
     before = all_files()
     result = run_command(arguments.join(" "))

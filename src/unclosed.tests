@@ -1,8 +1,8 @@
 // Generates files that leave things unclosed, and checks what each command says about them.
 import random
 import server/scenarios { run_command, write_file }
+import ./commands { issues_of, with_files }
 import ./helpers { pick, runs }
-import ./main
 import ./prose
 
 // Each warning is as it's printed after the file's name.
@@ -141,7 +141,7 @@ test "both commands warn of just what's unclosed, whatever the options" (seed: I
   issues = List.filled_by(1 + rng.below(4), _ => random_document(edit rng))
   draft = random_document(edit rng)
   options = pick(edit rng, ["", "--top 1", "-c 2 -w 1", "-c 99"])
-  scenarios.run(main.main, autostart: false, () => {
+  with_files([], () => {
     var all = ""
     for index, issue in issues {
       write_file("issues/{index + 8}.md", issue.text)
@@ -173,8 +173,7 @@ fn random_jumble(edit rng: random.Rng, choices: [Text]) -> Text {
 // These know nothing of how things are closed. They only look at whether her last words were read.
 test "she's warned when, and only when, the end of her draft is lost" (seed: Int) with scenarios {
   var rng = random.new(seed)
-  scenarios.run(main.main, autostart: false, () => {
-    write_file("issues/1.md", "Mine all mine. ".repeat(3))
+  with_files(issues_of(["Mine all mine. ".repeat(3)]), () => {
     for _ in 0..5 {
       jumble = random_jumble(edit rng, pieces)
       marked = run_command("mark issues -", input: "{jumble}\n\nMine all mine.")
@@ -187,8 +186,7 @@ test "she's warned when, and only when, the end of her draft is lost" (seed: Int
 test "she's warned when, and only when, the end of a paragraph is lost" (seed: Int) with scenarios {
   var rng = random.new(seed)
   in_line = pieces.filter(piece => not piece.has('\n')) + ["‘", "’", "tis", "dogs", "7", "—"]
-  scenarios.run(main.main, autostart: false, () => {
-    write_file("issues/1.md", "Mine all mine. ".repeat(3))
+  with_files(issues_of(["Mine all mine. ".repeat(3)]), () => {
     for _ in 0..5 {
       jumble = random_jumble(edit rng, in_line)
       marked = run_command("mark issues -", input: "So {jumble} Mine all mine.\n\nSo")

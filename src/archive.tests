@@ -1,4 +1,6 @@
 import system { FakeDisk }
+import server/scenarios { run_command, write_file }
+import ./commands { expect_refusal, many_issues, two_habits, with_files }
 
 test "issues are in order of their names, with numbers compared by value" {
   names: List<Text> = [
@@ -44,4 +46,52 @@ test "the quick listing finds the visible files at any depth"
 
   expect quickly_listed("issues")?.size == 4
   expect issue_names("issues") == ["2.md", "a/1.md", "a/b/3.txt"]
+}
+
+test "issues may be in subfolders, and their names are made safe to print" with scenarios {
+  with_files(two_habits, () => {
+    write_file("issues/later/\u{1b}.MD", "to be fair")
+    expect run_command("list issues -n 1").stdout.lines()[1]
+      == "   4  later/\u{fffd}.MD    to be fair"
+  })
+}
+
+test "an archive that can't be read in full gives no counts" with scenarios {
+  with_files(two_habits, () => {
+    expect_refusal("list x", "\"x\": no such file or folder")
+    expect_refusal("list pictures", "the archive has no past issues (.md, .markdown or .txt)")
+    write_file("issues/11.md", [u8(0xff)])
+    expect_refusal("list issues", "\"issues/11.md\": it isn't UTF-8 text")
+  })
+}
+
+test "issues that several cores read are counted in their order" with scenarios {
+  with_files(many_issues, () => {
+    expect run_command("list issues -n 7").stdout.lines()[1..] == [
+      "  70  69.md         and so on",
+      "  20  19.md         in issue 0",
+      "  20  39.md         in issue 1",
+      "  20  59.md         in issue 2",
+      "  10  69.md         in issue 3",
+      "   3  2.md          word0 and so on",
+      "   3  5.md          word1 and so on",
+    ]
+  })
+}
+
+test "of several issues that can't be read, the oldest is named" with scenarios {
+  with_files(many_issues, () => {
+    for number in [31, 32, 69] { write_file("issues/{number}.md", [u8(0xff)]) }
+    expect_refusal("list issues", "\"issues/31.md\": it isn't UTF-8 text")
+  })
+}
+
+test "a draft that's alone in the archive leaves it with no issues" with scenarios {
+  with_files(two_habits, () => {
+    write_file("pictures/draft.md", "Hello")
+    expect_refusal(
+      "mark pictures pictures/draft.md",
+      "the archive has no past issues (.md, .markdown or .txt)",
+    )
+  })
 }

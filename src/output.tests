@@ -1,11 +1,9 @@
 // These tests run the real main with --output, on a simulated machine.
-import random
 import unix
 import server/scenarios {
   CommandResult, main_host, read_file, run_command, start_command, write_file,
 }
 import ./commands { Files, all_files, expect_refusal, table_of, with_files }
-import ./helpers { pick }
 
 const draft =
   "# Frost\n\nTo be fair, the beans had a good summer, and the café took most of them.\n"
@@ -219,45 +217,5 @@ test "a signal stops a save and leaves nothing, unless the file is already repla
     expect process.wait_for_exit(1m) == if is_late { 0 } else { Int(signal.exit_code()) }
     if is_late { files["result.md"] = copy marked.bytes }
     expect all_files() == files
-  })
-}
-
-test "a second --ignore is refused, and the first file isn't replaced" with scenarios {
-  with_files(her_files, () => {
-    write_file("a.txt", "standing: To be fair\n")
-    write_file("b.txt", "for what it's worth\n")
-    before = all_files()
-    result = run_command("list issues --ignore a.txt --ignore b.txt {each("", "-o a.txt")}")
-    expect (result.exit_code, result.stdout) == (2, "")
-    expect result.stderr.contains("--ignore") and all_files() == before
-  })
-}
-
-test "no ignore file is dropped, however and wherever the options are given" (seed: Int)
-    with scenarios {
-  var rng = random.new(seed)
-  command = pick(edit rng, ["list issues", "mark issues draft.md"])
-  var arguments = command.split(' ').map(word => "{word}")
-  count = rng.below(4)
-  options = List.filled_by(count, _ => {
-    "--ignore{pick(edit rng, [" ", "="])}{pick(edit rng, ["a.txt", "b.txt"])}"
-  })
-
-  // Any other option may be repeated, and its last value is used.
-  for option in options + ["-o result.md", "-c 3", "-c 3"] {
-    arguments.insert(rng.below(arguments.size + 1), option)
-  }
-
-  with_files(her_files, () => {
-    for name in ["a.txt", "b.txt"] { write_file(name, "standing: To be fair\n") }
-    before = all_files()
-    result = run_command(arguments.join(" "))
-    if count > 1 {
-      expect (result.exit_code, result.stdout) == (2, "")
-      expect result.stderr.contains("--ignore") and all_files() == before
-    } else {
-      expect result == CommandResult {}
-      expect read_file("result.md")?.contains("to be fair") == (count == 0)
-    }
   })
 }

@@ -1,5 +1,7 @@
 import random
 import unicode
+import server/scenarios { run_command }
+import ./commands { issues_of, listed, with_files }
 import ./helpers { pick, runs }
 
 test "a sentence ends at a period, a question, an exclamation or an ellipsis" {
@@ -109,6 +111,13 @@ test "prose reads the same, whether or not its accents are characters of their o
 test "an accent beside a quotation mark or an angle bracket is part of its letter" {
   e = each("é", "e\u{301}")
   expect runs("caf{e}\", so <{e}t{e}> on") == "café so été on"
+}
+
+test "how an accent was typed doesn't change a count" with scenarios {
+  issues = issues_of(["Vers la fin.été", "Vers la fin.e\u{301}te\u{301}", "Vers la fin.e&#769;té"])
+  with_files(issues, () => {
+    expect run_command("list issues") == listed(["   3  3.md          vers la fin"])
+  })
 }
 
 test "an abbreviation doesn't end a sentence" {

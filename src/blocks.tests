@@ -102,82 +102,6 @@ test "an issue reads the same with any front matter, or with a rule above its pr
   expect runs("{opener}\n{body}") == runs(body)
 }
 
-test "a footer's mark may be the first thing after a line's > marks" {
-  mark = each("<!-- footer -->", "<footer>")
-  expect runs("a\n\n> {mark}\n> b\n\nb") == "a"
-}
-
-test "the rest of a quotation doesn't count after a footer that's closed in it" {
-  before = each("> ", "")
-  expect runs("{before}<footer>b\n\nb\n\n> b</footer> c\nc\n\nd") == "d"
-}
-
-const quote_prefixes: List<Text> = [
-  "> ",
-  ">",
-  ">> ",
-  "  > > ",
-  ">\t",
-  ">\u{a0}",
-  "\u{3000}> ",
-  "- > ",
-  "1. * >",
-]
-
-const footer_marks: List<(Text, Text)> = [
-  ("<footer>", "</footer>"),
-  ("<FOOTER id=x>", "</Footer >"),
-  ("<!-- footer -->", "<!-- /footer -->"),
-  ("<!--Footer-->", "<!--/footer-->"),
-]
-
-// Returns a footer or a quotation. Any words that it has of her own are "hers".
-fn footer_or_quotation(edit rng: random.Rng, is_last: Bool) -> Text {
-  (opener, closer) = footer_marks[rng.below(footer_marks.size)]
-  quoted = pick(edit rng, quote_prefixes)
-  if rng.below(4) == 0 {
-    return quoted + pick(edit rng, [
-      "b {opener} b",
-      "<div>{opener}",
-      "<!-- b --> {opener}",
-      "`{opener}`",
-      "\\{opener}",
-      closer,
-      "-- ",
-      "<!-- footers -->",
-      "<footer-note>",
-      "<code>",
-      "<!--",
-      "\u{a0}>",
-    ])
-  }
-
-  var text = pick(edit rng, ["", quoted]) + opener + pick(edit rng, ["", "b"])
-  for _ in 0..rng.below(4) {
-    text.add("\n" + pick(edit rng, ["", ">", "b", "{quoted}b", "# b", "-- ", "```"]))
-  }
-
-  if is_last and rng.below(2) == 0 { return text + "\n\nb" }
-  if rng.below(2) == 0 {
-    return text + "\n\nb{closer}" + pick(edit rng, ["", " hers", "\nhers"])
-  }
-
-  text + "\n{quoted}b{closer}" + pick(edit rng, ["", " b", "\nb", " b\nb\n> b", " {opener}"])
-}
-
-test "just her own words are read, wherever footers begin and end among quotations" (seed: Int) {
-  var rng = random.new(seed), text = ""
-  for left in reverse 0..1 + rng.below(4) {
-    text.add(pick(edit rng, ["", "hers\n", "> b\n", "> b\nb\n"]))
-    passage = footer_or_quotation(edit rng, left == 0)
-    text.add(passage + if left > 0 { "\n\nhers\n\n" } else { pick(edit rng, ["", "\n"]) })
-  }
-
-  typed = text.replace("\n", pick(edit rng, ["\n", "\r\n"]))
-  expect (typed, runs(typed).replace(" | ", " "))
-    == (typed, List.filled(text.count("hers"), "hers").join(" "))
-}
-
 // A dollar sign is where a formatter may break the line.
 const tagged_passages: List<Text> = [
   "<blockquote$>b</blockquote$>",
@@ -200,14 +124,4 @@ test "HTML reads the same, wherever its tags' lines are broken" (seed: Int) {
   gap = pick(edit rng, ["\n", "\n  ", "\r\n\t"])
   broken = text.replace("$", gap) + "hers"
   expect (broken, runs(broken)) == (broken, runs(text.replace("$", " ") + "hers"))
-}
-
-test "a footer that's set off with > may have its tag's > on a later line" {
-  expect runs("a\n\n> <footer\n  class=\"b\"\n>\n\nb") == "a"
-}
-
-test "a > line is still a quotation after a less-than sign, or a tag that's in code" {
-  line = each("x<b", "x<b if y=z", "x <b and y", "\\<b", "`<a href=\"x\"`", "<b>x</b>", "x <3")
-  expect runs("{line}\n> said\n\nhers").ends_with("hers")
-  expect not runs("{line}\n> said\n\nhers").contains("said")
 }

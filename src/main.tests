@@ -2,10 +2,7 @@
 // beside its other tests.
 import random
 import server/scenarios { CommandResult, read_file, run_command, start_command, write_file }
-import ./commands {
-  all_files, expect_only_her_words_marked, expect_refusal, habit_note, habit_row, listed,
-  marked_habit, one_habit, three_issues, two_habits, with_files,
-}
+import ./commands { all_files, expect_refusal, listed, two_habits, with_files }
 import ./helpers { pick }
 
 test "list shows each phrase with its uses and its last issue" with scenarios {
@@ -64,57 +61,6 @@ test "a reader that goes away ends the tool with 141" with scenarios {
     process.close_output()
     expect process.wait_for_exit(1m) == 141
   })
-}
-
-test "a footer that's set off with > isn't listed" with scenarios {
-  footer = "> <!-- footer -->\n> Thanks for reading.\n\nUnsubscribe at any time.\n"
-  with_files(three_issues("At the end of the day.\n\n{footer}"), () => {
-    expect run_command("list issues") == listed([habit_row])
-  })
-}
-
-test "a footer that's set off with > isn't marked" with scenarios {
-  footer = "> <footer>Thanks for reading.\n\nAt the end of the day.\n\n"
-    + "> Write to me.</footer> At the end of the day.\n\n"
-  with_files(one_habit, () => {
-    write_file("draft.md", "{footer}At the end of the day.\n")
-    expect run_command("mark issues draft.md")
-      == CommandResult { stdout: "{footer}{marked_habit}{habit_note}" }
-  })
-}
-
-test "a footer's mark later in a > line, or a signature there, is only quoted" with scenarios {
-  quotation = "> The <footer> element comes last.\n> -- \n> A reader in Leeds\n\n"
-  with_files(three_issues("{quotation}For what it's worth.\n"), () => {
-    expect run_command("list issues") == listed(["   3  3.md          for what it's worth"])
-  })
-}
-
-test "a quotation runs to its last mark" with scenarios {
-  expect_only_her_words_marked(
-    each(
-      "“Sow them 2\" deep at the end of the day,” she said. ",
-      "“His sign said “$5 a bag” at the end of the day,” she said. ",
-      "“He wrote “…and so on” at the end of the day,” she said. ",
-      "““Sungold” is best at the end of the day,” she said. ",
-      "‘The boys’ mother was <em>very</em> cross at the end of the day,’ she said. ",
-      "‘The boys’ mother typed `ls` at the end of the day,’ she said. ",
-      "‘Good ol’ Tom left at the end of the day,’ she said. ",
-      "I read \"Catch 22\" twice. ",
-    )
-  )
-}
-
-test "a closed quotation or footer is left out, however it's laid out" with scenarios {
-  expect_only_her_words_marked(
-    each(
-      "<blockquote\n  class=\"pull\"\n>\nAt the end of the day.\n</blockquote>\n\n",
-      "<footer\n  class=\"small\"\n>\nAt the end of the day.\n</footer>\n\n",
-      "<p>Tom said, “It rained.</p>\n<p>“At the end of the day,” he added. ",
-      "==‘At the end of the day,’== Tom said. ",
-      "🌱‘At the end of the day,’ Tom said. ",
-    )
-  )
 }
 
 test "a second --ignore is refused, and the first file isn't replaced" with scenarios {

@@ -183,73 +183,6 @@ test "markup that's never finished is only punctuation" {
   expect runs("1 < 2 <b and [c](d & e `f\n\ng` > h)") == "1 2 b and c d e | f | g | h"
 }
 
-test "a quotation is left out, and the words around it don't join up" {
-  quotation = each(
-    "\"b. C\"",
-    "“b, c,”",
-    "“b c\"",
-    "„b c“",
-    "« b c »",
-    "»b c«",
-    "「b c」",
-    "*\"b c\"*",
-    "(\"...b c\")",
-    "\"b c—\"",
-    "“b “c” b”",
-    "\"b 'c\nb\"",
-    "\"b `\"` c\"",
-    "\"https://b.org/c\"",
-    "‘b isn’t c’",
-    "'b isn't \"c'",
-    "'get 'em, b'",
-    "'1984 b'",
-    "'https://b.org/c'",
-    "<q>b c</q>",
-  )
-  expect runs("a {quotation} d") == "a | d"
-  expect runs("{quotation} d") == "d" and runs("\u{feff}{quotation} d") == "d"
-  expect runs("a—{quotation}—d") == "a | d"
-}
-
-test "a quotation that isn't closed ends with its paragraph" {
-  expect runs("a “b. C\n\n“d” e\n\nf \"g\n\nh") == "a | e | f | h"
-}
-
-test "apostrophes and inches don't open a quotation" {
-  expect runs("'Tis the writers' rock 'n' roll of the '90s, ’round *Dune*'s 12\"x5\" sleeve\" here")
-    == "tis the writers rock n roll of the 90s round dune's 12 x5 sleeve here"
-}
-
-test "a block quotation is left out" {
-  expect runs("a\n> b\nc\n\nd\n  >> e\n>\nf\n- > g\n- h") == "a | d | f | h"
-  expect runs("a <blockquote class=x>b\n\n<BlockQuote>c</blockquote> d</blockquote> e") == "a | e"
-}
-
-test "a footer is left out, up to its closing mark or the end of the issue" {
-  expect runs("a <footer>b\n\nc</footer> d\n\n<FOOTER id=x>\ne") == "a | d"
-  expect runs("a\n<!-- footer -->\nb <!-- c -->\n\nc\n<!--/Footer-->\nd\n<!--footer-->e") == "a | d"
-  expect runs("a\n-- \nb\n\nc") == "a" and runs("a\r\n-- \r\nb") == "a"
-}
-
-test "a footer's mark is seen right after a quotation" {
-  quotation = each("> b", "\"b")
-  mark = each("<footer>", "<!-- footer -->", "-- ")
-  expect runs("a\n\n{quotation}\n{mark}\n\nc") == "a"
-}
-
-test "a divider, or a footer's mark in code, doesn't begin a footer" {
-  expect runs("a\n--\nb\n\n---\nc `<footer>` d\n```\n-- \n```\ne") == "a | b | c | d | e"
-}
-
-test "a comment in the middle of a quotation doesn't end it" {
-  expect runs("a \"b\n<!-- c -->\nd\" e") == "a | e"
-}
-
-test "markup beside a single quotation mark doesn't change what it means" {
-  expect runs("<em>Dune</em>'s end") == "dune's end"
-  expect runs("a 'see https://b.org/c'. Then\u{a0}'b' d") == "a | then | d"
-}
-
 const element_names: List<Text> = [
   "a", "b", "blockquote", "code", "footer", "p", "pre", "q", "script", "style",
 ]

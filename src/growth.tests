@@ -1,23 +1,17 @@
 import tasks
-import ./helpers
+import ./helpers { counts, expect_model }
 import ./model { Token, spell }
 
 type Low = Int where 1 <= it <= 3
 
-fn counts(letters: Str) -> List<(List<u32>, Int)> {
-  words = spell(letters)
-  helpers.find_phrases(words, 2, 1)
-    .map(phrase => (helpers.words_of(words, phrase), Int(phrase.count)))
-}
-
 test "a phrase stops at the end of its sentence" {
-  expect counts("ab.cd.ab.cd") == [([1, 2], 2), ([3, 4], 2)]
+  expect counts(spell("ab.cd.ab.cd")) == [([1, 2], 2), ([3, 4], 2)]
 }
 
-test "uses may overlap" { expect counts("aaa.a") == [([1], 4), ([1, 1], 2)] }
+test "uses may overlap" { expect counts(spell("aaa.a")) == [([1], 4), ([1, 1], 2)] }
 
 test "a text with no repeats has no phrases" {
-  expect counts("").is_empty() and counts("abc").is_empty()
+  expect counts(spell("")).is_empty() and counts(spell("abc")).is_empty()
 }
 
 // Half of the time, the words have such large numbers that they share one code.
@@ -29,14 +23,6 @@ test "it finds the model's phrases, each with its count and its first and last u
 ) {
   words = model.between_boundaries(tokens).map(word => if share_code { word << 16 } else { word })
   expect_model(words, extra_uses + 1, min_words)
-}
-
-fn expect_model(words: [u32], min_count: Int, min_words: Int) {
-  expected = model.reported(words, min_count, min_words)
-    .map((phrase, starts) => (phrase.size, starts[0], starts[starts.size - 1], starts.size))
-  found = helpers.find_phrases(words, min_count, min_words)
-    .map(phrase => (Int(phrase.length), Int(phrase.first), Int(phrase.last), Int(phrase.count)))
-  expect found == expected.sorted()
 }
 
 // The passage has 200 million phrases in it, so keeping them or even visiting them would show.

@@ -1,6 +1,7 @@
 import random
 import ./corpus { Batch, Corpus }
 import ./growth { Phrase, Thresholds }
+import ./model
 import ./prose
 import ./reader
 import ./vocabulary { Vocabulary }
@@ -17,6 +18,20 @@ pub fn find_phrases(words: [u32], min_count: Int, min_words: Int) -> List<Phrase
 
 pub fn words_of(words: [u32], phrase: Phrase) -> List<u32> {
   words[phrase.first..phrase.first + phrase.length].list()
+}
+
+// Returns the words of each phrase that's found, with its count.
+pub fn counts(words: [u32], min_count: Int = 2) -> List<(List<u32>, Int)> {
+  find_phrases(words, min_count, 1).map(phrase => (words_of(words, phrase), Int(phrase.count)))
+}
+
+// The phrases have to be the model's, each with its count and its first and last use.
+pub fn expect_model(words: [u32], min_count: Int, min_words: Int) {
+  expected = model.reported(words, min_count, min_words)
+    .map((phrase, starts) => (phrase.size, starts[0], starts[starts.size - 1], starts.size))
+  found = find_phrases(words, min_count, min_words)
+    .map(phrase => (Int(phrase.length), Int(phrase.first), Int(phrase.last), Int(phrase.count)))
+  expect found == expected.sorted()
 }
 
 // Each issue is a name and a text, and is read as a batch of its own.
@@ -44,3 +59,23 @@ pub fn runs(text: Str) -> Text {
 }
 
 pub fn pick(edit rng: random.Rng, choices: [Text]) -> Text { choices[rng.below(choices.size)] }
+
+// The marks that open and close a quotation.
+pub const mark_pairs: List<(Text, Text)> = [
+  ("\"", "\""),
+  ("“", "”"),
+  ("„", "“"),
+  ("\u{201f}", "”"),
+  ("«", "»"),
+  ("»", "«"),
+  ("\u{ff02}", "\u{ff02}"),
+  ("「", "」"),
+  ("『", "』"),
+  ("'", "'"),
+  ("‘", "’"),
+  ("‚", "‘"),
+  ("‹", "›"),
+  ("›", "‹"),
+  ("&ldquo;", "&rdquo;"),
+  ("\\\"", "\\\""),
+]

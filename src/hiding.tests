@@ -1,16 +1,11 @@
 import random
-import ./helpers
+import ./helpers { counts, expect_model }
 import ./model { spell }
-
-fn counts(words: [u32], min_count: Int = 2, min_words: Int = 1) -> Map<List<u32>, Int> {
-  phrases = helpers.find_phrases(words, min_count, min_words)
-  Map.of(phrases, phrase => (helpers.words_of(words, phrase), Int(phrase.count)))
-}
 
 // Returns the phrases as letters, each with its count, as in "ab 2, c 3".
 fn listed(letters: Str, min_count: Int = 2) -> Text {
   counts(spell(letters), min_count)
-    .map((phrase, count) => "{phrase.map(word => "{Char(u8(word - 1) + 'a')}").join("")} {count}")
+    .map(((phrase, count)) => "{phrase.map(word => "{Char(u8(word - 1) + 'a')}").join("")} {count}")
     .sorted()
     .join(", ")
 }
@@ -35,12 +30,6 @@ test "two longer phrases can't hide one between them" {
 
 test "a longer phrase that's too rare to report hides nothing" {
   expect listed("abcab.abcab", min_count: 3) == "ab 4"
-}
-
-fn expect_model(words: [u32], min_count: Int, min_words: Int) {
-  expected = model.reported(words, min_count, min_words).entry_list()
-  expect counts(words, min_count, min_words)
-    == Map.of(expected, entry => (entry.key, entry.value.size))
 }
 
 test "it agrees with the model on every text of eight words or boundaries, from two words" {
@@ -73,9 +62,9 @@ test "a phrase at both ends of a long one is hidden, unless a copy differs anywh
   middle = List.filled_by(2 * short_match, i => u32(i + 3))
   sentence = [1, 2].list().map(word => u32(word)) + middle + [1, 2, 0]
   var words = [u32(0)].list() + sentence.repeat(3)
-  expect not counts(words).has([1, 2])
+  expect counts(words).all(((phrase, _)) => phrase != [1, 2])
 
   copy_start = 1 + each(0..3) * sentence.size
   words[copy_start + 2 + each(0, short_match - 1, short_match, middle.size - 1)] = each(0, 999)
-  expect counts(words).get([1, 2]) == 6
+  expect counts(words).has(([1, 2], 6))
 }

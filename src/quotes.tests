@@ -2,7 +2,7 @@ import random
 import unicode
 import server/scenarios
 import ./commands { expect_only_her_words_marked }
-import ./helpers { pick, runs }
+import ./helpers { mark_pairs, pick, runs }
 
 // What a quotation is.
 
@@ -42,23 +42,6 @@ test "a quotation may have rarer marks, or come right after punctuation" {
   quotation = each(" ‹b c›", " 『b c』", " \u{ff02}b c\u{ff02}", "/‘b c’", "…‘b c’", " ~~'b c'~~")
   expect runs("a{quotation} d") == "a | d"
 }
-
-const mark_pairs: List<(Text, Text)> = [
-  ("\"", "\""),
-  ("“", "”"),
-  ("„", "“"),
-  ("\u{201f}", "”"),
-  ("«", "»"),
-  ("»", "«"),
-  ("\u{ff02}", "\u{ff02}"),
-  ("「", "」"),
-  ("『", "』"),
-  ("'", "'"),
-  ("‘", "’"),
-  ("‚", "‘"),
-  ("‹", "›"),
-  ("›", "‹"),
-]
 
 // Each of these has an apostrophe, or could be mistaken for a word that begins with one.
 const quoted_words: List<Text> = [
@@ -264,7 +247,7 @@ const inner_starts: List<Text> = [
 
 // Returns words with an apostrophe or an inch mark that can be told from the closing mark.
 fn with_false_end(edit rng: random.Rng, opener: Str) -> Text {
-  if opener != "\"" and rng.below(3) == 0 {
+  if not opener.ends_with("\"") and rng.below(3) == 0 {
     return pick(edit rng, ["2", "1.5", "**2**", "<b>2</b>", "2\"x4", "1½"]) + "\" b"
   }
 

@@ -2,7 +2,7 @@
 import random
 import server/scenarios { run_command, write_file }
 import ./commands { issues_of, with_files }
-import ./helpers { pick, runs }
+import ./helpers { mark_pairs, pick, runs }
 import ./prose
 
 // Each warning is as it's printed after the file's name.
@@ -38,16 +38,6 @@ const closed_passages: List<Text> = [
   "> <code> <!-- \"a\n> ```\nso <pre> 'b",
   "<footer>\n\n<code> \"a\n\n```\n</footer>",
   "> <!-- footer -->\n\n<code> \"a\n\n> <!-- /footer --> <pre> \"b",
-]
-
-const mark_pairs: List<(Text, Text)> = [
-  ("\"", "\""),
-  ("“", "”"),
-  ("«", "»"),
-  ("'", "'"),
-  ("‘", "’"),
-  ("&ldquo;", "&rdquo;"),
-  ("\\\"", "\\\""),
 ]
 
 // None of these is a paragraph that begins with a quotation mark.
@@ -195,9 +185,13 @@ test "she's warned when, and only when, the end of a paragraph is lost" (seed: I
   })
 }
 
+// German's marks are left out, since one that opens in another language closes them.
+const unmistakable_pairs: List<(Text, Text)> =
+  mark_pairs.filter(((opener, _)) => opener is not "„" | "»" | "‚" | "›")
+
 // Its last quotation may be unclosed, and then the next paragraph may carry that on.
 fn html_paragraph(edit rng: random.Rng) -> Text {
-  (opener, closer) = mark_pairs[rng.below(mark_pairs.size)]
+  (opener, closer) = unmistakable_pairs[rng.below(unmistakable_pairs.size)]
   lead_in = pick(edit rng, ["", "", "\n  ", "<em>", "*", "=="])
   pick(edit rng, ["<p>", "<P class=a>"])
     + pick(edit rng, [
@@ -228,4 +222,8 @@ test "a quotation that's closed in a later <p> is left out, though no mark carri
   (opener, closer) = mark_pairs[each(0..mark_pairs.size)]
   expect read_and_unclosed("<p>So {opener}a.</p>\n<p>a</p>\n<p>a,{closer} hers</p>")
     == ("so | hers", 0)
+}
+
+test "a German quotation is closed by its own mark, even at the start of the next <p>" {
+  expect read_and_unclosed("<p>So „a.</p><p>\n“…b” c</p>") == ("so | b c", 0)
 }

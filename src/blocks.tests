@@ -102,26 +102,33 @@ test "an issue reads the same with any front matter, or with a rule above its pr
   expect runs("{opener}\n{body}") == runs(body)
 }
 
-// A dollar sign is where a formatter may break the line.
-const tagged_passages: List<Text> = [
-  "<blockquote$>b</blockquote$>",
-  "<blockquote$class=\"pull\"$cite='b'$>\nb\n\nb\n</blockquote>",
-  "<footer$class=small$>b</footer$>",
-  "<FOOTER hidden$>\n\nb\n\n</footer$>",
-  "<div><footer$>b</footer></div$>",
-  "<q$lang=\"en\"$>b</q$>",
-  "<p$class=\"b\"$>hers</p$>",
-  "hers <a$href=\"b\"$>Tom</a$>'s hers",
-  "hers <img$alt=\"b > b\"$/> hers",
-]
+// `gap` goes wherever a formatter may break the line.
+fn tagged_passages(gap: Str) -> List<Text> {
+  [
+    "<blockquote{gap}>b</blockquote{gap}>",
+    "<blockquote{gap}class=\"pull\"{gap}cite='b'{gap}>\nb\n\nb\n</blockquote>",
+    "<footer{gap}class=small{gap}>b</footer{gap}>",
+    "<FOOTER hidden{gap}>\n\nb\n\n</footer{gap}>",
+    "<div><footer{gap}>b</footer></div{gap}>",
+    "<q{gap}lang=\"en\"{gap}>b</q{gap}>",
+    "<p{gap}class=\"b\"{gap}>hers</p{gap}>",
+    "hers <a{gap}href=\"b\"{gap}>Tom</a{gap}>'s hers",
+    "hers <img{gap}alt=\"b > b\"{gap}/> hers",
+  ]
+}
 
 test "HTML reads the same, wherever its tags' lines are broken" (seed: Int) {
-  var rng = random.new(seed), text = pick(edit rng, ["", "hers\n", "- ", "# hers\n"])
+  var rng = random.new(seed)
+  gap = pick(edit rng, ["\n", "\n  ", "\r\n\t"])
+  start = pick(edit rng, ["", "hers\n", "- ", "# hers\n"])
+  (broken_passages, whole_passages) = (tagged_passages(gap), tagged_passages(" "))
+  var broken = copy start, whole = copy start
   for _ in 0..=rng.below(4) {
-    text.add(pick(edit rng, tagged_passages) + pick(edit rng, [" ", "\n", "\nhers. ", "\n\n"]))
+    index = rng.below(whole_passages.size)
+    after = pick(edit rng, [" ", "\n", "\nhers. ", "\n\n"])
+    broken.add(broken_passages[index] + after)
+    whole.add(whole_passages[index] + after)
   }
 
-  gap = pick(edit rng, ["\n", "\n  ", "\r\n\t"])
-  broken = text.replace("$", gap) + "hers"
-  expect (broken, runs(broken)) == (broken, runs(text.replace("$", " ") + "hers"))
+  expect (broken, runs(broken + "hers")) == (broken, runs(whole + "hers"))
 }

@@ -60,6 +60,10 @@ pub fn runs(text: Str) -> Text {
 
 pub fn pick(edit rng: random.Rng, choices: [Text]) -> Text { choices[rng.below(choices.size)] }
 
+pub fn pick_pair(edit rng: random.Rng, choices: [(Text, Text)]) -> (Text, Text) {
+  choices[rng.below(choices.size)]
+}
+
 // The marks that open and close a quotation.
 pub const mark_pairs: List<(Text, Text)> = [
   ("\"", "\""),

@@ -1,5 +1,5 @@
 import random
-import ./helpers { pick, runs }
+import ./helpers { pick, pick_pair, runs }
 
 test "an address or a placeholder in angle brackets doesn't open an element" {
   brackets = each("<style@example.com>", "<code.org>", "<pre-order link>", "<i@example.com>")
@@ -38,26 +38,25 @@ test "prose reads the same with any bare address as with a piece of code" (seed:
     address.add(pick(edit rng, ["b", "7", "café", "cafe\u{301}", "мир", "語"]))
   }
 
-  (before, after) = pick(edit rng, [
-    "a $ c",
-    "a $. C",
-    "a ($), c",
-    "a—$—c",
-    "a \"$\" c",
-    "a ‘$’ c",
-    "a '$' c",
-    "a *'$'* c",
-    "a _'$.'_ c",
-    "a &quot;$&quot; c",
-    "a &lsquo;$&rsquo; c",
-    "a &#39;$&#39; c",
-    "a \\'$\\' c",
-    "a $&nbsp;c",
-    "a $&hellip;C",
-    "a $。c",
-  ]).cut('$')
-  expect (address, runs("{before}{address}{after else ""}"))
-    == (address, runs("{before}`b`{after else ""}"))
+  (before, after) = pick_pair(edit rng, [
+    ("a ", " c"),
+    ("a ", ". C"),
+    ("a (", "), c"),
+    ("a—", "—c"),
+    ("a \"", "\" c"),
+    ("a ‘", "’ c"),
+    ("a '", "' c"),
+    ("a *'", "'* c"),
+    ("a _'", ".'_ c"),
+    ("a &quot;", "&quot; c"),
+    ("a &lsquo;", "&rsquo; c"),
+    ("a &#39;", "&#39; c"),
+    ("a \\'", "\\' c"),
+    ("a ", "&nbsp;c"),
+    ("a ", "&hellip;C"),
+    ("a ", "。c"),
+  ])
+  expect (address, runs("{before}{address}{after}")) == (address, runs("{before}`b`{after}"))
 }
 
 test "her words are read after an address that ends an emphasized quotation" {

@@ -89,8 +89,8 @@ fn retyped(edit rng: random.Rng, c: Char) -> Text {
 
 test "prose reads the same, however its characters are typed" (seed: Int) {
   var rng = random.new(seed)
-  parts = " $ $so$So$s$tis$90$Dr$etc$e.g$U.S$-$\u{301}".split('$').map(part => "{part}")
-    + entity_names.map(((c, _)) => "{c}")
+  parts = entity_names.map(((c, _)) => "{c}")
+    + [" ", " ", "so", "So", "s", "tis", "90", "Dr", "etc", "e.g", "U.S", "-", "\u{301}"]
   text = "so" + List.filled_by(rng.below(30), _ => pick(edit rng, parts)).join("")
   typed = text.char_list().map(c => retyped(edit rng, c)).join("")
   expect (typed, runs(typed)) == (typed, runs(text))
@@ -264,21 +264,30 @@ fn expect_plain_tokens(text: Str) {
   expect tokens == expected
 }
 
-// A dollar sign separates the pieces.
-const groups: List<Text> = [
-  " $ $ $ $\n$\n\n$\r\n$\r$\t$\u{b}$\u{c}$\u{0}$\u{7f}$\u{a0}$\u{feff}",
-  "so$So$a$I$s$tis$7$90$a long run of plain words$é$\u{301}$語",
-  "Mr$Mrs$Ms$Dr$Prof$e.g$vs$cf$etc$approx$Inc$Ltd$Jr$Sr$St$U.S",
-  ".$. $. $? $!$! $…$,$, $:$: $; $-$_$@$—$*$($)$+$/$\{$'$’$’$‘$\"$“$”$«$|",
-  "`$[$]$[^$]($![$&amp;$&$<$>$https://a.org/b$://$www.a/$<em>$<br>$<q>$</q>",
-  "<!--$-->$<!-- footer -->$<!-- /footer -->$<footer>$</footer>",
-  "\n# $\n- $\n1. $\n> $\n```\n$---\n$\n• $\n-- \n$\n[a]: /b",
-  "**$__$~~$</em>$[so](a)$](a)$[7]$<a>$<p>$</p>$==$🌱$<q\n>",
-  "\n[^a]:$\n-|-\n$\n~~~$◦$。",
-  "\\$\\'$\\.$&eacute;$&#97;$&rsquo;$&quot;$&#46;$&#$;$\u{ad}$\u{2bc}",
+const groups: List<List<Text>> = [
+  [" ", " ", " ", " ", "\n", "\n\n", "\r\n", "\r", "\t"],
+  ["\u{b}", "\u{c}", "\u{0}", "\u{7f}", "\u{a0}", "\u{feff}"],
+  ["so", "So", "a", "I", "s", "tis", "7", "90", "a long run of plain words", "é", "\u{301}", "語"],
+  [
+    "Mr", "Mrs", "Ms", "Dr", "Prof", "e.g", "vs", "cf", "etc", "approx", "Inc", "Ltd", "Jr", "Sr",
+    "St", "U.S",
+  ],
+  [".", ". ", ". ", "? ", "!", "! ", "…", ",", ", ", ":", ": ", "; "],
+  ["-", "_", "@", "—", "*", "(", ")", "+", "/", "\{", "|"],
+  ["'", "’", "’", "‘", "\"", "“", "”", "«"],
+  [
+    "`", "[", "]", "[^", "](", "![", "&amp;", "&", "<", ">", "https://a.org/b", "://", "www.a/",
+    "<em>", "<br>", "<q>", "</q>",
+  ],
+  ["<!--", "-->", "<!-- footer -->", "<!-- /footer -->", "<footer>", "</footer>"],
+  ["\n# ", "\n- ", "\n1. ", "\n> ", "\n```\n", "---\n", "\n• ", "\n-- \n", "\n[a]: /b"],
+  ["**", "__", "~~", "</em>", "[so](a)", "](a)", "[7]", "<a>", "<p>", "</p>", "==", "🌱", "<q\n>"],
+  ["\n[^a]:", "\n-|-\n", "\n~~~", "◦", "。"],
+  ["\\", "\\'", "\\.", "&eacute;", "&#97;", "&rsquo;", "&quot;", "&#46;", "&#", ";"],
+  ["\u{ad}", "\u{2bc}"],
 ]
 
-const pieces: List<Text> = groups.flat_map(group => group.split('$').map(piece => "{piece}"))
+const pieces: List<Text> = groups.flatten()
 
 test "any text gives the plain version's tokens" (text: Text) { expect_plain_tokens(text) }
 

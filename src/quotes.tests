@@ -2,7 +2,7 @@ import random
 import unicode
 import server/scenarios
 import ./commands { expect_only_her_words_marked }
-import ./helpers { mark_pairs, pick, runs }
+import ./helpers { mark_pairs, pick, pick_pair, runs }
 
 // What a quotation is.
 
@@ -50,7 +50,7 @@ const quoted_words: List<Text> = [
 
 // Its closing mark is never where an apostrophe could be, since no reader could tell those apart.
 fn random_quotation(edit rng: random.Rng) -> Text {
-  (opener, closer) = mark_pairs[rng.below(mark_pairs.size)]
+  (opener, closer) = pick_pair(edit rng, mark_pairs)
   said = if rng.below(3) == 0 {
     inner = pick(edit rng, ["b", "*b*", "[b](b)"])
     "b{pick(edit rng, [" ", "—"])}{opener}{inner}{closer} b"
@@ -257,14 +257,15 @@ fn with_false_end(edit rng: random.Rng, opener: Str) -> Text {
 
 // An apostrophe is judged by the next single mark, so it only comes after any inner quotation.
 fn busy_quotation(edit rng: random.Rng) -> Text {
-  (opener, closer) = mark_pairs[rng.below(mark_pairs.size)]
+  (opener, closer) = pick_pair(edit rng, mark_pairs)
   var said = List<Text>()
   for _ in 0..rng.below(3) {
     if rng.below(2) == 0 { said.push(pick(edit rng, asides)) }
-    (before, after) = pick(edit rng, ["$", "$", "*$*", "==$==", "<em>$</em>"]).cut('$')
+    (before, after) =
+      pick_pair(edit rng, [("", ""), ("", ""), ("*", "*"), ("==", "=="), ("<em>", "</em>")])
     start = if before.has('<') { "" } else { pick(edit rng, inner_starts) }
     end = pick(edit rng, ["b", "b,", "cats", "Catch 22"])
-    said.push("{before}{opener}{start}{end}{closer}{after else ""}")
+    said.push("{before}{opener}{start}{end}{closer}{after}")
   }
 
   for _ in 0..rng.below(3) {
@@ -307,8 +308,15 @@ test "the punctuation after a mark may be typed as an entity" {
 test "a quotation reads the same, whatever highlights or emphasizes it" (seed: Int) {
   var rng = random.new(seed), quotation = busy_quotation(edit rng)
   for _ in 0..=rng.below(3) {
-    quotation = pick(edit rng, ["==$==", "*$*", "~~$~~", "<mark>$</mark>", "[$](b)", "($)"])
-      .replace("$", quotation)
+    (before, after) = pick_pair(edit rng, [
+      ("==", "=="),
+      ("*", "*"),
+      ("~~", "~~"),
+      ("<mark>", "</mark>"),
+      ("[", "](b)"),
+      ("(", ")"),
+    ])
+    quotation = "{before}{quotation}{after}"
   }
 
   expect (quotation, runs("hers {quotation} hers")) == (quotation, "hers | hers")

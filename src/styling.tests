@@ -88,9 +88,10 @@ fn styled(edit rng: random.Rng, text: Str) -> Text {
   typed.join("")
 }
 
-const prose_pieces: List<Text> = (" $ $ $ $, $. $.$-$'$’$‘$\"$“$”$—$so$So$a$I$s$café$tis$boys$ol$Dr.$etc.$e.g.$U.S.$90$ 2*3 ").split(
-  '$'
-).map(piece => "{piece}")
+const prose_pieces: List<Text> = [
+  " ", " ", " ", " ", ", ", ". ", ".", "-", "'", "’", "‘", "\"", "“", "”", "—", "so", "So", "a",
+  "I", "s", "café", "tis", "boys", "ol", "Dr.", "etc.", "e.g.", "U.S.", "90", " 2*3 ",
+]
 
 test "prose reads the same, whichever of its letters are linked or emphasized" (seed: Int) {
   var rng = random.new(seed)

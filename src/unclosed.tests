@@ -2,7 +2,7 @@
 import random
 import server/scenarios { run_command, write_file }
 import ./commands { issues_of, with_files }
-import ./helpers { mark_pairs, pick, runs }
+import ./helpers { mark_pairs, pick, pick_pair, runs }
 import ./prose
 
 // Each warning is as it's printed after the file's name.
@@ -48,7 +48,7 @@ const after_stray_marks: List<Text> = [
 
 // Adds a quotation of one paragraph or more. Its last may not be closed.
 fn Document.quote(edit self, edit rng: random.Rng) {
-  (opener, closer) = mark_pairs[rng.below(mark_pairs.size)]
+  (opener, closer) = pick_pair(edit rng, mark_pairs)
   @text.add(pick(edit rng, ["So ", "So\nit ", "# So ", "- a\n- ", "| a | ", "a | a\n-|-\na | "]))
   for _ in 0..rng.below(3) {
     @text.add("{opener}a" + pick(edit rng, ["\n\n", " \n \n\n", "\n\u{a0}\n"]))
@@ -191,7 +191,7 @@ const unmistakable_pairs: List<(Text, Text)> =
 
 // Its last quotation may be unclosed, and then the next paragraph may carry that on.
 fn html_paragraph(edit rng: random.Rng) -> Text {
-  (opener, closer) = unmistakable_pairs[rng.below(unmistakable_pairs.size)]
+  (opener, closer) = pick_pair(edit rng, unmistakable_pairs)
   lead_in = pick(edit rng, ["", "", "\n  ", "<em>", "*", "=="])
   pick(edit rng, ["<p>", "<P class=a>"])
     + pick(edit rng, [

@@ -40,10 +40,10 @@ pub const many_issues: Files = List.filled_by(70, number => {
   ("issues/{number}.md", "Word{number / 3} and so on. In issue {number / 20}.")
 })
 
-pub fn table_of(rows: [Str]) -> Text { "uses  last used in  phrase\n{rows.join("\n")}\n" }
+pub fn table_of(rows: [Text]) -> Text { "uses  last used in  phrase\n{rows.join("\n")}\n" }
 
 // A run that prints these rows, and gives no warning.
-pub fn listed(rows: [Str]) -> CommandResult { CommandResult { stdout: table_of(rows) } }
+pub fn listed(rows: [Text]) -> CommandResult { CommandResult { stdout: table_of(rows) } }
 
 pub fn all_files() -> Map<Text, List<u8>> {
   var files = Map<Text, List<u8>>()

@@ -3,7 +3,7 @@ import unix
 import server/scenarios {
   CommandResult, main_host, read_file, run_command, start_command, write_file,
 }
-import ./commands { Files, all_files, expect_refusal, table_of, with_files }
+import ./commands { Files, all_files, expect_refusal, many_issues, table_of, with_files }
 
 const draft =
   "# Frost\n\nTo be fair, the beans had a good summer, and the café took most of them.\n"
@@ -127,6 +127,19 @@ test "the draft, the ignore file and the issues are never replaced" with scenari
     write_file("ignore.txt", "one of the\n")
     for number in 0..70 { write_file("issues/old/{number}.txt", "") }
     expect_refusal("{command} -o {spelling}", "{spelling}: {is_an_input}")
+  })
+}
+
+test "of an issue that's the output and one that can't be read, the older is named" with scenarios {
+  with_files(many_issues, () => {
+    write_file("issues/31.md", [u8(0xff)])
+    for name in ["issues/2.md", "issues/30.md", "issues/31.md"] {
+      expect_refusal("list issues -o {name}", "{name}: {is_an_input}")
+    }
+
+    for name in ["issues/32.md", "issues/69.md", "issues/new.md"] {
+      expect_refusal("list issues -o {name}", "\"issues/31.md\": it isn't UTF-8 text")
+    }
   })
 }
 

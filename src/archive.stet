@@ -6,7 +6,6 @@ import system { FileKind }
 import unix { FileInfo }
 import ./corpus { Batch, Corpus }
 import ./draft_stems { DraftStems }
-import ./output
 import ./reader { Reader }
 import ./shelf { Shelving }
 import ./vocabulary { Lesson, NewWord, Vocabulary }
@@ -20,35 +19,39 @@ const files_per_batch = 16
 
 pub type NoIssues {}
 
+// One of the files that would be read is the `forbidden` one.
+pub type Forbidden {}
+
+// A core keeps its failure as a value, so that the oldest issue's is the one that's reported.
+type Failure = unreadable(io.Error) | forbidden
+
 locked port Words = Vocabulary { learn, finish }
-locked port Shelf = Shelving { next_batch, deliver, finish }
+locked port Shelf = Shelving<Failure> { next_batch, deliver, finish }
 
 // What the reading leaves out. `not_issues` has the draft and the ignore file, which may be kept in
 // the folder. With `stems`, it also leaves out the words that can't bear on the draft's marks.
-// `replaced` is the file that the result will replace, and the reading fails if that's an issue.
-pub data Focus {
-  not_issues: List<io.Stat> = [],
-  stems: read DraftStems? = none,
-  replaced: output.Replaced? = none,
-}
+pub data Focus { not_issues: List<io.Stat> = [], stems: read DraftStems? = none }
 
 // An issue that can't be read fails the whole call, since the counts would be wrong without it.
+// So does one that's the `forbidden` file. That's checked as each is opened, where it costs
+// nothing.
 pub fn read_issues(
   folder: Path,
-  take vocabulary: Vocabulary = Vocabulary.new(),
-  focus: Focus = Focus {},
+  take vocabulary: Vocabulary,
+  focus: Focus,
+  forbidden: io.Stat?,
 ) -> Corpus {
   names = issue_names(folder)
   batch_count = names.size.ceil_div(files_per_batch)
-  with Words = take vocabulary, Shelf = Shelving.new(batch_count) {
+  with Words = take vocabulary, Shelf = Shelving<Failure>.new(batch_count) {
     cores.each(batch_count.clamp(1, cores.count()), _ => {
       var reader = Reader.new()
       while Shelf.next_batch() is some(number) {
         some_names = names.chunk_up_to(number, files_per_batch)
-        batch = read_batch(folder, some_names, focus, edit reader) catch e {
-          failure: shelf.Failure = match e {
+        batch = read_batch(folder, some_names, focus, forbidden, edit reader) catch e {
+          failure: Failure = match e {
             io.Error(error) => :unreadable(error)
-            output.IsAnInput(refusal) => :is_output(refusal)
+            Forbidden(_) => :forbidden
           }
 
           Shelf.deliver(number, :failed(failure))
@@ -59,18 +62,29 @@ pub fn read_issues(
       }
     })
 
-    all = Shelf.finish()
-    if all.is_empty() { fail NoIssues {} }
-    Corpus.new(all, Words.finish())
+    match take Shelf.finish() {
+      :read(all) => {
+        if all.is_empty() { fail NoIssues {} }
+        Corpus.new(all, Words.finish())
+      }
+      :failed(:unreadable(error)) => fail error
+      :failed(:forbidden) => fail Forbidden {}
+    }
   }
 }
 
-fn read_batch(folder: Path, names: [Text], focus: Focus, edit reader: Reader) -> Batch {
+fn read_batch(
+  folder: Path,
+  names: [Text],
+  focus: Focus,
+  forbidden: io.Stat?,
+  edit reader: Reader,
+) -> Batch {
   var batch = Batch.new(), bytes = List<u8>()
   for name in names {
     file = io.open(folder.inside(name) else fail io.error(folder, :invalid))
     stat = file.stat()
-    output.protect(stat, focus.replaced)
+    if forbidden is some(other) and other.is_same_file(stat) { fail Forbidden {} }
     if focus.not_issues.any(other => other.is_same_file(stat)) { continue }
     read_whole(file, stat, edit bytes)
     text = bytes.utf8() else fail file.error(:not_utf8)
@@ -117,7 +131,8 @@ pub fn would_be_issue(folder: Path, path: Path) -> Bool {
     })
 }
 
-// Says whether `name` is free, and `path` leads to it.
+// Says whether `name` is free, and `path` leads to it. Paths have no `==`, and `is_same_file` needs
+// a file to be there. `is_within` doesn't, and no other path within a free name can be saved to.
 fn is_new_name(path: Path, name: Path) -> Bool {
   io.stat_no_follow(name) is none and io.is_within(path, name)
 }
@@ -157,9 +172,9 @@ fn quickly_listed(folder: Path) -> List<(Text, FileKind)>? {
       io.Folder.open_to_read(if below.is_empty() { folder } else { try folder.inside(below) })
     :ok(found) = FileInfo.read_folder(opened.handle) else return none
     for entry in found {
-      if entry.name.starts_with(".") { continue }
-      if entry.kind == :unknown { return none }
       name = if below.is_empty() { entry.text() } else { "{below}/{entry.text()}" }
+      if is_hidden(name) { continue }
+      if entry.kind == :unknown { return none }
       if entry.kind == :folder { unlisted.push(name) } else { entries.push((name, entry.kind)) }
     }
   }

@@ -95,18 +95,10 @@ fn read_ignore_file(given: cli.File?) -> (IgnoreFile, io.Stat?) {
   (ignore.parse(file.text(), io.read_text(file.path())), io.stat(file.path()))
 }
 
-// `inputs` are the files that have been read besides the issues. The result can't replace them.
-fn focus_without(inputs: [io.Stat?], options: Options) -> archive.Focus {
-  not_issues = inputs.filter_map(stat => stat)
-  replaced = output.file_to_replace(options.output_file())
-  for stat in not_issues { output.protect(stat, replaced) }
-  archive.Focus { not_issues, replaced }
-}
-
 fn list(folder: Path, options: Options) {
   (ignore_file, ignore_stat) = read_ignore_file(options.ignore)
-  focus = focus_without([ignore_stat], options)
-  var issues = archive.read_issues(folder, focus: focus)
+  focus = archive.Focus { not_issues: [ignore_stat].filter_map(stat => stat) }
+  var issues = output.read_archive(folder, Vocabulary.new(), focus, options.output_file())
   warn(issues.warnings)
   ignored = ignore_file.numbered(issues)
   issues.leave_out_standing(ignored.standing)
@@ -137,11 +129,11 @@ fn mark(folder: Path, given: cli.FileOrDash, options: Options) {
   // may reach beyond the stretches that the stems would keep.
   needs_all_words = options.top is not none or ignore_file.has_standing_words()
   focus = archive.Focus {
-    ..focus_without([draft_stat, ignore_stat], options),
+    not_issues: [draft_stat, ignore_stat].filter_map(stat => stat),
     stems: if needs_all_words { none } else { stems },
   }
 
-  var issues = archive.read_issues(folder, vocabulary, focus)
+  var issues = output.read_archive(folder, vocabulary, focus, options.output_file())
   warn(
     warnings.locate(printf.replace_control_chars(given.text()), draft, prose.find_unclosed(draft))
   )

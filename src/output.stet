@@ -1,11 +1,16 @@
-// Saves a command's result to the file that --output names.
+// Saves a command's result to the file that --output names, unless that would harm her own files.
+//
+// A file is refused in two places. `read_archive` refuses one that the run reads, which only the
+// reading can tell. `save` refuses a new one that would be an issue.
 import cli
 import file_details
 import io
 import sockets
 import system
 import tasks
-import ./archive
+import ./archive { Focus }
+import ./corpus { Corpus }
+import ./vocabulary { Vocabulary }
 
 // The error's path is the file's name as it was given.
 pub data NotSaved { error: io.Error }
@@ -16,22 +21,37 @@ pub data IsAnInput { name: Text }
 // Saving would add an issue to the archive.
 pub data WouldBeAnIssue { name: Text }
 
-// The file that a save would replace.
-pub type Replaced { name: Text, stat: io.Stat }
+// Reads the archive for a result that will be saved to `output`, if there is one. It fails if that
+// is an issue or one of the focus's other files. They're compared by what they are, since a file
+// may have many names.
+pub fn read_archive(
+  folder: Path,
+  take vocabulary: Vocabulary,
+  focus: Focus,
+  output: cli.File?,
+) -> Corpus {
+  replaced = if output is some(file) { file_to_replace(file) } else { none }
+  if replaced is some(stat) and focus.not_issues.any(input => input.is_same_file(stat)) {
+    fail refusal_of(output)
+  }
+
+  archive.read_issues(folder, vocabulary, focus, forbidden: replaced) catch archive.Forbidden(_) {
+    fail refusal_of(output)
+  }
+}
+
+fn refusal_of(output: cli.File?) -> IsAnInput {
+  file = output else panic("only an output replaces a file")
+  IsAnInput { name: file.text() }
+}
 
 // It's none for a new name, and for a pipe or a terminal, which is only written to.
-pub fn file_to_replace(given: cli.File?) -> Replaced? {
-  file = try given
+fn file_to_replace(file: cli.File) -> io.Stat? {
   stat = try (io.stat(file.path()) catch error { fail not_saved(file, error) })
-  if stat.kind == :file { Replaced { name: file.text(), stat } } else { none }
+  if stat.kind == :file { stat } else { none }
 }
 
-// Files are compared by what they are, since one may have many names.
-pub fn protect(input: io.Stat, replaced: Replaced?) {
-  if replaced is some(file) and file.stat.is_same_file(input) { fail IsAnInput { name: file.name } }
-}
-
-// A name that's taken makes no new file, and `protect` has refused it if it's an issue's.
+// A name that's taken makes no new file, and `read_archive` has refused it if it's an issue's.
 fn would_make_issue(path: Path, archive_folder: Path) -> Bool {
   if io.stat(path) is not none { return false }
   archive.would_be_issue(
@@ -87,9 +107,9 @@ fn remove_leftover(file: cli.File, error: io.Error) {
   io.save_with(file.path(), _ => fail error) catch _ {}
 }
 
-fn is_new(file: cli.File, earlier: Replaced?) -> Bool {
+fn is_new(file: cli.File, earlier: io.Stat?) -> Bool {
   current = file_to_replace(file) else return false
-  not (earlier is some(replaced) and replaced.stat.is_same_file(current.stat))
+  not (earlier is some(replaced) and replaced.is_same_file(current))
 }
 
 fn not_saved(file: cli.File, error: io.Error) -> NotSaved {

@@ -1,7 +1,5 @@
 // Hands out batches of issues by number, and joins them in order, however they come back.
-import io
 import ./corpus { Batch }
-import ./output { IsAnInput }
 
 // Positions are 32 bits wide, which halves the memory that the search needs.
 const max_positions = 0xffff_ffff
@@ -11,20 +9,20 @@ const max_growth = 16
 
 pub type TooManyWords {}
 
-pub type Failure = unreadable(io.Error) | is_output(IsAnInput)
-pub type Delivery = read(Batch) | failed(Failure)
+// `F` says why a batch couldn't be read.
+pub type Delivery<F> = read(Batch) | failed(F)
 
-pub type Shelving {
+pub type Shelving<F> {
   batch_count: Size,
   handed_out: Size = 0,
   joined: Size = 0,
   all: Batch = Batch.new(),
   room: Size = 0,  // How many words `all` has reserved.
-  early: Map<Int, Delivery> = Map(),
-  failure: Failure? = none,
+  early: Map<Int, Delivery<F>> = Map(),
+  failure: F? = none,
 }
 
-pub fn Shelving.new(batch_count: Size) -> Shelving { Shelving { batch_count } }
+pub fn Shelving.new(batch_count: Size) -> Shelving<F> { Shelving { batch_count } }
 
 // Returns none if there are no more, or the run has failed.
 pub fn Shelving.next_batch(edit self) -> Int? {
@@ -33,7 +31,7 @@ pub fn Shelving.next_batch(edit self) -> Int? {
   @handed_out - 1
 }
 
-pub fn Shelving.deliver(edit self, number: Int, take delivery: Delivery) {
+pub fn Shelving.deliver(edit self, number: Int, take delivery: Delivery<F>) {
   @early[number] = delivery
   while not @has_failed() and @early.swap_remove(@joined) is some(next) {
     @joined += 1
@@ -44,12 +42,12 @@ pub fn Shelving.deliver(edit self, number: Int, take delivery: Delivery) {
   }
 }
 
-// Call it when each batch that was handed out is back. It fails with the earliest batch's failure.
-pub fn Shelving.finish(edit self) -> Batch fails io.Error | IsAnInput | TooManyWords {
-  if @failure is some(:unreadable(error)) { fail error }
-  if @failure is some(:is_output(refusal)) { fail refusal }
+// Call it when each batch that was handed out is back. It gives all of them, or else the earliest
+// one's failure.
+pub fn Shelving.finish(edit self) -> Delivery<F> fails TooManyWords {
+  if @failure.take() is some(failure) { return :failed(failure) }
   if @has_failed() { fail TooManyWords {} }
-  replace(edit @all, Batch.new())
+  :read(replace(edit @all, Batch.new()))
 }
 
 fn Shelving.has_failed(self) -> Bool { @failure is not none or @all.full_size() > max_positions }

@@ -1,7 +1,8 @@
+import io
 import random
 import ./word_list { boundary }
 
-fn batch_of(number: Int) -> Delivery {
+fn batch_of(number: Int) -> Delivery<io.Error> {
   var batch = Batch.new()
   batch.start_issue("{number}")
   batch.add([u32(number + 1), boundary])
@@ -10,16 +11,21 @@ fn batch_of(number: Int) -> Delivery {
 
 // Hands out eight batches, and takes them back in an order that the seed chooses.
 fn shelve(seed: Int, failing: [Int]) -> List<u16> {
-  var shelf = Shelving.new(8), out = List<Int>(), rng = random.new(seed)
+  var shelf = Shelving<io.Error>.new(8), out = List<Int>(), rng = random.new(seed)
   loop {
     for _ in 0..=rng.below(4) {
       if shelf.next_batch() is some(number) { out.push(number) }
     }
 
-    if out.is_empty() { return shelf.finish().words.codes }
+    if out.is_empty() { break }
     number = out.remove(rng.below(out.size))
-    failure = Failure.unreadable(io.Error { path: "{number}", reason: :denied })
+    failure = io.Error { path: "{number}", reason: :denied }
     shelf.deliver(number, if failing.has(number) { :failed(failure) } else { batch_of(number) })
+  }
+
+  match shelf.finish() {
+    :read(all) => all.words.codes
+    :failed(error) => fail error
   }
 }
 
@@ -32,7 +38,7 @@ test "the earliest batch's failure is the one that counts" (seed: Int) {
 }
 
 test "too many words are refused, even if few of them were kept" {
-  var shelf = Shelving.new(2), batch = Batch.new()
+  var shelf = Shelving<io.Error>.new(2), batch = Batch.new()
   batch.leave_out(max_positions)
   shelf.deliver(0, :read(batch))
   expect shelf.next_batch() is none

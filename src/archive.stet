@@ -19,6 +19,10 @@ const files_per_batch = 16
 
 pub type NoIssues {}
 
+NoIssues is Shown {
+  fn text(self) -> LogLine { "the archive has no past issues (.md, .markdown or .txt)" }
+}
+
 // One of the files that would be read is the `forbidden` one.
 pub type Forbidden {}
 

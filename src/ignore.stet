@@ -1,4 +1,5 @@
 // Reads the file of phrases that the writer doesn't want to hear about.
+import system
 import unicode
 import ./corpus { Corpus }
 import ./interner { Interner }
@@ -21,6 +22,10 @@ pub fn IgnoreFile.empty() -> IgnoreFile { IgnoreFile {} }
 pub fn IgnoreFile.has_standing_words(self) -> Bool { not @standing.is_empty() }
 
 pub data NotOnePhrase { file: Text, line: Int }
+
+NotOnePhrase is Shown {
+  fn text(self) -> LogLine { "{system.unquoted_line(@file)}:{@line}: not one phrase" }
+}
 
 // It fails at the first line that it refuses.
 pub fn parse(file: Str, text: Str) -> IgnoreFile {

@@ -5,7 +5,6 @@
 import cli
 import io
 import printf
-import system
 import ./archive
 import ./corpus
 import ./draft_stems { DraftStems }
@@ -16,7 +15,6 @@ import ./marking
 import ./output
 import ./prose
 import ./reader
-import ./shelf
 import ./sketches { Sketcher }
 import ./spread { MinIssues, Spread }
 import ./vocabulary { Vocabulary }
@@ -50,6 +48,10 @@ Options is cli.Cli {
 }
 
 type DraftIsNotText {}
+
+DraftIsNotText is Shown {
+  fn text(self) -> LogLine { "the draft isn't UTF-8 text" }
+}
 
 // std/cli keeps only an option's last value, and for a list its help says that it can be repeated.
 // It doesn't take an argument that looks like an option for anything else, until `--`.
@@ -175,30 +177,7 @@ fn main() -> u8 {
   claim result != 0 or run never failed
 
   options = read_options() catch e { return cli.report(e) }
-  run(options) catch e {
-    return match e {
-      io.Error(error) => io.report(1, "pet-phrases: {error}")
-      DraftIsNotText(_) => io.report(1, "pet-phrases: the draft isn't UTF-8 text")
-      ignore.NotOnePhrase(refused) => io.report(
-        1,
-        "pet-phrases: {system.unquoted_line(refused.file)}:{refused.line}: not one phrase",
-      )
-      output.NotSaved(failure) =>
-        io.report(1, "pet-phrases: {system.unquoted_line(failure.error.unquoted())}")
-      output.IsAnInput(refused) => io.report(
-        1,
-        "pet-phrases: {system.unquoted_line(refused.name)}: can't replace a file that the run reads",
-      )
-      output.WouldBeAnIssue(refused) => io.report(
-        1,
-        "pet-phrases: {system.unquoted_line(refused.name)}: can't save a result where it would be an issue",
-      )
-      archive.NoIssues(_) =>
-        io.report(1, "pet-phrases: the archive has no past issues (.md, .markdown or .txt)")
-      shelf.TooManyWords(_) =>
-        io.report(1, "pet-phrases: the archive has over 4 billion words and sentences")
-    }
-  }
+  run(options) catch e { return io.report(1, "pet-phrases: {e}") }
 
   0
 }

@@ -15,11 +15,21 @@ import ./vocabulary { Vocabulary }
 // The error's path is the file's name as it was given.
 pub data NotSaved { error: io.Error }
 
-// Saving would replace the draft, the ignore file or an issue.
-pub data IsAnInput { name: Text }
+NotSaved is Shown {
+  fn text(self) -> LogLine { system.unquoted_line(@error.unquoted()) }
+}
 
-// Saving would add an issue to the archive.
-pub data WouldBeAnIssue { name: Text }
+// An input is the draft, the ignore file or an issue.
+table Harm       | message: LogLine {
+  replaces_input | "can't replace a file that the run reads"
+  adds_issue     | "can't save a result where it would be an issue"
+}
+
+pub type Refused { name: Text, harm: Harm }
+
+Refused is Shown {
+  fn text(self) -> LogLine { "{system.unquoted_line(@name)}: {@harm.message}" }
+}
 
 // Reads the archive for a result that will be saved to `output`, if there is one. It fails if that
 // is an issue or one of the focus's other files. They're compared by what they are, since a file
@@ -40,9 +50,9 @@ pub fn read_archive(
   }
 }
 
-fn refusal_of(output: cli.File?) -> IsAnInput {
+fn refusal_of(output: cli.File?) -> Refused {
   file = output else panic("only an output replaces a file")
-  IsAnInput { name: file.text() }
+  Refused { name: file.text(), harm: :replaces_input }
 }
 
 // It's none for a new name, and for a pipe or a terminal, which is only written to.
@@ -76,7 +86,7 @@ pub fn save(
     fail not_saved(file, error)
   }
 
-  if is_refused { fail WouldBeAnIssue { name: file.text() } }
+  if is_refused { fail Refused { name: file.text(), harm: :adds_issue } }
   _ = sockets.until_signal([:int, :term, :hup, :quit], grace, () => {
     save_whole(file, add => fill(bytes => {
       // A long result could outlast the grace period, so look for a signal before each piece.

@@ -9,6 +9,10 @@ const max_growth = 16
 
 pub type TooManyWords {}
 
+TooManyWords is Shown {
+  fn text(self) -> LogLine { "the archive has over 4 billion words and sentences" }
+}
+
 // `F` says why a batch couldn't be read.
 pub type Delivery<F> = read(Batch) | failed(F)
 

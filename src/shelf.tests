@@ -44,3 +44,5 @@ test "too many words are refused, even if few of them were kept" {
   expect shelf.next_batch() is none
   expect shelf.finish() fails TooManyWords {}
 }
+
+expect "{TooManyWords {}}" == "the archive has over 4 billion words and sentences"

@@ -1,4 +1,6 @@
 // Reads the file of phrases that the writer doesn't want to hear about.
+import cli
+import io
 import system
 import unicode
 import ./corpus { Corpus }
@@ -15,9 +17,8 @@ pub type IgnoreFile {
   spellings: Interner = Interner.new(),
   accepted: List<List<u32>> = [],
   standing: List<List<u32>> = [],
+  pub readonly stat: io.Stat? = none,  // Which file it is, if that's known.
 }
-
-pub fn IgnoreFile.empty() -> IgnoreFile { IgnoreFile {} }
 
 pub fn IgnoreFile.has_standing_words(self) -> Bool { not @standing.is_empty() }
 
@@ -25,6 +26,14 @@ pub data NotOnePhrase { file: Text, line: Int }
 
 NotOnePhrase is Shown {
   fn text(self) -> LogLine { "{system.unquoted_line(@file)}:{@line}: not one phrase" }
+}
+
+// Having no file is as good as having an empty one.
+pub fn read(given: cli.File?) -> IgnoreFile {
+  file = given else return IgnoreFile {}
+  var parsed = parse(file.text(), io.read_text(file.path()))
+  parsed.stat = io.stat(file.path())
+  parsed
 }
 
 // It fails at the first line that it refuses.

@@ -4,21 +4,17 @@
 // Exits with 1 if a file can't be used, and with 2 for a wrong command line.
 import cli
 import io
-import printf
-import ./archive
-import ./corpus
-import ./draft_stems { DraftStems }
-import ./growth { MinCount, MinWords, Thresholds }
+import ./archive { Focus }
+import ./corpus { Corpus }
+import ./draft { Draft }
+import ./growth { MinCount, MinWords, Phrase, Thresholds }
 import ./ignore { IgnoreFile, Ignored }
 import ./listing
 import ./marking
 import ./output
-import ./prose
-import ./reader
-import ./sketches { Sketcher }
 import ./spread { MinIssues, Spread }
 import ./vocabulary { Vocabulary }
-import ./warnings { Warning }
+import ./warnings
 
 // Finds a writer's habitual phrases in ARCHIVE, a folder of past issues (.md, .markdown or .txt).
 data Options {
@@ -47,12 +43,6 @@ Options is cli.Cli {
   command as "COMMAND"
 }
 
-type DraftIsNotText {}
-
-DraftIsNotText is Shown {
-  fn text(self) -> LogLine { "the draft isn't UTF-8 text" }
-}
-
 // std/cli keeps only an option's last value, and for a list its help says that it can be repeated.
 // It doesn't take an argument that looks like an option for anything else, until `--`.
 fn read_options() -> Options {
@@ -74,37 +64,38 @@ fn Options.thresholds(self) -> Thresholds {
 // It's none if the result is to be printed.
 fn Options.output_file(self) -> cli.File? { @output?.file() }
 
-fn chosen_phrases(
-  issues: corpus.Corpus,
-  ignored: Ignored,
+// Leaves the standing words out of the issues, and returns the list's phrases. It also returns the
+// ignore file's phrases, as the issues number their words.
+fn choose_phrases(
+  edit issues: Corpus,
+  ignore_file: IgnoreFile,
   options: Options,
-) -> List<growth.Phrase> {
+) -> (List<Phrase>, Ignored) {
+  ignored = ignore_file.numbered(issues)
+  issues.leave_out_standing(ignored.standing)
+
   spread = Spread { min_issues: options.min_issues, issue_ends: issues.issue_ends }
   all = listing.pet_phrases(issues, Thresholds { ..options.thresholds(), spread })
   var phrases = listing.without_accepted(issues, all, ignored.accepted)
   if options.top is some(top) { phrases.truncate(top) }
-  phrases
+  (phrases, ignored)
+}
+
+// Otherwise `mark` can keep just the stretches that bear on the draft. Whether a phrase is among
+// the most used depends on all the others, and a use of standing words may reach beyond a stretch.
+fn needs_all_words(ignore_file: IgnoreFile, options: Options) -> Bool {
+  options.top is not none or ignore_file.has_standing_words()
 }
 
 // Call it before the output, since a reader that goes away, as `head` does, ends the run.
-fn warn(found: [Warning]) {
-  for warning in found { io.print_error("pet-phrases: {warning.message()}") }
-}
+fn warn(message: Str) { io.print_error("pet-phrases: {message}") }
 
-// It also says which file that is, if that's known.
-fn read_ignore_file(given: cli.File?) -> (IgnoreFile, io.Stat?) {
-  file = given else return (IgnoreFile.empty(), none)
-  (ignore.parse(file.text(), io.read_text(file.path())), io.stat(file.path()))
-}
-
-fn list(folder: Path, options: Options) {
-  (ignore_file, ignore_stat) = read_ignore_file(options.ignore)
-  focus = archive.Focus { not_issues: [ignore_stat].filter_map(stat => stat) }
+fn list(folder: Path, ignore_file: IgnoreFile, options: Options) {
+  focus = Focus { not_issues: [ignore_file.stat].filter_map(stat => stat) }
   var issues = output.read_archive(folder, Vocabulary.new(), focus, options.output_file())
-  warn(issues.warnings)
-  ignored = ignore_file.numbered(issues)
-  issues.leave_out_standing(ignored.standing)
-  phrases = chosen_phrases(issues, ignored, options)
+  for warning in issues.warnings { warn(warning.message()) }
+
+  (phrases, _) = choose_phrases(edit issues, ignore_file, options)
   if options.output_file() is some(file) {
     output.save(file, folder, add => listing.write_table_in_turn(issues, phrases, add))
   } else {
@@ -112,47 +103,27 @@ fn list(folder: Path, options: Options) {
   }
 }
 
-// Reads standard input if there's no path. It also says which file the draft is, if that's known.
-fn read_draft(draft_path: Path?) -> (List<u8>, io.Stat?) {
-  if draft_path is some(path) { return (io.reader(path).read_all(), io.stat(path)) }
-  file = io.open_stdin() else return (io.stdin().read_all(), none)
-  (file.read_all(), file.stat())
-}
-
-fn mark(folder: Path, given: cli.FileOrDash, options: Options) {
-  (ignore_file, ignore_stat) = read_ignore_file(options.ignore)
-  (bytes, draft_stat) = read_draft(given.path())
-  draft = bytes.utf8() else fail DraftIsNotText {}
-  var vocabulary = Vocabulary.new()
-  numbers = reader.numbers_of(draft, edit vocabulary)
-  stems = DraftStems.new(numbers, Sketcher.new(vocabulary), options.thresholds().stem_size())
-
-  // Whether a phrase is among the most used depends on all the others. And a use of standing words
-  // may reach beyond the stretches that the stems would keep.
-  needs_all_words = options.top is not none or ignore_file.has_standing_words()
-  focus = archive.Focus {
-    not_issues: [draft_stat, ignore_stat].filter_map(stat => stat),
-    stems: if needs_all_words { none } else { stems },
+fn mark(folder: Path, draft: Draft, ignore_file: IgnoreFile, options: Options) {
+  (vocabulary, stems) = draft.words_and_stems(options.thresholds().stem_size())
+  focus = Focus {
+    not_issues: [draft.stat, ignore_file.stat].filter_map(stat => stat),
+    stems: if needs_all_words(ignore_file, options) { none } else { stems },
   }
 
   var issues = output.read_archive(folder, vocabulary, focus, options.output_file())
-  warn(
-    warnings.locate(printf.replace_control_chars(given.text()), draft, prose.find_unclosed(draft))
-  )
-  if not issues.warnings.is_empty() {
-    io.print_error(
-      "pet-phrases: unclosed in the archive: {issues.warnings.size} (list shows where)"
-    )
-  }
+  for warning in draft.warnings() { warn(warning.message()) }
+  if warnings.summary(issues.warnings) is some(message) { warn(message) }
 
-  ignored = ignore_file.numbered(issues)
-  issues.leave_out_standing(ignored.standing)
-  var phrases = chosen_phrases(issues, ignored, options)
+  var (phrases, ignored) = choose_phrases(edit issues, ignore_file, options)
   phrases.retain(phrase => stems.may_start_at(issues.words, phrase.first))
   if options.output_file() is some(file) {
-    output.save(file, folder, add => marking.write_marked(issues, phrases, draft, ignored, add))
+    output.save(
+      file,
+      folder,
+      add => marking.write_marked(issues, phrases, draft.text, ignored, add),
+    )
   } else {
-    io.with_stdout(add => marking.write_marked(issues, phrases, draft, ignored, add))
+    io.with_stdout(add => marking.write_marked(issues, phrases, draft.text, ignored, add))
   }
 }
 
@@ -160,9 +131,10 @@ fn run(options: Options) {
   claim if succeeds and options.output_file() is not none { output.save returned _ }
   claim if options.output_file() is none { output.save never called }
 
+  ignore_file = ignore.read(options.ignore)
   match options.command {
-    :list(folder) => list(folder.path(), options)
-    :mark(folder, draft) => mark(folder.path(), draft, options)
+    :list(folder) => list(folder.path(), ignore_file, options)
+    :mark(folder, given) => mark(folder.path(), Draft.read(given), ignore_file, options)
   }
 }
 

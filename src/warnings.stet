@@ -42,3 +42,9 @@ pub fn Warning.message(self) -> Text {
   lost = if @opener is :quotation { "paragraph" } else { "file" }
   "{@file}:{@line}: unclosed {name}, so the rest of the {lost} is left out"
 }
+
+// `mark` gives this in place of the archive's warnings, if it has any.
+pub fn summary(in_archive: [Warning]) -> Text? {
+  if in_archive.is_empty() { return none }
+  "unclosed in the archive: {in_archive.size} (list shows where)"
+}

@@ -2,6 +2,7 @@ import random
 import ./corpus { Batch, Corpus }
 import ./growth { Phrase, Thresholds }
 import ./model
+import ./pages { Pages }
 import ./prose
 import ./reader
 import ./vocabulary { Vocabulary }
@@ -45,6 +46,15 @@ pub fn corpus_of(issues: [(Text, Text)]) -> Corpus {
   }
 
   Corpus.new(all, known)
+}
+
+// It also checks that both ways of writing the pages agree.
+pub fn written<P: Pages + Copy>(result: P) -> Text {
+  var first = copy result, second = copy result, in_turn = List<u8>(), overlapped = List<u8>()
+  pages.write_in_turn(edit first, piece => in_turn.extend(piece))
+  pages.write_overlapped(edit second, piece => overlapped.extend(piece))
+  expect in_turn == overlapped
+  in_turn.utf8_lossy()
 }
 
 // Returns the words' keys, with a bar wherever a phrase has to stop.

@@ -3,6 +3,7 @@ import parallel
 import unicode
 import ./corpus { Corpus }
 import ./growth { Phrase, Thresholds }
+import ./pages { Page, Pages }
 import ./phrase_tree { PhraseTree }
 
 // A core lays out rows with about this many words at a time, and a page of such pieces is written
@@ -63,31 +64,22 @@ fn rank(edit phrases: [Phrase]) {
   }
 }
 
-// Each page is laid out while the one before is written, so `add` can't wait.
-pub fn write_table<E>(issues: Corpus, phrases: [Phrase], add: nonblocking fn([u8]) fails E) {
-  columns = Columns.new(issues, phrases)
-  add(columns.first_line(phrases))
-  if phrases.is_empty() { return }
+// The list as it's printed. `rest` has the rows that haven't been laid out.
+pub type Table { issues: read Corpus, columns: Columns, first_line: Text?, rest: [Phrase] }
 
-  var pages = List.filled(2, List<List<u8>>()), done = 0
-  _ = pages.pipeline(
-    phrases.size,
-    (_, edit pieces) => {
-      pieces = columns.next_page(issues, phrases, edit done)
-      not pieces.is_empty()
-    },
-    (_, edit pieces) => for piece in pieces { add(piece) },
-  )
+pub fn Table.new(issues: Corpus, phrases: [Phrase]) -> Table {
+  columns = Columns.new(issues, phrases)
+  first_line = columns.first_line(phrases)
+  Table { issues, columns, first_line, rest: phrases }
 }
 
-// Writes the same table one page after another, for an `add` that may wait, as a file's does.
-pub fn write_table_in_turn<E>(issues: Corpus, phrases: [Phrase], add: fn([u8]) fails E) {
-  columns = Columns.new(issues, phrases)
-  add(columns.first_line(phrases))
-
-  var done = 0
-  while done < phrases.size {
-    for piece in columns.next_page(issues, phrases, edit done) { add(piece) }
+pub Table is Pages {
+  fn next_page(edit self) -> Page? {
+    if @first_line.take() is some(line) { return [line.into_bytes()] }
+    if @rest.is_empty() { return none }
+    page = first_page(@rest)
+    @rest = @rest[page.sum(rows => rows.size)..]
+    parallel.map(page, rows => @columns.lay_out(@issues, rows))
   }
 }
 
@@ -128,13 +120,6 @@ fn Columns.new(issues: Corpus, phrases: [Phrase]) -> Columns {
 fn Columns.first_line(self, phrases: [Phrase]) -> Text {
   if phrases.is_empty() { return "No recurring phrases.\n" }
   "{"uses".pad_start(@count_width)}  {"last used in".pad_end(@issue_width)}  phrase\n"
-}
-
-// `done` counts the rows that have been laid out.
-fn Columns.next_page(self, issues: Corpus, phrases: [Phrase], edit done: Int) -> List<List<u8>> {
-  page = first_page(phrases[done..])
-  done += page.sum(rows => rows.size)
-  parallel.map(page, rows => @lay_out(issues, rows))
 }
 
 simd fn Columns.lay_out(self, issues: Corpus, phrases: [Phrase]) -> List<u8> {

@@ -1,12 +1,7 @@
 import ./helpers
 
-// It also checks that both ways of writing the table agree.
 fn written(issues: Corpus, phrases: [Phrase]) -> Text {
-  var output = List<u8>(), in_turn = List<u8>()
-  write_table(issues, phrases, piece => output.extend(piece))
-  write_table_in_turn(issues, phrases, piece => in_turn.extend(piece))
-  expect in_turn == output
-  output.utf8_lossy()
+  helpers.written(Table.new(issues, phrases))
 }
 
 fn table_of(texts: [Str]) -> Text {

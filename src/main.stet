@@ -9,8 +9,8 @@ import ./corpus { Corpus }
 import ./draft { Draft }
 import ./growth { MinCount, MinWords, Phrase, Thresholds }
 import ./ignore { IgnoreFile, Ignored }
-import ./listing
-import ./marking
+import ./listing { Table }
+import ./marking { MarkedDraft }
 import ./output
 import ./spread { MinIssues, Spread }
 import ./vocabulary { Vocabulary }
@@ -96,11 +96,7 @@ fn list(folder: Path, ignore_file: IgnoreFile, options: Options) {
   for warning in issues.warnings { warn(warning.message()) }
 
   (phrases, _) = choose_phrases(edit issues, ignore_file, options)
-  if options.output_file() is some(file) {
-    output.save(file, folder, add => listing.write_table_in_turn(issues, phrases, add))
-  } else {
-    listing.write_table(issues, phrases, bytes => io.with_stdout(add => add(bytes)))
-  }
+  output.write(Table.new(issues, phrases), options.output_file(), folder)
 }
 
 fn mark(folder: Path, draft: Draft, ignore_file: IgnoreFile, options: Options) {
@@ -116,15 +112,7 @@ fn mark(folder: Path, draft: Draft, ignore_file: IgnoreFile, options: Options) {
 
   var (phrases, ignored) = choose_phrases(edit issues, ignore_file, options)
   phrases.retain(phrase => stems.may_start_at(issues.words, phrase.first))
-  if options.output_file() is some(file) {
-    output.save(
-      file,
-      folder,
-      add => marking.write_marked(issues, phrases, draft.text, ignored, add),
-    )
-  } else {
-    io.with_stdout(add => marking.write_marked(issues, phrases, draft.text, ignored, add))
-  }
+  output.write(MarkedDraft.new(issues, phrases, draft.text, ignored), options.output_file(), folder)
 }
 
 fn run(options: Options) {

@@ -4,34 +4,54 @@ part proofs/marking
 import ./corpus { Corpus }
 import ./growth { Phrase }
 import ./ignore { Ignored }
+import ./pages { Page, Pages }
 import ./pairs { Pair }
 import ./phrase_tree { PhraseTree, beginning_has_number, number_after, number_of, numbers_differ }
 import ./prose { Span }
 import ./word_list { WordList, boundary }
 
-// Writes the draft with its marks. The notes follow it, in the order that their phrases come up.
-// They're written one at a time, since together they can be far longer than the archive.
-pub fn write_marked<E>(
+// A page of notes ends once it has this many bytes.
+const bytes_per_page = 1 << 16
+
+// The draft with its marks. The notes follow it, in the order that their phrases come up.
+pub type MarkedDraft {
+  issues: read Corpus,
+  text: Text?,  // It's none once it has been laid out.
+  noted: List<Phrase>,
+  notes_done: Size = 0,
+}
+
+pub fn MarkedDraft.new(
   issues: Corpus,
   phrases: [Phrase],
   draft: Str,
   ignored: Ignored,
-  add: fn([u8]) fails E,
-) {
+) -> MarkedDraft {
   var notes = Map<u32, Int>(), labels = List<Label>()
   for mark in find_marks(issues, phrases, words_of_draft(issues, draft, ignored)) {
     numbers = mark.phrases.map(phrase => "{notes.get_or_insert(phrase, notes.size + 1)}")
     labels.push(Label { span: mark.span, numbers: numbers.join(",") })
   }
 
-  add(with_labels(draft, labels))
-  if notes.is_empty() { return }
+  var text = with_labels(draft, labels)
+  if not notes.is_empty() {
+    text.add(if draft.ends_with("\n") { "\n" } else { "\n\n" })
+  }
 
-  add(if draft.ends_with("\n") { "\n" } else { "\n\n" })
-  for index, number in notes {
-    phrase = phrases[index]
-    add("[{number}] {issues.text_of(phrase)}: ")
-    add("{phrase.count} uses, last in {issues.issue_names[issues.last_issue(phrase)]}\n")
+  MarkedDraft { issues, text, noted: notes.map((index, _) => phrases[index]) }
+}
+
+pub MarkedDraft is Pages {
+  fn next_page(edit self) -> Page? {
+    if @text.take() is some(text) { return [text.into_bytes()] }
+    var notes = ""
+    while notes.size < bytes_per_page and @noted.get(@notes_done) is some(phrase) {
+      @notes_done += 1
+      notes.add("[{@notes_done}] {@issues.text_of(phrase)}: ")
+      notes.add("{phrase.count} uses, last in {@issues.issue_names[@issues.last_issue(phrase)]}\n")
+    }
+
+    if notes.is_empty() { none } else { [notes.into_bytes()] }
   }
 }
 

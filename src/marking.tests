@@ -10,10 +10,8 @@ fn marked(draft: Str, ignore_file: Str = "") -> Text {
     ("three", "The end. \"To be fair.\"\n\n> To be fair\n\n<footer>To be fair"),
   ])
   phrases = listing.pet_phrases(issues, Thresholds { min_count: 2, min_words: 2 })
-  var output = List<u8>()
   ignored = ignore.parse("", ignore_file).numbered(issues)
-  write_marked(issues, phrases, draft, ignored, piece => output.extend(piece))
-  output.utf8_lossy()
+  helpers.written(MarkedDraft.new(issues, phrases, draft, ignored))
 }
 
 test "a phrase is marked as it was typed, and has one note however often it's used" {
@@ -67,4 +65,15 @@ test "a use inside an accepted phrase has no mark, and a phrase with no mark has
 
 test "a use is marked if it takes two accepted phrases to cover it" {
   expect marked("To be fair", each("to be\nbe fair", "to\nbe fair")).starts_with("==To be fair==")
+}
+
+test "notes that fill several pages each come once, in order" {
+  sentences = List.filled_by(5000, number => "so {number}")
+  issues = helpers.corpus_of([("one", "{sentences.join(". ")}. ".repeat(2))])
+  phrases = listing.pet_phrases(issues, Thresholds { min_count: 2, min_words: 2 })
+  ignored = ignore.parse("", "").numbered(issues)
+  notes = List.filled_by(5000, index => "[{index + 1}] {sentences[index]}: 2 uses, last in one\n")
+  expect notes.join("").size > 2 * bytes_per_page
+  expect helpers.written(MarkedDraft.new(issues, phrases, sentences.join(". "), ignored))
+    .ends_with("==[5000]\n\n" + notes.join(""))
 }

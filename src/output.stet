@@ -1,4 +1,5 @@
-// Saves a command's result to the file that --output names, unless that would harm her own files.
+// Prints a command's result, or saves it to the file that --output names, unless that would harm
+// her own files.
 //
 // A file is refused in two places. `read_archive` refuses one that the run reads, which only the
 // reading can tell. `save` refuses a new one that would be an issue.
@@ -10,6 +11,7 @@ import system
 import tasks
 import ./archive { Focus }
 import ./corpus { Corpus }
+import ./pages { Pages }
 import ./vocabulary { Vocabulary }
 
 // The error's path is the file's name as it was given.
@@ -69,6 +71,15 @@ fn would_make_issue(path: Path, archive_folder: Path) -> Bool {
     file_details.resolve_link(path),
   ) catch io.Error { reason: :not_folder, .. } {
     false  // Nothing can be made below a file, and the save says why.
+  }
+}
+
+// Prints the result if there's no `output`.
+pub fn write<P: Pages>(take result: P, output: cli.File?, archive_folder: Path) {
+  if output is some(file) {
+    save(file, archive_folder, add => pages.write_in_turn(edit result, add))
+  } else {
+    pages.write_overlapped(edit result, bytes => io.with_stdout(add => add(bytes)))
   }
 }
 

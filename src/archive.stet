@@ -96,8 +96,8 @@ fn read_batch(
     shown_name = printf.replace_control_chars(name)
     batch.start_issue(shown_name)
     if focus.stems is some(stems) {
-      left_out = reader.read_excerpt(text, stems, ask_vocabulary, numbers => batch.add(numbers))
-      batch.leave_out(left_out)
+      skipped = reader.read_excerpt(text, stems, ask_vocabulary, numbers => batch.add(numbers))
+      batch.count_skipped(skipped)
     } else {
       reader.read(text, ask_vocabulary, numbers => batch.add(numbers))
     }

@@ -12,7 +12,7 @@ data Issue { name: Text, start: Size }
 pub type Batch {
   pub readonly words: WordList,
   issues: List<Issue>,
-  left_out: Size = 0,
+  skipped: Size = 0,  // How many words and boundaries were read but not added.
   warnings: List<Warning> = [],
   // For each position, the name of the issue that it was added to. The first boundary has none.
   pub readonly sources: ProofOnly<List<Text>> = proof_only([""]),
@@ -56,18 +56,18 @@ pub fn Batch.add(edit self, numbers: [u32]) {
   @words.add(numbers)
 }
 
-pub fn Batch.leave_out(edit self, count: Size) { @left_out += count }
+pub fn Batch.count_skipped(edit self, count: Size) { @skipped += count }
 
 pub fn Batch.warn(edit self, take warnings: List<Warning>) { @warnings.append(warnings) }
 
-// Counts the words and boundaries, with any that were left out.
-pub fn Batch.full_size(self) -> Size { @words.size() + @left_out }
+// Counts the words and boundaries, with any that were skipped.
+pub fn Batch.full_size(self) -> Size { @words.size() + @skipped }
 
 pub fn Batch.append(edit self, later: Batch) {
   claim @words.numbers == old @words.numbers + later.words.numbers[1..]
   claim @sources == old @sources + later.sources[1..]
 
-  @left_out += later.left_out
+  @skipped += later.skipped
   @warnings.extend(later.warnings)
   shift = @words.size() - 1
   for index, issue in later.issues {
@@ -153,7 +153,8 @@ pub fn Corpus.leave_out_standing(edit self, phrases: Standing) {
   phrases.leave_out(edit @words)
 }
 
-// Returns none if no issue has the word.
+// Returns none if the word has no number. In `mark`, the draft's words have theirs too, even those
+// that no issue has.
 pub fn Corpus.find_word(self, spelling: Str) -> u32? { @vocabulary.find(spelling) }
 
 pub spec fn Corpus.numbers_of(self, phrase: Phrase) -> [u32] {

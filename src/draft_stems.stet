@@ -8,6 +8,7 @@ part proofs/draft_stems
 
 import masks
 import ./bits
+import ./hashing { hash_stem }
 import ./phrases { is_rising }
 import ./sieve { StemSize }
 import ./sketches { Sketcher, not_in_draft, of_stop }
@@ -236,6 +237,5 @@ inline fn DraftStems.may_have(self, first: u16, middle: u16, last: u16) -> Bool 
 }
 
 inline fn bit_of(first: u16, middle: u16, last: u16, filter_size: Size) -> Int {
-  stem = u64(first) | (u64(middle) << 16) | (u64(last) << 32)
-  Int((stem *% 0x9e37_79b9_7f4a_7c15).mul_high(u64(64 * filter_size)))
+  Int(hash_stem(first, middle, last).mul_high(u64(64 * filter_size)))
 }

@@ -28,13 +28,13 @@ fn excerpt_of(issue: [u32], draft: [u32], size: StemSize, spaces: Int = 1) -> Li
   stems = DraftStems.new(draft, Sketcher.new(vocabulary), size)
 
   var issue_reader = Reader.new()
-  left_out = issue_reader.read_excerpt(
+  skipped = issue_reader.read_excerpt(
     typed(issue, spaces),
     stems,
     (new_words, known) => vocabulary.learn(new_words, known),
     more => kept.extend(more),
   )
-  expect kept.size + left_out == issue.size
+  expect kept.size + skipped == issue.size
   kept
 }
 

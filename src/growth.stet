@@ -7,7 +7,7 @@ part proofs/grouping, proofs/growth, proofs/jobs
 
 import parallel
 import ./hiding
-import ./pair_counts { PairCounts, are_counted, is_first, pair_of, word_of }
+import ./pair_counts { PackedPair, PairCounts, are_counted, is_first, pair_of, word_of }
 import ./phrases {
   always_has_word, are_all_uses, beginning_survives, count_of_list, count_uses,
   fixed_neighbor_hides, has_all_uses, index_of, is_listed, is_rising, is_use, part_is_as_common,
@@ -174,8 +174,8 @@ data Group { start: u32, end: u32 }
 type Growth {
   thresholds: Thresholds,
   found: List<Phrase> = [],
-  uses: List<u32> = [],   // The positions of the round's phrases. Each phrase's are in order.
-  pairs: List<u64> = [],  // The pair that each of those uses makes.
+  uses: List<u32> = [],  // The positions of the round's phrases. Each phrase's are in order.
+  pairs: List<PackedPair> = [],  // The pair that each of those uses makes.
   counts: PairCounts = PairCounts.new(),
   common: List<u32> = [],  // The indexes of the pairs that aren't rare.
   regrouped: List<u32> = [],
@@ -290,7 +290,7 @@ fn Growth.seed(edit self, words: WordList, starts: [u32], stem_size: Int) {
 
 // Drops the uses whose pairs are rare or end a sentence, and groups the rest in `regrouped`. For
 // the proof, it returns each group's pair.
-fn Growth.regroup(edit self, size: Int) -> ProofOnly<List<u64>> {
+fn Growth.regroup(edit self, size: Int) -> ProofOnly<List<PackedPair>> {
   proved require 0 <= size <= @pairs.size, size <= @uses.size
   proved require are_counted(@pairs[..size], @counts.numbers, @counts.tallies)
   claim are_common_pairs(result, @pairs[..size], @thresholds.min_count)
@@ -363,7 +363,7 @@ fn Growth.regroup(edit self, size: Int) -> ProofOnly<List<u64>> {
 
 // Lists the indexes of the pairs that aren't rare and don't end a sentence, and returns how many.
 inline fn list_common(
-  pairs: [u64],
+  pairs: [PackedPair],
   numbers: [u32],
   tallies: [u32],
   min_count: Int,

@@ -2,21 +2,24 @@
 //
 // A whole list of pairs is written to the table before any is looked up, and those that lost their
 // slot to another pair go again with another hash. So no branch depends on the data, and the table
-// never has to be cleared.
+// never has to be cleared. The price is that it can't be searched or added to afterward, so a tree
+// of phrases uses the table in pairs.stet.
 part proofs/pair_counts
 
-// A phrase's number, and a word that comes right after it.
-pub inline fn pair_of(phrase: u32, word: u32) -> u64 {
+import ./hashing { golden_factor }
+
+// What a `pairs.Pair` holds, as one number: a phrase's number, and a word that comes right after
+// it. That takes one step to compare or to hash, and suits vector code.
+pub type PackedPair = u64
+
+pub inline fn pair_of(phrase: u32, word: u32) -> PackedPair {
   // So two pairs are only equal if both their parts are.
   claim result == phrase * (1 << 32) + word and word_of(result) == word
 
   (u64(phrase) << 32) | u64(word)
 }
 
-pub inline fn word_of(pair: u64) -> u32 { u32.wrap(pair) }
-
-// This is 2^64 over the golden ratio.
-const hash_factor: u64 = 0x9e37_79b9_7f4a_7c15
+pub inline fn word_of(pair: PackedPair) -> u32 { u32.wrap(pair) }
 
 // Each list may be longer than the pairs that were last counted.
 pub type PairCounts {
@@ -29,20 +32,20 @@ pub type PairCounts {
 pub fn PairCounts.new() -> PairCounts { PairCounts {} }
 
 // Says whether `number` is the index of the first pair that equals the one at `index`.
-pub spec fn is_first(pairs: [u64], index: Int, number: Int) -> Bool {
+pub spec fn is_first(pairs: [PackedPair], index: Int, number: Int) -> Bool {
   0 <= number <= index < pairs.size
     and pairs[number] == pairs[index]
     and every earlier in 0..number { pairs[earlier] != pairs[index] }
 }
 
-pub spec fn are_counted(pairs: [u64], numbers: [u32], tallies: [u32]) -> Bool {
+pub spec fn are_counted(pairs: [PackedPair], numbers: [u32], tallies: [u32]) -> Bool {
   pairs.size <= numbers.size and pairs.size <= tallies.size and every index in 0..pairs.size {
     is_first(pairs, index, numbers[index])
       and tallies[numbers[index]] == pairs.count_of(pairs[index])
   }
 }
 
-pub simd fn PairCounts.count(edit self, pairs: [u64]) {
+pub simd fn PairCounts.count(edit self, pairs: [PackedPair]) {
   claim are_counted(pairs, @numbers, @tallies)
 
   // Equal pairs share a number, and no others do.
@@ -64,11 +67,11 @@ pub simd fn PairCounts.count(edit self, pairs: [u64]) {
   // Going backward leaves the earliest pair in each slot.
   for index in reverse 0..pairs.size {
     invariant every i in index..pairs.size {
-      slot = slot_of(pairs[i], hash_factor, slots.size)
+      slot = slot_of(pairs[i], golden_factor, slots.size)
       numbers[i] == slot and index <= slots[slot] <= i
     }
 
-    slot = slot_of(pairs[index], hash_factor, slots.size)
+    slot = slot_of(pairs[index], golden_factor, slots.size)
     slots[slot] = u32(index)
     numbers[index] = u32(slot)
   }
@@ -78,12 +81,12 @@ pub simd fn PairCounts.count(edit self, pairs: [u64]) {
   for index, pair in pairs {
     invariant 0 <= left <= index
     invariant every i in index..pairs.size {
-      numbers[i] == slot_of(pairs[i], hash_factor, slots.size)
+      numbers[i] == slot_of(pairs[i], golden_factor, slots.size)
     }
 
     invariant is_progress(pairs, numbers, tallies, placed)
     invariant every i in 0..pairs.size {
-      placed[i] == (i < index and is_winner(pairs, slots, hash_factor, i))
+      placed[i] == (i < index and is_winner(pairs, slots, golden_factor, i))
     }
 
     invariant lists_unplaced(unplaced[..left], placed, index)
@@ -105,7 +108,7 @@ pub simd fn PairCounts.count(edit self, pairs: [u64]) {
   }
 
   // Each turn places at least the earliest pair that's left.
-  var factor = hash_factor
+  var factor = golden_factor
   while left > 0 {
     invariant 0 <= left <= pairs.size
     invariant is_progress(pairs, numbers, tallies, placed)
@@ -116,7 +119,7 @@ pub simd fn PairCounts.count(edit self, pairs: [u64]) {
       }
     }
 
-    factor *%= hash_factor
+    factor *%= golden_factor
     turn = replace(edit left, 0)
     spec waiting = unplaced[..turn]
     spec placed_before = placed
@@ -173,6 +176,6 @@ pub simd fn PairCounts.count(edit self, pairs: [u64]) {
 // A long list of pairs comes from one very common stem, so most of them are the same.
 inline fn slots_for(pair_count: Size) -> Size { min(4 * pair_count, max(pair_count / 4, 1 << 16)) }
 
-inline fn slot_of(pair: u64, factor: u64, slot_count: Size) -> Int {
+inline fn slot_of(pair: PackedPair, factor: u64, slot_count: Size) -> Int {
   Int((pair *% factor).mul_high(u64(slot_count)))
 }

@@ -1,6 +1,6 @@
 import random
 
-fn expect_plain_counts(edit counts: PairCounts, pairs: [u64]) {
+fn expect_plain_counts(edit counts: PairCounts, pairs: [PackedPair]) {
   var firsts = Map<u64, Int>(), tallies = Map<u64, Int>()
   for index, pair in pairs {
     _ = firsts.get_or_insert(pair, index)
@@ -29,7 +29,7 @@ test "pairs that share a slot are told apart" {
   var rng = random.new(1), counts = PairCounts.new()
   colliding = List
     .filled_by(20_000, word => pair_of(1, u32(word)))
-    .filter(pair => slot_of(pair, hash_factor, slots_for(200)) == 0)
+    .filter(pair => slot_of(pair, golden_factor, slots_for(200)) == 0)
   expect colliding.size > 20
   expect_plain_counts(edit counts, List.filled_by(200, _ => colliding[rng.below(colliding.size)]))
 }

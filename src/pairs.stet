@@ -1,5 +1,10 @@
 // A flat hash table that numbers pairs of integers, from 0 up, in the order that they first come.
 // Callers keep what they know about each pair in plain lists, indexed by that number.
+//
+// It takes one pair at a time, grows, and can be searched afterward, as a tree of phrases needs.
+// The rounds that grow phrases need none of that, and use the faster table in pair_counts.stet.
+import ./hashing { golden_factor }
+import ./pair_counts { pair_of }
 
 // A phrase, and a word that comes right after it.
 pub data Pair { phrase: u32, word: u32 }
@@ -90,11 +95,10 @@ inline fn home_of(pair: Pair, slot_count: Size) -> Int {
   hash(pair) & (slot_count - 1)
 }
 
-// The factor is 2^64 over the golden ratio. The product's high half brings the phrase's bits down.
+// `home_of` uses the low bits, so the product's high half brings the phrase's bits down.
 inline fn hash(pair: Pair) -> Int {
-  factor = u64(0x9e37_79b9_7f4a_7c15)
-  key = (u64(pair.phrase) << 32) | u64(pair.word)
-  Int(((key *% factor) ^ key.mul_high(factor)) >> 16)
+  key = pair_of(pair.phrase, pair.word)
+  Int(((key *% golden_factor) ^ key.mul_high(golden_factor)) >> 16)
 }
 
 // The slots hold the first pairs' numbers at `places`, and a search for one meets no vacant slot.

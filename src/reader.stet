@@ -38,7 +38,7 @@ pub inline fn Reader.read(
 }
 
 // Like `read`, but passes on only the stretches that can bear on the draft's marks, each with a
-// boundary after it. Returns how many words and boundaries it left out.
+// boundary after it. Returns how many words and boundaries it skipped.
 pub inline fn Reader.read_excerpt(
   edit self,
   text: Str,
@@ -49,11 +49,11 @@ pub inline fn Reader.read_excerpt(
   @unclosed = prose.lay_out(text, edit @layout)
 
   // The tokens of a sentence that the window doesn't finish are carried over to the next.
-  var carried = 0, left_out = 0
+  var carried = 0, skipped = 0
   for first_row in 0..@layout.rows.size by window_rows {
     count = list_tokens(@layout.rows, first_row, edit @starts, carried)
     @sketch(text, stems, carried, count, learn)
-    left_out += count - carried
+    skipped += count - carried
     last_stop = @sketches[carried..count].find_last(of_stop) else {
       carried = count
       continue
@@ -67,13 +67,13 @@ pub inline fn Reader.read_excerpt(
     }
 
     @speller.number(text, @layout, @chosen, learn, add)
-    left_out -= @chosen.size
+    skipped -= @chosen.size
     carried = count - finished
     @starts.copy_items(finished, 0, carried)
     @sketches.copy_items(finished, 0, carried)
   }
 
-  left_out
+  skipped
 }
 
 // Sketches the tokens from `first` up to `end`.

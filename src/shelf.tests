@@ -39,7 +39,7 @@ test "the earliest batch's failure is the one that counts" (seed: Int) {
 
 test "too many words are refused, even if few of them were kept" {
   var shelf = Shelving<io.Error>.new(2), batch = Batch.new()
-  batch.leave_out(max_positions)
+  batch.count_skipped(max_positions)
   shelf.deliver(0, :read(batch))
   expect shelf.next_batch() is none
   expect shelf.finish() fails TooManyWords {}

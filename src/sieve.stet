@@ -8,6 +8,7 @@ part proofs/dealing, proofs/sifting
 import masks
 import parallel
 import ./bits
+import ./hashing { hash_stem }
 import ./phrases {
   count_uses, counted_is_used, has_all_uses, is_rising, is_use, use_repeats, uses_before,
 }
@@ -324,8 +325,7 @@ inline fn rough_hash(first: u16, middle: u16, last: u16) -> u16 {
 }
 
 inline fn hash_of(first: u16, middle: u16, last: u16, plan: Plan) -> u32 {
-  stem = u64(first) | (u64(middle) << 16) | (u64(last) << 32)
-  u32.wrap((stem *% 0x9e37_79b9_7f4a_7c15) >> (64 - plan.bin_bits - print_bits))
+  u32.wrap(hash_stem(first, middle, last) >> (64 - plan.bin_bits - print_bits))
 }
 
 // The pass and the bin of the stem at a position.

@@ -1,4 +1,5 @@
 // A flat hash table from the way that a short word was typed to its number.
+import ./hashing { golden_factor }
 import ./layout { mask_to_zero }
 import ./word_list { boundary }
 
@@ -125,6 +126,6 @@ inline fn SpellingTable.slot_for(self, spelling: Spelling) -> Int {
 }
 
 inline fn home_of(spelling: Spelling) -> Int {
-  hash = spelling.low *% 0x9e37_79b9_7f4a_7c15 +% spelling.high *% 0xc2b2_ae3d_27d4_eb4f
+  hash = spelling.low *% golden_factor +% spelling.high *% 0xc2b2_ae3d_27d4_eb4f
   Int(hash >> (64 - slot_bits))
 }

@@ -4,6 +4,7 @@
 part proofs/standing
 
 import parallel
+import ./hashing { hash_stem }
 import ./phrase_tree { PhraseTree }
 import ./word_list { Run, WordList, boundary, code_of, is_in_a_run }
 
@@ -101,6 +102,5 @@ fn slot_of_stem(first: u32?, second: u32?, third: u32?) -> Int {
 }
 
 inline fn slot_of(first: u16, second: u16, third: u16) -> Int {
-  stem = u64(first) | (u64(second) << 16) | (u64(third) << 32)
-  Int((stem *% 0x9e37_79b9_7f4a_7c15) >> (64 - slot_bits))
+  Int(hash_stem(first, second, third) >> (64 - slot_bits))
 }

@@ -1,12 +1,12 @@
 // Terms and lemmas for the proof that `Growth.regroup` sorts a round's uses by their pairs.
 part of growth
 
-spec fn is_common(pairs: [u64], pair: u64, min_count: Int) -> Bool {
+spec fn is_common(pairs: [PackedPair], pair: PackedPair, min_count: Int) -> Bool {
   pairs.count_of(pair) >= min_count and word_of(pair) != boundary
 }
 
 // `keys` has each common pair once, and no others.
-spec fn are_common_pairs(keys: [u64], pairs: [u64], min_count: Int) -> Bool {
+spec fn are_common_pairs(keys: [PackedPair], pairs: [PackedPair], min_count: Int) -> Bool {
   (every key in keys { pairs.has(key) and is_common(pairs, key, min_count) })
     and (every pair in pairs { not is_common(pairs, pair, min_count) or keys.has(pair) })
     and every j in 0..keys.size {
@@ -15,13 +15,13 @@ spec fn are_common_pairs(keys: [u64], pairs: [u64], min_count: Int) -> Bool {
 }
 
 // Those of the first `end` uses that make the pair.
-spec fn uses_of(uses: [u32], pairs: [u64], pair: u64, end: Int) -> [u32] {
+spec fn uses_of(uses: [u32], pairs: [PackedPair], pair: PackedPair, end: Int) -> [u32] {
   if end <= 0 { return [] }
   uses_of(uses, pairs, pair, end - 1)
     + if pairs.get(end - 1) == pair and uses.get(end - 1) is some(at) { [at] } else { [] }
 }
 
-spec fn lists_for(keys: [u64], uses: [u32], pairs: [u64]) -> [[u32]] {
+spec fn lists_for(keys: [PackedPair], uses: [u32], pairs: [PackedPair]) -> [[u32]] {
   opaque
 
   claim result.size == keys.size
@@ -47,7 +47,7 @@ spec fn index_or_end(indexes: [u32], at: Int, end: Int) -> Int {
   if indexes.get(at) is some(index) { index } else { end }
 }
 
-spec fn lists_common(list: [u32], pairs: [u64], min_count: Int, end: Int) -> Bool {
+spec fn lists_common(list: [u32], pairs: [PackedPair], min_count: Int, end: Int) -> Bool {
   end <= pairs.size
     and is_rising(list)
     and (every index in list { index < end and is_common(pairs, pairs[index], min_count) })
@@ -78,9 +78,9 @@ spec fn are_laid_out(groups: [Group], numbers: [u32], sizes: [u32], places: [u32
 
 proof fn firsts_have_common_pairs(
   firsts: [u32],
-  keys: [u64],
+  keys: [PackedPair],
   common: [u32],
-  pairs: [u64],
+  pairs: [PackedPair],
   numbers: [u32],
   tallies: [u32],
   min_count: Int,
@@ -97,21 +97,21 @@ proof fn firsts_have_common_pairs(
   claim are_common_pairs(keys, pairs, min_count)
 }
 
-proof fn size_of_uses(uses: [u32], pairs: [u64], pair: u64, end: Int) {
+proof fn size_of_uses(uses: [u32], pairs: [PackedPair], pair: PackedPair, end: Int) {
   require uses.size == pairs.size, 0 <= end <= pairs.size
   claim uses_of(uses, pairs, pair, end).size == pairs[..end].count_of(pair)
 
   if end > 0 { size_of_uses(uses, pairs, pair, end - 1) }
 }
 
-proof fn passes_over(uses: [u32], pairs: [u64], pair: u64, from: Int, end: Int) {
+proof fn passes_over(uses: [u32], pairs: [PackedPair], pair: PackedPair, from: Int, end: Int) {
   require 0 <= from <= end, every index in from..end { pairs.get(index) != pair }
   claim uses_of(uses, pairs, pair, end) == uses_of(uses, pairs, pair, from)
 
   if from < end { passes_over(uses, pairs, pair, from, end - 1) }
 }
 
-proof fn only_grows(uses: [u32], pairs: [u64], pair: u64, from: Int, end: Int) {
+proof fn only_grows(uses: [u32], pairs: [PackedPair], pair: PackedPair, from: Int, end: Int) {
   require 0 <= from <= end
   claim uses_of(uses, pairs, pair, from).size <= uses_of(uses, pairs, pair, end).size
 

@@ -3,7 +3,7 @@ part of growth
 
 // Each use's pair stands for the `length` words there. Each of those phrases has all of its uses
 // here, in order.
-spec fn is_round(words: [u32], uses: [u32], pairs: [u64], length: Int) -> Bool {
+spec fn is_round(words: [u32], uses: [u32], pairs: [PackedPair], length: Int) -> Bool {
   opaque
 
   claim if result { uses.size == pairs.size }
@@ -17,7 +17,7 @@ spec fn is_round(words: [u32], uses: [u32], pairs: [u64], length: Int) -> Bool {
     }
 }
 
-spec fn pairs_stand_for(words: [u32], uses: [u32], pairs: [u64], length: Int) -> Bool {
+spec fn pairs_stand_for(words: [u32], uses: [u32], pairs: [PackedPair], length: Int) -> Bool {
   uses.size == pairs.size and every i in 0..uses.size {
     every j in 0..uses.size {
       is_use(words, uses[i], length, uses[j])
@@ -38,10 +38,16 @@ spec fn is_in_lists(words: [u32], lists: [[u32]], length: Int, start: Int) -> Bo
   any list in lists { list.size > 0 and is_use(words, list[0], length, start) }
 }
 
-spec fn phrase_of(pair: u64) -> Int { Int(pair) / (1 << 32) }
+spec fn phrase_of(pair: PackedPair) -> Int { Int(pair) / (1 << 32) }
 
 // The groups divide up the uses, and each use is paired with its group's number and its next word.
-spec fn are_paired(words: [u32], uses: [u32], pairs: [u64], groups: [Group], length: Int) -> Bool {
+spec fn are_paired(
+  words: [u32],
+  uses: [u32],
+  pairs: [PackedPair],
+  groups: [Group],
+  length: Int,
+) -> Bool {
   uses.size == pairs.size
     and (every i, pair in pairs {
       groups.get(phrase_of(pair)) is some(group)
@@ -53,7 +59,12 @@ spec fn are_paired(words: [u32], uses: [u32], pairs: [u64], groups: [Group], len
     }
 }
 
-spec data Grown { uses: List<u32>, pairs: List<u64>, groups: List<Group>, lists: List<List<u32>> }
+spec data Grown {
+  uses: List<u32>,
+  pairs: List<PackedPair>,
+  groups: List<Group>,
+  lists: List<List<u32>>,
+}
 
 spec fn Growth.grown(self, size: Int) -> Grown {
   if not (0 <= size <= min(@uses.size, @pairs.size)) {
@@ -79,7 +90,7 @@ spec fn is_wanted(words: [u32], start: Int, length: Int, thresholds: Thresholds)
   any longer in length..words.size + 1 { thresholds.list(words, start, longer) }
 }
 
-proof fn members_of_uses(uses: [u32], pairs: [u64], pair: u64, end: Int) {
+proof fn members_of_uses(uses: [u32], pairs: [PackedPair], pair: PackedPair, end: Int) {
   require uses.size == pairs.size, 0 <= end <= pairs.size
   require every j in 0..uses.size {
     every i in 0..j {
@@ -100,7 +111,7 @@ proof fn members_of_uses(uses: [u32], pairs: [u64], pair: u64, end: Int) {
 }
 
 // The uses that make one pair are all the uses of one phrase.
-proof fn pair_is_phrase(words: [u32], uses: [u32], pairs: [u64], length: Int, index: Int) {
+proof fn pair_is_phrase(words: [u32], uses: [u32], pairs: [PackedPair], length: Int, index: Int) {
   require is_round(words, uses, pairs, length),
     0 <= index < pairs.size,
     word_of(pairs[index]) != boundary
@@ -124,8 +135,8 @@ proof fn pair_is_phrase(words: [u32], uses: [u32], pairs: [u64], length: Int, in
 proof fn groups_are_phrases(
   words: [u32],
   uses: [u32],
-  pairs: [u64],
-  keys: [u64],
+  pairs: [PackedPair],
+  keys: [PackedPair],
   length: Int,
   min_count: Int,
 ) {
@@ -168,7 +179,7 @@ proof fn groups_are_phrases(
   }
 }
 
-spec fn place_of(pairs: [u64], pair: u64) -> Int {
+spec fn place_of(pairs: [PackedPair], pair: PackedPair) -> Int {
   opaque
 
   claim if pairs.has(pair) { 0 <= result < pairs.size and pairs[result] == pair }
@@ -232,7 +243,7 @@ proof fn full_tally(words: [u32], grown: Grown, length: Int, min_count: Int, k: 
   only_between(pairs, pair, start, end, pairs.size)
 }
 
-proof fn only_between(pairs: [u64], pair: u64, start: Int, end: Int, size: Int) {
+proof fn only_between(pairs: [PackedPair], pair: PackedPair, start: Int, end: Int, size: Int) {
   require 0 <= start <= end <= pairs.size, 0 <= size <= pairs.size
   require every i in 0..pairs.size {
     if pairs[i] == pair { start <= i < end }
@@ -288,7 +299,13 @@ spec fn is_reported(
     or any phrase in found { phrase.length == length and phrase.first == first }
 }
 
-proof fn first_pairs(words: [u32], starts: [u32], pairs: [u64], stem_size: Int, second: Int) {
+proof fn first_pairs(
+  words: [u32],
+  starts: [u32],
+  pairs: [PackedPair],
+  stem_size: Int,
+  second: Int,
+) {
   require is_bin(words, starts, stem_size),
     pairs.size == starts.size,
     0 <= second == min(1, stem_size - 1)
@@ -304,9 +321,9 @@ proof fn first_pairs(words: [u32], starts: [u32], pairs: [u64], stem_size: Int, 
 proof fn longer_pairs(
   words: [u32],
   starts: [u32],
-  shorter: [u64],
+  shorter: [PackedPair],
   numbers: [u32],
-  pairs: [u64],
+  pairs: [PackedPair],
   stem_size: Int,
   length: Int,
 ) {

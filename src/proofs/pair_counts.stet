@@ -2,7 +2,7 @@
 part of pair_counts
 
 // Each pair that's placed has its number, and is in that number's tally.
-spec fn is_progress(pairs: [u64], numbers: [u32], tallies: [u32], placed: [Bool]) -> Bool {
+spec fn is_progress(pairs: [PackedPair], numbers: [u32], tallies: [u32], placed: [Bool]) -> Bool {
   numbers.size == pairs.size
     and tallies.size == pairs.size
     and placed.size == pairs.size
@@ -17,7 +17,7 @@ spec fn is_progress(pairs: [u64], numbers: [u32], tallies: [u32], placed: [Bool]
 }
 
 // Counts the uses of a pair that are placed, among the first `end`.
-spec fn tally(pairs: [u64], placed: [Bool], pair: u64, end: Int) -> Int {
+spec fn tally(pairs: [PackedPair], placed: [Bool], pair: PackedPair, end: Int) -> Int {
   if end <= 0 { return 0 }
   tally(pairs, placed, pair, end - 1)
     + Int(placed.get(end - 1) == true and pairs.get(end - 1) == pair)
@@ -35,7 +35,7 @@ spec fn lists_unplaced(list: [u32], placed: [Bool], end: Int) -> Bool {
     }
 }
 
-spec fn is_winner(pairs: [u64], slots: [u32], factor: u64, index: Int) -> Bool {
+spec fn is_winner(pairs: [PackedPair], slots: [u32], factor: u64, index: Int) -> Bool {
   pairs.get(index) is some(pair)
     and 0 < slots.size <= Size.max_items()
     and slots.get(slot_of(pair, factor, slots.size)) is some(winner)
@@ -43,11 +43,11 @@ spec fn is_winner(pairs: [u64], slots: [u32], factor: u64, index: Int) -> Bool {
 }
 
 proof fn placing_adds_one(
-  pairs: [u64],
+  pairs: [PackedPair],
   placed: [Bool],
   index: Int,
   is_placed: Bool,
-  pair: u64,
+  pair: PackedPair,
   end: Int,
 ) {
   require placed.size == pairs.size, 0 <= index < pairs.size, not placed[index]
@@ -59,7 +59,7 @@ proof fn placing_adds_one(
   }
 }
 
-proof fn tally_at_ends(pairs: [u64], placed: [Bool], pair: u64, end: Int) {
+proof fn tally_at_ends(pairs: [PackedPair], placed: [Bool], pair: PackedPair, end: Int) {
   require placed.size == pairs.size, 0 <= end <= pairs.size
   claim if placed.all(is_placed => not is_placed) { tally(pairs, placed, pair, end) == 0 }
   claim if placed.all(is_placed => is_placed) {

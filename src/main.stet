@@ -74,6 +74,7 @@ fn choose_phrases(
   ignored = ignore_file.numbered(issues)
   issues.leave_out_standing(ignored.standing)
 
+  // allow(slow-guard): the issues' order is checked once in a run.
   spread = Spread { min_issues: options.min_issues, issue_ends: issues.issue_ends }
   all = listing.pet_phrases(issues, Thresholds { ..options.thresholds(), spread })
   var phrases = listing.without_accepted(issues, all, ignored.accepted)
@@ -81,8 +82,9 @@ fn choose_phrases(
   (phrases, ignored)
 }
 
-// Otherwise `mark` can keep just the stretches that bear on the draft. Whether a phrase is among
-// the most used depends on all the others, and a use of standing words may reach beyond a stretch.
+// `mark` usually keeps just the stretches of the issues that bear on the draft. But whether a
+// phrase is among the most used depends on all the others, and a use of standing words may reach
+// beyond a stretch.
 fn needs_all_words(ignore_file: IgnoreFile, options: Options) -> Bool {
   options.top is not none or ignore_file.has_standing_words()
 }
